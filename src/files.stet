@@ -1,0 +1,69 @@
+// A listed file, and what its name says about it.
+import ./capture { Capture, Stamp }
+
+// A `picture` is a preview if it has a raw file, and otherwise an original. `other` is a video or
+// an unknown format, and is always an original.
+pub type Kind = raw | picture | edit_file | housekeeping | other
+
+pub data Entry {
+  path: Text,
+  base: Text,       // The path in lower case, with no extension.
+  extension: Text,  // In lower case.
+  kind: Kind,
+  size: u64,
+  checksum: Text?,  // In lower-case hex.
+  capture: Capture?,
+  modified: Stamp?,
+}
+
+// Exposures, indexes and findings all share one copy of each entry.
+pub type File = Frozen<Entry>
+
+pub fn new(
+  path: Str,
+  size: u64,
+  take checksum: Text?,
+  take capture: Capture? = none,
+  modified: Stamp? = none,
+) -> File {
+  lower = path.lower_ascii().replace("\\", "/")
+  name = last_name(lower)
+  (stem, suffix) = name.cut_last('.')
+  extension = suffix else ""
+  Frozen.of(Entry {
+    path,
+    base: lower[..lower.size - name.size + stem.size],
+    extension: usual_spelling(extension),
+    kind: if is_system_file(name) { :housekeeping } else { kind_of(extension) },
+    size,
+    checksum,
+    capture,
+    modified,
+  })
+}
+
+// Returns the file's name in lower case, with no folder or extension.
+pub fn Entry.stem(self) -> Str { last_name(@base) }
+
+fn last_name(path: Str) -> Str { path.cut_last('/').1 else path }
+
+table usual_spelling(extension: Str) -> Str {
+  "jpeg" => "jpg"
+  "tiff" => "tif"
+  else   => extension
+}
+
+table kind_of(extension: Str) -> Kind {
+  "3fr" or "arw" or "cr2" or "cr3" or "crw" or "dng" or "erf" or "fff" or "gpr" => :raw
+  "iiq" or "mef" or "mos" or "mrw" or "nef" or "nrw" or "orf" or "pef" or "raf" => :raw
+  "raw" or "rw2" or "rwl" or "sr2" or "srf" or "srw" or "x3f" => :raw
+  "jpg" or "jpeg" or "heic" or "heif" or "hif" => :picture
+  "xmp" or "aae" or "acr" or "cos" or "dop" or "dr4" or "nksc" or "on1" or "pp3" => :edit_file
+  "ctg" or "dsc"                               => :housekeeping  // Canon's and Nikon's catalogs of the card.
+  else                                         => :other
+}
+
+// These never hold a card, so keep to names that can't be a photographer's own work.
+fn is_system_file(name: Str) -> Bool {
+  name.starts_with("._") or name == ".ds_store" or name == "thumbs.db"
+}

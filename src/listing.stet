@@ -1,0 +1,75 @@
+// Reads a listing: CSV with a header, and a row for each file.
+import csv
+import ./capture { Capture, Stamp }
+import ./files { File }
+
+pub data InvalidListing { line: Int, reason: Text }
+
+// Fails at the first mistake, since a row that was skipped could be an original with no backup.
+pub fn parse(text: Str) -> List<File> fails InvalidListing {
+  read_rows(text) catch csv.ParseError(e) {
+    fail InvalidListing { line: e.line, reason: "{e.kind.message()}" }
+  }
+}
+
+fn read_rows(text: Str) -> List<File> {
+  var reader = csv.named_reader(text, ',')
+  reader.rename_columns(name => name.trim().lower_ascii())
+  for column in ["path", "size", "checksum"] {
+    if not reader.names.has(column) { fail invalid(reader, "there's no {column} column") }
+  }
+
+  var listed = List<File>(), line_of = Map<Text, Int>()
+  while reader.next() {
+    file = read_file(reader)
+
+    // One of the two rows would be stale, and could vouch for a backup that's been overwritten.
+    if line_of.put(file.path, reader.line) is some(earlier) {
+      fail invalid(reader, "{file.path} is already listed on line {earlier}")
+    }
+
+    listed.push(file)
+  }
+
+  listed
+}
+
+fn read_file(row: csv.Reader) -> File {
+  path = cell(row, "path") else fail invalid(row, "the path is blank")
+  size = (cell(row, "size") else "").to_u64()
+    else fail invalid(row, "the size isn't a whole number of bytes")
+  files.new(path, size, read_checksum(row), read_capture(row), read_time(row, "modified"))
+}
+
+// Raw files often have the same size, so a placeholder such as ERROR or 0 must never match itself.
+fn read_checksum(row: csv.Reader) -> Text? {
+  digits = try cell(row, "checksum")
+  if digits.bytes.any(digit => digit.to_digit(16) is none) {
+    fail invalid(row, "the checksum isn't hexadecimal (leave it blank if it's unknown)")
+  }
+
+  if digits.bytes.all(digit => digit == '0') { none } else { digits.lower_ascii() }
+}
+
+fn read_capture(row: csv.Reader) -> Capture? {
+  taken = try read_time(row, "captured")
+  Capture { camera: try cell(row, "camera"), taken, shot: cell(row, "shot") }
+}
+
+fn read_time(row: csv.Reader, column: Str) -> Stamp? {
+  text = try cell(row, column)
+  if text == "0000:00:00 00:00:00" { return none }  // A camera whose clock was never set.
+  Stamp.parse(text) else fail invalid(row, "{column} isn't a time such as 2026-06-20 14:30:05")
+}
+
+// Returns none if the column is absent, or the cell is blank or holds exiftool's dash.
+fn cell(row: csv.Reader, column: Str) -> Str? {
+  from row
+
+  text = (try row.get(column)).trim()
+  if text == "" or text == "-" { none } else { text }
+}
+
+fn invalid(row: csv.Reader, reason: Str) -> InvalidListing {
+  InvalidListing { line: row.line, reason }
+}
