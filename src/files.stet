@@ -1,5 +1,5 @@
 // A listed file, and what its name says about it.
-import ./capture { Capture, Stamp }
+import ./capture { Capture, Likeness, Stamp }
 
 // A `picture` is a preview if it has a raw file, and otherwise an original. `other` is a video or
 // an unknown format, and is always an original.
@@ -26,7 +26,7 @@ pub fn new(
   take capture: Capture? = none,
   modified: Stamp? = none,
 ) -> File {
-  lower = path.lower_ascii().replace("\\", "/")
+  lower = normalized(path)
   name = last_name(lower)
   (stem, suffix) = name.cut_last('.')
   extension = suffix else ""
@@ -42,8 +42,14 @@ pub fn new(
   })
 }
 
+// Cards don't tell capitals from small letters, and Windows lists them with backslashes.
+pub fn normalized(path: Str) -> Text { path.lower_ascii().replace("\\", "/") }
+
 // Returns the file's name in lower case, with no folder or extension.
 pub fn Entry.stem(self) -> Str { last_name(@base) }
+
+// Returns none unless both files have capture details.
+pub fn likeness(a: File, b: File) -> Likeness? { (try a.capture).compare(try b.capture) }
 
 fn last_name(path: Str) -> Str { path.cut_last('/').1 else path }
 
