@@ -15,3 +15,17 @@ pub spec fn is_original(file: File, listed: [File]) -> Bool {
     :edit_file | :housekeeping => false
   }
 }
+
+// Whether `listed` has a file with this one's size and checksum. For a raw file, a picture won't
+// do.
+pub spec fn has_match(file: File, listed: [File]) -> Bool {
+  file.checksum is not none and any other in listed {
+    other.size == file.size
+      and other.checksum == file.checksum
+      and not (file.kind is :raw and other.kind is :picture)
+  }
+}
+
+pub spec fn is_at_risk(file: File, card: [File], backup: [File], rejects: [File]) -> Bool {
+  is_original(file, card) and not has_match(file, backup) and not has_match(file, rejects)
+}

@@ -1,0 +1,47 @@
+import ./samples { listed }
+
+fn audited(card: [Str], backup: [Str], rejects: [Str] = []) -> Audit {
+  of_card(listed(card), Copies.new(listed(backup)), Copies.new(listed(rejects)))
+}
+
+fn verdict(card: [Str], backup: [Str], rejects: [Str] = []) -> Verdict {
+  audited(card, backup, rejects).verdict
+}
+
+const raw = "1.CR3 30 a1 A 05"
+const preview = "1.JPG 9 b1 A 05"
+
+test "a renamed backup clears a card, which needn't have its previews backed up" {
+  audit = audited([raw, preview, "M.CTG 1 cc"], ["smith/001.cr3 30 A1"])
+  expect audit.verdict == :safe and audit.exposure_count == 1
+  expect audit.originals is [Original { fate: :backed_up(found), .. }]
+    and found.path == "smith/001.cr3"
+}
+
+test "a backup needs both the size and the checksum, whatever its name and capture" {
+  other = each("1.CR3 29 a1 A 05", "1.CR3 30 a2 A 05", "1.CR3 30 - A 05")
+  expect verdict([raw], [other]) == :originals_at_risk
+}
+
+test "two unknown checksums don't match" {
+  unknown = "1.CR3 30 - A 05"
+  expect verdict([unknown], [unknown], [unknown]) == :originals_at_risk
+}
+
+test "a preview stands in for its raw file neither as a backup nor as a reject" {
+  stand_in = each(preview, "1.JPG 30 a1 A 05")
+  expect verdict([raw, preview], [stand_in], [stand_in]) == :originals_at_risk
+}
+
+test "a reject is known by its contents, and not by its file number" {
+  expect verdict([raw, preview], [], ["bin/x.CR3 30 a1"]) == :safe
+  expect verdict([raw], [], ["1.CR3 30 a2 A 05"]) == :originals_at_risk
+}
+
+test "a video, an unknown file or a picture with no raw file needs a backup" {
+  original = each("2.MP4 90 c1", "2.XYZ 90 c1", "2.JPG 90 c1 A 05")
+  expect verdict([raw, original], [raw]) == :originals_at_risk
+  expect verdict([raw, original], [raw, original]) == :safe
+}
+
+test "an empty listing isn't cleared" { expect verdict([], [raw]) == :nothing_listed }
