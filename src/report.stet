@@ -1,0 +1,66 @@
+// Words the audits for the photographer.
+import printf
+import ./audit { Audit, Verdict }
+
+pub data Card { name: Text, audit: Audit }
+
+// With `shows_pairs`, it also says what became of each original that's accounted for.
+pub fn text(cards: [Card], shows_pairs: Bool) -> Text {
+  var lines = List<Text>()
+  for card in cards { lines.append(card_lines(card, shows_pairs) + [""]) }
+  lines.push("Can be reused: {names(cards.filter(card => card.audit.verdict is :safe))}")
+  lines.push("Keep for now:  {names(cards.filter(card => card.audit.verdict is not :safe))}")
+
+  // A line break or an escape in a listed name could otherwise pass for a verdict.
+  lines.map(line => printf.replace_control_chars(line) + "\n").join("")
+}
+
+fn names(cards: [Card]) -> Text {
+  if cards.is_empty() { "none" } else { cards.map(card => card.name).join(", ") }
+}
+
+table headline(verdict: Verdict) -> Str {
+  :safe              => "SAFE TO WIPE"
+  :originals_at_risk => "DO NOT WIPE"
+  :nothing_listed    => "DO NOT WIPE (the listing is empty: was the card mounted?)"
+}
+
+// These are printed in this order.
+table Section | title: Str {
+  missing     | "Missing originals"
+  paired      | "Backed up"
+  rejected    | "Rejected"
+}
+
+data Item { section: Section, text: Text }
+
+fn card_lines(card: Card, shows_pairs: Bool) -> List<Text> {
+  var lines: List<Text> = ["{card.name}: {headline(card.audit.verdict)}", "  {tally(card.audit)}"]
+  items = card.audit.originals.map(original => original_item(original))
+  for section in Section.all {
+    if section is :paired | :rejected and not shows_pairs { continue }
+    entries = items.filter(item => item.section == section).map(item => "    {item.text}")
+    if not entries.is_empty() { lines.append(["  {section.title}:"] + entries.sorted()) }
+  }
+
+  lines
+}
+
+fn tally(checked: Audit) -> Text {
+  originals = checked.originals
+  backed_up = originals.count(original => original.fate is :backed_up(_))
+  rejected = originals.count(original => original.fate is :rejected)
+  at_risk = originals.size - backed_up - rejected
+  "{checked.exposure_count.with_noun("exposure", "exposures")}, "
+    + "{originals.size.with_noun("original", "originals")}: "
+    + "{backed_up} backed up, {rejected} rejected, {at_risk} at risk"
+}
+
+fn original_item(original: audit.Original) -> Item {
+  path = original.file.path
+  match original.fate {
+    :backed_up(found) => Item { section: :paired, text: "{path} -> {found.path}" }
+    :rejected => Item { section: :rejected, text: path }
+    :at_risk => Item { section: :missing, text: path }
+  }
+}
