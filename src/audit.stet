@@ -3,58 +3,79 @@ import ./copies { Copies }
 import ./exposures { Exposure }
 import ./files { File }
 import ./terms
+import ./uploads { Trouble, Uploads }
 
 pub type Verdict = safe | originals_at_risk | nothing_listed
-pub type Fate = backed_up(File) | rejected | at_risk
+pub type Fate = backed_up(File) | rejected | at_risk(Trouble)
 pub data Original { file: File, fate: Fate }
 
 pub data Audit { verdict: Verdict, exposure_count: Int, originals: List<Original> }
 
-pub fn of_card(card: [File], backup: Copies, rejects: Copies) -> Audit {
+// The backup and the rejects, indexed once for all of the cards.
+pub type Evidence { backup: Copies, rejects: Copies, uploads: Uploads }
+
+pub fn Evidence.new(
+  take backup: List<File>,
+  take rejects: List<File>,
+  card_files: [File],
+) -> Evidence {
+  claim result.backup.listed == old backup and result.rejects.listed == old rejects
+
+  Evidence {
+    uploads: Uploads.new(backup, card_files),
+    backup: Copies.new(backup),
+    rejects: Copies.new(rejects),
+  }
+}
+
+pub fn Evidence.audit(self, card: [File]) -> Audit {
   // No original is lost by wiping a card that's cleared.
   claim if result.verdict is :safe {
     card.size > 0 and every file in card {
-      not terms.is_at_risk(file, card, backup.listed, rejects.listed)
+      not terms.is_at_risk(file, card, @backup.listed, @rejects.listed)
     }
   }
 
   // Every raw file on such a card is matched by something that isn't a preview.
   claim if result.verdict is :safe {
     every raw in card {
-      raw.kind is not :raw or any other in backup.listed + rejects.listed {
+      raw.kind is not :raw or any other in @backup.listed + @rejects.listed {
         other.kind is not :picture and other.size == raw.size and other.checksum == raw.checksum
       }
     }
   }
 
   // The card is held for its originals exactly when one is at risk, and each of those is named.
-  claim (result.verdict is :originals_at_risk)
-    == any file in card { terms.is_at_risk(file, card, backup.listed, rejects.listed) }
+  claim (result.verdict is :originals_at_risk) == any file in card {
+    terms.is_at_risk(file, card, @backup.listed, @rejects.listed)
+  }
+
   claim every file in card {
-    if terms.is_at_risk(file, card, backup.listed, rejects.listed) {
-      any original in result.originals { original.file == file and original.fate is :at_risk }
+    if terms.is_at_risk(file, card, @backup.listed, @rejects.listed) {
+      any original in result.originals { original.file == file and original.fate is :at_risk(_) }
     }
   }
 
   grouping = exposures.group(card)
-  originals = grouping.exposures.flat_map(exposure => fates_of(exposure, backup, rejects))
+  originals = grouping.exposures.flat_map(exposure => @fates_of(exposure))
   Audit { verdict: verdict_on(card, originals), exposure_count: grouping.exposures.size, originals }
 }
 
 fn verdict_on(card: [File], originals: [Original]) -> Verdict {
   if card.is_empty() { return :nothing_listed }
-  if originals.any(original => original.fate is :at_risk) { return :originals_at_risk }
+  if originals.any(original => original.fate is :at_risk(_)) { return :originals_at_risk }
   :safe
 }
 
-fn fates_of(exposure: Exposure, backup: Copies, rejects: Copies) -> List<Original> {
-  exposure.originals.map(file => Original { file, fate: fate_of(file, backup, rejects) })
+fn Evidence.fates_of(self, exposure: Exposure) -> List<Original> {
+  exposure.originals.map(file => Original { file, fate: @fate_of(file, exposure) })
 }
 
-fn fate_of(file: File, backup: Copies, rejects: Copies) -> Fate {
-  claim (result is :at_risk)
-    == not (terms.has_match(file, backup.listed) or terms.has_match(file, rejects.listed))
+fn Evidence.fate_of(self, file: File, exposure: Exposure) -> Fate {
+  claim (result is :at_risk(_))
+    == not (terms.has_match(file, @backup.listed) or terms.has_match(file, @rejects.listed))
 
-  if backup.all_of(file).first() is some(found) { return :backed_up(found) }
-  if rejects.all_of(file).is_empty() { :at_risk } else { :rejected }
+  if @backup.all_of(file).first() is some(found) { return :backed_up(found) }
+  if not @rejects.all_of(file).is_empty() { return :rejected }
+  :at_risk(@uploads.trouble_with(file, exposure, @backup))
 }

@@ -1,7 +1,7 @@
 import ./samples { listed }
 
 fn audited(card: [Str], backup: [Str], rejects: [Str] = []) -> Audit {
-  of_card(listed(card), Copies.new(listed(backup)), Copies.new(listed(rejects)))
+  Evidence.new(listed(backup), listed(rejects), listed(card)).audit(listed(card))
 }
 
 fn verdict(card: [Str], backup: [Str], rejects: [Str] = []) -> Verdict {
@@ -45,3 +45,9 @@ test "a video, an unknown file or a picture with no raw file needs a backup" {
 }
 
 test "an empty listing isn't cleared" { expect verdict([], [raw]) == :nothing_listed }
+
+test "a failed upload doesn't matter if another worked, or the file is rejected" {
+  cut_short = "1.CR3 12 ff A 05"
+  expect verdict([raw], [cut_short, "x.CR3 30 a1"]) == :safe
+  expect verdict([raw], [cut_short], [raw]) == :safe
+}

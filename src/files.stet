@@ -10,7 +10,7 @@ pub data Entry {
   base: Text,       // The path in lower case, with no extension.
   extension: Text,  // In lower case.
   kind: Kind,
-  size: u64,
+  size: Size,
   checksum: Text?,  // In lower-case hex.
   capture: Capture?,
   modified: Stamp?,
@@ -21,7 +21,7 @@ pub type File = Frozen<Entry>
 
 pub fn new(
   path: Str,
-  size: u64,
+  size: Size,
   take checksum: Text?,
   take capture: Capture? = none,
   modified: Stamp? = none,

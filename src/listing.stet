@@ -36,10 +36,11 @@ fn read_rows(text: Str) -> List<File> {
 
 fn read_file(row: csv.Reader) -> File {
   path = cell(row, "path") else fail invalid(row, "the path is blank")
-  size = (cell(row, "size") else "").to_u64()
-    else fail invalid(row, "the size isn't a whole number of bytes")
+  size = read_size(row) else fail invalid(row, "the size isn't a whole number of bytes")
   files.new(path, size, read_checksum(row), read_capture(row), read_time(row, "modified"))
 }
+
+fn read_size(row: csv.Reader) -> Size? { Size.of(try (try cell(row, "size")).to_u64()) }
 
 // Raw files often have the same size, so a placeholder such as ERROR or 0 must never match itself.
 fn read_checksum(row: csv.Reader) -> Text? {

@@ -4,8 +4,7 @@
 import cli
 import io
 import system
-import ./audit
-import ./copies { Copies }
+import ./audit { Evidence }
 import ./files { File }
 import ./listing
 import ./report
@@ -52,11 +51,12 @@ fn refuse_self_comparison(options: Options) fails BadInput {
 fn audit_cards(options: Options) -> List<report.Card> fails BadInput {
   refuse_self_comparison(options)
   cards = options.cards.map(file => read_listing(file))
-  backup = Copies.new(read_listing(options.backup))
-  rejects = Copies.new(options.rejects.flat_map(file => read_listing(file)))
+  backup = read_listing(options.backup)
+  rejects = options.rejects.flat_map(file => read_listing(file))
+  evidence = Evidence.new(backup, rejects, cards.flat_map(card => card))
   List.filled_by(cards.size, index => report.Card {
     name: options.cards[index].text(),
-    audit: audit.of_card(cards[index], backup, rejects),
+    audit: evidence.audit(cards[index]),
   })
 }
 

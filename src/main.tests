@@ -55,6 +55,47 @@ test "--pairs shows the renames and the rejects" with scenarios {
   })
 }
 
+test "each kind of bad upload is listed with what's wrong" with scenarios {
+  stdout = """
+    a: DO NOT WIPE
+      6 exposures, 6 originals: 0 backed up, 0 rejected, 6 at risk
+      Missing originals:
+        1.CR3 (its preview is backed up as s1.JPG; perhaps truncated as s1.CR3, 0 of 30 bytes)
+      Truncated uploads:
+        2.CR3 -> s2.CR3 (1,024 of 30,000 bytes)
+      Backups that differ:
+        3.CR3 -> s3.CR3 (another checksum)
+        4.CR3 -> s4.CR3 (larger than the original)
+      Originals that can't be verified:
+        5.CR3 -> s5.CR3 (no checksum for the backup)
+        6.CR3 (no checksum for the card's file)
+
+    Can be reused: none
+    Keep for now:  a
+
+    """
+  with_listings(() => {
+    write_file("a", csv_of([
+      "1.CR3 30 a1 A 01",
+      "1.JPG 9 b1 A 01",
+      "2.CR3 30000 a2 A 02.5",
+      "4.CR3 30 a4 A 04.5",
+      "3.CR3 30 a3 A 03.5",
+      "5.CR3 30 a5 A 05.5",
+      "6.CR3 30 -",
+    ]))
+    write_file("backup", csv_of([
+      "s1.CR3 0 f1",
+      "s1.JPG 9 b1 A 01",
+      "s2.CR3 1024 f2 A 02.5",
+      "s3.CR3 30 f3 A 03.5",
+      "s4.CR3 31 f4 A 04.5",
+      "s5.CR3 30 - A 05.5",
+    ]))
+    expect run_command("a --backup backup") == CommandResult { exit_code: 1, stdout }
+  })
+}
+
 test "several listings of rejects add up" with scenarios {
   with_listings(() => {
     write_file("more", csv_of(["x.CR3 30 c1"]))

@@ -1,6 +1,8 @@
 // Words the audits for the photographer.
 import printf
 import ./audit { Audit, Verdict }
+import ./files { File }
+import ./uploads { Hints, Trouble }
 
 pub data Card { name: Text, audit: Audit }
 
@@ -28,6 +30,9 @@ table headline(verdict: Verdict) -> Str {
 // These are printed in this order.
 table Section | title: Str {
   missing     | "Missing originals"
+  truncated   | "Truncated uploads"
+  differs     | "Backups that differ"
+  unverified  | "Originals that can't be verified"
   paired      | "Backed up"
   rejected    | "Rejected"
 }
@@ -61,6 +66,34 @@ fn original_item(original: audit.Original) -> Item {
   match original.fate {
     :backed_up(found) => Item { section: :paired, text: "{path} -> {found.path}" }
     :rejected => Item { section: :rejected, text: path }
-    :at_risk => Item { section: :missing, text: path }
+    :at_risk(trouble) => trouble_item(original.file, trouble)
   }
+}
+
+fn trouble_item(file: File, trouble: Trouble) -> Item {
+  (section, detail): (Section, Text) = match trouble {
+    :missing(hints) => (:missing, hints_text(hints, file))
+    :truncated(upload) => (:truncated, " -> {upload.path} ({sizes(upload, file)})")
+    :differs(upload) if upload.size == file.size =>
+      (:differs, " -> {upload.path} (another checksum)")
+    :differs(upload) => (:differs, " -> {upload.path} (larger than the original)")
+    :unverified(some(upload)) => (:unverified, " -> {upload.path} (no checksum for the backup)")
+    :unverified(none) => (:unverified, " (no checksum for the card's file)")
+  }
+
+  Item { section, text: file.path + detail }
+}
+
+fn hints_text(hints: Hints, file: File) -> Text {
+  var notes = List<Text>()
+  if hints.preview is some(preview) { notes.push("its preview is backed up as {preview.path}") }
+  if hints.suspect is some(suspect) {
+    notes.push("perhaps truncated as {suspect.path}, {sizes(suspect, file)}")
+  }
+
+  if notes.is_empty() { "" } else { " ({notes.join("; ")})" }
+}
+
+fn sizes(upload: File, file: File) -> Text {
+  "{upload.size.with_commas()} of {file.size.with_commas()} bytes"
 }

@@ -1,0 +1,120 @@
+// Works out what went wrong with an original that has no backup. Nothing here can clear a card.
+import ./copies { Copies }
+import ./exposures { Exposure }
+import ./files { File }
+
+pub type Trouble =
+  | missing(Hints)
+  | truncated(File)
+  | differs(File)
+  | unverified(File?)  // A checksum is unknown: this upload's, or with none, the card's.
+
+// `suspect` is a smaller upload that may be the original, or may be another frame.
+pub data Hints { preview: File?, suspect: File? }
+
+// A camera, and a second on its clock.
+type Second = (Text, Int)
+
+// A stray is a file in the backup that's a copy of nothing on the cards, so may be a bad upload.
+pub type Uploads {
+  strays_by_second: Map<Second?, List<File>>,
+  strays_by_base: Map<Text, List<File>>,
+  card_files_by_second: Map<Second?, List<File>>,
+}
+
+pub fn Uploads.new(backup: [File], card_files: [File]) -> Uploads {
+  // An empty file is a copy of every other, which says nothing about where it came from.
+  known =
+    Set.of(card_files.filter(file => file.size > 0 and file.checksum is not none).map(contents))
+  strays = backup.filter(file => not known.has(contents(file)))
+  Uploads {
+    strays_by_second: strays.group_by(second_of),
+    strays_by_base: strays.group_by(file => file.base),
+    card_files_by_second: card_files.group_by(second_of),
+  }
+}
+
+fn contents(file: File) -> (Size, Text?) { (file.size, file.checksum) }
+
+fn second_of(file: File) -> Second? {
+  file.capture.map(details => (details.camera, details.taken.second))
+}
+
+fn in_second_of(file: File, index: Map<Second?, List<File>>) -> [File] {
+  from index
+
+  second = second_of(file) else return []
+  if index.get(second) is some(found) { found } else { [] }
+}
+
+// `file` is one of the exposure's originals, and has no copy in the backup.
+pub fn Uploads.trouble_with(self, file: File, exposure: Exposure, backup: Copies) -> Trouble {
+  if file.checksum is none { return :unverified(none) }
+
+  // Some services list the checksum that was announced, and the size that arrived.
+  if backup.with_checksum_of(file).first() is some(upload) { return fault_of(upload, file) }
+
+  preview_copies = copies_of(exposure.previews, backup)
+  landmarks = (preview_copies + copies_of(exposure.originals, backup)).map(found => found.base)
+  candidates = @candidates_for(file, landmarks)
+  if candidates.first_where(stray => @is_upload_of(stray, file, landmarks)) is some(upload) {
+    return fault_of(upload, file)
+  }
+
+  :missing(Hints {
+    preview: preview_copies.first(),
+    suspect: candidates.first_where(stray => stray.size < file.size),
+  })
+}
+
+fn copies_of(members: [File], backup: Copies) -> List<File> {
+  members.filter(file => file.size > 0).flat_map(file => backup.all_of(file))
+}
+
+// `landmarks` are the names under which the exposure's other files were backed up.
+fn Uploads.candidates_for(self, file: File, landmarks: [Text]) -> List<File> {
+  beside = landmarks.flat_map(base => @strays_by_base.get(base) else [])
+  (beside + in_second_of(file, @strays_by_second)).filter(stray => {
+    has_format_of(stray, file) and files.likeness(stray, file) != :different
+  })
+}
+
+// An unfinished upload may still have a name such as IMG_1.CR3.partial.
+fn has_format_of(stray: File, file: File) -> Bool {
+  stray.extension == file.extension
+    or (stray.kind is :other and stray.stem().split('.').has(file.extension))
+}
+
+fn Uploads.is_upload_of(self, stray: File, file: File, landmarks: [Text]) -> Bool {
+  // A name isn't enough to pair two files, and neither is a second.
+  claim if result {
+    stray.capture is some(a)
+      and file.capture is some(b)
+      and a.camera == b.camera
+      and a.taken.second == b.taken.second
+      and (a.compare(b) is :same_frame or stray.stem() == file.stem() or landmarks.has(stray.base))
+  }
+
+  likeness = files.likeness(stray, file) else return false
+  is_named_alike = stray.stem() == file.stem() or landmarks.has(stray.base)
+  match likeness {
+    :different => false
+    :same_second => is_named_alike
+    :same_frame => is_named_alike or not @fits_another(stray, file)
+  }
+}
+
+// A fast burst can repeat a fraction of a second, and some cameras always write the same one.
+fn Uploads.fits_another(self, stray: File, file: File) -> Bool {
+  in_second_of(file, @card_files_by_second).any(other => {
+    other.extension == file.extension
+      and other.checksum != file.checksum
+      and files.likeness(stray, other) != :different
+  })
+}
+
+fn fault_of(upload: File, file: File) -> Trouble {
+  if upload.size < file.size { return :truncated(upload) }
+  if upload.size == file.size and upload.checksum is none { return :unverified(upload) }
+  :differs(upload)
+}
