@@ -1,18 +1,24 @@
 // Decides what has become of each original on a card, and whether the card can be wiped.
 import ./copies { Copies }
+import ./edits { SavedEdits, UnsavedEdit }
 import ./exposures { Exposure }
 import ./files { File }
 import ./terms
 import ./uploads { Trouble, Uploads }
 
-pub type Verdict = safe | originals_at_risk | nothing_listed
+pub type Verdict = safe | edits_at_risk | originals_at_risk | nothing_listed
 pub type Fate = backed_up(File) | rejected | at_risk(Trouble)
 pub data Original { file: File, fate: Fate }
 
-pub data Audit { verdict: Verdict, exposure_count: Int, originals: List<Original> }
+pub data Audit {
+  verdict: Verdict,
+  exposure_count: Int,
+  originals: List<Original>,
+  edits: List<UnsavedEdit>,
+}
 
 // The backup and the rejects, indexed once for all of the cards.
-pub type Evidence { backup: Copies, rejects: Copies, uploads: Uploads }
+pub type Evidence { backup: Copies, rejects: Copies, uploads: Uploads, saved_edits: SavedEdits }
 
 pub fn Evidence.new(
   take backup: List<File>,
@@ -23,6 +29,7 @@ pub fn Evidence.new(
 
   Evidence {
     uploads: Uploads.new(backup, card_files),
+    saved_edits: SavedEdits.new(backup, rejects),
     backup: Copies.new(backup),
     rejects: Copies.new(rejects),
   }
@@ -56,15 +63,27 @@ pub fn Evidence.audit(self, card: [File]) -> Audit {
     }
   }
 
+  // Nothing else holds a card, apart from an empty listing or an edit that's named.
+  claim if card.size > 0 and result.verdict is not :originals_at_risk {
+    result.verdict == if result.edits.is_empty() { :safe } else { :edits_at_risk }
+  }
+
   grouping = exposures.group(card)
   originals = grouping.exposures.flat_map(exposure => @fates_of(exposure))
-  Audit { verdict: verdict_on(card, originals), exposure_count: grouping.exposures.size, originals }
+  unsaved = grouping.exposures.flat_map(exposure => @unsaved_edits_of(exposure))
+    + grouping.loose_edits.filter_map(file => @saved_edits.unsaved(file, [], @backup))
+  Audit {
+    verdict: verdict_on(card, originals, unsaved),
+    exposure_count: grouping.exposures.size,
+    originals,
+    edits: unsaved,
+  }
 }
 
-fn verdict_on(card: [File], originals: [Original]) -> Verdict {
+fn verdict_on(card: [File], originals: [Original], unsaved: [UnsavedEdit]) -> Verdict {
   if card.is_empty() { return :nothing_listed }
   if originals.any(original => original.fate is :at_risk(_)) { return :originals_at_risk }
-  :safe
+  if unsaved.is_empty() { :safe } else { :edits_at_risk }
 }
 
 fn Evidence.fates_of(self, exposure: Exposure) -> List<Original> {
@@ -78,4 +97,20 @@ fn Evidence.fate_of(self, file: File, exposure: Exposure) -> Fate {
   if @backup.all_of(file).first() is some(found) { return :backed_up(found) }
   if not @rejects.all_of(file).is_empty() { return :rejected }
   :at_risk(@uploads.trouble_with(file, exposure, @backup))
+}
+
+fn Evidence.unsaved_edits_of(self, exposure: Exposure) -> List<UnsavedEdit> {
+  if exposure.edits.is_empty() { return [] }
+  originals = @fates_of(exposure)
+  if originals.all(original => original.fate is :rejected) { return [] }
+
+  homes = @backup.traces_of(exposure.originals) + originals.filter_map(original => {
+    if original.fate is :at_risk(trouble) { trouble.upload() } else { none }
+  })
+
+  // An edit of the preview's copy says nothing about the work done on the raw file.
+  exposure.edits.filter_map(file => {
+    named = exposure.previews.filter(preview => file.named_format() == preview.extension)
+    @saved_edits.unsaved(file, @backup.traces_of(named) + homes, @backup)
+  })
 }

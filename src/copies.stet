@@ -30,6 +30,11 @@ pub fn Copies.all_of(self, file: File) -> List<File> {
   @with_checksum_of(file).filter(other => other.size == file.size)
 }
 
+// Returns the copies that show where these files went. An empty file is a copy of every other.
+pub fn Copies.traces_of(self, members: [File]) -> List<File> {
+  members.filter(file => file.size > 0).flat_map(file => @all_of(file))
+}
+
 // A picture with a raw file's checksum is misnamed or mislisted, and neither is worth a card.
 fn can_stand_in(other: File, file: File) -> Bool {
   file.kind is not :raw or other.kind is not :picture

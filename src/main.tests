@@ -96,6 +96,29 @@ test "each kind of bad upload is listed with what's wrong" with scenarios {
   })
 }
 
+test "edits that would be lost hold a card whose originals are safe" with scenarios {
+  stdout = """
+    a: SAVE THE EDITS FIRST (the originals are safe)
+      1 exposure, 1 original: 1 backed up, 0 rejected, 0 at risk
+      Edits newer than their backups:
+        1.xmp -> s.xmp
+      Other edits that may be lost:
+        1.acr (no backup)
+        1.dop -> s.dop (can't tell which is newer)
+        1.pp3 -> s.pp3 (perhaps truncated, 1 of 5 bytes)
+
+    Can be reused: none
+    Keep for now:  a
+
+    """
+  card = ["1.CR3 30 a1", "1.xmp 5 e1 - - 02", "1.pp3 5 e2", "1.dop 5 e3", "1.acr 5 e4"]
+  with_listings(() => {
+    write_file("a", csv_of(card))
+    write_file("backup", csv_of(["s.CR3 30 a1", "s.xmp 5 f1 - - 01", "s.pp3 1 f2", "s.dop 5 f3"]))
+    expect run_command("a --backup backup") == CommandResult { exit_code: 1, stdout }
+  })
+}
+
 test "several listings of rejects add up" with scenarios {
   with_listings(() => {
     write_file("more", csv_of(["x.CR3 30 c1"]))

@@ -1,6 +1,7 @@
 // Words the audits for the photographer.
 import printf
 import ./audit { Audit, Verdict }
+import ./edits { UnsavedEdit }
 import ./files { File }
 import ./uploads { Hints, Trouble }
 
@@ -23,6 +24,7 @@ fn names(cards: [Card]) -> Text {
 
 table headline(verdict: Verdict) -> Str {
   :safe              => "SAFE TO WIPE"
+  :edits_at_risk     => "SAVE THE EDITS FIRST (the originals are safe)"
   :originals_at_risk => "DO NOT WIPE"
   :nothing_listed    => "DO NOT WIPE (the listing is empty: was the card mounted?)"
 }
@@ -33,6 +35,8 @@ table Section | title: Str {
   truncated   | "Truncated uploads"
   differs     | "Backups that differ"
   unverified  | "Originals that can't be verified"
+  newer_edit  | "Edits newer than their backups"
+  other_edit  | "Other edits that may be lost"
   paired      | "Backed up"
   rejected    | "Rejected"
 }
@@ -42,6 +46,7 @@ data Item { section: Section, text: Text }
 fn card_lines(card: Card, shows_pairs: Bool) -> List<Text> {
   var lines: List<Text> = ["{card.name}: {headline(card.audit.verdict)}", "  {tally(card.audit)}"]
   items = card.audit.originals.map(original => original_item(original))
+    + card.audit.edits.map(unsaved => edit_item(unsaved))
   for section in Section.all {
     if section is :paired | :rejected and not shows_pairs { continue }
     entries = items.filter(item => item.section == section).map(item => "    {item.text}")
@@ -92,6 +97,18 @@ fn hints_text(hints: Hints, file: File) -> Text {
   }
 
   if notes.is_empty() { "" } else { " ({notes.join("; ")})" }
+}
+
+fn edit_item(unsaved: UnsavedEdit) -> Item {
+  (section, detail): (Section, Text) = match unsaved.worry {
+    :newer(version) => (:newer_edit, "-> {version.path}")
+    :no_backup => (:other_edit, "(no backup)")
+    :maybe_truncated(version) =>
+      (:other_edit, "-> {version.path} (perhaps truncated, {sizes(version, unsaved.file)})")
+    :unordered(version) => (:other_edit, "-> {version.path} (can't tell which is newer)")
+  }
+
+  Item { section, text: "{unsaved.file.path} {detail}" }
 }
 
 fn sizes(upload: File, file: File) -> Text {

@@ -9,6 +9,14 @@ pub type Trouble =
   | differs(File)
   | unverified(File?)  // A checksum is unknown: this upload's, or with none, the card's.
 
+// Returns the file in the backup that the original is known to have been uploaded as.
+pub fn Trouble.upload(self) -> File? {
+  match self {
+    :truncated(file) | :differs(file) | :unverified(some(file)) => file
+    :missing(_) | :unverified(none) => none
+  }
+}
+
 // `suspect` is a smaller upload that may be the original, or may be another frame.
 pub data Hints { preview: File?, suspect: File? }
 
@@ -54,8 +62,8 @@ pub fn Uploads.trouble_with(self, file: File, exposure: Exposure, backup: Copies
   // Some services list the checksum that was announced, and the size that arrived.
   if backup.with_checksum_of(file).first() is some(upload) { return fault_of(upload, file) }
 
-  preview_copies = copies_of(exposure.previews, backup)
-  landmarks = (preview_copies + copies_of(exposure.originals, backup)).map(found => found.base)
+  preview_copies = backup.traces_of(exposure.previews)
+  landmarks = (preview_copies + backup.traces_of(exposure.originals)).map(found => found.base)
   candidates = @candidates_for(file, landmarks)
   if candidates.first_where(stray => @is_upload_of(stray, file, landmarks)) is some(upload) {
     return fault_of(upload, file)
@@ -65,10 +73,6 @@ pub fn Uploads.trouble_with(self, file: File, exposure: Exposure, backup: Copies
     preview: preview_copies.first(),
     suspect: candidates.first_where(stray => stray.size < file.size),
   })
-}
-
-fn copies_of(members: [File], backup: Copies) -> List<File> {
-  members.filter(file => file.size > 0).flat_map(file => backup.all_of(file))
 }
 
 // `landmarks` are the names under which the exposure's other files were backed up.

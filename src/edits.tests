@@ -1,0 +1,64 @@
+import ./audit { Evidence }
+import ./samples { listed }
+
+fn worries(card_rows: [Str], backup: [Str], rejects: [Str] = []) -> Text {
+  card = listed(card_rows)
+  found = Evidence.new(listed(backup), listed(rejects), card).audit(card).edits
+  found
+    .map(unsaved => match unsaved.worry {
+      :no_backup => "no backup"
+      :newer(version) => "newer than {version.path}"
+      :maybe_truncated(version) => "larger than {version.path}"
+      :unordered(version) => "unlike {version.path}"
+    })
+    .join(", ")
+}
+
+const raw = "1.CR3 30 a1 A 05.5"
+const preview = "1.JPG 9 b1 A 05.5"
+const xmp = "1.xmp 5 e1 - - 10"
+const raw_copy = "x.CR3 30 a1"
+
+test "an edit is saved by a copy of any age, or by a later version that's no smaller" {
+  saved = each("x.xmp 5 e1 - - 01", "x.CR3.xmp 5 e1", "edits/z.xmp 5 e1", "x.xmp 5 e2 - - 11")
+  expect worries([raw, xmp], [raw_copy, saved]) == ""
+}
+
+test "an edit is compared with the latest version beside its renamed original" {
+  twice = [raw_copy, "x.xmp 9 e2 - - 08", "y.CR3 30 a1", "y.xmp 9 e3 - - 09"]
+  expect worries([raw, xmp], twice) == "newer than y.xmp"
+  expect worries([raw, xmp], ["x.CR3 12 ff A 05.5", "x.xmp 9 e2 - - 09"]) == "newer than x.xmp"
+}
+
+test "a version isn't trusted if it's smaller, or isn't known to be later" {
+  expect worries([raw, xmp], [raw_copy, "x.xmp 4 e2 - - {each("10", "11", "-")}"])
+    == "larger than x.xmp"
+  expect worries([raw, xmp], [raw_copy, "x.xmp 5 e2 - - {each("10", "-")}"]) == "unlike x.xmp"
+}
+
+test "another exposure's edit doesn't count, even with the same name or bytes" {
+  other = ["1.CR3 30 a2", each("1.xmp 5 e2 - - 11", xmp)]
+  expect worries([raw, xmp], [raw_copy] + other) == "no backup"
+  expect worries([raw, xmp], [raw_copy], other) == "no backup"
+}
+
+test "an edit of the preview, or another program's, doesn't replace the raw file's" {
+  later = each("x.JPG.xmp 9 e2 - - 11", "x.pp3 9 e2 - - 11", "web/x.xmp 9 e2 - - 11")
+  backup = ["x.CR3 30 a1 A 05.5", "x.JPG 9 b1 A 05.5", "web/x.JPG 9 b1", later]
+  expect worries([raw, preview, xmp], backup) == "no backup"
+}
+
+test "an edit that names the preview is found beside the preview's backup" {
+  card = [raw, preview, "1.JPG.xmp 5 e1 - - 10"]
+  expect worries(card, [raw_copy, "y.jpg 9 b1", "y.jpg.xmp 5 e2 - - 09"]) == "newer than y.jpg.xmp"
+}
+
+test "an edit is rejected with its exposure, or by itself" {
+  expect worries([raw, xmp], [], [raw]) == ""
+  expect worries([raw, xmp], [raw_copy], [xmp]) == ""
+}
+
+test "a loose edit needs a copy, which may be anywhere" {
+  expect worries([xmp], [raw_copy, "x.xmp 5 e1"]) == ""
+  expect worries([xmp], ["1.xmp 5 e2 - - 11"]) == "no backup"
+}
