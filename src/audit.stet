@@ -10,11 +10,15 @@ pub type Verdict = safe | edits_at_risk | originals_at_risk | nothing_listed
 pub type Fate = backed_up(File) | rejected | at_risk(Trouble)
 pub data Original { file: File, fate: Fate }
 
+// These are worth knowing about, but hold no card, since the raw file can make another.
+pub data TruncatedPreview { file: File, upload: File }
+
 pub data Audit {
   verdict: Verdict,
   exposure_count: Int,
   originals: List<Original>,
   edits: List<UnsavedEdit>,
+  truncated_previews: List<TruncatedPreview>,
 }
 
 // The backup and the rejects, indexed once for all of the cards.
@@ -77,6 +81,7 @@ pub fn Evidence.audit(self, card: [File]) -> Audit {
     exposure_count: grouping.exposures.size,
     originals,
     edits: unsaved,
+    truncated_previews: grouping.exposures.flat_map(exposure => @truncated_previews_of(exposure)),
   }
 }
 
@@ -112,5 +117,12 @@ fn Evidence.unsaved_edits_of(self, exposure: Exposure) -> List<UnsavedEdit> {
   exposure.edits.filter_map(file => {
     named = exposure.previews.filter(preview => file.named_format() == preview.extension)
     @saved_edits.unsaved(file, @backup.traces_of(named) + homes, @backup)
+  })
+}
+
+fn Evidence.truncated_previews_of(self, exposure: Exposure) -> List<TruncatedPreview> {
+  exposure.previews.filter_map(file => {
+    :at_risk(:truncated(upload)) = @fate_of(file, exposure) else return none
+    TruncatedPreview { file, upload }
   })
 }

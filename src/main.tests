@@ -119,6 +119,23 @@ test "edits that would be lost hold a card whose originals are safe" with scenar
   })
 }
 
+test "a truncated preview is listed, and doesn't hold the card" with scenarios {
+  stdout = """
+    a: SAFE TO WIPE
+      2 exposures, 2 originals: 1 backed up, 1 rejected, 0 at risk
+      Truncated previews or smaller exports (these don't hold the card):
+        1.JPG -> s.JPG (4 of 9 bytes)
+
+    Can be reused: a
+    Keep for now:  none
+
+    """
+  with_listings(() => {
+    write_file("backup", csv_of(["s.CR3 30 a1 A 05", "s.JPG 4 ff A 05"]))
+    expect run_command("a --backup backup --rejects rejects") == CommandResult { stdout }
+  })
+}
+
 test "several listings of rejects add up" with scenarios {
   with_listings(() => {
     write_file("more", csv_of(["x.CR3 30 c1"]))

@@ -37,6 +37,7 @@ table Section | title: Str {
   unverified  | "Originals that can't be verified"
   newer_edit  | "Edits newer than their backups"
   other_edit  | "Other edits that may be lost"
+  preview     | "Truncated previews or smaller exports (these don't hold the card)"
   paired      | "Backed up"
   rejected    | "Rejected"
 }
@@ -47,6 +48,7 @@ fn card_lines(card: Card, shows_pairs: Bool) -> List<Text> {
   var lines: List<Text> = ["{card.name}: {headline(card.audit.verdict)}", "  {tally(card.audit)}"]
   items = card.audit.originals.map(original => original_item(original))
     + card.audit.edits.map(unsaved => edit_item(unsaved))
+    + card.audit.truncated_previews.map(preview => preview_item(preview))
   for section in Section.all {
     if section is :paired | :rejected and not shows_pairs { continue }
     entries = items.filter(item => item.section == section).map(item => "    {item.text}")
@@ -109,6 +111,11 @@ fn edit_item(unsaved: UnsavedEdit) -> Item {
   }
 
   Item { section, text: "{unsaved.file.path} {detail}" }
+}
+
+fn preview_item(preview: audit.TruncatedPreview) -> Item {
+  (file, upload) = (preview.file, preview.upload)
+  Item { section: :preview, text: "{file.path} -> {upload.path} ({sizes(upload, file)})" }
 }
 
 fn sizes(upload: File, file: File) -> Text {

@@ -55,7 +55,7 @@ fn in_second_of(file: File, index: Map<Second?, List<File>>) -> [File] {
   if index.get(second) is some(found) { found } else { [] }
 }
 
-// `file` is one of the exposure's originals, and has no copy in the backup.
+// `file` belongs to the exposure, and has no copy in the backup.
 pub fn Uploads.trouble_with(self, file: File, exposure: Exposure, backup: Copies) -> Trouble {
   if file.checksum is none { return :unverified(none) }
 
