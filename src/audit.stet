@@ -116,7 +116,7 @@ fn Evidence.unsaved_edits_of(self, exposure: Exposure) -> List<UnsavedEdit> {
   // An edit of the preview's copy says nothing about the work done on the raw file.
   exposure.edits.filter_map(file => {
     named = exposure.previews.filter(preview => file.named_format() == preview.extension)
-    @saved_edits.unsaved(file, @backup.traces_of(named) + homes, @backup)
+    @saved_edits.unsaved(file, @backup.traces_of(named) + copy homes, @backup)
   })
 }
 

@@ -65,7 +65,8 @@ fn tally(checked: Audit) -> Text {
   at_risk = originals.size - backed_up - rejected
   "{checked.exposure_count.with_noun("exposure", "exposures")}, "
     + "{originals.size.with_noun("original", "originals")}: "
-    + "{backed_up} backed up, {rejected} rejected, {at_risk} at risk"
+    + "{backed_up.with_commas()} backed up, {rejected.with_commas()} rejected, "
+    + "{at_risk.with_commas()} at risk"
 }
 
 fn original_item(original: audit.Original) -> Item {
