@@ -99,8 +99,8 @@ fn Evidence.fate_of(self, file: File, exposure: Exposure) -> Fate {
   claim (result is :at_risk(_))
     == not (terms.has_match(file, @backup.listed) or terms.has_match(file, @rejects.listed))
 
-  if @backup.all_of(file).first() is some(found) { return :backed_up(found) }
-  if not @rejects.all_of(file).is_empty() { return :rejected }
+  if @backup.first_of(file) is some(found) { return :backed_up(found) }
+  if @rejects.has(file) { return :rejected }
   :at_risk(@uploads.trouble_with(file, exposure, @backup))
 }
 

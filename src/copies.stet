@@ -17,22 +17,39 @@ pub fn Copies.new(take listed: List<File>) -> Copies {
   Copies { listed, by_checksum }
 }
 
-// Returns the files that could take this one's place, whatever their size.
-pub fn Copies.with_checksum_of(self, file: File) -> List<File> {
-  if file.checksum is none { return [] }
-  found = @by_checksum.get(file.checksum) else return []
-  found.filter(other => can_stand_in(other, file))
+// This stops at the first, since a backup can have thousands of editing files with the same bytes.
+pub fn Copies.first_of(self, file: File) -> File? {
+  claim (result is not none) == terms.has_match(file, @listed)
+
+  @with_checksum_of(file).first_where(other => is_whole_copy(other, file))
 }
 
-pub fn Copies.all_of(self, file: File) -> List<File> {
-  claim result.is_empty() == not terms.has_match(file, @listed)
+pub fn Copies.has(self, file: File) -> Bool { @first_of(file) is not none }
 
-  @with_checksum_of(file).filter(other => other.size == file.size)
+// Returns a file that has this one's checksum, whatever its size.
+pub fn Copies.first_of_any_size(self, file: File) -> File? {
+  @with_checksum_of(file).first_where(other => can_stand_in(other, file))
 }
 
 // Returns the copies that show where these files went. An empty file is a copy of every other.
 pub fn Copies.traces_of(self, members: [File]) -> List<File> {
-  members.filter(file => file.size > 0).flat_map(file => @all_of(file))
+  members.filter(file => file.size > 0).flat_map(file => {
+    @with_checksum_of(file).filter(other => is_whole_copy(other, file))
+  })
+}
+
+fn Copies.with_checksum_of(self, file: File) -> [File] {
+  from self
+
+  if file.checksum is not none and @by_checksum.get(file.checksum) is some(found) {
+    found
+  } else {
+    []
+  }
+}
+
+fn is_whole_copy(other: File, file: File) -> Bool {
+  other.size == file.size and can_stand_in(other, file)
 }
 
 // A picture with a raw file's checksum is misnamed or mislisted, and neither is worth a card.

@@ -39,11 +39,11 @@ pub fn SavedEdits.new(backup: [File], rejects: [File]) -> SavedEdits {
 
 // `homes` are the files in the backup that the edit's exposure was uploaded as.
 pub fn SavedEdits.unsaved(self, file: File, homes: [File], backup: Copies) -> UnsavedEdit? {
-  if not @loose_in_backup.all_of(file).is_empty() { return none }
-  if not @loose_in_rejects.all_of(file).is_empty() { return none }
+  if @loose_in_backup.has(file) { return none }
+  if @loose_in_rejects.has(file) { return none }
 
   // With no exposure to look beside, the bytes are all that there is to save.
-  if homes.is_empty() and not backup.all_of(file).is_empty() { return none }
+  if homes.is_empty() and backup.has(file) { return none }
 
   versions = homes.flat_map(home => @versions_beside(home, file))
   UnsavedEdit { file, worry: try worry_about(file, versions) }

@@ -60,7 +60,7 @@ pub fn Uploads.trouble_with(self, file: File, exposure: Exposure, backup: Copies
   if file.checksum is none { return :unverified(none) }
 
   // Some services list the checksum that was announced, and the size that arrived.
-  if backup.with_checksum_of(file).first() is some(upload) { return fault_of(upload, file) }
+  if backup.first_of_any_size(file) is some(upload) { return fault_of(upload, file) }
 
   preview_copies = backup.traces_of(exposure.previews)
   landmarks = (preview_copies + backup.traces_of(exposure.originals)).map(found => found.base)

@@ -1,0 +1,17 @@
+#!/bin/sh
+# Editing files that hold only a rating can all have the same bytes. Looking through all of them for
+# each edit would take minutes here, and the run should take about a second.
+set -eu
+
+listing() {
+  awk -v prefix="$1" -v count="$2" 'BEGIN {
+    print "path,size,checksum"
+    for (i = 1; i <= count; i++) printf "%s%d.CR3,30,%x\n%s%d.xmp,5,ee\n", prefix, i, i, prefix, i
+    for (i = 1; i <= count; i++) printf "loose/%s%d.xmp,5,ee\n", prefix, i
+  }'
+}
+
+listing IMG_ 20000 > card.csv
+listing smith- 200000 > backup.csv
+timeout 45 "$PROGRAM" card.csv --backup backup.csv > out
+grep -qxF 'card.csv: SAFE TO WIPE' out
