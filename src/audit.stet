@@ -42,7 +42,7 @@ pub fn Evidence.new(
 pub fn Evidence.audit(self, card: [File]) -> Audit {
   // No original is lost by wiping a card that's cleared.
   claim if result.verdict is :safe {
-    card.size > 0 and every file in card {
+    every file in card {
       not terms.is_at_risk(file, card, @backup.listed, @rejects.listed)
     }
   }
@@ -67,8 +67,9 @@ pub fn Evidence.audit(self, card: [File]) -> Audit {
     }
   }
 
-  // Nothing else holds a card, apart from an empty listing or an edit that's named.
-  claim if card.size > 0 and result.verdict is not :originals_at_risk {
+  // Nothing else holds a card, apart from a listing with no work in it, or an edit that's named.
+  claim (result.verdict is :nothing_listed) == every file in card { file.kind is :housekeeping }
+  claim if result.verdict is :safe | :edits_at_risk {
     result.verdict == if result.edits.is_empty() { :safe } else { :edits_at_risk }
   }
 
@@ -86,7 +87,8 @@ pub fn Evidence.audit(self, card: [File]) -> Audit {
 }
 
 fn verdict_on(card: [File], originals: [Original], unsaved: [UnsavedEdit]) -> Verdict {
-  if card.is_empty() { return :nothing_listed }
+  // The folder where a card should have been mounted is empty, or has only a .DS_Store.
+  if card.all(file => file.kind is :housekeeping) { return :nothing_listed }
   if originals.any(original => original.fate is :at_risk(_)) { return :originals_at_risk }
   if unsaved.is_empty() { :safe } else { :edits_at_risk }
 }

@@ -44,7 +44,10 @@ test "a video, an unknown file or a picture with no raw file needs a backup" {
   expect verdict([raw, original], [raw, original]) == :safe
 }
 
-test "an empty listing isn't cleared" { expect verdict([], [raw]) == :nothing_listed }
+test "a listing that's empty, or has only housekeeping, isn't cleared" {
+  expect verdict([], [raw]) == :nothing_listed
+  expect verdict([".DS_Store 6 dd"], [raw]) == :nothing_listed
+}
 
 test "a failed upload doesn't matter if another worked, or the file is rejected" {
   cut_short = "1.CR3 12 ff A 05"

@@ -148,7 +148,7 @@ test "an empty card listing is held" with scenarios {
     write_file("a", csv_of([]))
     result = run_command("a --backup backup")
     expect result.exit_code == 1
-      and result.stdout.starts_with("a: DO NOT WIPE (the listing is empty")
+      and result.stdout.starts_with("a: DO NOT WIPE (no photos are listed")
   })
 }
 

@@ -26,7 +26,7 @@ table headline(verdict: Verdict) -> Str {
   :safe              => "SAFE TO WIPE"
   :edits_at_risk     => "SAVE THE EDITS FIRST (the originals are safe)"
   :originals_at_risk => "DO NOT WIPE"
-  :nothing_listed    => "DO NOT WIPE (the listing is empty: was the card mounted?)"
+  :nothing_listed    => "DO NOT WIPE (no photos are listed: was the card mounted?)"
 }
 
 // These are printed in this order.
