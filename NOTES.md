@@ -8,7 +8,8 @@
   A name isn't enough: it changes in the rename, and comes round again on the next shoot.
 - **What's an original, besides a raw file?** Anything that isn't known to be a preview, an editing
   file or housekeeping. That takes in videos, unknown formats and JPEGs that have no raw file.
-- **Is an empty card listing cleared?** No. A card that wasn't mounted gives the same listing.
+- **Is an empty card listing cleared?** No, and nor is one that has only housekeeping. A card that
+  wasn't mounted gives the same listing.
 
 ## Rules that must always hold
 1. I'm never told to wipe a card that holds an original which I haven't rejected, and which has no
@@ -19,3 +20,27 @@
 5. Every original at risk is named, and so is every edit that's newer than its backup.
 6. A listing that can't be understood clears no card.
 7. The command never changes or deletes a file.
+
+## Other rules
+- Housekeeping is `*.CTG`, `*.DSC`, `._*`, `.DS_Store` and `Thumbs.db`. It needs no backup.
+  src/files.stet lists the extensions of raw files, pictures and editing files.
+- Names are compared without regard to ASCII case or the kind of slash.
+- A picture is a preview only beside a raw file that isn't empty, with the same folder, name and
+  capture details. A preview needs no backup, and a truncated one is listed but holds no card.
+- An unknown checksum matches nothing, and one of all zeros is unknown.
+- A file that's both backed up and rejected counts as backed up.
+- A bad upload is paired with its original by the checksum. Otherwise it needs the same format,
+  camera and second, and also one of these: the same name, the name of the preview's backup, or a
+  fraction of a second or a shot number that fits no other frame on the cards. With less than that,
+  the original is missing, and a smaller upload may be named as "perhaps truncated".
+- A good backup of any file on the cards is never paired by its capture details with another file.
+- An editing file belongs to the image that it's named after, and to the raw file if there's a
+  choice. It's loose if that gives no exposure or several, or if their capture details disagree.
+- An edit is saved by a copy beside its original's backup, or by a loose copy. A later version there
+  that's no smaller also saves it. A smaller one could be a truncated upload, so doesn't.
+- An edit that's loose on the card, or whose original can't be found, is saved by a copy anywhere.
+- To give up an edit and keep its original, list just the edit among the rejects.
+- A time with a zone is never compared with one that has none.
+- One bad row, or a path that's listed twice, stops the run with no verdicts. So does giving the
+  same file as a card and as the backup or the rejects.
+- Control characters in a name are shown as U+FFFD.
