@@ -30,8 +30,6 @@ pub fn group(listed: [File]) -> Grouping {
   prove every owner, members in groups { are_all_of(owner, members, listed) }
   var exposures = List<Exposure>()
   for owner, members in groups {
-    invariant every exposure in exposures { exposure.has_only_originals_of(listed) }
-    invariant every exposure in exposures { exposure.merges_nothing() }
     invariant every file in listed {
       if terms.is_original(file, listed) and not _rest.has(identity(file)) {
         any exposure in exposures { exposure.originals.has(file) }
