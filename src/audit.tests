@@ -33,6 +33,35 @@ test "a preview stands in for its raw file neither as a backup nor as a reject" 
   expect verdict([raw, preview], [stand_in], [stand_in]) == :originals_at_risk
 }
 
+test "no maker's raw file is cleared by its preview, or passes for another's preview" {
+  formats = "3FR ARW CR2 CR3 CRW DNG ERF FFF GPR IIQ MEF MOS MRW NEF NRW ORF PEF RAF RAW RW2 RWL "
+    + "SR2 SRF SRW X3F"
+  for format in formats.words() {
+    other_raw = "1.{format} 40 a2 A 05"
+    expect verdict([other_raw, preview], [preview, "x.JPG 40 a2"]) == :originals_at_risk
+    expect verdict([other_raw, preview], [other_raw]) == :safe
+    if format != "CR3" {
+      expect verdict([raw, other_raw], [raw]) == :originals_at_risk
+    }
+  }
+}
+
+test "every kind of picture can be a preview, and every kind of edit needs saving" {
+  for format in "JPG JPEG HEIC HEIF HIF".words() {
+    expect verdict([raw, "1.{format} 9 b1 A 05"], [raw]) == :safe
+  }
+
+  for format in "XMP AAE ACR COS DOP DR4 NKSC ON1 PP3".words() {
+    expect verdict([raw, "1.{format} 5 e1"], [raw]) == :edits_at_risk
+  }
+}
+
+test "a video, a voice memo or a scan beside a raw file is neither a preview nor housekeeping" {
+  for format in "MOV MP4 MXF CRM MTS WAV TIF TIFF PNG PSD".words() {
+    expect verdict([raw, "1.{format} 90 c1 A 05"], [raw]) == :originals_at_risk
+  }
+}
+
 test "a reject is known by its contents, and not by its file number" {
   expect verdict([raw, preview], [], ["bin/x.CR3 30 a1"]) == :safe
   expect verdict([raw], [], ["1.CR3 30 a2 A 05"]) == :originals_at_risk

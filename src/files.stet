@@ -1,20 +1,25 @@
 // A listed file, and what its name says about it.
 import ./capture { Capture, Likeness, Stamp }
+import ./terms
 
 // A `picture` is a preview if it has a raw file, and otherwise an original. `other` is a video or
 // an unknown format, and is always an original.
 pub type Kind = raw | picture | edit_file | housekeeping | other
 
-pub data Entry {
-  path: Text,
-  base: Text,       // The path in lower case, with no extension.
-  extension: Text,  // In lower case.
-  kind: Kind,
-  size: Size,
-  checksum: Text?,  // In lower-case hex.
-  capture: Capture?,
-  modified: Stamp?,
+pub type Entry {
+  pub readonly path: Text,
+  pub readonly base: Text,       // The path in lower case, with no extension.
+  pub readonly extension: Text,  // In lower case.
+  pub readonly kind: Kind,
+  pub readonly size: Size,
+  pub readonly checksum: Text?,  // In lower-case hex.
+  pub readonly capture: Capture?,
+  pub readonly modified: Stamp?,
 }
+  // Every claim about kinds and names rests on these, so no file can be made without them.
+  claim @kind == terms.kind_by_name(@path)
+  claim terms.is_base_of(@base, @path)
+  claim @extension == terms.format_in(@path)
 
 // Exposures, indexes and findings all share one copy of each entry.
 pub type File = Frozen<Entry>
@@ -26,6 +31,9 @@ pub fn new(
   take capture: Capture? = none,
   modified: Stamp? = none,
 ) -> File {
+  claim result.path == path and result.size == size and result.checksum == old checksum
+  claim result.capture == old capture and result.modified == modified
+
   lower = normalized(path)
   name = last_name(lower)
   (stem, suffix) = name.cut_last('.')

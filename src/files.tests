@@ -11,6 +11,12 @@ test "housekeeping is known by name, and anything unknown is kept" {
   expect named(each("a.MP4", "a.cr9", "cr3", "a.xmp/b", "._a/b.mov")).kind == :other
 }
 
+test "a name that only resembles housekeeping is kept" {
+  expect named(each("_DSC0001.ARW", "DSC.NEF", ".a.CR3", "a._b.CR3", "ctg/a.RAF")).kind == :raw
+  expect named(each("my thumbs.db", "DSC", "a.ctg.mov")).kind == :other
+  expect named(each("NIKON001.DSC", "a\\Thumbs.db")).kind == :housekeeping
+}
+
 test "a path is split the same way with either kind of slash" {
   file = named(each("DCIM/v1.2/IMG_1.JPEG", "DCIM\\v1.2\\IMG_1.JPG"))
   expect (file.base, file.stem(), file.extension) == ("dcim/v1.2/img_1", "img_1", "jpg")

@@ -1,5 +1,43 @@
 // The spec's terms, for claims. They share nothing with the code that's judged by them.
-import ./files { File }
+import ./files { File, Kind }
+
+// A path in lower case, with forward slashes.
+pub spec fn plain_path(path: Str) -> [u8] { path.lower_ascii().replace("\\", "/") }
+
+pub spec fn name_in(path: Str) -> [u8] {
+  plain = plain_path(path)
+  plain.cut_last('/').1 else plain
+}
+
+pub spec fn extension_in(path: Str) -> [u8] { name_in(path).cut_last('.').1 else "" }
+
+pub spec fn format_in(path: Str) -> [u8] {
+  opaque
+  extension = extension_in(path)
+  if extension == "jpeg" { "jpg" } else if extension == "tiff" { "tif" } else { extension }
+}
+
+// Whether `base` is the whole path, apart from the extension.
+pub spec fn is_base_of(base: Str, path: Str) -> Bool {
+  opaque
+  plain_path(path)
+    == if name_in(path).has('.') { base.bytes + "." + extension_in(path) } else { base.bytes }
+}
+
+pub spec fn kind_by_name(path: Str) -> Kind {
+  opaque
+  name = name_in(path)
+  if name.starts_with("._") or name == ".ds_store" or name == "thumbs.db" { return :housekeeping }
+  match extension_in(path) {
+    "ctg" | "dsc" => :housekeeping
+    "aae" | "acr" | "cos" | "dop" | "dr4" | "nksc" | "on1" | "pp3" | "xmp" => :edit_file
+    "heic" | "heif" | "hif" | "jpeg" | "jpg" => :picture
+    "cr2" | "cr3" | "crw" | "nef" | "nrw" | "arw" | "sr2" | "srf" | "raf" => :raw
+    "orf" | "rw2" | "raw" | "rwl" | "pef" | "srw" | "x3f" | "mrw" | "erf" => :raw
+    "3fr" | "fff" | "iiq" | "mef" | "mos" | "gpr" | "dng" => :raw
+    else => :other
+  }
+}
 
 // Two files are of one exposure if they share a folder, a name, a camera and a capture time.
 pub spec fn are_one_exposure(a: File, b: File) -> Bool {
