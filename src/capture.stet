@@ -1,11 +1,14 @@
 // Times as listings write them, and what the capture details of two files say about each other.
 import time
+import ./rows
 
 // A time without a zone is some clock's reading, which can't be compared with one that has a zone.
 pub data Stamp { second: Int, nanosecond: Int, has_zone: Bool }
 
 // Reads 2026-06-20T14:30:05, or EXIF's 2026:06:20 14:30:05. A fraction and a zone may follow.
 pub fn Stamp.parse(text: Str) -> Stamp? {
+  claim if result is some(stamp) { rows.spells(text, stamp) }
+
   date = try text.slice(0, 10)
   standard = date.replace(":", "-") + text[10..]
   zoned = parse_rfc_3339(standard)

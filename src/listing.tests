@@ -1,3 +1,4 @@
+import codec
 import tasks
 
 const header = "path,size,checksum,camera,captured,shot,modified\n"
@@ -20,6 +21,34 @@ test "columns come in any order and case, and only three are needed" {
     == [files.new("a.CR3", 30, "ab")]
 }
 
+test "a checksum keeps all of its digits, and a size all of its bits" {
+  digits = "0{"aB".repeat(each(3, 15, 31, 63, 255))}{each("0", "1")}"
+  file = parse("path,size,checksum\na.MOV,4294967297,{digits}\n")[0]
+  expect file.checksum == digits.lower_ascii() and file.size == 4_294_967_297
+}
+
+// A backup may tell capitals from small letters, and then holds both files.
+test "paths that are spelled differently are two files" {
+  expect parse("path,size,checksum\na.JPG,9,ab\na.jpg,4,cd\n").size == 2
+}
+
+data Written { name: Text, size: Size, digest: List<u8> }
+
+// The claims say what an accepted listing means, and this that a good one is accepted.
+test "a listing that another program wrote is read back" (written: List<Written>, is_crlf: Bool) {
+  var writer = csv.Writer.for_programs(',', line_ending: if is_crlf { :crlf } else { :lf })
+  var expected = List<File>()
+  writer.write_row(["checksum", "note", "path", "size"])
+  for index, file in written {
+    path = "{index}/{file.name}.CR3"
+    checksum = "{codec.hex(file.digest)}01"
+    writer.write_row([checksum.upper_ascii(), file.name, path, "{file.size}"])
+    expected.push(files.new(path, file.size, checksum))
+  }
+
+  expect parse(writer.take_text()) == expected
+}
+
 test "a placeholder is no checksum and no time" {
   row = "a.CR3,30,{each("", "-", "0", "00000000")},R5,{each("", "-", "0000:00:00 00:00:00")},,\n"
   expect parse(header + row) == [files.new("a.CR3", 30, none)]
@@ -39,6 +68,9 @@ test "a mistake is refused, with its line" {
     == "2: the checksum isn't hexadecimal (leave it blank if it's unknown)"
   expect mistake(header + "a,30,ab,,noon,,")
     == "2: captured isn't a time such as 2026-06-20 14:30:05"
+  expect mistake(header + "a,30,ab,,,,noon")
+    == "2: modified isn't a time such as 2026-06-20 14:30:05"
+  expect mistake("path,size,checksum, Size\n").starts_with("1: ")
   expect mistake(header + "a,30,ab,,,,\na,9,cd,,,,") == "3: a is already listed on line 2"
   expect mistake(header + full_row + "b.CR3,3").starts_with("3: ")
 }
