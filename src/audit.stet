@@ -1,6 +1,6 @@
 // Decides what has become of each original on a card, and whether the card can be wiped.
 import ./copies { Copies }
-import ./edits { SavedEdits, UnsavedEdit }
+import ./edits { SavedEdits, UnsavedEdit, Worry }
 import ./exposures { Exposure }
 import ./files { File }
 import ./terms
@@ -22,7 +22,13 @@ pub data Audit {
 }
 
 // The backup and the rejects, indexed once for all of the cards.
-pub type Evidence { backup: Copies, rejects: Copies, uploads: Uploads, saved_edits: SavedEdits }
+pub type Evidence {
+  backup: Copies,
+  rejects: Copies,
+  uploads: Uploads,
+  backup_edits: SavedEdits,
+  rejected_edits: SavedEdits,
+}
 
 pub fn Evidence.new(
   take backup: List<File>,
@@ -33,7 +39,8 @@ pub fn Evidence.new(
 
   Evidence {
     uploads: Uploads.new(backup, card_files),
-    saved_edits: SavedEdits.new(backup, rejects),
+    backup_edits: SavedEdits.new(backup),
+    rejected_edits: SavedEdits.new(rejects),
     backup: Copies.new(backup),
     rejects: Copies.new(rejects),
   }
@@ -76,7 +83,9 @@ pub fn Evidence.audit(self, card: [File]) -> Audit {
   grouping = exposures.group(card)
   originals = grouping.exposures.flat_map(exposure => @fates_of(exposure))
   unsaved = grouping.exposures.flat_map(exposure => @unsaved_edits_of(exposure))
-    + grouping.loose_edits.filter_map(file => @saved_edits.unsaved(file, [], @backup))
+    + grouping.loose_edits
+      .filter(file => not @has_copy(file, []))
+      .map(file => UnsavedEdit { file, worry: :no_backup })
   Audit {
     verdict: verdict_on(card, originals, unsaved),
     exposure_count: grouping.exposures.size,
@@ -107,19 +116,41 @@ fn Evidence.fate_of(self, file: File, exposure: Exposure) -> Fate {
 }
 
 fn Evidence.unsaved_edits_of(self, exposure: Exposure) -> List<UnsavedEdit> {
-  if exposure.edits.is_empty() { return [] }
-  originals = @fates_of(exposure)
-  if originals.all(original => original.fate is :rejected) { return [] }
+  exposure.edits.filter_map(file => UnsavedEdit { file, worry: try @worry_about(file, exposure) })
+}
 
-  homes = @backup.traces_of(exposure.originals) + originals.filter_map(original => {
-    if original.fate is :at_risk(trouble) { trouble.upload() } else { none }
+fn Evidence.worry_about(self, file: File, exposure: Exposure) -> Worry? {
+  if exposure.originals.all(original => @is_rejected(original)) { return none }
+
+  subjects = exposure.subjects_of(file)
+  homes = (exposure.originals + subjects).flat_map(image => @homes_of(image, exposure))
+  if @has_copy(file, homes) { return none }
+
+  // An edit of the preview or the video says nothing about the work done on the raw file.
+  versions = subjects.flat_map(subject => {
+    @homes_of(subject, exposure).flat_map(home => @backup_edits.versions_of(file, subject, home))
   })
 
-  // An edit of the preview's copy says nothing about the work done on the raw file.
-  exposure.edits.filter_map(file => {
-    named = exposure.previews.filter(preview => file.named_format() == preview.extension)
-    @saved_edits.unsaved(file, @backup.traces_of(named) + copy homes, @backup)
-  })
+  edits.worry_about(file, versions)
+}
+
+fn Evidence.is_rejected(self, file: File) -> Bool { @rejects.has(file) and not @backup.has(file) }
+
+// Returns the files in the backup that an image was uploaded as, even if the upload went wrong.
+fn Evidence.homes_of(self, image: File, exposure: Exposure) -> List<File> {
+  if exposure.originals.has(image) and @fate_of(image, exposure) is :at_risk(trouble) {
+    return if trouble.upload() is some(upload) { [upload] } else { [] }
+  }
+
+  @backup.traces_of([image])
+}
+
+fn Evidence.has_copy(self, edit_file: File, homes: [File]) -> Bool {
+  // With no exposure to look beside, the bytes are all that there is to save.
+  (homes.is_empty() and @backup.has(edit_file))
+    or @backup_edits.has_loose_copy(edit_file)
+    or @rejected_edits.has_loose_copy(edit_file)
+    or homes.any(home => @backup_edits.has_copy_beside(home, edit_file))
 }
 
 fn Evidence.truncated_previews_of(self, exposure: Exposure) -> List<TruncatedPreview> {

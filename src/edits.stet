@@ -1,6 +1,6 @@
 // Finds the editing files whose work would be lost with the card.
 import ./copies { Copies }
-import ./exposures
+import ./exposures { Exposure }
 import ./files { File }
 
 // All but the first hold the backup's latest version of the edit.
@@ -12,49 +12,37 @@ pub type Worry =
 
 pub data UnsavedEdit { file: File, worry: Worry }
 
-// Two photos can have editing files with the same bytes. So a copy that belongs to another
-// exposure doesn't count, whether it's in the backup or among the rejects.
-pub type SavedEdits {
-  by_image_path: Map<Text, List<File>>,
-  loose_in_backup: Copies,
-  loose_in_rejects: Copies,
-}
+// The editing files of the backup, or of the rejects. Two photos can have editing files with the
+// same bytes, so they're looked up by the image that they lie beside.
+pub type SavedEdits { by_image: Map<File, Frozen<Exposure>>, loose: Copies }
 
-pub fn SavedEdits.new(backup: [File], rejects: [File]) -> SavedEdits {
-  grouping = exposures.group(backup)
-  var by_image_path = Map<Text, List<File>>()
+pub fn SavedEdits.new(listed: [File]) -> SavedEdits {
+  grouping = exposures.group(listed)
+  var by_image = Map<File, Frozen<Exposure>>()
   for exposure in grouping.exposures {
     if exposure.edits.is_empty() { continue }
-    for image in exposure.originals + exposure.previews {
-      by_image_path[image.path] = exposure.edits
-    }
+    shared_exposure = Frozen.of(exposure)
+    for image in exposure.originals + exposure.previews { by_image[image] = shared_exposure }
   }
 
-  SavedEdits {
-    by_image_path,
-    loose_in_backup: Copies.new(grouping.loose_edits),
-    loose_in_rejects: Copies.new(exposures.group(rejects).loose_edits),
-  }
+  SavedEdits { by_image, loose: Copies.new(grouping.loose_edits) }
 }
 
-// `homes` are the files in the backup that the edit's exposure was uploaded as.
-pub fn SavedEdits.unsaved(self, file: File, homes: [File], backup: Copies) -> UnsavedEdit? {
-  if @loose_in_backup.has(file) { return none }
-  if @loose_in_rejects.has(file) { return none }
+pub fn SavedEdits.has_loose_copy(self, file: File) -> Bool { @loose.has(file) }
 
-  // With no exposure to look beside, the bytes are all that there is to save.
-  if homes.is_empty() and backup.has(file) { return none }
-
-  versions = homes.flat_map(home => @versions_beside(home, file))
-  UnsavedEdit { file, worry: try worry_about(file, versions) }
+pub fn SavedEdits.has_copy_beside(self, home: File, file: File) -> Bool {
+  exposure = @by_image.get(home) else return false
+  exposure.edits.any(other => is_copy(other, file))
 }
 
-// One exposure may have IMG_1.CR3.xmp, IMG_1.JPG.xmp and IMG_1.pp3, and none replaces another.
-fn SavedEdits.versions_beside(self, home: File, file: File) -> List<File> {
-  beside = @by_image_path.get(home.path) else return []
-  beside.filter(other => {
-    is_copy(other, file)
-      or (other.extension == file.extension and other.named_format() == file.named_format())
+// `file` is an edit of `subject`, which was uploaded as `home`. One exposure may have IMG_1.xmp,
+// IMG_1.CR3.xmp, IMG_1.MOV.xmp and IMG_1.pp3, and none is a version of another.
+pub fn SavedEdits.versions_of(self, file: File, subject: File, home: File) -> List<File> {
+  exposure = @by_image.get(home) else return []
+  exposure.edits.filter(other => {
+    other.extension == file.extension
+      and (other.base == home.base) == (file.base == subject.base)
+      and exposure.subjects_of(other).has(home)
   })
 }
 
@@ -62,15 +50,13 @@ fn is_copy(other: File, file: File) -> Bool {
   file.checksum is not none and other.checksum == file.checksum and other.size == file.size
 }
 
-fn worry_about(file: File, versions: [File]) -> Worry? {
-  // An edit that's later than all of its versions, and has the bytes of none, is never let go.
-  claim if every version in versions {
-    version.checksum != file.checksum and is_later(file, version)
-  } {
+pub fn worry_about(file: File, versions: [File]) -> Worry? {
+  // An edit that's later than all of its versions is never let go.
+  claim if every version in versions { is_later(file, version) } {
     result is some(:newer(_) | :no_backup)
   }
 
-  if versions.any(version => is_copy(version, file) or replaces(version, file)) { return none }
+  if versions.any(version => replaces(version, file)) { return none }
   var latest = versions.first() else return :no_backup
   for version in versions {
     if is_later(version, latest) { latest = version }

@@ -16,6 +16,7 @@ fn worries(card_rows: [Str], backup: [Str], rejects: [Str] = []) -> Text {
 
 const raw = "1.CR3 30 a1 A 05.5"
 const preview = "1.JPG 9 b1 A 05.5"
+const video = "1.MOV 90 c1 A 05.5"
 const xmp = "1.xmp 5 e1 - - 10"
 const raw_copy = "x.CR3 30 a1"
 
@@ -46,6 +47,30 @@ test "an edit of the preview, or another program's, doesn't replace the raw file
   later = each("x.JPG.xmp 9 e2 - - 11", "x.pp3 9 e2 - - 11", "web/x.xmp 9 e2 - - 11")
   backup = ["x.CR3 30 a1 A 05.5", "x.JPG 9 b1 A 05.5", "web/x.JPG 9 b1", later]
   expect worries([raw, preview, xmp], backup) == "no backup"
+}
+
+test "a later edit of the exposure's video or scan doesn't replace the raw file's" {
+  backup = ["x.CR3 30 a1 A 05.5", "x.xmp 5 e2 - - 09"]
+  elsewhere = ["clips/y.MOV 90 c1", "clips/y.xmp 6 e3 - - 11"]
+  alongside = ["x.TIF 99 d1 A 05.5", "x.TIF.xmp 6 e3 - - 11"]
+  expect worries([raw, video, xmp], backup[..] + elsewhere) == "newer than x.xmp"
+  expect worries([raw, xmp], backup[..] + alongside) == "newer than x.xmp"
+}
+
+test "a later edit of the raw file doesn't replace the video's or the picture's" {
+  backup = ["x.CR3 30 a1 A 05.5", "x.MOV 90 c1 A 05.5", "x.JPG 9 b1 A 05.5", "x.xmp 6 e3 - - 11"]
+  expect worries([raw, video, "1.MOV.xmp 5 e1 - - 10"], backup) == "no backup"
+  expect worries([preview, xmp], backup) == "no backup"
+}
+
+test "an edit is named after its image in two ways, which are different programs'" {
+  expect worries([raw, xmp], [raw_copy, "x.CR3.xmp 6 e2 - - 11"]) == "no backup"
+  expect worries([raw, "1.CR3.xmp 5 e1 - - 10"], [raw_copy, "x.xmp 6 e2 - - 11"]) == "no backup"
+  expect worries([raw, "1.CR3.xmp 5 e1 - - 10"], [raw_copy, "x.CR3.xmp 6 e2 - - 11"]) == ""
+}
+
+test "rejecting an exposure's video doesn't let go of its raw file's edit" {
+  expect worries([raw, video, xmp], [raw_copy, "x.xmp 5 e2 - - 09"], [video]) == "newer than x.xmp"
 }
 
 test "an edit that names the preview is found beside the preview's backup" {

@@ -44,6 +44,14 @@ pub fn group(listed: [File]) -> Grouping {
   Grouping { exposures, loose_edits: edits.get(none) else [] }
 }
 
+// Returns the images that one of this exposure's edits is an edit of.
+pub fn Exposure.subjects_of(self, edit_file: File) -> List<File> {
+  subjects_among(
+    (@originals + @previews).filter(image => names_of(image).has(edit_file.base)),
+    edit_file,
+  )
+}
+
 spec fn Exposure.has_only_originals_of(self, listed: [File]) -> Bool {
   every file in @originals { listed.has(file) and terms.is_original(file, listed) }
 }
@@ -100,10 +108,12 @@ fn new_exposure(members: [File], edits: [File]) -> Exposure {
 }
 
 // An editing file is named after its image, as either IMG_1.xmp or IMG_1.CR3.xmp.
+fn names_of(image: File) -> [Text; 2] { [image.base, files.normalized(image.path)] }
+
 fn edits_by_owner(edits: [File], images: [File]) -> Map<Identity?, List<File>> {
   var namesakes = Map.of(edits, file => (file.base, List<File>()))
   for image in images {
-    for name in [image.base, files.normalized(image.path)] {
+    for name in names_of(image) {
       if edit namesakes.get(name) is some(found) { found.push(image) }
     }
   }
@@ -112,9 +122,13 @@ fn edits_by_owner(edits: [File], images: [File]) -> Map<Identity?, List<File>> {
 }
 
 fn owner_among(namesakes: [File], edit_file: File) -> Identity? {
-  possible = namesakes.filter(image => files.likeness(image, edit_file) != :different)
-  raws = possible.filter(image => image.kind is :raw)
-  owners = (if raws.is_empty() { possible } else { raws }).map(image => identity(image))
+  owners = subjects_among(namesakes, edit_file).map(image => identity(image))
   first = try owners.first()
   if owners.all(owner => owner == first) { first } else { none }
+}
+
+fn subjects_among(namesakes: [File], edit_file: File) -> List<File> {
+  possible = namesakes.filter(image => files.likeness(image, edit_file) != :different)
+  raws = possible.filter(image => image.kind is :raw)
+  if raws.is_empty() { possible } else { raws }
 }

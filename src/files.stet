@@ -56,12 +56,6 @@ pub fn normalized(path: Str) -> Text { path.lower_ascii().replace("\\", "/") }
 // Returns the file's name in lower case, with no folder or extension.
 pub fn Entry.stem(self) -> Str { last_name(@base) }
 
-// Returns cr3 for IMG_1.CR3.xmp, and none for IMG_1.xmp.
-pub fn Entry.named_format(self) -> Text? {
-  inner = try @stem().cut_last('.').1
-  if kind_of(inner) is :raw | :picture { usual_spelling(inner) } else { none }
-}
-
 // Returns none unless both files have capture details.
 pub fn likeness(a: File, b: File) -> Likeness? { (try a.capture).compare(try b.capture) }
 
