@@ -41,7 +41,8 @@
 - A version of an edit belongs to the backup of the same image, and is named after it in the same
   way. So `x.xmp`, `x.CR3.xmp`, `x.MOV.xmp` and `x.pp3` never replace each other.
 - An edit that's loose on the card, or whose original can't be found, is saved by a copy anywhere.
-- To give up an edit and keep its original, list just the edit among the rejects.
+- To give up an edit and keep its original, list just the edit among the rejects. If it's listed
+  there with its image, it's given up only if that image has no backup.
 - A time with a zone is never compared with one that has none.
 - One bad row, or a path that's listed twice, stops the run with no verdicts. So does giving the
   same file as a card and as the backup or the rejects.

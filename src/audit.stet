@@ -124,7 +124,7 @@ fn Evidence.worry_about(self, file: File, exposure: Exposure) -> Worry? {
 
   subjects = exposure.subjects_of(file)
   homes = (exposure.originals + subjects).flat_map(image => @homes_of(image, exposure))
-  if @has_copy(file, homes) { return none }
+  if @has_copy(file, homes) or @is_rejected_with(subjects, file) { return none }
 
   // An edit of the preview or the video says nothing about the work done on the raw file.
   versions = subjects.flat_map(subject => {
@@ -135,6 +135,11 @@ fn Evidence.worry_about(self, file: File, exposure: Exposure) -> Worry? {
 }
 
 fn Evidence.is_rejected(self, file: File) -> Bool { @rejects.has(file) and not @backup.has(file) }
+
+fn Evidence.is_rejected_with(self, subjects: [File], edit_file: File) -> Bool {
+  subjects.all(subject => @is_rejected(subject))
+    and @rejects.traces_of(subjects).any(home => @rejected_edits.has_copy_beside(home, edit_file))
+}
 
 // Returns the files in the backup that an image was uploaded as, even if the upload went wrong.
 fn Evidence.homes_of(self, image: File, exposure: Exposure) -> List<File> {

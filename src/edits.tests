@@ -83,6 +83,21 @@ test "an edit is rejected with its exposure, or by itself" {
   expect worries([raw, xmp], [raw_copy], [xmp]) == ""
 }
 
+test "an edit is rejected with its image, though the rest of the exposure is kept" {
+  preview_xmp = "1.JPG.xmp 5 e1 - - 10"
+  expect worries([raw, preview, preview_xmp], [raw_copy], [preview, preview_xmp]) == ""
+  expect worries([raw, video, xmp], [video], [raw, xmp]) == ""
+  expect worries([raw, video, xmp], [video], [raw]) == "no backup"
+}
+
+test "an edit that went into the rejects with another file still holds its kept image's card" {
+  backup = [raw_copy, "x.xmp 5 e2 - - 09"]
+  expect worries([raw, video, xmp], backup, [each(video, raw), "bin/y.MOV 90 c1", xmp])
+    == "newer than x.xmp"
+  second_raw = "1.DNG 40 a2 A 05.5"
+  expect worries([raw, second_raw, xmp], backup, [second_raw, xmp]) == "newer than x.xmp"
+}
+
 test "a loose edit needs a copy, which may be anywhere" {
   expect worries([xmp], [raw_copy, "x.xmp 5 e1"]) == ""
   expect worries([xmp], ["1.xmp 5 e2 - - 11"]) == "no backup"
