@@ -46,7 +46,8 @@ row for each file. Other columns are ignored, and a blank or `-` means unknown.
 
 - **To reject a file,** list it in a file that you pass with `--rejects`, which can be repeated.
   List the folder that you move rejects to, or copy their rows from the card's listing. Rejecting a
-  raw file also lets go of its preview and its edits.
+  raw file also lets go of its preview. Rejecting all of an exposure's originals lets go of its
+  edits too, unless the backup has an earlier version of one.
 - **Give `camera` and `captured` if you can.** Without them a JPEG isn't known to be a preview, so
   it needs a backup of its own, and a truncated upload is usually reported as missing.
 - **A verdict is only as good as the listings.** A file that a card's listing leaves out isn't

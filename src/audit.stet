@@ -120,8 +120,6 @@ fn Evidence.unsaved_edits_of(self, exposure: Exposure) -> List<UnsavedEdit> {
 }
 
 fn Evidence.worry_about(self, file: File, exposure: Exposure) -> Worry? {
-  if exposure.originals.all(original => @is_rejected(original)) { return none }
-
   subjects = exposure.subjects_of(file)
   homes = (exposure.originals + subjects).flat_map(image => @homes_of(image, exposure))
   if @has_copy(file, homes) or @is_rejected_with(subjects, file) { return none }
@@ -131,7 +129,9 @@ fn Evidence.worry_about(self, file: File, exposure: Exposure) -> Worry? {
     @homes_of(subject, exposure).flat_map(home => @backup_edits.versions_of(file, subject, home))
   })
 
-  edits.worry_about(file, versions)
+  // A rejected exposure takes its edits with it, unless one has been backed up before.
+  is_culled = exposure.originals.all(original => @is_rejected(original))
+  if is_culled and versions.is_empty() { none } else { edits.worry_about(file, versions) }
 }
 
 fn Evidence.is_rejected(self, file: File) -> Bool { @rejects.has(file) and not @backup.has(file) }

@@ -98,6 +98,12 @@ test "an edit that went into the rejects with another file still holds its kept 
   expect worries([raw, second_raw, xmp], backup, [second_raw, xmp]) == "newer than x.xmp"
 }
 
+test "rejecting a raw file doesn't hide that its kept preview's edit is newer than its backup" {
+  card = [raw, preview, "1.JPG.xmp 5 e1 - - 10", xmp]
+  expect worries(card, ["y.JPG 9 b1", "y.JPG.xmp 5 e2 - - 09"], [raw]) == "newer than y.JPG.xmp"
+  expect worries(card, ["y.JPG 9 b1"], [raw]) == ""
+}
+
 test "a loose edit needs a copy, which may be anywhere" {
   expect worries([xmp], [raw_copy, "x.xmp 5 e1"]) == ""
   expect worries([xmp], ["1.xmp 5 e2 - - 11"]) == "no backup"
