@@ -1,5 +1,8 @@
 // Groups the files of one listing into exposures.
+part proofs/exposures
+
 import ./capture { Capture }
+import ./edit_terms { could_be_of, is_loose, is_named_after, lies_beside }
 import ./files { File }
 import ./terms
 
@@ -24,32 +27,111 @@ pub fn group(listed: [File]) -> Grouping {
   // Neither a name nor a time is enough to put two files in one exposure.
   claim every exposure in result.exposures { exposure.merges_nothing() }
 
-  images = listed.filter(file => is_image(file))
-  edits = edits_by_owner(listed.filter(file => file.kind is :edit_file), images)
-  groups = images.group_by(file => identity(file))
+  // Each image is in an exposure, with just the edits that lie beside it. The rest are loose.
+  claim result.ties_edits_of(listed)
+
+  edits = edits_by_owner(listed)
+  exposures = exposures_of(listed, edits)
+  grouping = Grouping { exposures, loose_edits: edits.get(none) else [] }
+  proof tied_rightly(listed, edits, grouping)
+  grouping
+}
+
+fn exposures_of(listed: [File], edits: Map<Identity?, List<File>>) -> List<Exposure> {
+  claim every file in listed {
+    if is_image(file) {
+      any exposure in result { exposure.is_for(identity(file), listed, edits) }
+    }
+  }
+
+  claim every exposure in result {
+    any file in listed {
+      is_image(file) and exposure.is_for(identity(file), listed, edits)
+    }
+  }
+
+  groups = listed.filter(file => is_image(file)).group_by(file => identity(file))
   prove every owner, members in groups { are_all_of(owner, members, listed) }
+  prove every owner, members in groups {
+    members.size > 0
+      and listed.has(members[0])
+      and is_image(members[0])
+      and identity(members[0]) == owner
+  }
+
   var exposures = List<Exposure>()
   for owner, members in groups {
     invariant every file in listed {
-      if terms.is_original(file, listed) and not _rest.has(identity(file)) {
-        any exposure in exposures { exposure.originals.has(file) }
+      if is_image(file) and not _rest.has(identity(file)) {
+        any exposure in exposures { exposure.is_for(identity(file), listed, edits) }
+      }
+    }
+
+    invariant every exposure in exposures {
+      any file in listed {
+        is_image(file) and exposure.is_for(identity(file), listed, edits)
       }
     }
 
     exposure = new_exposure(members, edits.get(owner) else [])
-    proof grouped_rightly(owner, members, listed, exposure)
+    proof grouped_rightly(owner, members, listed, edits, exposure)
     exposures.push(exposure)
   }
 
-  Grouping { exposures, loose_edits: edits.get(none) else [] }
+  exposures
+}
+
+pub spec fn Grouping.ties_edits_of(self, listed: [File]) -> Bool {
+  opaque
+  (every image in listed {
+    if edit_terms.is_image(image) {
+      any exposure in @exposures { exposure.has(image) }
+    }
+  })
+    and (every exposure in @exposures { exposure.is_whole_in(listed) })
+    and every file: File { @loose_edits.has(file) == is_loose(file, listed) }
+}
+
+pub spec fn Exposure.has(self, image: File) -> Bool {
+  @originals.has(image) or @previews.has(image)
+}
+
+// Whether it's one of the listing's exposures, with all of its images and edits and nothing else.
+pub spec fn Exposure.is_whole_in(self, listed: [File]) -> Bool {
+  opaque
+  (any image in listed { @has(image) })
+    and (every file: File {
+      @originals.has(file) == (@has(file) and terms.is_original(file, listed))
+    })
+    and every image: File {
+      if @has(image) {
+        listed.has(image)
+          and edit_terms.is_image(image)
+          and (every other in listed {
+            @has(other) == (edit_terms.is_image(other) and edit_terms.are_together(other, image))
+          })
+          and every file: File { @edits.has(file) == lies_beside(file, image, listed) }
+      }
+    }
 }
 
 // Returns the images that one of this exposure's edits is an edit of.
 pub fn Exposure.subjects_of(self, edit_file: File) -> List<File> {
-  subjects_among(
-    (@originals + @previews).filter(image => names_of(image).has(edit_file.base)),
-    edit_file,
+  claim every image: File { result.has(image) == @is_subject(image, edit_file) }
+
+  namesakes = (@originals + @previews).filter(
+    image => edit_file.base == image.base or edit_file.base == files.normalized(image.path)
   )
+  subjects_among(namesakes, edit_file)
+}
+
+pub spec fn Exposure.is_subject(self, image: File, edit_file: File) -> Bool {
+  opaque
+  @has(image)
+    and is_named_after(edit_file, image)
+    and (image.kind is :raw or not any raw in @originals + @previews {
+      raw.kind is :raw and is_named_after(edit_file, raw)
+    })
 }
 
 spec fn Exposure.has_only_originals_of(self, listed: [File]) -> Bool {
@@ -62,33 +144,6 @@ spec fn Exposure.merges_nothing(self) -> Bool {
   }
 }
 
-spec fn are_all_of(owner: Identity, members: [File], listed: [File]) -> Bool {
-  (every file in members {
-    listed.has(file) and is_image(file) and identity(file) == owner
-  })
-    and every file in listed {
-      if is_image(file) and identity(file) == owner { members.has(file) }
-    }
-}
-
-spec fn Exposure.is_made_of(self, members: [File]) -> Bool {
-  has_raw = any file in members { file.kind is :raw and file.size > 0 }
-  (every file in @originals {
-    members.has(file) and not (has_raw and file.kind is :picture)
-  })
-    and (every file in members { (has_raw and file.kind is :picture) or @originals.has(file) })
-    and every file in @previews { members.has(file) }
-}
-
-proof fn grouped_rightly(owner: Identity, members: [File], listed: [File], exposure: Exposure) {
-  require are_all_of(owner, members, listed), exposure.is_made_of(members)
-  claim exposure.has_only_originals_of(listed)
-  claim exposure.merges_nothing()
-  claim every file in listed {
-    if terms.is_original(file, listed) and identity(file) == owner { exposure.originals.has(file) }
-  }
-}
-
 fn is_image(file: File) -> Bool { file.kind is :raw | :picture | :other }
 
 fn identity(file: File) -> Identity {
@@ -96,7 +151,7 @@ fn identity(file: File) -> Identity {
 }
 
 fn new_exposure(members: [File], edits: [File]) -> Exposure {
-  claim result.is_made_of(members)
+  claim result.is_made_of(members) and result.edits == edits
 
   // If the camera failed to write the raw file, the picture is all that there is.
   has_raw = members.any(file => file.kind is :raw and file.size > 0)
@@ -108,26 +163,67 @@ fn new_exposure(members: [File], edits: [File]) -> Exposure {
 }
 
 // An editing file is named after its image, as either IMG_1.xmp or IMG_1.CR3.xmp.
-fn names_of(image: File) -> [Text; 2] { [image.base, files.normalized(image.path)] }
+fn edits_by_owner(listed: [File]) -> Map<Identity?, List<File>> {
+  claim are_by_owner(result, listed)
 
-fn edits_by_owner(edits: [File], images: [File]) -> Map<Identity?, List<File>> {
-  var namesakes = Map.of(edits, file => (file.base, List<File>()))
-  for image in images {
-    for name in names_of(image) {
-      if edit namesakes.get(name) is some(found) { found.push(image) }
-    }
+  edits = listed.filter(file => file.kind is :edit_file)
+  namesakes = namesakes_of(edits, listed)
+  by_owner = edits.group_by(file => owner_among(namesakes[file.base], file))
+  prove every file in edits {
+    by_owner.get(owner_among(namesakes[file.base], file)) is some(found) and found.has(file)
   }
 
-  edits.group_by(file => owner_among(namesakes[file.base], file))
+  by_owner
+}
+
+fn namesakes_of(edits: [File], listed: [File]) -> Map<Text, List<File>> {
+  claim every file in edits {
+    result.get(file.base) is some(found) and are_namesakes(found, file.base, listed)
+  }
+
+  var namesakes = Map.of(edits, file => (file.base, List<File>()))
+  for index, image in listed {
+    invariant every file in edits { namesakes.has(file.base) }
+    invariant every name, found in namesakes { are_namesakes(found, name, listed[..index]) }
+
+    if not is_image(image) { continue }
+    if edit namesakes.get(image.base) is some(found) { found.push(image) }
+    if edit namesakes.get(files.normalized(image.path)) is some(found) { found.push(image) }
+  }
+
+  namesakes
 }
 
 fn owner_among(namesakes: [File], edit_file: File) -> Identity? {
-  owners = subjects_among(namesakes, edit_file).map(image => identity(image))
-  first = try owners.first()
-  if owners.all(owner => owner == first) { first } else { none }
+  claim every listed: List<File> {
+    if listed.has(edit_file)
+        and edit_file.kind is :edit_file
+        and are_namesakes(namesakes, edit_file.base, listed) {
+      is_owner(result, edit_file, listed)
+    }
+  }
+
+  subjects = subjects_among(namesakes, edit_file)
+  prove every listed: List<File> {
+    if are_namesakes(namesakes, edit_file.base, listed) {
+      every image: File { subjects.has(image) == could_be_of(edit_file, image, listed) }
+    }
+  }
+
+  owner = identity(try subjects.first())
+  if subjects.all(image => identity(image) == owner) { owner } else { none }
 }
 
 fn subjects_among(namesakes: [File], edit_file: File) -> List<File> {
+  claim every image: File {
+    result.has(image)
+      == (namesakes.has(image)
+        and not edit_terms.are_other_frames(edit_file, image)
+        and (image.kind is :raw or not any raw in namesakes {
+          raw.kind is :raw and not edit_terms.are_other_frames(edit_file, raw)
+        }))
+  }
+
   possible = namesakes.filter(image => files.likeness(image, edit_file) != :different)
   raws = possible.filter(image => image.kind is :raw)
   if raws.is_empty() { possible } else { raws }
