@@ -1,7 +1,10 @@
 // Decides what has become of each original on a card, and whether the card can be wiped.
+part audit_edits, proofs/audit_edits
+
 import ./copies { Copies }
+import ./edit_terms { Listings, is_edit_of, is_trace, lies_beside }
 import ./edits { SavedEdits, UnsavedEdit, Worry }
-import ./exposures { Exposure }
+import ./exposures { Exposure, Grouping }
 import ./files { File }
 import ./terms
 import ./uploads { Trouble, Uploads }
@@ -28,6 +31,11 @@ pub type Evidence {
   uploads: Uploads,
   backup_edits: SavedEdits,
   rejected_edits: SavedEdits,
+}
+  claim @backup_edits.listed == @backup.listed and @rejected_edits.listed == @rejects.listed
+
+pub spec fn Evidence.with_card(self, card: [File]) -> Listings {
+  Listings { card, backup: @backup.listed, rejects: @rejects.listed }
 }
 
 pub fn Evidence.new(
@@ -80,12 +88,23 @@ pub fn Evidence.audit(self, card: [File]) -> Audit {
     result.verdict == if result.edits.is_empty() { :safe } else { :edits_at_risk }
   }
 
+  // Every edit that isn't saved is named, with the right reason, and no other is.
+  claim @with_card(card).has_unsaved(result.edits)
+
+  // However the files were paired, an edit goes unnamed only if its work is elsewhere or unwanted.
+  claim every file in card {
+    if file.kind is :edit_file and not @with_card(card).could_be_saved(file) {
+      any unsaved in result.edits { unsaved.file == file }
+    }
+  }
+
+  // A card is cleared exactly when it has work on it, and none of that would be lost.
+  claim (result.verdict is :safe) == @with_card(card).can_be_wiped()
+
   grouping = exposures.group(card)
-  originals = grouping.exposures.flat_map(exposure => @fates_of(exposure))
-  unsaved = grouping.exposures.flat_map(exposure => @unsaved_edits_of(exposure))
-    + grouping.loose_edits
-      .filter(file => not @has_copy(file, []))
-      .map(file => UnsavedEdit { file, worry: :no_backup })
+  originals = @fates_of(grouping, proof_only(card))
+  unsaved = @unsaved_edits(grouping, proof_only(card))
+  proof verdict_is_right(@with_card(card), unsaved)
   Audit {
     verdict: verdict_on(card, originals, unsaved),
     exposure_count: grouping.exposures.size,
@@ -102,8 +121,23 @@ fn verdict_on(card: [File], originals: [Original], unsaved: [UnsavedEdit]) -> Ve
   if unsaved.is_empty() { :safe } else { :edits_at_risk }
 }
 
-fn Evidence.fates_of(self, exposure: Exposure) -> List<Original> {
-  exposure.originals.map(file => Original { file, fate: @fate_of(file, exposure) })
+fn Evidence.fates_of(self, grouping: Grouping, card: ProofOnly<List<File>>) -> List<Original> {
+  proved require grouping.has_originals_of(card)
+  claim every original in result {
+    card.has(original.file)
+      and (original.fate is :at_risk(_))
+        == terms.is_at_risk(original.file, card, @backup.listed, @rejects.listed)
+  }
+
+  claim every file in card {
+    if terms.is_original(file, card) {
+      any original in result { original.file == file }
+    }
+  }
+
+  grouping.exposures.flat_map(exposure => {
+    exposure.originals.map(file => Original { file, fate: @fate_of(file, exposure) })
+  })
 }
 
 fn Evidence.fate_of(self, file: File, exposure: Exposure) -> Fate {
@@ -113,49 +147,6 @@ fn Evidence.fate_of(self, file: File, exposure: Exposure) -> Fate {
   if @backup.first_of(file) is some(found) { return :backed_up(found) }
   if @rejects.has(file) { return :rejected }
   :at_risk(@uploads.trouble_with(file, exposure, @backup))
-}
-
-fn Evidence.unsaved_edits_of(self, exposure: Exposure) -> List<UnsavedEdit> {
-  exposure.edits.filter_map(file => UnsavedEdit { file, worry: try @worry_about(file, exposure) })
-}
-
-fn Evidence.worry_about(self, file: File, exposure: Exposure) -> Worry? {
-  subjects = exposure.subjects_of(file)
-  homes = (exposure.originals + subjects).flat_map(image => @homes_of(image, exposure))
-  if @has_copy(file, homes) or @is_rejected_with(subjects, file) { return none }
-
-  // An edit of the preview or the video says nothing about the work done on the raw file.
-  versions = subjects.flat_map(subject => {
-    @homes_of(subject, exposure).flat_map(home => @backup_edits.versions_of(file, subject, home))
-  })
-
-  // A rejected exposure takes its edits with it, unless one has been backed up before.
-  is_culled = exposure.originals.all(original => @is_rejected(original))
-  if is_culled and versions.is_empty() { none } else { edits.worry_about(file, versions) }
-}
-
-fn Evidence.is_rejected(self, file: File) -> Bool { @rejects.has(file) and not @backup.has(file) }
-
-fn Evidence.is_rejected_with(self, subjects: [File], edit_file: File) -> Bool {
-  subjects.all(subject => @is_rejected(subject))
-    and @rejects.traces_of(subjects).any(home => @rejected_edits.has_copy_beside(home, edit_file))
-}
-
-// Returns the files in the backup that an image was uploaded as, even if the upload went wrong.
-fn Evidence.homes_of(self, image: File, exposure: Exposure) -> List<File> {
-  if exposure.originals.has(image) and @fate_of(image, exposure) is :at_risk(trouble) {
-    return if trouble.upload() is some(upload) { [upload] } else { [] }
-  }
-
-  @backup.traces_of([image])
-}
-
-fn Evidence.has_copy(self, edit_file: File, homes: [File]) -> Bool {
-  // With no exposure to look beside, the bytes are all that there is to save.
-  (homes.is_empty() and @backup.has(edit_file))
-    or @backup_edits.has_loose_copy(edit_file)
-    or @rejected_edits.has_loose_copy(edit_file)
-    or homes.any(home => @backup_edits.has_copy_beside(home, edit_file))
 }
 
 fn Evidence.truncated_previews_of(self, exposure: Exposure) -> List<TruncatedPreview> {

@@ -1,4 +1,5 @@
 // The terms for claims about editing files. They share nothing with the code that's judged by them.
+import ./edits { UnsavedEdit, Worry }
 import ./files { File }
 import ./terms
 
@@ -53,4 +54,188 @@ pub spec fn is_loose(edit_file: File, listed: [File]) -> Bool {
   listed.has(edit_file)
     and edit_file.kind is :edit_file
     and not any image in listed { lies_beside(edit_file, image, listed) }
+}
+
+pub spec fn is_copy(other: File, file: File) -> Bool {
+  file.checksum is not none and other.checksum == file.checksum and other.size == file.size
+}
+
+pub spec fn is_later(one: File, other: File) -> Bool {
+  (some(a), some(b)) = (one.modified, other.modified) else return false
+  a.has_zone == b.has_zone
+    and (a.second > b.second or (a.second == b.second and a.nanosecond > b.nanosecond))
+}
+
+// Whether `home` shows where the image went. Empty files are all alike, so they show nothing.
+pub spec fn is_trace(home: File, image: File, listed: [File]) -> Bool {
+  listed.has(home)
+    and image.size > 0
+    and is_copy(home, image)
+    and not (image.kind is :raw and home.kind is :picture)
+}
+
+pub spec fn has_loose_copy(file: File, listed: [File]) -> Bool {
+  opaque
+  any other in listed { is_copy(other, file) and is_loose(other, listed) }
+}
+
+pub spec fn has_copy_beside(home: File, file: File, listed: [File]) -> Bool {
+  opaque
+  any other in listed { is_copy(other, file) and lies_beside(other, home, listed) }
+}
+
+// Whether `version` is to `home` what `file` is to `subject`.
+pub spec fn corresponds(
+  version: File,
+  home: File,
+  file: File,
+  subject: File,
+  backup: [File],
+) -> Bool {
+  opaque
+  is_edit_of(version, home, backup)
+    and version.extension == file.extension
+    and (version.base == home.base) == (file.base == subject.base)
+}
+
+// Whether this is the worry about an edit that has no copy, and has these versions in the backup.
+pub spec fn follows_from(worry: Worry?, file: File, versions: [File]) -> Bool {
+  (worry is none)
+      == (any version in versions { is_later(version, file) and version.size >= file.size })
+    and match worry {
+      none => true
+      some(:no_backup) => versions.is_empty()
+      some(:newer(version)) => versions.has(version) and is_later(file, version)
+      some(:maybe_truncated(version) | :unordered(version)) =>
+        versions.has(version) and not is_later(file, version)
+    }
+}
+
+// In each method, `file` is an editing file on the card.
+pub spec data Listings { card: List<File>, backup: List<File>, rejects: List<File> }
+
+pub spec fn Listings.can_be_wiped(self) -> Bool {
+  (any file in @card { file.kind is not :housekeeping })
+    and (every file in @card { not terms.is_at_risk(file, @card, @backup, @rejects) })
+    and every file in @card { file.kind is not :edit_file or @is_saved(file) }
+}
+
+// Whether each of the card's edits is either rightly in `named`, or rightly left out.
+pub spec fn Listings.has_unsaved(self, named: [UnsavedEdit]) -> Bool {
+  opaque
+  (every unsaved in named { @is_unsaved(unsaved) }) and every file in @card {
+    file.kind is not :edit_file
+      or @calls_for(none, file)
+      or any unsaved in named { unsaved.file == file }
+  }
+}
+
+pub spec fn Listings.is_unsaved(self, unsaved: UnsavedEdit) -> Bool {
+  @card.has(unsaved.file)
+    and unsaved.file.kind is :edit_file
+    and @calls_for(unsaved.worry, unsaved.file)
+}
+
+pub spec fn Listings.calls_for(self, worry: Worry?, file: File) -> Bool {
+  opaque
+  if worry is none and not @could_be_saved(file) { return false }
+  if @is_beside_risk(file) { return true }
+  (worry is none) == @is_saved(file) and match worry {
+    none => true
+    some(:no_backup) => not @has_version(file)
+    some(:newer(version)) => @is_version(version, file) and is_later(file, version)
+    some(:maybe_truncated(version) | :unordered(version)) =>
+      @is_version(version, file) and not is_later(file, version)
+  }
+}
+
+// Without one of these, wiping the card loses work, however the files are paired.
+pub spec fn Listings.could_be_saved(self, file: File) -> Bool {
+  opaque
+  terms.has_match(file, @backup)
+    or terms.has_match(file, @rejects)
+    or @is_culled(file)
+    or any other in @backup {
+      other.extension == file.extension and is_later(other, file) and other.size >= file.size
+    }
+}
+
+pub spec fn Listings.is_saved(self, file: File) -> Bool {
+  opaque
+  @is_copied(file)
+    or @is_rejected_with_image(file)
+    or (@is_culled(file) and not @has_version(file))
+    or any version in @backup {
+      @is_version(version, file) and is_later(version, file) and version.size >= file.size
+    }
+}
+
+// Whether `version` is the same edit of the same image, as it is in the backup.
+pub spec fn Listings.is_version(self, version: File, file: File) -> Bool {
+  opaque
+  any subject in @card {
+    is_edit_of(file, subject, @card) and any home in @backup {
+      is_trace(home, subject, @backup) and corresponds(version, home, file, subject, @backup)
+    }
+  }
+}
+
+pub spec fn Listings.has_version(self, file: File) -> Bool {
+  any version in @backup { @is_version(version, file) }
+}
+
+// A copy that lies beside another exposure doesn't count, unless this one's can't be found.
+pub spec fn Listings.is_copied(self, file: File) -> Bool {
+  opaque
+  has_loose_copy(file, @backup)
+    or has_loose_copy(file, @rejects)
+    or (any home in @backup {
+      @is_home(home, file) and has_copy_beside(home, file, @backup)
+    })
+    or (terms.has_match(file, @backup) and not any home in @backup { @is_home(home, file) })
+}
+
+// Whether `home` is the backup of the edit's image, or of an original of its exposure.
+pub spec fn Listings.is_home(self, home: File, file: File) -> Bool {
+  opaque
+  any image in @card {
+    (is_edit_of(file, image, @card) or @is_original_beside(image, file))
+      and is_trace(home, image, @backup)
+  }
+}
+
+pub spec fn Listings.is_rejected_with_image(self, file: File) -> Bool {
+  opaque
+  (every image in @card {
+    if is_edit_of(file, image, @card) { @is_rejected(image) }
+  })
+    and any image in @card {
+      is_edit_of(file, image, @card) and any home in @rejects {
+        is_trace(home, image, @rejects) and has_copy_beside(home, file, @rejects)
+      }
+    }
+}
+
+// Whether the edit has an exposure, and all of that exposure's originals are rejected.
+pub spec fn Listings.is_culled(self, file: File) -> Bool {
+  opaque
+  not is_loose(file, @card) and every image in @card {
+    if @is_original_beside(image, file) { @is_rejected(image) }
+  }
+}
+
+// The edit may then be compared with a bad upload's, which these terms don't describe.
+pub spec fn Listings.is_beside_risk(self, file: File) -> Bool {
+  opaque
+  any image in @card {
+    lies_beside(file, image, @card) and terms.is_at_risk(image, @card, @backup, @rejects)
+  }
+}
+
+pub spec fn Listings.is_original_beside(self, image: File, file: File) -> Bool {
+  lies_beside(file, image, @card) and terms.is_original(image, @card)
+}
+
+pub spec fn Listings.is_rejected(self, image: File) -> Bool {
+  terms.has_match(image, @rejects) and not terms.has_match(image, @backup)
 }

@@ -1,5 +1,6 @@
 // Finds the editing files whose work would be lost with the card.
 import ./copies { Copies }
+import ./edit_terms { lies_beside }
 import ./exposures { Exposure }
 import ./files { File }
 
@@ -14,36 +15,95 @@ pub data UnsavedEdit { file: File, worry: Worry }
 
 // The editing files of the backup, or of the rejects. Two photos can have editing files with the
 // same bytes, so they're looked up by the image that they lie beside.
-pub type SavedEdits { by_image: Map<File, Frozen<Exposure>>, loose: Copies }
+pub type SavedEdits {
+  pub readonly listed: ProofOnly<List<File>>,
+  by_image: Map<File, Frozen<Exposure>>,
+  loose: Copies,
+}
+  claim is_index_of(@listed, @by_image, @loose.listed)
+
+spec fn is_index_of(listed: [File], by_image: Map<File, Frozen<Exposure>>, loose: [File]) -> Bool {
+  opaque
+  (every image, exposure in by_image { exposure.is_whole_in(listed) and exposure.has(image) })
+    and (every image in listed {
+      every file in listed {
+        if lies_beside(file, image, listed) { by_image.has(image) }
+      }
+    })
+    and every file: File { loose.has(file) == edit_terms.is_loose(file, listed) }
+}
 
 pub fn SavedEdits.new(listed: [File]) -> SavedEdits {
+  claim result.listed == listed
+
   grouping = exposures.group(listed)
   var by_image = Map<File, Frozen<Exposure>>()
-  for exposure in grouping.exposures {
+  prove every exposure in grouping.exposures { exposure.is_whole_in(listed) }
+  for index, exposure in grouping.exposures {
+    invariant every image, found in by_image { found.is_whole_in(listed) and found.has(image) }
+    invariant every done in grouping.exposures[..index] {
+      done.edits.is_empty() or every image in done.originals + done.previews { by_image.has(image) }
+    }
+
     if exposure.edits.is_empty() { continue }
     shared_exposure = Frozen.of(exposure)
     for image in exposure.originals + exposure.previews { by_image[image] = shared_exposure }
   }
 
-  SavedEdits { by_image, loose: Copies.new(grouping.loose_edits) }
+  prove every file in listed {
+    every image in listed {
+      if lies_beside(file, image, listed) { by_image.has(image) }
+    }
+  } by {
+    exposures.holds_edit(grouping, file, listed)
+  }
+
+  SavedEdits { listed: proof_only(listed), by_image, loose: Copies.new(grouping.loose_edits) }
 }
 
-pub fn SavedEdits.has_loose_copy(self, file: File) -> Bool { @loose.has(file) }
+pub fn SavedEdits.has_loose_copy(self, file: File) -> Bool {
+  claim if file.kind is :edit_file { result == edit_terms.has_loose_copy(file, @listed) }
+
+  @loose.has(file)
+}
 
 pub fn SavedEdits.has_copy_beside(self, home: File, file: File) -> Bool {
-  exposure = @by_image.get(home) else return false
+  claim result == edit_terms.has_copy_beside(home, file, @listed)
+
+  exposure = @exposure_of(home) else return false
+  prove every other in exposure.edits { @listed.has(other) and lies_beside(other, home, @listed) }
   exposure.edits.any(other => is_copy(other, file))
 }
 
 // `file` is an edit of `subject`, which was uploaded as `home`. One exposure may have IMG_1.xmp,
 // IMG_1.CR3.xmp, IMG_1.MOV.xmp and IMG_1.pp3, and none is a version of another.
 pub fn SavedEdits.versions_of(self, file: File, subject: File, home: File) -> List<File> {
-  exposure = @by_image.get(home) else return []
+  claim every version: File {
+    result.has(version) == edit_terms.corresponds(version, home, file, subject, @listed)
+  }
+
+  exposure = @exposure_of(home) else return []
+  prove every other in exposure.edits {
+    exposure.is_subject(home, other) == edit_terms.is_edit_of(other, home, @listed)
+  } by {
+    exposures.knows_subjects(exposure, other, @listed)
+  }
+
   exposure.edits.filter(other => {
     other.extension == file.extension
       and (other.base == home.base) == (file.base == subject.base)
       and exposure.subjects_of(other).has(home)
   })
+}
+
+// Returns none if the image has no edits beside it.
+fn SavedEdits.exposure_of(self, image: File) -> Frozen<Exposure>? {
+  claim if result is some(exposure) { exposure.is_whole_in(@listed) }
+  claim every file: File {
+    lies_beside(file, image, @listed) == (result is some(exposure) and exposure.edits.has(file))
+  }
+
+  @by_image.get(image)
 }
 
 fn is_copy(other: File, file: File) -> Bool {
@@ -55,6 +115,8 @@ pub fn worry_about(file: File, versions: [File]) -> Worry? {
   claim if every version in versions { is_later(file, version) } {
     result is some(:newer(_) | :no_backup)
   }
+
+  claim edit_terms.follows_from(result, file, versions)
 
   if versions.any(version => replaces(version, file)) { return none }
   var latest = versions.first() else return :no_backup

@@ -16,13 +16,7 @@ type Identity = captured(Text, Capture) | alone(File)
 
 pub fn group(listed: [File]) -> Grouping {
   // The exposures hold every original in the listing, and call nothing else an original.
-  claim every file in listed {
-    if terms.is_original(file, listed) {
-      any exposure in result.exposures { exposure.originals.has(file) }
-    }
-  }
-
-  claim every exposure in result.exposures { exposure.has_only_originals_of(listed) }
+  claim result.has_originals_of(listed)
 
   // Neither a name nor a time is enough to put two files in one exposure.
   claim every exposure in result.exposures { exposure.merges_nothing() }
@@ -79,6 +73,16 @@ fn exposures_of(listed: [File], edits: Map<Identity?, List<File>>) -> List<Expos
   }
 
   exposures
+}
+
+pub spec fn Grouping.has_originals_of(self, listed: [File]) -> Bool {
+  opaque
+  (every exposure in @exposures { exposure.has_only_originals_of(listed) })
+    and every file in listed {
+      if terms.is_original(file, listed) {
+        any exposure in @exposures { exposure.originals.has(file) }
+      }
+    }
 }
 
 pub spec fn Grouping.ties_edits_of(self, listed: [File]) -> Bool {

@@ -143,3 +143,39 @@ spec fn are_namesakes(found: [File], name: Text, listed: [File]) -> Bool {
       if is_image(image) and has_name(image, name) { found.has(image) }
     }
 }
+
+pub proof fn holds_edit(grouping: Grouping, file: File, listed: [File]) {
+  require grouping.ties_edits_of(listed)
+  claim every image in listed {
+    if lies_beside(file, image, listed) {
+      any exposure in grouping.exposures { exposure.has(image) and exposure.edits.has(file) }
+    }
+  }
+
+  prove every image in listed {
+    if lies_beside(file, image, listed) {
+      any exposure in grouping.exposures { exposure.has(image) and exposure.edits.has(file) }
+    }
+  } by {
+    prove edit_terms.is_image(image)
+    if grouping.exposures.first_where(exposure => exposure.has(image)) is some(found) {
+      prove found.is_whole_in(listed)
+      prove found.edits.has(file)
+    }
+  }
+}
+
+pub proof fn knows_images(exposure: Exposure, edit_file: File, listed: [File]) {
+  require exposure.is_whole_in(listed), exposure.edits.has(edit_file)
+  claim listed.has(edit_file) and edit_file.kind is :edit_file and not is_loose(edit_file, listed)
+  claim every image: File {
+    exposure.originals.has(image)
+      == (lies_beside(edit_file, image, listed) and terms.is_original(image, listed))
+  }
+
+  claim every image: File {
+    if lies_beside(edit_file, image, listed) { listed.has(image) }
+  }
+
+  prove every image: File { exposure.has(image) == lies_beside(edit_file, image, listed) }
+}

@@ -1,0 +1,161 @@
+// Decides which of a card's editing files would be lost with it.
+part of audit
+
+fn Evidence.unsaved_edits(
+  self,
+  grouping: Grouping,
+  card: ProofOnly<List<File>>,
+) -> List<UnsavedEdit> {
+  proved require grouping.ties_edits_of(card)
+  claim @with_card(card).has_unsaved(result)
+
+  spec listings = @with_card(card)
+  prove every exposure in grouping.exposures { exposure.is_whole_in(card) }
+  tied = grouping.exposures.flat_map(exposure => @unsaved_edits_of(exposure, card))
+  prove every unsaved in tied { listings.is_unsaved(unsaved) }
+  prove every exposure in grouping.exposures {
+    every file in exposure.edits { is_settled(file, tied, listings) }
+  }
+
+  loose = @unsaved_loose_edits(grouping.loose_edits, card)
+  proof none_is_missed(listings, grouping, tied, loose)
+  tied + loose
+}
+
+fn Evidence.unsaved_loose_edits(
+  self,
+  loose: [File],
+  card: ProofOnly<List<File>>,
+) -> List<UnsavedEdit> {
+  proved require every file in loose { edit_terms.is_loose(file, card) }
+  claim every unsaved in result { @with_card(card).is_unsaved(unsaved) }
+  claim every file in loose { is_settled(file, result, @with_card(card)) }
+
+  prove every file in loose {
+    @with_card(card)
+      .calls_for(if is_copied(file, [], @with_card(card)) { none } else { :no_backup }, file)
+  } by {
+    loose_rightly(@with_card(card), file)
+  }
+
+  loose.filter(file => not @has_copy(file, [])).map(file => UnsavedEdit { file, worry: :no_backup })
+}
+
+fn Evidence.unsaved_edits_of(
+  self,
+  exposure: Exposure,
+  card: ProofOnly<List<File>>,
+) -> List<UnsavedEdit> {
+  proved require exposure.is_whole_in(card)
+  claim every unsaved in result { @with_card(card).is_unsaved(unsaved) }
+  claim every file in exposure.edits { is_settled(file, result, @with_card(card)) }
+
+  exposure.edits.filter_map(file => UnsavedEdit {
+    file,
+    worry: try @worry_about(file, exposure, card),
+  })
+}
+
+fn Evidence.worry_about(
+  self,
+  file: File,
+  exposure: Exposure,
+  card: ProofOnly<List<File>>,
+) -> Worry? {
+  proved require exposure.is_whole_in(card), exposure.edits.has(file)
+  claim card.has(file) and file.kind is :edit_file
+  claim @with_card(card).calls_for(result, file)
+
+  spec listings = @with_card(card)
+  subjects = exposure.subjects_of(file)
+  homes = @homes_of(exposure.originals + subjects, exposure)
+  proof sees_exposure(listings, file, exposure, subjects)
+  proof copied_rightly(listings, file, exposure, subjects, homes)
+  proof rejected_rightly(listings, file, exposure, subjects)
+  if @has_copy(file, homes) or @is_rejected_with(subjects, file) { return none }
+
+  // A rejected exposure takes its edits with it, unless one has been backed up before.
+  versions = @versions_of(file, subjects, exposure)
+  is_culled = exposure.originals.all(original => @is_rejected(original))
+  worry = if is_culled and versions.is_empty() { none } else { edits.worry_about(file, versions) }
+  proof compared_rightly(listings, file, exposure, subjects, versions, worry)
+  worry
+}
+
+// Returns the files in the backup that these images were uploaded as, even if the upload went
+// wrong.
+fn Evidence.homes_of(self, images: [File], exposure: Exposure) -> List<File> {
+  claim if has_no_risk(exposure, @with_card([])) { are_traces(result, images, @backup.listed) }
+
+  bad_uploads = images.filter(image => exposure.originals.has(image)).filter_map(original => {
+    if @fate_of(original, exposure) is :at_risk(trouble) { trouble.upload() } else { none }
+  })
+
+  prove if has_no_risk(exposure, @with_card([])) { bad_uploads.is_empty() }
+  @backup.traces_of(images) + bad_uploads
+}
+
+// An edit of the preview or the video says nothing about the work done on the raw file.
+fn Evidence.versions_of(self, file: File, subjects: [File], exposure: Exposure) -> List<File> {
+  claim every version in result {
+    @backup.listed.has(version) and version.extension == file.extension
+  }
+
+  claim if has_no_risk(exposure, @with_card([])) {
+    are_versions(result, file, subjects, @backup.listed)
+  }
+
+  subjects.flat_map(subject => @versions_beside(@homes_of([subject], exposure), file, subject))
+}
+
+fn Evidence.versions_beside(self, homes: [File], file: File, subject: File) -> List<File> {
+  claim every version in result {
+    @backup.listed.has(version) and version.extension == file.extension
+  }
+
+  claim if are_traces(homes, [subject], @backup.listed) {
+    every version: File {
+      result.has(version) == is_version_on(subject, version, file, @backup.listed)
+    }
+  }
+
+  versions = homes.flat_map(home => @backup_edits.versions_of(file, subject, home))
+  prove every version in versions {
+    any home in homes {
+      edit_terms.corresponds(version, home, file, subject, @backup.listed)
+    }
+  }
+
+  prove every home in homes {
+    every version: File {
+      if edit_terms.corresponds(version, home, file, subject, @backup.listed) {
+        versions.has(version)
+      }
+    }
+  }
+
+  prove if are_traces(homes, [subject], @backup.listed) {
+    every home: File { homes.has(home) == is_trace(home, subject, @backup.listed) }
+  }
+
+  versions
+}
+
+fn Evidence.has_copy(self, edit_file: File, homes: [File]) -> Bool {
+  claim if edit_file.kind is :edit_file { result == is_copied(edit_file, homes, @with_card([])) }
+
+  // With no exposure to look beside, the bytes are all that there is to save.
+  (homes.is_empty() and @backup.has(edit_file))
+    or @backup_edits.has_loose_copy(edit_file)
+    or @rejected_edits.has_loose_copy(edit_file)
+    or homes.any(home => @backup_edits.has_copy_beside(home, edit_file))
+}
+
+fn Evidence.is_rejected_with(self, subjects: [File], edit_file: File) -> Bool {
+  claim result == is_rejected_with(subjects, edit_file, @with_card([]))
+
+  subjects.all(subject => @is_rejected(subject))
+    and @rejects.traces_of(subjects).any(home => @rejected_edits.has_copy_beside(home, edit_file))
+}
+
+fn Evidence.is_rejected(self, file: File) -> Bool { @rejects.has(file) and not @backup.has(file) }

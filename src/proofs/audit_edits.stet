@@ -1,0 +1,212 @@
+// Why judging an edit within its exposure gives what edit_terms.stet says of the whole listings.
+part of audit
+
+spec fn is_settled(file: File, named: [UnsavedEdit], listings: Listings) -> Bool {
+  listings.calls_for(none, file) or any unsaved in named { unsaved.file == file }
+}
+
+spec fn has_no_risk(exposure: Exposure, listings: Listings) -> Bool {
+  every file in exposure.originals {
+    terms.has_match(file, listings.backup) or terms.has_match(file, listings.rejects)
+  }
+}
+
+spec fn are_traces(homes: [File], images: [File], listed: [File]) -> Bool {
+  opaque
+  every home: File {
+    homes.has(home) == any image in images { is_trace(home, image, listed) }
+  }
+}
+
+spec fn is_version_on(subject: File, version: File, file: File, backup: [File]) -> Bool {
+  opaque
+  any home in backup {
+    is_trace(home, subject, backup) and edit_terms.corresponds(version, home, file, subject, backup)
+  }
+}
+
+spec fn are_versions(versions: [File], file: File, subjects: [File], backup: [File]) -> Bool {
+  opaque
+  every version: File {
+    versions.has(version)
+      == any subject in subjects { is_version_on(subject, version, file, backup) }
+  }
+}
+
+spec fn is_copied(file: File, homes: [File], listings: Listings) -> Bool {
+  (homes.is_empty() and terms.has_match(file, listings.backup))
+    or edit_terms.has_loose_copy(file, listings.backup)
+    or edit_terms.has_loose_copy(file, listings.rejects)
+    or any home in homes { edit_terms.has_copy_beside(home, file, listings.backup) }
+}
+
+spec fn is_rejected_with(subjects: [File], file: File, listings: Listings) -> Bool {
+  (every subject in subjects { listings.is_rejected(subject) }) and any subject in subjects {
+    any home in listings.rejects {
+      is_trace(home, subject, listings.rejects)
+        and edit_terms.has_copy_beside(home, file, listings.rejects)
+    }
+  }
+}
+
+// Whether the edit is on the card, and these are its exposure's originals and its own images.
+spec fn is_view_of(listings: Listings, file: File, exposure: Exposure, subjects: [File]) -> Bool {
+  listings.card.has(file)
+    and file.kind is :edit_file
+    and not edit_terms.is_loose(file, listings.card)
+    and (every image in subjects {
+      listings.card.has(image) and is_edit_of(file, image, listings.card)
+    })
+    and (every image in exposure.originals {
+      listings.card.has(image) and listings.is_original_beside(image, file)
+    })
+    and (every image in listings.card {
+      if is_edit_of(file, image, listings.card) { subjects.has(image) }
+    })
+    and (every image in listings.card {
+      if listings.is_original_beside(image, file) { exposure.originals.has(image) }
+    })
+}
+
+proof fn sees_exposure(listings: Listings, file: File, exposure: Exposure, subjects: [File]) {
+  require exposure.is_whole_in(listings.card), exposure.edits.has(file)
+  require every image: File { subjects.has(image) == exposure.is_subject(image, file) }
+  claim is_view_of(listings, file, exposure, subjects)
+  claim listings.is_beside_risk(file) or has_no_risk(exposure, listings)
+
+  exposures.knows_subjects(exposure, file, listings.card)
+  exposures.knows_images(exposure, file, listings.card)
+}
+
+proof fn copied_rightly(
+  listings: Listings,
+  file: File,
+  exposure: Exposure,
+  subjects: [File],
+  homes: [File],
+) {
+  require is_view_of(listings, file, exposure, subjects)
+  require listings.is_beside_risk(file)
+    or are_traces(homes, exposure.originals + subjects, listings.backup)
+  claim listings.is_beside_risk(file)
+    or is_copied(file, homes, listings) == listings.is_copied(file)
+  claim if is_copied(file, homes, listings) { listings.calls_for(none, file) }
+
+  prove if is_copied(file, homes, listings) { listings.could_be_saved(file) }
+
+  if not listings.is_beside_risk(file) {
+    prove every home in homes { listings.backup.has(home) and listings.is_home(home, file) }
+    prove every home in listings.backup {
+      if listings.is_home(home, file) { homes.has(home) }
+    }
+
+    prove homes.is_empty() or homes.has(homes[0])
+    prove is_copied(file, homes, listings) == listings.is_copied(file)
+  }
+}
+
+proof fn rejected_rightly(listings: Listings, file: File, exposure: Exposure, subjects: [File]) {
+  require is_view_of(listings, file, exposure, subjects)
+  claim is_rejected_with(subjects, file, listings) == listings.is_rejected_with_image(file)
+  claim if is_rejected_with(subjects, file, listings) { listings.calls_for(none, file) }
+
+  prove is_rejected_with(subjects, file, listings) == listings.is_rejected_with_image(file)
+  prove if is_rejected_with(subjects, file, listings) { terms.has_match(file, listings.rejects) }
+}
+
+proof fn compared_rightly(
+  listings: Listings,
+  file: File,
+  exposure: Exposure,
+  subjects: [File],
+  versions: [File],
+  worry: Worry?,
+) {
+  require is_view_of(listings, file, exposure, subjects)
+  require every version in versions {
+    listings.backup.has(version) and version.extension == file.extension
+  }
+
+  require listings.is_beside_risk(file)
+    or (are_versions(versions, file, subjects, listings.backup)
+      and not listings.is_copied(file)
+      and not listings.is_rejected_with_image(file))
+  require if versions.is_empty()
+      and every image in exposure.originals { listings.is_rejected(image) } {
+    worry is none
+  } else {
+    edit_terms.follows_from(worry, file, versions)
+  }
+
+  claim listings.calls_for(worry, file)
+
+  prove listings.is_culled(file)
+    == every image in exposure.originals { listings.is_rejected(image) }
+  prove if worry is none { listings.could_be_saved(file) }
+
+  if not listings.is_beside_risk(file) {
+    prove every version in versions { listings.is_version(version, file) }
+    prove every version in listings.backup {
+      if listings.is_version(version, file) { versions.has(version) }
+    }
+
+    prove versions.is_empty() or versions.has(versions[0])
+    prove listings.has_version(file) == not versions.is_empty()
+    prove (worry is none) == listings.is_saved(file)
+  }
+}
+
+proof fn loose_rightly(listings: Listings, file: File) {
+  require edit_terms.is_loose(file, listings.card)
+  claim listings.calls_for(if is_copied(file, [], listings) { none } else { :no_backup }, file)
+
+  prove every other in listings.backup {
+    not listings.is_home(other, file) and not listings.is_version(other, file)
+  }
+
+  prove not listings.is_culled(file) and not listings.is_rejected_with_image(file)
+  prove listings.is_copied(file) == is_copied(file, [], listings)
+  prove if is_copied(file, [], listings) { listings.could_be_saved(file) }
+}
+
+proof fn none_is_missed(
+  listings: Listings,
+  grouping: Grouping,
+  tied: [UnsavedEdit],
+  loose: [UnsavedEdit],
+) {
+  require grouping.ties_edits_of(listings.card)
+  require every unsaved in tied + loose { listings.is_unsaved(unsaved) }
+  require every exposure in grouping.exposures {
+    every file in exposure.edits { is_settled(file, tied, listings) }
+  }
+
+  require every file in grouping.loose_edits { is_settled(file, loose, listings) }
+  claim listings.has_unsaved(tied + loose)
+
+  prove every file in listings.card {
+    if file.kind is :edit_file { is_settled(file, tied + loose, listings) }
+  } by {
+    exposures.holds_edit(grouping, file, listings.card)
+    prove grouping.loose_edits.has(file)
+      or any exposure in grouping.exposures { exposure.edits.has(file) }
+  }
+}
+
+proof fn verdict_is_right(listings: Listings, named: [UnsavedEdit]) {
+  require listings.has_unsaved(named)
+  claim every file in listings.card {
+    if file.kind is :edit_file and not listings.could_be_saved(file) {
+      any unsaved in named { unsaved.file == file }
+    }
+  }
+
+  claim if every file in listings.card {
+    not terms.is_at_risk(file, listings.card, listings.backup, listings.rejects)
+  } {
+    named.is_empty()
+      == every file in listings.card { file.kind is not :edit_file or listings.is_saved(file) }
+  }
+
+  prove named.is_empty() or listings.is_unsaved(named[0])
+}
