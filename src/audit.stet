@@ -100,6 +100,7 @@ pub fn Evidence.audit(self, card: [File]) -> Audit {
 
   // A card is cleared exactly when it has work on it, and none of that would be lost.
   claim (result.verdict is :safe) == @with_card(card).can_be_wiped()
+  claim result.is_true_to(@with_card(card))
 
   grouping = exposures.group(card)
   originals = @fates_of(grouping, proof_only(card))
@@ -112,6 +113,19 @@ pub fn Evidence.audit(self, card: [File]) -> Audit {
     edits: unsaved,
     truncated_previews: grouping.exposures.flat_map(exposure => @truncated_previews_of(exposure)),
   }
+}
+
+// What the command relies on: the verdict, and that all which is at risk is named.
+pub spec fn Audit.is_true_to(self, listings: Listings) -> Bool {
+  opaque
+  (@verdict is :safe) == listings.can_be_wiped()
+    and listings.has_unsaved(@edits)
+    and every file in listings.card {
+      if terms.is_at_risk(file, listings.card, listings.backup, listings.rejects) {
+        @verdict is :originals_at_risk
+          and any original in @originals { original.file == file and original.fate is :at_risk(_) }
+      }
+    }
 }
 
 fn verdict_on(card: [File], originals: [Original], unsaved: [UnsavedEdit]) -> Verdict {

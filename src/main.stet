@@ -5,9 +5,15 @@ import cli
 import io
 import system
 import ./audit { Evidence }
+import ./edit_terms { Listings }
 import ./files { File }
 import ./listing
 import ./report
+import ./rows
+
+// The command never changes or deletes a file.
+claim never uses files except [files.read]
+claim never uses programs
 
 // Says which memory cards can be reused, by pairing their listings with the backup's.
 // A listing is CSV with the columns path, size and checksum, and any of camera, captured, shot
@@ -26,10 +32,29 @@ Options is cli.Cli { cards as "CARD" }
 data BadInput { message: Text }
 
 fn read_listing(file: cli.File) -> List<File> fails BadInput {
+  claim if succeeds {
+    any io.read_text(path, _) returned text {
+      path == file.path() and rows.is_listing_of(text, result)
+    }
+  }
+
   text = io.read_text(file.path()) catch e { fail BadInput { message: e.unquoted() } }
   listing.parse(text) catch e {
     fail BadInput { message: "{file.text()}: line {e.line}: {e.reason}" }
   }
+}
+
+fn read_listings(sources: [cli.File]) -> List<List<File>> fails BadInput {
+  claim if succeeds { read_listing never failed and result.size == sources.size }
+  claim if succeeds {
+    every index in 0..sources.size {
+      any read_listing(source) returned listed {
+        source == sources[index] and listed == result[index]
+      }
+    }
+  }
+
+  sources.map(file => read_listing(file))
 }
 
 // A listing would vouch for itself, and a slip such as *.csv is all that it takes.
@@ -49,19 +74,80 @@ fn refuse_self_comparison(options: Options) fails BadInput {
 }
 
 fn audit_cards(options: Options) -> List<report.Card> fails BadInput {
+  // A listing that can't be understood gives no card a verdict.
+  claim if succeeds {
+    read_listing never failed and refuse_self_comparison returned _
+  }
+
+  // Each card's verdict is about its own listing, and the backup and the rejects that were named.
+  claim if succeeds {
+    any read_listings(card_sources) returned cards {
+      card_sources == options.cards and any read_listing(backup_source) returned backup {
+        backup_source == options.backup and any read_listings(reject_sources) returned rejects {
+          reject_sources == options.rejects
+            and are_audits_of(
+              result,
+              options.cards,
+              cards,
+              backup,
+              rejects.flat_map(listed => listed),
+            )
+        }
+      }
+    }
+  }
+
   refuse_self_comparison(options)
-  cards = options.cards.map(file => read_listing(file))
+  cards = read_listings(options.cards)
   backup = read_listing(options.backup)
-  rejects = options.rejects.flat_map(file => read_listing(file))
+  rejects = read_listings(options.rejects).flat_map(listed => listed)
+  audits_of(options.cards, cards, backup, rejects)
+}
+
+fn audits_of(
+  sources: [cli.File],
+  cards: [List<File>],
+  take backup: List<File>,
+  take rejects: List<File>,
+) -> List<report.Card> {
+  require sources.size == cards.size
+  claim are_audits_of(result, sources, cards, old backup, old rejects)
+
   evidence = Evidence.new(backup, rejects, cards.flat_map(card => card))
   List.filled_by(cards.size, index => report.Card {
-    name: options.cards[index].text(),
+    name: sources[index].text(),
     audit: evidence.audit(cards[index]),
   })
 }
 
-fn main() -> u8 {
-  options = cli.read<Options>("safe-to-wipe", reject_repeats: true) catch e { return cli.report(e) }
+spec fn are_audits_of(
+  audits: [report.Card],
+  sources: [cli.File],
+  cards: [List<File>],
+  backup: [File],
+  rejects: [File],
+) -> Bool {
+  opaque
+  audits.size == sources.size == cards.size and every index, checked in audits {
+    checked.name == sources[index].text()
+      and checked.audit.is_true_to(Listings { card: cards[index], backup, rejects })
+  }
+}
+
+fn check_cards(options: Options) -> u8 {
+  // Nothing is reported unless every listing was understood.
+  claim before report.text(_, _) { read_listing never failed }
+  claim if result == 2 { report.text never called }
+
+  // The exit code is 0 or 1 only once the whole report is out, and 0 only if it clears every card.
+  claim if result <= 1 {
+    any audit_cards(asked) returned cards {
+      asked == options
+        and io.printed() == report.text(cards, options.pairs).bytes
+        and (result == 0) == every card in cards { card.audit.verdict is :safe }
+    }
+  }
+
   cards = audit_cards(options) catch e {
     return io.report(2, "safe-to-wipe: {system.unquoted_line(e.message)}")
   }
@@ -71,4 +157,11 @@ fn main() -> u8 {
   }
 
   if cards.all(card => card.audit.verdict is :safe) { 0 } else { 1 }
+}
+
+fn main() -> u8 {
+  claim every check_cards(_) returned code { result == code }
+
+  options = cli.read<Options>("safe-to-wipe", reject_repeats: true) catch e { return cli.report(e) }
+  check_cards(options)
 }

@@ -162,6 +162,23 @@ test "any listing that can't be read stops the run before a verdict" with scenar
   })
 }
 
+test "a listing that's missing, isn't text or is cut off in a quoted name clears no card"
+    with scenarios {
+  arguments = each("a x --backup backup", "a --backup x", "a --backup backup --rejects x")
+  with_listings(() => {
+    command = "{arguments} --rejects rejects"
+    expect run_command(command) == refusal("x: no such file or folder")
+
+    write_file("x", concat(["path,size,checksum\n", [0xff], ".CR3,30,a1\n"]))
+    not_text = run_command(command)
+    expect not_text.exit_code == 2 and not_text.stdout == ""
+
+    write_file("x", "size,checksum,path\n30,a1,1.CR3\n30,a2,\"2.C")
+    cut_off = run_command(command)
+    expect cut_off.exit_code == 2 and cut_off.stdout == ""
+  })
+}
+
 test "a card isn't compared with itself" with scenarios {
   with_listings(() => {
     expect run_command("a b {each("--backup ./b", "--backup backup --rejects b")}")
