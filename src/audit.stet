@@ -158,6 +158,11 @@ fn Evidence.fate_of(self, file: File, exposure: Exposure) -> Fate {
   claim (result is :at_risk(_))
     == not (terms.has_match(file, @backup.listed) or terms.has_match(file, @rejects.listed))
 
+  claim (result is :backed_up(_)) == terms.has_match(file, @backup.listed)
+  claim if result is :backed_up(found) {
+    @backup.listed.has(found) and edit_terms.is_copy(found, file)
+  }
+
   if @backup.first_of(file) is some(found) { return :backed_up(found) }
   if @rejects.has(file) { return :rejected }
   :at_risk(@uploads.trouble_with(file, exposure, @backup))

@@ -9,12 +9,63 @@ pub data Card { name: Text, audit: Audit }
 
 // With `shows_pairs`, it also says what became of each original that's accounted for.
 pub fn text(cards: [Card], shows_pairs: Bool) -> Text {
+  // This ties the claims about the lines to what's printed.
+  claim result == printable(lines_of(cards, shows_pairs))
+
+  printable(lines_of(cards, shows_pairs))
+}
+
+pub fn lines_of(cards: [Card], shows_pairs: Bool) -> List<Text> {
+  // Each card has its verdict, and a line for each original and edit that's at risk.
+  claim every card in cards { covers(result, card) }
+
+  // The cards that can be reused are just those that are cleared.
+  claim result.size >= 2
+    and result[result.size - 2]
+      == "Can be reused: {names(cards.filter(card => card.audit.verdict is :safe))}"
+
   var lines = List<Text>()
-  for card in cards { lines.append(card_lines(card, shows_pairs) + [""]) }
+  for index, card in cards {
+    invariant every done in cards[..index] { covers(lines, done) }
+
+    lines.append(card_lines(card, shows_pairs) + [""])
+  }
+
   lines.push("Can be reused: {names(cards.filter(card => card.audit.verdict is :safe))}")
   lines.push("Keep for now:  {names(cards.filter(card => card.audit.verdict is not :safe))}")
+  lines
+}
 
-  // A line break or an escape in a listed name could otherwise pass for a verdict.
+pub spec fn covers(lines: [Text], card: Card) -> Bool {
+  (any line in lines { gives_verdict(line, card) })
+    and (every original in card.audit.originals {
+      original.fate is not :at_risk(_) or has_entry(lines, original.file)
+    })
+    and every unsaved in card.audit.edits { has_entry(lines, unsaved.file) }
+}
+
+pub spec fn gives_verdict(line: Text, card: Card) -> Bool {
+  opaque
+  words: [u8] = match card.audit.verdict {
+    :safe => "SAFE TO WIPE"
+    :edits_at_risk => "SAVE THE EDITS FIRST"
+    :originals_at_risk | :nothing_listed => "DO NOT WIPE"
+  }
+
+  line.bytes.starts_with(card.name.bytes + ": " + words)
+}
+
+pub spec fn has_entry(lines: [Text], file: File) -> Bool {
+  any line in lines { is_entry(line, file) }
+}
+
+pub spec fn is_entry(line: [u8], file: File) -> Bool {
+  opaque
+  line.starts_with("    {file.path}")
+}
+
+// A line break or an escape in a listed name could otherwise pass for a verdict.
+pub fn printable(lines: [Text]) -> Text {
   lines.map(line => printf.replace_control_chars(line) + "\n").join("")
 }
 
@@ -44,18 +95,54 @@ table Section | title: Str {
 
 data Item { section: Section, text: Text }
 
+spec fn Item.warns_of(self, file: File) -> Bool {
+  opaque
+  @section is not :paired | :rejected and @text.starts_with(file.path)
+}
+
 fn card_lines(card: Card, shows_pairs: Bool) -> List<Text> {
+  claim covers(result, card) and gives_verdict(result[0], card)
+
   var lines: List<Text> = ["{card.name}: {headline(card.audit.verdict)}", "  {tally(card.audit)}"]
   items = card.audit.originals.map(original => original_item(original))
     + card.audit.edits.map(unsaved => edit_item(unsaved))
     + card.audit.truncated_previews.map(preview => preview_item(preview))
-  for section in Section.all {
-    if section is :paired | :rejected and not shows_pairs { continue }
-    entries = items.filter(item => item.section == section).map(item => "    {item.text}")
-    if not entries.is_empty() { lines.append(["  {section.title}:"] + entries.sorted()) }
+  prove every original in card.audit.originals {
+    original.fate is not :at_risk(_) or any item in items { item.warns_of(original.file) }
+  }
+
+  prove every unsaved in card.audit.edits {
+    any item in items { item.warns_of(unsaved.file) }
+  }
+
+  prove gives_verdict(lines[0], card)
+  lines + item_lines(items, shows_pairs)
+}
+
+fn item_lines(items: [Item], shows_pairs: Bool) -> List<Text> {
+  claim every item in items {
+    every file: File {
+      if item.warns_of(file) { has_entry(result, file) }
+    }
+  }
+
+  sections = Section.all.filter(section => shows_pairs or section is not :paired | :rejected)
+  lines = sections.flat_map(section => section_lines(section, items))
+  prove every item in items {
+    item.section is :paired | :rejected
+      or (sections.has(item.section) and lines.has("    {item.text}"))
   }
 
   lines
+}
+
+fn section_lines(section: Section, items: [Item]) -> List<Text> {
+  claim every item in items {
+    if item.section == section { result.has("    {item.text}") }
+  }
+
+  entries = items.filter(item => item.section == section).map(item => "    {item.text}")
+  if entries.is_empty() { [] } else { ["  {section.title}:"] + entries.sorted() }
 }
 
 fn tally(checked: Audit) -> Text {
@@ -70,6 +157,8 @@ fn tally(checked: Audit) -> Text {
 }
 
 fn original_item(original: audit.Original) -> Item {
+  claim if original.fate is :at_risk(_) { result.warns_of(original.file) }
+
   path = original.file.path
   match original.fate {
     :backed_up(found) => Item { section: :paired, text: "{path} -> {found.path}" }
@@ -103,6 +192,8 @@ fn hints_text(hints: Hints, file: File) -> Text {
 }
 
 fn edit_item(unsaved: UnsavedEdit) -> Item {
+  claim result.warns_of(unsaved.file)
+
   (section, detail): (Section, Text) = match unsaved.worry {
     :newer(version) => (:newer_edit, "-> {version.path}")
     :no_backup => (:other_edit, "(no backup)")

@@ -1,5 +1,6 @@
 // Works out what went wrong with an original that has no backup. Nothing here can clear a card.
 import ./copies { Copies }
+import ./edit_terms
 import ./exposures { Exposure }
 import ./files { File }
 
@@ -57,6 +58,19 @@ fn in_second_of(file: File, index: Map<Second?, List<File>>) -> [File] {
 
 // `file` belongs to the exposure, and has no copy in the backup.
 pub fn Uploads.trouble_with(self, file: File, exposure: Exposure, backup: Copies) -> Trouble {
+  // A bad upload has the original's checksum, or capture details that agree with the original's.
+  claim if result.upload() is some(upload) {
+    (file.checksum is not none and upload.checksum == file.checksum)
+      or (upload.capture is not none
+        and file.capture is not none
+        and not edit_terms.are_other_frames(upload, file))
+  }
+
+  // It's called truncated exactly when it's smaller.
+  claim if result.upload() is some(upload) {
+    (result is :truncated(_)) == (upload.size < file.size)
+  }
+
   if file.checksum is none { return :unverified(none) }
 
   // Some services list the checksum that was announced, and the size that arrived.
