@@ -78,6 +78,12 @@ test "a listing that's empty, or has only housekeeping, isn't cleared" {
   expect verdict([".DS_Store 6 dd"], [raw]) == :nothing_listed
 }
 
+test "a preview's backup is listed as truncated only if it's smaller" {
+  size = each(8, 9, 10)
+  found = audited([raw, preview], [raw, "1.JPG {size} ff A 05"]).truncated_previews
+  expect found.size == if size < 9 { 1 } else { 0 }
+}
+
 test "a failed upload doesn't matter if another worked, or the file is rejected" {
   cut_short = "1.CR3 12 ff A 05"
   expect verdict([raw], [cut_short, "x.CR3 30 a1"]) == :safe

@@ -104,6 +104,11 @@ test "rejecting a raw file doesn't hide that its kept preview's edit is newer th
   expect worries(card, ["y.JPG 9 b1"], [raw]) == ""
 }
 
+test "an edit beside a file that only resembles the preview doesn't replace the preview's" {
+  card = [raw, preview, "1.JPG.xmp 5 e1 - - 10"]
+  expect worries(card, [raw_copy, "y.JPG 9 b2 A 05.5", "y.JPG.xmp 6 e2 - - 11"]) == "no backup"
+}
+
 test "a loose edit needs a copy, which may be anywhere" {
   expect worries([xmp], [raw_copy, "x.xmp 5 e1"]) == ""
   expect worries([xmp], ["1.xmp 5 e2 - - 11"]) == "no backup"

@@ -143,6 +143,40 @@ test "several listings of rejects add up" with scenarios {
   })
 }
 
+test "the summary sorts every card, and no card's backup is blamed on another" with scenarios {
+  stdout = """
+    a: DO NOT WIPE
+      1 exposure, 1 original: 0 backed up, 0 rejected, 1 at risk
+      Missing originals:
+        1.CR3
+
+    b: SAFE TO WIPE
+      1 exposure, 1 original: 1 backed up, 0 rejected, 0 at risk
+
+    c: SAVE THE EDITS FIRST (the originals are safe)
+      0 exposures, 0 originals: 0 backed up, 0 rejected, 0 at risk
+      Other edits that may be lost:
+        1.xmp (no backup)
+
+    d: SAFE TO WIPE
+      1 exposure, 1 original: 0 backed up, 1 rejected, 0 at risk
+
+    Can be reused: b, d
+    Keep for now:  a, c
+
+    """
+  with_listings(() => {
+    // The camera moved on to the next card in the middle of a burst.
+    write_file("a", csv_of(["1.CR3 30 a1 A 05"]))
+    write_file("b", csv_of(["2.CR3 28 a3 A 05"]))
+    write_file("c", csv_of(["1.xmp 5 e1"]))
+    write_file("d", csv_of(["3.CR3 30 a2"]))
+    write_file("backup", csv_of(["1.CR3 28 a3 A 05"]))
+    expect run_command("a b c d --backup backup --rejects rejects")
+      == CommandResult { exit_code: 1, stdout }
+  })
+}
+
 test "an empty card listing is held" with scenarios {
   with_listings(() => {
     write_file("a", csv_of([]))
@@ -181,7 +215,12 @@ test "a listing that's missing, isn't text or is cut off in a quoted name clears
 
 test "a card isn't compared with itself" with scenarios {
   with_listings(() => {
-    expect run_command("a b {each("--backup ./b", "--backup backup --rejects b")}")
+    others = each(
+      "--backup ./b",
+      "--backup backup --rejects b",
+      "--backup backup --rejects rejects --rejects b",
+    )
+    expect run_command("{each("a b", "b a")} {others}")
       == refusal("b can't be both a card and its backup or rejects")
   })
 }

@@ -61,3 +61,26 @@ test "the good backup of another frame of the burst isn't blamed" {
 test "an upload that fits two frames is paired with neither" {
   expect trouble([exact, "2.CR3 30 a2 A 05.25"], ["x.CR3 12 ff A 05.25"]) == "missing - x.CR3"
 }
+
+test "a preview, or the same frame on a second card, isn't another frame that an upload could fit" {
+  other = each("1.JPG 9 b1 A 05.25", "slot-2/1.CR3 30 a1 A 05.25")
+  expect trouble([exact, other], ["x.CR3 12 ff A 05.25"]) == "truncated x.CR3"
+}
+
+test "an upload that fits two frames is paired with the one whose name it kept" {
+  expect trouble([exact, "2.CR3 30 a2 A 05.25"], ["1.CR3 12 ff A 05.25"]) == "truncated 1.CR3"
+}
+
+test "an upload is found beside the backup of another original of its exposure" {
+  expect trouble([raw, "1.MOV 90 c1 A 05"], ["x.CR3 12 ff A 05", "x.MOV 90 c1"])
+    == "truncated x.CR3"
+}
+
+test "an export or an edit that's named after the raw file isn't an unfinished upload" {
+  expect trouble([exact], ["1.CR3.{each("jpg", "xmp")} 12 ff A 05.25"]) == "missing - -"
+}
+
+test "only a smaller upload is suspected, and only one of the same size is unverified" {
+  expect trouble([raw], ["x.CR3 30 ff A 05"]) == "missing - -"
+  expect trouble([exact], ["x.CR3 31 - A 05.25"]) == "differs x.CR3"
+}
