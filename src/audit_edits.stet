@@ -10,12 +10,7 @@ fn Evidence.unsaved_edits(
   claim @with_card(card).has_unsaved(result)
 
   spec listings = @with_card(card)
-  prove every exposure in grouping.exposures { exposure.is_whole_in(card) }
   tied = grouping.exposures.flat_map(exposure => @unsaved_edits_of(exposure, card))
-  prove every unsaved in tied { listings.is_unsaved(unsaved) }
-  prove every exposure in grouping.exposures {
-    every file in exposure.edits { is_settled(file, tied, listings) }
-  }
 
   loose = @unsaved_loose_edits(grouping.loose_edits, card)
   proof none_is_missed(listings, grouping, tied, loose)
@@ -34,8 +29,6 @@ fn Evidence.unsaved_loose_edits(
   prove every file in loose {
     @with_card(card)
       .calls_for(if is_copied(file, [], @with_card(card)) { none } else { :no_backup }, file)
-  } by {
-    loose_rightly(@with_card(card), file)
   }
 
   loose.filter(file => not @has_copy(file, [])).map(file => UnsavedEdit { file, worry: :no_backup })
@@ -91,7 +84,6 @@ fn Evidence.homes_of(self, images: [File], exposure: Exposure) -> List<File> {
     if @fate_of(original, exposure) is :at_risk(trouble) { trouble.upload() } else { none }
   })
 
-  prove if has_no_risk(exposure, @with_card([])) { bad_uploads.is_empty() }
   @backup.traces_of(images) + bad_uploads
 }
 

@@ -38,9 +38,7 @@ pub fn SavedEdits.new(listed: [File]) -> SavedEdits {
 
   grouping = exposures.group(listed)
   var by_image = Map<File, Frozen<Exposure>>()
-  prove every exposure in grouping.exposures { exposure.is_whole_in(listed) }
   for index, exposure in grouping.exposures {
-    invariant every image, found in by_image { found.is_whole_in(listed) and found.has(image) }
     invariant every done in grouping.exposures[..index] {
       done.edits.is_empty() or every image in done.originals + done.previews { by_image.has(image) }
     }
@@ -71,7 +69,6 @@ pub fn SavedEdits.has_copy_beside(self, home: File, file: File) -> Bool {
   claim result == edit_terms.has_copy_beside(home, file, @listed)
 
   exposure = @exposure_of(home) else return false
-  prove every other in exposure.edits { @listed.has(other) and lies_beside(other, home, @listed) }
   exposure.edits.any(other => is_copy(other, file))
 }
 

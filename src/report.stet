@@ -25,11 +25,7 @@ pub fn lines_of(cards: [Card], shows_pairs: Bool) -> List<Text> {
       == "Can be reused: {names(cards.filter(card => card.audit.verdict is :safe))}"
 
   var lines = List<Text>()
-  for index, card in cards {
-    invariant every done in cards[..index] { covers(lines, done) }
-
-    lines.append(card_lines(card, shows_pairs) + [""])
-  }
+  for card in cards { lines.append(card_lines(card, shows_pairs) + [""]) }
 
   lines.push("Can be reused: {names(cards.filter(card => card.audit.verdict is :safe))}")
   lines.push("Keep for now:  {names(cards.filter(card => card.audit.verdict is not :safe))}")

@@ -92,8 +92,6 @@ proof fn copied_rightly(
     or is_copied(file, homes, listings) == listings.is_copied(file)
   claim if is_copied(file, homes, listings) { listings.calls_for(none, file) }
 
-  prove if is_copied(file, homes, listings) { listings.could_be_saved(file) }
-
   if not listings.is_beside_risk(file) {
     prove every home in homes { listings.backup.has(home) and listings.is_home(home, file) }
     prove every home in listings.backup {
@@ -101,7 +99,6 @@ proof fn copied_rightly(
     }
 
     prove homes.is_empty() or homes.has(homes[0])
-    prove is_copied(file, homes, listings) == listings.is_copied(file)
   }
 }
 
@@ -109,9 +106,6 @@ proof fn rejected_rightly(listings: Listings, file: File, exposure: Exposure, su
   require is_view_of(listings, file, exposure, subjects)
   claim is_rejected_with(subjects, file, listings) == listings.is_rejected_with_image(file)
   claim if is_rejected_with(subjects, file, listings) { listings.calls_for(none, file) }
-
-  prove is_rejected_with(subjects, file, listings) == listings.is_rejected_with_image(file)
-  prove if is_rejected_with(subjects, file, listings) { terms.has_match(file, listings.rejects) }
 }
 
 proof fn compared_rightly(
@@ -142,7 +136,6 @@ proof fn compared_rightly(
 
   prove listings.is_culled(file)
     == every image in exposure.originals { listings.is_rejected(image) }
-  prove if worry is none { listings.could_be_saved(file) }
 
   if not listings.is_beside_risk(file) {
     prove every version in versions { listings.is_version(version, file) }
@@ -150,23 +143,8 @@ proof fn compared_rightly(
       if listings.is_version(version, file) { versions.has(version) }
     }
 
-    prove versions.is_empty() or versions.has(versions[0])
-    prove listings.has_version(file) == not versions.is_empty()
     prove (worry is none) == listings.is_saved(file)
   }
-}
-
-proof fn loose_rightly(listings: Listings, file: File) {
-  require edit_terms.is_loose(file, listings.card)
-  claim listings.calls_for(if is_copied(file, [], listings) { none } else { :no_backup }, file)
-
-  prove every other in listings.backup {
-    not listings.is_home(other, file) and not listings.is_version(other, file)
-  }
-
-  prove not listings.is_culled(file) and not listings.is_rejected_with_image(file)
-  prove listings.is_copied(file) == is_copied(file, [], listings)
-  prove if is_copied(file, [], listings) { listings.could_be_saved(file) }
 }
 
 proof fn none_is_missed(
@@ -207,6 +185,4 @@ proof fn verdict_is_right(listings: Listings, named: [UnsavedEdit]) {
     named.is_empty()
       == every file in listings.card { file.kind is not :edit_file or listings.is_saved(file) }
   }
-
-  prove named.is_empty() or listings.is_unsaved(named[0])
 }

@@ -151,18 +151,6 @@ pub proof fn holds_edit(grouping: Grouping, file: File, listed: [File]) {
       any exposure in grouping.exposures { exposure.has(image) and exposure.edits.has(file) }
     }
   }
-
-  prove every image in listed {
-    if lies_beside(file, image, listed) {
-      any exposure in grouping.exposures { exposure.has(image) and exposure.edits.has(file) }
-    }
-  } by {
-    prove edit_terms.is_image(image)
-    if grouping.exposures.first_where(exposure => exposure.has(image)) is some(found) {
-      prove found.is_whole_in(listed)
-      prove found.edits.has(file)
-    }
-  }
 }
 
 pub proof fn knows_images(exposure: Exposure, edit_file: File, listed: [File]) {
