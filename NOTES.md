@@ -4,6 +4,11 @@
 - **Does an edit that's newer than its backup hold a card?** The spec only asks for it to be listed,
   but wiping would lose it. So the card isn't cleared, and gets a verdict of its own, which says
   that the originals are safe.
+- **Is an edit backed up if its bytes are only beside another photo?** No, since many edits have the
+  same bytes. So renaming an edit after another exposure holds the card, in spite of rule 4.
+- **Does rejecting a raw file give up its edits?** Only if the exposure has no other original that's
+  kept, or the edit is rejected with it. A kept preview's edit that's newer than its backup is still
+  named, and holds the card.
 - **How is a file explicitly rejected?** By a listing of the rejects, matched by size and checksum.
   A name isn't enough: it changes in the rename, and comes round again on the next shoot.
 - **What's an original, besides a raw file?** Anything that isn't known to be a preview, an editing
@@ -24,7 +29,7 @@
 ## Other rules
 - Housekeeping is `*.CTG`, `*.DSC`, `._*`, `.DS_Store` and `Thumbs.db`. It needs no backup.
   src/files.stet lists the extensions of raw files, pictures and editing files.
-- Names are compared without regard to ASCII case or the kind of slash.
+- Files are grouped and paired without regard to ASCII case or the kind of slash in their names.
 - A picture is a preview only beside a raw file that isn't empty, with the same folder, name and
   capture details. A preview needs no backup, and a truncated one is listed but holds no card.
 - An unknown checksum matches nothing, and one of all zeros is unknown.
@@ -46,4 +51,5 @@
 - A time with a zone is never compared with one that has none.
 - One bad row, or a path that's listed twice, stops the run with no verdicts. So does giving the
   same file as a card and as the backup or the rejects.
+- Two rows whose paths differ only in case or slashes are two files, since a backup can hold both.
 - Control characters in a name are shown as U+FFFD.

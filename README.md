@@ -56,16 +56,44 @@ row for each file. Other columns are ignored, and a blank or `-` means unknown.
 NOTES.md has the finer rules.
 
 ## What's proved and what's tested
-Proved, for any listings once they've been read:
-- A card is cleared only if each original has a file of the same size and checksum in the backup or
-  among the rejects. For a raw file, that file is never a JPEG or another picture.
-- A card is held for its originals exactly when one has no such file, and the audit names each one.
-- Two images are grouped as one exposure only if they share a folder, a name, a camera and a capture
-  time.
+Proved, for any listings:
+- **Reading.** A listing that's accepted gives one file for each row, with that row's path, size,
+  whole checksum, capture details and time. A file's kind is the one that its name calls for.
+- **Originals.** A card is held for its originals exactly when one has no file of the same size and
+  checksum in the backup or among the rejects, and the audit names each one. For a raw file, a JPEG
+  or another picture never counts.
+- **Exposures.** Two images are grouped only if they share a folder, a name, a camera and a capture
+  time. A bad upload is paired with an original only by its checksum, or by capture details that
+  agree, and is then called truncated exactly when it's smaller.
+- **Edits.** The audit names exactly the edits that aren't saved or given up, by the rules in
+  NOTES.md. Less is proved of an edit whose own original is at risk, which holds the card anyway.
+  It's named unless a copy of it is in the backup or the rejects, or the backup has a later file of
+  its type that's no smaller.
+- **The verdict.** A card is cleared exactly when it has more than housekeeping on it, and no
+  original or edit would be lost.
+- **The report** has each card's verdict, and a line that starts with the path of each original and
+  edit at risk.
+- **The command** judges each card by its own listing, and by the backup and rejects that you named.
+  It makes no report if a listing is refused. Apart from `--help`, it exits with 0 only after
+  printing a whole report that clears every card. It never changes or deletes a file.
 
-Only tested: reading the listings, telling a file's kind from its name, telling a truncated upload
-from a missing one, finding the edits at risk, the report's text and the exit codes. The tests include
-generated weddings whose truth is known, and a backup of 270,000 files. By hand, a backup of 2.7
-million files took 9 seconds and 2 GB.
+Where the proofs stop:
+- They don't say that a run finishes, or has enough memory.
+- They take the list of extensions in src/terms.stet as right. It's a second copy of the code's, so
+  a slip in either is caught, but a format that's wrong in both isn't.
+- They rely on Stet's own libraries for CSV, times, files and the command line.
 
-Enforced as it runs: it can read only the files on its command line, and can write none.
+Only tested:
+- That a good listing is accepted, and what's said about a bad one.
+- Reading the options, and refusing to compare a card with itself.
+- Finding a bad upload, so that its original isn't just called missing. Also the hints, and the
+  list of truncated previews.
+- The rest of the report: its headings, counts and details, the names in its last two lines, and
+  the step that joins its lines and replaces control characters.
+
+The tests include generated weddings whose truth is known, and a backup of 270,000 files. By hand, a
+backup of 2.7 million files took 7 seconds and 2 GB.
+
+Enforced as it runs: it can read only the files on its command line.
+
+The claims' terms are in src/terms.stet, src/edit_terms.stet and src/rows.stet.
