@@ -160,6 +160,12 @@ fn check_cards(options: Options) -> u8 {
 }
 
 fn main() -> u8 {
+  // Once the command line is accepted, the exit code is that of checking the cards that it names.
+  claim after cli.read<Options>(_, _, _, _, _) returned _ { check_cards called }
+  claim before check_cards(asked) {
+    any cli.read<Options>(_, _, _, _, _) returned options { options == asked }
+  }
+
   claim every check_cards(_) returned code { result == code }
 
   options = cli.read<Options>("safe-to-wipe", reject_repeats: true) catch e { return cli.report(e) }
