@@ -66,9 +66,9 @@ Proved, for any listings:
   time. A bad upload is paired with an original only by its checksum, or by capture details that
   agree, and is then called truncated exactly when it's smaller.
 - **Edits.** The audit names exactly the edits that aren't saved or given up, by the rules in
-  NOTES.md. Less is proved of an edit whose own original is at risk, which holds the card anyway.
-  It's named unless a copy of it is in the backup or the rejects, or the backup has a later file of
-  its type that's no smaller.
+  NOTES.md. Less is proved of an edit whose exposure has an original at risk, which holds the card
+  anyway. It's named unless a copy of it is in the backup or the rejects, or the backup has a later
+  file of its type that's no smaller.
 - **The verdict.** A card is cleared exactly when it has more than housekeeping on it, and no
   original or edit would be lost.
 - **The report** has each card's verdict, and a line that starts with the path of each original and
@@ -92,7 +92,7 @@ Only tested:
   the step that joins its lines and replaces control characters.
 
 The tests include generated weddings whose truth is known, and a backup of 270,000 files. By hand, a
-backup of 2.7 million files took 7 seconds and 2 GB.
+backup of 2.7 million files took about 8 seconds and 2 GB.
 
 Enforced as it runs: it can read only the files on its command line.
 
