@@ -143,6 +143,31 @@ test "several listings of rejects add up" with scenarios {
   })
 }
 
+// Both photos were given five stars, and the first was backed up before that.
+fn write_starred_photos() {
+  write_file("a", csv_of(["1.CR3 30 a1", "1.xmp 5 e1 - - 10", "2.CR3 30 a2", "2.xmp 5 e1"]))
+  write_file("backup", csv_of(["x.CR3 30 a1", "x.xmp 5 e2 - - 09"]))
+}
+
+test "the other camera's reject doesn't part a rejected edit from its photo" with scenarios {
+  with_listings(() => {
+    write_starred_photos()
+    write_file("rejects", csv_of(["2.CR3 30 a2", "2.xmp 5 e1"]))
+    write_file("more", csv_of(["2.CR3 30 c2"]))
+    result = run_command("a --backup backup --rejects rejects --rejects more")
+    expect result.exit_code == 1 and result.stdout.contains("backups:\n    1.xmp -> x.xmp\n\n")
+  })
+}
+
+test "the other camera's reject doesn't take over an edit that's rejected alone" with scenarios {
+  with_listings(() => {
+    write_starred_photos()
+    write_file("rejects", csv_of(["1.xmp 5 e1", "2.CR3 30 a2"]))
+    write_file("more", csv_of(["1.CR3 30 c1"]))
+    expect run_command("a --backup backup --rejects rejects --rejects more").exit_code == 0
+  })
+}
+
 test "the summary sorts every card, and no card's backup is blamed on another" with scenarios {
   stdout = """
     a: DO NOT WIPE
