@@ -168,6 +168,35 @@ test "the other camera's reject doesn't take over an edit that's rejected alone"
   })
 }
 
+type Number = Int where 1 <= it <= 2
+type Extension = cr3 | jpg | xmp
+data Name { number: Number, extension: Extension }
+
+fn csv_of_names(names: [Name], contents: fn(Name) -> Text) -> Text {
+  lines = names.map(name => "{name.number}.{name.extension.name} {contents(name)}")
+  csv_of(Set.of(lines).keys().map(line => line[..]))
+}
+
+test "another card's rejects change nothing, whatever they're called" (
+  own: List<Name>,
+  others: List<Name>,
+) with scenarios {
+  with_listings(() => {
+    write_starred_photos()
+    write_file("rejects", csv_of_names(own, name => if name.extension is :xmp {
+      "5 e1"
+    } else {
+      "30 a{name.number}"
+    }))
+
+    write_file("more", csv_of_names(others, _ => "7 ff"))
+    alone = run_command("a --backup backup --rejects rejects")
+    expect alone.stdout.starts_with("a: ")
+    expect run_command("a --backup backup --rejects rejects --rejects more") == alone
+    expect run_command("a --backup backup --rejects more --rejects rejects") == alone
+  })
+}
+
 test "the summary sorts every card, and no card's backup is blamed on another" with scenarios {
   stdout = """
     a: DO NOT WIPE
