@@ -48,6 +48,7 @@
 - An edit that's loose on the card, or whose original can't be found, is saved by a copy anywhere.
 - To give up an edit and keep its original, list just the edit among the rejects. If it's listed
   there with its image, it's given up only if that image has no backup.
+- An edit among the rejects belongs only to an image in the same listing, since file numbers repeat.
 - A time with a zone is never compared with one that has none.
 - One bad row, or a path that's listed twice, stops the run with no verdicts. So does giving the
   same file as a card and as the backup or the rejects.

@@ -3,7 +3,7 @@ part audit_edits, proofs/audit_edits
 
 import ./copies { Copies }
 import ./edit_terms { Listings, is_edit_of, is_trace, lies_beside }
-import ./edits { SavedEdits, UnsavedEdit, Worry }
+import ./edits { RejectedEdits, SavedEdits, UnsavedEdit, Worry }
 import ./exposures { Exposure, Grouping }
 import ./files { File }
 import ./terms
@@ -30,27 +30,28 @@ pub type Evidence {
   rejects: Copies,
   uploads: Uploads,
   backup_edits: SavedEdits,
-  rejected_edits: SavedEdits,
+  rejected_edits: RejectedEdits,
 }
-  claim @backup_edits.listed == @backup.listed and @rejected_edits.listed == @rejects.listed
+  claim @backup_edits.listed == @backup.listed
+  claim @rejected_edits.listings.flat_map(listed => listed) == @rejects.listed
 
 pub spec fn Evidence.with_card(self, card: [File]) -> Listings {
-  Listings { card, backup: @backup.listed, rejects: @rejects.listed }
+  Listings { card, backup: @backup.listed, rejects: @rejected_edits.listings }
 }
 
 pub fn Evidence.new(
   take backup: List<File>,
-  take rejects: List<File>,
+  rejects: [List<File>],
   card_files: [File],
 ) -> Evidence {
-  claim result.backup.listed == old backup and result.rejects.listed == old rejects
+  claim result.backup.listed == old backup and result.rejected_edits.listings == rejects
 
   Evidence {
     uploads: Uploads.new(backup, card_files),
     backup_edits: SavedEdits.new(backup),
-    rejected_edits: SavedEdits.new(rejects),
+    rejected_edits: RejectedEdits.new(rejects),
     backup: Copies.new(backup),
-    rejects: Copies.new(rejects),
+    rejects: Copies.new(rejects.flat_map(listed => listed)),
   }
 }
 
@@ -121,7 +122,7 @@ pub spec fn Audit.is_true_to(self, listings: Listings) -> Bool {
   (@verdict is :safe) == listings.can_be_wiped()
     and listings.has_unsaved(@edits)
     and every file in listings.card {
-      if terms.is_at_risk(file, listings.card, listings.backup, listings.rejects) {
+      if terms.is_at_risk(file, listings.card, listings.backup, listings.rejected()) {
         @verdict is :originals_at_risk
           and any original in @originals { original.file == file and original.fate is :at_risk(_) }
       }

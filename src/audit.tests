@@ -1,7 +1,7 @@
 import ./samples { listed }
 
 fn audited(card: [Str], backup: [Str], rejects: [Str] = []) -> Audit {
-  Evidence.new(listed(backup), listed(rejects), listed(card)).audit(listed(card))
+  Evidence.new(listed(backup), [listed(rejects)], listed(card)).audit(listed(card))
 }
 
 fn verdict(card: [Str], backup: [Str], rejects: [Str] = []) -> Verdict {

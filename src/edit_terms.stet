@@ -84,6 +84,12 @@ pub spec fn has_copy_beside(home: File, file: File, listed: [File]) -> Bool {
   any other in listed { is_copy(other, file) and lies_beside(other, home, listed) }
 }
 
+// File numbers repeat, so a name in one listing says nothing about another's files.
+pub spec fn any_has_copy_beside(home: File, file: File, listings: [List<File>]) -> Bool {
+  opaque
+  any listed in listings { has_copy_beside(home, file, listed) }
+}
+
 // Whether `version` is to `home` what `file` is to `subject`.
 pub spec fn corresponds(
   version: File,
@@ -112,11 +118,13 @@ pub spec fn follows_from(worry: Worry?, file: File, versions: [File]) -> Bool {
 }
 
 // In each method, `file` is an editing file on the card.
-pub spec data Listings { card: List<File>, backup: List<File>, rejects: List<File> }
+pub spec data Listings { card: List<File>, backup: List<File>, rejects: List<List<File>> }
+
+pub spec fn Listings.rejected(self) -> List<File> { @rejects.flat_map(listed => listed) }
 
 pub spec fn Listings.can_be_wiped(self) -> Bool {
   (any file in @card { file.kind is not :housekeeping })
-    and (every file in @card { not terms.is_at_risk(file, @card, @backup, @rejects) })
+    and (every file in @card { not terms.is_at_risk(file, @card, @backup, @rejected()) })
     and every file in @card { file.kind is not :edit_file or @is_saved(file) }
 }
 
@@ -153,7 +161,7 @@ pub spec fn Listings.calls_for(self, worry: Worry?, file: File) -> Bool {
 pub spec fn Listings.could_be_saved(self, file: File) -> Bool {
   opaque
   terms.has_match(file, @backup)
-    or terms.has_match(file, @rejects)
+    or terms.has_match(file, @rejected())
     or @is_culled(file)
     or any other in @backup {
       other.extension == file.extension and is_later(other, file) and other.size >= file.size
@@ -188,7 +196,7 @@ pub spec fn Listings.has_version(self, file: File) -> Bool {
 pub spec fn Listings.is_copied(self, file: File) -> Bool {
   opaque
   has_loose_copy(file, @backup)
-    or has_loose_copy(file, @rejects)
+    or (any listed in @rejects { has_loose_copy(file, listed) })
     or (any home in @backup {
       @is_home(home, file) and has_copy_beside(home, file, @backup)
     })
@@ -210,8 +218,8 @@ pub spec fn Listings.is_rejected_with_image(self, file: File) -> Bool {
     if is_edit_of(file, image, @card) { @is_rejected(image) }
   })
     and any image in @card {
-      is_edit_of(file, image, @card) and any home in @rejects {
-        is_trace(home, image, @rejects) and has_copy_beside(home, file, @rejects)
+      is_edit_of(file, image, @card) and any home in @rejected() {
+        is_trace(home, image, @rejected()) and any_has_copy_beside(home, file, @rejects)
       }
     }
 }
@@ -228,7 +236,7 @@ pub spec fn Listings.is_culled(self, file: File) -> Bool {
 pub spec fn Listings.is_beside_risk(self, file: File) -> Bool {
   opaque
   any image in @card {
-    lies_beside(file, image, @card) and terms.is_at_risk(image, @card, @backup, @rejects)
+    lies_beside(file, image, @card) and terms.is_at_risk(image, @card, @backup, @rejected())
   }
 }
 
@@ -237,5 +245,5 @@ pub spec fn Listings.is_original_beside(self, image: File, file: File) -> Bool {
 }
 
 pub spec fn Listings.is_rejected(self, image: File) -> Bool {
-  terms.has_match(image, @rejects) and not terms.has_match(image, @backup)
+  terms.has_match(image, @rejected()) and not terms.has_match(image, @backup)
 }

@@ -103,6 +103,37 @@ fn SavedEdits.exposure_of(self, image: File) -> Frozen<Exposure>? {
   @by_image.get(image)
 }
 
+// Two cards' rejects can have the same paths, so each listing's edits are tied to its own images.
+pub type RejectedEdits {
+  pub readonly listings: ProofOnly<List<List<File>>>,
+  by_listing: List<SavedEdits>,
+}
+  claim @by_listing.size == @listings.size
+  claim every index, saved in @by_listing { saved.listed == @listings[index] }
+
+pub fn RejectedEdits.new(listings: [List<File>]) -> RejectedEdits {
+  claim result.listings == listings
+
+  RejectedEdits {
+    listings: proof_only(listings),
+    by_listing: listings.map(listed => SavedEdits.new(listed)),
+  }
+}
+
+pub fn RejectedEdits.has_loose_copy(self, file: File) -> Bool {
+  claim if file.kind is :edit_file {
+    result == any listed in @listings { edit_terms.has_loose_copy(file, listed) }
+  }
+
+  @by_listing.any(saved => saved.has_loose_copy(file))
+}
+
+pub fn RejectedEdits.has_copy_beside(self, home: File, file: File) -> Bool {
+  claim result == edit_terms.any_has_copy_beside(home, file, @listings)
+
+  @by_listing.any(saved => saved.has_copy_beside(home, file))
+}
+
 fn is_copy(other: File, file: File) -> Bool {
   file.checksum is not none and other.checksum == file.checksum and other.size == file.size
 }

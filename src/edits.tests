@@ -3,7 +3,7 @@ import ./samples { listed }
 
 fn worries(card_rows: [Str], backup: [Str], rejects: [Str] = []) -> Text {
   card = listed(card_rows)
-  found = Evidence.new(listed(backup), listed(rejects), card).audit(card).edits
+  found = Evidence.new(listed(backup), [listed(rejects)], card).audit(card).edits
   found
     .map(unsaved => match unsaved.worry {
       :no_backup => "no backup"

@@ -85,13 +85,7 @@ fn audit_cards(options: Options) -> List<report.Card> fails BadInput {
       card_sources == options.cards and any read_listing(backup_source) returned backup {
         backup_source == options.backup and any read_listings(reject_sources) returned rejects {
           reject_sources == options.rejects
-            and are_audits_of(
-              result,
-              options.cards,
-              cards,
-              backup,
-              rejects.flat_map(listed => listed),
-            )
+            and are_audits_of(result, options.cards, cards, backup, rejects)
         }
       }
     }
@@ -100,7 +94,7 @@ fn audit_cards(options: Options) -> List<report.Card> fails BadInput {
   refuse_self_comparison(options)
   cards = read_listings(options.cards)
   backup = read_listing(options.backup)
-  rejects = read_listings(options.rejects).flat_map(listed => listed)
+  rejects = read_listings(options.rejects)
   audits_of(options.cards, cards, backup, rejects)
 }
 
@@ -108,10 +102,10 @@ fn audits_of(
   sources: [cli.File],
   cards: [List<File>],
   take backup: List<File>,
-  take rejects: List<File>,
+  rejects: [List<File>],
 ) -> List<report.Card> {
   require sources.size == cards.size
-  claim are_audits_of(result, sources, cards, old backup, old rejects)
+  claim are_audits_of(result, sources, cards, old backup, rejects)
 
   evidence = Evidence.new(backup, rejects, cards.flat_map(card => card))
   List.filled_by(cards.size, index => report.Card {
@@ -125,7 +119,7 @@ spec fn are_audits_of(
   sources: [cli.File],
   cards: [List<File>],
   backup: [File],
-  rejects: [File],
+  rejects: [List<File>],
 ) -> Bool {
   opaque
   audits.size == sources.size == cards.size and every index, checked in audits {

@@ -7,7 +7,7 @@ spec fn is_settled(file: File, named: [UnsavedEdit], listings: Listings) -> Bool
 
 spec fn has_no_risk(exposure: Exposure, listings: Listings) -> Bool {
   every file in exposure.originals {
-    terms.has_match(file, listings.backup) or terms.has_match(file, listings.rejects)
+    terms.has_match(file, listings.backup) or terms.has_match(file, listings.rejected())
   }
 }
 
@@ -36,15 +36,15 @@ spec fn are_versions(versions: [File], file: File, subjects: [File], backup: [Fi
 spec fn is_copied(file: File, homes: [File], listings: Listings) -> Bool {
   (homes.is_empty() and terms.has_match(file, listings.backup))
     or edit_terms.has_loose_copy(file, listings.backup)
-    or edit_terms.has_loose_copy(file, listings.rejects)
+    or (any listed in listings.rejects { edit_terms.has_loose_copy(file, listed) })
     or any home in homes { edit_terms.has_copy_beside(home, file, listings.backup) }
 }
 
 spec fn is_rejected_with(subjects: [File], file: File, listings: Listings) -> Bool {
   (every subject in subjects { listings.is_rejected(subject) }) and any subject in subjects {
-    any home in listings.rejects {
-      is_trace(home, subject, listings.rejects)
-        and edit_terms.has_copy_beside(home, file, listings.rejects)
+    any home in listings.rejected() {
+      is_trace(home, subject, listings.rejected())
+        and edit_terms.any_has_copy_beside(home, file, listings.rejects)
     }
   }
 }
@@ -180,7 +180,7 @@ proof fn verdict_is_right(listings: Listings, named: [UnsavedEdit]) {
   }
 
   claim if every file in listings.card {
-    not terms.is_at_risk(file, listings.card, listings.backup, listings.rejects)
+    not terms.is_at_risk(file, listings.card, listings.backup, listings.rejected())
   } {
     named.is_empty()
       == every file in listings.card { file.kind is not :edit_file or listings.is_saved(file) }
