@@ -113,3 +113,20 @@ test "a loose edit needs a copy, which may be anywhere" {
   expect worries([xmp], [raw_copy, "x.xmp 5 e1"]) == ""
   expect worries([xmp], ["1.xmp 5 e2 - - 11"]) == "no backup"
 }
+
+// With no capture details, each pair is two exposures, and the edit could be of either.
+test "another photo's edit doesn't count, though two files have its name" {
+  other = each(["z.CR3 30 a9", "z.DNG 31 a8"], ["z.JPG 9 b9", "z.PSD 99 d9"])[..] + ["z.xmp 5 e1"]
+  backup = [raw_copy, "x.xmp 5 e2 - - 09"]
+  expect worries([raw, xmp], backup[..] + other) == "newer than x.xmp"
+  expect worries([raw, xmp], backup, other) == "newer than x.xmp"
+}
+
+test "the edit of a photo with a voice memo needs a copy of its own" {
+  card = [preview, "1.WAV 7 d1", xmp]
+  images = ["x.JPG 9 b1", "{each("x", "memos/y")}.WAV 7 d1"]
+  other = ["z.CR3 30 a9", "z.xmp 5 e1"]
+  expect worries(card, images[..] + other) == "no backup"
+  expect worries(card, images[..] + ["x.xmp 5 e1"]) == ""
+  expect worries(card, [], card) == ""
+}
