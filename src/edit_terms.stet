@@ -56,6 +56,15 @@ pub spec fn is_loose(edit_file: File, listed: [File]) -> Bool {
     and not any image in listed { lies_beside(edit_file, image, listed) }
 }
 
+pub spec fn is_namesake(image: File, edit_file: File, listed: [File]) -> Bool {
+  listed.has(image) and is_image(image) and is_named_after(edit_file, image)
+}
+
+// Only an orphan could be any photo's edit. Any other loose edit is of one of its namesakes.
+pub spec fn is_orphan(edit_file: File, listed: [File]) -> Bool {
+  is_loose(edit_file, listed) and not any image in listed { is_namesake(image, edit_file, listed) }
+}
+
 pub spec fn is_copy(other: File, file: File) -> Bool {
   file.checksum is not none and other.checksum == file.checksum and other.size == file.size
 }
@@ -79,9 +88,22 @@ pub spec fn has_loose_copy(file: File, listed: [File]) -> Bool {
   any other in listed { is_copy(other, file) and is_loose(other, listed) }
 }
 
+pub spec fn has_orphan_copy(file: File, listed: [File]) -> Bool {
+  opaque
+  any other in listed { is_copy(other, file) and is_orphan(other, listed) }
+}
+
+// Whether the edit is loose because this image isn't the only one that has its name.
+pub spec fn is_shared_by(edit_file: File, image: File, listed: [File]) -> Bool {
+  opaque
+  is_loose(edit_file, listed) and is_namesake(image, edit_file, listed)
+}
+
 pub spec fn has_copy_beside(home: File, file: File, listed: [File]) -> Bool {
   opaque
-  any other in listed { is_copy(other, file) and lies_beside(other, home, listed) }
+  any other in listed {
+    is_copy(other, file) and (lies_beside(other, home, listed) or is_shared_by(other, home, listed))
+  }
 }
 
 // File numbers repeat, so a name in one listing says nothing about another's files.
@@ -195,8 +217,8 @@ pub spec fn Listings.has_version(self, file: File) -> Bool {
 // A copy that lies beside another exposure doesn't count, unless this one's can't be found.
 pub spec fn Listings.is_copied(self, file: File) -> Bool {
   opaque
-  has_loose_copy(file, @backup)
-    or (any listed in @rejects { has_loose_copy(file, listed) })
+  has_orphan_copy(file, @backup)
+    or (any listed in @rejects { has_orphan_copy(file, listed) })
     or (any home in @backup {
       @is_home(home, file) and has_copy_beside(home, file, @backup)
     })
@@ -207,7 +229,7 @@ pub spec fn Listings.is_copied(self, file: File) -> Bool {
 pub spec fn Listings.is_home(self, home: File, file: File) -> Bool {
   opaque
   any image in @card {
-    (is_edit_of(file, image, @card) or @is_original_beside(image, file))
+    (could_be_of(file, image, @card) or @is_original_beside(image, file))
       and is_trace(home, image, @backup)
   }
 }
@@ -215,10 +237,10 @@ pub spec fn Listings.is_home(self, home: File, file: File) -> Bool {
 pub spec fn Listings.is_rejected_with_image(self, file: File) -> Bool {
   opaque
   (every image in @card {
-    if is_edit_of(file, image, @card) { @is_rejected(image) }
+    if could_be_of(file, image, @card) { @is_rejected(image) }
   })
     and any image in @card {
-      is_edit_of(file, image, @card) and any home in @rejected() {
+      could_be_of(file, image, @card) and any home in @rejected() {
         is_trace(home, image, @rejected()) and any_has_copy_beside(home, file, @rejects)
       }
     }
