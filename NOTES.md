@@ -41,11 +41,13 @@
 - A good backup of any file on the cards is never paired by its capture details with another file.
 - An editing file belongs to the image that it's named after, and to the raw file if there's a
   choice. It's loose if that gives no exposure or several, or if their capture details disagree.
-- An edit is saved by a copy beside its original's backup, or by a loose copy. A later version
-  that's no smaller also saves it. A smaller one could be a truncated upload, so doesn't.
+- An edit is saved by a copy beside its original's backup, or by an orphan copy, which is one that's
+  named after no image. A later version that's no smaller also saves it. A smaller one could be a
+  truncated upload, so doesn't. A loose edit has no versions, and is never one.
 - A version of an edit belongs to the backup of the same image, and is named after it in the same
   way. So `x.xmp`, `x.CR3.xmp`, `x.MOV.xmp` and `x.pp3` never replace each other.
-- An edit that's loose on the card, or whose original can't be found, is saved by a copy anywhere.
+- An edit that's an orphan on the card, or whose image has no backup, is saved by a copy anywhere in
+  the backup.
 - To give up an edit and keep its original, list just the edit among the rejects. If it's listed
   there with its image, it's given up only if that image has no backup.
 - An edit among the rejects belongs only to an image in the same listing, since file numbers repeat.

@@ -2,9 +2,9 @@
 part audit_edits, proofs/audit_edits
 
 import ./copies { Copies }
-import ./edit_terms { Listings, is_edit_of, is_trace, lies_beside }
+import ./edit_terms { Listings, could_be_of, is_edit_of, is_trace, lies_beside }
 import ./edits { RejectedEdits, SavedEdits, UnsavedEdit, Worry }
-import ./exposures { Exposure, Grouping }
+import ./exposures { Exposure, Grouping, Namesakes }
 import ./files { File }
 import ./terms
 import ./uploads { Trouble, Uploads }

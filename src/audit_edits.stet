@@ -6,32 +6,34 @@ fn Evidence.unsaved_edits(
   grouping: Grouping,
   card: ProofOnly<List<File>>,
 ) -> List<UnsavedEdit> {
-  proved require grouping.ties_edits_of(card)
+  proved require grouping.ties_edits_of(card), grouping.namesakes.listed == card
   claim @with_card(card).has_unsaved(result)
 
   spec listings = @with_card(card)
   tied = grouping.exposures.flat_map(exposure => @unsaved_edits_of(exposure, card))
 
-  loose = @unsaved_loose_edits(grouping.loose_edits, card)
+  loose = @unsaved_loose_edits(grouping.loose_edits, grouping.namesakes)
   proof none_is_missed(listings, grouping, tied, loose)
   tied + loose
 }
 
-fn Evidence.unsaved_loose_edits(
-  self,
-  loose: [File],
-  card: ProofOnly<List<File>>,
-) -> List<UnsavedEdit> {
-  proved require every file in loose { edit_terms.is_loose(file, card) }
-  claim every unsaved in result { @with_card(card).is_unsaved(unsaved) }
-  claim every file in loose { is_settled(file, result, @with_card(card)) }
+fn Evidence.unsaved_loose_edits(self, loose: [File], namesakes: Namesakes) -> List<UnsavedEdit> {
+  proved require every file in loose { edit_terms.is_loose(file, namesakes.listed) }
+  claim every unsaved in result { @with_card(namesakes.listed).is_unsaved(unsaved) }
+  claim every file in loose { is_settled(file, result, @with_card(namesakes.listed)) }
 
-  prove every file in loose {
-    @with_card(card)
-      .calls_for(if is_copied(file, [], @with_card(card)) { none } else { :no_backup }, file)
-  }
+  loose.filter_map(file => UnsavedEdit { file, worry: try @worry_about_loose(file, namesakes) })
+}
 
-  loose.filter(file => not @has_copy(file, [])).map(file => UnsavedEdit { file, worry: :no_backup })
+// It isn't known which image this is an edit of, so no other version can replace it.
+fn Evidence.worry_about_loose(self, file: File, namesakes: Namesakes) -> Worry? {
+  proved require edit_terms.is_loose(file, namesakes.listed)
+  claim @with_card(namesakes.listed).calls_for(result, file)
+
+  subjects = namesakes.subjects_of(file)
+  homes = @backup.traces_of(subjects)
+  proof loose_rightly(@with_card(namesakes.listed), file, subjects, homes)
+  if @has_copy(file, homes) or @is_rejected_with(subjects, file) { none } else { :no_backup }
 }
 
 fn Evidence.unsaved_edits_of(
@@ -138,8 +140,8 @@ fn Evidence.has_copy(self, edit_file: File, homes: [File]) -> Bool {
 
   // With no exposure to look beside, the bytes are all that there is to save.
   (homes.is_empty() and @backup.has(edit_file))
-    or @backup_edits.has_loose_copy(edit_file)
-    or @rejected_edits.has_loose_copy(edit_file)
+    or @backup_edits.has_orphan_copy(edit_file)
+    or @rejected_edits.has_orphan_copy(edit_file)
     or homes.any(home => @backup_edits.has_copy_beside(home, edit_file))
 }
 

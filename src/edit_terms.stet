@@ -83,11 +83,6 @@ pub spec fn is_trace(home: File, image: File, listed: [File]) -> Bool {
     and not (image.kind is :raw and home.kind is :picture)
 }
 
-pub spec fn has_loose_copy(file: File, listed: [File]) -> Bool {
-  opaque
-  any other in listed { is_copy(other, file) and is_loose(other, listed) }
-}
-
 pub spec fn has_orphan_copy(file: File, listed: [File]) -> Bool {
   opaque
   any other in listed { is_copy(other, file) and is_orphan(other, listed) }

@@ -1,8 +1,8 @@
 // Finds the editing files whose work would be lost with the card.
-import ./copies { Copies }
 import ./edit_terms { lies_beside }
 import ./exposures { Exposure }
 import ./files { File }
+import ./loose_edits { LooseEdits }
 
 // All but the first hold the backup's latest version of the edit.
 pub type Worry =
@@ -18,11 +18,11 @@ pub data UnsavedEdit { file: File, worry: Worry }
 pub type SavedEdits {
   pub readonly listed: ProofOnly<List<File>>,
   by_image: Map<File, Frozen<Exposure>>,
-  loose: Copies,
+  loose: LooseEdits,
 }
-  claim is_index_of(@listed, @by_image, @loose.listed)
+  claim is_index_of(@listed, @by_image) and @loose.listed == @listed
 
-spec fn is_index_of(listed: [File], by_image: Map<File, Frozen<Exposure>>, loose: [File]) -> Bool {
+spec fn is_index_of(listed: [File], by_image: Map<File, Frozen<Exposure>>) -> Bool {
   opaque
   (every image, exposure in by_image { exposure.is_whole_in(listed) and exposure.has(image) })
     and (every image in listed {
@@ -30,7 +30,6 @@ spec fn is_index_of(listed: [File], by_image: Map<File, Frozen<Exposure>>, loose
         if lies_beside(file, image, listed) { by_image.has(image) }
       }
     })
-    and every file: File { loose.has(file) == edit_terms.is_loose(file, listed) }
 }
 
 pub fn SavedEdits.new(listed: [File]) -> SavedEdits {
@@ -56,20 +55,25 @@ pub fn SavedEdits.new(listed: [File]) -> SavedEdits {
     exposures.holds_edit(grouping, file, listed)
   }
 
-  SavedEdits { listed: proof_only(listed), by_image, loose: Copies.new(grouping.loose_edits) }
+  SavedEdits {
+    listed: proof_only(listed),
+    by_image,
+    loose: LooseEdits.new(grouping.loose_edits, grouping.namesakes),
+  }
 }
 
-pub fn SavedEdits.has_loose_copy(self, file: File) -> Bool {
-  claim if file.kind is :edit_file { result == edit_terms.has_loose_copy(file, @listed) }
+pub fn SavedEdits.has_orphan_copy(self, file: File) -> Bool {
+  claim if file.kind is :edit_file { result == edit_terms.has_orphan_copy(file, @listed) }
 
-  @loose.has(file)
+  @loose.has_orphan_copy(file)
 }
 
 pub fn SavedEdits.has_copy_beside(self, home: File, file: File) -> Bool {
   claim result == edit_terms.has_copy_beside(home, file, @listed)
 
+  if @loose.has_copy_shared_by(home, file) { return true }
   exposure = @exposure_of(home) else return false
-  exposure.edits.any(other => is_copy(other, file))
+  exposure.edits.any(other => files.is_copy(other, file))
 }
 
 // `file` is an edit of `subject`, which was uploaded as `home`. One exposure may have IMG_1.xmp,
@@ -120,22 +124,18 @@ pub fn RejectedEdits.new(listings: [List<File>]) -> RejectedEdits {
   }
 }
 
-pub fn RejectedEdits.has_loose_copy(self, file: File) -> Bool {
+pub fn RejectedEdits.has_orphan_copy(self, file: File) -> Bool {
   claim if file.kind is :edit_file {
-    result == any listed in @listings { edit_terms.has_loose_copy(file, listed) }
+    result == any listed in @listings { edit_terms.has_orphan_copy(file, listed) }
   }
 
-  @by_listing.any(saved => saved.has_loose_copy(file))
+  @by_listing.any(saved => saved.has_orphan_copy(file))
 }
 
 pub fn RejectedEdits.has_copy_beside(self, home: File, file: File) -> Bool {
   claim result == edit_terms.any_has_copy_beside(home, file, @listings)
 
   @by_listing.any(saved => saved.has_copy_beside(home, file))
-}
-
-fn is_copy(other: File, file: File) -> Bool {
-  file.checksum is not none and other.checksum == file.checksum and other.size == file.size
 }
 
 pub fn worry_about(file: File, versions: [File]) -> Worry? {

@@ -9,7 +9,11 @@ import ./terms
 pub data Exposure { originals: List<File>, previews: List<File>, edits: List<File> }
 
 // A loose edit is one that can't be tied to just one exposure.
-pub data Grouping { exposures: List<Exposure>, loose_edits: List<File> }
+pub data Grouping { exposures: List<Exposure>, loose_edits: List<File>, namesakes: Namesakes }
+
+// The images that each of a listing's edits is named after, as either IMG_1.xmp or IMG_1.CR3.xmp.
+pub type Namesakes { pub readonly listed: ProofOnly<List<File>>, by_name: Map<Text, List<File>> }
+  claim are_by_name(@by_name, @listed)
 
 // A file with no capture details has only its name to offer, so it stays alone.
 type Identity = captured(Text, Capture) | alone(File)
@@ -22,11 +26,12 @@ pub fn group(listed: [File]) -> Grouping {
   claim every exposure in result.exposures { exposure.merges_nothing() }
 
   // Each image is in an exposure, with just the edits that lie beside it. The rest are loose.
-  claim result.ties_edits_of(listed)
+  claim result.ties_edits_of(listed) and result.namesakes.listed == listed
 
-  edits = edits_by_owner(listed)
+  namesakes = Namesakes.new(listed)
+  edits = edits_by_owner(listed, namesakes)
   exposures = exposures_of(listed, edits)
-  grouping = Grouping { exposures, loose_edits: edits.get(none) else [] }
+  grouping = Grouping { exposures, loose_edits: edits.get(none) else [], namesakes }
   proof tied_rightly(listed, edits, grouping)
   grouping
 }
@@ -123,10 +128,12 @@ pub spec fn Exposure.is_whole_in(self, listed: [File]) -> Bool {
 pub fn Exposure.subjects_of(self, edit_file: File) -> List<File> {
   claim every image: File { result.has(image) == @is_subject(image, edit_file) }
 
-  namesakes = (@originals + @previews).filter(
-    image => edit_file.base == image.base or edit_file.base == files.normalized(image.path)
-  )
-  subjects_among(namesakes, edit_file)
+  namesakes = (@originals + @previews).filter(image => {
+    (edit_file.base == image.base or edit_file.base == files.normalized(image.path))
+      and files.likeness(image, edit_file) != :different
+  })
+
+  preferring_raws(namesakes)
 }
 
 pub spec fn Exposure.is_subject(self, image: File, edit_file: File) -> Bool {
@@ -166,69 +173,73 @@ fn new_exposure(members: [File], edits: [File]) -> Exposure {
   }
 }
 
-// An editing file is named after its image, as either IMG_1.xmp or IMG_1.CR3.xmp.
-fn edits_by_owner(listed: [File]) -> Map<Identity?, List<File>> {
+fn edits_by_owner(listed: [File], namesakes: Namesakes) -> Map<Identity?, List<File>> {
+  proved require namesakes.listed == listed
   claim are_by_owner(result, listed)
 
   edits = listed.filter(file => file.kind is :edit_file)
-  namesakes = namesakes_of(edits, listed)
-  by_owner = edits.group_by(file => owner_among(namesakes[file.base], file))
+  by_owner = edits.group_by(file => namesakes.owner_of(file))
   prove every file in edits {
-    by_owner.get(owner_among(namesakes[file.base], file)) is some(found) and found.has(file)
+    by_owner.get(namesakes.owner_of(file)) is some(found) and found.has(file)
   }
 
   by_owner
 }
 
-fn namesakes_of(edits: [File], listed: [File]) -> Map<Text, List<File>> {
-  claim every file in edits {
-    result.get(file.base) is some(found) and are_namesakes(found, file.base, listed)
-  }
+fn Namesakes.new(listed: [File]) -> Namesakes {
+  claim result.listed == listed
 
-  var namesakes = Map.of(edits, file => (file.base, List<File>()))
+  edits = listed.filter(file => file.kind is :edit_file)
+  var by_name = Map.of(edits, file => (file.base, List<File>()))
   for index, image in listed {
-    invariant every file in edits { namesakes.has(file.base) }
-    invariant every name, found in namesakes { are_namesakes(found, name, listed[..index]) }
+    invariant every file in edits { by_name.has(file.base) }
+    invariant every name, found in by_name { are_namesakes(found, name, listed[..index]) }
 
     if not is_image(image) { continue }
-    if edit namesakes.get(image.base) is some(found) { found.push(image) }
-    if edit namesakes.get(files.normalized(image.path)) is some(found) { found.push(image) }
+    if edit by_name.get(image.base) is some(found) { found.push(image) }
+    if edit by_name.get(files.normalized(image.path)) is some(found) { found.push(image) }
   }
 
-  namesakes
+  Namesakes { listed: proof_only(listed), by_name }
 }
 
-fn owner_among(namesakes: [File], edit_file: File) -> Identity? {
-  claim every listed: List<File> {
-    if listed.has(edit_file)
-        and edit_file.kind is :edit_file
-        and are_namesakes(namesakes, edit_file.base, listed) {
-      is_owner(result, edit_file, listed)
+pub spec fn Namesakes.has_edit(self, file: File) -> Bool {
+  @listed.has(file) and file.kind is :edit_file
+}
+
+pub fn Namesakes.of(self, edit_file: File) -> List<File> {
+  claim if @has_edit(edit_file) {
+    every image: File {
+      result.has(image) == edit_terms.is_namesake(image, edit_file, @listed)
     }
   }
 
-  subjects = subjects_among(namesakes, edit_file)
-  prove every listed: List<File> {
-    if are_namesakes(namesakes, edit_file.base, listed) {
-      every image: File { subjects.has(image) == could_be_of(edit_file, image, listed) }
-    }
+  @by_name[edit_file.base].filter(image => files.likeness(image, edit_file) != :different)
+}
+
+// Returns the images that an edit could be of, even if it's loose.
+pub fn Namesakes.subjects_of(self, edit_file: File) -> List<File> {
+  claim if @has_edit(edit_file) {
+    every image: File { result.has(image) == could_be_of(edit_file, image, @listed) }
   }
 
+  preferring_raws(@of(edit_file))
+}
+
+fn Namesakes.owner_of(self, edit_file: File) -> Identity? {
+  claim if @has_edit(edit_file) { is_owner(result, edit_file, @listed) }
+
+  subjects = @subjects_of(edit_file)
   owner = identity(try subjects.first())
   if subjects.all(image => identity(image) == owner) { owner } else { none }
 }
 
-fn subjects_among(namesakes: [File], edit_file: File) -> List<File> {
+fn preferring_raws(images: [File]) -> List<File> {
   claim every image: File {
     result.has(image)
-      == (namesakes.has(image)
-        and not edit_terms.are_other_frames(edit_file, image)
-        and (image.kind is :raw or not any raw in namesakes {
-          raw.kind is :raw and not edit_terms.are_other_frames(edit_file, raw)
-        }))
+      == (images.has(image) and (image.kind is :raw or not any raw in images { raw.kind is :raw }))
   }
 
-  possible = namesakes.filter(image => files.likeness(image, edit_file) != :different)
-  raws = possible.filter(image => image.kind is :raw)
-  if raws.is_empty() { possible } else { raws }
+  raws = images.filter(image => image.kind is :raw)
+  if raws.is_empty() { copy images } else { raws }
 }

@@ -35,8 +35,8 @@ spec fn are_versions(versions: [File], file: File, subjects: [File], backup: [Fi
 
 spec fn is_copied(file: File, homes: [File], listings: Listings) -> Bool {
   (homes.is_empty() and terms.has_match(file, listings.backup))
-    or edit_terms.has_loose_copy(file, listings.backup)
-    or (any listed in listings.rejects { edit_terms.has_loose_copy(file, listed) })
+    or edit_terms.has_orphan_copy(file, listings.backup)
+    or (any listed in listings.rejects { edit_terms.has_orphan_copy(file, listed) })
     or any home in homes { edit_terms.has_copy_beside(home, file, listings.backup) }
 }
 
@@ -61,7 +61,7 @@ spec fn is_view_of(listings: Listings, file: File, exposure: Exposure, subjects:
       listings.card.has(image) and listings.is_original_beside(image, file)
     })
     and (every image in listings.card {
-      if is_edit_of(file, image, listings.card) { subjects.has(image) }
+      if could_be_of(file, image, listings.card) { subjects.has(image) }
     })
     and (every image in listings.card {
       if listings.is_original_beside(image, file) { exposure.originals.has(image) }
@@ -145,6 +145,32 @@ proof fn compared_rightly(
 
     prove (worry is none) == listings.is_saved(file)
   }
+}
+
+proof fn loose_rightly(listings: Listings, file: File, subjects: [File], homes: [File]) {
+  require edit_terms.is_loose(file, listings.card), are_traces(homes, subjects, listings.backup)
+  require every image: File {
+    subjects.has(image) == could_be_of(file, image, listings.card)
+  }
+
+  claim if is_copied(file, homes, listings) or is_rejected_with(subjects, file, listings) {
+    listings.calls_for(none, file)
+  } else {
+    listings.calls_for(:no_backup, file)
+  }
+
+  prove every home in homes { listings.backup.has(home) and listings.is_home(home, file) }
+  prove every home in listings.backup {
+    if listings.is_home(home, file) { homes.has(home) }
+  }
+
+  prove homes.is_empty() or homes.has(homes[0])
+  prove is_copied(file, homes, listings) == listings.is_copied(file)
+  prove is_rejected_with(subjects, file, listings) == listings.is_rejected_with_image(file)
+  prove not listings.is_beside_risk(file) and not listings.is_culled(file)
+  prove not listings.has_version(file)
+  prove if is_copied(file, homes, listings) { listings.could_be_saved(file) }
+  prove if is_rejected_with(subjects, file, listings) { listings.could_be_saved(file) }
 }
 
 proof fn none_is_missed(

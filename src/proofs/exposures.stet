@@ -144,6 +144,15 @@ spec fn are_namesakes(found: [File], name: Text, listed: [File]) -> Bool {
     }
 }
 
+spec fn are_by_name(by_name: Map<Text, List<File>>, listed: [File]) -> Bool {
+  opaque
+  every file in listed {
+    if file.kind is :edit_file {
+      by_name.get(file.base) is some(found) and are_namesakes(found, file.base, listed)
+    }
+  }
+}
+
 pub proof fn holds_edit(grouping: Grouping, file: File, listed: [File]) {
   require grouping.ties_edits_of(listed)
   claim every image in listed {
