@@ -104,6 +104,16 @@ test "rejecting a raw file doesn't hide that its kept preview's edit is newer th
   expect worries(card, ["y.JPG 9 b1"], [raw]) == ""
 }
 
+test "a rejected raw file's edit is compared with the one that was backed up with its picture" {
+  card = [each(raw, "1.CR3 30 a1"), preview, xmp]
+  kept = "y.JPG 9 b1"
+  earlier = "y.xmp 5 e2 - - 09"
+  expect worries(card, [kept, earlier], [raw]) == "newer than y.xmp"
+  expect worries(card, [kept, each("y.xmp 5 e1", "y.xmp 6 e2 - - 11")], [raw]) == ""
+  expect worries(card, [kept, earlier], [raw, xmp]) == ""
+  expect worries(card, [kept], [raw]) == ""
+}
+
 test "an edit beside a file that only resembles the preview doesn't replace the preview's" {
   card = [raw, preview, "1.JPG.xmp 5 e1 - - 10"]
   expect worries(card, [raw_copy, "y.JPG 9 b2 A 05.5", "y.JPG.xmp 6 e2 - - 11"]) == "no backup"
