@@ -179,7 +179,7 @@ pub spec fn Listings.could_be_saved(self, file: File) -> Bool {
   opaque
   terms.has_match(file, @backup)
     or terms.has_match(file, @rejected())
-    or @is_culled(file)
+    or (@is_culled(file) and not @has_version(file))
     or any other in @backup {
       other.extension == file.extension and is_later(other, file) and other.size >= file.size
     }
@@ -199,7 +199,7 @@ pub spec fn Listings.is_saved(self, file: File) -> Bool {
 pub spec fn Listings.is_version(self, version: File, file: File) -> Bool {
   opaque
   any subject in @card {
-    is_edit_of(file, subject, @card) and any home in @backup {
+    (is_edit_of(file, subject, @card) or @is_heir(subject, file)) and any home in @backup {
       is_trace(home, subject, @backup) and corresponds(version, home, file, subject, @backup)
     }
   }
@@ -220,11 +220,11 @@ pub spec fn Listings.is_copied(self, file: File) -> Bool {
     or (terms.has_match(file, @backup) and not any home in @backup { @is_home(home, file) })
 }
 
-// Whether `home` is the backup of the edit's image, or of an original of its exposure.
+// Whether `home` is the backup of the edit's image or heir, or of an original of its exposure.
 pub spec fn Listings.is_home(self, home: File, file: File) -> Bool {
   opaque
   any image in @card {
-    (could_be_of(file, image, @card) or @is_original_beside(image, file))
+    (could_be_of(file, image, @card) or @is_heir(image, file) or @is_original_beside(image, file))
       and is_trace(home, image, @backup)
   }
 }
@@ -247,6 +247,11 @@ pub spec fn Listings.is_culled(self, file: File) -> Bool {
   not is_loose(file, @card) and every image in @card {
     if @is_original_beside(image, file) { @is_rejected(image) }
   }
+}
+
+// Once its exposure is rejected, an edit may have been kept with any image that it's named after.
+pub spec fn Listings.is_heir(self, image: File, file: File) -> Bool {
+  @is_culled(file) and is_namesake(image, file, @card)
 }
 
 // The edit may then be compared with a bad upload's, which these terms don't describe.
