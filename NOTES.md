@@ -7,8 +7,8 @@
 - **Is an edit backed up if its bytes are only beside another photo?** No, since many edits have the
   same bytes. So renaming an edit after another exposure holds the card, in spite of rule 4.
 - **Does rejecting a raw file give up its edits?** Only if the exposure has no other original that's
-  kept, or the edit is rejected with it. A kept preview's edit that's newer than its backup is still
-  named, and holds the card.
+  kept, or the edit is rejected with it. An edit that's newer than the one beside its kept picture's
+  backup is still named, and holds the card.
 - **How is a file explicitly rejected?** By a listing of the rejects, matched by size and checksum.
   A name isn't enough: it changes in the rename, and comes round again on the next shoot.
 - **What's an original, besides a raw file?** Anything that isn't known to be a preview, an editing
@@ -45,7 +45,8 @@
   named after no image. A later version that's no smaller also saves it. A smaller one could be a
   truncated upload, so doesn't. A loose edit has no versions, and is never one.
 - A version of an edit belongs to the backup of the same image, and is named after it in the same
-  way. So `x.xmp`, `x.CR3.xmp`, `x.MOV.xmp` and `x.pp3` never replace each other.
+  way. So `x.xmp`, `x.CR3.xmp`, `x.MOV.xmp` and `x.pp3` never replace each other. Once an exposure
+  is rejected, its edit can have versions beside the backup of any image that it's named after.
 - An edit that's an orphan on the card, or whose image has no backup, is saved by a copy anywhere in
   the backup.
 - To give up an edit and keep its original, list just the edit among the rejects. If it's listed

@@ -10,8 +10,7 @@ fn Evidence.unsaved_edits(
   claim @with_card(card).has_unsaved(result)
 
   spec listings = @with_card(card)
-  tied = grouping.exposures.flat_map(exposure => @unsaved_edits_of(exposure, card))
-
+  tied = grouping.exposures.flat_map(exposure => @unsaved_edits_of(exposure, grouping.namesakes))
   loose = @unsaved_loose_edits(grouping.loose_edits, grouping.namesakes)
   proof none_is_missed(listings, grouping, tied, loose)
   tied + loose
@@ -36,44 +35,40 @@ fn Evidence.worry_about_loose(self, file: File, namesakes: Namesakes) -> Worry? 
   if @has_copy(file, homes) or @is_rejected_with(subjects, file) { none } else { :no_backup }
 }
 
-fn Evidence.unsaved_edits_of(
-  self,
-  exposure: Exposure,
-  card: ProofOnly<List<File>>,
-) -> List<UnsavedEdit> {
-  proved require exposure.is_whole_in(card)
-  claim every unsaved in result { @with_card(card).is_unsaved(unsaved) }
-  claim every file in exposure.edits { is_settled(file, result, @with_card(card)) }
+fn Evidence.unsaved_edits_of(self, exposure: Exposure, namesakes: Namesakes) -> List<UnsavedEdit> {
+  proved require exposure.is_whole_in(namesakes.listed)
+  claim every unsaved in result { @with_card(namesakes.listed).is_unsaved(unsaved) }
+  claim every file in exposure.edits { is_settled(file, result, @with_card(namesakes.listed)) }
 
   exposure.edits.filter_map(file => UnsavedEdit {
     file,
-    worry: try @worry_about(file, exposure, card),
+    worry: try @worry_about(file, exposure, namesakes),
   })
 }
 
-fn Evidence.worry_about(
-  self,
-  file: File,
-  exposure: Exposure,
-  card: ProofOnly<List<File>>,
-) -> Worry? {
-  proved require exposure.is_whole_in(card), exposure.edits.has(file)
-  claim card.has(file) and file.kind is :edit_file
-  claim @with_card(card).calls_for(result, file)
+fn Evidence.worry_about(self, file: File, exposure: Exposure, namesakes: Namesakes) -> Worry? {
+  proved require exposure.is_whole_in(namesakes.listed), exposure.edits.has(file)
+  claim namesakes.has_edit(file)
+  claim @with_card(namesakes.listed).calls_for(result, file)
 
-  spec listings = @with_card(card)
-  subjects = exposure.subjects_of(file)
-  homes = @homes_of(exposure.originals + subjects, exposure)
-  proof sees_exposure(listings, file, exposure, subjects)
-  proof copied_rightly(listings, file, exposure, subjects, homes)
-  proof rejected_rightly(listings, file, exposure, subjects)
+  spec listings = @with_card(namesakes.listed)
+  proof sees_exposure(listings, file, exposure)
+  subjects = namesakes.subjects_of(file)
+  is_culled = exposure.originals.all(original => @is_rejected(original))
+  prove is_culled == listings.is_culled(file)
+
+  // A rejected raw file's edit may have been backed up with its picture.
+  images = if is_culled { namesakes.of(file) } else { copy subjects }
+  prove are_images_of(listings, file, images)
+  homes = @homes_of(exposure.originals + images, exposure)
+  proof copied_rightly(listings, file, exposure, images, homes)
+  proof rejected_rightly(listings, file, subjects)
   if @has_copy(file, homes) or @is_rejected_with(subjects, file) { return none }
 
   // A rejected exposure takes its edits with it, unless one has been backed up before.
-  versions = @versions_of(file, subjects, exposure)
-  is_culled = exposure.originals.all(original => @is_rejected(original))
+  versions = @versions_of(file, images, exposure)
   worry = if is_culled and versions.is_empty() { none } else { edits.worry_about(file, versions) }
-  proof compared_rightly(listings, file, exposure, subjects, versions, worry)
+  proof compared_rightly(listings, file, exposure, images, versions, worry)
   worry
 }
 

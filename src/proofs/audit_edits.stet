@@ -49,32 +49,33 @@ spec fn is_rejected_with(subjects: [File], file: File, listings: Listings) -> Bo
   }
 }
 
-// Whether the edit is on the card, and these are its exposure's originals and its own images.
-spec fn is_view_of(listings: Listings, file: File, exposure: Exposure, subjects: [File]) -> Bool {
+// Whether the edit is on the card, and these are its exposure's originals.
+spec fn is_view_of(listings: Listings, file: File, exposure: Exposure) -> Bool {
   listings.card.has(file)
     and file.kind is :edit_file
     and not edit_terms.is_loose(file, listings.card)
-    and (every image in subjects {
-      listings.card.has(image) and is_edit_of(file, image, listings.card)
-    })
     and (every image in exposure.originals {
       listings.card.has(image) and listings.is_original_beside(image, file)
-    })
-    and (every image in listings.card {
-      if could_be_of(file, image, listings.card) { subjects.has(image) }
     })
     and (every image in listings.card {
       if listings.is_original_beside(image, file) { exposure.originals.has(image) }
     })
 }
 
-proof fn sees_exposure(listings: Listings, file: File, exposure: Exposure, subjects: [File]) {
-  require exposure.is_whole_in(listings.card), exposure.edits.has(file)
-  require every image: File { subjects.has(image) == exposure.is_subject(image, file) }
-  claim is_view_of(listings, file, exposure, subjects)
-  claim listings.is_beside_risk(file) or has_no_risk(exposure, listings)
+// Whether these are the images beside whose backups the edit can have versions.
+spec fn are_images_of(listings: Listings, file: File, images: [File]) -> Bool {
+  every image: File {
+    images.has(image) == (could_be_of(file, image, listings.card) or listings.is_heir(image, file))
+  }
+}
 
-  exposures.knows_subjects(exposure, file, listings.card)
+proof fn sees_exposure(listings: Listings, file: File, exposure: Exposure) {
+  require exposure.is_whole_in(listings.card), exposure.edits.has(file)
+  claim is_view_of(listings, file, exposure)
+  claim listings.is_beside_risk(file) or has_no_risk(exposure, listings)
+  claim listings.is_culled(file)
+    == every image in exposure.originals { listings.is_rejected(image) }
+
   exposures.knows_images(exposure, file, listings.card)
 }
 
@@ -82,12 +83,12 @@ proof fn copied_rightly(
   listings: Listings,
   file: File,
   exposure: Exposure,
-  subjects: [File],
+  images: [File],
   homes: [File],
 ) {
-  require is_view_of(listings, file, exposure, subjects)
+  require is_view_of(listings, file, exposure), are_images_of(listings, file, images)
   require listings.is_beside_risk(file)
-    or are_traces(homes, exposure.originals + subjects, listings.backup)
+    or are_traces(homes, exposure.originals + images, listings.backup)
   claim listings.is_beside_risk(file)
     or is_copied(file, homes, listings) == listings.is_copied(file)
   claim if is_copied(file, homes, listings) { listings.calls_for(none, file) }
@@ -102,8 +103,12 @@ proof fn copied_rightly(
   }
 }
 
-proof fn rejected_rightly(listings: Listings, file: File, exposure: Exposure, subjects: [File]) {
-  require is_view_of(listings, file, exposure, subjects)
+proof fn rejected_rightly(listings: Listings, file: File, subjects: [File]) {
+  require listings.card.has(file), file.kind is :edit_file
+  require every image: File {
+    subjects.has(image) == could_be_of(file, image, listings.card)
+  }
+
   claim is_rejected_with(subjects, file, listings) == listings.is_rejected_with_image(file)
   claim if is_rejected_with(subjects, file, listings) { listings.calls_for(none, file) }
 }
@@ -112,21 +117,20 @@ proof fn compared_rightly(
   listings: Listings,
   file: File,
   exposure: Exposure,
-  subjects: [File],
+  images: [File],
   versions: [File],
   worry: Worry?,
 ) {
-  require is_view_of(listings, file, exposure, subjects)
+  require is_view_of(listings, file, exposure), are_images_of(listings, file, images)
   require every version in versions {
     listings.backup.has(version) and version.extension == file.extension
   }
 
   require listings.is_beside_risk(file)
-    or (are_versions(versions, file, subjects, listings.backup)
+    or (are_versions(versions, file, images, listings.backup)
       and not listings.is_copied(file)
       and not listings.is_rejected_with_image(file))
-  require if versions.is_empty()
-      and every image in exposure.originals { listings.is_rejected(image) } {
+  require if versions.is_empty() and listings.is_culled(file) {
     worry is none
   } else {
     edit_terms.follows_from(worry, file, versions)
@@ -134,8 +138,12 @@ proof fn compared_rightly(
 
   claim listings.calls_for(worry, file)
 
-  prove listings.is_culled(file)
-    == every image in exposure.originals { listings.is_rejected(image) }
+  prove not (listings.is_culled(file) and listings.is_beside_risk(file))
+  prove every image: File {
+    could_be_of(file, image, listings.card) == is_edit_of(file, image, listings.card)
+  }
+
+  prove every image in images { listings.card.has(image) }
 
   if not listings.is_beside_risk(file) {
     prove every version in versions { listings.is_version(version, file) }
