@@ -140,3 +140,13 @@ test "the edit of a photo with a voice memo needs a copy of its own" {
   expect worries(card, images[..] + ["x.xmp 5 e1"]) == ""
   expect worries(card, [], card) == ""
 }
+
+test "an edit's backup is found if a second file has its name, but can't then replace it" {
+  earlier = "x.xmp 5 e2 - - 09"
+  expect worries([raw, preview, xmp], ["x.JPG 9 b1", "x.PSD 99 d1", earlier], [raw])
+    == "newer than x.xmp"
+  expect worries([raw, xmp], [raw_copy, "x.DNG 31 a8", earlier]) == "newer than x.xmp"
+
+  // The other camera's edit may have overwritten it.
+  expect worries([raw, xmp], [raw_copy, "x.NEF 31 a8", "x.xmp 6 e2 - - 11"]) == "no backup"
+}
