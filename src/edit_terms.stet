@@ -107,7 +107,8 @@ pub spec fn any_has_copy_beside(home: File, file: File, listings: [List<File>]) 
   any listed in listings { has_copy_beside(home, file, listed) }
 }
 
-// Whether `version` is to `home` what `file` is to `subject`.
+// Whether `version` is to `home` what `file` is to `subject`. A shared edit may be another
+// photo's, so it can show that `file` is newer, but can't replace it.
 pub spec fn corresponds(
   version: File,
   home: File,
@@ -116,7 +117,8 @@ pub spec fn corresponds(
   backup: [File],
 ) -> Bool {
   opaque
-  is_edit_of(version, home, backup)
+  (is_edit_of(version, home, backup)
+      or (is_shared_by(version, home, backup) and not is_later(version, file)))
     and version.extension == file.extension
     and (version.base == home.base) == (file.base == subject.base)
 }
