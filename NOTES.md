@@ -43,7 +43,9 @@
   choice. It's loose if that gives no exposure or several, or if their capture details disagree.
 - An edit is saved by a copy beside its original's backup, or by an orphan copy, which is one that's
   named after no image. A later version that's no smaller also saves it. A smaller one could be a
-  truncated upload, so doesn't. A loose edit has no versions, and is never one.
+  truncated upload, so doesn't.
+- A loose edit on a card has no versions. One in the backup may be another photo's, so it can be an
+  earlier version, but never a later one.
 - A version of an edit belongs to the backup of the same image, and is named after it in the same
   way. So `x.xmp`, `x.CR3.xmp`, `x.MOV.xmp` and `x.pp3` never replace each other. Once an exposure
   is rejected, its edit can have versions beside the backup of any image that it's named after.

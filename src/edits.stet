@@ -1,6 +1,6 @@
 // Finds the editing files whose work would be lost with the card.
 import ./edit_terms { lies_beside }
-import ./exposures { Exposure }
+import ./exposures { Exposure, Namesakes }
 import ./files { File }
 import ./loose_edits { LooseEdits }
 
@@ -19,8 +19,11 @@ pub type SavedEdits {
   pub readonly listed: ProofOnly<List<File>>,
   by_image: Map<File, Frozen<Exposure>>,
   loose: LooseEdits,
+  namesakes: Namesakes,
 }
-  claim is_index_of(@listed, @by_image) and @loose.listed == @listed
+  claim is_index_of(@listed, @by_image)
+    and @loose.listed == @listed
+    and @namesakes.listed == @listed
 
 spec fn is_index_of(listed: [File], by_image: Map<File, Frozen<Exposure>>) -> Bool {
   opaque
@@ -59,6 +62,7 @@ pub fn SavedEdits.new(listed: [File]) -> SavedEdits {
     listed: proof_only(listed),
     by_image,
     loose: LooseEdits.new(grouping.loose_edits, grouping.namesakes),
+    namesakes: grouping.namesakes,
   }
 }
 
@@ -71,9 +75,9 @@ pub fn SavedEdits.has_orphan_copy(self, file: File) -> Bool {
 pub fn SavedEdits.has_copy_beside(self, home: File, file: File) -> Bool {
   claim result == edit_terms.has_copy_beside(home, file, @listed)
 
-  if @loose.has_copy_shared_by(home, file) { return true }
+  if @loose.shared_by(home).any(other => is_copy(other, file)) { return true }
   exposure = @exposure_of(home) else return false
-  exposure.edits.any(other => files.is_copy(other, file))
+  exposure.edits.any(other => is_copy(other, file))
 }
 
 // `file` is an edit of `subject`, which was uploaded as `home`. One exposure may have IMG_1.xmp,
@@ -83,18 +87,19 @@ pub fn SavedEdits.versions_of(self, file: File, subject: File, home: File) -> Li
     result.has(version) == edit_terms.corresponds(version, home, file, subject, @listed)
   }
 
-  exposure = @exposure_of(home) else return []
-  prove every other in exposure.edits {
-    exposure.is_subject(home, other) == edit_terms.is_edit_of(other, home, @listed)
-  } by {
-    exposures.knows_subjects(exposure, other, @listed)
+  not_later = @loose.shared_by(home).filter(other => not is_later(other, file))
+  (@edits_of(home) + not_later).filter(other => {
+    other.extension == file.extension and (other.base == home.base) == (file.base == subject.base)
+  })
+}
+
+fn SavedEdits.edits_of(self, image: File) -> List<File> {
+  claim every file: File {
+    result.has(file) == edit_terms.is_edit_of(file, image, @listed)
   }
 
-  exposure.edits.filter(other => {
-    other.extension == file.extension
-      and (other.base == home.base) == (file.base == subject.base)
-      and exposure.subjects_of(other).has(home)
-  })
+  exposure = @exposure_of(image) else return []
+  exposure.edits.filter(file => @namesakes.subjects_of(file).has(image))
 }
 
 // Returns none if the image has no edits beside it.
@@ -136,6 +141,10 @@ pub fn RejectedEdits.has_copy_beside(self, home: File, file: File) -> Bool {
   claim result == edit_terms.any_has_copy_beside(home, file, @listings)
 
   @by_listing.any(saved => saved.has_copy_beside(home, file))
+}
+
+fn is_copy(other: File, file: File) -> Bool {
+  file.checksum is not none and other.checksum == file.checksum and other.size == file.size
 }
 
 pub fn worry_about(file: File, versions: [File]) -> Worry? {

@@ -2,7 +2,7 @@
 part proofs/exposures
 
 import ./capture { Capture }
-import ./edit_terms { could_be_of, is_loose, is_named_after, lies_beside }
+import ./edit_terms { could_be_of, is_loose, lies_beside }
 import ./files { File }
 import ./terms
 
@@ -124,27 +124,6 @@ pub spec fn Exposure.is_whole_in(self, listed: [File]) -> Bool {
     }
 }
 
-// Returns the images that one of this exposure's edits is an edit of.
-pub fn Exposure.subjects_of(self, edit_file: File) -> List<File> {
-  claim every image: File { result.has(image) == @is_subject(image, edit_file) }
-
-  namesakes = (@originals + @previews).filter(image => {
-    (edit_file.base == image.base or edit_file.base == files.normalized(image.path))
-      and files.likeness(image, edit_file) != :different
-  })
-
-  preferring_raws(namesakes)
-}
-
-pub spec fn Exposure.is_subject(self, image: File, edit_file: File) -> Bool {
-  opaque
-  @has(image)
-    and is_named_after(edit_file, image)
-    and (image.kind is :raw or not any raw in @originals + @previews {
-      raw.kind is :raw and is_named_after(edit_file, raw)
-    })
-}
-
 spec fn Exposure.has_only_originals_of(self, listed: [File]) -> Bool {
   every file in @originals { listed.has(file) and terms.is_original(file, listed) }
 }
@@ -223,7 +202,9 @@ pub fn Namesakes.subjects_of(self, edit_file: File) -> List<File> {
     every image: File { result.has(image) == could_be_of(edit_file, image, @listed) }
   }
 
-  preferring_raws(@of(edit_file))
+  images = @of(edit_file)
+  raws = images.filter(image => image.kind is :raw)
+  if raws.is_empty() { images } else { raws }
 }
 
 fn Namesakes.owner_of(self, edit_file: File) -> Identity? {
@@ -232,14 +213,4 @@ fn Namesakes.owner_of(self, edit_file: File) -> Identity? {
   subjects = @subjects_of(edit_file)
   owner = identity(try subjects.first())
   if subjects.all(image => identity(image) == owner) { owner } else { none }
-}
-
-fn preferring_raws(images: [File]) -> List<File> {
-  claim every image: File {
-    result.has(image)
-      == (images.has(image) and (image.kind is :raw or not any raw in images { raw.kind is :raw }))
-  }
-
-  raws = images.filter(image => image.kind is :raw)
-  if raws.is_empty() { copy images } else { raws }
 }

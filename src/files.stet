@@ -59,10 +59,6 @@ pub fn Entry.stem(self) -> Str { last_name(@base) }
 // Returns none unless both files have capture details.
 pub fn likeness(a: File, b: File) -> Likeness? { (try a.capture).compare(try b.capture) }
 
-pub fn is_copy(other: File, file: File) -> Bool {
-  file.checksum is not none and other.checksum == file.checksum and other.size == file.size
-}
-
 fn last_name(path: Str) -> Str { path.cut_last('/').1 else path }
 
 table usual_spelling(extension: Str) -> Str {

@@ -1,6 +1,6 @@
-// Finds an edit's copies among the editing files that a listing doesn't tie to one exposure.
+// Looks up the editing files that a listing doesn't tie to one exposure.
 import ./copies { Copies }
-import ./edit_terms { is_copy, is_loose, is_orphan, is_shared_by }
+import ./edit_terms { is_loose, is_orphan, is_shared_by }
 import ./exposures { Namesakes }
 import ./files { File }
 
@@ -74,10 +74,9 @@ pub fn LooseEdits.has_orphan_copy(self, file: File) -> Bool {
   @orphans.has(file)
 }
 
-pub fn LooseEdits.has_copy_shared_by(self, home: File, file: File) -> Bool {
-  claim result
-    == any other in @listed { is_copy(other, file) and is_shared_by(other, home, @listed) }
+pub fn LooseEdits.shared_by(self, image: File) -> List<File> {
+  claim every file: File { result.has(file) == is_shared_by(file, image, @listed) }
 
-  shares = @by_image.get(home) else return false
-  shares.any(share => files.is_copy(share.edit_file, file))
+  shares = @by_image.get(image) else return []
+  shares.map(share => share.edit_file)
 }

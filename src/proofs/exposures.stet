@@ -1,14 +1,6 @@
 // Why the grouping is right.
 part of exposures
 
-// An exposure knows its edits' subjects without the rest of the listing.
-pub proof fn knows_subjects(exposure: Exposure, edit_file: File, listed: [File]) {
-  require exposure.is_whole_in(listed), exposure.edits.has(edit_file)
-  claim every image: File {
-    exposure.is_subject(image, edit_file) == edit_terms.is_edit_of(edit_file, image, listed)
-  }
-}
-
 spec fn are_all_of(owner: Identity, members: [File], listed: [File]) -> Bool {
   (every file in members {
     listed.has(file) and is_image(file) and identity(file) == owner
