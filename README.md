@@ -74,8 +74,9 @@ Proved, for any listings:
 - **The report** has each card's verdict, and a line that starts with the path of each original and
   edit at risk.
 - **The command** judges each card by its own listing, and by the backup and rejects that you named.
-  It makes no report if a listing is refused. Apart from `--help`, it exits with 0 only after
-  printing a whole report that clears every card. It never changes or deletes a file.
+  It makes no report if a listing is refused, or if a card's own file is given as its backup or
+  rejects. Apart from `--help`, it exits with 0 only after printing a whole report that clears
+  every card. It never changes or deletes a file.
 
 Where the proofs stop:
 - They don't say that a run finishes, or has enough memory.
@@ -85,7 +86,7 @@ Where the proofs stop:
 
 Only tested:
 - That a good listing is accepted, and what's said about a bad one.
-- Reading the options, and refusing to compare a card with itself.
+- Reading the options.
 - Finding a bad upload, so that its original isn't just called missing. Also the hints, and the
   list of truncated previews.
 - The rest of the report: its headings, counts and details, the names in its last two lines, and

@@ -59,6 +59,16 @@ fn read_listings(sources: [cli.File]) -> List<List<File>> fails BadInput {
 
 // A listing would vouch for itself, and a slip such as *.csv is all that it takes.
 fn refuse_self_comparison(options: Options) fails BadInput {
+  claim if succeeds {
+    every card in options.cards {
+      every other in [options.backup] + options.rejects {
+        any io.is_same_file(first, second) returned is_same {
+          first == card.path() and second == other.path() and not is_same
+        }
+      }
+    }
+  }
+
   others = [options.backup] + options.rejects
   for card in options.cards {
     for other in others {
@@ -161,6 +171,9 @@ fn main() -> u8 {
   }
 
   claim every check_cards(_) returned code { result == code }
+
+  // The only other way out is to report a command line that wasn't accepted.
+  claim check_cards called or any cli.report(_) returned code { result == code }
 
   options = cli.read<Options>("safe-to-wipe", reject_repeats: true) catch e { return cli.report(e) }
   check_cards(options)
