@@ -15,6 +15,26 @@
   file or housekeeping. That takes in videos, unknown formats and JPEGs that have no raw file.
 - **Is an empty card listing cleared?** No, and nor is one that has only housekeeping. A card that
   wasn't mounted gives the same listing.
+- **Should one orphan edit vouch for every edit with its bytes?** It does, even for one that's newer
+  than the edit beside its photo's backup. So a leftover `old.xmp` in the backup, or one edit that's
+  rejected alone, can clear a card of other five-star ratings. The alternative is to count only
+  copies beside the photo, and then edits couldn't be kept in their own folder or rejected alone.
+- **Is `1.xmp` saved by an `x.JPG.xmp` of the same exposure with the same bytes?** Yes, even if
+  `x.xmp` is older. The alternative is to ask for a copy that's named in the same way.
+- **Does a later edit in the backup replace the card's?** Yes, if it's no smaller, though the two
+  may have been changed separately. The alternative is to hold the card whenever they differ.
+- **Is a preview ever worth a card?** No, even if it was retouched on the card, or if its raw file is
+  rejected and its own upload is truncated, so that no whole image is left. The alternative is to
+  hold the card when a preview's upload differs from it.
+- **What if a card's listing was cut short?** If it ends with a whole row, the card is judged by the
+  rows that are there, and can be cleared. A count of files in the listing would catch that.
+- **Are a size and a checksum always to be believed?** Yes, even the checksum of no bytes on a file
+  that isn't empty, a backup that's named `x.CR3.partial`, or one that a second row lists in another
+  case with another size. The alternative is to call those unverified.
+- **Should these edits hold a card as having "no backup"?** They do: a loose edit that differs from
+  its backup, and an orphan on the card that's among the rejects with its image. An edit is loose
+  even if its capture time differs from its image's only by having a zone. Letting them go would
+  mean guessing which photo they belong to.
 
 ## Rules that must always hold
 1. I'm never told to wipe a card that holds an original which I haven't rejected, and which has no

@@ -45,13 +45,15 @@ row for each file. Other columns are ignored, and a blank or `-` means unknown.
 | `modified` | no | When the file was last changed (not when it was uploaded), in the same form. |
 
 - **To reject a file,** list it in a file that you pass with `--rejects`, which can be repeated.
-  List the folder that you move rejects to, or copy their rows from the card's listing. Rejecting a
-  raw file also lets go of its preview. Rejecting all of an exposure's originals lets go of its
-  edits too, unless the backup has an earlier version of one.
+  List the folder that you move rejects to, or copy their rows from the card's listing, into one
+  file for each card. Rejecting a raw file also lets go of its preview. Rejecting all of an
+  exposure's originals lets go of its edits too, unless the backup has an earlier version of one.
+- **An edit with no image beside it,** in the backup or the rejects, counts for every edit that has
+  the same bytes, such as all those that only give five stars.
 - **Give `camera` and `captured` if you can.** Without them a JPEG isn't known to be a preview, so
   it needs a backup of its own, and a truncated upload is usually reported as missing.
 - **A verdict is only as good as the listings.** A file that a card's listing leaves out isn't
-  checked, so list the whole card, after its last use.
+  checked, so list the whole card after its last use, and see that the listing finished.
 
 NOTES.md has the finer rules.
 
@@ -68,7 +70,7 @@ Proved, for any listings:
 - **Edits.** The audit names exactly the edits that aren't saved or given up, by the rules in
   NOTES.md. Less is proved of an edit whose exposure has an original at risk, which holds the card
   anyway. It's named unless a copy of it is in the backup or the rejects, or the backup has a later
-  file of its type that's no smaller.
+  file of its type that's no smaller, even another photo's.
 - **The verdict.** A card is cleared exactly when it has more than housekeeping on it, and no
   original or edit would be lost.
 - **The report** has each card's verdict, and a line that starts with the path of each original and
