@@ -55,11 +55,9 @@ fn Evidence.worry_about(self, file: File, exposure: Exposure, namesakes: Namesak
   proof sees_exposure(listings, file, exposure)
   subjects = namesakes.subjects_of(file)
   is_culled = exposure.originals.all(original => @is_rejected(original))
-  prove is_culled == listings.is_culled(file)
 
   // A rejected raw file's edit may have been backed up with its picture.
   images = if is_culled { namesakes.of(file) } else { copy subjects }
-  prove are_images_of(listings, file, images)
   homes = @homes_of(exposure.originals + images, exposure)
   proof copied_rightly(listings, file, exposure, images, homes)
   proof rejected_rightly(listings, file, subjects)

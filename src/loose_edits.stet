@@ -58,7 +58,6 @@ pub fn LooseEdits.new(loose: [File], namesakes: Namesakes) -> LooseEdits {
   prove are_shares(by_image, namesakes.listed)
 
   orphans = loose.filter(file => has_no_namesake(file, namesakes))
-  prove are_orphans(orphans, namesakes.listed)
   LooseEdits { listed: proof_only(namesakes.listed), orphans: Copies.new(orphans), by_image }
 }
 

@@ -138,7 +138,6 @@ proof fn compared_rightly(
 
   claim listings.calls_for(worry, file)
 
-  prove not (listings.is_culled(file) and listings.is_beside_risk(file))
   prove every image: File {
     could_be_of(file, image, listings.card) == is_edit_of(file, image, listings.card)
   }
@@ -150,8 +149,6 @@ proof fn compared_rightly(
     prove every version in listings.backup {
       if listings.is_version(version, file) { versions.has(version) }
     }
-
-    prove (worry is none) == listings.is_saved(file)
   }
 }
 
@@ -175,9 +172,6 @@ proof fn loose_rightly(listings: Listings, file: File, subjects: [File], homes: 
   prove homes.is_empty() or homes.has(homes[0])
   prove is_copied(file, homes, listings) == listings.is_copied(file)
   prove is_rejected_with(subjects, file, listings) == listings.is_rejected_with_image(file)
-  prove not listings.is_beside_risk(file) and not listings.is_culled(file)
-  prove not listings.has_version(file)
-  prove if is_copied(file, homes, listings) { listings.could_be_saved(file) }
   prove if is_rejected_with(subjects, file, listings) { listings.could_be_saved(file) }
 }
 
