@@ -53,7 +53,8 @@ row for each file. Other columns are ignored, and a blank or `-` means unknown.
 - **Give `camera` and `captured` if you can.** Without them a JPEG isn't known to be a preview, so
   it needs a backup of its own, and a truncated upload is usually reported as missing.
 - **A verdict is only as good as the listings.** A file that a card's listing leaves out isn't
-  checked, so list the whole card after its last use, and see that the listing finished.
+  checked, and a listing that's cut off after a whole row can be cleared. So list the whole card
+  after its last use, and see that the listing finished.
 
 NOTES.md has the finer rules.
 
