@@ -150,3 +150,24 @@ test "an edit's backup is found if a second file has its name, but can't then re
   // The other camera's edit may have overwritten it.
   expect worries([raw, xmp], [raw_copy, "x.NEF 31 a8", "x.xmp 6 e2 - - 11"]) == "no backup"
 }
+
+test "once an edit has a version, only a copy that's named after its own image saves it" {
+  backup = ["x.CR3 30 a1 A 05.5", "x.JPG 9 b1 A 05.5", "v.MOV 90 c1"]
+  other = "{each("old.xmp", "x.JPG.xmp", "x.pp3", "x.CR3.pp3", "v.xmp", "v.MOV.xmp")} 5 e1"
+  suffix = each("xmp", "CR3.xmp")
+  card = [raw, preview, video, "1.{suffix} 5 e1 - - 10"]
+  expect worries(card, backup[..] + [other]) == ""
+  expect worries(card, backup[..] + [other, "x.{suffix} 5 e2 - - 09"]) == "newer than x.{suffix}"
+  expect worries(card, backup[..] + [other, "x.{suffix} 5 e2"]) == "unlike x.{suffix}"
+  expect worries(card, backup[..] + [other, "x.{suffix} 5 e2 - - 11"]) == ""
+}
+
+test "a copy beside a second backup saves an edit, whatever its age and whoever shares its name" {
+  neighbor = "{each("y", "z")}.DNG 31 a8"
+  saved = "y.xmp 5 e1 - - {each("01", "11", "-")}"
+  expect worries([raw, xmp], [raw_copy, "x.xmp 5 e2 - - 09", "y.CR3 30 a1", neighbor, saved]) == ""
+}
+
+test "an edit that's rejected alone is given up, though it has a version" {
+  expect worries([raw, xmp], [raw_copy, "x.xmp 5 e2 - - 09"], [xmp]) == ""
+}

@@ -300,3 +300,64 @@ test "a reader that goes away ends the tool with 141" with scenarios {
     expect process.wait_for_exit(1m) == 141
   })
 }
+
+test "a leftover copy, or the preview's, doesn't hide a newer edit" with scenarios {
+  stdout = """
+    card.csv: SAVE THE EDITS FIRST (the originals are safe)
+      2 exposures, 2 originals: 2 backed up, 0 rejected, 0 at risk
+      Edits newer than their backups:
+        1.xmp -> w/x.xmp
+        2.xmp -> w/y.xmp
+
+    Can be reused: none
+    Keep for now:  card.csv
+
+    """
+  with_listings(() => {
+    write_file("card.csv", csv_of([
+      "1.CR3 30000 a1 R6-1 01.25",
+      "1.xmp 900 e5 - - 23",
+      "2.CR3 30000 a2 R6-1 02.25",
+      "2.JPG 7000 b2 R6-1 02.25",
+      "2.xmp 900 e6 - - 23",
+    ]))
+    write_file("backup.csv", csv_of([
+      "w/x.CR3 30000 a1 R6-1 01.25",
+      "w/x.xmp 900 e3 - - 21",
+      "2025/old.xmp 900 e5 - - 20",
+      "w/y.CR3 30000 a2 R6-1 02.25",
+      "w/y.JPG 7000 b2 R6-1 02.25",
+      "w/y.xmp 900 e4 - - 21",
+      "w/y.JPG.xmp 900 e6 - - 21",
+    ]))
+    expect run_command("card.csv --backup backup.csv") == CommandResult { exit_code: 1, stdout }
+  })
+}
+
+test "edits can have their own folder, or be saved beside a second backup" with scenarios {
+  stdout = """
+    card.csv: SAFE TO WIPE
+      2 exposures, 2 originals: 2 backed up, 0 rejected, 0 at risk
+
+    Can be reused: card.csv
+    Keep for now:  none
+
+    """
+  with_listings(() => {
+    write_file("card.csv", csv_of([
+      "1.CR3 30000 a1",
+      "1.xmp 900 e5 - - 23",
+      "2.CR3 30000 a2",
+      "2.xmp 900 e6 - - 23",
+    ]))
+    write_file("backup.csv", csv_of([
+      "w/x.CR3 30000 a1",
+      "edits/x.xmp 900 e5 - - 23",
+      "w/y.CR3 30000 a2",
+      "w/y.xmp 900 e4 - - 21",
+      "album/z.CR3 30000 a2",
+      "album/z.xmp 900 e6 - - 23",
+    ]))
+    expect run_command("card.csv --backup backup.csv") == CommandResult { stdout }
+  })
+}
