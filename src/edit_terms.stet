@@ -119,8 +119,22 @@ pub spec fn corresponds(
   opaque
   (is_edit_of(version, home, backup)
       or (is_shared_by(version, home, backup) and not is_later(version, file)))
-    and version.extension == file.extension
-    and (version.base == home.base) == (file.base == subject.base)
+    and is_named_alike(version, home, file, subject)
+}
+
+pub spec fn is_named_alike(other: File, home: File, file: File, subject: File) -> Bool {
+  other.extension == file.extension and (other.base == home.base) == (file.base == subject.base)
+}
+
+// Whether a copy of `file` lies beside `home`, and is named after it as `file` is after `subject`.
+pub spec fn has_copy_in_place(home: File, file: File, subject: File, backup: [File]) -> Bool {
+  opaque
+  any other in backup {
+    is_copy(other, file)
+      and (lies_beside(other, home, backup) or is_shared_by(other, home, backup))
+      and is_named_after(other, home)
+      and is_named_alike(other, home, file, subject)
+  }
 }
 
 // Whether this is the worry about an edit that has no copy, and has these versions in the backup.
@@ -189,11 +203,34 @@ pub spec fn Listings.could_be_saved(self, file: File) -> Bool {
 
 pub spec fn Listings.is_saved(self, file: File) -> Bool {
   opaque
-  @is_copied(file)
-    or @is_rejected_with_image(file)
-    or (@is_culled(file) and not @has_version(file))
-    or any version in @backup {
-      @is_version(version, file) and is_later(version, file) and version.size >= file.size
+  if @is_rejected_alone(file) or @is_rejected_with_image(file) { return true }
+  if not @has_version(file) { return @is_copied(file) or @is_culled(file) }
+  @is_copied_in_place(file) or any version in @backup {
+    @is_version(version, file) and is_later(version, file) and version.size >= file.size
+  }
+}
+
+pub spec fn Listings.is_copied_in_place(self, file: File) -> Bool {
+  opaque
+  any subject in @card {
+    (is_edit_of(file, subject, @card) or @is_heir(subject, file)) and any home in @backup {
+      is_trace(home, subject, @backup) and has_copy_in_place(home, file, subject, @backup)
+    }
+  }
+}
+
+// Whether the edit is wanted, is later than all of its versions, and has no copy that's named after
+// a backup of its photo. Restoring the photo would then bring back old work.
+pub spec fn Listings.has_stale_backup(self, file: File) -> Bool {
+  opaque
+  @has_version(file)
+    and not terms.has_match(file, @rejected())
+    and (every version in @backup { not @is_version(version, file) or is_later(file, version) })
+    and not any image in @card {
+      is_named_after(file, image) and any home in @backup {
+        is_copy(home, image)
+          and any other in @backup { is_named_after(other, home) and is_copy(other, file) }
+      }
     }
 }
 
@@ -215,7 +252,6 @@ pub spec fn Listings.has_version(self, file: File) -> Bool {
 pub spec fn Listings.is_copied(self, file: File) -> Bool {
   opaque
   has_orphan_copy(file, @backup)
-    or (any listed in @rejects { has_orphan_copy(file, listed) })
     or (any home in @backup {
       @is_home(home, file) and has_copy_beside(home, file, @backup)
     })
@@ -229,6 +265,11 @@ pub spec fn Listings.is_home(self, home: File, file: File) -> Bool {
     (could_be_of(file, image, @card) or @is_heir(image, file) or @is_original_beside(image, file))
       and is_trace(home, image, @backup)
   }
+}
+
+pub spec fn Listings.is_rejected_alone(self, file: File) -> Bool {
+  opaque
+  any listed in @rejects { has_orphan_copy(file, listed) }
 }
 
 pub spec fn Listings.is_rejected_with_image(self, file: File) -> Bool {
