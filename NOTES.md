@@ -9,10 +9,13 @@ None.
 2. A preview never stands in for my raw file, in the backup or among the rejects.
 3. Two of my exposures are never taken for one just because they share a filename or a second.
 4. A card whose files are all backed up or rejected is cleared, however I renamed them. The
-   exception is an edit whose copy may be another's, as when it lies only beside another photo.
+   exception is an edit whose copy may be another's: one that lies only beside another photo, or
+   that's out of place when the backup has a version of the edit.
 5. Every original at risk is named, and so is every edit that's newer than its backup.
 6. A listing that can't be understood clears no card.
 7. The command never changes or deletes a file.
+8. A copy elsewhere in the backup never hides an edit that's newer than the one beside its photo's
+   backup.
 
 ## Other rules
 - An original is anything that isn't known to be a preview, an editing file or housekeeping. That
@@ -42,8 +45,10 @@ None.
 - An editing file belongs to the image that it's named after, and to the raw file if there's a
   choice. It's loose if that gives no exposure or several, or if their capture details disagree,
   even just by one having a zone.
-- An edit is saved by a copy beside its original's backup, or by an orphan copy, which is one that's
-  named after no image. A copy that's only beside another photo doesn't count.
+- Once the backup has a version of an edit, a copy saves it only if it lies beside a backup of the
+  same image, and is named after it in the same way.
+- With no version, an edit is saved by any copy beside its original's backup, or by an orphan copy,
+  which is one that's named after no image. A copy that's only beside another photo doesn't count.
 - A later version that's no smaller also saves an edit, though the two may have been changed
   separately. A smaller one could be a truncated upload, so doesn't.
 - A loose edit on a card has no versions. One in the backup may be another photo's, so it can be an

@@ -48,8 +48,10 @@ row for each file. Other columns are ignored, and a blank or `-` means unknown.
   List the folder that you move rejects to, or copy their rows from the card's listing, into one
   file for each card. Rejecting a raw file also lets go of its preview. Rejecting all of an
   exposure's originals lets go of its edits too, unless the backup has an earlier version of one.
-- **An edit with no image beside it,** in the backup or the rejects, counts for every edit that has
-  the same bytes, such as all those that only give five stars.
+- **An edit with no image beside it in the backup** counts for every edit that has the same bytes,
+  such as all those that only give five stars. That lets edits have their own folder. It doesn't
+  count for an edit that has a version beside its photo's backup.
+- **An edit with no image beside it among the rejects** gives up every edit that has the same bytes.
 - **Give `camera` and `captured` if you can.** Without them a JPEG isn't known to be a preview, so
   it needs a backup of its own, and a truncated upload is usually reported as missing.
 - **A verdict is only as good as the listings.** A file that a card's listing leaves out isn't
@@ -72,6 +74,8 @@ Proved, for any listings:
   NOTES.md. Less is proved of an edit whose exposure has an original at risk, which holds the card
   anyway. It's named unless a copy of it is in the backup or the rejects, or the backup has a later
   file of its type that's no smaller, even another photo's.
+- **Stale backups.** A card isn't cleared if an edit that you haven't rejected is newer than all of
+  its versions in the backup, and has no copy there that's named after a backup of its photo.
 - **The verdict.** A card is cleared exactly when it has more than housekeeping on it, and no
   original or edit would be lost.
 - **The report** has each card's verdict, and a line that starts with the path of each original and

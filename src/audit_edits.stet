@@ -29,10 +29,11 @@ fn Evidence.worry_about_loose(self, file: File, namesakes: Namesakes) -> Worry? 
   proved require edit_terms.is_loose(file, namesakes.listed)
   claim @with_card(namesakes.listed).calls_for(result, file)
 
+  if @is_given_up(file, namesakes) { return none }
   subjects = namesakes.subjects_of(file)
   homes = @backup.traces_of(subjects)
   proof loose_rightly(@with_card(namesakes.listed), file, subjects, homes)
-  if @has_copy(file, homes) or @is_rejected_with(subjects, file) { none } else { :no_backup }
+  if @has_copy(file, homes) { none } else { :no_backup }
 }
 
 fn Evidence.unsaved_edits_of(self, exposure: Exposure, namesakes: Namesakes) -> List<UnsavedEdit> {
@@ -53,20 +54,25 @@ fn Evidence.worry_about(self, file: File, exposure: Exposure, namesakes: Namesak
 
   spec listings = @with_card(namesakes.listed)
   proof sees_exposure(listings, file, exposure)
-  subjects = namesakes.subjects_of(file)
+  if @is_given_up(file, namesakes) { return none }
   is_culled = exposure.originals.all(original => @is_rejected(original))
 
   // A rejected raw file's edit may have been backed up with its picture.
-  images = if is_culled { namesakes.of(file) } else { copy subjects }
-  homes = @homes_of(exposure.originals + images, exposure)
-  proof copied_rightly(listings, file, exposure, images, homes)
-  proof rejected_rightly(listings, file, subjects)
-  if @has_copy(file, homes) or @is_rejected_with(subjects, file) { return none }
+  images = if is_culled { namesakes.of(file) } else { namesakes.subjects_of(file) }
+  versions = @versions_of(file, images, exposure)
+  proof sees_versions(listings, file, images, versions)
 
   // A rejected exposure takes its edits with it, unless one has been backed up before.
-  versions = @versions_of(file, images, exposure)
-  worry = if is_culled and versions.is_empty() { none } else { edits.worry_about(file, versions) }
-  proof compared_rightly(listings, file, exposure, images, versions, worry)
+  if versions.is_empty() {
+    homes = @homes_of(exposure.originals + images[..], exposure)
+    proof copied_rightly(listings, file, exposure, images, homes)
+    return if is_culled or @has_copy(file, homes) { none } else { :no_backup }
+  }
+
+  // Many edits have the same bytes, so a copy anywhere else can't outweigh the photo's own version.
+  is_in_place = @has_copy_in_place(file, images, exposure)
+  worry = if is_in_place { none } else { edits.worry_about(file, versions) }
+  proof compared_rightly(listings, file, images, versions, is_in_place, worry)
   worry
 }
 
@@ -128,14 +134,42 @@ fn Evidence.versions_beside(self, homes: [File], file: File, subject: File) -> L
   versions
 }
 
+fn Evidence.has_copy_in_place(self, file: File, subjects: [File], exposure: Exposure) -> Bool {
+  claim if result {
+    any other in @backup.listed { edit_terms.is_copy(other, file) }
+  }
+
+  claim if has_no_risk(exposure, @with_card([])) {
+    result == is_copied_in_place(file, subjects, @backup.listed)
+  }
+
+  subjects.any(subject => {
+    homes = @homes_of([subject], exposure)
+    prove if has_no_risk(exposure, @with_card([])) {
+      every home: File { homes.has(home) == is_trace(home, subject, @backup.listed) }
+    }
+
+    homes.any(home => @backup_edits.has_copy_in_place(home, file, subject))
+  })
+}
+
 fn Evidence.has_copy(self, edit_file: File, homes: [File]) -> Bool {
   claim if edit_file.kind is :edit_file { result == is_copied(edit_file, homes, @with_card([])) }
 
   // With no exposure to look beside, the bytes are all that there is to save.
   (homes.is_empty() and @backup.has(edit_file))
     or @backup_edits.has_orphan_copy(edit_file)
-    or @rejected_edits.has_orphan_copy(edit_file)
     or homes.any(home => @backup_edits.has_copy_beside(home, edit_file))
+}
+
+fn Evidence.is_given_up(self, file: File, namesakes: Namesakes) -> Bool {
+  proved require namesakes.has_edit(file)
+  claim result == @with_card(namesakes.listed).is_given_up(file)
+  claim if result { @with_card(namesakes.listed).calls_for(none, file) }
+
+  subjects = namesakes.subjects_of(file)
+  proof rejected_rightly(@with_card(namesakes.listed), file, subjects)
+  @rejected_edits.has_orphan_copy(file) or @is_rejected_with(subjects, file)
 }
 
 fn Evidence.is_rejected_with(self, subjects: [File], edit_file: File) -> Bool {

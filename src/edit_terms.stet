@@ -203,7 +203,7 @@ pub spec fn Listings.could_be_saved(self, file: File) -> Bool {
 
 pub spec fn Listings.is_saved(self, file: File) -> Bool {
   opaque
-  if @is_rejected_alone(file) or @is_rejected_with_image(file) { return true }
+  if @is_given_up(file) { return true }
   if not @has_version(file) { return @is_copied(file) or @is_culled(file) }
   @is_copied_in_place(file) or any version in @backup {
     @is_version(version, file) and is_later(version, file) and version.size >= file.size
@@ -265,6 +265,10 @@ pub spec fn Listings.is_home(self, home: File, file: File) -> Bool {
     (could_be_of(file, image, @card) or @is_heir(image, file) or @is_original_beside(image, file))
       and is_trace(home, image, @backup)
   }
+}
+
+pub spec fn Listings.is_given_up(self, file: File) -> Bool {
+  @is_rejected_alone(file) or @is_rejected_with_image(file)
 }
 
 pub spec fn Listings.is_rejected_alone(self, file: File) -> Bool {

@@ -75,9 +75,7 @@ pub fn SavedEdits.has_orphan_copy(self, file: File) -> Bool {
 pub fn SavedEdits.has_copy_beside(self, home: File, file: File) -> Bool {
   claim result == edit_terms.has_copy_beside(home, file, @listed)
 
-  if @loose.shared_by(home).any(other => is_copy(other, file)) { return true }
-  exposure = @exposure_of(home) else return false
-  exposure.edits.any(other => is_copy(other, file))
+  @edits_beside(home).any(other => is_copy(other, file))
 }
 
 // `file` is an edit of `subject`, which was uploaded as `home`. One exposure may have IMG_1.xmp,
@@ -88,9 +86,31 @@ pub fn SavedEdits.versions_of(self, file: File, subject: File, home: File) -> Li
   }
 
   not_later = @loose.shared_by(home).filter(other => not is_later(other, file))
-  (@edits_of(home) + not_later).filter(other => {
-    other.extension == file.extension and (other.base == home.base) == (file.base == subject.base)
+  (@edits_of(home) + not_later).filter(other => is_named_alike(other, home, file, subject))
+}
+
+// Whether a copy of `file` is named after `home`, in the way that `file` is named after `subject`.
+pub fn SavedEdits.has_copy_in_place(self, home: File, file: File, subject: File) -> Bool {
+  claim result == edit_terms.has_copy_in_place(home, file, subject, @listed)
+
+  @edits_beside(home).any(other => {
+    is_copy(other, file)
+      and @namesakes.of(other).has(home)
+      and is_named_alike(other, home, file, subject)
   })
+}
+
+fn is_named_alike(other: File, home: File, file: File, subject: File) -> Bool {
+  other.extension == file.extension and (other.base == home.base) == (file.base == subject.base)
+}
+
+fn SavedEdits.edits_beside(self, image: File) -> List<File> {
+  claim every file: File {
+    result.has(file)
+      == (lies_beside(file, image, @listed) or edit_terms.is_shared_by(file, image, @listed))
+  }
+
+  (@exposure_of(image)?.edits else []) + @loose.shared_by(image)
 }
 
 fn SavedEdits.edits_of(self, image: File) -> List<File> {

@@ -36,8 +36,16 @@ spec fn are_versions(versions: [File], file: File, subjects: [File], backup: [Fi
 spec fn is_copied(file: File, homes: [File], listings: Listings) -> Bool {
   (homes.is_empty() and terms.has_match(file, listings.backup))
     or edit_terms.has_orphan_copy(file, listings.backup)
-    or (any listed in listings.rejects { edit_terms.has_orphan_copy(file, listed) })
     or any home in homes { edit_terms.has_copy_beside(home, file, listings.backup) }
+}
+
+spec fn is_copied_in_place(file: File, subjects: [File], backup: [File]) -> Bool {
+  opaque
+  any subject in subjects {
+    any home in backup {
+      is_trace(home, subject, backup) and edit_terms.has_copy_in_place(home, file, subject, backup)
+    }
+  }
 }
 
 spec fn is_rejected_with(subjects: [File], file: File, listings: Listings) -> Bool {
@@ -49,11 +57,13 @@ spec fn is_rejected_with(subjects: [File], file: File, listings: Listings) -> Bo
   }
 }
 
+spec fn is_tied(file: File, card: [File]) -> Bool {
+  card.has(file) and file.kind is :edit_file and not edit_terms.is_loose(file, card)
+}
+
 // Whether the edit is on the card, and these are its exposure's originals.
 spec fn is_view_of(listings: Listings, file: File, exposure: Exposure) -> Bool {
-  listings.card.has(file)
-    and file.kind is :edit_file
-    and not edit_terms.is_loose(file, listings.card)
+  is_tied(file, listings.card)
     and (every image in exposure.originals {
       listings.card.has(image) and listings.is_original_beside(image, file)
     })
@@ -79,6 +89,32 @@ proof fn sees_exposure(listings: Listings, file: File, exposure: Exposure) {
   exposures.knows_images(exposure, file, listings.card)
 }
 
+proof fn sees_versions(listings: Listings, file: File, images: [File], versions: [File]) {
+  require is_tied(file, listings.card), are_images_of(listings, file, images)
+  require listings.is_beside_risk(file) or are_versions(versions, file, images, listings.backup)
+  claim listings.is_beside_risk(file) or every version: File {
+    versions.has(version) == (listings.backup.has(version) and listings.is_version(version, file))
+  }
+
+  claim listings.is_beside_risk(file) or listings.has_version(file) != versions.is_empty()
+
+  prove every image: File {
+    could_be_of(file, image, listings.card) == is_edit_of(file, image, listings.card)
+  }
+
+  prove every image in images { listings.card.has(image) }
+
+  if not listings.is_beside_risk(file) {
+    prove every version in versions { listings.backup.has(version) }
+    prove every version in versions { listings.is_version(version, file) }
+    prove every version in listings.backup {
+      if listings.is_version(version, file) { versions.has(version) }
+    }
+
+    prove versions.is_empty() or versions.has(versions[0])
+  }
+}
+
 proof fn copied_rightly(
   listings: Listings,
   file: File,
@@ -89,9 +125,13 @@ proof fn copied_rightly(
   require is_view_of(listings, file, exposure), are_images_of(listings, file, images)
   require listings.is_beside_risk(file)
     or are_traces(homes, exposure.originals + images, listings.backup)
-  claim listings.is_beside_risk(file)
-    or is_copied(file, homes, listings) == listings.is_copied(file)
-  claim if is_copied(file, homes, listings) { listings.calls_for(none, file) }
+  require not listings.is_given_up(file)
+  require listings.is_beside_risk(file) or not listings.has_version(file)
+  claim if listings.is_culled(file) or is_copied(file, homes, listings) {
+    listings.calls_for(none, file)
+  } else {
+    listings.calls_for(:no_backup, file)
+  }
 
   if not listings.is_beside_risk(file) {
     prove every home in homes { listings.backup.has(home) and listings.is_home(home, file) }
@@ -100,6 +140,7 @@ proof fn copied_rightly(
     }
 
     prove homes.is_empty() or homes.has(homes[0])
+    prove is_copied(file, homes, listings) == listings.is_copied(file)
   }
 }
 
@@ -110,46 +151,43 @@ proof fn rejected_rightly(listings: Listings, file: File, subjects: [File]) {
   }
 
   claim is_rejected_with(subjects, file, listings) == listings.is_rejected_with_image(file)
-  claim if is_rejected_with(subjects, file, listings) { listings.calls_for(none, file) }
+  claim if listings.is_given_up(file) { listings.calls_for(none, file) }
+
+  prove if listings.is_given_up(file) { terms.has_match(file, listings.rejected()) }
 }
 
 proof fn compared_rightly(
   listings: Listings,
   file: File,
-  exposure: Exposure,
   images: [File],
   versions: [File],
+  is_in_place: Bool,
   worry: Worry?,
 ) {
-  require is_view_of(listings, file, exposure), are_images_of(listings, file, images)
+  require is_tied(file, listings.card), are_images_of(listings, file, images)
+  require not listings.is_given_up(file), not versions.is_empty()
   require every version in versions {
     listings.backup.has(version) and version.extension == file.extension
   }
 
   require listings.is_beside_risk(file)
     or (are_versions(versions, file, images, listings.backup)
-      and not listings.is_copied(file)
-      and not listings.is_rejected_with_image(file))
-  require if versions.is_empty() and listings.is_culled(file) {
-    worry is none
+      and is_in_place == is_copied_in_place(file, images, listings.backup))
+  require if is_in_place {
+    worry is none and terms.has_match(file, listings.backup)
   } else {
     edit_terms.follows_from(worry, file, versions)
   }
 
   claim listings.calls_for(worry, file)
 
+  sees_versions(listings, file, images, versions)
   prove every image: File {
     could_be_of(file, image, listings.card) == is_edit_of(file, image, listings.card)
   }
 
   prove every image in images { listings.card.has(image) }
-
-  if not listings.is_beside_risk(file) {
-    prove every version in versions { listings.is_version(version, file) }
-    prove every version in listings.backup {
-      if listings.is_version(version, file) { versions.has(version) }
-    }
-  }
+  prove is_copied_in_place(file, images, listings.backup) == listings.is_copied_in_place(file)
 }
 
 proof fn loose_rightly(listings: Listings, file: File, subjects: [File], homes: [File]) {
@@ -158,7 +196,8 @@ proof fn loose_rightly(listings: Listings, file: File, subjects: [File], homes: 
     subjects.has(image) == could_be_of(file, image, listings.card)
   }
 
-  claim if is_copied(file, homes, listings) or is_rejected_with(subjects, file, listings) {
+  require not listings.is_given_up(file)
+  claim if is_copied(file, homes, listings) {
     listings.calls_for(none, file)
   } else {
     listings.calls_for(:no_backup, file)
@@ -171,8 +210,6 @@ proof fn loose_rightly(listings: Listings, file: File, subjects: [File], homes: 
 
   prove homes.is_empty() or homes.has(homes[0])
   prove is_copied(file, homes, listings) == listings.is_copied(file)
-  prove is_rejected_with(subjects, file, listings) == listings.is_rejected_with_image(file)
-  prove if is_rejected_with(subjects, file, listings) { listings.could_be_saved(file) }
 }
 
 proof fn none_is_missed(
@@ -199,6 +236,14 @@ proof fn none_is_missed(
   }
 }
 
+proof fn stale_is_unsaved(listings: Listings, file: File) {
+  require file.kind is :edit_file, listings.has_stale_backup(file)
+  claim not listings.is_saved(file)
+
+  prove not listings.is_given_up(file)
+  prove not listings.is_copied_in_place(file)
+}
+
 proof fn verdict_is_right(listings: Listings, named: [UnsavedEdit]) {
   require listings.has_unsaved(named)
   claim every file in listings.card {
@@ -212,5 +257,11 @@ proof fn verdict_is_right(listings: Listings, named: [UnsavedEdit]) {
   } {
     named.is_empty()
       == every file in listings.card { file.kind is not :edit_file or listings.is_saved(file) }
+  }
+
+  claim every file in listings.card {
+    if file.kind is :edit_file and listings.has_stale_backup(file) { not listings.is_saved(file) }
+  } by {
+    stale_is_unsaved(listings, file)
   }
 }
