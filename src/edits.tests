@@ -171,3 +171,29 @@ test "a copy beside a second backup saves an edit, whatever its age and whoever 
 test "an edit that's rejected alone is given up, though it has a version" {
   expect worries([raw, xmp], [raw_copy, "x.xmp 5 e2 - - 09"], [xmp]) == ""
 }
+
+test "an edit that's rejected alone needs its name, if the card has another with its bytes" {
+  card = [raw, xmp, "2.CR3 30 a2", each("2.xmp 5 e1", "2.pp3 5 e1")]
+  backup = [raw_copy, "x.xmp 5 e2 - - 09", "y.CR3 30 a2"]
+  expect worries(card, backup, ["{each("1.xmp", "bin/1.XMP", `bin\1.xmp`)} 5 e1"]) == "no backup"
+  expect worries(card, backup, ["{each("z.xmp", "1.pp3", "1.CR3.xmp", "11.xmp")} 5 e1"])
+    == "newer than x.xmp, no backup"
+
+  // One file has to have both the name and the bytes.
+  expect worries(card, backup, ["z.xmp 5 e1", "1.xmp {each("5 e9", "6 e1")}"])
+    == "newer than x.xmp, no backup"
+}
+
+test "a twin counts though it's loose or backed up, but not if it only has the checksum" {
+  renamed = ["z.xmp 5 e1"]
+  expect worries([xmp, "2.xmp 5 e1"], [], renamed) == "no backup, no backup"
+  starred = ["2.CR3 30 a2", "2.xmp 5 e1"]
+  expect worries(starred[..] + [raw, xmp], starred[..] + [raw_copy], renamed) == "no backup"
+  other = each("2.xmp 6 e1", "2.txt 5 e1", "._1.xmp 5 e1")
+  expect worries([raw, xmp, other], [raw_copy, other], renamed) == ""
+}
+
+test "a rejected edit gives up each edit that has both its name and its bytes" {
+  expect worries(["100/1.xmp 5 e1", "101/1.xmp 5 e1"], [], ["100/1.xmp 5 e1"]) == ""
+  expect worries(["1.xmp 5 -"], [], ["1.xmp 5 -"]) == "no backup"
+}

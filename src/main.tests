@@ -361,3 +361,30 @@ test "edits can have their own folder, or be saved beside a second backup" with 
     expect run_command("card.csv --backup backup.csv") == CommandResult { stdout }
   })
 }
+
+test "rejecting one edit doesn't give up another that has its bytes" with scenarios {
+  stdout = """
+    card.csv: SAVE THE EDITS FIRST (the originals are safe)
+      3 exposures, 3 originals: 3 backed up, 0 rejected, 0 at risk
+      Other edits that may be lost:
+        2.xmp (no backup)
+
+    Can be reused: none
+    Keep for now:  card.csv
+
+    """
+  with_listings(() => {
+    write_file("card.csv", csv_of([
+      "1.CR3 30000 a1",
+      "1.xmp 900 e5",
+      "2.CR3 30000 a2",
+      "2.xmp 900 e5",
+      "3.CR3 30000 a3",
+      "3.xmp 900 e7",
+    ]))
+    write_file("backup.csv", csv_of(["w/x.CR3 30000 a1", "w/y.CR3 30000 a2", "w/z.CR3 30000 a3"]))
+    write_file("rejects.csv", csv_of(["r/1.XMP 900 e5", "r/z.xmp 900 e7"]))
+    expect run_command("card.csv --backup backup.csv --rejects rejects.csv")
+      == CommandResult { exit_code: 1, stdout }
+  })
+}
