@@ -88,6 +88,22 @@ pub spec fn has_orphan_copy(file: File, listed: [File]) -> Bool {
   any other in listed { is_copy(other, file) and is_orphan(other, listed) }
 }
 
+pub spec fn has_named_orphan_copy(file: File, listed: [File]) -> Bool {
+  opaque
+  any other in listed {
+    is_copy(other, file)
+      and is_orphan(other, listed)
+      and terms.name_in(other.path) == terms.name_in(file.path)
+  }
+}
+
+pub spec fn has_twin(edit_file: File, listed: [File]) -> Bool {
+  opaque
+  any other in listed {
+    other != edit_file and other.kind is :edit_file and is_copy(other, edit_file)
+  }
+}
+
 // Whether the edit is loose because this image isn't the only one that has its name.
 pub spec fn is_shared_by(edit_file: File, image: File, listed: [File]) -> Bool {
   opaque
@@ -271,9 +287,16 @@ pub spec fn Listings.is_given_up(self, file: File) -> Bool {
   @is_rejected_alone(file) or @is_rejected_with_image(file)
 }
 
+// The bytes say which edit was rejected only if no other on the card has them.
 pub spec fn Listings.is_rejected_alone(self, file: File) -> Bool {
   opaque
-  any listed in @rejects { has_orphan_copy(file, listed) }
+  any listed in @rejects {
+    if has_twin(file, @card) {
+      has_named_orphan_copy(file, listed)
+    } else {
+      has_orphan_copy(file, listed)
+    }
+  }
 }
 
 pub spec fn Listings.is_rejected_with_image(self, file: File) -> Bool {
