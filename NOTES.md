@@ -9,8 +9,9 @@ None.
 2. A preview never stands in for my raw file, in the backup or among the rejects.
 3. Two of my exposures are never taken for one just because they share a filename or a second.
 4. A card whose files are all backed up or rejected is cleared, however I renamed them. The
-   exception is an edit whose copy may be another's: one that lies only beside another photo, or
-   that's out of place when the backup has a version of the edit.
+   exception is an edit whose copy may be another's. That's a copy which lies only beside another
+   photo, or is out of place when the backup has a version of the edit, or is rejected alone under
+   another name when a second edit on the card has its bytes.
 5. Every original at risk is named, and so is every edit that's newer than its backup.
 6. A listing that can't be understood clears no card.
 7. The command never changes or deletes a file.
@@ -64,6 +65,8 @@ None.
   other original that's kept and the backup has no version of the edit.
 - To give up an edit and keep its original, list just the edit among the rejects. If it's listed
   there with its image, it's given up only if that image has no backup.
+- An orphan among the rejects gives up an edit with its bytes only if it has that edit's file name,
+  in any folder, or no other edit on that card has those bytes, even one that's backed up.
 - An edit among the rejects belongs only to an image in the same listing, since file numbers repeat.
 - A time with a zone is never compared with one that has none.
 - One bad row, or a path that's listed twice, stops the run with no verdicts. So does giving the

@@ -51,7 +51,12 @@ row for each file. Other columns are ignored, and a blank or `-` means unknown.
 - **An edit with no image beside it in the backup** counts for every edit that has the same bytes,
   such as all those that only give five stars. That lets edits have their own folder. It doesn't
   count for an edit that has a version beside its photo's backup.
-- **An edit with no image beside it among the rejects** gives up every edit that has the same bytes.
+- **An edit with no image beside it among the rejects** gives up a card's edit with the same bytes
+  only if it has that edit's file name, or no other edit on that card has those bytes. So reject it
+  under the name that it has on the card.
+- **A rejected edit doesn't say which folder or card it came from.** Rejecting `100/1.xmp` alone
+  also gives up a `101/1.XMP` with the same bytes, on any card. It gives up another card's `7.xmp`
+  too, if that's the only edit there with those bytes.
 - **Give `camera` and `captured` if you can.** Without them a JPEG isn't known to be a preview, so
   it needs a backup of its own, and a truncated upload is usually reported as missing.
 - **A verdict is only as good as the listings.** A file that a card's listing leaves out isn't

@@ -112,7 +112,7 @@ pub fn Evidence.audit(self, card: [File]) -> Audit {
 
   grouping = exposures.group(card)
   originals = @fates_of(grouping, proof_only(card))
-  unsaved = @unsaved_edits(grouping, proof_only(card))
+  unsaved = @unsaved_edits(grouping, CardIndex.new(card, grouping.namesakes))
   proof verdict_is_right(@with_card(card), unsaved)
   Audit {
     verdict: verdict_on(card, originals, unsaved),

@@ -1,64 +1,70 @@
 // Decides which of a card's editing files would be lost with it.
 part of audit
 
-fn Evidence.unsaved_edits(
-  self,
-  grouping: Grouping,
-  card: ProofOnly<List<File>>,
-) -> List<UnsavedEdit> {
-  proved require grouping.ties_edits_of(card), grouping.namesakes.listed == card
-  claim @with_card(card).has_unsaved(result)
+type CardIndex { listed: ProofOnly<List<File>>, namesakes: Namesakes, copies: Copies }
+  claim @namesakes.listed == @listed and @copies.listed == @listed
 
-  spec listings = @with_card(card)
-  tied = grouping.exposures.flat_map(exposure => @unsaved_edits_of(exposure, grouping.namesakes))
-  loose = @unsaved_loose_edits(grouping.loose_edits, grouping.namesakes)
+fn CardIndex.new(card: [File], take namesakes: Namesakes) -> CardIndex {
+  proved require namesakes.listed == card
+  claim result.listed == card
+
+  CardIndex { listed: proof_only(card), namesakes, copies: Copies.new(card) }
+}
+
+fn Evidence.unsaved_edits(self, grouping: Grouping, card: CardIndex) -> List<UnsavedEdit> {
+  proved require grouping.ties_edits_of(card.listed)
+  claim @with_card(card.listed).has_unsaved(result)
+
+  spec listings = @with_card(card.listed)
+  tied = grouping.exposures.flat_map(exposure => @unsaved_edits_of(exposure, card))
+  loose = @unsaved_loose_edits(grouping.loose_edits, card)
   proof none_is_missed(listings, grouping, tied, loose)
   tied + loose
 }
 
-fn Evidence.unsaved_loose_edits(self, loose: [File], namesakes: Namesakes) -> List<UnsavedEdit> {
-  proved require every file in loose { edit_terms.is_loose(file, namesakes.listed) }
-  claim every unsaved in result { @with_card(namesakes.listed).is_unsaved(unsaved) }
-  claim every file in loose { is_settled(file, result, @with_card(namesakes.listed)) }
+fn Evidence.unsaved_loose_edits(self, loose: [File], card: CardIndex) -> List<UnsavedEdit> {
+  proved require every file in loose { edit_terms.is_loose(file, card.listed) }
+  claim every unsaved in result { @with_card(card.listed).is_unsaved(unsaved) }
+  claim every file in loose { is_settled(file, result, @with_card(card.listed)) }
 
-  loose.filter_map(file => UnsavedEdit { file, worry: try @worry_about_loose(file, namesakes) })
+  loose.filter_map(file => UnsavedEdit { file, worry: try @worry_about_loose(file, card) })
 }
 
 // It isn't known which image this is an edit of, so no other version can replace it.
-fn Evidence.worry_about_loose(self, file: File, namesakes: Namesakes) -> Worry? {
-  proved require edit_terms.is_loose(file, namesakes.listed)
-  claim @with_card(namesakes.listed).calls_for(result, file)
+fn Evidence.worry_about_loose(self, file: File, card: CardIndex) -> Worry? {
+  proved require edit_terms.is_loose(file, card.listed)
+  claim @with_card(card.listed).calls_for(result, file)
 
-  if @is_given_up(file, namesakes) { return none }
-  subjects = namesakes.subjects_of(file)
+  if @is_given_up(file, card) { return none }
+  subjects = card.namesakes.subjects_of(file)
   homes = @backup.traces_of(subjects)
-  proof loose_rightly(@with_card(namesakes.listed), file, subjects, homes)
+  proof loose_rightly(@with_card(card.listed), file, subjects, homes)
   if @has_copy(file, homes) { none } else { :no_backup }
 }
 
-fn Evidence.unsaved_edits_of(self, exposure: Exposure, namesakes: Namesakes) -> List<UnsavedEdit> {
-  proved require exposure.is_whole_in(namesakes.listed)
-  claim every unsaved in result { @with_card(namesakes.listed).is_unsaved(unsaved) }
-  claim every file in exposure.edits { is_settled(file, result, @with_card(namesakes.listed)) }
+fn Evidence.unsaved_edits_of(self, exposure: Exposure, card: CardIndex) -> List<UnsavedEdit> {
+  proved require exposure.is_whole_in(card.listed)
+  claim every unsaved in result { @with_card(card.listed).is_unsaved(unsaved) }
+  claim every file in exposure.edits { is_settled(file, result, @with_card(card.listed)) }
 
   exposure.edits.filter_map(file => UnsavedEdit {
     file,
-    worry: try @worry_about(file, exposure, namesakes),
+    worry: try @worry_about(file, exposure, card),
   })
 }
 
-fn Evidence.worry_about(self, file: File, exposure: Exposure, namesakes: Namesakes) -> Worry? {
-  proved require exposure.is_whole_in(namesakes.listed), exposure.edits.has(file)
-  claim namesakes.has_edit(file)
-  claim @with_card(namesakes.listed).calls_for(result, file)
+fn Evidence.worry_about(self, file: File, exposure: Exposure, card: CardIndex) -> Worry? {
+  proved require exposure.is_whole_in(card.listed), exposure.edits.has(file)
+  claim card.namesakes.has_edit(file)
+  claim @with_card(card.listed).calls_for(result, file)
 
-  spec listings = @with_card(namesakes.listed)
+  spec listings = @with_card(card.listed)
   proof sees_exposure(listings, file, exposure)
-  if @is_given_up(file, namesakes) { return none }
+  if @is_given_up(file, card) { return none }
   is_culled = exposure.originals.all(original => @is_rejected(original))
 
   // A rejected raw file's edit may have been backed up with its picture.
-  images = if is_culled { namesakes.of(file) } else { namesakes.subjects_of(file) }
+  images = if is_culled { card.namesakes.of(file) } else { card.namesakes.subjects_of(file) }
   versions = @versions_of(file, images, exposure)
   proof sees_versions(listings, file, images, versions)
 
@@ -162,14 +168,25 @@ fn Evidence.has_copy(self, edit_file: File, homes: [File]) -> Bool {
     or homes.any(home => @backup_edits.has_copy_beside(home, edit_file))
 }
 
-fn Evidence.is_given_up(self, file: File, namesakes: Namesakes) -> Bool {
-  proved require namesakes.has_edit(file)
-  claim result == @with_card(namesakes.listed).is_given_up(file)
-  claim if result { @with_card(namesakes.listed).calls_for(none, file) }
+fn Evidence.is_given_up(self, file: File, card: CardIndex) -> Bool {
+  proved require card.namesakes.has_edit(file)
+  claim result == @with_card(card.listed).is_given_up(file)
+  claim if result { @with_card(card.listed).calls_for(none, file) }
 
-  subjects = namesakes.subjects_of(file)
-  proof rejected_rightly(@with_card(namesakes.listed), file, subjects)
-  @rejected_edits.has_orphan_copy(file) or @is_rejected_with(subjects, file)
+  subjects = card.namesakes.subjects_of(file)
+  proof rejected_rightly(@with_card(card.listed), file, subjects)
+  @is_rejected_alone(file, card) or @is_rejected_with(subjects, file)
+}
+
+// The bytes say which edit was rejected only if no other on the card has them.
+fn Evidence.is_rejected_alone(self, file: File, card: CardIndex) -> Bool {
+  claim if file.kind is :edit_file { result == @with_card(card.listed).is_rejected_alone(file) }
+
+  if card.copies.has_twin(file) {
+    @rejected_edits.has_named_orphan_copy(file)
+  } else {
+    @rejected_edits.has_orphan_copy(file)
+  }
 }
 
 fn Evidence.is_rejected_with(self, subjects: [File], edit_file: File) -> Bool {

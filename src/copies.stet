@@ -27,6 +27,15 @@ pub fn Copies.first_of(self, file: File) -> File? {
 
 pub fn Copies.has(self, file: File) -> Bool { @first_of(file) is not none }
 
+// Whether another of the listing's editing files has the same bytes.
+pub fn Copies.has_twin(self, edit_file: File) -> Bool {
+  claim result == edit_terms.has_twin(edit_file, @listed)
+
+  @with_checksum_of(edit_file).any(other => {
+    other != edit_file and other.kind is :edit_file and other.size == edit_file.size
+  })
+}
+
 // Returns a file that has this one's checksum, whatever its size.
 pub fn Copies.first_of_any_size(self, file: File) -> File? {
   @with_checksum_of(file).first_where(other => can_stand_in(other, file))

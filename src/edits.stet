@@ -3,6 +3,7 @@ import ./edit_terms { lies_beside }
 import ./exposures { Exposure, Namesakes }
 import ./files { File }
 import ./loose_edits { LooseEdits }
+import ./terms
 
 // All but the first hold the backup's latest version of the edit.
 pub type Worry =
@@ -136,17 +137,42 @@ fn SavedEdits.exposure_of(self, image: File) -> Frozen<Exposure>? {
 pub type RejectedEdits {
   pub readonly listings: ProofOnly<List<List<File>>>,
   by_listing: List<SavedEdits>,
+  orphans_by_name: Map<Text, List<File>>,
 }
   claim @by_listing.size == @listings.size
   claim every index, saved in @by_listing { saved.listed == @listings[index] }
+  claim are_orphans_by_name(@orphans_by_name, @listings)
+
+spec fn are_orphans_by_name(by_name: Map<Text, List<File>>, listings: [List<File>]) -> Bool {
+  opaque
+  every name: Text {
+    every file: File {
+      (by_name.get(name) is some(found) and found.has(file))
+        == (name.bytes == terms.name_in(file.path)
+          and any listed in listings { edit_terms.is_orphan(file, listed) })
+    }
+  }
+}
 
 pub fn RejectedEdits.new(listings: [List<File>]) -> RejectedEdits {
   claim result.listings == listings
 
-  RejectedEdits {
-    listings: proof_only(listings),
-    by_listing: listings.map(listed => SavedEdits.new(listed)),
+  by_listing = listings.map(listed => SavedEdits.new(listed))
+  orphans = by_listing.flat_map(saved => saved.loose.orphan_files())
+  prove every file: File {
+    orphans.has(file) == any listed in listings { edit_terms.is_orphan(file, listed) }
   }
+
+  orphans_by_name = orphans.group_by(file => file.name())
+  prove every file in orphans {
+    orphans_by_name.get(file.name()) is some(found) and found.has(file)
+  }
+
+  prove every name, found in orphans_by_name {
+    every file in found { orphans.has(file) and name.bytes == terms.name_in(file.path) }
+  }
+
+  RejectedEdits { listings: proof_only(listings), by_listing, orphans_by_name }
 }
 
 pub fn RejectedEdits.has_orphan_copy(self, file: File) -> Bool {
@@ -155,6 +181,12 @@ pub fn RejectedEdits.has_orphan_copy(self, file: File) -> Bool {
   }
 
   @by_listing.any(saved => saved.has_orphan_copy(file))
+}
+
+pub fn RejectedEdits.has_named_orphan_copy(self, file: File) -> Bool {
+  claim result == any listed in @listings { edit_terms.has_named_orphan_copy(file, listed) }
+
+  @orphans_by_name.get(file.name()) is some(found) and found.any(other => is_copy(other, file))
 }
 
 pub fn RejectedEdits.has_copy_beside(self, home: File, file: File) -> Bool {

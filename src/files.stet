@@ -53,6 +53,13 @@ pub fn new(
 // Cards don't tell capitals from small letters, and Windows lists them with backslashes.
 pub fn normalized(path: Str) -> Text { path.lower_ascii().replace("\\", "/") }
 
+// Returns the file's name in lower case, with no folder.
+pub fn Entry.name(self) -> Text {
+  claim result.bytes == terms.name_in(@path)
+
+  last_name(normalized(@path))
+}
+
 // Returns the file's name in lower case, with no folder or extension.
 pub fn Entry.stem(self) -> Str { last_name(@base) }
 

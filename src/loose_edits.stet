@@ -73,6 +73,12 @@ pub fn LooseEdits.has_orphan_copy(self, file: File) -> Bool {
   @orphans.has(file)
 }
 
+pub fn LooseEdits.orphan_files(self) -> List<File> {
+  claim every file: File { result.has(file) == is_orphan(file, @listed) }
+
+  @orphans.listed
+}
+
 pub fn LooseEdits.shared_by(self, image: File) -> List<File> {
   claim every file: File { result.has(file) == is_shared_by(file, image, @listed) }
 

@@ -388,3 +388,12 @@ test "rejecting one edit doesn't give up another that has its bytes" with scenar
       == CommandResult { exit_code: 1, stdout }
   })
 }
+
+test "an edit on another card doesn't make a rejected edit need its name" with scenarios {
+  with_listings(() => {
+    write_file("a", csv_of(["1.xmp 5 e1"]))
+    write_file("b", csv_of(["7.xmp 5 e1"]))
+    write_file("rejects", csv_of(["1.xmp 5 e1"]))
+    expect run_command("a b --backup backup --rejects rejects").exit_code == 0
+  })
+}

@@ -15,3 +15,12 @@ listing IMG_ 20000 > card.csv
 listing smith- 200000 > backup.csv
 timeout 45 "$PROGRAM" card.csv --backup backup.csv > out
 grep -qxF 'card.csv: SAFE TO WIPE' out
+
+# Every edit but one is rejected alone, so each has to be found by its name.
+listing IMG_ 100000 | grep -v '^loose/' > card.csv
+grep -v '\.xmp,' card.csv > backup.csv
+grep -v -e '\.CR3,' -e '^IMG_7\.xmp,' card.csv > rejects.csv
+code=0
+timeout 45 "$PROGRAM" card.csv --backup backup.csv --rejects rejects.csv > out || code=$?
+test "$code" = 1
+test "$(grep '\.xmp' out)" = '    IMG_7.xmp (no backup)'
