@@ -73,8 +73,11 @@ Proved, for any listings:
   checksum in the backup or among the rejects, and the audit names each one. For a raw file, a JPEG
   or another picture never counts.
 - **Exposures.** Two images are grouped only if they share a folder, a name, a camera and a capture
-  time. A bad upload is paired with an original only by its checksum, or by capture details that
-  agree, and is then called truncated exactly when it's smaller.
+  time.
+- **Bad uploads.** An original that's at risk, and has a checksum, is paired with a bad upload
+  exactly when the rules in NOTES.md give one. That takes its checksum, or capture details that
+  agree, and the upload is called truncated exactly when it's smaller. A good backup of a file on
+  any card is never blamed on a file with another checksum, unless it's empty.
 - **Edits.** The audit names exactly the edits that aren't saved or given up, by the rules in
   NOTES.md. Less is proved of an edit whose exposure has an original at risk, which holds the card
   anyway. It's named unless a copy of it is in the backup or the rejects, or the backup has a later
@@ -99,8 +102,7 @@ Where the proofs stop:
 Only tested:
 - That a good listing is accepted, and what's said about a bad one.
 - Reading the options.
-- Finding a bad upload, so that its original isn't just called missing. Also the hints, and the
-  list of truncated previews.
+- The hints about a missing original, and the list of truncated previews.
 - The rest of the report: its headings, counts and details, the names in its last two lines, and
   the step that joins its lines and replaces control characters.
 
@@ -109,4 +111,5 @@ backup of 2.7 million files took about 8 seconds and 2 GB.
 
 Enforced as it runs: it can read only the files on its command line.
 
-The claims' terms are in src/terms.stet, src/edit_terms.stet and src/rows.stet.
+The claims' terms are in src/terms.stet, src/edit_terms.stet, src/upload_terms.stet and
+src/rows.stet.

@@ -1,5 +1,5 @@
 // Decides what has become of each original on a card, and whether the card can be wiped.
-part audit_edits, proofs/audit_edits
+part audit_edits, proofs/audit, proofs/audit_edits
 
 import ./copies { Copies }
 import ./edit_terms { Listings, could_be_of, is_edit_of, is_trace, lies_beside }
@@ -32,11 +32,16 @@ pub type Evidence {
   backup_edits: SavedEdits,
   rejected_edits: RejectedEdits,
 }
-  claim @backup_edits.listed == @backup.listed
+  claim @backup_edits.listed == @backup.listed and @uploads.backup == @backup.listed
   claim @rejected_edits.listings.flat_map(listed => listed) == @rejects.listed
 
 pub spec fn Evidence.with_card(self, card: [File]) -> Listings {
-  Listings { card, backup: @backup.listed, rejects: @rejected_edits.listings }
+  Listings {
+    card,
+    card_files: @uploads.card_files,
+    backup: @backup.listed,
+    rejects: @rejected_edits.listings,
+  }
 }
 
 pub fn Evidence.new(
@@ -45,6 +50,7 @@ pub fn Evidence.new(
   card_files: [File],
 ) -> Evidence {
   claim result.backup.listed == old backup and result.rejected_edits.listings == rejects
+  claim result.uploads.card_files == card_files
 
   Evidence {
     uploads: Uploads.new(backup, card_files),
@@ -83,6 +89,9 @@ pub fn Evidence.audit(self, card: [File]) -> Audit {
     }
   }
 
+  // A good backup of a file on any card is never blamed on a file with another checksum.
+  claim every original in result.originals { original.blames_no_backup_of(@uploads.card_files) }
+
   // Nothing else holds a card, apart from a listing with no work in it, or an edit that's named.
   claim (result.verdict is :nothing_listed) == every file in card { file.kind is :housekeeping }
   claim if result.verdict is :safe | :edits_at_risk {
@@ -113,6 +122,7 @@ pub fn Evidence.audit(self, card: [File]) -> Audit {
   grouping = exposures.group(card)
   originals = @fates_of(grouping, proof_only(card))
   unsaved = @unsaved_edits(grouping, CardIndex.new(card, grouping.namesakes))
+  proof blames_no_backup(@with_card(card), originals)
   proof verdict_is_right(@with_card(card), unsaved)
   Audit {
     verdict: verdict_on(card, originals, unsaved),
@@ -123,17 +133,36 @@ pub fn Evidence.audit(self, card: [File]) -> Audit {
   }
 }
 
-// What the command relies on: the verdict, and that all which is at risk is named.
+// What the command relies on: the verdict, the pairing, and that all which is at risk is named.
 pub spec fn Audit.is_true_to(self, listings: Listings) -> Bool {
   opaque
   (@verdict is :safe) == listings.can_be_wiped()
     and listings.has_unsaved(@edits)
+    and (every original in @originals { original.is_paired_rightly(listings) })
     and every file in listings.card {
       if terms.is_at_risk(file, listings.card, listings.backup, listings.rejected()) {
         @verdict is :originals_at_risk
           and any original in @originals { original.file == file and original.fate is :at_risk(_) }
       }
     }
+}
+
+// Whether an original that's at risk is shown with a bad upload exactly when it has one.
+spec fn Original.is_paired_rightly(self, listings: Listings) -> Bool {
+  opaque
+  :at_risk(trouble) = @fate else return true
+  if trouble.upload() is some(upload) { return listings.is_upload_of(upload, @file) }
+  @file.checksum is none
+    or not any upload in listings.backup { listings.is_upload_of(upload, @file) }
+}
+
+pub spec fn Original.blames_no_backup_of(self, card_files: [File]) -> Bool {
+  opaque
+  :at_risk(trouble) = @fate else return true
+  upload = trouble.upload() else return true
+  every other in card_files {
+    if other.size > 0 and edit_terms.is_copy(upload, other) { other.checksum == @file.checksum }
+  }
 }
 
 fn verdict_on(card: [File], originals: [Original], unsaved: [UnsavedEdit]) -> Verdict {
@@ -144,7 +173,8 @@ fn verdict_on(card: [File], originals: [Original], unsaved: [UnsavedEdit]) -> Ve
 }
 
 fn Evidence.fates_of(self, grouping: Grouping, card: ProofOnly<List<File>>) -> List<Original> {
-  proved require grouping.has_originals_of(card)
+  proved require grouping.has_originals_of(card), grouping.ties_edits_of(card)
+  claim every original in result { original.is_paired_rightly(@with_card(card)) }
   claim every original in result {
     card.has(original.file)
       and (original.fate is :at_risk(_))
@@ -157,9 +187,27 @@ fn Evidence.fates_of(self, grouping: Grouping, card: ProofOnly<List<File>>) -> L
     }
   }
 
-  grouping.exposures.flat_map(exposure => {
-    exposure.originals.map(file => Original { file, fate: @fate_of(file, exposure) })
-  })
+  originals = grouping.exposures.flat_map(exposure => @originals_of(exposure, card))
+  prove every exposure in grouping.exposures {
+    every file in exposure.originals { names(originals, file) }
+  }
+
+  originals
+}
+
+fn Evidence.originals_of(self, exposure: Exposure, card: ProofOnly<List<File>>) -> List<Original> {
+  proved require exposure.is_whole_in(card)
+  claim every original in result { original.is_paired_rightly(@with_card(card)) }
+  claim every original in result {
+    card.has(original.file)
+      and (original.fate is :at_risk(_))
+        == terms.is_at_risk(original.file, card, @backup.listed, @rejects.listed)
+  }
+
+  claim every file in exposure.originals { names(result, file) }
+
+  proof sees_uploads(self, exposure, card)
+  exposure.originals.map(file => Original { file, fate: @fate_of(file, exposure) })
 }
 
 fn Evidence.fate_of(self, file: File, exposure: Exposure) -> Fate {

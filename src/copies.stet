@@ -2,6 +2,7 @@
 import ./edit_terms
 import ./files { File }
 import ./terms
+import ./upload_terms
 
 pub type Copies { pub readonly listed: List<File>, by_checksum: Map<Text?, List<File>> }
   claim every file in @listed {
@@ -38,6 +39,12 @@ pub fn Copies.has_twin(self, edit_file: File) -> Bool {
 
 // Returns a file that has this one's checksum, whatever its size.
 pub fn Copies.first_of_any_size(self, file: File) -> File? {
+  claim if result is some(found) {
+    @listed.has(found) and upload_terms.has_checksum_of(found, file)
+  } else {
+    every other in @listed { not upload_terms.has_checksum_of(other, file) }
+  }
+
   @with_checksum_of(file).first_where(other => can_stand_in(other, file))
 }
 

@@ -2,6 +2,7 @@
 import ./edits { UnsavedEdit, Worry }
 import ./files { File }
 import ./terms
+import ./upload_terms { Pairing }
 
 pub spec fn is_image(file: File) -> Bool { file.kind is not :edit_file | :housekeeping }
 
@@ -166,8 +167,13 @@ pub spec fn follows_from(worry: Worry?, file: File, versions: [File]) -> Bool {
     }
 }
 
-// In each method, `file` is an editing file on the card.
-pub spec data Listings { card: List<File>, backup: List<File>, rejects: List<List<File>> }
+// `card_files` are those of every card in the run. A method's `file` is an editing file on `card`.
+pub spec data Listings {
+  card: List<File>,
+  card_files: List<File>,
+  backup: List<File>,
+  rejects: List<List<File>>,
+}
 
 pub spec fn Listings.rejected(self) -> List<File> { @rejects.flat_map(listed => listed) }
 
@@ -338,4 +344,16 @@ pub spec fn Listings.is_original_beside(self, image: File, file: File) -> Bool {
 
 pub spec fn Listings.is_rejected(self, image: File) -> Bool {
   terms.has_match(image, @rejected()) and not terms.has_match(image, @backup)
+}
+
+// Whether `upload` is what became of an image on the card that has no backup.
+pub spec fn Listings.is_upload_of(self, upload: File, image: File) -> Bool {
+  opaque
+  is_beside = any other in @card {
+    is_image(other)
+      and are_together(other, image)
+      and any home in @backup { is_trace(home, other, @backup) and home.base == upload.base }
+  }
+
+  Pairing { backup: @backup, card_files: @card_files }.pairs(upload, image, is_beside)
 }

@@ -132,9 +132,10 @@ spec fn are_audits_of(
   rejects: [List<File>],
 ) -> Bool {
   opaque
+  card_files = cards.flat_map(card => card)
   audits.size == sources.size == cards.size and every index, checked in audits {
     checked.name == sources[index].text()
-      and checked.audit.is_true_to(Listings { card: cards[index], backup, rejects })
+      and checked.audit.is_true_to(Listings { card: cards[index], card_files, backup, rejects })
   }
 }
 

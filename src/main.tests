@@ -397,3 +397,37 @@ test "an edit on another card doesn't make a rejected edit need its name" with s
     expect run_command("a b --backup backup --rejects rejects").exit_code == 0
   })
 }
+
+test "one JPEG of a burst isn't called a truncated upload of another" with scenarios {
+  stdout = """
+    card.csv: DO NOT WIPE
+      2 exposures, 2 originals: 1 backed up, 0 rejected, 1 at risk
+      Missing originals:
+        1.JPG
+
+    Can be reused: none
+    Keep for now:  card.csv
+
+    """
+  with_listings(() => {
+    write_file("card.csv", csv_of(["1.JPG 9000 b1 R6-1 01.25", "2.JPG 7000 b2 R6-1 01.25"]))
+    write_file("backup.csv", csv_of(["w/y.JPG 7000 b2 R6-1 01.25"]))
+    expect run_command("card.csv --backup backup.csv") == CommandResult { exit_code: 1, stdout }
+  })
+}
+
+test "no good backup is taken for another's bad upload, whatever its format or card"
+    with scenarios {
+  format = each("CR3", "JPG", "HEIC", "MOV")
+  lost = "1.{format} 30 a1 A 05.25"
+  saved = "{each(28, 30, 32)} a3 A 05.25"
+  is_same_card = each(true, false)
+  with_listings(() => {
+    neighbor = "2.{format} {saved}"
+    write_file("a", if is_same_card { csv_of([lost, neighbor]) } else { csv_of([lost]) })
+    write_file("b", if is_same_card { csv_of([]) } else { csv_of([neighbor]) })
+    write_file("backup", csv_of(["1.{format} {saved}"]))
+    result = run_command("{each("a b", "b a")} --backup backup")
+    expect result.stdout.contains("  Missing originals:\n    1.{format}\n")
+  })
+}

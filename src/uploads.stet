@@ -3,6 +3,7 @@ import ./copies { Copies }
 import ./edit_terms
 import ./exposures { Exposure }
 import ./files { File }
+import ./upload_terms { Pairing }
 
 pub type Trouble =
   | missing(Hints)
@@ -26,17 +27,59 @@ type Second = (Text, Int)
 
 // A stray is a file in the backup that's a copy of nothing on the cards, so may be a bad upload.
 pub type Uploads {
+  pub readonly backup: ProofOnly<List<File>>,
+  pub readonly card_files: ProofOnly<List<File>>,
   strays_by_second: Map<Second?, List<File>>,
   strays_by_base: Map<Text, List<File>>,
   card_files_by_second: Map<Second?, List<File>>,
 }
+  claim every second: Second? {
+    every file: File {
+      (@strays_by_second.get(second) is some(found) and found.has(file))
+        == (@pairing().is_stray(file) and second_of(file) == second)
+    }
+  }
+  claim every _, found in @strays_by_base {
+    every file in found { @pairing().is_stray(file) }
+  }
+  claim every second: Second? {
+    every file: File {
+      (@card_files_by_second.get(second) is some(found) and found.has(file))
+        == (@card_files.has(file) and second_of(file) == second)
+    }
+  }
+
+pub spec fn Uploads.pairing(self) -> Pairing {
+  Pairing { backup: @backup, card_files: @card_files }
+}
+
+pub spec fn Uploads.pairs(self, upload: File, file: File, exposure: Exposure) -> Bool {
+  @pairing().pairs(upload, file, is_landmark(upload.base, exposure, @backup))
+}
+
+pub spec fn is_landmark(base: Text, exposure: Exposure, backup: [File]) -> Bool {
+  opaque
+  any image in exposure.previews + exposure.originals {
+    any home in backup {
+      edit_terms.is_trace(home, image, backup) and home.base == base
+    }
+  }
+}
 
 pub fn Uploads.new(backup: [File], card_files: [File]) -> Uploads {
+  claim result.backup == backup and result.card_files == card_files
+
   // An empty file is a copy of every other, which says nothing about where it came from.
   known =
     Set.of(card_files.filter(file => file.size > 0 and file.checksum is not none).map(contents))
   strays = backup.filter(file => not known.has(contents(file)))
+  prove every file: File {
+    strays.has(file) == Pairing { backup, card_files }.is_stray(file)
+  }
+
   Uploads {
+    backup: proof_only(backup),
+    card_files: proof_only(card_files),
     strays_by_second: strays.group_by(second_of),
     strays_by_base: strays.group_by(file => file.base),
     card_files_by_second: card_files.group_by(second_of),
@@ -58,6 +101,14 @@ fn in_second_of(file: File, index: Map<Second?, List<File>>) -> [File] {
 
 // `file` belongs to the exposure, and has no copy in the backup.
 pub fn Uploads.trouble_with(self, file: File, exposure: Exposure, backup: Copies) -> Trouble {
+  proved require backup.listed == @backup
+
+  // An upload is named only if the rules pair it with the file, and is found whenever they do.
+  claim if result.upload() is some(upload) { @pairs(upload, file, exposure) }
+  claim if result.upload() is none and file.checksum is not none {
+    every upload: File { not @pairs(upload, file, exposure) }
+  }
+
   // A bad upload has the original's checksum, or capture details that agree with the original's.
   claim if result.upload() is some(upload) {
     (file.checksum is not none and upload.checksum == file.checksum)
@@ -76,21 +127,40 @@ pub fn Uploads.trouble_with(self, file: File, exposure: Exposure, backup: Copies
   // Some services list the checksum that was announced, and the size that arrived.
   if backup.first_of_any_size(file) is some(upload) { return fault_of(upload, file) }
 
-  preview_copies = backup.traces_of(exposure.previews)
-  landmarks = (preview_copies + backup.traces_of(exposure.originals)).map(found => found.base)
+  landmarks = landmarks_of(exposure, backup)
   candidates = @candidates_for(file, landmarks)
   if candidates.first_where(stray => @is_upload_of(stray, file, landmarks)) is some(upload) {
     return fault_of(upload, file)
   }
 
   :missing(Hints {
-    preview: preview_copies.first(),
+    preview: backup.traces_of(exposure.previews).first(),
     suspect: candidates.first_where(stray => stray.size < file.size),
   })
 }
 
-// `landmarks` are the names under which the exposure's other files were backed up.
+// Returns the names under which the exposure's files were backed up.
+fn landmarks_of(exposure: Exposure, backup: Copies) -> List<Text> {
+  claim every base: Text {
+    result.has(base) == is_landmark(base, exposure, backup.listed)
+  }
+
+  backup.traces_of(exposure.previews + exposure.originals).map(found => found.base)
+}
+
 fn Uploads.candidates_for(self, file: File, landmarks: [Text]) -> List<File> {
+  claim every stray in result {
+    @pairing().is_stray(stray) and upload_terms.has_format_of(stray, file)
+  }
+
+  claim every stray: File {
+    if @pairing().is_stray(stray)
+        and upload_terms.has_format_of(stray, file)
+        and @pairing().is_frame(stray, file, landmarks.has(stray.base)) {
+      result.has(stray)
+    }
+  }
+
   beside = landmarks.flat_map(base => @strays_by_base.get(base) else [])
   (beside + in_second_of(file, @strays_by_second)).filter(stray => {
     has_format_of(stray, file) and files.likeness(stray, file) != :different
@@ -99,6 +169,8 @@ fn Uploads.candidates_for(self, file: File, landmarks: [Text]) -> List<File> {
 
 // An unfinished upload may still have a name such as IMG_1.CR3.partial.
 fn has_format_of(stray: File, file: File) -> Bool {
+  claim result == upload_terms.has_format_of(stray, file)
+
   stray.extension == file.extension
     or (stray.kind is :other and stray.stem().split('.').has(file.extension))
 }
@@ -113,6 +185,8 @@ fn Uploads.is_upload_of(self, stray: File, file: File, landmarks: [Text]) -> Boo
       and (a.compare(b) is :same_frame or stray.stem() == file.stem() or landmarks.has(stray.base))
   }
 
+  claim result == @pairing().is_frame(stray, file, landmarks.has(stray.base))
+
   likeness = files.likeness(stray, file) else return false
   is_named_alike = stray.stem() == file.stem() or landmarks.has(stray.base)
   match likeness {
@@ -124,6 +198,10 @@ fn Uploads.is_upload_of(self, stray: File, file: File, landmarks: [Text]) -> Boo
 
 // A fast burst can repeat a fraction of a second, and some cameras always write the same one.
 fn Uploads.fits_another(self, stray: File, file: File) -> Bool {
+  claim if file.capture is not none and second_of(stray) == second_of(file) {
+    result == @pairing().fits_another(stray, file)
+  }
+
   in_second_of(file, @card_files_by_second).any(other => {
     other.extension == file.extension
       and other.checksum != file.checksum
