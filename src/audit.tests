@@ -89,3 +89,43 @@ test "a failed upload doesn't matter if another worked, or the file is rejected"
   expect verdict([raw], [cut_short, "x.CR3 30 a1"]) == :safe
   expect verdict([raw], [cut_short], [raw]) == :safe
 }
+
+test "any kind of bad upload puts a rejected raw file's picture at risk" {
+  upload =
+    each("1.JPG 4 ff A 05", "1.JPG 9 ff A 05", "1.JPG 10 ff A 05", "1.JPG 9 - A 05", "x.JPG 0 b1")
+  audit = audited([raw, preview], [upload], [raw])
+  expect audit.verdict == :originals_at_risk and audit.truncated_previews.is_empty()
+  expect audit.originals is [Original { fate: :rejected, .. }, Original { fate: :at_risk(_), .. }]
+
+  expect verdict([raw, preview], [upload], [raw, preview]) == :safe
+  expect verdict([raw, preview], [upload, each(raw, "y.JPG 9 b1")], [raw]) == :safe
+}
+
+test "only a raw file that's kept spares a picture whose upload is bad" {
+  cut_short = "1.JPG 4 ff A 05"
+  second_raw = "1.DNG 40 a2 A 05"
+  expect verdict([raw, second_raw, preview], [second_raw, cut_short], [raw]) == :safe
+  expect audited([raw, second_raw, preview], [cut_short], [raw]).originals.size == 2
+  expect verdict([raw, second_raw, preview], [cut_short], [raw, second_raw]) == :originals_at_risk
+
+  other = each("1.MOV 90 c1 A 05", "1.HEIC 8 b2 A 05")
+  expect verdict([raw, other, preview], [other, cut_short], [raw]) == :originals_at_risk
+}
+
+test "if a picture has no checksum, only another size shows that its upload is bad" {
+  card = [raw, "1.JPG 9 - A 05"]
+  checksum = each("ff", "-")
+  expect verdict(card, ["1.JPG {each(4, 10)} {checksum} A 05"], [raw]) == :originals_at_risk
+  expect verdict(card, ["1.JPG 9 {checksum} A 05"], [raw]) == :safe
+  expect verdict(card, [], [raw]) == :safe
+}
+
+test "an upload that may be another frame's doesn't put a picture at risk" {
+  expect verdict([raw, preview], ["x.JPG 4 ff A 05"], [raw]) == :safe
+
+  raws = ["1.CR3 30 a1 A 05.5", "2.CR3 30 a2 A 05.5"]
+  (first, second) = each(("b1", "b2"), ("-", "b2"), ("-", "-"))
+  pictures = ["1.JPG 9 {first} A 05.5", "2.JPG 7 {second} A 05.5"]
+  card = [raws[0], raws[1], pictures[0], pictures[1]]
+  expect verdict(card, ["y.JPG 7 {second} A 05.5"], raws) == :safe
+}

@@ -197,3 +197,10 @@ test "a rejected edit gives up each edit that has both its name and its bytes" {
   expect worries(["100/1.xmp 5 e1", "101/1.xmp 5 e1"], [], ["100/1.xmp 5 e1"]) == ""
   expect worries(["1.xmp 5 -"], [], ["1.xmp 5 -"]) == "no backup"
 }
+
+test "a picture that's at risk for its bad upload doesn't change how edits are judged" {
+  card = [raw, preview, xmp, "1.JPG.xmp 5 e3 - - 10"]
+  cut_short = "x.JPG 4 ff A 05.5"
+  expect worries(card, [cut_short], [raw]) == ""
+  expect worries(card, [cut_short, "x.xmp 5 e2 - - 09", "x.JPG.xmp 5 e2 - - 09"], [raw]) == ""
+}

@@ -431,3 +431,70 @@ test "no good backup is taken for another's bad upload, whatever its format or c
     expect result.stdout.contains("  Missing originals:\n    1.{format}\n")
   })
 }
+
+test "a rejected raw file's picture is an original at risk if its upload is bad" with scenarios {
+  stdout = """
+    card.csv: DO NOT WIPE
+      3 exposures, 5 originals: 1 backed up, 2 rejected, 2 at risk
+      Truncated uploads:
+        1.JPG -> w/x.JPG (3,000 of 7,000 bytes)
+      Backups that differ:
+        2.JPG -> w/y.JPG (another checksum)
+      Truncated previews or smaller exports (these don't hold the card):
+        3.JPG -> w/z.JPG (2,000 of 7,000 bytes)
+
+    Can be reused: none
+    Keep for now:  card.csv
+
+    """
+  with_listings(() => {
+    write_file("card.csv", csv_of([
+      "1.CR3 30000 a1 R6-1 01.25",
+      "1.JPG 7000 b1 R6-1 01.25",
+      "2.CR3 30000 a2 R6-1 02.25",
+      "2.JPG 7000 b2 R6-1 02.25",
+      "3.CR3 30000 a3 R6-1 03.25",
+      "3.JPG 7000 b3 R6-1 03.25",
+    ]))
+    write_file("backup.csv", csv_of([
+      "w/x.JPG 3000 c1 R6-1 01.25",
+      "w/y.JPG 7000 c2 R6-1 02.25",
+      "w/z.CR3 30000 a3 R6-1 03.25",
+      "w/z.JPG 2000 c3 R6-1 03.25",
+    ]))
+    write_file("rejects.csv", csv_of(["r/x.CR3 30000 a1", "r/y.CR3 30000 a2"]))
+    expect run_command("card.csv --backup backup.csv --rejects rejects.csv")
+      == CommandResult { exit_code: 1, stdout }
+  })
+}
+
+test "such a picture holds no card if it's rejected, backed up or was never uploaded"
+    with scenarios {
+  stdout = """
+    card.csv: SAFE TO WIPE
+      3 exposures, 3 originals: 0 backed up, 3 rejected, 0 at risk
+
+    Can be reused: card.csv
+    Keep for now:  none
+
+    """
+  with_listings(() => {
+    write_file("card.csv", csv_of([
+      "1.CR3 30000 a1 R6-1 01.25",
+      "1.JPG 7000 b1 R6-1 01.25",
+      "2.CR3 30000 a2 R6-1 02.25",
+      "2.JPG 7000 b2 R6-1 02.25",
+      "3.CR3 30000 a3 R6-1 03.25",
+      "3.JPG 7000 b3 R6-1 03.25",
+    ]))
+    write_file("backup.csv", csv_of(["w/x.JPG 3000 c1 R6-1 01.25", "w/z.JPG 7000 b3 R6-1 03.25"]))
+    write_file("rejects.csv", csv_of([
+      "r/x.CR3 30000 a1",
+      "r/x.JPG 7000 b1",
+      "r/y.CR3 30000 a2",
+      "r/z.CR3 30000 a3",
+    ]))
+    expect run_command("card.csv --backup backup.csv --rejects rejects.csv")
+      == CommandResult { stdout }
+  })
+}
