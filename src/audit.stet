@@ -64,9 +64,7 @@ pub fn Evidence.new(
 pub fn Evidence.audit(self, card: [File]) -> Audit {
   // No original is lost by wiping a card that's cleared.
   claim if result.verdict is :safe {
-    every file in card {
-      not terms.is_at_risk(file, card, @backup.listed, @rejects.listed)
-    }
+    every file in card { not @with_card(card).is_at_risk(file) }
   }
 
   // Every raw file on such a card is matched by something that isn't a preview.
@@ -79,12 +77,11 @@ pub fn Evidence.audit(self, card: [File]) -> Audit {
   }
 
   // The card is held for its originals exactly when one is at risk, and each of those is named.
-  claim (result.verdict is :originals_at_risk) == any file in card {
-    terms.is_at_risk(file, card, @backup.listed, @rejects.listed)
-  }
+  claim (result.verdict is :originals_at_risk)
+    == any file in card { @with_card(card).is_at_risk(file) }
 
   claim every file in card {
-    if terms.is_at_risk(file, card, @backup.listed, @rejects.listed) {
+    if @with_card(card).is_at_risk(file) {
       any original in result.originals { original.file == file and original.fate is :at_risk(_) }
     }
   }
@@ -140,7 +137,7 @@ pub spec fn Audit.is_true_to(self, listings: Listings) -> Bool {
     and listings.has_unsaved(@edits)
     and (every original in @originals { original.is_paired_rightly(listings) })
     and every file in listings.card {
-      if terms.is_at_risk(file, listings.card, listings.backup, listings.rejected()) {
+      if listings.is_at_risk(file) {
         @verdict is :originals_at_risk
           and any original in @originals { original.file == file and original.fate is :at_risk(_) }
       }

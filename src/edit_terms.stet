@@ -179,8 +179,27 @@ pub spec fn Listings.rejected(self) -> List<File> { @rejects.flat_map(listed => 
 
 pub spec fn Listings.can_be_wiped(self) -> Bool {
   (any file in @card { file.kind is not :housekeeping })
-    and (every file in @card { not terms.is_at_risk(file, @card, @backup, @rejected()) })
+    and (every file in @card { not @is_at_risk(file) })
     and every file in @card { file.kind is not :edit_file or @is_saved(file) }
+}
+
+pub spec fn Listings.is_at_risk(self, image: File) -> Bool {
+  terms.is_at_risk(image, @card, @backup, @rejected()) or @is_stranded(image)
+}
+
+// Whether it's a preview that was kept in place of its raw files, and whose upload went wrong.
+pub spec fn Listings.is_stranded(self, image: File) -> Bool {
+  opaque
+  image.kind is :picture
+    and not terms.is_original(image, @card)
+    and (every raw in @card {
+      if raw.kind is :raw and terms.are_one_exposure(raw, image) { @is_rejected(raw) }
+    })
+    and not terms.has_match(image, @backup)
+    and not terms.has_match(image, @rejected())
+    and any upload in @backup {
+      @is_upload_of(upload, image) and (image.checksum is not none or upload.size != image.size)
+    }
 }
 
 // Whether each of the card's edits is either rightly in `named`, or rightly left out.

@@ -46,7 +46,7 @@ pub spec fn Pairing.fits_another(self, upload: File, file: File) -> Bool {
   opaque
   any other in @card_files {
     other.extension == file.extension
-      and other.checksum != file.checksum
+      and (other.checksum != file.checksum or (file.checksum is none and other.size != file.size))
       and other.capture is not none
       and not are_other_frames(upload, other)
   }
