@@ -17,6 +17,8 @@ None.
 7. The command never changes or deletes a file.
 8. A copy elsewhere in the backup never hides an edit that's newer than the one beside its photo's
    backup.
+9. A card is never cleared while I've rejected an exposure's raw files, but not its picture, and
+   that picture's only upload is known to be bad.
 
 ## Other rules
 - An original is anything that isn't known to be a preview, an editing file or housekeeping. That
@@ -30,8 +32,12 @@ None.
   src/files.stet lists the extensions of raw files, pictures and editing files.
 - Files are grouped and paired without regard to ASCII case or the kind of slash in their names.
 - A picture is a preview only beside a raw file that isn't empty, with the same folder, name and
-  capture details. A preview needs no backup, even if it was retouched on the card. A truncated one
-  is listed but holds no card.
+  capture details. A preview needs no backup, even if it was retouched on the card.
+- When all of an exposure's raw files are rejected, a preview that's neither backed up nor rejected,
+  and is paired with a bad upload of any kind, is counted and listed as an original at risk. If it
+  has no checksum on the card, only an upload of another size is known to be bad. The exposure's
+  edits are judged as if it were still a preview. Any other truncated preview is listed, but holds
+  no card.
 - An unknown checksum matches nothing, and one of all zeros is unknown.
 - Any other size and checksum are believed, even of a backup that's named `x.CR3.partial`, or one
   that a second row lists in another case with another size.

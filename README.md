@@ -46,8 +46,11 @@ row for each file. Other columns are ignored, and a blank or `-` means unknown.
 
 - **To reject a file,** list it in a file that you pass with `--rejects`, which can be repeated.
   List the folder that you move rejects to, or copy their rows from the card's listing, into one
-  file for each card. Rejecting a raw file also lets go of its preview. Rejecting all of an
-  exposure's originals lets go of its edits too, unless the backup has an earlier version of one.
+  file for each card. Rejecting all of an exposure's originals lets go of its edits too, unless the
+  backup has an earlier version of one.
+- **Rejecting a raw file also lets go of its picture, unless the picture's upload went wrong.** With
+  no raw file left, that picture is an original at risk. A smaller export looks the same as a
+  truncated upload, so if the export is all that you want, reject the picture to let it go.
 - **An edit with no image beside it in the backup** counts for every edit that has the same bytes,
   such as all those that only give five stars. That lets edits have their own folder. It doesn't
   count for an edit that has a version beside its photo's backup.
@@ -71,7 +74,8 @@ Proved, for any listings:
   whole checksum, capture details and time. A file's kind is the one that its name calls for.
 - **Originals.** A card is held for its originals exactly when one has no file of the same size and
   checksum in the backup or among the rejects, and the audit names each one. For a raw file, a JPEG
-  or another picture never counts.
+  or another picture never counts. A preview is at risk exactly when its raw files are all rejected,
+  it's neither backed up nor rejected, and the rules in NOTES.md pair it with a bad upload.
 - **Exposures.** Two images are grouped only if they share a folder, a name, a camera and a capture
   time.
 - **Bad uploads.** An original that's at risk, and has a checksum, is paired with a bad upload

@@ -174,19 +174,22 @@ fn Evidence.fates_of(self, grouping: Grouping, card: ProofOnly<List<File>>) -> L
   claim every original in result { original.is_paired_rightly(@with_card(card)) }
   claim every original in result {
     card.has(original.file)
-      and (original.fate is :at_risk(_))
-        == terms.is_at_risk(original.file, card, @backup.listed, @rejects.listed)
+      and (original.fate is :at_risk(_)) == @with_card(card).is_at_risk(original.file)
   }
 
   claim every file in card {
-    if terms.is_original(file, card) {
-      any original in result { original.file == file }
-    }
+    if terms.is_original(file, card) or @with_card(card).is_stranded(file) { names(result, file) }
   }
 
   originals = grouping.exposures.flat_map(exposure => @originals_of(exposure, card))
   prove every exposure in grouping.exposures {
     every file in exposure.originals { names(originals, file) }
+  }
+
+  prove every exposure in grouping.exposures {
+    every file in exposure.previews {
+      if @with_card(card).is_stranded(file) { names(originals, file) }
+    }
   }
 
   originals
@@ -197,14 +200,32 @@ fn Evidence.originals_of(self, exposure: Exposure, card: ProofOnly<List<File>>) 
   claim every original in result { original.is_paired_rightly(@with_card(card)) }
   claim every original in result {
     card.has(original.file)
-      and (original.fate is :at_risk(_))
-        == terms.is_at_risk(original.file, card, @backup.listed, @rejects.listed)
+      and (original.fate is :at_risk(_)) == @with_card(card).is_at_risk(original.file)
   }
 
   claim every file in exposure.originals { names(result, file) }
+  claim every file in exposure.previews {
+    if @with_card(card).is_stranded(file) { names(result, file) }
+  }
 
   proof sees_uploads(self, exposure, card)
-  exposure.originals.map(file => Original { file, fate: @fate_of(file, exposure) })
+  stranded = exposure.previews.filter(preview => @is_stranded(preview, exposure))
+  proof sees_stranded(self, exposure, card)
+  prove every file: File {
+    stranded.has(file) == (exposure.previews.has(file) and @with_card(card).is_stranded(file))
+  }
+
+  (exposure.originals + stranded).map(file => Original { file, fate: @fate_of(file, exposure) })
+}
+
+// Once the raw files are rejected, nothing can make another preview if its upload went wrong.
+fn Evidence.is_stranded(self, preview: File, exposure: Exposure) -> Bool {
+  claim result == is_stranded(self, preview, exposure)
+
+  exposure.originals.all(original => original.kind is not :raw or @is_rejected(original))
+    and not @backup.has(preview)
+    and not @rejects.has(preview)
+    and @uploads.has_bad_upload(preview, exposure, @backup)
 }
 
 fn Evidence.fate_of(self, file: File, exposure: Exposure) -> Fate {
@@ -224,6 +245,7 @@ fn Evidence.fate_of(self, file: File, exposure: Exposure) -> Fate {
 fn Evidence.truncated_previews_of(self, exposure: Exposure) -> List<TruncatedPreview> {
   exposure.previews.filter_map(file => {
     :at_risk(:truncated(upload)) = @fate_of(file, exposure) else return none
+    if @is_stranded(file, exposure) { return none }
     TruncatedPreview { file, upload }
   })
 }

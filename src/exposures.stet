@@ -112,6 +112,7 @@ pub spec fn Exposure.is_whole_in(self, listed: [File]) -> Bool {
     and (every file: File {
       @originals.has(file) == (@has(file) and terms.is_original(file, listed))
     })
+    and (every file in @previews { not @originals.has(file) })
     and every image: File {
       if @has(image) {
         listed.has(image)

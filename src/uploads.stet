@@ -1,4 +1,4 @@
-// Works out what went wrong with an original that has no backup. Nothing here can clear a card.
+// Works out what went wrong with an image that has no backup.
 import ./copies { Copies }
 import ./edit_terms
 import ./exposures { Exposure }
@@ -139,6 +139,20 @@ pub fn Uploads.trouble_with(self, file: File, exposure: Exposure, backup: Copies
   })
 }
 
+// `file` is as above. If it has no checksum, only another size shows that its upload is bad.
+pub fn Uploads.has_bad_upload(self, file: File, exposure: Exposure, backup: Copies) -> Bool {
+  proved require backup.listed == @backup
+  claim result == any upload in @backup {
+    @pairs(upload, file, exposure) and (file.checksum is not none or upload.size != file.size)
+  }
+
+  if backup.first_of_any_size(file) is not none { return true }
+  landmarks = landmarks_of(exposure, backup)
+  @candidates_for(file, landmarks).any(stray => {
+    (file.checksum is not none or stray.size != file.size) and @is_upload_of(stray, file, landmarks)
+  })
+}
+
 // Returns the names under which the exposure's files were backed up.
 fn landmarks_of(exposure: Exposure, backup: Copies) -> List<Text> {
   claim every base: Text {
@@ -204,7 +218,7 @@ fn Uploads.fits_another(self, stray: File, file: File) -> Bool {
 
   in_second_of(file, @card_files_by_second).any(other => {
     other.extension == file.extension
-      and other.checksum != file.checksum
+      and (other.checksum != file.checksum or (file.checksum is none and other.size != file.size))
       and files.likeness(stray, other) != :different
   })
 }

@@ -5,6 +5,18 @@ spec fn names(originals: [Original], file: File) -> Bool {
   any original in originals { original.file == file }
 }
 
+spec fn is_stranded(evidence: Evidence, preview: File, exposure: Exposure) -> Bool {
+  opaque
+  listings = evidence.with_card([])
+  (every raw in exposure.originals { raw.kind is not :raw or listings.is_rejected(raw) })
+    and not terms.has_match(preview, listings.backup)
+    and not terms.has_match(preview, listings.rejected())
+    and any upload in listings.backup {
+      evidence.uploads.pairs(upload, preview, exposure)
+        and (preview.checksum is not none or upload.size != preview.size)
+    }
+}
+
 proof fn sees_uploads(evidence: Evidence, exposure: Exposure, card: [File]) {
   require exposure.is_whole_in(card)
   claim every image: File {
@@ -15,6 +27,27 @@ proof fn sees_uploads(evidence: Evidence, exposure: Exposure, card: [File]) {
       }
     }
   }
+}
+
+proof fn sees_raw_files(exposure: Exposure, preview: File, card: [File]) {
+  require exposure.is_whole_in(card), exposure.previews.has(preview)
+  claim preview.kind is :picture and not terms.is_original(preview, card)
+  claim every raw: File {
+    if raw.kind is :raw {
+      exposure.originals.has(raw) == (card.has(raw) and terms.are_one_exposure(raw, preview))
+    }
+  }
+}
+
+proof fn sees_stranded(evidence: Evidence, exposure: Exposure, card: [File]) {
+  require exposure.is_whole_in(card)
+  claim every preview in exposure.previews {
+    is_stranded(evidence, preview, exposure) == evidence.with_card(card).is_stranded(preview)
+  } by {
+    sees_raw_files(exposure, preview, card)
+  }
+
+  sees_uploads(evidence, exposure, card)
 }
 
 proof fn blames_no_backup(listings: Listings, originals: [Original]) {

@@ -16,7 +16,7 @@ spec fn Exposure.is_made_of(self, members: [File]) -> Bool {
     members.has(file) and not (has_raw and file.kind is :picture)
   })
     and (every file in members { (has_raw and file.kind is :picture) or @originals.has(file) })
-    and (every file in @previews { members.has(file) })
+    and (every file in @previews { members.has(file) and not @originals.has(file) })
     and every file in members { @has(file) }
 }
 
@@ -33,6 +33,7 @@ spec fn Exposure.is_for(
     and (every file: File {
       @originals.has(file) == (@has(file) and terms.is_original(file, listed))
     })
+    and (every file in @previews { not @originals.has(file) })
     and @edits == (edits.get(owner) else [])
 }
 
