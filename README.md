@@ -85,7 +85,9 @@ Proved, for any listings:
 - **Edits.** The audit names exactly the edits that aren't saved or given up, by the rules in
   NOTES.md. Less is proved of an edit whose exposure has an original at risk, which holds the card
   anyway. It's named unless a copy of it is in the backup or the rejects, or the backup has a later
-  file of its type that's no smaller, even another photo's.
+  file of its type that's no smaller, even another photo's. It's also named as newer, whatever
+  other copies the backup has, if it has none among the rejects, and its original is paired with
+  bad uploads that each have earlier versions beside them, and no later one or copy.
 - **Stale backups.** A card isn't cleared if an edit that you haven't rejected is newer than all of
   its versions in the backup, and has no copy there that's named after a backup of its photo.
 - **The verdict.** A card is cleared exactly when it has more than housekeeping on it, and no

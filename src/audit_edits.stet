@@ -67,6 +67,7 @@ fn Evidence.worry_about(self, file: File, exposure: Exposure, card: CardIndex) -
   images = if is_culled { card.namesakes.of(file) } else { card.namesakes.subjects_of(file) }
   versions = @versions_of(file, images, exposure)
   proof sees_versions(listings, file, images, versions)
+  proof sees_bad_uploads(self, card.listed, file, exposure, images)
 
   // A rejected exposure takes its edits with it, unless one has been backed up before.
   if versions.is_empty() {
@@ -86,6 +87,11 @@ fn Evidence.worry_about(self, file: File, exposure: Exposure, card: CardIndex) -
 // wrong.
 fn Evidence.homes_of(self, images: [File], exposure: Exposure) -> List<File> {
   claim if has_no_risk(exposure, @with_card([])) { are_traces(result, images, @backup.listed) }
+  claim if images is [image] and has_bad_upload(self, image, exposure) {
+    not result.is_empty() and every home in result {
+      @backup.listed.has(home) and @uploads.pairs(home, image, exposure)
+    }
+  }
 
   bad_uploads = images.filter(image => exposure.originals.has(image)).filter_map(original => {
     if @fate_of(original, exposure) is :at_risk(trouble) { trouble.upload() } else { none }
@@ -104,6 +110,11 @@ fn Evidence.versions_of(self, file: File, subjects: [File], exposure: Exposure) 
     are_versions(result, file, subjects, @backup.listed)
   }
 
+  claim if every subject in subjects { is_behind(self, subject, file, exposure) } {
+    result.is_empty() == subjects.is_empty()
+      and every version in result { edit_terms.is_later(file, version) }
+  }
+
   subjects.flat_map(subject => @versions_beside(@homes_of([subject], exposure), file, subject))
 }
 
@@ -116,6 +127,13 @@ fn Evidence.versions_beside(self, homes: [File], file: File, subject: File) -> L
     every version: File {
       result.has(version) == is_version_on(subject, version, file, @backup.listed)
     }
+  }
+
+  claim if every home in homes {
+    edit_terms.has_only_earlier_versions(home, file, subject, @backup.listed)
+  } {
+    result.is_empty() == homes.is_empty()
+      and every version in result { edit_terms.is_later(file, version) }
   }
 
   versions = homes.flat_map(home => @backup_edits.versions_of(file, subject, home))
@@ -148,6 +166,8 @@ fn Evidence.has_copy_in_place(self, file: File, subjects: [File], exposure: Expo
   claim if has_no_risk(exposure, @with_card([])) {
     result == is_copied_in_place(file, subjects, @backup.listed)
   }
+
+  claim if every subject in subjects { is_behind(self, subject, file, exposure) } { not result }
 
   subjects.any(subject => {
     homes = @homes_of([subject], exposure)

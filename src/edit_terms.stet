@@ -154,6 +154,20 @@ pub spec fn has_copy_in_place(home: File, file: File, subject: File, backup: [Fi
   }
 }
 
+pub spec fn has_only_earlier_versions(
+  home: File,
+  file: File,
+  subject: File,
+  backup: [File],
+) -> Bool {
+  opaque
+  (any version in backup { corresponds(version, home, file, subject, backup) })
+    and (every version in backup {
+      if corresponds(version, home, file, subject, backup) { is_later(file, version) }
+    })
+    and not has_copy_in_place(home, file, subject, backup)
+}
+
 // Whether this is the worry about an edit that has no copy, and has these versions in the backup.
 pub spec fn follows_from(worry: Worry?, file: File, versions: [File]) -> Bool {
   (worry is none)
@@ -221,7 +235,10 @@ pub spec fn Listings.is_unsaved(self, unsaved: UnsavedEdit) -> Bool {
 pub spec fn Listings.calls_for(self, worry: Worry?, file: File) -> Bool {
   opaque
   if worry is none and not @could_be_saved(file) { return false }
-  if @is_beside_risk(file) { return true }
+  if @is_beside_risk(file) {
+    return worry is some(:newer(_)) or not @is_newer_than_uploads(file)
+  }
+
   (worry is none) == @is_saved(file) and match worry {
     none => true
     some(:no_backup) => not @has_version(file)
@@ -349,7 +366,8 @@ pub spec fn Listings.is_heir(self, image: File, file: File) -> Bool {
   @is_culled(file) and is_namesake(image, file, @card)
 }
 
-// The edit may then be compared with a bad upload's, which these terms don't describe.
+// The edit may then be compared with a bad upload's, and these terms don't say which upload that
+// is.
 pub spec fn Listings.is_beside_risk(self, file: File) -> Bool {
   opaque
   any image in @card {
@@ -375,4 +393,21 @@ pub spec fn Listings.is_upload_of(self, upload: File, image: File) -> Bool {
   }
 
   Pairing { backup: @backup, card_files: @card_files }.pairs(upload, image, is_beside)
+}
+
+// Whether the edit is wanted, and its image has only bad uploads, each beside earlier versions.
+pub spec fn Listings.is_newer_than_uploads(self, file: File) -> Bool {
+  opaque
+  not terms.has_match(file, @rejected()) and every subject in @card {
+    if is_edit_of(file, subject, @card) {
+      terms.is_at_risk(subject, @card, @backup, @rejected())
+        and subject.checksum is not none
+        and (any upload in @backup { @is_upload_of(upload, subject) })
+        and every upload in @backup {
+          if @is_upload_of(upload, subject) {
+            has_only_earlier_versions(upload, file, subject, @backup)
+          }
+        }
+    }
+  }
 }

@@ -204,3 +204,11 @@ test "a picture that's at risk for its bad upload doesn't change how edits are j
   expect worries(card, [cut_short], [raw]) == ""
   expect worries(card, [cut_short, "x.xmp 5 e2 - - 09", "x.JPG.xmp 5 e2 - - 09"], [raw]) == ""
 }
+
+test "a newer edit is named whatever went wrong with its original's upload" {
+  upload = "x.CR3 {each("0 a1", "12 a1", "31 a1", "0 ff A 05.5", "30 ff A 05.5", "30 - A 05.5")}"
+  elsewhere = each("old.xmp 5 e1", "z.xmp 5 e1", "x.CR3.xmp 5 e1", "z.xmp 5 e9")
+  expect worries([raw, xmp], [upload, "x.xmp 5 e2 - - 09", "z.CR3 30 a9", elsewhere])
+    == "newer than x.xmp"
+  expect worries([raw, xmp], [upload, "x.xmp 5 e1 - - 09"]) == ""
+}

@@ -498,3 +498,28 @@ test "such a picture holds no card if it's rejected, backed up or was never uplo
       == CommandResult { stdout }
   })
 }
+
+test "a newer edit is named, though its raw file arrived empty" with scenarios {
+  stdout = """
+    card.csv: DO NOT WIPE
+      1 exposure, 1 original: 0 backed up, 0 rejected, 1 at risk
+      Truncated uploads:
+        1.CR3 -> w/x.CR3 (0 of 30,000 bytes)
+      Edits newer than their backups:
+        1.xmp -> w/x.xmp
+
+    Can be reused: none
+    Keep for now:  card.csv
+
+    """
+  with_listings(() => {
+    write_file("card.csv", csv_of(["1.CR3 30000 a1", "1.xmp 900 e5 - - 23"]))
+    write_file("backup.csv", csv_of([
+      "w/x.CR3 0 a1",
+      "w/x.xmp 900 e3 - - 21",
+      "2025/z.CR3 30000 a7",
+      "2025/z.xmp 900 e5 - - 20",
+    ]))
+    expect run_command("card.csv --backup backup.csv") == CommandResult { exit_code: 1, stdout }
+  })
+}

@@ -104,7 +104,10 @@ pub fn Uploads.trouble_with(self, file: File, exposure: Exposure, backup: Copies
   proved require backup.listed == @backup
 
   // An upload is named only if the rules pair it with the file, and is found whenever they do.
-  claim if result.upload() is some(upload) { @pairs(upload, file, exposure) }
+  claim if result.upload() is some(upload) {
+    @backup.has(upload) and @pairs(upload, file, exposure)
+  }
+
   claim if result.upload() is none and file.checksum is not none {
     every upload: File { not @pairs(upload, file, exposure) }
   }

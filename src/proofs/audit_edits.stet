@@ -57,6 +57,25 @@ spec fn is_rejected_with(subjects: [File], file: File, listings: Listings) -> Bo
   }
 }
 
+// Whether the subject has only bad uploads, each beside earlier versions of the edit.
+spec fn is_behind(evidence: Evidence, subject: File, file: File, exposure: Exposure) -> Bool {
+  opaque
+  has_bad_upload(evidence, subject, exposure) and every upload in evidence.backup.listed {
+    if evidence.uploads.pairs(upload, subject, exposure) {
+      edit_terms.has_only_earlier_versions(upload, file, subject, evidence.backup.listed)
+    }
+  }
+}
+
+spec fn has_bad_upload(evidence: Evidence, image: File, exposure: Exposure) -> Bool {
+  opaque
+  exposure.originals.has(image)
+    and image.checksum is not none
+    and not terms.has_match(image, evidence.backup.listed)
+    and not terms.has_match(image, evidence.rejects.listed)
+    and any upload in evidence.backup.listed { evidence.uploads.pairs(upload, image, exposure) }
+}
+
 spec fn is_tied(file: File, card: [File]) -> Bool {
   card.has(file) and file.kind is :edit_file and not edit_terms.is_loose(file, card)
 }
@@ -87,6 +106,37 @@ proof fn sees_exposure(listings: Listings, file: File, exposure: Exposure) {
     == every image in exposure.originals { listings.is_rejected(image) }
 
   exposures.knows_images(exposure, file, listings.card)
+}
+
+proof fn sees_bad_uploads(
+  evidence: Evidence,
+  card: [File],
+  file: File,
+  exposure: Exposure,
+  images: [File],
+) {
+  spec listings = evidence.with_card(card)
+
+  require exposure.is_whole_in(card)
+  require is_view_of(listings, file, exposure), are_images_of(listings, file, images)
+
+  claim if listings.is_newer_than_uploads(file) {
+    not images.is_empty()
+      and every subject in images { is_behind(evidence, subject, file, exposure) }
+  }
+
+  sees_uploads(evidence, exposure, card)
+  prove every image: File {
+    could_be_of(file, image, card) == is_edit_of(file, image, card)
+  }
+
+  prove any image in card { is_edit_of(file, image, card) }
+  if listings.is_newer_than_uploads(file) {
+    prove not listings.is_culled(file)
+    prove every subject in images { card.has(subject) and is_edit_of(file, subject, card) }
+    prove every subject in images { exposure.originals.has(subject) }
+    prove every subject in images { has_bad_upload(evidence, subject, exposure) }
+  }
 }
 
 proof fn sees_versions(listings: Listings, file: File, images: [File], versions: [File]) {
@@ -127,6 +177,7 @@ proof fn copied_rightly(
     or are_traces(homes, exposure.originals + images, listings.backup)
   require not listings.is_given_up(file)
   require listings.is_beside_risk(file) or not listings.has_version(file)
+  require not listings.is_newer_than_uploads(file)
   claim if listings.is_culled(file) or is_copied(file, homes, listings) {
     listings.calls_for(none, file)
   } else {
@@ -173,6 +224,10 @@ proof fn compared_rightly(
   require listings.is_beside_risk(file)
     or (are_versions(versions, file, images, listings.backup)
       and is_in_place == is_copied_in_place(file, images, listings.backup))
+  require if listings.is_newer_than_uploads(file) {
+    not is_in_place and every version in versions { edit_terms.is_later(file, version) }
+  }
+
   require if is_in_place {
     worry is none and terms.has_match(file, listings.backup)
   } else {
