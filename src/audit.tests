@@ -1,4 +1,4 @@
-import ./samples { listed }
+import ./samples { empty_checksums, listed }
 
 fn audited(card: [Str], backup: [Str], rejects: [Str] = []) -> Audit {
   Evidence.new(listed(backup), [listed(rejects)], listed(card)).audit(listed(card))
@@ -26,6 +26,16 @@ test "a backup needs both the size and the checksum, whatever its name and captu
 test "two unknown checksums don't match" {
   unknown = "1.CR3 30 - A 05"
   expect verdict([unknown], [unknown], [unknown]) == :originals_at_risk
+}
+
+test "the checksum of no bytes neither backs up nor rejects anything" {
+  unread = each(empty_checksums)
+  original = "1.CR3 30 {unread}"
+  expect verdict([original], [original], [original]) == :originals_at_risk
+  xmp = "1.xmp 5 {unread}"
+  expect verdict([raw, xmp], [raw, xmp], [xmp]) == :edits_at_risk
+  expect verdict([raw, "1.JPG 9 {unread} A 05"], ["1.JPG 4 {unread} A 05"], [raw])
+    == :originals_at_risk
 }
 
 test "a preview stands in for its raw file neither as a backup nor as a reject" {

@@ -1,5 +1,5 @@
 import ./audit { Evidence }
-import ./samples { listed }
+import ./samples { empty_checksums, listed }
 
 fn worries(card_rows: [Str], backup: [Str], rejects: [Str] = []) -> Text {
   card = listed(card_rows)
@@ -211,4 +211,30 @@ test "a newer edit is named whatever went wrong with its original's upload" {
   expect worries([raw, xmp], [upload, "x.xmp 5 e2 - - 09", "z.CR3 30 a9", elsewhere])
     == "newer than x.xmp"
   expect worries([raw, xmp], [upload, "x.xmp 5 e1 - - 09"]) == ""
+}
+
+test "a picture whose checksum read nothing doesn't let its edit go with the rejected raw file" {
+  unread = "9 {each(empty_checksums)}"
+  card = [raw, "1.JPG {unread} A 05.5", xmp]
+  lookalike = "y.JPG {unread}"
+  earlier = "y.xmp 5 e2 - - 09"
+  expect worries(card, [lookalike, earlier], [raw]) == "no backup"
+  expect worries(card, [lookalike, earlier, "z.CR3 30 a9", "z.xmp 5 e1"], [raw]) == "no backup"
+  expect worries(card, [lookalike, earlier], [raw, xmp]) == ""
+  expect worries(card, [lookalike], [raw]) == ""
+  expect worries(card, [lookalike, each("y.xmp 5 e1", "y.xmp 5 e2 - - 11")], [raw]) == ""
+}
+
+test "a picture whose checksum read nothing has no backup that can save its edit" {
+  unread = "9 {each(empty_checksums)}"
+  picture = "1.JPG {unread} A 05.5"
+  picture_xmp = "1.JPG.xmp 5 e1 - - 10"
+  lookalike = "y.JPG {unread}"
+  saved = each("y.JPG.xmp 5 e1", "y.JPG.xmp 5 e2 - - 11")
+  expect worries([raw, picture, picture_xmp], [raw_copy, lookalike, saved]) == "no backup"
+
+  // Nor is the picture known to have no backup, which would let another photo's edit count.
+  spare = "1.JPG.bak 8 d1"
+  backup = [raw_copy, lookalike, "z.CR3 30 a9", "z.xmp 5 e1"]
+  expect worries([raw, picture, spare, picture_xmp], backup, [spare]) == "no backup"
 }

@@ -1,5 +1,6 @@
 import codec
 import tasks
+import ./samples { empty_checksums }
 
 const header = "path,size,checksum,camera,captured,shot,modified\n"
 const full_row = "\"a, b.CR3\",30,AB12,R5,2026:06:20 14:30:05.25,71,2026-06-21T09:00:00Z\n"
@@ -52,6 +53,13 @@ test "a listing that another program wrote is read back" (written: List<Written>
 test "a placeholder is no checksum and no time" {
   row = "a.CR3,30,{each("", "-", "0", "00000000")},R5,{each("", "-", "0000:00:00 00:00:00")},,\n"
   expect parse(header + row) == [files.new("a.CR3", 30, none)]
+}
+
+test "the checksum of no bytes is unknown, in either case, unless the file is empty" {
+  digits = each(empty_checksums)
+  written = if each(true, false) { digits.upper_ascii() } else { digits }
+  listed = parse("path,size,checksum\na,1,{written}\nb,0,{written}\nc,1,{written}0\n")
+  expect listed.map(file => file.checksum else "unknown") == ["unknown", digits, "{digits}0"]
 }
 
 test "a time without a camera isn't a capture" {

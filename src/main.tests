@@ -523,3 +523,33 @@ test "a newer edit is named, though its raw file arrived empty" with scenarios {
     expect run_command("card.csv --backup backup.csv") == CommandResult { exit_code: 1, stdout }
   })
 }
+
+test "the checksum of no bytes backs up only an empty file" with scenarios {
+  stdout = """
+    card.csv: DO NOT WIPE
+      4 exposures, 4 originals: 1 backed up, 0 rejected, 3 at risk
+      Originals that can't be verified:
+        1.ARW (no checksum for the card's file)
+        2.ARW (no checksum for the card's file)
+        3.ARW (no checksum for the card's file)
+
+    Can be reused: none
+    Keep for now:  card.csv
+
+    """
+  with_listings(() => {
+    write_file("card.csv", csv_of([
+      "1.ARW 30000 d41d8cd98f00b204e9800998ecf8427e",
+      "2.ARW 30000 da39a3ee5e6b4b0d3255bfef95601890afd80709",
+      "3.ARW 30000 e3b0c44298fc1c149afbf4c8996fb92427ae41e4649b934ca495991b7852b855",
+      "empty.txt 0 d41d8cd98f00b204e9800998ecf8427e",
+    ]))
+    write_file("backup.csv", csv_of([
+      "2025/x.ARW 30000 d41d8cd98f00b204e9800998ecf8427e",
+      "2025/y.ARW 30000 da39a3ee5e6b4b0d3255bfef95601890afd80709",
+      "2025/z.ARW 30000 e3b0c44298fc1c149afbf4c8996fb92427ae41e4649b934ca495991b7852b855",
+      "w/empty.txt 0 d41d8cd98f00b204e9800998ecf8427e",
+    ]))
+    expect run_command("card.csv --backup backup.csv") == CommandResult { exit_code: 1, stdout }
+  })
+}

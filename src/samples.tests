@@ -20,3 +20,10 @@ pub fn csv_of(rows: [Str]) -> Text {
 pub fn listed(rows: [Str]) -> List<File> { listing.parse(csv_of(rows)) }
 
 pub fn paths(some_files: [File]) -> Text { some_files.map(file => file.path).join(" ") }
+
+// The MD5, SHA-1 and SHA-256 of no bytes.
+pub const empty_checksums: List<Text> = [
+  "d41d8cd98f00b204e9800998ecf8427e",
+  "da39a3ee5e6b4b0d3255bfef95601890afd80709",
+  "e3b0c44298fc1c149afbf4c8996fb92427ae41e4649b934ca495991b7852b855",
+]
