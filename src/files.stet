@@ -20,6 +20,8 @@ pub type Entry {
   claim @kind == terms.kind_by_name(@path)
   claim terms.is_base_of(@base, @path)
   claim @extension == terms.format_in(@path)
+  // However a file is made, it can't be matched by a checksum that read nothing.
+  claim not terms.is_void(@checksum, @size)
 
 // Exposures, indexes and findings all share one copy of each entry.
 pub type File = Frozen<Entry>

@@ -39,6 +39,15 @@ pub spec fn kind_by_name(path: Str) -> Kind {
   }
 }
 
+// Whether it's the MD5, SHA-1 or SHA-256 of no bytes, though the file has some.
+pub spec fn is_void(checksum: Text?, size: Int) -> Bool {
+  opaque
+  size > 0
+    and (checksum == "d41d8cd98f00b204e9800998ecf8427e"
+      or checksum == "da39a3ee5e6b4b0d3255bfef95601890afd80709"
+      or checksum == "e3b0c44298fc1c149afbf4c8996fb92427ae41e4649b934ca495991b7852b855")
+}
+
 // Two files are of one exposure if they share a folder, a name, a camera and a capture time.
 pub spec fn are_one_exposure(a: File, b: File) -> Bool {
   a.base == b.base and a.capture is not none and a.capture == b.capture
