@@ -38,7 +38,12 @@ None.
   has no checksum on the card, only an upload of another size is known to be bad. The exposure's
   edits are judged as if it were still a preview. Any other truncated preview is listed, but holds
   no card.
-- An unknown checksum matches nothing, and one of all zeros is unknown.
+- An unknown checksum matches nothing, and one of all zeros is unknown. So is the MD5, SHA-1 or
+  SHA-256 of no bytes, on a file that isn't empty.
+- A file in the backup that shares a preview's size and checksum of no bytes is no backup, but the
+  preview isn't taken to have none. So a copy of its edit beside another photo doesn't count, and a
+  rejected exposure's edit isn't let go if a version beside that file wouldn't save it. The edit is
+  listed as having "no backup".
 - Any other size and checksum are believed, even of a backup that's named `x.CR3.partial`, or one
   that a second row lists in another case with another size.
 - A file that's both backed up and rejected counts as backed up.

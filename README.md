@@ -60,6 +60,8 @@ row for each file. Other columns are ignored, and a blank or `-` means unknown.
 - **A rejected edit doesn't say which folder or card it came from.** Rejecting `100/1.xmp` alone
   also gives up a `101/1.XMP` with the same bytes, on any card. It gives up another card's `7.xmp`
   too, if that's the only edit there with those bytes.
+- **A checksum that read nothing is unknown,** and matches no file. That's one of all zeros, or the
+  MD5, SHA-1 or SHA-256 of no bytes on a file that isn't empty.
 - **Give `camera` and `captured` if you can.** Without them a JPEG isn't known to be a preview, so
   it needs a backup of its own, and a truncated upload is usually reported as missing.
 - **A verdict is only as good as the listings.** A file that a card's listing leaves out isn't
@@ -72,6 +74,7 @@ NOTES.md has the finer rules.
 Proved, for any listings:
 - **Reading.** A listing that's accepted gives one file for each row, with that row's path, size,
   whole checksum, capture details and time. A file's kind is the one that its name calls for.
+  The checksum of no bytes is set aside as unknown exactly when the file isn't empty.
 - **Originals.** A card is held for its originals exactly when one has no file of the same size and
   checksum in the backup or among the rejects, and the audit names each one. For a raw file, a JPEG
   or another picture never counts. A preview is at risk exactly when its raw files are all rejected,

@@ -6,6 +6,7 @@ import ./edit_terms { Listings, could_be_of, is_edit_of, is_trace, lies_beside }
 import ./edits { RejectedEdits, SavedEdits, UnsavedEdit, Worry }
 import ./exposures { Exposure, Grouping, Namesakes }
 import ./files { File }
+import ./lookalikes { Lookalikes }
 import ./terms
 import ./uploads { Trouble, Uploads }
 
@@ -29,10 +30,12 @@ pub type Evidence {
   backup: Copies,
   rejects: Copies,
   uploads: Uploads,
+  lookalikes: Lookalikes,
   backup_edits: SavedEdits,
   rejected_edits: RejectedEdits,
 }
   claim @backup_edits.listed == @backup.listed and @uploads.backup == @backup.listed
+  claim @lookalikes.listed == @backup.listed
   claim @rejected_edits.listings.flat_map(listed => listed) == @rejects.listed
 
 pub spec fn Evidence.with_card(self, card: [File]) -> Listings {
@@ -54,6 +57,7 @@ pub fn Evidence.new(
 
   Evidence {
     uploads: Uploads.new(backup, card_files),
+    lookalikes: Lookalikes.new(backup),
     backup_edits: SavedEdits.new(backup),
     rejected_edits: RejectedEdits.new(rejects),
     backup: Copies.new(backup),
@@ -118,7 +122,7 @@ pub fn Evidence.audit(self, card: [File]) -> Audit {
 
   grouping = exposures.group(card)
   originals = @fates_of(grouping, proof_only(card))
-  unsaved = @unsaved_edits(grouping, CardIndex.new(card, grouping.namesakes))
+  unsaved = @unsaved_edits(grouping, CardIndex.new(card, grouping))
   proof blames_no_backup(@with_card(card), originals)
   proof verdict_is_right(@with_card(card), unsaved)
   Audit {

@@ -1,14 +1,44 @@
 // Decides which of a card's editing files would be lost with it.
 part of audit
 
-type CardIndex { listed: ProofOnly<List<File>>, namesakes: Namesakes, copies: Copies }
+type CardIndex {
+  listed: ProofOnly<List<File>>,
+  namesakes: Namesakes,
+  copies: Copies,
+  void_previews: Set<File>,
+}
   claim @namesakes.listed == @listed and @copies.listed == @listed
+  claim every file: File {
+    @void_previews.has(file) == edit_terms.is_void_preview(file, @listed)
+  }
 
-fn CardIndex.new(card: [File], take namesakes: Namesakes) -> CardIndex {
-  proved require namesakes.listed == card
+fn CardIndex.new(card: [File], grouping: Grouping) -> CardIndex {
+  proved require grouping.ties_edits_of(card), grouping.namesakes.listed == card
   claim result.listed == card
 
-  CardIndex { listed: proof_only(card), namesakes, copies: Copies.new(card) }
+  previews = grouping.exposures.flat_map(exposure => exposure.previews)
+  prove every file in previews {
+    card.has(file) and edit_terms.is_image(file) and not terms.is_original(file, card)
+  }
+
+  prove every file in card {
+    if edit_terms.is_image(file) and not terms.is_original(file, card) { previews.has(file) }
+  }
+
+  CardIndex {
+    listed: proof_only(card),
+    namesakes: grouping.namesakes,
+    copies: Copies.new(card),
+    void_previews: Set.of(previews.filter(file => file.void_checksum is not none)),
+  }
+}
+
+fn CardIndex.void_previews_among(self, images: [File]) -> List<File> {
+  claim every file: File {
+    result.has(file) == (images.has(file) and edit_terms.is_void_preview(file, @listed))
+  }
+
+  images.filter(image => @void_previews.has(image))
 }
 
 fn Evidence.unsaved_edits(self, grouping: Grouping, card: CardIndex) -> List<UnsavedEdit> {
@@ -38,8 +68,9 @@ fn Evidence.worry_about_loose(self, file: File, card: CardIndex) -> Worry? {
   if @is_given_up(file, card) { return none }
   subjects = card.namesakes.subjects_of(file)
   homes = @backup.traces_of(subjects)
-  proof loose_rightly(@with_card(card.listed), file, subjects, homes)
-  if @has_copy(file, homes) { none } else { :no_backup }
+  void_previews = card.void_previews_among(subjects)
+  proof loose_rightly(@with_card(card.listed), file, subjects, void_previews, homes)
+  if @has_copy(file, void_previews, homes) { none } else { :no_backup }
 }
 
 fn Evidence.unsaved_edits_of(self, exposure: Exposure, card: CardIndex) -> List<UnsavedEdit> {
@@ -72,8 +103,10 @@ fn Evidence.worry_about(self, file: File, exposure: Exposure, card: CardIndex) -
   // A rejected exposure takes its edits with it, unless one has been backed up before.
   if versions.is_empty() {
     homes = @homes_of(exposure.originals + images[..], exposure)
-    proof copied_rightly(listings, file, exposure, images, homes)
-    return if is_culled or @has_copy(file, homes) { none } else { :no_backup }
+    void_previews = card.void_previews_among(images)
+    proof copied_rightly(listings, file, exposure, images, void_previews, homes)
+    is_let_go = is_culled and not void_previews.any(image => @differs_beside_lookalike(file, image))
+    return if is_let_go or @has_copy(file, void_previews, homes) { none } else { :no_backup }
   }
 
   // Many edits have the same bytes, so a copy anywhere else can't outweigh the photo's own version.
@@ -179,13 +212,39 @@ fn Evidence.has_copy_in_place(self, file: File, subjects: [File], exposure: Expo
   })
 }
 
-fn Evidence.has_copy(self, edit_file: File, homes: [File]) -> Bool {
-  claim if edit_file.kind is :edit_file { result == is_copied(edit_file, homes, @with_card([])) }
+fn Evidence.has_copy(self, edit_file: File, void_previews: [File], homes: [File]) -> Bool {
+  claim if edit_file.kind is :edit_file {
+    result == is_copied(edit_file, void_previews, homes, @with_card([]))
+  }
 
-  // With no exposure to look beside, the bytes are all that there is to save.
-  (homes.is_empty() and @backup.has(edit_file))
-    or @backup_edits.has_orphan_copy(edit_file)
+  @backup_edits.has_orphan_copy(edit_file)
     or homes.any(home => @backup_edits.has_copy_beside(home, edit_file))
+    or (homes.is_empty() and @has_copy_anywhere(edit_file, void_previews))
+}
+
+// With no exposure to look beside, not even a doubtful one, the bytes are all that there is to
+// save.
+fn Evidence.has_copy_anywhere(self, edit_file: File, void_previews: [File]) -> Bool {
+  claim if edit_file.kind is :edit_file {
+    result == is_copied_anywhere(edit_file, void_previews, @backup.listed)
+  }
+
+  if not @backup.has(edit_file) { return false }
+  homes = void_previews.flat_map(image => @lookalikes.of(image))
+  prove every home: File {
+    homes.has(home) == may_be_home(home, void_previews, @backup.listed)
+  }
+
+  prove homes.is_empty() or homes.has(homes[0])
+  homes.is_empty() or homes.any(home => @backup_edits.has_copy_beside(home, edit_file))
+}
+
+// If the lookalike is the picture's backup, then the edit has been backed up before, and has
+// changed.
+fn Evidence.differs_beside_lookalike(self, file: File, image: File) -> Bool {
+  claim result == edit_terms.differs_beside_lookalike(file, image, @backup.listed)
+
+  @lookalikes.of(image).any(home => @backup_edits.differs_beside(home, file, image))
 }
 
 fn Evidence.is_given_up(self, file: File, card: CardIndex) -> Bool {

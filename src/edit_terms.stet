@@ -84,6 +84,21 @@ pub spec fn is_trace(home: File, image: File, listed: [File]) -> Bool {
     and not (image.kind is :raw and home.kind is :picture)
 }
 
+pub spec fn is_void_preview(file: File, listed: [File]) -> Bool {
+  opaque
+  listed.has(file)
+    and is_image(file)
+    and not terms.is_original(file, listed)
+    and file.void_checksum is not none
+}
+
+pub spec fn is_lookalike(other: File, image: File, listed: [File]) -> Bool {
+  listed.has(other)
+    and image.void_checksum is not none
+    and other.void_checksum == image.void_checksum
+    and other.size == image.size
+}
+
 pub spec fn has_orphan_copy(file: File, listed: [File]) -> Bool {
   opaque
   any other in listed { is_copy(other, file) and is_orphan(other, listed) }
@@ -166,6 +181,23 @@ pub spec fn has_only_earlier_versions(
       if corresponds(version, home, file, subject, backup) { is_later(file, version) }
     })
     and not has_copy_in_place(home, file, subject, backup)
+}
+
+// Whether `home` has a version of the edit that wouldn't save it.
+pub spec fn differs_beside(home: File, file: File, subject: File, backup: [File]) -> Bool {
+  opaque
+  any version in backup {
+    corresponds(version, home, file, subject, backup)
+      and not is_copy(version, file)
+      and not (is_later(version, file) and version.size >= file.size)
+  }
+}
+
+pub spec fn differs_beside_lookalike(file: File, image: File, backup: [File]) -> Bool {
+  opaque
+  any home in backup {
+    is_lookalike(home, image, backup) and differs_beside(home, file, image, backup)
+  }
 }
 
 // Whether this is the worry about an edit that has no copy, and has these versions in the backup.
@@ -262,7 +294,10 @@ pub spec fn Listings.could_be_saved(self, file: File) -> Bool {
 pub spec fn Listings.is_saved(self, file: File) -> Bool {
   opaque
   if @is_given_up(file) { return true }
-  if not @has_version(file) { return @is_copied(file) or @is_culled(file) }
+  if not @has_version(file) {
+    return @is_copied(file) or (@is_culled(file) and not @may_have_version(file))
+  }
+
   @is_copied_in_place(file) or any version in @backup {
     @is_version(version, file) and is_later(version, file) and version.size >= file.size
   }
@@ -313,7 +348,33 @@ pub spec fn Listings.is_copied(self, file: File) -> Bool {
     or (any home in @backup {
       @is_home(home, file) and has_copy_beside(home, file, @backup)
     })
-    or (terms.has_match(file, @backup) and not any home in @backup { @is_home(home, file) })
+    or (@is_copied_anywhere(file) and not any home in @backup { @is_home(home, file) })
+}
+
+pub spec fn Listings.is_copied_anywhere(self, file: File) -> Bool {
+  opaque
+  if not any home in @backup { @may_be_home(home, file) } { return terms.has_match(file, @backup) }
+  any home in @backup {
+    @may_be_home(home, file) and has_copy_beside(home, file, @backup)
+  }
+}
+
+pub spec fn Listings.may_be_home(self, home: File, file: File) -> Bool {
+  opaque
+  any image in @card {
+    (could_be_of(file, image, @card) or @is_heir(image, file))
+      and is_void_preview(image, @card)
+      and is_lookalike(home, image, @backup)
+  }
+}
+
+pub spec fn Listings.may_have_version(self, file: File) -> Bool {
+  opaque
+  any image in @card {
+    @is_heir(image, file)
+      and is_void_preview(image, @card)
+      and differs_beside_lookalike(file, image, @backup)
+  }
 }
 
 // Whether `home` is the backup of the edit's image or heir, or of an original of its exposure.

@@ -90,6 +90,14 @@ pub fn SavedEdits.versions_of(self, file: File, subject: File, home: File) -> Li
   (@edits_of(home) + not_later).filter(other => is_named_alike(other, home, file, subject))
 }
 
+pub fn SavedEdits.differs_beside(self, home: File, file: File, subject: File) -> Bool {
+  claim result == edit_terms.differs_beside(home, file, subject, @listed)
+
+  versions = @versions_of(file, subject, home)
+  prove every version in versions { @listed.has(version) }
+  versions.any(version => not is_copy(version, file) and not replaces(version, file))
+}
+
 // Whether a copy of `file` is named after `home`, in the way that `file` is named after `subject`.
 pub fn SavedEdits.has_copy_in_place(self, home: File, file: File, subject: File) -> Bool {
   claim result == edit_terms.has_copy_in_place(home, file, subject, @listed)

@@ -238,3 +238,8 @@ test "a picture whose checksum read nothing has no backup that can save its edit
   backup = [raw_copy, lookalike, "z.CR3 30 a9", "z.xmp 5 e1"]
   expect worries([raw, picture, spare, picture_xmp], backup, [spare]) == "no backup"
 }
+
+test "an original whose checksum read nothing has its edit judged as with any unknown checksum" {
+  unread = "9 {each("0", empty_checksums[0][..])}"
+  expect worries(["1.JPG {unread}", xmp], ["y.JPG {unread}", "z.CR3 30 a9", "z.xmp 5 e1"]) == ""
+}

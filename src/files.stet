@@ -12,7 +12,8 @@ pub type Entry {
   pub readonly extension: Text,  // In lower case.
   pub readonly kind: Kind,
   pub readonly size: Size,
-  pub readonly checksum: Text?,  // In lower-case hex.
+  pub readonly checksum: Text?,       // In lower-case hex.
+  pub readonly void_checksum: Text?,  // What was listed, if that's the checksum of no bytes.
   pub readonly capture: Capture?,
   pub readonly modified: Stamp?,
 }
@@ -22,6 +23,7 @@ pub type Entry {
   claim @extension == terms.format_in(@path)
   // However a file is made, it can't be matched by a checksum that read nothing.
   claim not terms.is_void(@checksum, @size)
+  claim @void_checksum is none or (terms.is_void(@void_checksum, @size) and @checksum is none)
 
 // Exposures, indexes and findings all share one copy of each entry.
 pub type File = Frozen<Entry>
@@ -33,13 +35,16 @@ pub fn new(
   take capture: Capture? = none,
   modified: Stamp? = none,
 ) -> File {
-  claim result.path == path and result.size == size and result.checksum == old checksum
+  claim result.path == path and result.size == size
+  claim (result.checksum else result.void_checksum) == old checksum
   claim result.capture == old capture and result.modified == modified
 
   lower = normalized(path)
   name = last_name(lower)
   (stem, suffix) = name.cut_last('.')
   extension = suffix else ""
+  is_void = size > 0 and checksum is some(digits) and is_of_no_bytes(digits)
+  void_checksum = if is_void { checksum.take() } else { none }
   Frozen.of(Entry {
     path,
     base: lower[..lower.size - name.size + stem.size],
@@ -47,6 +52,7 @@ pub fn new(
     kind: if is_system_file(name) { :housekeeping } else { kind_of(extension) },
     size,
     checksum,
+    void_checksum,
     capture,
     modified,
   })
@@ -69,6 +75,13 @@ pub fn Entry.stem(self) -> Str { last_name(@base) }
 pub fn likeness(a: File, b: File) -> Likeness? { (try a.capture).compare(try b.capture) }
 
 fn last_name(path: Str) -> Str { path.cut_last('/').1 else path }
+
+table is_of_no_bytes(checksum: Str) -> Bool {
+  "d41d8cd98f00b204e9800998ecf8427e"         => true                          // MD5
+  "da39a3ee5e6b4b0d3255bfef95601890afd80709" => true                          // SHA-1
+  "e3b0c44298fc1c149afbf4c8996fb92427ae41e4649b934ca495991b7852b855" => true  // SHA-256
+  else                                       => false
+}
 
 table usual_spelling(extension: Str) -> Str {
   "jpeg" => "jpg"

@@ -24,7 +24,7 @@ pub spec fn Row.describes(self, file: File) -> Bool {
   opaque
   @cell("path") == file.path.bytes
     and @gives_size(file.size)
-    and @gives_checksum(file.checksum)
+    and @gives_checksum(file.checksum else file.void_checksum)
     and @gives_capture(file.capture)
     and @gives_time("modified", file.modified)
 }

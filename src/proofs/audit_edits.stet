@@ -33,8 +33,23 @@ spec fn are_versions(versions: [File], file: File, subjects: [File], backup: [Fi
   }
 }
 
-spec fn is_copied(file: File, homes: [File], listings: Listings) -> Bool {
-  (homes.is_empty() and terms.has_match(file, listings.backup))
+spec fn may_be_home(home: File, images: [File], backup: [File]) -> Bool {
+  any image in images { edit_terms.is_lookalike(home, image, backup) }
+}
+
+spec fn is_copied_anywhere(file: File, images: [File], backup: [File]) -> Bool {
+  opaque
+  if not any home in backup { may_be_home(home, images, backup) } {
+    return terms.has_match(file, backup)
+  }
+
+  any home in backup {
+    may_be_home(home, images, backup) and edit_terms.has_copy_beside(home, file, backup)
+  }
+}
+
+spec fn is_copied(file: File, images: [File], homes: [File], listings: Listings) -> Bool {
+  (homes.is_empty() and is_copied_anywhere(file, images, listings.backup))
     or edit_terms.has_orphan_copy(file, listings.backup)
     or any home in homes { edit_terms.has_copy_beside(home, file, listings.backup) }
 }
@@ -95,6 +110,14 @@ spec fn is_view_of(listings: Listings, file: File, exposure: Exposure) -> Bool {
 spec fn are_images_of(listings: Listings, file: File, images: [File]) -> Bool {
   every image: File {
     images.has(image) == (could_be_of(file, image, listings.card) or listings.is_heir(image, file))
+  }
+}
+
+spec fn are_void_previews_of(listings: Listings, file: File, previews: [File]) -> Bool {
+  every image: File {
+    previews.has(image)
+      == ((could_be_of(file, image, listings.card) or listings.is_heir(image, file))
+        and edit_terms.is_void_preview(image, listings.card))
   }
 }
 
@@ -165,25 +188,45 @@ proof fn sees_versions(listings: Listings, file: File, images: [File], versions:
   }
 }
 
+proof fn sees_lookalikes(listings: Listings, file: File, previews: [File]) {
+  require file.kind is :edit_file, are_void_previews_of(listings, file, previews)
+  claim is_copied_anywhere(file, previews, listings.backup) == listings.is_copied_anywhere(file)
+  claim if listings.is_copied_anywhere(file) { terms.has_match(file, listings.backup) }
+
+  prove every image in previews { listings.card.has(image) }
+  prove every home: File {
+    may_be_home(home, previews, listings.backup) == listings.may_be_home(home, file)
+  }
+}
+
 proof fn copied_rightly(
   listings: Listings,
   file: File,
   exposure: Exposure,
   images: [File],
+  previews: [File],
   homes: [File],
 ) {
   require is_view_of(listings, file, exposure), are_images_of(listings, file, images)
   require listings.is_beside_risk(file)
     or are_traces(homes, exposure.originals + images, listings.backup)
+  require are_void_previews_of(listings, file, previews)
   require not listings.is_given_up(file)
   require listings.is_beside_risk(file) or not listings.has_version(file)
   require not listings.is_newer_than_uploads(file)
-  claim if listings.is_culled(file) or is_copied(file, homes, listings) {
+
+  spec is_let_go = listings.is_culled(file) and not any image in previews {
+    edit_terms.differs_beside_lookalike(file, image, listings.backup)
+  }
+
+  claim if is_let_go or is_copied(file, previews, homes, listings) {
     listings.calls_for(none, file)
   } else {
     listings.calls_for(:no_backup, file)
   }
 
+  sees_lookalikes(listings, file, previews)
+  prove if listings.is_culled(file) { is_let_go != listings.may_have_version(file) }
   if not listings.is_beside_risk(file) {
     prove every home in homes { listings.backup.has(home) and listings.is_home(home, file) }
     prove every home in listings.backup {
@@ -191,7 +234,7 @@ proof fn copied_rightly(
     }
 
     prove homes.is_empty() or homes.has(homes[0])
-    prove is_copied(file, homes, listings) == listings.is_copied(file)
+    prove is_copied(file, previews, homes, listings) == listings.is_copied(file)
   }
 }
 
@@ -245,26 +288,34 @@ proof fn compared_rightly(
   prove is_copied_in_place(file, images, listings.backup) == listings.is_copied_in_place(file)
 }
 
-proof fn loose_rightly(listings: Listings, file: File, subjects: [File], homes: [File]) {
+proof fn loose_rightly(
+  listings: Listings,
+  file: File,
+  subjects: [File],
+  previews: [File],
+  homes: [File],
+) {
   require edit_terms.is_loose(file, listings.card), are_traces(homes, subjects, listings.backup)
   require every image: File {
     subjects.has(image) == could_be_of(file, image, listings.card)
   }
 
+  require are_void_previews_of(listings, file, previews)
   require not listings.is_given_up(file)
-  claim if is_copied(file, homes, listings) {
+  claim if is_copied(file, previews, homes, listings) {
     listings.calls_for(none, file)
   } else {
     listings.calls_for(:no_backup, file)
   }
 
+  sees_lookalikes(listings, file, previews)
   prove every home in homes { listings.backup.has(home) and listings.is_home(home, file) }
   prove every home in listings.backup {
     if listings.is_home(home, file) { homes.has(home) }
   }
 
   prove homes.is_empty() or homes.has(homes[0])
-  prove is_copied(file, homes, listings) == listings.is_copied(file)
+  prove is_copied(file, previews, homes, listings) == listings.is_copied(file)
 }
 
 proof fn none_is_missed(
