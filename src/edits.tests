@@ -243,3 +243,17 @@ test "an original whose checksum read nothing has its edit judged as with any un
   unread = "9 {each("0", empty_checksums[0][..])}"
   expect worries(["1.JPG {unread}", xmp], ["y.JPG {unread}", "z.CR3 30 a9", "z.xmp 5 e1"]) == ""
 }
+
+test "a copy elsewhere doesn't hide the newer edit of a photo with a voice memo" {
+  card = [preview, "1.WAV 7 d1", xmp]
+  memo = "{each("x", "memos/y")}.WAV 7 d1"
+  elsewhere = each("old.xmp 5 e1", "x.JPG.xmp 5 e1")
+  backup: [Str] = ["x.JPG 9 b1", memo, elsewhere]
+  earlier = "x.xmp 5 e2 - - 09"
+  expect worries(card, backup + [earlier]) == "no backup"
+  expect worries(card, backup + [earlier, "album/z.JPG 9 b1", "album/z.xmp 5 e1"]) == ""
+  expect worries(card, backup + [earlier], [xmp]) == ""
+  expect worries(card, backup) == ""
+  expect worries(card, backup + [each("x.xmp 5 e1 - - 09", "x.xmp 5 e2 - - 11", "x.xmp 5 e2")])
+    == ""
+}
