@@ -169,6 +169,15 @@ pub spec fn has_copy_in_place(home: File, file: File, subject: File, backup: [Fi
   }
 }
 
+pub spec fn has_earlier_version(file: File, subject: File, backup: [File]) -> Bool {
+  opaque
+  any home in backup {
+    is_trace(home, subject, backup) and any version in backup {
+      corresponds(version, home, file, subject, backup) and is_later(file, version)
+    }
+  }
+}
+
 pub spec fn has_only_earlier_versions(
   home: File,
   file: File,
@@ -294,6 +303,7 @@ pub spec fn Listings.could_be_saved(self, file: File) -> Bool {
 pub spec fn Listings.is_saved(self, file: File) -> Bool {
   opaque
   if @is_given_up(file) { return true }
+  if @is_loose_and_later(file) and not @is_copied_in_place(file) { return false }
   if not @has_version(file) {
     return @is_copied(file) or (@is_culled(file) and not @may_have_version(file))
   }
@@ -303,20 +313,28 @@ pub spec fn Listings.is_saved(self, file: File) -> Bool {
   }
 }
 
+// Whether it's a loose edit that would have an earlier version, if it were tied to one of its
+// images.
+pub spec fn Listings.is_loose_and_later(self, file: File) -> Bool {
+  is_loose(file, @card) and any subject in @card {
+    could_be_of(file, subject, @card) and has_earlier_version(file, subject, @backup)
+  }
+}
+
 pub spec fn Listings.is_copied_in_place(self, file: File) -> Bool {
   opaque
   any subject in @card {
-    (is_edit_of(file, subject, @card) or @is_heir(subject, file)) and any home in @backup {
+    (could_be_of(file, subject, @card) or @is_heir(subject, file)) and any home in @backup {
       is_trace(home, subject, @backup) and has_copy_in_place(home, file, subject, @backup)
     }
   }
 }
 
-// Whether the edit is wanted, is later than all of its versions, and has no copy that's named after
-// a backup of its photo. Restoring the photo would then bring back old work.
+// Whether the edit is wanted, is later than what its photo's backup has, and has no copy that's
+// named after such a backup. Restoring the photo would then bring back old work.
 pub spec fn Listings.has_stale_backup(self, file: File) -> Bool {
   opaque
-  @has_version(file)
+  (@has_version(file) or @is_loose_and_later(file))
     and not terms.has_match(file, @rejected())
     and (every version in @backup { not @is_version(version, file) or is_later(file, version) })
     and not any image in @card {
