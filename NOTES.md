@@ -65,6 +65,8 @@ None.
   separately. A smaller one could be a truncated upload, so doesn't.
 - A loose edit on a card has no versions. One in the backup may be another photo's, so it can be an
   earlier version, but never a later one.
+- Rule 8 holds for a loose edit too. If it's newer than one that's named in the same way after the
+  backup of an image that it could be of, only a copy that's named like that saves it.
 - A loose edit that differs from its backup holds the card as having "no backup". So does an orphan
   on the card that's among the rejects with its image.
 - A version of an edit belongs to the backup of the same image, and is named after it in the same

@@ -70,7 +70,28 @@ fn Evidence.worry_about_loose(self, file: File, card: CardIndex) -> Worry? {
   homes = @backup.traces_of(subjects)
   void_previews = card.void_previews_among(subjects)
   proof loose_rightly(@with_card(card.listed), file, subjects, void_previews, homes)
+  if @is_stale(file, subjects) { return :no_backup }
   if @has_copy(file, void_previews, homes) { none } else { :no_backup }
+}
+
+// Whether a loose edit's images were backed up with an earlier edit, and none with a copy in place.
+fn Evidence.is_stale(self, file: File, subjects: [File]) -> Bool {
+  claim result == is_stale(file, subjects, @backup.listed)
+
+  is_in_place = subjects.any(subject => {
+    @backup.traces_of([subject]).any(home => @backup_edits.has_copy_in_place(home, file, subject))
+  })
+
+  prove is_in_place == is_copied_in_place(file, subjects, @backup.listed)
+  not is_in_place and subjects.any(subject => @has_earlier_version(file, subject))
+}
+
+fn Evidence.has_earlier_version(self, file: File, subject: File) -> Bool {
+  claim result == edit_terms.has_earlier_version(file, subject, @backup.listed)
+
+  homes = @backup.traces_of([subject])
+  prove are_traces(homes, [subject], @backup.listed)
+  @versions_beside(homes, file, subject).any(version => edits.is_later(file, version))
 }
 
 fn Evidence.unsaved_edits_of(self, exposure: Exposure, card: CardIndex) -> List<UnsavedEdit> {

@@ -230,6 +230,6 @@ fn replaces(version: File, file: File) -> Bool {
   is_later(version, file) and version.size >= file.size
 }
 
-fn is_later(a: File, b: File) -> Bool {
+pub fn is_later(a: File, b: File) -> Bool {
   a.modified is some(first) and b.modified is some(second) and first.is_after(second)
 }

@@ -63,6 +63,11 @@ spec fn is_copied_in_place(file: File, subjects: [File], backup: [File]) -> Bool
   }
 }
 
+spec fn is_stale(file: File, subjects: [File], backup: [File]) -> Bool {
+  not is_copied_in_place(file, subjects, backup)
+    and any subject in subjects { edit_terms.has_earlier_version(file, subject, backup) }
+}
+
 spec fn is_rejected_with(subjects: [File], file: File, listings: Listings) -> Bool {
   (every subject in subjects { listings.is_rejected(subject) }) and any subject in subjects {
     any home in listings.rejected() {
@@ -302,13 +307,18 @@ proof fn loose_rightly(
 
   require are_void_previews_of(listings, file, previews)
   require not listings.is_given_up(file)
-  claim if is_copied(file, previews, homes, listings) {
+  claim if is_copied(file, previews, homes, listings)
+      and not is_stale(file, subjects, listings.backup) {
     listings.calls_for(none, file)
   } else {
     listings.calls_for(:no_backup, file)
   }
 
   sees_lookalikes(listings, file, previews)
+  prove every subject in subjects { listings.card.has(subject) }
+  prove is_copied_in_place(file, subjects, listings.backup) == listings.is_copied_in_place(file)
+  prove is_stale(file, subjects, listings.backup)
+    == (listings.is_loose_and_later(file) and not listings.is_copied_in_place(file))
   prove every home in homes { listings.backup.has(home) and listings.is_home(home, file) }
   prove every home in listings.backup {
     if listings.is_home(home, file) { homes.has(home) }
