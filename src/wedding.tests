@@ -16,6 +16,7 @@ data Shot {
   second: Few,
   format: Format,
   outcome: Outcome,
+  preview_outcome: Outcome,
   editing: Editing,
 }
 
@@ -24,6 +25,7 @@ data Wedding {
   backup: List<Text> = [],
   rejects: List<Text> = [],
   findings: List<Text> = [],
+  truncated_previews: List<Text> = [],
 }
 
 fn Wedding.add(edit self, index: Int, shot: Shot) {
@@ -33,31 +35,48 @@ fn Wedding.add(edit self, index: Int, shot: Shot) {
   extension = if shot.format is :picture { "JPG" } else { "CR3" }
   original = "{name}.{extension}"
   upload = "{renamed}.{extension}"
-  @card.push("{original} 30 a{index} {capture}")
+  @add_image(original, upload, "a{index} {capture}", shot.outcome)
+  @findings.push(finding(original, upload, shot.outcome))
 
-  // The preview is always backed up, to tempt the audit.
   if shot.format is :raw_and_preview {
-    @card.push("{name}.JPG 30 b{index} {capture}")
-    @backup.push("{renamed}.JPG 30 b{index} {capture}")
+    (preview, preview_upload) = ("{name}.JPG", "{renamed}.JPG")
+    @add_image(preview, preview_upload, "b{index} {capture}", shot.preview_outcome)
+    if shot.leaves_only_a_bad_preview() {
+      @findings.push(finding(preview, preview_upload, shot.preview_outcome))
+    } else if shot.preview_outcome is :cut_short {
+      @truncated_previews.push(preview)
+    }
   }
 
-  match shot.outcome {
-    :uploaded => @backup.push("{upload} 30 a{index} {capture}")
-    :culled => @rejects.push("{upload} 30 a{index}")
-    :cut_short => @backup.push("{upload} 12 f{index} {capture}")
-    :corrupted => @backup.push("{upload} 30 f{index} {capture}")
+  if shot.editing is not :untouched { @add_edit(shot, "{name}.xmp", "{renamed}.xmp") }
+}
+
+fn Shot.leaves_only_a_bad_preview(self) -> Bool {
+  @format is :raw_and_preview
+    and @outcome is :culled
+    and @preview_outcome is :cut_short | :corrupted
+}
+
+// `details` are the checksum, and then the capture details.
+fn Wedding.add_image(edit self, name: Str, upload: Str, details: Str, outcome: Outcome) {
+  @card.push("{name} 30 {details}")
+  match outcome {
+    :uploaded => @backup.push("{upload} 30 {details}")
+    :culled => @rejects.push("{upload} 30 {details.cut(' ').0}")
+    :cut_short => @backup.push("{upload} 12 f{details}")
+    :corrupted => @backup.push("{upload} 30 f{details}")
     :forgotten => {}
   }
+}
 
-  @findings.push(match shot.outcome {
+fn finding(original: Str, upload: Str, outcome: Outcome) -> Text {
+  match outcome {
     :uploaded => "{original} backed up {upload}"
     :culled => "{original} rejected"
     :cut_short => "{original} truncated {upload}"
     :corrupted => "{original} differs {upload}"
     :forgotten => "{original} missing"
-  })
-
-  if shot.editing is not :untouched { @add_edit(shot, "{name}.xmp", "{renamed}.xmp") }
+  }
 }
 
 // Every edit on the card has the same bytes, as when each photo is given five stars.
@@ -84,6 +103,7 @@ fn true_verdict(shots: [Shot]) -> Verdict {
   kept = shots.filter(shot => shot.outcome is not :culled)
   if shots.is_empty() { return :nothing_listed }
   if kept.any(shot => shot.outcome is not :uploaded) { return :originals_at_risk }
+  if shots.any(shot => shot.leaves_only_a_bad_preview()) { return :originals_at_risk }
   if kept.any(shot => shot.editing is :forgotten | :changed_on_card) { return :edits_at_risk }
   :safe
 }
@@ -128,5 +148,6 @@ test "the audit finds what really happened to each exposure" (
   expect checked.verdict == true_verdict(shots)
   expect checked.exposure_count == shots.size
   expect findings_of(checked).sorted() == wedding.findings.sorted()
-  expect checked.truncated_previews.is_empty()
+  expect checked.truncated_previews.map(preview => preview.file.path).sorted()
+    == wedding.truncated_previews.sorted()
 }
