@@ -1,9 +1,10 @@
 // Decides which of a card's editing files would be lost with it.
 part of audit
 
+// A void preview is one that was listed with the checksum of no bytes.
 type CardIndex {
   listed: ProofOnly<List<File>>,
-  namesakes: Namesakes,
+  namesakes: read Namesakes,
   copies: Copies,
   void_previews: Set<File>,
 }
@@ -243,8 +244,7 @@ fn Evidence.has_copy(self, edit_file: File, void_previews: [File], homes: [File]
     or (homes.is_empty() and @has_copy_anywhere(edit_file, void_previews))
 }
 
-// With no exposure to look beside, not even a doubtful one, the bytes are all that there is to
-// save.
+// With no exposure or lookalike to look beside, the bytes are all that there is to save.
 fn Evidence.has_copy_anywhere(self, edit_file: File, void_previews: [File]) -> Bool {
   claim if edit_file.kind is :edit_file {
     result == is_copied_anywhere(edit_file, void_previews, @backup.listed)
@@ -260,8 +260,7 @@ fn Evidence.has_copy_anywhere(self, edit_file: File, void_previews: [File]) -> B
   homes.is_empty() or homes.any(home => @backup_edits.has_copy_beside(home, edit_file))
 }
 
-// If the lookalike is the picture's backup, then the edit has been backed up before, and has
-// changed.
+// If that lookalike is the preview's backup, then the edit has changed since it was backed up.
 fn Evidence.differs_beside_lookalike(self, file: File, image: File) -> Bool {
   claim result == edit_terms.differs_beside_lookalike(file, image, @backup.listed)
 
