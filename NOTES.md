@@ -1,7 +1,12 @@
 # Notes
 
 ## Open questions about the spec
-None.
+- **Should a leftover copy save a loose edit, such as that of a photo with a voice memo?** It has no
+  versions, so copies would count. But rule 8 wins if it's newer than the edit beside its photo's
+  backup, and the card is held.
+- **Should a preview's blank or all-zero checksum protect its edit, as the checksum of no bytes
+  does?** It doesn't: with the raw file rejected, the preview's backup isn't found, and a newer edit
+  is let go. The checksum of no bytes differs here so that no card which it held is now cleared.
 
 ## Rules that must always hold
 1. I'm never told to wipe a card that holds an original which I haven't rejected, and which has no
@@ -34,10 +39,10 @@ None.
 - A picture is a preview only beside a raw file that isn't empty, with the same folder, name and
   capture details. A preview needs no backup, even if it was retouched on the card.
 - When all of an exposure's raw files are rejected, a preview that's neither backed up nor rejected,
-  and is paired with a bad upload of any kind, is counted and listed as an original at risk. If it
-  has no checksum on the card, only an upload of another size is known to be bad. The exposure's
-  edits are judged as if it were still a preview. Any other truncated preview is listed, but holds
-  no card.
+  and is paired with an upload that's truncated, different or unverified, is counted and listed as
+  an original at risk. If it has no checksum on the card, only an upload of another size counts. The
+  exposure's edits are judged as if it were still a preview. Any other truncated preview is listed,
+  but holds no card.
 - An unknown checksum matches nothing, and one of all zeros is unknown. So is the MD5, SHA-1 or
   SHA-256 of no bytes, on a file that isn't empty.
 - A file in the backup that shares a preview's size and checksum of no bytes is no backup, but the

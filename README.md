@@ -63,7 +63,8 @@ row for each file. Other columns are ignored, and a blank or `-` means unknown.
 - **A checksum that read nothing is unknown,** and matches no file. That's one of all zeros, or the
   MD5, SHA-1 or SHA-256 of no bytes on a file that isn't empty.
 - **Give `camera` and `captured` if you can.** Without them a JPEG isn't known to be a preview, so
-  it needs a backup of its own, and a truncated upload is usually reported as missing.
+  it needs a backup of its own, and a truncated upload is usually reported as missing. A rejected
+  raw file's picture holds no card if its upload is too damaged to be paired with it.
 - **A verdict is only as good as the listings.** A file that a card's listing leaves out isn't
   checked, and a listing that's cut off after a whole row can be cleared. So list the whole card
   after its last use, and see that the listing finished.
@@ -77,22 +78,22 @@ Proved, for any listings:
   The checksum of no bytes is set aside as unknown exactly when the file isn't empty.
 - **Originals.** A card is held for its originals exactly when one has no file of the same size and
   checksum in the backup or among the rejects, and the audit names each one. For a raw file, a JPEG
-  or another picture never counts. A preview is at risk exactly when its raw files are all rejected,
-  it's neither backed up nor rejected, and the rules in NOTES.md pair it with a bad upload.
+  or another picture never counts. A preview is such an original exactly when its raw files are all
+  rejected, it's neither backed up nor rejected, and the rules in NOTES.md give it a bad upload.
 - **Exposures.** Two images are grouped only if they share a folder, a name, a camera and a capture
   time.
 - **Bad uploads.** An original that's at risk, and has a checksum, is paired with a bad upload
   exactly when the rules in NOTES.md give one. That takes its checksum, or capture details that
   agree, and the upload is called truncated exactly when it's smaller. A good backup of a file on
-  any card is never blamed on a file with another checksum, unless it's empty.
+  any card is never taken for another's bad upload, unless it's empty or they share a checksum.
 - **Edits.** The audit names exactly the edits that aren't saved or given up, by the rules in
-  NOTES.md. Less is proved of an edit whose exposure has an original at risk, which holds the card
-  anyway. It's named unless a copy of it is in the backup or the rejects, or the backup has a later
-  file of its type that's no smaller, even another photo's. It's also named as newer, whatever
-  other copies the backup has, if it has none among the rejects, and its original is paired with
-  bad uploads that each have earlier versions beside them, and no later one or copy.
-- **Stale backups.** A card isn't cleared if an edit that you haven't rejected is newer than all of
-  its versions in the backup, and has no copy there that's named after a backup of its photo.
+  NOTES.md. A card isn't cleared if an edit is newer than all of its versions, unless its bytes are
+  among the rejects, or in a file that's named after a backup of its photo.
+- **Edits beside an original at risk.** Less is proved of these, and their card is held anyway. One
+  is named unless a copy of it is in the backup or the rejects, or the backup has a later file of
+  its type that's no smaller, even another photo's. If its original is paired with a bad upload, and
+  each such upload has earlier versions and nothing else in the edit's place, it's named as newer
+  unless its bytes are among the rejects.
 - **The verdict.** A card is cleared exactly when it has more than housekeeping on it, and no
   original or edit would be lost.
 - **The report** has each card's verdict, and a line that starts with the path of each original and
@@ -104,8 +105,8 @@ Proved, for any listings:
 
 Where the proofs stop:
 - They don't say that a run finishes, or has enough memory.
-- They take the list of extensions in src/terms.stet as right. It's a second copy of the code's, so
-  a slip in either is caught, but a format that's wrong in both isn't.
+- They take the extensions and the checksums of no bytes in src/terms.stet as right. Those are a
+  second copy of the code's, so a slip in either is caught, but one that's in both isn't.
 - They rely on Stet's own libraries for CSV, times, files and the command line.
 
 Only tested:
