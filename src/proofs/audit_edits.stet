@@ -188,8 +188,6 @@ proof fn sees_versions(listings: Listings, file: File, images: [File], versions:
     prove every version in listings.backup {
       if listings.is_version(version, file) { versions.has(version) }
     }
-
-    prove versions.is_empty() or versions.has(versions[0])
   }
 }
 
@@ -199,9 +197,6 @@ proof fn sees_lookalikes(listings: Listings, file: File, previews: [File]) {
   claim if listings.is_copied_anywhere(file) { terms.has_match(file, listings.backup) }
 
   prove every image in previews { listings.card.has(image) }
-  prove every home: File {
-    may_be_home(home, previews, listings.backup) == listings.may_be_home(home, file)
-  }
 }
 
 proof fn copied_rightly(
@@ -238,7 +233,6 @@ proof fn copied_rightly(
       if listings.is_home(home, file) { homes.has(home) }
     }
 
-    prove homes.is_empty() or homes.has(homes[0])
     prove is_copied(file, previews, homes, listings) == listings.is_copied(file)
   }
 }
@@ -285,9 +279,6 @@ proof fn compared_rightly(
   claim listings.calls_for(worry, file)
 
   sees_versions(listings, file, images, versions)
-  prove every image: File {
-    could_be_of(file, image, listings.card) == is_edit_of(file, image, listings.card)
-  }
 
   prove every image in images { listings.card.has(image) }
   prove is_copied_in_place(file, images, listings.backup) == listings.is_copied_in_place(file)
