@@ -117,7 +117,7 @@ Only tested:
   the step that joins its lines and replaces control characters.
 
 The tests include generated weddings whose truth is known, and a backup of 270,000 files. By hand, a
-backup of 2.7 million files took about 8 seconds and 2 GB.
+backup of 2.7 million files took about 10 seconds and 2.2 GB.
 
 Enforced as it runs: it can read only the files on its command line.
 
