@@ -1,12 +1,11 @@
 # Notes
 
 ## Open questions about the spec
-- **Should a leftover copy save a loose edit, such as that of a photo with a voice memo?** It has no
-  versions, so copies would count. But rule 8 wins if it's newer than the edit beside its photo's
-  backup, and the card is held.
-- **Should a preview's blank or all-zero checksum protect its edit, as the checksum of no bytes
-  does?** It doesn't: with the raw file rejected, the preview's backup isn't found, and a newer edit
-  is let go. The checksum of no bytes differs here so that no card which it held is now cleared.
+- **Should `camera` be blank when the serial number is cut off or damaged, but the model survives?**
+  It's the model. Such an upload then seems to be another camera's, so its original is reported as
+  missing, and not as truncated.
+- **Should a bad row in the backup's trash stop the run?** It doesn't, since the trash is absent
+  "even if it's unreadable". A row that isn't valid CSV still does, as its path can't be trusted.
 
 ## Rules that must always hold
 1. I'm never told to wipe a card that holds an original which I haven't rejected, and which has no
@@ -24,6 +23,11 @@
    backup.
 9. A card is never cleared while I've rejected an exposure's raw files, but not its picture, and
    that picture's only upload is known to be bad.
+10. A card's folder is never cleared, and no listing is printed, unless every file in it was read to
+    its end, apart from those that README.md says are left out.
+11. A card's own file never passes for its backup or its rejection through a symbolic link or
+    overlapping folders.
+12. A copy in the backup's trash never clears a card.
 
 ## Other rules
 - An original is anything that isn't known to be a preview, an editing file or housekeeping. That
@@ -49,6 +53,8 @@
   preview isn't taken to have none. So a copy of its edit beside another photo doesn't count, and a
   rejected exposure's edit isn't let go if a version beside that file wouldn't save it. The edit is
   listed as having "no backup".
+- A preview's blank or all-zero checksum doesn't protect its edit in that way. With the raw file
+  rejected, the preview's backup isn't found, and a newer edit is let go.
 - Any other size and checksum are believed, even of a backup that's named `x.CR3.partial`, or one
   that a second row lists in another case with another size.
 - A file that's both backed up and rejected counts as backed up.
@@ -70,8 +76,9 @@
   separately. A smaller one could be a truncated upload, so doesn't.
 - A loose edit on a card has no versions. One in the backup may be another photo's, so it can be an
   earlier version, but never a later one.
-- Rule 8 holds for a loose edit too. If it's newer than one that's named in the same way after the
-  backup of an image that it could be of, only a copy that's named like that saves it.
+- Rule 8 holds for a loose edit too, such as that of a photo with a voice memo. If it's newer than
+  one that's named in the same way after the backup of an image that it could be of, only a copy
+  that's named like that saves it. A leftover copy elsewhere doesn't, and the card is held.
 - A loose edit that differs from its backup holds the card as having "no backup". So does an orphan
   on the card that's among the rejects with its image.
 - A version of an edit belongs to the backup of the same image, and is named after it in the same
@@ -87,7 +94,19 @@
   in any folder, or no other edit on that card has those bytes, even one that's backed up.
 - An edit among the rejects belongs only to an image in the same listing, since file numbers repeat.
 - A time with a zone is never compared with one that has none.
-- One bad row, or a path that's listed twice, stops the run with no verdicts. So does giving the
-  same file as a card and as the backup or the rejects.
+- One bad row, or a path that's listed twice, stops the run with no verdicts, unless it's in the
+  backup's trash. So does giving the same file as a card and as the backup or the rejects.
 - Two rows whose paths differ only in case or slashes are two files, since a backup can hold both.
 - Control characters in a name are shown as U+FFFD.
+- Only the listed path says what's trash, and not where the backup's folder itself lies. A trash
+  folder that's given as `--rejects` is a folder of rejects.
+- A folder is left out only if its name is spelled exactly, with the same capitals. A file with such
+  a name is listed. The name of something that's left out needn't be UTF-8.
+- A hard link is a file of its own, even if it's to a card's file.
+- A listing's cells lose the spaces around them, and `-` is unknown. So a folder is refused, as its
+  listing would be, if that leaves a path blank or makes two the same. `--list` still prints it.
+- A file that disappears while its folder is being read is refused as unreadable.
+- A file's time is blank if it's outside the years 0 to 9999.
+- An EXIF value is damaged if it isn't printable UTF-8, or is longer than the 65,535 bytes that a
+  JPEG could hold. A time has to be a real one, and a fraction that isn't all digits is dropped.
+- A detail that isn't in the EXIF directory is taken from the file's main one, where DNG may put it.
