@@ -3,24 +3,31 @@ import csv
 import ./capture { Capture, Stamp }
 import ./files { File }
 import ./rows { Row }
+import ./terms
+import ./trash
 
 pub data InvalidListing { line: Int, reason: Text }
 
 // Fails at the first mistake, since a row that was skipped could be an original with no backup.
-pub fn parse(text: Str) -> List<File> fails InvalidListing {
+// Only the backup's trash is skipped, whatever its other cells hold.
+pub fn parse(text: Str, is_backup: Bool = false) -> List<File> fails InvalidListing {
   claim if succeeds {
-    rows.is_listing_of(text, result) and has_no_path_twice(result)
+    rows.is_listing_of(text, is_backup, result) and has_no_path_twice(result)
   }
 
-  read_rows(text) catch csv.ParseError(e) {
+  claim if succeeds and is_backup { terms.has_no_trash(result) }
+
+  read_rows(text, is_backup) catch csv.ParseError(e) {
     fail InvalidListing { line: e.line, reason: "{e.kind.message()}" }
   }
 }
 
-fn read_rows(text: Str) -> List<File> {
+fn read_rows(text: Str, is_backup: Bool) -> List<File> {
   claim if succeeds {
-    rows.is_listing_of(text, result) and has_no_path_twice(result)
+    rows.is_listing_of(text, is_backup, result) and has_no_path_twice(result)
   }
+
+  claim if succeeds and is_backup { terms.has_no_trash(result) }
 
   var reader = csv.named_reader(text, ',')
   reader.rename_columns(name => name.trim().lower_ascii())
@@ -32,18 +39,19 @@ fn read_rows(text: Str) -> List<File> {
   prove lines.size > 0 and lines[1..] == csv.table_of(reader.remaining(), ',')
   prove cells_of(reader).headings == rows.headings_of(lines[0])
   var listed = List<File>(), line_of = Map<Text, Int>()
+  spec var done = 1
   while reader.next() {
     invariant reader.separator_byte() == ',' and not reader.is_exact()
-    invariant listed.size < lines.size
+    invariant 1 <= done <= lines.size
     invariant cells_of(reader).headings == rows.headings_of(lines[0])
-    invariant lines[listed.size + 1..] == csv.table_of(reader.remaining(), ',')
-    invariant every index, file in listed {
-      Row { headings: rows.headings_of(lines[0]), cells: lines[index + 1] }.describes(file)
-    }
-
+    invariant lines[done..] == csv.table_of(reader.remaining(), ',')
+    invariant rows.are_rows_of(rows.headings_of(lines[0]), lines[1..done], is_backup, listed)
+    invariant if is_backup { terms.has_no_trash(listed) }
     invariant has_no_path_twice(listed) and every file in listed { line_of.has(file.path) }
 
-    prove cells_of(reader).cells == lines[listed.size + 1]
+    prove cells_of(reader).cells == lines[done]
+    spec done += 1
+    if is_backup and cell(reader, "path") is some(path) and trash.holds(path) { continue }
     file = read_file(reader)
 
     // One of the two rows would be stale, and could vouch for a backup that's been overwritten.

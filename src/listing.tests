@@ -92,3 +92,16 @@ test "a damaged listing is read or refused, and never hangs" (position: u16, new
     () => mistake(input.utf8_lossy()),
   )
 }
+
+test "the backup's trash is absent, even if its rows are bad or repeated" {
+  text = "path,size,checksum\n.Trash/a,1,ab\nb,2,cd\n.Trash/a,1,ab\nw\\.trashes\\c,?,ERROR\n"
+  expect parse(text, is_backup: true) == [files.new("b", 2, "cd")]
+  expect mistake(text) == "4: .Trash/a is already listed on line 2"
+}
+
+test "a row that's cut off in the backup's trash is still refused" {
+  expect parse(
+    "path,size,checksum\n\".Trash/a,1,ab\nb,2,cd\n",
+    is_backup: true,
+  ) fails InvalidListing { .. }
+}

@@ -31,15 +31,15 @@ Options is cli.Cli { cards as "CARD" }
 
 data BadInput { message: Text }
 
-fn read_listing(file: cli.File) -> List<File> fails BadInput {
+fn read_listing(file: cli.File, is_backup: Bool) -> List<File> fails BadInput {
   claim if succeeds {
     any io.read_text(path, _) returned text {
-      path == file.path() and rows.is_listing_of(text, result)
+      path == file.path() and rows.is_listing_of(text, is_backup, result)
     }
   }
 
   text = io.read_text(file.path()) catch e { fail BadInput { message: e.unquoted() } }
-  listing.parse(text) catch e {
+  listing.parse(text, is_backup) catch e {
     fail BadInput { message: "{file.text()}: line {e.line}: {e.reason}" }
   }
 }
@@ -48,13 +48,13 @@ fn read_listings(sources: [cli.File]) -> List<List<File>> fails BadInput {
   claim if succeeds { read_listing never failed and result.size == sources.size }
   claim if succeeds {
     every index in 0..sources.size {
-      any read_listing(source) returned listed {
-        source == sources[index] and listed == result[index]
+      any read_listing(source, is_backup) returned listed {
+        source == sources[index] and not is_backup and listed == result[index]
       }
     }
   }
 
-  sources.map(file => read_listing(file))
+  sources.map(file => read_listing(file, is_backup: false))
 }
 
 // A listing would vouch for itself, and a slip such as *.csv is all that it takes.
@@ -92,18 +92,20 @@ fn audit_cards(options: Options) -> List<report.Card> fails BadInput {
   // Each card's verdict is about its own listing, and the backup and the rejects that were named.
   claim if succeeds {
     any read_listings(card_sources) returned cards {
-      card_sources == options.cards and any read_listing(backup_source) returned backup {
-        backup_source == options.backup and any read_listings(reject_sources) returned rejects {
-          reject_sources == options.rejects
-            and are_audits_of(result, options.cards, cards, backup, rejects)
-        }
+      card_sources == options.cards and any read_listing(backup_source, is_backup) returned backup {
+        is_backup
+          and backup_source == options.backup
+          and any read_listings(reject_sources) returned rejects {
+            reject_sources == options.rejects
+              and are_audits_of(result, options.cards, cards, backup, rejects)
+          }
       }
     }
   }
 
   refuse_self_comparison(options)
   cards = read_listings(options.cards)
-  backup = read_listing(options.backup)
+  backup = read_listing(options.backup, is_backup: true)
   rejects = read_listings(options.rejects)
   audits_of(options.cards, cards, backup, rejects)
 }

@@ -553,3 +553,24 @@ test "the checksum of no bytes backs up only an empty file" with scenarios {
     expect run_command("card.csv --backup backup.csv") == CommandResult { exit_code: 1, stdout }
   })
 }
+
+test "the trash is no backup, but is an ordinary folder on a card and among the rejects"
+    with scenarios {
+  stdout = """
+    a: DO NOT WIPE
+      3 exposures, 3 originals: 1 backed up, 1 rejected, 1 at risk
+      Missing originals:
+        .Trashes/501/1.CR3
+
+    Can be reused: none
+    Keep for now:  a
+
+    """
+  with_listings(() => {
+    write_file("a", csv_of([".Trashes/501/1.CR3 30 a1", "2.CR3 30 a2", "3.CR3 30 a3"]))
+    write_file("backup", csv_of(["E\\$Recycle.Bin\\x.CR3 30 a1", "Trash/z.CR3 30 a3"]))
+    write_file("rejects", csv_of([".Trash/y.CR3 30 a2"]))
+    expect run_command("a --backup backup --rejects rejects")
+      == CommandResult { exit_code: 1, stdout }
+  })
+}

@@ -3,17 +3,32 @@ import csv
 import time
 import ./capture { Capture, Stamp }
 import ./files { File }
+import ./terms
 
 // A row's cells, with the headings of their columns in lower case and without spaces around them.
 pub spec data Row { headings: List<List<u8>>, cells: List<List<u8>> }
 
-// Whether `listed` has a file for each row below the header, in order, and no others.
-pub spec fn is_listing_of(text: Str, listed: [File]) -> Bool {
+// Whether `listed` has a file for each row below the header that counts, in order, and no others.
+pub spec fn is_listing_of(text: Str, is_backup: Bool, listed: [File]) -> Bool {
   opaque
   lines = csv.table_of(csv.without_bom(text, true), ',')
-  lines.size == listed.size + 1 and every index, file in listed {
-    Row { headings: headings_of(lines[0]), cells: lines[index + 1] }.describes(file)
-  }
+  lines.size > 0 and are_rows_of(headings_of(lines[0]), lines[1..], is_backup, listed)
+}
+
+pub spec fn are_rows_of(
+  headings: List<List<u8>>,
+  lines: [List<List<u8>>],
+  is_backup: Bool,
+  listed: [File],
+) -> Bool {
+  counted = lines.filter(cells => Row { headings, cells }.counts(is_backup))
+  counted.size == listed.size
+    and every index, file in listed { Row { headings, cells: counted[index] }.describes(file) }
+}
+
+// Every row counts, apart from those in the backup's trash.
+pub spec fn Row.counts(self, is_backup: Bool) -> Bool {
+  not (is_backup and terms.is_in_trash(@cell("path")))
 }
 
 pub spec fn headings_of(header: [List<u8>]) -> List<List<u8>> {

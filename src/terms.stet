@@ -48,6 +48,27 @@ pub spec fn is_void(checksum: Text?, size: Int) -> Bool {
       or checksum == "e3b0c44298fc1c149afbf4c8996fb92427ae41e4649b934ca495991b7852b855")
 }
 
+// Whether any folder on the way to the file is a trash folder.
+pub spec fn is_in_trash(path: [u8]) -> Bool {
+  opaque
+  (folders, some(_)) = path.lower_ascii().replace("\\", "/").cut_last('/') else return false
+  folders.split('/').any(name => names_trash(name))
+}
+
+pub spec fn has_no_trash(listed: [File]) -> Bool {
+  every file in listed { not is_in_trash(file.path) }
+}
+
+pub spec fn names_trash(name: [u8]) -> Bool {
+  opaque
+  name == ".trash"
+    or name == ".trashes"
+    or name == "$recycle.bin"
+    or (name.size > 7
+      and name[..7] == ".trash-"
+      and every digit in name[7..] { '0' <= digit <= '9' })
+}
+
 // Two files are of one exposure if they share a folder, a name, a camera and a capture time.
 pub spec fn are_one_exposure(a: File, b: File) -> Bool {
   a.base == b.base and a.capture is not none and a.capture == b.capture
