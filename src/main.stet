@@ -1,12 +1,16 @@
 // safe-to-wipe CARD... --backup FILE [--rejects FILE]... [--pairs]
+// safe-to-wipe --list FOLDER [--checksum ALGORITHM]
 //
-// Reads the listings, audits each card and prints the report. Only this module uses ports.
+// Reads the listings, audits each card and prints the report. Only this module and src/folders use
+// ports.
 import cli
 import io
 import system
 import ./audit { Evidence }
+import ./checksums { Algorithm }
 import ./edit_terms { Listings }
 import ./files { File }
+import ./folders
 import ./listing
 import ./report
 import ./rows
@@ -19,15 +23,27 @@ claim never uses programs
 // A listing is CSV with the columns path, size and checksum, and any of camera, captured, shot
 // and modified. Exits with 0 if every card can be wiped, and with 1 if not.
 data Options {
-  cards: Cards,             // a listing of each card
-  backup: cli.File,         // the listing of the backup
-  rejects: List<cli.File>,  // a listing of files that were discarded on purpose
-  pairs: Bool,              // also show what became of each original that's accounted for
+  cards: List<cli.File>,          // a listing of each card
+  backup: cli.File?,              // the listing of the backup (required with cards)
+  rejects: List<cli.File>,        // a listing of files that were discarded on purpose
+  pairs: Bool,                    // also show what became of each original that's accounted for
+  list: cli.File?,                // print this folder's listing, and check no cards
+  checksum: Algorithm = :sha256,  // the checksum to work out for every folder
+}
+  where list is not none or backup is not none, "--backup is needed",
+    list is not none or cards.size > 0, "too few arguments for CARD...: expected at least 1",
+    list is none or (cards.size == 0 and backup is none and rejects.size == 0 and not pairs),
+    "--list takes no cards, and no option but --checksum"
+
+Options is cli.Cli {
+  cards as "CARD", list as "--list FOLDER", checksum as "--checksum"
 }
 
-type Cards = List<cli.File> where it.size > 0
+fn Options.backup_file(self) -> cli.File {
+  claim result == @backup
 
-Options is cli.Cli { cards as "CARD" }
+  @backup else panic("only --list does without --backup")
+}
 
 data BadInput { message: Text }
 
@@ -61,7 +77,7 @@ fn read_listings(sources: [cli.File]) -> List<List<File>> fails BadInput {
 fn refuse_self_comparison(options: Options) fails BadInput {
   claim if succeeds {
     every card in options.cards {
-      every other in [options.backup] + options.rejects {
+      every other in [options.backup_file()] + options.rejects {
         any io.is_same_file(first, second) returned is_same {
           first == card.path() and second == other.path() and not is_same
         }
@@ -69,7 +85,7 @@ fn refuse_self_comparison(options: Options) fails BadInput {
     }
   }
 
-  others = [options.backup] + options.rejects
+  others = [options.backup_file()] + options.rejects
   for card in options.cards {
     for other in others {
       is_same = io.is_same_file(card.path(), other.path()) catch e {
@@ -105,7 +121,7 @@ fn audit_cards(options: Options) -> List<report.Card> fails BadInput {
 
   refuse_self_comparison(options)
   cards = read_listings(options.cards)
-  backup = read_listing(options.backup, is_backup: true)
+  backup = read_listing(options.backup_file(), is_backup: true)
   rejects = read_listings(options.rejects)
   audits_of(options.cards, cards, backup, rejects)
 }
@@ -166,18 +182,56 @@ fn check_cards(options: Options) -> u8 {
   if cards.all(card => card.audit.verdict is :safe) { 0 } else { 1 }
 }
 
+fn print_listing(folder: cli.File, algorithm: Algorithm) -> u8 {
+  // Nothing is printed but the listing of all that was found, and 0 means that all of it is out.
+  claim before io.write_stdout(printed) {
+    any folders.walk(walked) returned tree {
+      walked == folder.path() and any folders.listing_of(top, found, used) returned text {
+        top == walked and found == tree and used == algorithm and printed == text.bytes
+      }
+    }
+  }
+
+  claim never uses Stdout except [io.write_stdout]
+  claim (result == 0) == io.write_stdout returned _
+
+  text = folders.listing_of(folder.path(), folders.walk(folder.path()), algorithm) catch e {
+    return io.report(2, "safe-to-wipe: {system.unquoted_line(e.unquoted())}")
+  }
+
+  io.write_stdout(text) catch e {
+    return io.report(3, "safe-to-wipe: the listing is incomplete: {e}")
+  }
+
+  0
+}
+
 fn main() -> u8 {
-  // Once the command line is accepted, the exit code is that of checking the cards that it names.
-  claim after cli.read<Options>(_, _, _, _, _) returned _ { check_cards called }
+  // Once the command line is accepted, the exit code is that of checking the cards that it names,
+  // or else of listing its folder.
+  claim after cli.read<Options>(_, _, _, _, _) returned options {
+    if options.list is none { check_cards called } else { print_listing called }
+  }
+
+  claim before print_listing(folder, algorithm) {
+    any cli.read<Options>(_, _, _, _, _) returned options {
+      options.list == folder and options.checksum == algorithm
+    }
+  }
+
   claim before check_cards(asked) {
     any cli.read<Options>(_, _, _, _, _) returned options { options == asked }
   }
 
   claim every check_cards(_) returned code { result == code }
+  claim every print_listing(_, _) returned code { result == code }
 
   // The only other way out is to report a command line that wasn't accepted.
-  claim check_cards called or any cli.report(_) returned code { result == code }
+  claim check_cards called
+    or print_listing called
+    or any cli.report(_) returned code { result == code }
 
   options = cli.read<Options>("safe-to-wipe", reject_repeats: true) catch e { return cli.report(e) }
+  if options.list is some(folder) { return print_listing(folder, options.checksum) }
   check_cards(options)
 }

@@ -1,5 +1,5 @@
 // These tests run the real main on a simulated machine.
-import server/scenarios { CommandResult, run_command, start_command, write_file }
+import server/scenarios { CommandResult, main_host, run_command, start_command, write_file }
 import ./samples { csv_of }
 
 // The two cameras have both reached file number 1, in the same second.
@@ -572,5 +572,66 @@ test "the trash is no backup, but is an ordinary folder on a card and among the 
     write_file("rejects", csv_of([".Trash/y.CR3 30 a2"]))
     expect run_command("a --backup backup --rejects rejects")
       == CommandResult { exit_code: 1, stdout }
+  })
+}
+
+const list_header = "path,size,checksum,camera,captured,shot,modified\n"
+
+fn with_files(contents: [(Str, Str)], scene: fn()) {
+  scenarios.run(main, autostart: false, () => {
+    main_host().edit_disk(disk => { disk.time = 1_781_965_805_250_000_000 })
+    for (path, text) in contents { write_file(path, text) }
+    scene()
+  })
+}
+
+test "--list prints a row for each file, with the chosen checksum" with scenarios {
+  (option, checksum) = each(
+    ("", "dcce3ead205a1495eebe159746a4dcaeaadaba6bf9186f4e6ff0d0f505e178e4"),
+    ("--checksum sha256", "dcce3ead205a1495eebe159746a4dcaeaadaba6bf9186f4e6ff0d0f505e178e4"),
+    ("--checksum sha1", "1a20a223169d48eee180426751bf05dd9478d1fa"),
+    ("--checksum md5", "8d1eb5c48267d59b90e714e2f2d709b3"),
+  )
+  cells = "8,{checksum},,,,2026-06-20 14:30:05Z\n"
+  with_files([("card/a, \"b\"/1.CR3", "raw one\n"), ("card/.Trash/2", "raw one\n")], () => {
+    expect run_command("--list card {option}")
+      == CommandResult { stdout: "{list_header}.Trash/2,{cells}\"a, \"\"b\"\"/1.CR3\",{cells}" }
+  })
+}
+
+test "--list prints just the header for a card with only the system's folders" with scenarios {
+  with_files(
+    [
+      ("card/.fseventsd/fseventsd-uuid", "id\n"),
+      ("card/.Spotlight-V100/Store-V2/store.db", "index\n"),
+    ],
+    () => {
+      expect run_command("--list card --checksum md5") == CommandResult { stdout: list_header }
+    },
+  )
+}
+
+test "--list takes one folder, and no option but --checksum" with scenarios {
+  with_files([("card/1.CR3", "raw one\n")], () => {
+    expect run_command("--list card {each("card", "--backup card", "--rejects card", "--pairs")}")
+      == refusal("--list takes no cards, and no option but --checksum (see --help)")
+    result =
+      run_command("--list {each("card --list card", "card --checksum crc", "x", "card/1.CR3")}")
+    expect result.exit_code == 2 and result.stdout == ""
+  })
+}
+
+test "--list prints nothing if its last file can't be read" with scenarios {
+  with_files([("card/1.CR3", "raw one\n"), ("card/2.CR3", "raw two\n")], () => {
+    main_host().edit_disk(disk => { disk.denied = ["card/2.CR3"] })
+    expect run_command("--list card") == refusal("card/2.CR3: access is denied")
+  })
+}
+
+test "--list exits with 3 if its reader goes away" with scenarios {
+  with_files([("card/1.CR3", "raw one\n")], () => {
+    process = start_command("--list card")
+    process.close_output()
+    expect process.wait_for_exit(1m) == 3
   })
 }
