@@ -4,6 +4,7 @@ import io
 import system { FileKind, FileTime }
 import time
 import ./checksums { Algorithm, Checksum }
+import ./exif { Span }
 
 const piece_size = 1 << 18
 
@@ -52,13 +53,20 @@ pub fn listing_of(folder: Path, tree: Tree, algorithm: Algorithm) -> Text fails 
 
 fn row_of(top: io.Folder, found: Found, algorithm: Algorithm) -> List<Text> fails io.Error {
   file = top.open(found.name)
-  stat = file.stat()
-  checksum = checksum_of(file, stat.size, algorithm)
-  [found.path, "{stat.size}", checksum.hex(), "", "", "", utc_text(stat.modified) else ""]
+  size = file.size()
+  modified = utc_text(file.stat().modified) else ""
+  details = exif.tags_in(Span { start: 0, size }, span => bytes_at(span, file)).details()
+  checksum = checksum_of(file, size, algorithm).hex()
+  [found.path, "{size}", checksum, details.camera else "", details.captured else "", "", modified]
+}
+
+// The span was inside the file when that was opened.
+fn bytes_at(span: Span, file: io.File) -> List<u8> fails io.Error {
+  file.read_exact(span.start, span.size) else fail file.error(:changed)
 }
 
 // Fails unless the file has `size` bytes, both as it's read and afterwards.
-fn checksum_of(file: io.File, size: Int, algorithm: Algorithm) -> Checksum fails io.Error {
+fn checksum_of(file: io.File, size: Size, algorithm: Algorithm) -> Checksum fails io.Error {
   var checksum = Checksum.new(algorithm), at = 0
   var piece = List.filled(size.clamp(1, piece_size), u8(0))
 

@@ -2,6 +2,7 @@ import codec
 import file_details
 import sha256
 import system { FakeDisk }
+import ./photos
 
 with Fs, Disk, FileInfo, FileControl = FakeDisk.new()
 
@@ -84,6 +85,12 @@ test "a file that has grown or shrunk since it was opened is refused" {
   write("a", "12345")
   file = io.open("top/a")
   expect checksum_of(file, each(0, 4, 6), :md5) fails io.Error { reason: :changed, .. }
+  expect bytes_at(Span { start: 4, size: 2 }, file) fails io.Error { reason: :changed, .. }
+}
+
+test "a photo's details are listed, whatever it's called" {
+  write(each("1.NEF", "1.txt", "1"), photos.usual_tiff())
+  expect listing().contains(",3001234,2026-06-20 14:30:05.25,,")
 }
 
 expect utc_text(FileTime.from_seconds(1_781_965_805, 999_999_999)) == "2026-06-20 14:30:05Z"

@@ -1,0 +1,59 @@
+// Builds small photo files for tests.
+import ./exif { Details, Span }
+
+pub data Field { tag: u16, value: List<u8>, value_type: u16 = 2 }
+
+pub fn text_field(tag: u16, text: Str) -> Field { Field { tag, value: concat([text, "\0"]) } }
+
+pub fn model(text: Str = "EOS R6  ") -> Field { text_field(0x0110, text) }
+pub fn taken(text: Str = "2026:06:20 14:30:05") -> Field { text_field(0x9003, text) }
+pub fn fraction(text: Str = "25") -> Field { text_field(0x9291, text) }
+pub fn serial(text: Str = "3001234") -> Field { text_field(0xa431, text) }
+
+// What the four default fields say.
+pub fn usual_details() -> Details {
+  Details { camera: "3001234", captured: "2026-06-20 14:30:05.25" }
+}
+
+pub fn number(value: Int, size: Size, is_big_endian: Bool = true) -> List<u8> {
+  bytes = List.filled_by(size, index => u8.wrap(value >> (8 * index)))
+  if is_big_endian { bytes.reversed() } else { bytes }
+}
+
+// Each directory is followed by its long values.
+fn directory(fields: [Field], start: Int, is_big_endian: Bool) -> List<u8> {
+  var entries = number(fields.size, 2, is_big_endian), values = List<u8>()
+  for field in fields {
+    entries += number(field.tag, 2, is_big_endian) + number(field.value_type, 2, is_big_endian)
+    entries += number(if field.value_type == 4 { 1 } else { field.value.size }, 4, is_big_endian)
+    if field.value.size <= 4 {
+      entries += field.value + List.filled(4 - field.value.size, u8(0))
+    } else {
+      entries += number(start + 6 + 12 * fields.size + values.size, 4, is_big_endian)
+      values += field.value
+    }
+  }
+
+  entries + number(0, 4) + values
+}
+
+// With no `exif_fields`, it has just one directory.
+pub fn tiff(fields: [Field], exif_fields: [Field] = [], is_big_endian: Bool = false) -> List<u8> {
+  header = concat([if is_big_endian { "MM\0*" } else { "II*\0" }, number(8, 4, is_big_endian)])
+  if exif_fields.is_empty() { return header + directory(fields, 8, is_big_endian) }
+
+  start = 8 + directory(fields, 8, is_big_endian).size + 12
+  pointer = Field { tag: 0x8769, value: number(start, 4, is_big_endian), value_type: 4 }
+  header
+    + directory(fields + [pointer], 8, is_big_endian)
+    + directory(exif_fields, start, is_big_endian)
+}
+
+pub fn usual_tiff(is_big_endian: Bool = false) -> List<u8> {
+  tiff([model()], [taken(), fraction(), serial()], is_big_endian)
+}
+
+// This panics if a reader asks for bytes that the file doesn't have.
+pub fn bytes_at(span: Span, file: [u8]) -> List<u8> {
+  copy file[span.start..span.start + span.size]
+}
