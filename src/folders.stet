@@ -5,6 +5,7 @@ import system { FileKind, FileTime }
 import time
 import ./checksums { Algorithm, Checksum }
 import ./exif { Span }
+import ./formats
 
 const piece_size = 1 << 18
 
@@ -55,7 +56,7 @@ fn row_of(top: io.Folder, found: Found, algorithm: Algorithm) -> List<Text> fail
   file = top.open(found.name)
   size = file.size()
   modified = utc_text(file.stat().modified) else ""
-  details = exif.tags_in(Span { start: 0, size }, span => bytes_at(span, file)).details()
+  details = formats.details_of(size, span => bytes_at(span, file))
   checksum = checksum_of(file, size, algorithm).hex()
   [found.path, "{size}", checksum, details.camera else "", details.captured else "", "", modified]
 }

@@ -89,7 +89,7 @@ test "a file that has grown or shrunk since it was opened is refused" {
 }
 
 test "a photo's details are listed, whatever it's called" {
-  write(each("1.NEF", "1.txt", "1"), photos.usual_tiff())
+  write(each("1.NEF", "1.txt", "1"), photos.sample(each(photos.Format.all)))
   expect listing().contains(",3001234,2026-06-20 14:30:05.25,,")
 }
 

@@ -1,4 +1,5 @@
 // Builds small photo files for tests.
+import codec
 import ./exif { Details, Span }
 
 pub data Field { tag: u16, value: List<u8>, value_type: u16 = 2 }
@@ -56,4 +57,54 @@ pub fn usual_tiff(is_big_endian: Bool = false) -> List<u8> {
 // This panics if a reader asks for bytes that the file doesn't have.
 pub fn bytes_at(span: Span, file: [u8]) -> List<u8> {
   copy file[span.start..span.start + span.size]
+}
+
+pub fn segment(marker: u8, contents: [u8]) -> List<u8> {
+  concat([[0xff, marker], number(contents.size + 2, 2), contents])
+}
+
+// `before` is the segments that come before the EXIF.
+pub fn jpeg(exif_bytes: [u8], before: [u8] = []) -> List<u8> {
+  app1 = segment(0xe1, concat(["Exif\0\0", exif_bytes]))
+  concat([[0xff, 0xd8], before, app1, segment(0xda, "scan"), "pixels", [0xff, 0xd9]])
+}
+
+pub fn raf(preview: [u8]) -> List<u8> {
+  header = concat(["FUJIFILMCCD-RAW 0201FF129502", List.filled(56, u8(0))])
+  concat([header, number(100, 4), number(preview.size, 4), "a header", preview, "sensor data"])
+}
+
+pub fn iso_box(name: Str, contents: [u8], is_long: Bool = false) -> List<u8> {
+  if is_long {
+    return concat([number(1, 4), name, number(contents.size + 16, 8), contents])
+  }
+
+  concat([number(contents.size + 8, 4), name, contents])
+}
+
+pub fn cr3(fields: [Field], exif_fields: [Field], has_long_sizes: Bool = false) -> List<u8> {
+  canon = concat([
+    codec.from_hex("85c0b687820f11e08111f4ce462b6a48") else panic("that's hex"),
+    iso_box("CNCV", "CanonCR3_001"),
+    iso_box("CMT1", tiff(fields), has_long_sizes),
+    iso_box("CMT2", tiff(exif_fields)),
+  ])
+  other = iso_box("uuid", concat(["another's 16 ids", iso_box("CMT2", tiff([serial("wrong")]))]))
+  concat([
+    iso_box("ftyp", "crx \0\0\0\0crx isom"),
+    iso_box("moov", other + iso_box("uuid", canon, has_long_sizes), has_long_sizes),
+    iso_box("mdat", "sensor data"),
+  ])
+}
+
+pub type Format = tiff | jpeg | raf | cr3
+
+// Its details are the usual ones.
+pub fn sample(format: Format) -> List<u8> {
+  match format {
+    :tiff => usual_tiff() + "sensor data".bytes
+    :jpeg => jpeg(usual_tiff(is_big_endian: true))
+    :raf => raf(jpeg(usual_tiff()))
+    :cr3 => cr3([model()], [taken(), fraction(), serial()])
+  }
 }
