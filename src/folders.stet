@@ -1,11 +1,12 @@
 // Makes a folder's listing, by finding its files and reading each one to its end.
 import csv
 import io
-import system { FileKind, FileTime }
+import system { FileKind, FileTime, Stat }
 import time
 import ./checksums { Algorithm, Checksum }
 import ./exif { Span }
 import ./formats
+import ./trash
 
 const piece_size = 1 << 18
 
@@ -13,31 +14,43 @@ const piece_size = 1 << 18
 pub data Found { name: Text, path: Text }
 
 // What's below a folder. The files are sorted by path.
-pub data Tree { files: List<Found> }
+pub data Tree { files: List<Found>, folders: Set<Identity> }
+
+// This is the same for a folder however it's reached, as by other capitals or a second mount.
+pub data Identity { device: Int, inode: Int }
+
+pub fn Tree.overlaps(self, other: Tree) -> Bool { @folders.has_any(other.folders) }
 
 // This doesn't use `io.walk`, which passes over an entry that a damaged card can't look up.
-pub fn walk(folder: Path) -> Tree fails io.Error {
+pub fn walk(folder: Path, is_backup: Bool = false) -> Tree fails io.Error {
   top = io.Folder.open_to_read(folder)
-  var found = List<Found>(), waiting: List<Text> = [""]
+  var found = List<Found>(), entered = Set<Identity>(), waiting: List<Text> = [""]
   while waiting.pop() is some(parent) {
+    Stat { device, inode, .. } = stat_of(top, parent)
+    entered.add(Identity { device, inode })
     for child in top.list_names(parent) {
       name = if parent == "" { child } else { "{parent}/{child}" }
-      stat = top.stat(name) else fail top.error(name, :missing)
-      if is_left_out(name, stat.kind) { continue }
+      kind = stat_of(top, name).kind
+      if is_left_out(name, kind, is_backup) { continue }
 
       path = system.raw_name_bytes(name).into_text() else fail top.error(name, :not_utf8)
-      if stat.kind is :folder { waiting.push(name) } else { found.push(Found { name, path }) }
+      if kind is :folder { waiting.push(name) } else { found.push(Found { name, path }) }
     }
   }
 
   found.sort_by(file => file.path[..])
-  Tree { files: found }
+  Tree { files: found, folders: entered }
 }
 
-fn is_left_out(name: Str, kind: FileKind) -> Bool {
+fn stat_of(top: io.Folder, name: Str) -> Stat fails io.Error {
+  top.stat(name) else fail top.error(name, :missing)
+}
+
+fn is_left_out(name: Str, kind: FileKind, is_backup: Bool) -> Bool {
   match kind {
     :link | :pipe | :socket | :char_device | :block_device => true
     :folder => name is ".fseventsd" | ".Spotlight-V100" | "System Volume Information"
+      or (is_backup and trash.holds("{name}/"))
     :file | :unknown => false
   }
 }

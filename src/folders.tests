@@ -49,6 +49,25 @@ test "the system's folders are left out only at the top, even if they're unreada
   expect paths() == ["{name}2/file", "a/{name}/file"]
 }
 
+test "the trash is left out only of the backup, even if it's unreadable or badly named" {
+  folder = "{each("", "a/b/")}{each(".Trash", ".trashes", ".Trash-1000", "$Recycle.Bin")}"
+  write("{folder}/501/file")
+  write("z/.Trash")
+  expect paths() == ["{folder}/501/file", "z/.Trash"]
+
+  write("{folder}/{system.decode_file_name([0xff])}")
+  file_details.chmod(system.any_path("top/{folder}"), 0)
+  expect walk("top", is_backup: true).files.map(file => file.path) == ["z/.Trash"]
+}
+
+test "trees overlap if they have a folder in common, however it was reached" {
+  write("a/b/file")
+  write("c/file")
+  file_details.make_symlink("top/a/b", "link")
+  expect walk("link").overlaps(walk("top")) and walk("top").overlaps(walk("top/a"))
+  expect walk("top/c").overlaps(walk("top/c")) and not walk("top/a").overlaps(walk("top/c"))
+}
+
 test "a file that's named like a system folder is listed" {
   write(".fseventsd")
   expect paths() == [".fseventsd"]

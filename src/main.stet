@@ -1,8 +1,8 @@
-// safe-to-wipe CARD... --backup FILE [--rejects FILE]... [--pairs]
+// safe-to-wipe CARD... --backup PATH [--rejects PATH]... [--pairs] [--checksum ALGORITHM]
 // safe-to-wipe --list FOLDER [--checksum ALGORITHM]
 //
-// Reads the listings, audits each card and prints the report. Only this module and src/folders use
-// ports.
+// Reads the folders and listings, audits each card and prints the report. Only this module and
+// src/folders use ports.
 import cli
 import io
 import system
@@ -10,8 +10,8 @@ import ./audit { Evidence }
 import ./checksums { Algorithm }
 import ./edit_terms { Listings }
 import ./files { File }
-import ./folders
-import ./listing
+import ./folders { Tree }
+import ./listing { InvalidListing }
 import ./report
 import ./rows
 
@@ -19,13 +19,14 @@ import ./rows
 claim never uses files except [files.read]
 claim never uses programs
 
-// Says which memory cards can be reused, by pairing their listings with the backup's.
+// Says which memory cards can be reused, by pairing their files with the backup's.
+// Each card, the backup and the rejects may be a folder or a listing.
 // A listing is CSV with the columns path, size and checksum, and any of camera, captured, shot
 // and modified. Exits with 0 if every card can be wiped, and with 1 if not.
 data Options {
-  cards: List<cli.File>,          // a listing of each card
-  backup: cli.File?,              // the listing of the backup (required with cards)
-  rejects: List<cli.File>,        // a listing of files that were discarded on purpose
+  cards: List<cli.File>,          // each card's top folder, or its listing
+  backup: cli.File?,              // the backup (required with cards)
+  rejects: List<cli.File>,        // files that were discarded on purpose
   pairs: Bool,                    // also show what became of each original that's accounted for
   list: cli.File?,                // print this folder's listing, and check no cards
   checksum: Algorithm = :sha256,  // the checksum to work out for every folder
@@ -47,33 +48,70 @@ fn Options.backup_file(self) -> cli.File {
 
 data BadInput { message: Text }
 
-fn read_listing(file: cli.File, is_backup: Bool) -> List<File> fails BadInput {
-  claim if succeeds {
-    any io.read_text(path, _) returned text {
-      path == file.path() and rows.is_listing_of(text, is_backup, result)
-    }
-  }
+fn unreadable(e: io.Error) -> BadInput { BadInput { message: e.unquoted() } }
 
-  text = io.read_text(file.path()) catch e { fail BadInput { message: e.unquoted() } }
-  listing.parse(text, is_backup) catch e {
-    fail BadInput { message: "{file.text()}: line {e.line}: {e.reason}" }
-  }
-}
+// A folder's files are read last, since that can take hours and a refusal shouldn't wait for it.
+data Input { source: cli.File, is_backup: Bool, contents: Contents }
+type Contents = listing(List<File>) | folder(Tree)
 
-fn read_listings(sources: [cli.File]) -> List<List<File>> fails BadInput {
-  claim if succeeds { read_listing never failed and result.size == sources.size }
+fn is_folder(source: cli.File) -> Bool fails io.Error { io.stat(source.path())?.kind == :folder }
+
+fn open_input(source: cli.File, is_backup: Bool) -> Input fails BadInput {
+  claim if succeeds { result.source == source and result.is_backup == is_backup }
   claim if succeeds {
-    every index in 0..sources.size {
-      any read_listing(source, is_backup) returned listed {
-        source == sources[index] and not is_backup and listed == result[index]
+    match result.contents {
+      :listing(listed) => any io.read_text(path, _) returned text {
+        path == source.path() and rows.is_listing_of(text, is_backup, listed)
+      }
+      :folder(tree) => any folders.walk(path, skips_trash) returned found {
+        path == source.path() and skips_trash == is_backup and identical(found, tree)
       }
     }
   }
 
-  sources.map(file => read_listing(file, is_backup: false))
+  contents = read_contents(source, is_backup) catch e {
+    fail match e {
+      io.Error(reason) => unreadable(reason)
+      InvalidListing(mistake) => BadInput {
+        message: "{source.text()}: line {mistake.line}: {mistake.reason}",
+      }
+    }
+  }
+
+  Input { source, is_backup, contents }
 }
 
-// A listing would vouch for itself, and a slip such as *.csv is all that it takes.
+fn read_contents(source: cli.File, is_backup: Bool) -> Contents {
+  if is_folder(source) { return :folder(folders.walk(source.path(), is_backup)) }
+  :listing(listing.parse(io.read_text(source.path()), is_backup))
+}
+
+// A folder is judged by the very text that --list prints.
+fn Input.read_files(self, algorithm: Algorithm) -> List<File> fails BadInput {
+  claim if succeeds {
+    match @contents {
+      :listing(listed) => result == listed
+      :folder(tree) => any folders.listing_of(path, found, used) returned text {
+        path == @source.path()
+          and identical(found, tree)
+          and used == algorithm
+          and rows.is_listing_of(text, @is_backup, result)
+      }
+    }
+  }
+
+  match @contents {
+    :listing(listed) => listed
+    :folder(tree) => {
+      text = folders.listing_of(@source.path(), tree, algorithm) catch e { fail unreadable(e) }
+      listing.parse(text, @is_backup) catch e {
+        fail BadInput { message: "{@source.text()}: line {e.line} of its listing: {e.reason}" }
+      }
+    }
+  }
+}
+
+// A card would vouch for itself, and a slip such as *.csv is all that it takes.
 fn refuse_self_comparison(options: Options) fails BadInput {
   claim if succeeds {
     every card in options.cards {
@@ -85,45 +123,124 @@ fn refuse_self_comparison(options: Options) fails BadInput {
     }
   }
 
+  claim if succeeds {
+    every card in options.cards {
+      every other in [options.backup_file()] + options.rejects {
+        any are_nested(first, second) returned is_nested {
+          first == card and second == other and not is_nested
+        }
+      }
+    }
+  }
+
   others = [options.backup_file()] + options.rejects
   for card in options.cards {
     for other in others {
-      is_same = io.is_same_file(card.path(), other.path()) catch e {
-        fail BadInput { message: e.unquoted() }
-      }
-
+      is_same = io.is_same_file(card.path(), other.path()) catch e { fail unreadable(e) }
       if is_same {
         fail BadInput { message: "{card.text()} can't be both a card and its backup or rejects" }
       }
+
+      is_nested = are_nested(card, other) catch e { fail unreadable(e) }
+      if is_nested { fail overlap(card, other) }
     }
   }
 }
 
+// Whether both are folders, and one is inside the other. A listing may be kept anywhere.
+fn are_nested(a: cli.File, b: cli.File) -> Bool fails io.Error {
+  is_folder(a)
+    and is_folder(b)
+    and (io.is_within(a.path(), b.path()) or io.is_within(b.path(), a.path()))
+}
+
+// Paths don't show every overlap: a disk may ignore capitals, or be mounted in two places.
+fn refuse_shared_folders(cards: [Input], other: Input) fails BadInput {
+  claim fails == any card in cards { card.shares_a_folder_with(other) }
+
+  :folder(tree) = other.contents else return
+  for card in cards {
+    if card.contents is :folder(own) and own.overlaps(tree) {
+      fail overlap(card.source, other.source)
+    }
+  }
+}
+
+spec fn Input.shares_a_folder_with(self, other: Input) -> Bool {
+  @contents is :folder(own)
+    and other.contents is :folder(tree)
+    and any folder in own.folders { tree.folders.has(folder) }
+}
+
+fn overlap(card: cli.File, other: cli.File) -> BadInput {
+  BadInput {
+    message: "{card.text()} and {other.text()} overlap, so one can't be the other's backup or rejects",
+  }
+}
+
 fn audit_cards(options: Options) -> List<report.Card> fails BadInput {
-  // A listing that can't be understood gives no card a verdict.
+  // A listing that can't be understood, or a folder that can't be read, gives no card a verdict.
   claim if succeeds {
-    read_listing never failed and refuse_self_comparison returned _
+    open_input never failed and Input.read_files never failed and refuse_self_comparison returned _
   }
 
-  // Each card's verdict is about its own listing, and the backup and the rejects that were named.
+  // Each card's verdict is about its own files, and the backup and the rejects that were named.
   claim if succeeds {
-    any read_listings(card_sources) returned cards {
-      card_sources == options.cards and any read_listing(backup_source, is_backup) returned backup {
-        is_backup
-          and backup_source == options.backup
-          and any read_listings(reject_sources) returned rejects {
-            reject_sources == options.rejects
-              and are_audits_of(result, options.cards, cards, backup, rejects)
-          }
-      }
+    any read_all(card_inputs, _) returned cards {
+      are_inputs_of(card_inputs, options.cards)
+        and any Input.read_files(backup_input, _) returned backup {
+          backup_input.source == options.backup
+            and backup_input.is_backup
+            and any read_all(reject_inputs, _) returned rejects {
+              are_inputs_of(reject_inputs, options.rejects)
+                and are_audits_of(result, options.cards, cards, backup, rejects)
+            }
+        }
     }
   }
 
   refuse_self_comparison(options)
-  cards = read_listings(options.cards)
-  backup = read_listing(options.backup_file(), is_backup: true)
-  rejects = read_listings(options.rejects)
-  audits_of(options.cards, cards, backup, rejects)
+  cards = open_all(options.cards)
+  backup = open_input(options.backup_file(), is_backup: true)
+  rejects = open_all(options.rejects)
+  refuse_shared_folders(cards, backup)
+  for input in rejects { refuse_shared_folders(cards, input) }
+
+  audits_of(
+    options.cards,
+    read_all(cards, options.checksum),
+    backup.read_files(options.checksum),
+    read_all(rejects, options.checksum),
+  )
+}
+
+fn open_all(sources: [cli.File]) -> List<Input> fails BadInput {
+  claim if succeeds { open_input never failed and are_inputs_of(result, sources) }
+  claim if succeeds {
+    every input in result {
+      any open_input(_, _) returned opened { identical(opened, input) }
+    }
+  }
+
+  sources.map(source => open_input(source, is_backup: false))
+}
+
+spec fn are_inputs_of(inputs: [Input], sources: [cli.File]) -> Bool {
+  inputs.size == sources.size
+    and every index, input in inputs { input.source == sources[index] and not input.is_backup }
+}
+
+fn read_all(inputs: [Input], algorithm: Algorithm) -> List<List<File>> fails BadInput {
+  claim if succeeds { Input.read_files never failed and result.size == inputs.size }
+  claim if succeeds {
+    every index in 0..inputs.size {
+      any Input.read_files(input, _) returned listed {
+        identical(input, inputs[index]) and listed == result[index]
+      }
+    }
+  }
+
+  inputs.map(input => input.read_files(algorithm))
 }
 
 fn audits_of(
@@ -158,8 +275,8 @@ spec fn are_audits_of(
 }
 
 fn check_cards(options: Options) -> u8 {
-  // Nothing is reported unless every listing was understood.
-  claim before report.text(_, _) { read_listing never failed }
+  // Nothing is reported unless every listing was understood, and every folder was read.
+  claim before report.text(_, _) { open_input never failed and Input.read_files never failed }
   claim if result == 2 { report.text never called }
 
   // The exit code is 0 or 1 only once the whole report is out, and 0 only if it clears every card.
@@ -185,10 +302,12 @@ fn check_cards(options: Options) -> u8 {
 fn print_listing(folder: cli.File, algorithm: Algorithm) -> u8 {
   // Nothing is printed but the listing of all that was found, and 0 means that all of it is out.
   claim before io.write_stdout(printed) {
-    any folders.walk(walked) returned tree {
-      walked == folder.path() and any folders.listing_of(top, found, used) returned text {
-        top == walked and found == tree and used == algorithm and printed == text.bytes
-      }
+    any folders.walk(walked, is_backup) returned tree {
+      walked == folder.path()
+        and not is_backup
+        and any folders.listing_of(top, found, used) returned text {
+          top == walked and identical(found, tree) and used == algorithm and printed == text.bytes
+        }
     }
   }
 

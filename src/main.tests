@@ -1,4 +1,5 @@
 // These tests run the real main on a simulated machine.
+import file_details
 import server/scenarios { CommandResult, main_host, run_command, start_command, write_file }
 import ./samples { csv_of }
 
@@ -585,6 +586,14 @@ fn with_files(contents: [(Str, Str)], scene: fn()) {
   })
 }
 
+fn link(target: Str, at: Str) {
+  main_host().edit_disk(disk => {
+    with Fs, Disk, FileInfo, FileControl = edit disk {
+      file_details.make_symlink(system.any_path(target), system.any_path(at))
+    }
+  })
+}
+
 test "--list prints a row for each file, with the chosen checksum" with scenarios {
   (option, checksum) = each(
     ("", "dcce3ead205a1495eebe159746a4dcaeaadaba6bf9186f4e6ff0d0f505e178e4"),
@@ -633,5 +642,121 @@ test "--list exits with 3 if its reader goes away" with scenarios {
     process = start_command("--list card")
     process.close_output()
     expect process.wait_for_exit(1m) == 3
+  })
+}
+
+test "a card, the backup and the rejects may be folders" with scenarios {
+  stdout = """
+    card: SAFE TO WIPE
+      2 exposures, 2 originals: 1 backed up, 1 rejected, 0 at risk
+      Backed up:
+        DCIM/100CANON/IMG_0001.CR3 -> Smith, Ann/001.CR3
+      Rejected:
+        DCIM/100CANON/IMG_0002.CR3
+
+    Can be reused: card
+    Keep for now:  none
+
+    """
+  with_files(
+    [
+      ("card/DCIM/100CANON/IMG_0001.CR3", "raw one\n"),
+      ("card/DCIM/100CANON/IMG_0001.xmp", "five stars\n"),
+      ("card/DCIM/100CANON/IMG_0002.CR3", "raw two\n"),
+      ("card/DCIM/CANONMSC/M0100.CTG", "catalog\n"),
+      ("card/.fseventsd/fseventsd-uuid", "id\n"),
+      ("card/System Volume Information/IndexerVolumeGuid", "guid\n"),
+      ("drive/Smith, Ann/001.CR3", "raw one\n"),
+      ("drive/Smith, Ann/001.xmp", "five stars\n"),
+      ("culled/.Trash/002.CR3", "raw two\n"),
+    ],
+    () => {
+      expect run_command("card --backup drive --rejects culled --pairs") == CommandResult { stdout }
+    },
+  )
+}
+
+test "a copy in the trash of the backup's folder clears no card" with scenarios {
+  stdout = """
+    card: DO NOT WIPE
+      2 exposures, 2 originals: 0 backed up, 0 rejected, 2 at risk
+      Missing originals:
+        DCIM/.fseventsd/2.CR3
+        DCIM/1.CR3
+
+    Can be reused: none
+    Keep for now:  card
+
+    """
+  with_files(
+    [
+      ("card/DCIM/1.CR3", "raw one\n"),
+      ("card/DCIM/.fseventsd/2.CR3", "raw two\n"),
+      ("drive/.Trash-1000/files/x.CR3", "raw one\n"),
+    ],
+    () => {
+      expect run_command("card --backup drive") == CommandResult { exit_code: 1, stdout }
+    },
+  )
+}
+
+test "a card's folder can't be, contain or lie inside the backup or the rejects" with scenarios {
+  card = each("volumes/EOS_DIGITAL", "./volumes/drive/../EOS_DIGITAL/", "to-card")
+  other =
+    each("./volumes/", ".", "volumes/EOS_DIGITAL", "volumes/EOS_DIGITAL/DCIM", "to-card", "to-dcim")
+  options = each("--backup", "--backup volumes/drive --rejects")
+  with_files(
+    [("volumes/EOS_DIGITAL/DCIM/1.CR3", "raw one\n"), ("volumes/drive/old.CR3", "raw two\n")],
+    () => {
+      link("volumes/EOS_DIGITAL", "to-card")
+      link("volumes/EOS_DIGITAL/DCIM", "to-dcim")
+      expect run_command("{card} {options} {other}")
+        == if other is "volumes/EOS_DIGITAL" | "to-card" {
+          refusal("{card} can't be both a card and its backup or rejects")
+        } else {
+          refusal("{card} and {other} overlap, so one can't be the other's backup or rejects")
+        }
+    },
+  )
+}
+
+test "nor can it hide in a folder that's left out, or behind other capitals" with scenarios {
+  (card, other) =
+    each(("drive/.Trash/card", "drive"), ("card", "card/.fseventsd"), ("CARD/DCIM", "card"))
+  with_files(
+    [
+      ("drive/.Trash/card/1.CR3", "raw one\n"),
+      ("card/.fseventsd/1.CR3", "raw one\n"),
+      ("card/DCIM/1.CR3", "raw one\n"),
+    ],
+    () => {
+      main_host().edit_disk(disk => { disk.ignores_case = true })
+      expect run_command("{card} --backup {other}")
+        == refusal("{card} and {other} overlap, so one can't be the other's backup or rejects")
+    },
+  )
+}
+
+test "a link to a card's file is no backup, and no rejection" with scenarios {
+  with_files([("card/DCIM/1.CR3", "raw one\n"), ("card2/a", ""), ("culled/b", "")], () => {
+    folder = each("card2", "culled")
+    link("../card/DCIM/1.CR3", "{folder}/1.CR3")
+    link("../card", "{folder}/all")
+    result = run_command("card --backup card2 --rejects culled")
+    expect result.exit_code == 1 and result.stdout.contains("Missing originals:\n    DCIM/1.CR3\n")
+  })
+}
+
+test "any folder that can't be read in full stops the run before a verdict" with scenarios {
+  path = "{each("a", "b", "drive", "culled")}/{each("1.CR3", "sub", "sub/.DS_Store")}"
+  with_files([], () => {
+    for folder in ["a", "b", "drive", "culled"] {
+      write_file("{folder}/1.CR3", "raw one\n")
+      write_file("{folder}/sub/.DS_Store", "")
+    }
+
+    expect run_command("a b --backup drive --rejects culled").exit_code == 0
+    main_host().edit_disk(disk => { disk.denied = [path] })
+    expect run_command("a b --backup drive --rejects culled") == refusal("{path}: access is denied")
   })
 }
