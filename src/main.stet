@@ -14,6 +14,7 @@ import ./folders { Tree }
 import ./listing { InvalidListing }
 import ./report
 import ./rows
+import ./terms
 
 // The command never changes or deletes a file.
 claim never uses files except [files.read]
@@ -178,6 +179,30 @@ fn overlap(card: cli.File, other: cli.File) -> BadInput {
   }
 }
 
+// A listing that was made with another algorithm could match nothing in a folder.
+fn refuse_other_checksums(inputs: [Input], algorithm: Algorithm) fails BadInput {
+  claim fails
+    == ((any input in inputs { input.contents is :folder(_) }) and any input in inputs {
+      input.contents is :listing(listed)
+        and terms.has_only_other_checksums(listed, algorithm.digit_count)
+    })
+
+  if not inputs.any(input => input.contents is :folder(_)) { return }
+  for input in inputs {
+    if input.contents is :listing(listed) and not is_comparable(listed, algorithm) {
+      fail BadInput {
+        message: "{input.source.text()} has no {algorithm.name} checksums, "
+          + "so use --checksum to say which kind it has",
+      }
+    }
+  }
+}
+
+fn is_comparable(listed: [File], algorithm: Algorithm) -> Bool {
+  listed.all(file => file.checksum is none)
+    or listed.any(file => file.checksum?.size == algorithm.digit_count)
+}
+
 fn audit_cards(options: Options) -> List<report.Card> fails BadInput {
   // A listing that can't be understood, or a folder that can't be read, gives no card a verdict.
   claim if succeeds {
@@ -205,6 +230,7 @@ fn audit_cards(options: Options) -> List<report.Card> fails BadInput {
   rejects = open_all(options.rejects)
   refuse_shared_folders(cards, backup)
   for input in rejects { refuse_shared_folders(cards, input) }
+  refuse_other_checksums(cards + [backup] + rejects, options.checksum)
 
   audits_of(
     options.cards,

@@ -1,4 +1,5 @@
 // These tests run the real main on a simulated machine.
+import codec
 import file_details
 import server/scenarios { CommandResult, main_host, run_command, start_command, write_file }
 import ./samples { csv_of }
@@ -758,5 +759,142 @@ test "any folder that can't be read in full stops the run before a verdict" with
     expect run_command("a b --backup drive --rejects culled").exit_code == 0
     main_host().edit_disk(disk => { disk.denied = [path] })
     expect run_command("a b --backup drive --rejects culled") == refusal("{path}: access is denied")
+  })
+}
+
+test "a folder's times are compared with a listing's" with scenarios {
+  stdout = """
+    card: SAVE THE EDITS FIRST (the originals are safe)
+      1 exposure, 1 original: 1 backed up, 0 rejected, 0 at risk
+      Edits newer than their backups:
+        DCIM/1.xmp -> w/x.xmp
+
+    Can be reused: none
+    Keep for now:  card
+
+    """
+  cloud_rows = """
+    path,size,checksum,modified
+    w/x.CR3,8,8d1eb5c48267d59b90e714e2f2d709b3,2020-06-21 09:00:00Z
+    w/x.xmp,11,b76d7cc41a3c9b362e87395e9121a046,2020-06-21 09:00:00Z
+
+    """
+  with_files(
+    [
+      ("card/DCIM/1.CR3", "raw one\n"),
+      ("card/DCIM/1.xmp", "five stars\n"),
+      ("cloud.csv", cloud_rows),
+    ],
+    () => {
+      expect run_command("card --backup cloud.csv --checksum md5")
+        == CommandResult { exit_code: 1, stdout }
+    },
+  )
+}
+
+test "folders are compared with a listing that has its own trash" with scenarios {
+  stdout = """
+    a: SAFE TO WIPE
+      1 exposure, 1 original: 1 backed up, 0 rejected, 0 at risk
+
+    b: DO NOT WIPE
+      3 exposures, 3 originals: 1 backed up, 0 rejected, 2 at risk
+      Missing originals:
+        .Trashes/501/2.ARW
+        DCIM/1.ARW
+
+    Can be reused: a
+    Keep for now:  b
+
+    """
+  cloud_rows = """
+    path,size,checksum
+    .Trash the dress/x.ARW,8,1a20a223169d48eee180426751bf05dd9478d1fa
+    E\\$Recycle.Bin\\S-1\\$R01.ARW,8,b8c01f2e4b53265a77722c5f15001f2af8d445f6
+    w/vows.MP4,9,276064b8f96839e96c3f80173fb44cd15674a681
+
+    """
+  with_files(
+    [
+      ("a/DCIM/1.ARW", "raw one\n"),
+      ("b/DCIM/1.ARW", "raw two\n"),
+      ("b/.Trashes/501/2.ARW", "raw six\n"),
+      ("b/PRIVATE/M4ROOT/CLIP/C0001.MP4", "the vows\n"),
+      ("cloud.csv", cloud_rows),
+    ],
+    () => {
+      expect run_command("a b --backup cloud.csv --checksum sha1")
+        == CommandResult { exit_code: 1, stdout }
+    },
+  )
+}
+
+test "a truncated upload in a folder is paired by the details that survive" with scenarios {
+  stdout = """
+    card.csv: DO NOT WIPE
+      2 exposures, 2 originals: 0 backed up, 0 rejected, 2 at risk
+      Missing originals:
+        DSC_0002.NEF
+      Truncated uploads:
+        DSC_0001.NEF -> smith/001.NEF (256 of 50,000,000 bytes)
+
+    Can be reused: none
+    Keep for now:  card.csv
+
+    """
+  card_rows = """
+    path,size,checksum,camera,captured
+    DSC_0001.NEF,50000000,a7937b64b8caa58f03721bb6bacf5c78cb235febe0e70b1b84cd99541461a08e,3001234,2026-06-20 14:30:05.25
+    DSC_0002.NEF,50000000,16367aacb67a4a017c8da8ab95682ccb390863780f7114dda0a0e0c55644c7c4,3009999,2026-06-20 14:30:05.25
+
+    """
+  upload = try codec.from_hex(
+    "4d4d002a000000080002011000020000000a000000c287690004000000010000"
+      + "00260000000000040100000400000001000000c29003000200000014000000e2"
+      + "9291000200000003323500c2a431000200000008000000600000000000000000"
+      + "3330303132333400000000000000000000000000000000000000000000000000"
+      + "0000000000000000000000000000000000000000000000000000000000000000"
+      + "0000000000000000000000000000000000000000000000000000000000000000"
+      + "00004e494b4f4e205a2038000000000000000000000000000000000000000000"
+      + "0000323032363a30363a32302031343a33303a30350000000000000000000000"
+  )
+  with_files([("card.csv", card_rows)], () => {
+    write_file("drive/smith/001.NEF", upload)
+    expect run_command("card.csv --backup drive") == CommandResult { exit_code: 1, stdout }
+  })
+}
+
+test "with a folder, a listing that has only another kind of checksum is refused" with scenarios {
+  arguments = each(
+    "card --backup cloud.csv",
+    "cloud.csv --backup card",
+    "card --backup drive --rejects cloud.csv",
+    "cloud.csv --backup none.csv --rejects card",
+  )
+  with_files(
+    [
+      ("card/DCIM/1.CR3", "raw one\n"),
+      ("drive/old.CR3", "raw two\n"),
+      ("cloud.csv", "path,size,checksum\nw/x.CR3,8,1a20a223169d48eee180426751bf05dd9478d1fa\n"),
+      ("none.csv", "path,size,checksum\n"),
+    ],
+    () => {
+      expect run_command(arguments)
+        == refusal("cloud.csv has no sha256 checksums, so use --checksum to say which kind it has")
+      expect run_command("{arguments} --checksum sha1").exit_code == 0
+    },
+  )
+}
+
+test "only known checksums outside the backup's trash say which kind a listing has" with scenarios {
+  md5 = "8d1eb5c48267d59b90e714e2f2d709b3"
+  (cloud_rows, exit_code): (List<Text>, u8) = each(
+    (["a 8 -", "b 8 0000", "c 8 {samples.empty_checksums[1]}", ".Trash/d 8 ab"], 1),
+    (["a 8 ab", "b 8 {md5}"], 0),
+    (["a 8 ab", "b 8 {"0".repeat(32)}", "c 8 {samples.empty_checksums[0]}", ".Trash/d 8 {md5}"], 2),
+  )
+  with_files([("card/1.CR3", "raw one\n")], () => {
+    write_file("cloud", csv_of(cloud_rows.map(row => row[..])))
+    expect run_command("card --backup cloud --checksum md5").exit_code == exit_code
   })
 }

@@ -48,6 +48,13 @@ pub spec fn is_void(checksum: Text?, size: Int) -> Bool {
       or checksum == "e3b0c44298fc1c149afbf4c8996fb92427ae41e4649b934ca495991b7852b855")
 }
 
+// Whether a listing has known checksums, but none with this many digits.
+pub spec fn has_only_other_checksums(listed: [File], digit_count: Int) -> Bool {
+  (any file in listed { file.checksum is not none }) and every file in listed {
+    if file.checksum is some(digits) { digits.size != digit_count }
+  }
+}
+
 // Whether any folder on the way to the file is a trash folder.
 pub spec fn is_in_trash(path: [u8]) -> Bool {
   opaque
