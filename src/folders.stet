@@ -33,7 +33,8 @@ pub fn walk(folder: Path, is_backup: Bool = false) -> Tree fails io.Error {
       kind = stat_of(top, name).kind
       if is_left_out(name, kind, is_backup) { continue }
 
-      path = system.raw_name_bytes(name).into_text() else fail top.error(name, :not_utf8)
+      path =
+        system.raw_name_bytes(name).into_text() else fail top.error("{name} (its name)", :not_utf8)
       if kind is :folder { waiting.push(name) } else { found.push(Found { name, path }) }
     }
   }

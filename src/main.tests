@@ -2,6 +2,7 @@
 import codec
 import file_details
 import server/scenarios { CommandResult, main_host, run_command, start_command, write_file }
+import ./photos
 import ./samples { csv_of }
 
 // The two cameras have both reached file number 1, in the same second.
@@ -897,4 +898,66 @@ test "only known checksums outside the backup's trash say which kind a listing h
     write_file("cloud", csv_of(cloud_rows.map(row => row[..])))
     expect run_command("card --backup cloud --checksum md5").exit_code == exit_code
   })
+}
+
+const folder_names: [Str; 6] = ["", "DCIM/", "dcim/a, \"b\"/", ".Trash/", ".fseventsd/", " x\\"]
+const file_names: [Str; 7] = ["1.CR3", "1.JPG", "1.xmp", "2.CR3", "é\r\n.NEF", "1.CR3 ", "-"]
+
+type Place = card | drive | culled
+type Damage = whole | truncated | changed | empty
+
+data Stored {
+  place: Place,
+  folder: u8,
+  name: u8,
+  frame: Number,
+  format: photos.Format,
+  damage: Damage,
+}
+
+fn Stored.path(self) -> Text {
+  "{@place.name}/{folder_names[@folder % folder_names.size]}{file_names[@name % file_names.size]}"
+}
+
+fn Stored.contents(self) -> List<u8> {
+  photo = photos.sample(@format).replace("30:05", "30:0{@frame}")
+  match @damage {
+    :whole => photo + "end".bytes
+    :truncated => photo
+    :changed => photo + "END".bytes
+    :empty => []
+  }
+}
+
+test "a folder is judged as its listing would be, in any mix" (
+  stored: List<Stored>,
+  is_listed: [Bool; 3],
+  algorithm: Algorithm,
+) with scenarios {
+  with_files([("card/.DS_Store", ""), ("drive/.DS_Store", ""), ("culled/.DS_Store", "")], () => {
+    for file in stored { write_file(file.path(), file.contents()) }
+
+    option = "--checksum {algorithm.name}"
+    for place in Place.all {
+      listed = run_command("--list {place.name} {option}")
+      expect listed.exit_code == 0
+      write_file("{place.name}.csv", listed.stdout)
+    }
+
+    names = Place.all.map(place => place.name + if is_listed[Int(place)] { ".csv" } else { "" })
+    mixed = run_command("{names[0]} --backup {names[1]} --rejects {names[2]} --pairs {option}")
+    expected = run_command("card.csv --backup drive.csv --rejects culled.csv --pairs")
+    expect mixed.exit_code == expected.exit_code
+    expect mixed.stdout.replace(".csv", "") == expected.stdout.replace(".csv", "")
+  })
+}
+
+test "a folder is refused if its listing would be" with scenarios {
+  with_files(
+    [("card/1.CR3", "raw one\n"), ("card/1.CR3 ", "raw two\n"), ("drive/x.CR3", "raw one\n")],
+    () => {
+      expect run_command("card --backup drive")
+        == refusal("card: line 3 of its listing: 1.CR3 is already listed on line 2")
+    },
+  )
 }
