@@ -52,7 +52,9 @@ data BadInput { message: Text }
 fn unreadable(e: io.Error) -> BadInput { BadInput { message: e.unquoted() } }
 
 // A folder's files are read last, since that can take hours and a refusal shouldn't wait for it.
-data Input { source: cli.File, is_backup: Bool, contents: Contents }
+type Input { source: cli.File, is_backup: Bool, contents: Contents }
+  claim if @is_backup and @contents is :listing(listed) { terms.has_no_trash(listed) }
+
 type Contents = listing(List<File>) | folder(Tree)
 
 fn is_folder(source: cli.File) -> Bool fails io.Error { io.stat(source.path())?.kind == :folder }
@@ -89,6 +91,7 @@ fn read_contents(source: cli.File, is_backup: Bool) -> Contents {
 
 // A folder is judged by the very text that --list prints.
 fn Input.read_files(self, algorithm: Algorithm) -> List<File> fails BadInput {
+  claim if succeeds and @is_backup { terms.has_no_trash(result) }
   claim if succeeds {
     match @contents {
       :listing(listed) => result == listed
@@ -209,35 +212,80 @@ fn audit_cards(options: Options) -> List<report.Card> fails BadInput {
     open_input never failed and Input.read_files never failed and refuse_self_comparison returned _
   }
 
-  // Each card's verdict is about its own files, and the backup and the rejects that were named.
+  // The verdicts are about the cards, the backup and the rejects that were named.
   claim if succeeds {
-    any read_all(card_inputs, _) returned cards {
-      are_inputs_of(card_inputs, options.cards)
-        and any Input.read_files(backup_input, _) returned backup {
-          backup_input.source == options.backup
-            and backup_input.is_backup
-            and any read_all(reject_inputs, _) returned rejects {
-              are_inputs_of(reject_inputs, options.rejects)
-                and are_audits_of(result, options.cards, cards, backup, rejects)
-            }
-        }
+    any open_inputs(asked) returned opened {
+      asked == options and any audit_inputs(inputs, algorithm) returned audits {
+        identical(inputs, opened) and algorithm == options.checksum and audits == result
+      }
     }
   }
 
   refuse_self_comparison(options)
+  audit_inputs(open_inputs(options), options.checksum)
+}
+
+data Inputs { cards: List<Input>, backup: Input, rejects: List<Input> }
+
+fn open_inputs(options: Options) -> Inputs fails BadInput {
+  claim if succeeds {
+    open_input never failed
+      and are_inputs_of(result.cards, options.cards)
+      and are_inputs_of(result.rejects, options.rejects)
+      and result.backup.source == options.backup
+      and result.backup.is_backup
+  }
+
+  claim if succeeds {
+    every input in result.cards + [result.backup] + result.rejects {
+      any open_input(_, _) returned opened { identical(opened, input) }
+    }
+  }
+
+  // No card shares a folder with the backup or the rejects.
+  claim if succeeds {
+    every other in [result.backup] + result.rejects {
+      every card in result.cards { not card.shares_a_folder_with(other) }
+    }
+  }
+
   cards = open_all(options.cards)
   backup = open_input(options.backup_file(), is_backup: true)
   rejects = open_all(options.rejects)
   refuse_shared_folders(cards, backup)
   for input in rejects { refuse_shared_folders(cards, input) }
   refuse_other_checksums(cards + [backup] + rejects, options.checksum)
+  Inputs { cards, backup, rejects }
+}
 
-  audits_of(
-    options.cards,
-    read_all(cards, options.checksum),
-    backup.read_files(options.checksum),
-    read_all(rejects, options.checksum),
-  )
+fn audit_inputs(inputs: Inputs, algorithm: Algorithm) -> List<report.Card> fails BadInput {
+  proved require inputs.backup.is_backup
+  claim if succeeds { Input.read_files never failed }
+
+  // Each card's verdict is about its own files, and those of the backup and the rejects.
+  claim if succeeds {
+    any read_all(card_inputs, _) returned cards {
+      identical(card_inputs, inputs.cards)
+        and any Input.read_files(backup_input, _) returned backup {
+          identical(backup_input, inputs.backup)
+            and any read_all(reject_inputs, _) returned rejects {
+              identical(reject_inputs, inputs.rejects)
+                and are_audits_of(
+                  result,
+                  inputs.cards.map(card => card.source),
+                  cards,
+                  backup,
+                  rejects,
+                )
+            }
+        }
+    }
+  }
+
+  cards = read_all(inputs.cards, algorithm)
+  backup = inputs.backup.read_files(algorithm)
+  rejects = read_all(inputs.rejects, algorithm)
+  audits_of(inputs.cards.map(card => card.source), cards, backup, rejects)
 }
 
 fn open_all(sources: [cli.File]) -> List<Input> fails BadInput {
@@ -276,6 +324,9 @@ fn audits_of(
   rejects: [List<File>],
 ) -> List<report.Card> {
   require sources.size == cards.size
+
+  // No card is judged by a copy in the backup's trash.
+  proved require terms.has_no_trash(backup)
   claim are_audits_of(result, sources, cards, old backup, rejects)
 
   evidence = Evidence.new(backup, rejects, cards.flat_map(card => card))

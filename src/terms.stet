@@ -58,8 +58,19 @@ pub spec fn has_only_other_checksums(listed: [File], digit_count: Int) -> Bool {
 // Whether any folder on the way to the file is a trash folder.
 pub spec fn is_in_trash(path: [u8]) -> Bool {
   opaque
-  (folders, some(_)) = path.lower_ascii().replace("\\", "/").cut_last('/') else return false
-  folders.split('/').any(name => names_trash(name))
+  any end in 0..path.size {
+    any start in 0..=end {
+      is_folder_at(path, start, end) and names_trash(path[start..end].lower_ascii())
+    }
+  }
+}
+
+// Whether that part of the path is a whole name, with a slash of either kind after it.
+pub spec fn is_folder_at(path: [u8], start: Int, end: Int) -> Bool {
+  0 <= start <= end < path.size
+    and (start == 0 or path[start - 1] is '/' | '\\')
+    and path[end] is '/' | '\\'
+    and every at in start..end { path[at] is not '/' | '\\' }
 }
 
 pub spec fn has_no_trash(listed: [File]) -> Bool {

@@ -1,21 +1,35 @@
 // Knows the folders in which systems keep deleted files. A copy there is no backup.
-import ./files
 import ./terms
 
 // Whether the path leads through a trash folder. One that ends in a slash is a folder's own.
 pub fn holds(path: Str) -> Bool {
   claim result == terms.is_in_trash(path)
 
-  (folders, some(_)) = files.normalized(path).cut_last('/') else return false
-  folders.split('/').any(is_trash_name)
+  var start = 0
+  for end, byte in path.bytes {
+    invariant 0 <= start <= end and (start == 0 or path.bytes[start - 1] is '/' | '\\')
+    invariant every at in start..end { path.bytes[at] is not '/' | '\\' }
+    invariant every earlier in 0..end {
+      every first in 0..=earlier {
+        not (terms.is_folder_at(path, first, earlier)
+          and terms.names_trash(path.bytes[first..earlier].lower_ascii()))
+      }
+    }
+
+    if byte is not '/' | '\\' { continue }
+    if is_trash_name(path.bytes[start..end].lower_ascii()) { return true }
+    start = end + 1
+  }
+
+  false
 }
 
-fn is_trash_name(name: Str) -> Bool {
+fn is_trash_name(name: [u8]) -> Bool {
   claim result == terms.names_trash(name)
 
   if name.strip_prefix(".trash-") is some(user) {
-    return user != "" and user.bytes.all(byte => byte.is_digit())
+    return user != "" and user.all(byte => byte.is_digit())
   }
 
-  name is ".trash" | ".trashes" | "$recycle.bin"
+  name == ".trash" or name == ".trashes" or name == "$recycle.bin"
 }
