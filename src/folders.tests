@@ -117,3 +117,19 @@ expect utc_text(FileTime.from_nanos(-1)) == "1969-12-31 23:59:59Z"
 expect utc_text(FileTime.from_seconds(253_402_300_799)) == "9999-12-31 23:59:59Z"
 expect utc_text(FileTime.from_seconds(253_402_300_800)) is none
 expect utc_text(FileTime.from_seconds(Int.min_value())) is none
+
+test "however the disk fails, the listing is whole or there's none" {
+  write("a/1.CR3", photos.sample(:cr3))
+  write("b/2.JPG", photos.sample(:jpeg))
+  whole = listing()
+  simulate(() => {
+    text = listing() catch _ { return }
+    expect text == whole
+  })
+}
+
+test "a read that fails is refused, and isn't taken for the file's end or for damaged EXIF" {
+  write("a", photos.sample(:jpeg))
+  Disk.read_at.answer_next(:failed(:other))
+  expect listing() fails io.Error { reason: :other, .. }
+}

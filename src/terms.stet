@@ -1,4 +1,5 @@
 // The spec's terms, for claims. They share nothing with the code that's judged by them.
+import system { FileKind }
 import ./files { File, Kind }
 
 // A path in lower case, with forward slashes.
@@ -71,6 +72,15 @@ pub spec fn is_folder_at(path: [u8], start: Int, end: Int) -> Bool {
     and (start == 0 or path[start - 1] is '/' | '\\')
     and path[end] is '/' | '\\'
     and every at in start..end { path[at] is not '/' | '\\' }
+}
+
+// Whether something with this path below a folder needn't be read.
+pub spec fn is_left_out(path: [u8], kind: FileKind, is_backup: Bool) -> Bool {
+  if kind is not :folder { return kind is not :file | :unknown }
+  path == ".fseventsd"
+    or path == ".Spotlight-V100"
+    or path == "System Volume Information"
+    or (is_backup and is_in_trash(path + "/"))
 }
 
 pub spec fn has_no_trash(listed: [File]) -> Bool {
