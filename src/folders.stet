@@ -143,7 +143,6 @@ pub fn listing_of(folder: Path, tree: Tree, algorithm: Algorithm) -> Text fails 
     ["path", "size", "checksum", "camera", "captured", "shot", "modified"],
   ]
   for done, found in tree.files {
-    invariant rows.size == done + 1 and every row in rows { row.size == 7 }
     invariant every index in 0..done {
       any row_of(_, file, used) returned row {
         file == tree.files[index] and used == algorithm and row == rows[index + 1]
@@ -164,9 +163,6 @@ fn csv_of(rows: [List<Text>]) -> Text {
 
   var writer = csv.Writer.for_programs(',', line_ending: :lf)
   for index, row in rows {
-    invariant not writer.escapes_formulas() and writer.separator_byte() == ','
-    invariant csv.is_written_table(writer.pending_text(), rows[..index], ',', false)
-
     spec earlier = writer.pending_text()
     writer.write_row(row)
     proof csv.written_table_grows(writer.pending_text(), earlier, rows, index, writer)

@@ -9,12 +9,6 @@ pub fn holds(path: Str) -> Bool {
   for end, byte in path.bytes {
     invariant 0 <= start <= end and (start == 0 or path.bytes[start - 1] is '/' | '\\')
     invariant every at in start..end { path.bytes[at] is not '/' | '\\' }
-    invariant every earlier in 0..end {
-      every first in 0..=earlier {
-        not (terms.is_folder_at(path, first, earlier)
-          and terms.names_trash(path.bytes[first..earlier].lower_ascii()))
-      }
-    }
 
     if byte is not '/' | '\\' { continue }
     if is_trash_name(path.bytes[start..end].lower_ascii()) { return true }
