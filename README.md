@@ -1,9 +1,19 @@
 # Safe to Wipe the Card
 
-`safe-to-wipe` pairs the listings of your memory cards with a listing of your backup, through
-renames and culling, and says which cards can be reused. It only reads listings, and changes nothing.
+`safe-to-wipe` pairs the files on your memory cards with those in your backup, through renames and
+culling, and says which cards can be reused. It only reads, and changes nothing.
 
     stet build -o tmp/safe-to-wipe
+    tmp/safe-to-wipe /Volumes/EOS_DIGITAL --backup /Volumes/Drive --rejects ~/culled
+
+Give as many cards as you like. Before you delete your rejects or take a drive offsite, keep its
+listing. A card, the backup or the rejects may be a folder or a listing, in any mix.
+
+    tmp/safe-to-wipe --list /Volumes/Drive > drive.csv
+    tmp/safe-to-wipe /Volumes/EOS_DIGITAL --backup drive.csv
+
+To see a report, try the listings in example/:
+
     cd example
     ../tmp/safe-to-wipe card-a.csv card-b.csv --backup backup.csv --rejects rejects.csv
 
@@ -27,8 +37,31 @@ prints
 A third verdict, `SAVE THE EDITS FIRST`, means that the originals are safe but an editing file would
 be lost. `--pairs` also shows what each original was renamed to, and which were rejected.
 
-The exit code is 0 if every card can be wiped, 1 if any can't, 2 for a bad listing or command line,
-and 3 if the report couldn't be written.
+The exit code is 0 if every card can be wiped, 1 if any can't, 2 for a refused folder, listing or
+command line, and 3 if the report couldn't be written. `--list` exits with 0, 2 or 3.
+
+## Folders
+A folder is judged as the listing that `--list` prints for it. Every file at any depth is read to
+its end, hidden or not.
+
+- **Give the card's top folder,** and not just `DCIM`. Videos are often kept elsewhere, and whatever
+  is outside the folder isn't checked.
+- **Keep files' times when you copy them,** as with `cp -p` or `rsync -t`. Otherwise a copy has the
+  time when it was made, and an old edit in the backup can pass for a later one.
+- **Only JPEG, CR3, RAF and TIFF-based files (CR2, NEF, ARW, DNG) have capture details.** They're
+  known by their contents. `camera` is the body's serial number, or else its model. Others, such as
+  HEIC, ORF, RW2 and videos, are paired by size and checksum alone, so a HEIC is never a preview.
+- **`--checksum`** chooses `md5`, `sha1` or `sha256` (the default) for every folder. Choose the one
+  that your listings have. With a folder, a listing that has only another kind is refused.
+- **Left out** are symbolic links, pipes, sockets and devices. So are folders named `.fseventsd`,
+  `.Spotlight-V100` or `System Volume Information` at the top.
+- **The backup's trash is no backup,** in a folder or a listing. That's all that is below `.Trash`,
+  `.Trashes`, `.Trash-` plus digits, or `$RECYCLE.BIN`, at any depth and in any case. On a card,
+  among the rejects and for `--list`, those are ordinary folders.
+- **The run is refused** if a file or folder can't be read, a name isn't UTF-8, or a file changes
+  size as it's read. So is a card's folder that is, contains or lies inside a backup or rejects
+  folder. A listing doesn't say where it came from, so don't list a card along with its backup, or
+  check a card's listing against a folder that has the card in it.
 
 ## Listings
 Cards, the backup and the rejects are all listed the same way: as CSV in UTF-8, with a header and a
@@ -72,10 +105,16 @@ row for each file. Other columns are ignored, and a blank or `-` means unknown.
 NOTES.md has the finer rules.
 
 ## What's proved and what's tested
-Proved, for any listings:
-- **Reading.** A listing that's accepted gives one file for each row, with that row's path, size,
-  whole checksum, capture details and time. A file's kind is the one that its name calls for.
-  The checksum of no bytes is set aside as unknown exactly when the file isn't empty.
+Proved, for any folders and listings:
+- **Reading.** A listing that's accepted gives one file for each row outside the backup's trash,
+  with that row's path, size, whole checksum, capture details and time. A file's kind is the one
+  that its name calls for. The checksum of no bytes is set aside as unknown exactly when the file
+  isn't empty.
+- **Folders.** Every name that the system gives in a folder, at any depth, is entered, has a row or
+  is of a kind that's left out. A row's size and checksum are of all the bytes in the file, if that
+  doesn't change meanwhile. A folder is judged by the rows of that listing, and `--list` prints all
+  of it or doesn't exit with 0.
+- **Trash.** No file whose listed path is in the trash is among those that count as the backup.
 - **Originals.** A card is held for its originals exactly when one has no file of the same size and
   checksum in the backup or among the rejects, and the audit names each one. For a raw file, a JPEG
   or another picture never counts. A preview is such an original exactly when its raw files are all
@@ -99,27 +138,35 @@ Proved, for any listings:
 - **The report** has each card's verdict, and a line that starts with the path of each original and
   edit at risk.
 - **The command** judges each card by its own listing, and by the backup and rejects that you named.
-  It makes no report if a listing is refused, or if a card's own file is given as its backup or
-  rejects. Apart from `--help`, it exits with 0 only after printing a whole report that clears
-  every card. It never changes or deletes a file.
+  It makes no report if a listing is refused, a folder's files couldn't be found or read, or a
+  card's own listing or folder is given as its backup or rejects. Apart from `--help` and `--list`,
+  it exits with 0 only after printing a whole report that clears every card. It never changes or
+  deletes a file.
 
 Where the proofs stop:
 - They don't say that a run finishes, or has enough memory.
 - They take the extensions and the checksums of no bytes in src/terms.stet as right. Those are a
   second copy of the code's, so a slip in either is caught, but one that's in both isn't.
-- They rely on Stet's own libraries for CSV, times, files and the command line.
+- They rely on Stet's own libraries for CSV, times, checksums, files and the command line.
 
 Only tested:
 - That a good listing is accepted, and what's said about a bad one.
-- Reading the options.
+- Reading the options, and the refusal that mentions `--checksum`.
+- That a card's folder which contains or lies inside the backup or the rejects is refused, and that
+  links aren't followed.
+- A folder's paths, their order, its files' times, and that the chosen algorithm is the one used.
+- Capture details. Those tests use small files that are built to each format's layout, and then cut
+  off or damaged at every byte. None came from a real camera.
 - The hints about a missing original, and the list of truncated previews.
 - The rest of the report: its headings, counts and details, the names in its last two lines, and
   the step that joins its lines and replaces control characters.
 
 The tests include generated weddings whose truth is known, and a backup of 270,000 files. By hand, a
-backup of 2.7 million files took about 10 seconds and 2.2 GB.
+backup of 2.7 million files took about 10 seconds and 2.2 GB, and a folder of 300,000 small files
+4 seconds and 300 MB. An 8 GiB video took 14 MB, and 7 seconds (19 with MD5) with no wait for a
+disk. slow/video.sh lists a video of over 4 GiB.
 
-Enforced as it runs: it can read only the files on its command line.
+Enforced as it runs: it can read only the files and folders on its command line.
 
 The claims' terms are in src/terms.stet, src/edit_terms.stet, src/upload_terms.stet and
 src/rows.stet.
