@@ -147,7 +147,7 @@ Where the proofs stop:
 - They don't say that a run finishes, or has enough memory.
 - They take the extensions and the checksums of no bytes in src/terms.stet as right. Those are a
   second copy of the code's, so a slip in either is caught, but one that's in both isn't.
-- They rely on Stet's own libraries for CSV, times, checksums, files and the command line.
+- They rely on Stet's own libraries for CSV, times, SHA-256, files and the command line.
 
 Only tested:
 - That a good listing is accepted, and what's said about a bad one.
@@ -155,6 +155,7 @@ Only tested:
 - That a card's folder which contains or lies inside the backup or the rejects is refused, and that
   links aren't followed.
 - A folder's paths, their order, its files' times, and that the chosen algorithm is the one used.
+- MD5 and SHA-1 themselves, which are compared with other programs' answers.
 - Capture details. Those tests use small files that are built to each format's layout, and then cut
   off or damaged at every byte. None came from a real camera.
 - The hints about a missing original, and the list of truncated previews.
@@ -163,8 +164,8 @@ Only tested:
 
 The tests include generated weddings whose truth is known, and a backup of 270,000 files. By hand, a
 backup of 2.7 million files took about 10 seconds and 2.2 GB, and a folder of 300,000 small files
-4 seconds and 300 MB. An 8 GiB video took 14 MB, and 7 seconds (19 with MD5) with no wait for a
-disk. slow/video.sh lists a video of over 4 GiB.
+4 seconds and 300 MB. An 8 GiB video took 14 MB, and 7 seconds (about 20 with MD5 or SHA-1)
+with no wait for a disk. slow/video.sh lists a video of over 4 GiB.
 
 Enforced as it runs: it can read only the files and folders on its command line.
 

@@ -1,7 +1,7 @@
 // Works out a file's checksum a piece at a time.
 import codec
-import hashes { Md5, Sha1 }
 import sha256 { Sha256 }
+import ./old_hashes
 
 pub table Algorithm | digit_count: Int {
   md5               | 32
@@ -9,7 +9,7 @@ pub table Algorithm | digit_count: Int {
   sha256            | 64
 }
 
-type State = md5(Md5) | sha1(Sha1) | sha256(Sha256)
+type State = older(old_hashes.Hash) | sha256(Sha256)
 
 // `added` is all that the checksum is of, so that a claim can say that no byte was missed.
 pub type Checksum { state: State, pub readonly added: ProofOnly<List<u8>> }
@@ -18,8 +18,8 @@ pub fn Checksum.new(algorithm: Algorithm) -> Checksum {
   claim result.added.is_empty()
 
   state: State = match algorithm {
-    :md5 => :md5(Md5.new())
-    :sha1 => :sha1(Sha1.new())
+    :md5 => :older(old_hashes.Hash.new(:md5))
+    :sha1 => :older(old_hashes.Hash.new(:sha1))
     :sha256 => :sha256(Sha256.new())
   }
 
@@ -30,8 +30,7 @@ pub fn Checksum.add(edit self, piece: [u8]) {
   claim @added == old @added + piece
 
   match edit @state {
-    :md5(hash) => hash.add(piece)
-    :sha1(hash) => hash.add(piece)
+    :older(hash) => hash.add(piece)
     :sha256(hash) => hash.add(piece)
   }
 
@@ -40,8 +39,7 @@ pub fn Checksum.add(edit self, piece: [u8]) {
 
 pub fn Checksum.hex(self) -> Text {
   match @state {
-    :md5(hash) => codec.hex(hash.digest())
-    :sha1(hash) => codec.hex(hash.digest())
+    :older(hash) => codec.hex(hash.digest())
     :sha256(hash) => codec.hex(hash.digest())
   }
 }

@@ -16,3 +16,20 @@ test "it doesn't matter where the pieces end" (algorithm: Algorithm, pieces: Lis
   whole = hex_of(algorithm, [pieces.flat_map(piece => piece)])
   expect hex_of(algorithm, pieces) == whole and whole.size == algorithm.digit_count
 }
+
+// The expected values are from Python's hashlib.
+test "every size up to three blocks is padded rightly" {
+  message = List.filled_by(200, index => u8.wrap(index * 7))
+  summaries = Algorithm.all.map(algorithm => {
+    hex_of(
+      algorithm,
+      List.filled_by(200, size => hex_of(algorithm, [copy message[..size]]).into_bytes()),
+    )
+  })
+
+  expect summaries == [
+    "1736b409b36391b34d692fdce6b0cc0b",
+    "a0ad81624bb7a3533b28be19562ec6785cedd70f",
+    "ca07a79e06ea4c825585cbbf34308733cb36356746a5eec888d7f813ec003999",
+  ]
+}
