@@ -1,11 +1,11 @@
 # Notes
 
 ## Open questions about the spec
-- **Should `camera` be blank when the serial number is cut off or damaged, but the model survives?**
-  It's the model. Such an upload then seems to be another camera's, so its original is reported as
-  missing, and not as truncated.
-- **Should a bad row in the backup's trash stop the run?** It doesn't, since the trash is absent
-  "even if it's unreadable". A row that isn't valid CSV still does, as its path can't be trusted.
+- **Should videos below a card's `PRIVATE` really need no backup?** The ticket calls every file there
+  housekeeping, but Sony records its videos there, as in `PRIVATE/M4ROOT/CLIP/C0001.MP4`. Rules 1
+  and 5 outrank that, so videos, sound, photos and editing files are still judged.
+- **Should Sony's proxy videos, in `PRIVATE/M4ROOT/SUB`, need a backup?** They do, like any video,
+  since one may be all that's left of its clip. Reject them to let them go.
 
 ## Rules that must always hold
 1. I'm never told to wipe a card that holds an original which I haven't rejected, and which has no
@@ -28,6 +28,8 @@
 11. A card's own file never passes for its backup or its rejection through a symbolic link or
     overlapping folders.
 12. A copy in the backup's trash never clears a card.
+13. A Sony card is never held just because the camera's index files have no backup.
+14. Sony's housekeeping changes no answer in a run whose cards have neither `AVF_INFO` nor `PRIVATE`.
 
 ## Other rules
 - An original is anything that isn't known to be a preview, an editing file or housekeeping. That
@@ -39,6 +41,9 @@
 - A card listing that's cut off after a whole row is judged by the rows that are there.
 - Housekeeping is `*.CTG`, `*.DSC`, `._*`, `.DS_Store` and `Thumbs.db`. It needs no backup.
   src/files.stet lists the extensions of raw files, pictures and editing files.
+- On a card, a file whose listed path begins with `AVF_INFO/` or `PRIVATE/` is housekeeping too,
+  unless it may be my own work, as README.md sets out. src/sony.stet lists the extensions. Its row
+  still has to be valid, and its checksum still says which kind the listing has.
 - Files are grouped and paired without regard to ASCII case or the kind of slash in their names.
 - A picture is a preview only beside a raw file that isn't empty, with the same folder, name and
   capture details. A preview needs no backup, even if it was retouched on the card.
@@ -94,8 +99,10 @@
   in any folder, or no other edit on that card has those bytes, even one that's backed up.
 - An edit among the rejects belongs only to an image in the same listing, since file numbers repeat.
 - A time with a zone is never compared with one that has none.
-- One bad row, or a path that's listed twice, stops the run with no verdicts, unless it's in the
-  backup's trash. So does giving the same file as a card and as the backup or the rejects.
+- One bad row, or a path that's listed twice, stops the run with no verdicts. So does giving the
+  same file as a card and as the backup or the rejects.
+- A bad or repeated row in the backup's trash doesn't stop the run. One that isn't valid CSV still
+  does, as its path can't be trusted.
 - Two rows whose paths differ only in case or slashes are two files, since a backup can hold both.
 - Control characters in a name are shown as U+FFFD.
 - Only the listed path says what's trash, and not where the backup's folder itself lies. A trash
@@ -110,3 +117,5 @@
 - An EXIF value is damaged if it isn't printable UTF-8, or is longer than the 65,535 bytes that a
   JPEG could hold. A time has to be a real one, and a fraction that isn't all digits is dropped.
 - A detail that isn't in the EXIF directory is taken from the file's main one, where DNG may put it.
+- If the serial number is cut off or damaged, but the model survives, `camera` is the model. Such an
+  upload seems to be another camera's, so its original is reported as missing, and not as truncated.
