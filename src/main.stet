@@ -14,6 +14,7 @@ import ./folders { Tree }
 import ./listing { InvalidListing }
 import ./report
 import ./rows
+import ./sony
 import ./terms
 
 // The command never changes or deletes a file.
@@ -329,10 +330,11 @@ fn audits_of(
   proved require terms.has_no_trash(backup)
   claim are_audits_of(result, sources, cards, old backup, rejects)
 
+  // Housekeeping counts here, so that a thumbnail's backup isn't taken for a photo's bad upload.
   evidence = Evidence.new(backup, rejects, cards.flat_map(card => card))
   List.filled_by(cards.size, index => report.Card {
     name: sources[index].text(),
-    audit: evidence.audit(cards[index]),
+    audit: evidence.audit(sony.without_housekeeping(cards[index])),
   })
 }
 
