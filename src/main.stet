@@ -330,6 +330,16 @@ fn audits_of(
   proved require terms.has_no_trash(backup)
   claim are_audits_of(result, sources, cards, old backup, rejects)
 
+  // Wiping a card that's cleared loses no raw file or video, whichever folder it's in.
+  claim every index, checked in result {
+    every file in cards[index] {
+      if checked.audit.verdict is :safe and (file.kind is :raw or terms.is_media(file)) {
+        terms.has_match(file, old backup)
+          or terms.has_match(file, rejects.flat_map(listed => listed))
+      }
+    }
+  }
+
   // Housekeeping counts here, so that a thumbnail's backup isn't taken for a photo's bad upload.
   evidence = Evidence.new(backup, rejects, cards.flat_map(card => card))
   List.filled_by(cards.size, index => report.Card {
@@ -348,8 +358,9 @@ spec fn are_audits_of(
   opaque
   card_files = cards.flat_map(card => card)
   audits.size == sources.size == cards.size and every index, checked in audits {
+    card = terms.judged_files(cards[index])
     checked.name == sources[index].text()
-      and checked.audit.is_true_to(Listings { card: cards[index], card_files, backup, rejects })
+      and checked.audit.is_true_to(Listings { card, card_files, backup, rejects })
   }
 }
 

@@ -1,13 +1,29 @@
 // Knows the indexes, databases and thumbnails that a Sony camera keeps on its card.
 // This is only for cards: in the backup and the rejects, the same folders are ordinary ones.
 import ./files { File }
+import ./terms
 
 pub fn without_housekeeping(card: [File]) -> List<File> {
+  claim result == terms.judged_files(card)
+
+  // A card that has neither folder is judged whole.
+  claim if (every file in card { not terms.is_in_sony_folder(file) }) { result == card }
+
+  // None of the camera's index files is left to hold the card.
+  claim every file in result { not (terms.is_in_sony_folder(file) and terms.is_index(file)) }
+
+  // No raw file, edit or video is passed over, wherever it lies.
+  claim every file in card {
+    if file.kind is :raw | :edit_file or terms.is_media(file) { result.has(file) }
+  }
+
   card.filter(file => not is_housekeeping(file))
 }
 
 // The camera records its videos below PRIVATE too, so the folder alone isn't enough.
 fn is_housekeeping(file: File) -> Bool {
+  claim result == terms.is_sony_housekeeping(file)
+
   path = files.normalized(file.path)
   if not (path.starts_with("avf_info/") or path.starts_with("private/")) { return false }
   match file.kind {

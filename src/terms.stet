@@ -40,6 +40,49 @@ pub spec fn kind_by_name(path: Str) -> Kind {
   }
 }
 
+// Whether a card's file is one that a Sony camera keeps for itself.
+pub spec fn is_sony_housekeeping(file: File) -> Bool {
+  opaque
+  path = plain_path(file.path)
+  is_among_videos = path.contains("/clip/") or path.contains("/stream/")
+  is_in_sony_folder(file)
+    and (file.kind is :housekeeping
+      or is_index(file)
+      or (file.kind is :picture and path.contains("/thmbnl/"))
+      or (file.kind is :other and not is_media(file) and not is_among_videos))
+}
+
+pub spec fn is_in_sony_folder(file: File) -> Bool {
+  path = plain_path(file.path)
+  path.starts_with("avf_info/") or path.starts_with("private/")
+}
+
+pub spec fn is_index(file: File) -> Bool {
+  opaque
+  file.kind is :other and match file.extension {
+    "bnp" | "inp" | "int" | "ind" | "bin" | "dat" | "xml" => true
+    "bdm" | "cpi" | "mpl" | "tdt" | "tid" | "bim" | "ppn" | "smi" | "thm" => true
+    else => false
+  }
+}
+
+// Whether it's a video, a sound, or an image that's neither a raw file nor a picture.
+pub spec fn is_media(file: File) -> Bool {
+  opaque
+  file.kind is :other and match file.extension {
+    "mp4" | "mts" | "m2ts" | "m2t" | "mxf" | "rsv" | "mov" | "m4v" | "mpg" | "mpeg" => true
+    "avi" | "3gp" | "mkv" | "webm" | "wmv" | "braw" | "crm" => true
+    "wav" | "mp3" | "m4a" | "aac" | "aif" | "aiff" | "flac" => true
+    "arq" | "mpo" | "tif" | "png" | "gif" | "bmp" | "webp" | "avif" | "jxl" | "psd" | "psb" => true
+    else => false
+  }
+}
+
+// The files of a card that its verdict is about.
+pub spec fn judged_files(card: [File]) -> [File] {
+  card.filter(file => not is_sony_housekeeping(file))
+}
+
 // Whether it's the MD5, SHA-1 or SHA-256 of no bytes, though the file has some.
 pub spec fn is_void(checksum: Text?, size: Int) -> Bool {
   opaque
