@@ -63,6 +63,21 @@ its end, hidden or not.
   folder. A listing doesn't say where it came from, so don't list a card along with its backup, or
   check a card's listing against a folder that has the card in it.
 
+## Sony cards
+A Sony card needs no backup for the camera's indexes, databases and thumbnails, at any depth below
+`AVF_INFO` and `PRIVATE`. They're housekeeping, so aren't counted or reported, and a card with
+nothing else on it isn't cleared. They're still read, and `--list` prints them.
+
+**Your videos still need a backup,** though Sony records them below `PRIVATE`. These files in the two
+folders are judged like any others, and all the rest are housekeeping:
+- Videos and sound, such as MP4, MTS, MXF and WAV, including the proxies in `M4ROOT/SUB`.
+- Raw files and other images, apart from a JPEG or HEIF below a folder named `THMBNL`.
+- Editing files, such as XMP. The XML that the camera writes beside each video is housekeeping.
+- Unknown formats below a folder named `CLIP` or `STREAM`, where the videos are kept.
+
+The listed path has to begin with `AVF_INFO/` or `PRIVATE/`, in any case and with either slash, so
+list the card from its top. In the backup and among the rejects, those are ordinary folders.
+
 ## Listings
 Cards, the backup and the rejects are all listed the same way: as CSV in UTF-8, with a header and a
 row for each file. Other columns are ignored, and a blank or `-` means unknown.
@@ -115,6 +130,10 @@ Proved, for any folders and listings:
   doesn't change meanwhile. A folder is judged by the rows of that listing, and `--list` prints all
   of it or doesn't exit with 0.
 - **Trash.** No file whose listed path is in the trash is among those that count as the backup.
+- **Sony cards.** Exactly the files that are described above are set aside as Sony's housekeeping,
+  and the points below are about the rest of the card. Every known kind of index in the two folders
+  is set aside, and nothing is on a card that has neither. A card isn't cleared while a raw file or
+  a known kind of video, in any folder, is neither backed up nor rejected.
 - **Originals.** A card is held for its originals exactly when one has no file of the same size and
   checksum in the backup or among the rejects, and the audit names each one. For a raw file, a JPEG
   or another picture never counts. A preview is such an original exactly when its raw files are all
@@ -145,8 +164,9 @@ Proved, for any folders and listings:
 
 Where the proofs stop:
 - They don't say that a run finishes, or has enough memory.
-- They take the extensions and the checksums of no bytes in src/terms.stet as right. Those are a
-  second copy of the code's, so a slip in either is caught, but one that's in both isn't.
+- They take the extensions, Sony's folder names and the checksums of no bytes in src/terms.stet as
+  right. Those are a second copy of the code's, so a slip in either is caught, but one that's in
+  both isn't.
 - They rely on Stet's own libraries for CSV, times, SHA-256, files and the command line.
 
 Only tested:
