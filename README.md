@@ -132,8 +132,8 @@ Proved, for any folders and listings:
 - **Trash.** No file whose listed path is in the trash is among those that count as the backup.
 - **Sony cards.** Exactly the files that are described above are set aside as Sony's housekeeping,
   and the points below are about the rest of the card. Every known kind of index in the two folders
-  is set aside, and nothing is on a card that has neither. A card isn't cleared while a raw file or
-  a known kind of video, in any folder, is neither backed up nor rejected.
+  is set aside, and a card that has neither folder is judged whole. A card isn't cleared while a raw
+  file or a known kind of video, in any folder, is neither backed up nor rejected.
 - **Originals.** A card is held for its originals exactly when one has no file of the same size and
   checksum in the backup or among the rejects, and the audit names each one. For a raw file, a JPEG
   or another picture never counts. A preview is such an original exactly when its raw files are all
