@@ -125,48 +125,55 @@ Proved, for any folders and listings:
   with that row's path, size, whole checksum, capture details and time. A file's kind is the one
   that its name calls for. The checksum of no bytes is set aside as unknown exactly when the file
   isn't empty.
-- **Folders.** Every name that the system gives in a folder, at any depth, is entered, has a row or
-  is of a kind that's left out. A row's size and checksum are of all the bytes in the file, if that
-  doesn't change meanwhile. A folder is judged by the rows of that listing, and `--list` prints all
-  of it or doesn't exit with 0.
-- **Trash.** No file whose listed path is in the trash is among those that count as the backup.
-- **Sony cards.** Exactly the files that are described above are set aside as Sony's housekeeping,
-  and the points below are about the rest of the card. Every known kind of index in the two folders
-  is set aside, and a card that has neither folder is judged whole. A card isn't cleared while a raw
-  file or a known kind of video, in any folder, is neither backed up nor rejected.
+- **Folders.** Every file that the system finds in a folder, at any depth, has a row, unless it's of
+  a kind that's left out. Every byte of it is read and counted in its size, if the file doesn't
+  change meanwhile. A folder is judged by those rows, and `--list` exits with 0 only after printing
+  them all. Working out the checksum from the bytes is only tested.
+- **Trash.** No file whose listed path is in the trash counts as a backup.
+- **Sony cards.** Exactly the files that are described above, going by their extensions, are set
+  aside as Sony's housekeeping, and the points below are about the rest of the card. Every known
+  kind of index in the two folders is set aside, and a card that has neither folder is judged whole.
+  A card isn't cleared while a known kind of raw file or video, in any folder, is neither backed up
+  nor rejected.
 - **Originals.** A card is held for its originals exactly when one has no file of the same size and
-  checksum in the backup or among the rejects, and the audit names each one. For a raw file, a JPEG
-  or another picture never counts. A preview is such an original exactly when its raw files are all
-  rejected, it's neither backed up nor rejected, and the rules in NOTES.md give it a bad upload.
+  checksum in the backup or among the rejects, and each one is named. For a raw file, a JPEG or
+  another picture never counts. A preview holds its card exactly when its raw files are all
+  rejected, it's neither backed up nor rejected, and it's paired with a bad upload.
 - **Exposures.** Two images are grouped only if they share a folder, a name, a camera and a capture
   time.
 - **Bad uploads.** An original that's at risk, and has a checksum, is paired with a bad upload
-  exactly when the rules in NOTES.md give one. That takes its checksum, or capture details that
-  agree, and the upload is called truncated exactly when it's smaller. A good backup of a file on
-  any card is never taken for another's bad upload, unless it's empty or they share a checksum.
-- **Edits.** The audit names exactly the edits that aren't saved or given up, by the rules in
-  NOTES.md. A card isn't cleared if an edit is newer than all of its versions, unless its bytes are
-  among the rejects, or in a file that's named after a backup of its photo.
-- **Edits beside an original at risk.** Less is proved of these, and their card is held anyway. One
-  is named unless a copy of it is in the backup or the rejects, or the backup has a later file of
-  its type that's no smaller, even another photo's. If its original is paired with a bad upload, and
-  each such upload has earlier versions and nothing else in the edit's place, it's named as newer
-  unless its bytes are among the rejects.
+  exactly when the rules in NOTES.md give one, apart from the first bug below. That takes its
+  checksum, or capture details that agree, and the upload is called truncated exactly when it's
+  smaller. A good backup of a file on any card is never taken for another's bad upload, unless it's
+  empty or they share a checksum.
+- **Edits.** Exactly the edits that aren't saved or given up, by the finer rules in NOTES.md, are
+  named. If the backup has only older versions of an edit, its card is held, unless the edit's bytes
+  are among the rejects, or in a file that's named after its photo's backup. A version has to lie
+  beside that backup and be named after it, so an edit in a folder of its own has none.
+- **Edits beside an original at risk.** Their card is held anyway, and less is proved. One may go
+  unnamed if its raw file is rejected, its bytes are anywhere in the backup or the rejects, or the
+  backup has any later file of its type that's no smaller. So run again once the original is safe.
 - **The verdict.** A card is cleared exactly when it has more than housekeeping on it, and no
   original or edit would be lost.
 - **The report** has each card's verdict, and a line that starts with the path of each original and
   edit at risk.
 - **The command** judges each card by its own listing, and by the backup and rejects that you named.
-  It makes no report if a listing is refused, a folder's files couldn't be found or read, or a
-  card's own listing or folder is given as its backup or rejects. Apart from `--help` and `--list`,
-  it exits with 0 only after printing a whole report that clears every card. It never changes or
-  deletes a file.
+  It makes no report if a listing is refused, a folder's files couldn't be found or read, or the
+  same file or folder is given both as a card and as the backup or rejects. Apart from `--help` and
+  `--list`, it exits with 0 only after printing a whole report that clears every card. It never
+  changes or deletes a file.
 
 Where the proofs stop:
+- They allow two bugs that can clear a card, which REVIEWS.md shows:
+  1. A picture's renamed bad upload is missed if any card has a different JPEG of the same frame.
+  2. A JPEG's older edit isn't seen as a version if a raw file in the backup shares its name, so a
+     copy elsewhere can hide the newer edit.
+- They don't cover changes during a run. A file that's added to the card meanwhile can be missed.
+- They don't say that the backup is a separate copy. A card's folder passes against its own listing.
 - They don't say that a run finishes, or has enough memory.
 - They take the extensions, Sony's folder names and the checksums of no bytes in src/terms.stet as
-  right. Those are a second copy of the code's, so a slip in either is caught, but one that's in
-  both isn't.
+  right. A raw file or video whose extension isn't there, such as NEV or R3D, is an unknown format,
+  so in Sony's two folders it needs a backup only below `CLIP` or `STREAM`.
 - They rely on Stet's own libraries for CSV, times, SHA-256, files and the command line.
 
 Only tested:
@@ -175,7 +182,7 @@ Only tested:
 - That a card's folder which contains or lies inside the backup or the rejects is refused, and that
   links aren't followed.
 - A folder's paths, their order, its files' times, and that the chosen algorithm is the one used.
-- MD5 and SHA-1 themselves, which are compared with other programs' answers.
+- That a file's MD5, SHA-1 or SHA-256 is right. They're compared with other programs' answers.
 - Capture details. Those tests use small files that are built to each format's layout, and then cut
   off or damaged at every byte. None came from a real camera.
 - The hints about a missing original, and the list of truncated previews.
