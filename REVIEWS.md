@@ -107,3 +107,125 @@ Edits:
 
 One gap errs on the safe side: a Sony listing whose paths start with `./` is still held for its
 indexes, despite rule 13.
+
+## 2027-01-08, a second review, at 1eb9d02
+Six more bugs, worst first and numbered on from those above. Bugs 3 to 6 clear a card that should be
+held. None loses a raw file or a video.
+
+Tried on the built program, with no fault found: making each open, stat, read and write fail in
+turn, as denied, missing or a disk error (1,014 runs); odd EXIF values and file times; mistaken
+command lines; a closed output; and 500 cards, bursts of 120 frames a second and a backup of 365
+snapshots (each under 4 seconds). In 6,000 random small shoots, reversing the rows changed no
+verdict, though bugs 7 and 8 showed up. Still no photo came from a real camera.
+
+Every listing below has the header `path,size,checksum,camera,captured,modified`. Run each case as
+`safe-to-wipe card*.csv --backup backup.csv`, with `--rejects rejects.csv` if it has one.
+
+### Bug 3: another camera's edit passes for a later version, since the file numbers repeat
+Both cards were copied into one folder, so camera B's `IMG_1.xmp` overwrote camera A's.
+
+    card-a.csv   IMG_1.CR3,9000,a1,A,2026-06-20 14:30:05.12,
+                 IMG_1.xmp,500,e1,,,2026-06-21 10:00:00
+    card-b.csv   IMG_1.CR2,8000,a2,B,2026-06-20 16:00:00.30,
+                 IMG_1.xmp,500,e2,,,2026-06-22 10:00:00
+    backup.csv   smith/IMG_1.CR3,9000,a1,A,2026-06-20 14:30:05.12,
+                 smith/IMG_1.xmp,500,e2,,,2026-06-22 10:00:00
+    rejects.csv  IMG_1.CR2,8000,a2,B,2026-06-20 16:00:00.30,
+
+**Right answer:** `card-a.csv: SAVE THE EDITS FIRST`, naming `IMG_1.xmp`. That edit has no copy
+anywhere. NOTES.md lets a later version save an edit, but the backup's file has the size, checksum
+and time of card B's edit of another photo. SPEC.md says that a shared filename never merges two
+exposures.
+
+**What it did:** `SAFE TO WIPE` for both cards, and exit code 0. Wiping loses A's edit. If B's photo
+is instead an `IMG_1.JPG` that's backed up in the same folder, the verdicts are the wrong way round:
+A is cleared, and B, whose edit did arrive, is held as having "no backup".
+
+### Bug 4: a burst frame at `.00` hides the truncated pictures of the others in its second
+    card.csv     1.CR3,9000,a1,A,2026-06-20 14:30:05.00,
+                 1.JPG,4000,b1,A,2026-06-20 14:30:05.00,
+                 2.CR3,9000,a2,A,2026-06-20 14:30:05.50,
+                 2.JPG,4000,b2,A,2026-06-20 14:30:05.50,
+    backup.csv   smith/001.CR3,9000,a1,A,2026-06-20 14:30:05.00,
+                 smith/001.JPG,4000,b1,A,2026-06-20 14:30:05.00,
+                 smith/002.JPG,2000,dd,A,2026-06-20 14:30:05.50,
+    rejects.csv  2.CR3,9000,a2,A,2026-06-20 14:30:05.50,
+
+**Right answer:** `DO NOT WIPE`, with `2.JPG -> smith/002.JPG (2,000 of 4,000 bytes)`, by rule 9. The
+upload's fraction, `.50`, is that of no other frame. The program does say this if `.00` is changed to
+`.01`. The first review's gap was a picture whose own fraction is `.00`. Here it's another frame's,
+and that one is wholly backed up.
+
+**What it did:** `SAFE TO WIPE` and exit code 0, with no word of the upload. Wiping loses the only
+whole picture. Folders whose EXIF has these fractions give the same answer.
+
+### Bug 5: an unfinished upload is missed if its name has `.jpeg` in place of `.jpg`
+    card.csv     1.CR3,9000,a1,A,2026-06-20 14:30:05.12,
+                 1.JPG,4000,b1,A,2026-06-20 14:30:05.12,
+    backup.csv   smith/001.jpeg.partial,2000,dd,A,2026-06-20 14:30:05.12,
+    rejects.csv  1.CR3,9000,a1,A,2026-06-20 14:30:05.12,
+
+**Right answer:** `DO NOT WIPE`, naming the truncated upload, by rule 9. The program does say this
+for both `001.jpeg` and `001.jpg.partial`.
+
+**What it did:** `SAFE TO WIPE` and exit code 0, which loses the only whole picture. It does the same
+for a temporary name like rsync's, `.001.jpeg.Ab12Cd`, and for a card's `1.jpeg` as `1.jpeg.partial`.
+
+### Bug 6: a copy elsewhere hides a newer edit whose capture time has a zone
+    card.csv     1.CR3,9000,a1,A,2026-06-20 14:30:05.12,
+                 1.xmp,500,e5,A,2026-06-20 14:30:05.12+02:00,2026-06-22 10:00:00
+    backup.csv   smith/001.CR3,9000,a1,A,2026-06-20 14:30:05.12,
+                 smith/001.xmp,500,e1,A,2026-06-20 14:30:05.12+02:00,2026-06-21 10:00:00
+                 old/077.xmp,500,e5,A,2026-06-20 14:30:05.12+02:00,2026-06-22 10:00:00
+
+**Right answer:** `SAVE THE EDITS FIRST`, naming `1.xmp`. NOTES.md says that the zone makes the edit
+loose, and that rule 8 holds for a loose edit too. The program does say this without the zones.
+
+**What it did:** `SAFE TO WIPE` and exit code 0. Restoring the photo brings back the old edit. A zone
+on `001.xmp` alone is enough.
+
+### Bug 7: a card is held though all of its files are backed up or rejected
+A culled photo goes to the rejects with its edit, and its voice memo stays behind to be backed up.
+
+    card.csv     1.JPG,4000,b1,A,2026-06-20 14:30:05.12,
+                 1.WAV,700,c1,,,
+                 1.xmp,500,e1,,,
+    backup.csv   smith/1.WAV,700,c1,,,
+    rejects.csv  1.JPG,4000,b1,A,2026-06-20 14:30:05.12,
+                 1.xmp,500,e1,,,
+
+**Right answer:** `SAFE TO WIPE`, by rule 4. None of its exceptions applies, as the edit is rejected
+beside its own photo, which has no backup.
+
+**What it did:** `SAVE THE EDITS FIRST`, with `1.xmp (no backup)`, and exit code 1.
+
+### Bug 8: a larger export hides a truncated upload, if it's listed first
+    card.csv     1.JPG,4000,b1,A,2026-06-20 14:30:05.12,
+    backup.csv   exports/001.jpg,7000,ee,A,2026-06-20 14:30:05.12,
+                 smith/001.JPG,2000,dd,A,2026-06-20 14:30:05.12,
+
+**Right answer:** `1.JPG -> smith/001.JPG (2,000 of 4,000 bytes)`, since SPEC.md has truncated uploads
+listed. The program does say this if the backup's two rows are swapped.
+
+**What it did:** it held the card, but named only the export, as "larger than the original". The
+broken file in the backup goes unmentioned.
+
+### For the owner to decide
+Each of these gave `SAFE TO WIPE`:
+- **A kept JPEG's own edit is let go with its raw file.** `1.CR3` was rejected and `1.JPG` backed up.
+  `1.JPG.xmp` had no copy anywhere, and wasn't named.
+- **Any file time is believed.** An old edit in the backup replaced the card's when it was dated 2096,
+  and when the card's was dated 1970 or 1980, as by a clock that was never set.
+- **Mixing a card's folder with another tool's listing can turn rule 9 off.** The truncated picture
+  is missed if the listing adds a zone to `captured`, or has the model as `camera`.
+- **So can an upload's temporary name,** such as `001.tmp` or `001.JPG~`, though its details match.
+- **A damaged card whose files are all empty counts as backed up** by any empty file, such as
+  `.nomedia`. Nothing says that the photos have no bytes.
+
+These err on the safe side:
+- **Sony's indexes still hold a card if `M4ROOT` and `SONY` are at its top,** and not below `PRIVATE`.
+  So do Nikon's `NC_FLLST.DAT` and Windows' `desktop.ini`.
+- **One unreadable system folder refuses a whole drive,** such as `lost+found` in the backup, or
+  `.Trashes` for `--list`.
+- **A stopped camera clock is slow.** 3,000 missing photos that shared one second with 50,000 in the
+  backup took 18 seconds.
