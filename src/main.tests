@@ -1216,3 +1216,36 @@ test "a bad row for Sony's housekeeping still stops the run" with scenarios {
       == refusal("a: line 3: the size isn't a whole number of bytes")
   })
 }
+
+test "an unknown format in Sony's folders is an original" with scenarios {
+  stdout = """
+    card: DO NOT WIPE
+      6 exposures, 6 originals: 2 backed up, 0 rejected, 4 at risk
+      Missing originals:
+        AVF_INFO/notes
+        PRIVATE/DSC_0001.NEV
+        PRIVATE/family.zip
+        PRIVATE/vows.insv
+
+    Can be reused: none
+    Keep for now:  card
+
+    """
+  contents = [
+    ("card/DCIM/1.ARW", "raw one\n"),
+    ("card/AVF_INFO/AVIN0001.BNP", "index\n"),
+    ("card/PRIVATE/M4ROOT/MEDIAPRO.XML", "another index\n"),
+    ("card/PRIVATE/M4ROOT/THMBNL/C0001T01.JPG", "thumbnail\n"),
+    ("card/PRIVATE/SONY/GPS/1.LOG", "log\n"),
+    ("card/PRIVATE/DSC_0001.NEV", "raw video\n"),
+    ("card/PRIVATE/family.zip", "archive\n"),
+    ("card/PRIVATE/vows.insv", "video\n"),
+    ("card/AVF_INFO/notes", "no extension\n"),
+    ("card/PRIVATE/saved.R3D", "saved video\n"),
+    ("drive/smith/001.ARW", "raw one\n"),
+    ("drive/smith/002.R3D", "saved video\n"),
+  ]
+  with_files(contents, () => {
+    expect run_command("card --backup drive") == CommandResult { exit_code: 1, stdout }
+  })
+}
