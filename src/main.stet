@@ -330,10 +330,10 @@ fn audits_of(
   proved require terms.has_no_trash(backup)
   claim are_audits_of(result, sources, cards, old backup, rejects)
 
-  // Wiping a card that's cleared loses no raw file or video, whichever folder it's in.
+  // Wiping a card that's cleared loses no raw file, video or unknown format, in any folder.
   claim every index, checked in result {
     every file in cards[index] {
-      if checked.audit.verdict is :safe and (file.kind is :raw or terms.is_media(file)) {
+      if checked.audit.verdict is :safe and terms.is_irreplaceable(file) {
         terms.has_match(file, old backup)
           or terms.has_match(file, rejects.flat_map(listed => listed))
       }

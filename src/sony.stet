@@ -12,9 +12,9 @@ pub fn without_housekeeping(card: [File]) -> List<File> {
   // None of the camera's index files is left to hold the card.
   claim every file in result { not (terms.is_in_sony_folder(file) and terms.is_index(file)) }
 
-  // No raw file, edit or video is passed over, wherever it lies.
+  // No raw file, edit, video or unknown format is passed over, wherever it lies.
   claim every file in card {
-    if file.kind is :raw | :edit_file or terms.is_media(file) { result.has(file) }
+    if file.kind is :edit_file or terms.is_irreplaceable(file) { result.has(file) }
   }
 
   card.filter(file => not is_housekeeping(file))

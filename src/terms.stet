@@ -78,6 +78,19 @@ pub spec fn is_media(file: File) -> Bool {
   }
 }
 
+pub spec fn is_sony_log(file: File) -> Bool {
+  file.kind is :other
+    and file.extension == "log"
+    and plain_path(file.path).starts_with("private/sony/")
+}
+
+// Whether it's a raw file, a video or an unknown format, and isn't one of Sony's indexes or logs.
+pub spec fn is_irreplaceable(file: File) -> Bool {
+  file.kind is :raw | :other
+    and not (is_in_sony_folder(file) and is_index(file))
+    and not is_sony_log(file)
+}
+
 // The files of a card that its verdict is about.
 pub spec fn judged_files(card: [File]) -> [File] {
   card.filter(file => not is_sony_housekeeping(file))
