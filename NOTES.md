@@ -1,12 +1,5 @@
 # Notes
 
-## Open questions about the spec
-- **Should videos below a card's `PRIVATE` really need no backup?** The ticket calls every file there
-  housekeeping, but Sony records its videos there, as in `PRIVATE/M4ROOT/CLIP/C0001.MP4`. Rules 1
-  and 5 outrank that, so videos, sound, photos and editing files are still judged.
-- **Should Sony's proxy videos, in `PRIVATE/M4ROOT/SUB`, need a backup?** They do, like any video,
-  since one may be all that's left of its clip. Reject them to let them go.
-
 ## Rules that must always hold
 1. I'm never told to wipe a card that holds an original which I haven't rejected, and which has no
    backup of the same size and checksum.
@@ -30,6 +23,8 @@
 12. A copy in the backup's trash never clears a card.
 13. A Sony card is never held just because the camera's index files have no backup.
 14. Sony's housekeeping changes no answer in a run whose cards have neither `AVF_INFO` nor `PRIVATE`.
+15. No card is cleared while a file of an unknown format on it, in any folder, is neither rejected
+    nor backed up outside the trash.
 
 ## Other rules
 - An original is anything that isn't known to be a preview, an editing file or housekeeping. That
@@ -42,8 +37,11 @@
 - Housekeeping is `*.CTG`, `*.DSC`, `._*`, `.DS_Store` and `Thumbs.db`. It needs no backup.
   src/files.stet lists the extensions of raw files, pictures and editing files.
 - On a card, a file whose listed path begins with `AVF_INFO/` or `PRIVATE/` is housekeeping too,
-  unless it may be my own work, as README.md sets out. src/sony.stet lists the extensions. Its row
-  still has to be valid, and its checksum still says which kind the listing has.
+  if it's one of the indexes, logs or thumbnails that README.md sets out. Its row still has to be
+  valid, and its checksum still says which kind the listing has.
+- Videos, sound, photos and editing files in those two folders are judged like any others. That takes
+  in the proxy videos in `PRIVATE/M4ROOT/SUB`, since one may be all that's left of its clip. Reject
+  them to let them go.
 - Files are grouped and paired without regard to ASCII case or the kind of slash in their names.
 - A picture is a preview only beside a raw file that isn't empty, with the same folder, name and
   capture details. A preview needs no backup, even if it was retouched on the card.

@@ -64,16 +64,18 @@ its end, hidden or not.
   check a card's listing against a folder that has the card in it.
 
 ## Sony cards
-A Sony card needs no backup for the camera's indexes, databases and thumbnails, at any depth below
-`AVF_INFO` and `PRIVATE`. They're housekeeping, so aren't counted or reported, and a card with
-nothing else on it isn't cleared. They're still read, and `--list` prints them.
+A Sony card needs no backup for these files, at any depth below `AVF_INFO` and `PRIVATE`:
+- The camera's indexes and databases: BDM, BIM, BIN, BNP, CPI, DAT, IND, INP, INT, MPL, PPN, SMI,
+  TDT, THM, TID and XML.
+- Thumbnails, which are the JPEG and HEIF files below a folder named `THMBNL`.
+- LOG files, but only below `PRIVATE/SONY`.
 
-**Your videos still need a backup,** though Sony records them below `PRIVATE`. These files in the two
-folders are judged like any others, and all the rest are housekeeping:
-- Videos and sound, such as MP4, MTS, MXF and WAV, including the proxies in `M4ROOT/SUB`.
-- Raw files and other images, apart from a JPEG or HEIF below a folder named `THMBNL`.
-- Editing files, such as XMP. The XML that the camera writes beside each video is housekeeping.
-- Unknown formats below a folder named `CLIP` or `STREAM`, where the videos are kept.
+They're housekeeping, so aren't counted or reported, and a card with nothing else on it isn't
+cleared. They're still read, and `--list` prints them.
+
+**Your videos still need a backup,** though Sony records them below `PRIVATE`. All the other files in
+the two folders are judged as they would be anywhere. That includes the proxies in `M4ROOT/SUB`, and
+any unknown format, even with no extension.
 
 The listed path has to begin with `AVF_INFO/` or `PRIVATE/`, in any case and with either slash, so
 list the card from its top. In the backup and among the rejects, those are ordinary folders.
@@ -133,8 +135,8 @@ Proved, for any folders and listings:
 - **Sony cards.** Exactly the files that are described above, going by their extensions, are set
   aside as Sony's housekeeping, and the points below are about the rest of the card. Every known
   kind of index in the two folders is set aside, and a card that has neither folder is judged whole.
-  A card isn't cleared while a known kind of raw file or video, in any folder, is neither backed up
-  nor rejected.
+  A card isn't cleared while a raw file, a video or an unknown format, in any folder, is neither
+  rejected nor backed up outside the trash.
 - **Originals.** A card is held for its originals exactly when one has no file of the same size and
   checksum in the backup or among the rejects, and each one is named. For a raw file, a JPEG or
   another picture never counts. A preview holds its card exactly when its raw files are all
@@ -172,8 +174,8 @@ Where the proofs stop:
 - They don't say that the backup is a separate copy. A card's folder passes against its own listing.
 - They don't say that a run finishes, or has enough memory.
 - They take the extensions, Sony's folder names and the checksums of no bytes in src/terms.stet as
-  right. A raw file or video whose extension isn't there, such as NEV or R3D, is an unknown format,
-  so in Sony's two folders it needs a backup only below `CLIP` or `STREAM`.
+  right. A file of your own that has an index's extension, such as `PRIVATE/notes.xml`, is taken for
+  the camera's.
 - They rely on Stet's own libraries for CSV, times, SHA-256, files and the command line.
 
 Only tested:

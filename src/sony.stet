@@ -1,4 +1,4 @@
-// Knows the indexes, databases and thumbnails that a Sony camera keeps on its card.
+// Knows the indexes, databases, logs and thumbnails that a Sony camera keeps on its card.
 // This is only for cards: in the backup and the rejects, the same folders are ordinary ones.
 import ./files { File }
 import ./terms
@@ -30,24 +30,14 @@ fn is_housekeeping(file: File) -> Bool {
     :housekeeping => true
     :raw | :edit_file => false
     :picture => path.contains("/thmbnl/")
-    :other => match format_of(file.extension) {
-      :index => true
-      :media => false
-      :unknown => not (path.contains("/clip/") or path.contains("/stream/"))
-    }
+    :other =>
+      is_index(file.extension) or (file.extension == "log" and path.starts_with("private/sony/"))
   }
 }
 
-type Format = index | media | unknown
-
-// An RSV file is a video that was interrupted, and can often be recovered.
-table format_of(extension: Str) -> Format {
-  "bdm" or "bim" or "bin" or "bnp" or "cpi" or "dat" or "ind" or "inp" => :index
-  "int" or "mpl" or "ppn" or "smi" or "tdt" or "thm" or "tid" or "xml" => :index
-  "3gp" or "avi" or "braw" or "crm" or "m2t" or "m2ts" or "m4v" or "mkv" => :media
-  "mov" or "mp4" or "mpeg" or "mpg" or "mts" or "mxf" or "rsv" or "webm" or "wmv" => :media
-  "aac" or "aif" or "aiff" or "flac" or "m4a" or "mp3" or "wav" => :media
-  "arq" or "avif" or "bmp" or "gif" or "jxl" or "mpo" or "png" => :media
-  "psb" or "psd" or "tif" or "webp" => :media
-  else                              => :unknown
+// These never hold a card, so keep to formats that can't be a photographer's own work.
+table is_index(extension: Str) -> Bool {
+  "bdm" or "bim" or "bin" or "bnp" or "cpi" or "dat" or "ind" or "inp" => true
+  "int" or "mpl" or "ppn" or "smi" or "tdt" or "thm" or "tid" or "xml" => true
+  else => false
 }

@@ -17,10 +17,17 @@ test "the camera's indexes, databases and thumbnails are housekeeping" {
   )
 }
 
-test "an unknown format is housekeeping at any depth, unless it lies among the videos" {
-  name = each("A.XYZ", "A", "MP4")
-  expect is_let_go("{each("AVF_INFO", "PRIVATE", "PRIVATE/a/b.mp4/c", "PRIVATE/CLIPINF")}/{name}")
-  expect not is_let_go("PRIVATE/{each("M4ROOT/CLIP", "XDROOT/Clip/a", "AVCHD/BDMV/STREAM")}/{name}")
+test "an unknown format is kept at any depth, even with no extension" {
+  below =
+    each("a/b.mp4/c", "CLIPINF", "M4ROOT/CLIP", "XDROOT/Clip/a", "AVCHD/BDMV/STREAM", "a/THMBNL")
+  folder = each("AVF_INFO", "PRIVATE", "PRIVATE/SONY", "PRIVATE/{below}")
+  expect not is_let_go("{folder}/{each("A.XYZ", "A", "MP4", "LOG", "A.LOG.zip")}")
+}
+
+test "a log is housekeeping only below PRIVATE/SONY" {
+  expect is_let_go("PRIVATE/SONY/{each("", "GPS/", "a/CLIP/b/")}1.LOG")
+  folder = each("AVF_INFO", "AVF_INFO/SONY", "PRIVATE", "PRIVATE/SONY2", "PRIVATE/a/SONY", "SONY")
+  expect not is_let_go("{folder}/1.LOG")
 }
 
 test "an index is housekeeping even among the videos" {

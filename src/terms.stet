@@ -43,13 +43,11 @@ pub spec fn kind_by_name(path: Str) -> Kind {
 // Whether a card's file is one that a Sony camera keeps for itself.
 pub spec fn is_sony_housekeeping(file: File) -> Bool {
   opaque
-  path = plain_path(file.path)
-  is_among_videos = path.contains("/clip/") or path.contains("/stream/")
   is_in_sony_folder(file)
     and (file.kind is :housekeeping
       or is_index(file)
-      or (file.kind is :picture and path.contains("/thmbnl/"))
-      or (file.kind is :other and not is_media(file) and not is_among_videos))
+      or is_sony_log(file)
+      or (file.kind is :picture and plain_path(file.path).contains("/thmbnl/")))
 }
 
 pub spec fn is_in_sony_folder(file: File) -> Bool {
@@ -62,18 +60,6 @@ pub spec fn is_index(file: File) -> Bool {
   file.kind is :other and match file.extension {
     "bnp" | "inp" | "int" | "ind" | "bin" | "dat" | "xml" => true
     "bdm" | "cpi" | "mpl" | "tdt" | "tid" | "bim" | "ppn" | "smi" | "thm" => true
-    else => false
-  }
-}
-
-// Whether it's a video, a sound, or an image that's neither a raw file nor a picture.
-pub spec fn is_media(file: File) -> Bool {
-  opaque
-  file.kind is :other and match file.extension {
-    "mp4" | "mts" | "m2ts" | "m2t" | "mxf" | "rsv" | "mov" | "m4v" | "mpg" | "mpeg" => true
-    "avi" | "3gp" | "mkv" | "webm" | "wmv" | "braw" | "crm" => true
-    "wav" | "mp3" | "m4a" | "aac" | "aif" | "aiff" | "flac" => true
-    "arq" | "mpo" | "tif" | "png" | "gif" | "bmp" | "webp" | "avif" | "jxl" | "psd" | "psb" => true
     else => false
   }
 }
