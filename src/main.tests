@@ -1249,3 +1249,52 @@ test "an unknown format in Sony's folders is an original" with scenarios {
     expect run_command("card --backup drive") == CommandResult { exit_code: 1, stdout }
   })
 }
+
+test "a NAS's trash is no backup" with scenarios {
+  stdout = """
+    card.csv: DO NOT WIPE
+      6 exposures, 6 originals: 2 backed up, 1 rejected, 3 at risk
+      Missing originals:
+        DCIM/1.CR3
+        DCIM/2.CR3
+        DCIM/3.CR3
+      Backed up:
+        #recycle/6.CR3 -> smith/006.CR3
+        DCIM/4.CR3 -> #recycled/004.CR3
+      Rejected:
+        DCIM/5.CR3
+
+    Can be reused: none
+    Keep for now:  card.csv
+
+    """
+  card_rows = """
+    path,size,checksum
+    DCIM/1.CR3,9000,a1
+    DCIM/2.CR3,9000,a2
+    DCIM/3.CR3,9000,a3
+    DCIM/4.CR3,9000,a4
+    DCIM/5.CR3,9000,a5
+    #recycle/6.CR3,9000,a6
+
+    """
+  nas_rows = """
+    path,size,checksum
+    #recycle/smith/001.CR3,9000,a1
+    photos\\@Recycle\\002.CR3,9000,a2
+    photos/.RECYCLE/me/003.CR3,9000,a3
+    #recycled/004.CR3,9000,a4
+    smith/006.CR3,9000,a6
+
+    """
+  rejects_rows = """
+    path,size,checksum
+    #recycle/005.CR3,9000,a5
+
+    """
+  contents = [("card.csv", card_rows), ("nas.csv", nas_rows), ("rejects.csv", rejects_rows)]
+  with_files(contents, () => {
+    expect run_command("card.csv --backup nas.csv --rejects rejects.csv --pairs")
+      == CommandResult { exit_code: 1, stdout }
+  })
+}
