@@ -50,7 +50,9 @@ test "the system's folders are left out only at the top, even if they're unreada
 }
 
 test "the trash is left out only of the backup, even if it's unreadable or badly named" {
-  folder = "{each("", "a/b/")}{each(".Trash", ".trashes", ".Trash-1000", "$Recycle.Bin")}"
+  name =
+    each(".Trash", ".trashes", ".Trash-1000", "$Recycle.Bin", "#recycle", "@Recycle", ".recycle")
+  folder = "{each("", "a/b/")}{name}"
   write("{folder}/501/file")
   write("z/.Trash")
   expect paths() == ["{folder}/501/file", "z/.Trash"]

@@ -134,6 +134,9 @@ pub spec fn names_trash(name: [u8]) -> Bool {
   name == ".trash"
     or name == ".trashes"
     or name == "$recycle.bin"
+    or name == "#recycle"
+    or name == "@recycle"
+    or name == ".recycle"
     or (name.size > 7
       and name[..7] == ".trash-"
       and every digit in name[7..] { '0' <= digit <= '9' })
