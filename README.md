@@ -56,8 +56,8 @@ its end, hidden or not.
 - **Left out** are symbolic links, pipes, sockets and devices. So are folders named `.fseventsd`,
   `.Spotlight-V100` or `System Volume Information` at the top.
 - **The backup's trash is no backup,** in a folder or a listing. That's all that is below `.Trash`,
-  `.Trashes`, `.Trash-` plus digits, or `$RECYCLE.BIN`, at any depth and in any case. On a card,
-  among the rejects and for `--list`, those are ordinary folders.
+  `.Trashes`, `.Trash-` plus digits, `$RECYCLE.BIN`, `#recycle`, `@Recycle` or `.recycle`, at any
+  depth and in any case. On a card, among the rejects and for `--list`, those are ordinary folders.
 - **The run is refused** if a file or folder can't be read, a name isn't UTF-8, or a file changes
   size as it's read. So is a card's folder that is, contains or lies inside a backup or rejects
   folder. A listing doesn't say where it came from, so don't list a card along with its backup, or
@@ -173,9 +173,9 @@ Where the proofs stop:
 - They don't cover changes during a run. A file that's added to the card meanwhile can be missed.
 - They don't say that the backup is a separate copy. A card's folder passes against its own listing.
 - They don't say that a run finishes, or has enough memory.
-- They take the extensions, Sony's folder names and the checksums of no bytes in src/terms.stet as
-  right. A file of your own that has an index's extension, such as `PRIVATE/notes.xml`, is taken for
-  the camera's.
+- They take the extensions, the names of Sony's folders and the trash, and the checksums of no bytes
+  in src/terms.stet as right. A file of your own that has an index's extension, such as
+  `PRIVATE/notes.xml`, is taken for the camera's.
 - They rely on Stet's own libraries for CSV, times, SHA-256, files and the command line.
 
 Only tested:

@@ -25,5 +25,10 @@ fn is_trash_name(name: [u8]) -> Bool {
     return user != "" and user.all(byte => byte.is_digit())
   }
 
-  name == ".trash" or name == ".trashes" or name == "$recycle.bin"
+  name == ".trash"
+    or name == ".trashes"
+    or name == "$recycle.bin"
+    or name == "#recycle"
+    or name == "@recycle"
+    or name == ".recycle"
 }
