@@ -1298,3 +1298,91 @@ test "a NAS's trash is no backup" with scenarios {
       == CommandResult { exit_code: 1, stdout }
   })
 }
+
+test "a second card's small JPEG doesn't hide a picture's truncated upload" with scenarios {
+  stdout = """
+    card.csv: DO NOT WIPE
+      1 exposure, 2 originals: 0 backed up, 1 rejected, 1 at risk
+      Truncated uploads:
+        DCIM/1.JPG -> smith/001.JPG (2,000 of 4,000 bytes)
+
+    slot2.csv: SAFE TO WIPE
+      1 exposure, 1 original: 1 backed up, 0 rejected, 0 at risk
+
+    Can be reused: slot2.csv
+    Keep for now:  card.csv
+
+    """
+  card_rows = """
+    path,size,checksum,camera,captured,shot
+    DCIM/1.CR3,9000,a1,A,2026-06-20 14:30:05.12,4711
+    DCIM/1.JPG,4000,b1,A,2026-06-20 14:30:05.12,4711
+
+    """
+  slot2_rows = """
+    path,size,checksum,camera,captured,shot
+    DCIM/1.JPG,1500,c1,A,2026-06-20 14:30:05.12,4711
+
+    """
+  backup_rows = """
+    path,size,checksum,camera,captured,shot
+    smith/001.JPG,2000,dd,A,2026-06-20 14:30:05.12,4711
+    smith/002.JPG,1500,c1,A,2026-06-20 14:30:05.12,4711
+
+    """
+  rejects_rows = """
+    path,size,checksum,camera,captured,shot
+    1.CR3,9000,a1,A,2026-06-20 14:30:05.12,4711
+
+    """
+  contents = [
+    ("card.csv", card_rows),
+    ("slot2.csv", slot2_rows),
+    ("backup.csv", backup_rows),
+    ("rejects.csv", rejects_rows),
+  ]
+  with_files(contents, () => {
+    expect run_command("card.csv slot2.csv --backup backup.csv --rejects rejects.csv")
+      == CommandResult { exit_code: 1, stdout }
+  })
+}
+
+test "a burst's frame at .00 hides no other frame's truncated picture" with scenarios {
+  stdout = """
+    card.csv: DO NOT WIPE
+      3 exposures, 4 originals: 0 backed up, 3 rejected, 1 at risk
+      Truncated uploads:
+        2.JPG -> smith/002.JPG (2,000 of 4,000 bytes)
+
+    Can be reused: none
+    Keep for now:  card.csv
+
+    """
+  card_rows = """
+    path,size,checksum,camera,captured
+    1.CR3,9000,a1,A,2026-06-20 14:30:05.00
+    1.JPG,4000,b1,A,2026-06-20 14:30:05.00
+    2.CR3,9000,a2,A,2026-06-20 14:30:05.50
+    2.JPG,4000,b2,A,2026-06-20 14:30:05.50
+    3.CR3,9000,a3,A,2026-06-20 14:30:05.75
+    3.JPG,4000,b3,A,2026-06-20 14:30:05.75
+
+    """
+  backup_rows = """
+    path,size,checksum,camera,captured
+    smith/002.JPG,2000,dd,A,2026-06-20 14:30:05.50
+
+    """
+  rejects_rows = """
+    path,size,checksum
+    1.CR3,9000,a1
+    2.CR3,9000,a2
+    3.CR3,9000,a3
+
+    """
+  contents = [("card.csv", card_rows), ("backup.csv", backup_rows), ("rejects.csv", rejects_rows)]
+  with_files(contents, () => {
+    expect run_command("card.csv --backup backup.csv --rejects rejects.csv")
+      == CommandResult { exit_code: 1, stdout }
+  })
+}
