@@ -90,6 +90,15 @@ pub fn Evidence.audit(self, card: [File]) -> Audit {
     }
   }
 
+  // No other file on the cards hides the bad upload of a picture whose raw files are rejected.
+  claim every file in card {
+    if @with_card(card).is_stranded_alone(file) {
+      result.verdict is :originals_at_risk and any original in result.originals {
+        original.file == file and original.fate is :at_risk(_)
+      }
+    }
+  }
+
   // A good backup of a file on any card is never blamed on a file with another checksum.
   claim every original in result.originals { original.blames_no_backup_of(@uploads.card_files) }
 
@@ -124,6 +133,7 @@ pub fn Evidence.audit(self, card: [File]) -> Audit {
   originals = @fates_of(grouping, proof_only(card))
   unsaved = @unsaved_edits(grouping, CardIndex.new(card, grouping))
   proof blames_no_backup(@with_card(card), originals)
+  proof hides_no_upload(@with_card(card))
   proof verdict_is_right(@with_card(card), unsaved)
   Audit {
     verdict: verdict_on(card, originals, unsaved),

@@ -242,18 +242,36 @@ pub spec fn Listings.is_at_risk(self, image: File) -> Bool {
   terms.is_at_risk(image, @card, @backup, @rejected()) or @is_stranded(image)
 }
 
+// Whether it's a preview whose raw files are all rejected.
+pub spec fn Listings.outlives_raws(self, image: File) -> Bool {
+  opaque
+  image.kind is :picture and not terms.is_original(image, @card) and every raw in @card {
+    if raw.kind is :raw and terms.are_one_exposure(raw, image) { @is_rejected(raw) }
+  }
+}
+
 // Whether it's a preview that was kept in place of its raw files, and whose upload went wrong.
 pub spec fn Listings.is_stranded(self, image: File) -> Bool {
   opaque
-  image.kind is :picture
-    and not terms.is_original(image, @card)
-    and (every raw in @card {
-      if raw.kind is :raw and terms.are_one_exposure(raw, image) { @is_rejected(raw) }
-    })
+  @outlives_raws(image)
     and not terms.has_match(image, @backup)
     and not terms.has_match(image, @rejected())
     and any upload in @backup {
       @is_upload_of(upload, image) and (image.checksum is not none or upload.size != image.size)
+    }
+}
+
+// Whether such a preview would have a bad upload if the cards had no other files, and that upload
+// is a good backup of none of them.
+pub spec fn Listings.is_stranded_alone(self, image: File) -> Bool {
+  opaque
+  @outlives_raws(image)
+    and not terms.has_match(image, @backup)
+    and not terms.has_match(image, @rejected())
+    and any upload in @backup {
+      Pairing { backup: @backup, card_files: [] }.pairs(upload, image, false)
+        and (image.checksum is not none or upload.size != image.size)
+        and not any other in @card_files { other.size > 0 and is_copy(upload, other) }
     }
 }
 

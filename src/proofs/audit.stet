@@ -54,3 +54,9 @@ proof fn blames_no_backup(listings: Listings, originals: [Original]) {
   require every original in originals { original.is_paired_rightly(listings) }
   claim every original in originals { original.blames_no_backup_of(listings.card_files) }
 }
+
+proof fn hides_no_upload(listings: Listings) {
+  claim every image in listings.card {
+    if listings.is_stranded_alone(image) { listings.is_stranded(image) }
+  }
+}
