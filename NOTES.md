@@ -25,6 +25,8 @@
 14. Sony's housekeeping changes no answer in a run whose cards have neither `AVF_INFO` nor `PRIVATE`.
 15. No card is cleared while a file of an unknown format on it, in any folder, is neither rejected
     nor backed up outside the trash.
+16. No other file on my cards hides the bad upload of a picture whose raw files I rejected, unless
+    the upload is that file's good backup.
 
 ## Other rules
 - An original is anything that isn't known to be a preview, an editing file or housekeeping. That
@@ -65,6 +67,9 @@
   camera and second, and also one of these: the same name, the name of the preview's backup, or a
   fraction of a second or a shot number that fits no other frame on the cards. With less than that,
   the original is missing, and a smaller upload may be named as "perhaps truncated".
+- For a preview whose raw files are all rejected, a fraction of a second or a shot number is enough,
+  whatever else the upload fits. If another upload is paired with it by the rule above, that's the
+  one named. A picture whose raw file is empty is an original, and is paired like one.
 - A good backup of any file on the cards is never paired by its capture details with another file.
 - An edit that isn't saved or given up holds its card, with a verdict that says the originals are
   safe.

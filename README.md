@@ -101,6 +101,9 @@ row for each file. Other columns are ignored, and a blank or `-` means unknown.
 - **Rejecting a raw file also lets go of its picture, unless the picture's upload went wrong.** With
   no raw file left, that picture is an original at risk. A smaller export looks the same as a
   truncated upload, so if the export is all that you want, reject the picture to let it go.
+- **That can hold a card for another frame's upload.** Listings can't always say whose upload it is,
+  so one that has the picture's fraction of a second or shot number counts, even if it fits another
+  picture too. Rejecting the picture lets it go.
 - **An edit with no image beside it in the backup** counts for every edit that has the same bytes,
   such as all those that only give five stars. That lets edits have their own folder. It doesn't
   count for an edit that has a version beside its photo's backup.
@@ -140,14 +143,14 @@ Proved, for any folders and listings:
 - **Originals.** A card is held for its originals exactly when one has no file of the same size and
   checksum in the backup or among the rejects, and each one is named. For a raw file, a JPEG or
   another picture never counts. A preview holds its card exactly when its raw files are all
-  rejected, it's neither backed up nor rejected, and it's paired with a bad upload.
+  rejected, it's neither backed up nor rejected, and it's paired with a bad upload. No other file on
+  the cards hides that upload, unless it's that file's good backup.
 - **Exposures.** Two images are grouped only if they share a folder, a name, a camera and a capture
   time.
 - **Bad uploads.** An original that's at risk, and has a checksum, is paired with a bad upload
-  exactly when the rules in NOTES.md give one, apart from the first bug below. That takes its
-  checksum, or capture details that agree, and the upload is called truncated exactly when it's
-  smaller. A good backup of a file on any card is never taken for another's bad upload, unless it's
-  empty or they share a checksum.
+  exactly when the rules in NOTES.md give one. That takes its checksum, or capture details that
+  agree, and the upload is called truncated exactly when it's smaller. A good backup of a file on
+  any card is never taken for another's bad upload, unless it's empty or they share a checksum.
 - **Edits.** Exactly the edits that aren't saved or given up, by the finer rules in NOTES.md, are
   named. If the backup has only older versions of an edit, its card is held, unless the edit's bytes
   are among the rejects, or in a file that's named after its photo's backup. A version has to lie
@@ -166,10 +169,7 @@ Proved, for any folders and listings:
   changes or deletes a file.
 
 Where the proofs stop:
-- They allow two bugs that can clear a card, which REVIEWS.md shows:
-  1. A picture's renamed bad upload is missed if any card has a different JPEG of the same frame.
-  2. A JPEG's older edit isn't seen as a version if a raw file in the backup shares its name, so a
-     copy elsewhere can hide the newer edit.
+- They allow bugs 2, 3, 5 and 6 in REVIEWS.md, each of which can clear a card.
 - They don't cover changes during a run. A file that's added to the card meanwhile can be missed.
 - They don't say that the backup is a separate copy. A card's folder passes against its own listing.
 - They don't say that a run finishes, or has enough memory.

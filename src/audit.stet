@@ -236,10 +236,17 @@ fn Evidence.originals_of(self, exposure: Exposure, card: ProofOnly<List<File>>) 
 fn Evidence.is_stranded(self, preview: File, exposure: Exposure) -> Bool {
   claim result == is_stranded(self, preview, exposure)
 
-  exposure.originals.all(original => original.kind is not :raw or @is_rejected(original))
+  @outlives_raws(preview, exposure)
     and not @backup.has(preview)
     and not @rejects.has(preview)
     and @uploads.has_bad_upload(preview, exposure, @backup)
+}
+
+fn Evidence.outlives_raws(self, file: File, exposure: Exposure) -> Bool {
+  claim result == outlives_raws(self, file, exposure)
+
+  exposure.previews.has(file)
+    and exposure.originals.all(original => original.kind is not :raw or @is_rejected(original))
 }
 
 fn Evidence.fate_of(self, file: File, exposure: Exposure) -> Fate {
@@ -253,7 +260,7 @@ fn Evidence.fate_of(self, file: File, exposure: Exposure) -> Fate {
 
   if @backup.first_of(file) is some(found) { return :backed_up(found) }
   if @rejects.has(file) { return :rejected }
-  :at_risk(@uploads.trouble_with(file, exposure, @backup))
+  :at_risk(@uploads.trouble_with(file, exposure, @backup, @outlives_raws(file, exposure)))
 }
 
 fn Evidence.truncated_previews_of(self, exposure: Exposure) -> List<TruncatedPreview> {

@@ -130,12 +130,46 @@ test "if a picture has no checksum, only another size shows that its upload is b
   expect verdict(card, [], [raw]) == :safe
 }
 
-test "an upload that may be another frame's doesn't put a picture at risk" {
+test "an upload that only shares a picture's second doesn't put it at risk" {
   expect verdict([raw, preview], ["x.JPG 4 ff A 05"], [raw]) == :safe
+}
 
-  raws = ["1.CR3 30 a1 A 05.5", "2.CR3 30 a2 A 05.5"]
-  (first, second) = each(("b1", "b2"), ("-", "b2"), ("-", "-"))
-  pictures = ["1.JPG 9 {first} A 05.5", "2.JPG 7 {second} A 05.5"]
-  card = [raws[0], raws[1], pictures[0], pictures[1]]
-  expect verdict(card, ["y.JPG 7 {second} A 05.5"], raws) == :safe
+// The camera gave both frames the same fraction of a second.
+const burst_raws: List<Str> = ["1.CR3 30 a1 A 05.5", "2.CR3 30 a2 A 05.5"]
+const burst_pictures: List<Str> = ["1.JPG 9 b1 A 05.5", "2.JPG 7 b2 A 05.5"]
+
+fn bad_uploads(audit: Audit) -> Text {
+  audit.originals
+    .filter_map(original => {
+      :at_risk(trouble) = original.fate else return none
+      "{original.file.path} -> {trouble.upload()?.path else "none"}"
+    })
+    .join(", ")
+}
+
+test "another frame's good backup doesn't put a picture at risk" {
+  card = burst_raws + ["1.JPG 9 {each("b1", "-")} A 05.5", burst_pictures[1]]
+  expect verdict(card, ["y.JPG 7 b2 A 05.5"], burst_raws) == :safe
+}
+
+test "an upload that isn't known to be a good backup does, though it may be another frame's" {
+  card = burst_raws + ["1.JPG 9 - A 05.5", "2.JPG 7 - A 05.5"]
+  expect bad_uploads(audited(card, ["y.JPG 7 - A 05.5"], burst_raws)) == "1.JPG -> none"
+}
+
+test "an upload that fits two pictures holds each whose raw file is rejected, until it is too" {
+  card = burst_raws + burst_pictures
+  cut_short = "x.JPG 4 ff A 05.5"
+  expect bad_uploads(audited(card, [cut_short], burst_raws)) == "1.JPG -> x.JPG, 2.JPG -> x.JPG"
+  expect verdict(card, [cut_short], card) == :safe
+
+  one_kept = audited(card, [cut_short, burst_raws[0]], [burst_raws[1]])
+  expect bad_uploads(one_kept) == "2.JPG -> x.JPG" and one_kept.truncated_previews.is_empty()
+  expect bad_uploads(audited(burst_pictures, [cut_short])) == "1.JPG -> none, 2.JPG -> none"
+}
+
+test "a picture is shown with the upload that kept its name, though another fits it too" {
+  backup = ["1.JPG 4 f1 A 05.5", "2.JPG 4 f2 A 05.5"]
+  expect bad_uploads(audited(burst_raws + burst_pictures, backup, burst_raws))
+    == "1.JPG -> 1.JPG, 2.JPG -> 2.JPG"
 }

@@ -489,7 +489,8 @@ pub spec fn Listings.is_upload_of(self, upload: File, image: File) -> Bool {
       and any home in @backup { is_trace(home, other, @backup) and home.base == upload.base }
   }
 
-  Pairing { backup: @backup, card_files: @card_files }.pairs(upload, image, is_beside)
+  pairing = Pairing { backup: @backup, card_files: @card_files }
+  pairing.pairs(upload, image, is_beside) or (@outlives_raws(image) and pairing.fits(upload, image))
 }
 
 // Whether the edit is wanted, and its image has only bad uploads, each beside earlier versions.

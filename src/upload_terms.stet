@@ -13,6 +13,16 @@ pub spec fn Pairing.pairs(self, upload: File, file: File, is_beside: Bool) -> Bo
     or (@is_stray(upload) and has_format_of(upload, file) and @is_frame(upload, file, is_beside))
 }
 
+// Whether a fraction of a second or a shot number pairs the two, whatever else the upload fits.
+// That's enough for a picture whose raw files are all rejected.
+pub spec fn Pairing.fits(self, upload: File, file: File) -> Bool {
+  opaque
+  @is_stray(upload)
+    and has_format_of(upload, file)
+    and is_exact(upload, file)
+    and not are_other_frames(upload, file)
+}
+
 pub spec fn has_checksum_of(upload: File, file: File) -> Bool {
   file.checksum is not none
     and upload.checksum == file.checksum
@@ -33,13 +43,18 @@ pub spec fn has_format_of(upload: File, file: File) -> Bool {
 
 pub spec fn Pairing.is_frame(self, upload: File, file: File, is_beside: Bool) -> Bool {
   opaque
-  (some(a), some(b)) = (upload.capture, file.capture) else return false
-  is_exact = (a.taken.nanosecond != 0 and b.taken.nanosecond != 0)
-    or (a.shot is not none and b.shot is not none)
-  not are_other_frames(upload, file)
+  upload.capture is not none
+    and file.capture is not none
+    and not are_other_frames(upload, file)
     and (is_beside
       or stem_of(upload) == stem_of(file)
-      or (is_exact and not @fits_another(upload, file)))
+      or (is_exact(upload, file) and not @fits_another(upload, file)))
+}
+
+spec fn is_exact(upload: File, file: File) -> Bool {
+  (some(a), some(b)) = (upload.capture, file.capture) else return false
+  (a.taken.nanosecond != 0 and b.taken.nanosecond != 0)
+    or (a.shot is not none and b.shot is not none)
 }
 
 pub spec fn Pairing.fits_another(self, upload: File, file: File) -> Bool {

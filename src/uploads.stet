@@ -99,17 +99,27 @@ fn in_second_of(file: File, index: Map<Second?, List<File>>) -> [File] {
   if index.get(second) is some(found) { found } else { [] }
 }
 
-// `file` belongs to the exposure, and has no copy in the backup.
-pub fn Uploads.trouble_with(self, file: File, exposure: Exposure, backup: Copies) -> Trouble {
+// `file` belongs to the exposure, and has no copy in the backup. `outlives_raws` says whether it's
+// a preview whose raw files are all rejected.
+pub fn Uploads.trouble_with(
+  self,
+  file: File,
+  exposure: Exposure,
+  backup: Copies,
+  outlives_raws: Bool,
+) -> Trouble {
   proved require backup.listed == @backup
 
   // An upload is named only if the rules pair it with the file, and is found whenever they do.
   claim if result.upload() is some(upload) {
-    @backup.has(upload) and @pairs(upload, file, exposure)
+    @backup.has(upload)
+      and (@pairs(upload, file, exposure) or (outlives_raws and @pairing().fits(upload, file)))
   }
 
   claim if result.upload() is none and file.checksum is not none {
-    every upload: File { not @pairs(upload, file, exposure) }
+    every upload: File {
+      not @pairs(upload, file, exposure) and not (outlives_raws and @pairing().fits(upload, file))
+    }
   }
 
   // A bad upload has the original's checksum, or capture details that agree with the original's.
@@ -136,23 +146,43 @@ pub fn Uploads.trouble_with(self, file: File, exposure: Exposure, backup: Copies
     return fault_of(upload, file)
   }
 
+  // This comes second, so that an upload which is known to be the picture's own is the one named.
+  if outlives_raws and @strays_that_fit(file).first() is some(upload) {
+    return fault_of(upload, file)
+  }
+
   :missing(Hints {
     preview: backup.traces_of(exposure.previews).first(),
     suspect: candidates.first_where(stray => stray.size < file.size),
   })
 }
 
-// `file` is as above. If it has no checksum, only another size shows that its upload is bad.
+// `file` is a preview that outlives its raw files, and has no copy in the backup. If it has no
+// checksum, only another size shows that its upload is bad.
 pub fn Uploads.has_bad_upload(self, file: File, exposure: Exposure, backup: Copies) -> Bool {
   proved require backup.listed == @backup
   claim result == any upload in @backup {
-    @pairs(upload, file, exposure) and (file.checksum is not none or upload.size != file.size)
+    (@pairs(upload, file, exposure) or @pairing().fits(upload, file))
+      and (file.checksum is not none or upload.size != file.size)
   }
 
   if backup.first_of_any_size(file) is not none { return true }
   landmarks = landmarks_of(exposure, backup)
-  @candidates_for(file, landmarks).any(stray => {
-    (file.checksum is not none or stray.size != file.size) and @is_upload_of(stray, file, landmarks)
+  paired = @candidates_for(file, landmarks).filter(stray => @is_upload_of(stray, file, landmarks))
+  uploads = paired + @strays_that_fit(file)
+  prove every upload in uploads {
+    @backup.has(upload) and (@pairs(upload, file, exposure) or @pairing().fits(upload, file))
+  }
+
+  uploads.any(upload => file.checksum is not none or upload.size != file.size)
+}
+
+// Listings can't always say whose upload it is, and a doubt mustn't cost a frame its only picture.
+fn Uploads.strays_that_fit(self, file: File) -> List<File> {
+  claim every stray: File { result.has(stray) == @pairing().fits(stray, file) }
+
+  in_second_of(file, @strays_by_second).filter(stray => {
+    has_format_of(stray, file) and files.likeness(stray, file) == :same_frame
   })
 }
 

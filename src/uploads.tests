@@ -5,7 +5,8 @@ fn trouble(card_rows: [Str], backup_rows: [Str]) -> Text {
   card = listed(card_rows)
   backup = listed(backup_rows)
   exposure = exposures.group(card).exposures[0]
-  match Uploads.new(backup, card).trouble_with(card[0], exposure, Copies.new(backup)) {
+  uploads = Uploads.new(backup, card)
+  match uploads.trouble_with(card[0], exposure, Copies.new(backup), outlives_raws: false) {
     :missing(hints) => "missing {hints.preview?.path else "-"} {hints.suspect?.path else "-"}"
     :truncated(upload) => "truncated {upload.path}"
     :differs(upload) => "differs {upload.path}"

@@ -5,14 +5,25 @@ spec fn names(originals: [Original], file: File) -> Bool {
   any original in originals { original.file == file }
 }
 
+spec fn outlives_raws(evidence: Evidence, file: File, exposure: Exposure) -> Bool {
+  exposure.previews.has(file) and every raw in exposure.originals {
+    raw.kind is not :raw or evidence.with_card([]).is_rejected(raw)
+  }
+}
+
+spec fn is_upload_of(evidence: Evidence, upload: File, image: File, exposure: Exposure) -> Bool {
+  evidence.uploads.pairs(upload, image, exposure)
+    or (outlives_raws(evidence, image, exposure) and evidence.uploads.pairing().fits(upload, image))
+}
+
 spec fn is_stranded(evidence: Evidence, preview: File, exposure: Exposure) -> Bool {
   opaque
   listings = evidence.with_card([])
-  (every raw in exposure.originals { raw.kind is not :raw or listings.is_rejected(raw) })
+  outlives_raws(evidence, preview, exposure)
     and not terms.has_match(preview, listings.backup)
     and not terms.has_match(preview, listings.rejected())
     and any upload in listings.backup {
-      evidence.uploads.pairs(upload, preview, exposure)
+      is_upload_of(evidence, upload, preview, exposure)
         and (preview.checksum is not none or upload.size != preview.size)
     }
 }
@@ -22,11 +33,13 @@ proof fn sees_uploads(evidence: Evidence, exposure: Exposure, card: [File]) {
   claim every image: File {
     every upload: File {
       if exposure.has(image) {
-        evidence.uploads.pairs(upload, image, exposure)
+        is_upload_of(evidence, upload, image, exposure)
           == evidence.with_card(card).is_upload_of(upload, image)
       }
     }
   }
+
+  sees_rejected_raws(evidence, exposure, card)
 }
 
 proof fn sees_raw_files(exposure: Exposure, preview: File, card: [File]) {
@@ -39,14 +52,26 @@ proof fn sees_raw_files(exposure: Exposure, preview: File, card: [File]) {
   }
 }
 
+proof fn sees_rejected_raws(evidence: Evidence, exposure: Exposure, card: [File]) {
+  require exposure.is_whole_in(card)
+  claim every image in exposure.originals {
+    not exposure.previews.has(image) and not evidence.with_card(card).outlives_raws(image)
+  }
+
+  claim every preview in exposure.previews {
+    outlives_raws(evidence, preview, exposure) == evidence.with_card(card).outlives_raws(preview)
+  } by {
+    sees_raw_files(exposure, preview, card)
+  }
+}
+
 proof fn sees_stranded(evidence: Evidence, exposure: Exposure, card: [File]) {
   require exposure.is_whole_in(card)
   claim every preview in exposure.previews {
     is_stranded(evidence, preview, exposure) == evidence.with_card(card).is_stranded(preview)
-  } by {
-    sees_raw_files(exposure, preview, card)
   }
 
+  sees_rejected_raws(evidence, exposure, card)
   sees_uploads(evidence, exposure, card)
 }
 

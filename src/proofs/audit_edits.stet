@@ -90,6 +90,7 @@ spec fn is_behind(evidence: Evidence, subject: File, file: File, exposure: Expos
 spec fn has_bad_upload(evidence: Evidence, image: File, exposure: Exposure) -> Bool {
   opaque
   exposure.originals.has(image)
+    and not exposure.previews.has(image)
     and image.checksum is not none
     and not terms.has_match(image, evidence.backup.listed)
     and not terms.has_match(image, evidence.rejects.listed)
@@ -154,6 +155,7 @@ proof fn sees_bad_uploads(
   }
 
   sees_uploads(evidence, exposure, card)
+  sees_rejected_raws(evidence, exposure, card)
   prove every image: File {
     could_be_of(file, image, card) == is_edit_of(file, image, card)
   }
@@ -163,7 +165,11 @@ proof fn sees_bad_uploads(
     prove not listings.is_culled(file)
     prove every subject in images { card.has(subject) and is_edit_of(file, subject, card) }
     prove every subject in images { exposure.originals.has(subject) }
-    prove every subject in images { has_bad_upload(evidence, subject, exposure) }
+    prove every subject in images {
+      every upload: File {
+        evidence.uploads.pairs(upload, subject, exposure) == listings.is_upload_of(upload, subject)
+      }
+    }
   }
 }
 
