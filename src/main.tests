@@ -1386,3 +1386,88 @@ test "a burst's frame at .00 hides no other frame's truncated picture" with scen
       == CommandResult { exit_code: 1, stdout }
   })
 }
+
+test "another camera's edit doesn't pass for a later version" with scenarios {
+  stdout = """
+    card-a.csv: SAVE THE EDITS FIRST (the originals are safe)
+      1 exposure, 1 original: 1 backed up, 0 rejected, 0 at risk
+      Other edits that may be lost:
+        IMG_1.xmp (no backup)
+
+    card-b.csv: SAFE TO WIPE
+      1 exposure, 1 original: 0 backed up, 1 rejected, 0 at risk
+
+    Can be reused: card-b.csv
+    Keep for now:  card-a.csv
+
+    """
+  card_a_rows = """
+    path,size,checksum,camera,captured,modified
+    IMG_1.CR3,9000,a1,A,2026-06-20 14:30:05.12,
+    IMG_1.xmp,500,e1,,,2026-06-21 10:00:00
+
+    """
+  card_b_rows = """
+    path,size,checksum,camera,captured,modified
+    IMG_1.CR2,8000,a2,B,2026-06-20 16:00:00.30,
+    IMG_1.xmp,500,e2,,,2026-06-22 10:00:00
+
+    """
+  backup_rows = """
+    path,size,checksum,camera,captured,modified
+    smith/IMG_1.CR3,9000,a1,A,2026-06-20 14:30:05.12,
+    smith/IMG_1.xmp,500,e2,,,2026-06-22 10:00:00
+
+    """
+  rejects_rows = """
+    path,size,checksum,camera,captured,modified
+    IMG_1.CR2,8000,a2,B,2026-06-20 16:00:00.30,
+
+    """
+  contents = [
+    ("card-a.csv", card_a_rows),
+    ("card-b.csv", card_b_rows),
+    ("backup.csv", backup_rows),
+    ("rejects.csv", rejects_rows),
+  ]
+  with_files(contents, () => {
+    expect run_command("card-a.csv card-b.csv --backup backup.csv --rejects rejects.csv")
+      == CommandResult { exit_code: 1, stdout }
+  })
+}
+
+test "a second card's edit of the same image can be a later version" with scenarios {
+  stdout = """
+    card-a.csv: SAFE TO WIPE
+      1 exposure, 1 original: 1 backed up, 0 rejected, 0 at risk
+
+    slot2.csv: SAFE TO WIPE
+      1 exposure, 1 original: 1 backed up, 0 rejected, 0 at risk
+
+    Can be reused: card-a.csv, slot2.csv
+    Keep for now:  none
+
+    """
+  card_a_rows = """
+    path,size,checksum,camera,captured,modified
+    IMG_1.CR3,9000,a1,A,2026-06-20 14:30:05.12,
+    IMG_1.xmp,500,e1,,,2026-06-21 10:00:00
+
+    """
+  slot2_rows = """
+    path,size,checksum,camera,captured,modified
+    IMG_1.CR3,9000,a1,A,2026-06-20 14:30:05.12,
+    IMG_1.xmp,500,e2,,,2026-06-22 10:00:00
+
+    """
+  backup_rows = """
+    path,size,checksum,camera,captured,modified
+    smith/001.CR3,9000,a1,A,2026-06-20 14:30:05.12,
+    smith/001.xmp,500,e2,,,2026-06-22 10:00:00
+
+    """
+  contents = [("card-a.csv", card_a_rows), ("slot2.csv", slot2_rows), ("backup.csv", backup_rows)]
+  with_files(contents, () => {
+    expect run_command("card-a.csv slot2.csv --backup backup.csv") == CommandResult { stdout }
+  })
+}
