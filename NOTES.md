@@ -27,6 +27,7 @@
     nor backed up outside the trash.
 16. No other file on my cards hides the bad upload of a picture whose raw files I rejected, unless
     the upload is that file's good backup.
+17. Another photo's edit on my cards never passes for a later version of mine.
 
 ## Other rules
 - An original is anything that isn't known to be a preview, an editing file or housekeeping. That
@@ -82,6 +83,10 @@
   which is one that's named after no image. A copy that's only beside another photo doesn't count.
 - A later version that's no smaller also saves an edit, though the two may have been changed
   separately. A smaller one could be a truncated upload, so doesn't.
+- A later file is no version if it has the size and checksum of a different edit on any card, unless
+  both edits belong to the same image, by its size and checksum. A loose edit belongs to no image,
+  and empty images are never the same. If several edits have those bytes, each has to be of that
+  image.
 - A loose edit on a card has no versions. One in the backup may be another photo's, so it can be an
   earlier version, but never a later one.
 - Rule 8 holds for a loose edit too, such as that of a photo with a voice memo. If it's newer than

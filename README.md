@@ -104,6 +104,9 @@ row for each file. Other columns are ignored, and a blank or `-` means unknown.
 - **That can hold a card for another frame's upload.** Listings can't always say whose upload it is,
   so one that has the picture's fraction of a second or shot number counts, even if it fits another
   picture too. Rejecting the picture lets it go.
+- **Give all of a shoot's cards together.** If they went into one folder, one camera's `IMG_1.xmp`
+  can overwrite the other's. That's caught only if both cards are given together, since otherwise it
+  looks like a later version.
 - **An edit with no image beside it in the backup** counts for every edit that has the same bytes,
   such as all those that only give five stars. That lets edits have their own folder. It doesn't
   count for an edit that has a version beside its photo's backup.
@@ -154,10 +157,12 @@ Proved, for any folders and listings:
 - **Edits.** Exactly the edits that aren't saved or given up, by the finer rules in NOTES.md, are
   named. If the backup has only older versions of an edit, its card is held, unless the edit's bytes
   are among the rejects, or in a file that's named after its photo's backup. A version has to lie
-  beside that backup and be named after it, so an edit in a folder of its own has none.
+  beside that backup and be named after it, so an edit in a folder of its own has none. Another
+  photo's edit on one of the cards never passes for a later version.
 - **Edits beside an original at risk.** Their card is held anyway, and less is proved. One may go
   unnamed if its raw file is rejected, its bytes are anywhere in the backup or the rejects, or the
-  backup has any later file of its type that's no smaller. So run again once the original is safe.
+  backup has any later file of its type that's no smaller and isn't another photo's edit on the
+  cards. So run again once the original is safe.
 - **The verdict.** A card is cleared exactly when it has more than housekeeping on it, and no
   original or edit would be lost.
 - **The report** has each card's verdict, and a line that starts with the path of each original and
@@ -169,7 +174,7 @@ Proved, for any folders and listings:
   changes or deletes a file.
 
 Where the proofs stop:
-- They allow bugs 2, 3, 5 and 6 in REVIEWS.md, each of which can clear a card.
+- They allow bugs 2, 5 and 6 in REVIEWS.md, each of which can clear a card.
 - They don't cover changes during a run. A file that's added to the card meanwhile can be missed.
 - They don't say that the backup is a separate copy. A card's folder passes against its own listing.
 - They don't say that a run finishes, or has enough memory.

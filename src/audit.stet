@@ -1,6 +1,7 @@
 // Decides what has become of each original on a card, and whether the card can be wiped.
 part audit_edits, proofs/audit, proofs/audit_edits
 
+import ./card_edits { CardEdits }
 import ./copies { Copies }
 import ./edit_terms { Listings, could_be_of, is_edit_of, is_trace, lies_beside }
 import ./edits { RejectedEdits, SavedEdits, UnsavedEdit, Worry }
@@ -25,7 +26,7 @@ pub data Audit {
   truncated_previews: List<TruncatedPreview>,
 }
 
-// The backup and the rejects, indexed once for all of the cards.
+// The backup, the rejects and the cards' edits, indexed once for all of the cards.
 pub type Evidence {
   backup: Copies,
   rejects: Copies,
@@ -33,6 +34,7 @@ pub type Evidence {
   lookalikes: Lookalikes,
   backup_edits: SavedEdits,
   rejected_edits: RejectedEdits,
+  card_edits: CardEdits,
 }
   claim @backup_edits.listed == @backup.listed and @uploads.backup == @backup.listed
   claim @lookalikes.listed == @backup.listed
@@ -41,25 +43,29 @@ pub type Evidence {
 pub spec fn Evidence.with_card(self, card: [File]) -> Listings {
   Listings {
     card,
+    cards: @card_edits.cards,
     card_files: @uploads.card_files,
     backup: @backup.listed,
     rejects: @rejected_edits.listings,
   }
 }
 
+// `cards` are as they're judged, and `card_files` are all of their files, even Sony's housekeeping.
 pub fn Evidence.new(
   take backup: List<File>,
   rejects: [List<File>],
+  cards: [List<File>],
   card_files: [File],
 ) -> Evidence {
   claim result.backup.listed == old backup and result.rejected_edits.listings == rejects
-  claim result.uploads.card_files == card_files
+  claim result.card_edits.cards == cards and result.uploads.card_files == card_files
 
   Evidence {
     uploads: Uploads.new(backup, card_files),
     lookalikes: Lookalikes.new(backup),
     backup_edits: SavedEdits.new(backup),
     rejected_edits: RejectedEdits.new(rejects),
+    card_edits: CardEdits.new(cards),
     backup: Copies.new(backup),
     rejects: Copies.new(rejects.flat_map(listed => listed)),
   }
@@ -112,6 +118,7 @@ pub fn Evidence.audit(self, card: [File]) -> Audit {
   claim @with_card(card).has_unsaved(result.edits)
 
   // However the files were paired, an edit goes unnamed only if its work is elsewhere or unwanted.
+  // Another photo's edit on the cards never passes for its work.
   claim every file in card {
     if file.kind is :edit_file and not @with_card(card).could_be_saved(file) {
       any unsaved in result.edits { unsaved.file == file }

@@ -1,7 +1,8 @@
 import ./samples { empty_checksums, listed }
 
 fn audited(card: [Str], backup: [Str], rejects: [Str] = []) -> Audit {
-  Evidence.new(listed(backup), [listed(rejects)], listed(card)).audit(listed(card))
+  on_card = listed(card)
+  Evidence.new(listed(backup), [listed(rejects)], [on_card], on_card).audit(on_card)
 }
 
 fn verdict(card: [Str], backup: [Str], rejects: [Str] = []) -> Verdict {

@@ -118,8 +118,9 @@ fn Evidence.worry_about(self, file: File, exposure: Exposure, card: CardIndex) -
 
   // A rejected raw file's edit may have been backed up with its picture.
   images = if is_culled { card.namesakes.of(file) } else { card.namesakes.subjects_of(file) }
-  versions = @versions_of(file, images, exposure)
-  proof sees_versions(listings, file, images, versions)
+  found = @versions_of(file, images, exposure)
+  versions = found.filter(version => not @card_edits.is_anothers(version, file, card.namesakes))
+  proof sees_versions(listings, file, images, found, versions)
   proof sees_bad_uploads(self, card.listed, file, exposure, images)
 
   // A rejected exposure takes its edits with it, unless one has been backed up before.
@@ -127,7 +128,8 @@ fn Evidence.worry_about(self, file: File, exposure: Exposure, card: CardIndex) -
     homes = @homes_of(exposure.originals + images[..], exposure)
     void_previews = card.void_previews_among(images)
     proof copied_rightly(listings, file, exposure, images, void_previews, homes)
-    is_let_go = is_culled and not void_previews.any(image => @differs_beside_lookalike(file, image))
+    is_let_go =
+      is_culled and not void_previews.any(image => @differs_beside_lookalike(file, image, card))
     return if is_let_go or @has_copy(file, void_previews, homes) { none } else { :no_backup }
   }
 
@@ -261,10 +263,20 @@ fn Evidence.has_copy_anywhere(self, edit_file: File, void_previews: [File]) -> B
 }
 
 // If that lookalike is the preview's backup, then the edit has changed since it was backed up.
-fn Evidence.differs_beside_lookalike(self, file: File, image: File) -> Bool {
-  claim result == edit_terms.differs_beside_lookalike(file, image, @backup.listed)
+fn Evidence.differs_beside_lookalike(self, file: File, image: File, card: CardIndex) -> Bool {
+  proved require card.namesakes.has_edit(file)
+  claim result == @with_card(card.listed).differs_beside_lookalike(file, image)
 
-  @lookalikes.of(image).any(home => @backup_edits.differs_beside(home, file, image))
+  homes = @lookalikes.of(image)
+  versions = homes.flat_map(home => @backup_edits.versions_unlike(file, image, home))
+  prove every version: File {
+    versions.has(version) == any home in homes {
+      edit_terms.is_unlike(version, home, file, image, @backup.listed)
+    }
+  }
+
+  prove every version in versions { @backup.listed.has(version) }
+  versions.any(version => not @card_edits.is_anothers(version, file, card.namesakes))
 }
 
 fn Evidence.is_given_up(self, file: File, card: CardIndex) -> Bool {

@@ -192,20 +192,41 @@ pub spec fn has_only_earlier_versions(
     and not has_copy_in_place(home, file, subject, backup)
 }
 
-// Whether `home` has a version of the edit that wouldn't save it.
-pub spec fn differs_beside(home: File, file: File, subject: File, backup: [File]) -> Bool {
+// Whether it's a version of the edit beside `home` that wouldn't save it.
+pub spec fn is_unlike(
+  version: File,
+  home: File,
+  file: File,
+  subject: File,
+  backup: [File],
+) -> Bool {
   opaque
-  any version in backup {
-    corresponds(version, home, file, subject, backup)
-      and not is_copy(version, file)
-      and not (is_later(version, file) and version.size >= file.size)
+  backup.has(version)
+    and corresponds(version, home, file, subject, backup)
+    and not is_copy(version, file)
+    and not (is_later(version, file) and version.size >= file.size)
+}
+
+// Whether two edits, each on its own card, are of the same image, by its size and checksum.
+pub spec fn are_of_one_image(one: File, card: [File], other: File, other_card: [File]) -> Bool {
+  opaque
+  any image in card {
+    is_edit_of(one, image, card)
+      and image.size > 0
+      and any twin in other_card { is_edit_of(other, twin, other_card) and is_copy(twin, image) }
   }
 }
 
-pub spec fn differs_beside_lookalike(file: File, image: File, backup: [File]) -> Bool {
+// Whether a file is later than an edit on `card`, and has the bytes of a different edit on one of
+// `cards`, which isn't known to be of the same image.
+pub spec fn is_anothers(later: File, file: File, card: [File], cards: [List<File>]) -> Bool {
   opaque
-  any home in backup {
-    is_lookalike(home, image, backup) and differs_beside(home, file, image, backup)
+  is_later(later, file) and not is_copy(later, file) and any other_card in cards {
+    any other in other_card {
+      other.kind is :edit_file
+        and is_copy(other, later)
+        and not are_of_one_image(file, card, other, other_card)
+    }
   }
 }
 
@@ -222,9 +243,11 @@ pub spec fn follows_from(worry: Worry?, file: File, versions: [File]) -> Bool {
     }
 }
 
-// `card_files` are those of every card in the run. A method's `file` is an editing file on `card`.
+// `cards` are all of the cards in the run, as they're judged, and `card_files` are all of their
+// files, even Sony's housekeeping. A method's `file` is an editing file on `card`.
 pub spec data Listings {
   card: List<File>,
+  cards: List<List<File>>,
   card_files: List<File>,
   backup: List<File>,
   rejects: List<List<File>>,
@@ -314,8 +337,15 @@ pub spec fn Listings.could_be_saved(self, file: File) -> Bool {
     or terms.has_match(file, @rejected())
     or (@is_culled(file) and not @has_version(file))
     or any other in @backup {
-      other.extension == file.extension and is_later(other, file) and other.size >= file.size
+      other.extension == file.extension
+        and is_later(other, file)
+        and other.size >= file.size
+        and not @is_anothers(other, file)
     }
+}
+
+pub spec fn Listings.is_anothers(self, later: File, file: File) -> Bool {
+  is_anothers(later, file, @card, @cards)
 }
 
 pub spec fn Listings.is_saved(self, file: File) -> Bool {
@@ -366,7 +396,7 @@ pub spec fn Listings.has_stale_backup(self, file: File) -> Bool {
 // Whether `version` is the same edit of the same image, as it is in the backup.
 pub spec fn Listings.is_version(self, version: File, file: File) -> Bool {
   opaque
-  any subject in @card {
+  not @is_anothers(version, file) and any subject in @card {
     (is_edit_of(file, subject, @card) or @is_heir(subject, file)) and any home in @backup {
       is_trace(home, subject, @backup) and corresponds(version, home, file, subject, @backup)
     }
@@ -409,7 +439,16 @@ pub spec fn Listings.may_have_version(self, file: File) -> Bool {
   any image in @card {
     @is_heir(image, file)
       and is_void_preview(image, @card)
-      and differs_beside_lookalike(file, image, @backup)
+      and @differs_beside_lookalike(file, image)
+  }
+}
+
+pub spec fn Listings.differs_beside_lookalike(self, file: File, image: File) -> Bool {
+  opaque
+  any home in @backup {
+    is_lookalike(home, image, @backup) and any version in @backup {
+      is_unlike(version, home, file, image, @backup) and not @is_anothers(version, file)
+    }
   }
 }
 

@@ -90,12 +90,15 @@ pub fn SavedEdits.versions_of(self, file: File, subject: File, home: File) -> Li
   (@edits_of(home) + not_later).filter(other => is_named_alike(other, home, file, subject))
 }
 
-pub fn SavedEdits.differs_beside(self, home: File, file: File, subject: File) -> Bool {
-  claim result == edit_terms.differs_beside(home, file, subject, @listed)
+// Returns those versions that wouldn't save the edit.
+pub fn SavedEdits.versions_unlike(self, file: File, subject: File, home: File) -> List<File> {
+  claim every version: File {
+    result.has(version) == edit_terms.is_unlike(version, home, file, subject, @listed)
+  }
 
   versions = @versions_of(file, subject, home)
   prove every version in versions { @listed.has(version) }
-  versions.any(version => not is_copy(version, file) and not replaces(version, file))
+  versions.filter(version => not is_copy(version, file) and not replaces(version, file))
 }
 
 // Whether a copy of `file` is named after `home`, in the way that `file` is named after `subject`.
@@ -203,7 +206,7 @@ pub fn RejectedEdits.has_copy_beside(self, home: File, file: File) -> Bool {
   @by_listing.any(saved => saved.has_copy_beside(home, file))
 }
 
-fn is_copy(other: File, file: File) -> Bool {
+pub fn is_copy(other: File, file: File) -> Bool {
   file.checksum is not none and other.checksum == file.checksum and other.size == file.size
 }
 

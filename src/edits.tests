@@ -1,10 +1,11 @@
 import ./audit { Evidence }
 import ./samples { empty_checksums, listed }
 
-fn worries(card_rows: [Str], backup: [Str], rejects: [Str] = []) -> Text {
+fn worries(card_rows: [Str], backup: [Str], rejects: [Str] = [], second_card: [Str] = []) -> Text {
   card = listed(card_rows)
-  found = Evidence.new(listed(backup), [listed(rejects)], card).audit(card).edits
-  found
+  cards: List<List<File>> = [card, listed(second_card)]
+  Evidence.new(listed(backup), [listed(rejects)], cards, cards[0] + cards[1])
+    .audit(card).edits
     .map(unsaved => match unsaved.worry {
       :no_backup => "no backup"
       :newer(version) => "newer than {version.path}"
@@ -256,4 +257,69 @@ test "a copy elsewhere doesn't hide the newer edit of a photo with a voice memo"
   expect worries(card, backup) == ""
   expect worries(card, backup + [each("x.xmp 5 e1 - - 09", "x.xmp 5 e2 - - 11", "x.xmp 5 e2")])
     == ""
+}
+
+const later_xmp = "1.xmp 5 e2 - - 11"
+const later_copy = "x.xmp 5 e2 - - 11"
+
+test "a later file is no version if it's another photo's edit, on this card or another" {
+  other: [Str] = ["101/1.CR3 30 a2", "101/1.xmp 5 e2"]
+  backup = [raw_copy, later_copy, "y.CR3 30 a2", "y.xmp 5 e2"]
+  expect worries([raw, xmp], backup, second_card: other) == "no backup"
+  expect worries(other + [raw, xmp], backup) == "no backup"
+}
+
+test "it is one only if every edit with its bytes is known to be of the same image" {
+  backup = [raw_copy, later_copy]
+  expect worries([raw, xmp], backup, second_card: ["a/7.CR3 30 a1", "a/7.xmp 5 e2"]) == ""
+
+  others: List<List<Str>> = [
+    [later_xmp],
+    [preview, later_xmp],
+    ["1.CR3 31 a1 A 05.5", later_xmp],
+    ["1.CR3 30 - A 05.5", later_xmp],
+    [raw, "1.NEF 31 a8", later_xmp],
+    [raw, later_xmp, "2.CR3 30 a2", "2.xmp 5 e2"],
+  ]
+  for other in others {
+    expect worries([raw, xmp], backup, second_card: other) == "no backup"
+  }
+}
+
+test "two empty files aren't known to be the same image" {
+  empty = "1.DNG 0 ee A 05.5"
+  other = ["1.CR3 30 a2 A 05.5", empty, later_xmp]
+  expect worries([raw, empty, xmp], [raw_copy, empty, later_copy], second_card: other)
+    == "no backup"
+}
+
+test "a later file is another photo's only if an edit has both its size and its checksum" {
+  other = ["1.CR3 30 a2", each("1.xmp 6 e2", "1.xmp 5 e3", "1.xmp 5 -", "1.txt 5 e2")]
+  later = "x.xmp 5 {each("e2", "-")} - - 11"
+  expect worries([raw, xmp], [raw_copy, later], second_card: other) == ""
+}
+
+test "a copy or an earlier version counts, though another photo's edit has its bytes" {
+  other = ["1.CR3 30 a2", "1.xmp 5 e1", "2.CR3 30 a3", "2.xmp 5 e2"]
+  expect worries([raw, xmp], [raw_copy, "x.xmp 5 e1 - - 11"], [], other) == ""
+  expect worries([raw, xmp], [raw_copy, "x.xmp 5 e2 - - 09"], [], other) == "newer than x.xmp"
+  expect worries([raw, xmp], [raw_copy, "x.xmp 5 e2"], [], other) == "unlike x.xmp"
+}
+
+test "with another photo's edit set aside, an edit is judged by the rest of the backup" {
+  other = ["1.CR3 30 a2", later_xmp]
+  backup: [Str] = [raw_copy, later_copy, "y.CR3 30 a1"]
+  expect worries([raw, xmp], backup + ["y.xmp 5 e3 - - 09"], [], other) == "newer than y.xmp"
+  expect worries([raw, xmp], backup + [each("y.xmp 5 e3 - - 11", "z.xmp 5 e1")], [], other) == ""
+}
+
+test "another photo's edit isn't a version beside a bad upload or a lookalike either" {
+  other = ["1.CR3 30 a2", later_xmp, "2.CR3 30 a3", "2.xmp 4 e3"]
+  expect worries([raw, xmp], ["x.CR3 12 ff A 05.5", later_copy], [], other) == "no backup"
+
+  unread = "9 {empty_checksums[0]}"
+  card = [raw, "1.JPG {unread} A 05.5", xmp]
+  backup = ["y.JPG {unread}", "y.xmp 4 e3 - - 11"]
+  expect worries(card, backup, [raw]) == "no backup"
+  expect worries(card, backup, [raw], other) == ""
 }

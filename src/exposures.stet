@@ -166,7 +166,7 @@ fn edits_by_owner(listed: [File], namesakes: Namesakes) -> Map<Identity?, List<F
   by_owner
 }
 
-fn Namesakes.new(listed: [File]) -> Namesakes {
+pub fn Namesakes.new(listed: [File]) -> Namesakes {
   claim result.listed == listed
 
   edits = listed.filter(file => file.kind is :edit_file)
@@ -206,6 +206,17 @@ pub fn Namesakes.subjects_of(self, edit_file: File) -> List<File> {
   images = @of(edit_file)
   raws = images.filter(image => image.kind is :raw)
   if raws.is_empty() { images } else { raws }
+}
+
+// Returns no images for a loose edit.
+pub fn Namesakes.images_of(self, edit_file: File) -> List<File> {
+  claim if @has_edit(edit_file) {
+    every image: File {
+      result.has(image) == edit_terms.is_edit_of(edit_file, image, @listed)
+    }
+  }
+
+  if @owner_of(edit_file) is none { [] } else { @subjects_of(edit_file) }
 }
 
 fn Namesakes.owner_of(self, edit_file: File) -> Identity? {

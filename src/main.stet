@@ -340,11 +340,14 @@ fn audits_of(
     }
   }
 
-  // Housekeeping counts here, so that a thumbnail's backup isn't taken for a photo's bad upload.
-  evidence = Evidence.new(backup, rejects, cards.flat_map(card => card))
+  judged = cards.map(card => sony.without_housekeeping(card))
+  prove judged == cards.map(card => terms.judged_files(card))
+
+  // Housekeeping is among the files, so that a thumbnail's backup isn't taken for a bad upload.
+  evidence = Evidence.new(backup, rejects, judged, cards.flat_map(card => card))
   List.filled_by(cards.size, index => report.Card {
     name: sources[index].text(),
-    audit: evidence.audit(sony.without_housekeeping(cards[index])),
+    audit: evidence.audit(judged[index]),
   })
 }
 
@@ -356,11 +359,12 @@ spec fn are_audits_of(
   rejects: [List<File>],
 ) -> Bool {
   opaque
+  judged = cards.map(card => terms.judged_files(card))
   card_files = cards.flat_map(card => card)
   audits.size == sources.size == cards.size and every index, checked in audits {
     card = terms.judged_files(cards[index])
     checked.name == sources[index].text()
-      and checked.audit.is_true_to(Listings { card, card_files, backup, rejects })
+      and checked.audit.is_true_to(Listings { card, cards: judged, card_files, backup, rejects })
   }
 }
 

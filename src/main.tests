@@ -1471,3 +1471,13 @@ test "a second card's edit of the same image can be a later version" with scenar
     expect run_command("card-a.csv slot2.csv --backup backup.csv") == CommandResult { stdout }
   })
 }
+
+test "Sony's housekeeping doesn't part a video from its edit on a second card" with scenarios {
+  clip = "PRIVATE/M4ROOT/CLIP/C0001"
+  with_files([], () => {
+    write_file("a", csv_of(["{clip}.MP4 90 a1", "{clip}.xmp 4 e1 - - 01"]))
+    write_file("b", csv_of(["{clip}.MP4 90 a1", "{clip}.XML 2 b1", "{clip}.xmp 4 e2 - - 02"]))
+    write_file("cloud", csv_of(["vows.MP4 90 a1", "vows.xmp 4 e2 - - 02"]))
+    expect run_command("a b --backup cloud").exit_code == 0
+  })
+}

@@ -143,7 +143,7 @@ test "the audit finds what really happened to each exposure" (
   for index, shot in shots { wedding.add(index, shot) }
   card = files_of(wedding.card, is_reversed)
   backup = files_of(wedding.backup, not is_reversed)
-  checked = Evidence.new(backup, [files_of(wedding.rejects, false)], card).audit(card)
+  checked = Evidence.new(backup, [files_of(wedding.rejects, false)], [card], card).audit(card)
 
   expect checked.verdict == true_verdict(shots)
   expect checked.exposure_count == shots.size

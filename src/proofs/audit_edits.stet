@@ -173,11 +173,29 @@ proof fn sees_bad_uploads(
   }
 }
 
-proof fn sees_versions(listings: Listings, file: File, images: [File], versions: [File]) {
-  require is_tied(file, listings.card), are_images_of(listings, file, images)
-  require listings.is_beside_risk(file) or are_versions(versions, file, images, listings.backup)
-  claim listings.is_beside_risk(file) or every version: File {
+// Whether these are the edit's versions, unless an original beside it is at risk.
+spec fn are_versions_of(listings: Listings, file: File, versions: [File]) -> Bool {
+  listings.is_beside_risk(file) or every version: File {
     versions.has(version) == (listings.backup.has(version) and listings.is_version(version, file))
+  }
+}
+
+proof fn sees_versions(
+  listings: Listings,
+  file: File,
+  images: [File],
+  found: [File],
+  versions: [File],
+) {
+  require is_tied(file, listings.card), are_images_of(listings, file, images)
+  require listings.is_beside_risk(file) or are_versions(found, file, images, listings.backup)
+  require every version: File {
+    versions.has(version) == (found.has(version) and not listings.is_anothers(version, file))
+  }
+
+  claim are_versions_of(listings, file, versions)
+  claim if not found.is_empty() and every version in found { edit_terms.is_later(file, version) } {
+    not versions.is_empty()
   }
 
   claim listings.is_beside_risk(file) or listings.has_version(file) != versions.is_empty()
@@ -221,9 +239,8 @@ proof fn copied_rightly(
   require listings.is_beside_risk(file) or not listings.has_version(file)
   require not listings.is_newer_than_uploads(file)
 
-  spec is_let_go = listings.is_culled(file) and not any image in previews {
-    edit_terms.differs_beside_lookalike(file, image, listings.backup)
-  }
+  spec is_let_go = listings.is_culled(file)
+    and not any image in previews { listings.differs_beside_lookalike(file, image) }
 
   claim if is_let_go or is_copied(file, previews, homes, listings) {
     listings.calls_for(none, file)
@@ -266,12 +283,14 @@ proof fn compared_rightly(
   require is_tied(file, listings.card), are_images_of(listings, file, images)
   require not listings.is_given_up(file), not versions.is_empty()
   require every version in versions {
-    listings.backup.has(version) and version.extension == file.extension
+    listings.backup.has(version)
+      and version.extension == file.extension
+      and not listings.is_anothers(version, file)
   }
 
+  require are_versions_of(listings, file, versions)
   require listings.is_beside_risk(file)
-    or (are_versions(versions, file, images, listings.backup)
-      and is_in_place == is_copied_in_place(file, images, listings.backup))
+    or is_in_place == is_copied_in_place(file, images, listings.backup)
   require if listings.is_newer_than_uploads(file) {
     not is_in_place and every version in versions { edit_terms.is_later(file, version) }
   }
@@ -284,8 +303,7 @@ proof fn compared_rightly(
 
   claim listings.calls_for(worry, file)
 
-  sees_versions(listings, file, images, versions)
-
+  prove versions.has(versions[0])
   prove every image in images { listings.card.has(image) }
   prove is_copied_in_place(file, images, listings.backup) == listings.is_copied_in_place(file)
 }
