@@ -1481,3 +1481,75 @@ test "Sony's housekeeping doesn't part a video from its edit on a second card" w
     expect run_command("a b --backup cloud").exit_code == 0
   })
 }
+
+test "a raw file that shares a JPEG's name doesn't let a leftover hide its newer edit"
+    with scenarios {
+  stdout = """
+    card.csv: SAVE THE EDITS FIRST (the originals are safe)
+      1 exposure, 1 original: 1 backed up, 0 rejected, 0 at risk
+      Edits newer than their backups:
+        DCIM/1.xmp -> smith/001.xmp
+
+    Can be reused: none
+    Keep for now:  card.csv
+
+    """
+  card_rows = """
+    path,size,checksum,modified
+    DCIM/1.JPG,4000,b1,
+    DCIM/1.xmp,500,e5,2026-06-22 10:00:00
+
+    """
+  backup_rows = """
+    path,size,checksum,modified
+    smith/001.JPG,4000,b1,
+    smith/001.xmp,500,e1,2026-06-21 10:00:00
+    smith/001.CR3,9000,a1,
+    old/077.xmp,500,e5,2025-01-01 10:00:00
+
+    """
+  contents = [("card.csv", card_rows), ("backup.csv", backup_rows)]
+  with_files(contents, () => {
+    expect run_command("card.csv --backup backup.csv") == CommandResult { exit_code: 1, stdout }
+  })
+}
+
+test "the edit that overwrote another is saved, though a raw file shares its name" with scenarios {
+  stdout = """
+    card-a.csv: SAVE THE EDITS FIRST (the originals are safe)
+      1 exposure, 1 original: 1 backed up, 0 rejected, 0 at risk
+      Other edits that may be lost:
+        IMG_1.xmp (no backup)
+
+    card-b.csv: SAFE TO WIPE
+      1 exposure, 1 original: 1 backed up, 0 rejected, 0 at risk
+
+    Can be reused: card-b.csv
+    Keep for now:  card-a.csv
+
+    """
+  card_a_rows = """
+    path,size,checksum,camera,captured,modified
+    IMG_1.CR3,9000,a1,A,2026-06-20 14:30:05.12,
+    IMG_1.xmp,500,e1,,,2026-06-21 10:00:00
+
+    """
+  card_b_rows = """
+    path,size,checksum,camera,captured,modified
+    IMG_1.JPG,8000,a2,B,2026-06-20 16:00:00.30,
+    IMG_1.xmp,500,e2,,,2026-06-22 10:00:00
+
+    """
+  backup_rows = """
+    path,size,checksum,camera,captured,modified
+    smith/IMG_1.CR3,9000,a1,A,2026-06-20 14:30:05.12,
+    smith/IMG_1.JPG,8000,a2,B,2026-06-20 16:00:00.30,
+    smith/IMG_1.xmp,500,e2,,,2026-06-22 10:00:00
+
+    """
+  contents = [("card-a.csv", card_a_rows), ("card-b.csv", card_b_rows), ("backup.csv", backup_rows)]
+  with_files(contents, () => {
+    expect run_command("card-a.csv card-b.csv --backup backup.csv")
+      == CommandResult { exit_code: 1, stdout }
+  })
+}
