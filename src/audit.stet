@@ -132,6 +132,12 @@ pub fn Evidence.audit(self, card: [File]) -> Audit {
     }
   }
 
+  claim if result.verdict is :safe {
+    every file in card {
+      file.kind is not :edit_file or not @with_card(card).would_restore_old_work(file)
+    }
+  }
+
   // A card is cleared exactly when it has work on it, and none of that would be lost.
   claim (result.verdict is :safe) == @with_card(card).can_be_wiped()
   claim result.is_true_to(@with_card(card))

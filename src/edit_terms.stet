@@ -393,6 +393,29 @@ pub spec fn Listings.has_stale_backup(self, file: File) -> Bool {
     }
 }
 
+// The same harm, told by names and times alone, whichever image the backup's edits belong to.
+pub spec fn Listings.would_restore_old_work(self, file: File) -> Bool {
+  opaque
+  not terms.has_match(file, @rejected())
+    and (any image in @card {
+      could_be_of(file, image, @card) and any home in @backup {
+        is_image(home) and is_trace(home, image, @backup) and any other in @backup {
+          other.kind is :edit_file
+            and is_named_after(other, home)
+            and is_named_alike(other, home, file, image)
+            and is_later(file, other)
+        }
+      }
+    })
+    and not any image in @card {
+      is_named_after(file, image) and any home in @backup {
+        is_copy(home, image) and any other in @backup {
+          is_named_after(other, home) and (is_copy(other, file) or is_later(other, file))
+        }
+      }
+    }
+}
+
 // Whether `version` is the same edit of the same image, as it is in the backup.
 pub spec fn Listings.is_version(self, version: File, file: File) -> Bool {
   opaque

@@ -5,7 +5,7 @@ import ./main
 import ./samples { csv_of }
 
 type Camera = a | b
-type Format = cr3 | cr2 | nef
+type Format = cr3 | cr2 | nef | jpg
 type Few = Int where 1 <= it <= 2
 
 // A culled photo's edit is copied too, since it's culled afterwards.

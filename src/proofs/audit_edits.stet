@@ -375,6 +375,19 @@ proof fn stale_is_unsaved(listings: Listings, file: File) {
   prove not listings.is_copied_in_place(file)
 }
 
+proof fn old_work_is_unsaved(listings: Listings, file: File) {
+  require listings.card.has(file), file.kind is :edit_file, listings.would_restore_old_work(file)
+  claim not listings.is_saved(file)
+
+  prove not listings.is_given_up(file)
+  prove not listings.is_copied_in_place(file)
+  prove every version in listings.backup {
+    if listings.is_version(version, file) { not edit_terms.is_later(version, file) }
+  }
+
+  prove listings.has_version(file) or listings.is_loose_and_later(file)
+}
+
 proof fn verdict_is_right(listings: Listings, named: [UnsavedEdit]) {
   require listings.has_unsaved(named)
   claim every file in listings.card {
@@ -394,5 +407,11 @@ proof fn verdict_is_right(listings: Listings, named: [UnsavedEdit]) {
     if file.kind is :edit_file and listings.has_stale_backup(file) { not listings.is_saved(file) }
   } by {
     stale_is_unsaved(listings, file)
+  }
+
+  claim every file in listings.card {
+    if file.kind is :edit_file and listings.would_restore_old_work(file) { not listings.is_saved(file) }
+  } by {
+    old_work_is_unsaved(listings, file)
   }
 }
