@@ -1,5 +1,10 @@
 # Notes
 
+## Open questions about the spec
+- **Should an edit that shares a raw file's name be a JPEG's version when the times can't be
+  ordered?** The ticket covers an older one, a later one and an exact copy. One with the same time, or
+  none, is still no version, so a copy elsewhere can save the card's edit.
+
 ## Rules that must always hold
 1. I'm never told to wipe a card that holds an original which I haven't rejected, and which has no
    backup of the same size and checksum.
@@ -89,6 +94,9 @@
   image.
 - A loose edit on a card has no versions. One in the backup may be another photo's, so it can be an
   earlier version, but never a later one.
+- An older edit that's named in the same way after my image's backup is a version, even if a raw file
+  shares that name, and an exact copy in that place saves my edit. Any other file there may be the
+  raw file's edit, so is no version.
 - Rule 8 holds for a loose edit too, such as that of a photo with a voice memo. If it's newer than
   one that's named in the same way after the backup of an image that it could be of, only a copy
   that's named like that saves it. A leftover copy elsewhere doesn't, and the card is held.

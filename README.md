@@ -157,8 +157,9 @@ Proved, for any folders and listings:
 - **Edits.** Exactly the edits that aren't saved or given up, by the finer rules in NOTES.md, are
   named. If the backup has only older versions of an edit, its card is held, unless the edit's bytes
   are among the rejects, or in a file that's named after its photo's backup. A version has to lie
-  beside that backup and be named after it, so an edit in a folder of its own has none. Another
-  photo's edit on one of the cards never passes for a later version.
+  beside that backup and be named after it, so an edit in a folder of its own has none. An older
+  one counts even if a raw file shares its name. Another photo's edit on one of the cards never
+  passes for a later version.
 - **Edits beside an original at risk.** Their card is held anyway, and less is proved. One may go
   unnamed if its raw file is rejected, its bytes are anywhere in the backup or the rejects, or the
   backup has any later file of its type that's no smaller and isn't another photo's edit on the
@@ -174,7 +175,7 @@ Proved, for any folders and listings:
   changes or deletes a file.
 
 Where the proofs stop:
-- They allow bugs 2, 5 and 6 in REVIEWS.md, each of which can clear a card.
+- They allow bugs 5 and 6 in REVIEWS.md, each of which can clear a card.
 - They don't cover changes during a run. A file that's added to the card meanwhile can be missed.
 - They don't say that the backup is a separate copy. A card's folder passes against its own listing.
 - They don't say that a run finishes, or has enough memory.

@@ -71,20 +71,20 @@ fn Evidence.worry_about_loose(self, file: File, card: CardIndex) -> Worry? {
   homes = @backup.traces_of(subjects)
   void_previews = card.void_previews_among(subjects)
   proof loose_rightly(@with_card(card.listed), file, subjects, void_previews, homes)
-  if @is_stale(file, subjects) { return :no_backup }
+  if @is_copied_in_place(file, subjects) { return none }
+  if subjects.any(subject => @has_earlier_version(file, subject)) { return :no_backup }
   if @has_copy(file, void_previews, homes) { none } else { :no_backup }
 }
 
-// Whether a loose edit's images were backed up with an earlier edit, and none with a copy in place.
-fn Evidence.is_stale(self, file: File, subjects: [File]) -> Bool {
-  claim result == is_stale(file, subjects, @backup.listed)
+// Whether one of the images has a good backup, with a copy of the edit in place beside it.
+fn Evidence.is_copied_in_place(self, file: File, subjects: [File]) -> Bool {
+  claim result == is_copied_in_place(file, subjects, @backup.listed)
 
-  is_in_place = subjects.any(subject => {
-    @backup.traces_of([subject]).any(home => @backup_edits.has_copy_in_place(home, file, subject))
+  subjects.any(subject => {
+    homes = @backup.traces_of([subject])
+    prove every home: File { homes.has(home) == is_trace(home, subject, @backup.listed) }
+    homes.any(home => @backup_edits.has_copy_in_place(home, file, subject))
   })
-
-  prove is_in_place == is_copied_in_place(file, subjects, @backup.listed)
-  not is_in_place and subjects.any(subject => @has_earlier_version(file, subject))
 }
 
 fn Evidence.has_earlier_version(self, file: File, subject: File) -> Bool {
@@ -118,10 +118,16 @@ fn Evidence.worry_about(self, file: File, exposure: Exposure, card: CardIndex) -
 
   // A rejected raw file's edit may have been backed up with its picture.
   images = if is_culled { card.namesakes.of(file) } else { card.namesakes.subjects_of(file) }
+  proof sees_bad_uploads(self, card.listed, file, exposure, images)
+  proof sees_places(listings, file, images)
+  if @has_copy_in_place(file, images, exposure) {
+    proof placed_rightly(listings, file)
+    return none
+  }
+
   found = @versions_of(file, images, exposure)
   versions = found.filter(version => not @card_edits.is_anothers(version, file, card.namesakes))
   proof sees_versions(listings, file, images, found, versions)
-  proof sees_bad_uploads(self, card.listed, file, exposure, images)
 
   // A rejected exposure takes its edits with it, unless one has been backed up before.
   if versions.is_empty() {
@@ -134,9 +140,8 @@ fn Evidence.worry_about(self, file: File, exposure: Exposure, card: CardIndex) -
   }
 
   // Many edits have the same bytes, so a copy anywhere else can't outweigh the photo's own version.
-  is_in_place = @has_copy_in_place(file, images, exposure)
-  worry = if is_in_place { none } else { edits.worry_about(file, versions) }
-  proof compared_rightly(listings, file, images, versions, is_in_place, worry)
+  worry = edits.worry_about(file, versions)
+  proof compared_rightly(listings, file, versions, worry)
   worry
 }
 

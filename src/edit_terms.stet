@@ -140,7 +140,8 @@ pub spec fn any_has_copy_beside(home: File, file: File, listings: [List<File>]) 
 }
 
 // Whether `version` is to `home` what `file` is to `subject`. A shared edit may be another
-// photo's, so it can show that `file` is newer, but can't replace it.
+// photo's, so it can show that `file` is newer, but can't replace it. So may one whose name a raw
+// file shares.
 pub spec fn corresponds(
   version: File,
   home: File,
@@ -150,7 +151,8 @@ pub spec fn corresponds(
 ) -> Bool {
   opaque
   (is_edit_of(version, home, backup)
-      or (is_shared_by(version, home, backup) and not is_later(version, file)))
+      or (is_shared_by(version, home, backup) and not is_later(version, file))
+      or (is_in_place(version, home, file, subject, backup) and is_later(file, version)))
     and is_named_alike(version, home, file, subject)
 }
 
@@ -158,14 +160,25 @@ pub spec fn is_named_alike(other: File, home: File, file: File, subject: File) -
   other.extension == file.extension and (other.base == home.base) == (file.base == subject.base)
 }
 
-// Whether a copy of `file` lies beside `home`, and is named after it as `file` is after `subject`.
+// Whether an edit is named after `home` as `file` is after `subject`, whatever shares that name.
+pub spec fn is_in_place(
+  other: File,
+  home: File,
+  file: File,
+  subject: File,
+  backup: [File],
+) -> Bool {
+  opaque
+  backup.has(other)
+    and other.kind is :edit_file
+    and is_namesake(home, other, backup)
+    and is_named_alike(other, home, file, subject)
+}
+
 pub spec fn has_copy_in_place(home: File, file: File, subject: File, backup: [File]) -> Bool {
   opaque
   any other in backup {
-    is_copy(other, file)
-      and (lies_beside(other, home, backup) or is_shared_by(other, home, backup))
-      and is_named_after(other, home)
-      and is_named_alike(other, home, file, subject)
+    is_copy(other, file) and is_in_place(other, home, file, subject, backup)
   }
 }
 
@@ -350,13 +363,13 @@ pub spec fn Listings.is_anothers(self, later: File, file: File) -> Bool {
 
 pub spec fn Listings.is_saved(self, file: File) -> Bool {
   opaque
-  if @is_given_up(file) { return true }
-  if @is_loose_and_later(file) and not @is_copied_in_place(file) { return false }
+  if @is_given_up(file) or @is_copied_in_place(file) { return true }
+  if @is_loose_and_later(file) { return false }
   if not @has_version(file) {
     return @is_copied(file) or (@is_culled(file) and not @may_have_version(file))
   }
 
-  @is_copied_in_place(file) or any version in @backup {
+  any version in @backup {
     @is_version(version, file) and is_later(version, file) and version.size >= file.size
   }
 }

@@ -19,10 +19,12 @@ pub data UnsavedEdit { file: File, worry: Worry }
 pub type SavedEdits {
   pub readonly listed: ProofOnly<List<File>>,
   by_image: Map<File, Frozen<Exposure>>,
+  by_base: Map<Text, List<File>>,
   loose: LooseEdits,
   namesakes: Namesakes,
 }
   claim is_index_of(@listed, @by_image)
+    and are_by_base(@listed, @by_base)
     and @loose.listed == @listed
     and @namesakes.listed == @listed
 
@@ -34,6 +36,16 @@ spec fn is_index_of(listed: [File], by_image: Map<File, Frozen<Exposure>>) -> Bo
         if lies_beside(file, image, listed) { by_image.has(image) }
       }
     })
+}
+
+spec fn are_by_base(listed: [File], by_base: Map<Text, List<File>>) -> Bool {
+  opaque
+  every base: Text {
+    every file: File {
+      (by_base.get(base) is some(found) and found.has(file))
+        == (listed.has(file) and file.kind is :edit_file and file.base == base)
+    }
+  }
 }
 
 pub fn SavedEdits.new(listed: [File]) -> SavedEdits {
@@ -62,9 +74,16 @@ pub fn SavedEdits.new(listed: [File]) -> SavedEdits {
   SavedEdits {
     listed: proof_only(listed),
     by_image,
+    by_base: edits_by_base(listed),
     loose: LooseEdits.new(grouping.loose_edits, grouping.namesakes),
     namesakes: grouping.namesakes,
   }
+}
+
+fn edits_by_base(listed: [File]) -> Map<Text, List<File>> {
+  claim are_by_base(listed, result)
+
+  listed.filter(file => file.kind is :edit_file).group_by(file => file.base)
 }
 
 pub fn SavedEdits.has_orphan_copy(self, file: File) -> Bool {
@@ -87,7 +106,10 @@ pub fn SavedEdits.versions_of(self, file: File, subject: File, home: File) -> Li
   }
 
   not_later = @loose.shared_by(home).filter(other => not is_later(other, file))
-  (@edits_of(home) + not_later).filter(other => is_named_alike(other, home, file, subject))
+  own = (@edits_of(home) + not_later).filter(other => is_named_alike(other, home, file, subject))
+
+  // Even if it's a raw file's, an older edit is the one that restoring `home` would bring back.
+  own + @edits_in_place(home, file, subject).filter(other => is_later(file, other))
 }
 
 // Returns those versions that wouldn't save the edit.
@@ -101,15 +123,27 @@ pub fn SavedEdits.versions_unlike(self, file: File, subject: File, home: File) -
   versions.filter(version => not is_copy(version, file) and not replaces(version, file))
 }
 
-// Whether a copy of `file` is named after `home`, in the way that `file` is named after `subject`.
 pub fn SavedEdits.has_copy_in_place(self, home: File, file: File, subject: File) -> Bool {
   claim result == edit_terms.has_copy_in_place(home, file, subject, @listed)
 
-  @edits_beside(home).any(other => {
-    is_copy(other, file)
-      and @namesakes.of(other).has(home)
-      and is_named_alike(other, home, file, subject)
-  })
+  @edits_in_place(home, file, subject).any(other => is_copy(other, file))
+}
+
+// Returns the edits that are named after `home`, in the way that `file` is named after `subject`.
+fn SavedEdits.edits_in_place(self, home: File, file: File, subject: File) -> List<File> {
+  claim every other: File {
+    result.has(other) == edit_terms.is_in_place(other, home, file, subject, @listed)
+  }
+
+  base = if file.base == subject.base { home.base } else { files.normalized(home.path) }
+  prove every other: File {
+    if edit_terms.is_in_place(other, home, file, subject, @listed) { other.base == base }
+  }
+
+  found = @by_base.get(base) else return []
+  found.filter(
+    other => is_named_alike(other, home, file, subject) and @namesakes.of(other).has(home)
+  )
 }
 
 fn is_named_alike(other: File, home: File, file: File, subject: File) -> Bool {

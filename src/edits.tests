@@ -323,3 +323,41 @@ test "another photo's edit isn't a version beside a bad upload or a lookalike ei
   expect worries(card, backup, [raw]) == "no backup"
   expect worries(card, backup, [raw], other) == ""
 }
+
+// With capture details, the backup's JPEG is the raw file's preview. Without, it's another
+// exposure.
+fn jpeg_and_raw_copies() -> List<Str> {
+  each(["x.JPG 9 b1", "x.CR3 30 a9"], ["x.JPG 9 b1 A 05.5", "x.CR3 30 a9 A 05.5"])
+}
+
+test "an older edit is a version, though a raw file shares its name" {
+  backup = jpeg_and_raw_copies()
+    + ["x.xmp 5 e2 - - 09", each("old.xmp 5 e1", "x.JPG.xmp 5 e1", "z.xmp 5 e9")]
+  expect worries([preview, xmp], backup) == "newer than x.xmp"
+  expect worries([raw, preview, xmp], backup, [raw]) == "newer than x.xmp"
+  expect worries([preview, "1.WAV 7 d1", xmp], backup) == "no backup"
+  expect worries([preview, xmp], backup + ["y.JPG 9 b1", "y.xmp 5 e3 - - 11"]) == ""
+}
+
+test "a copy in that place saves an edit, whatever its age" {
+  backup = jpeg_and_raw_copies() + ["x.xmp 5 e1 - - {each("09", "11", "-")}"]
+  card = [preview, each("1.WAV 7 d1", "2.WAV 7 d1"), xmp]
+  expect worries(card, backup) == ""
+  expect worries(card, backup + ["y.JPG 9 b1", "y.xmp 5 e2 - - 09"]) == ""
+}
+
+test "a file in that place that isn't known to be older is no version" {
+  backup = jpeg_and_raw_copies() + ["x.xmp 5 e2 - - {each("10", "11", "-")}"]
+  expect worries([preview, xmp], backup) == "no backup"
+  expect worries([preview, xmp], backup + ["old.xmp 5 e1"]) == ""
+}
+
+test "nor is an older one that's named in another way, or is of another frame" {
+  (name, older) = each(
+    ("1.JPG.xmp", "x.xmp 5 e2 - - 09"),
+    ("1.xmp", "x.pp3 5 e2 - - 09"),
+    ("1.xmp", "x.xmp 5 e2 B 07 09"),
+  )
+  backup = ["x.JPG 9 b1 A 05.5", "x.CR3 30 a9", older]
+  expect worries([preview, "{name} 5 e1 - - 10"], backup) == "no backup"
+}

@@ -236,7 +236,8 @@ proof fn copied_rightly(
     or are_traces(homes, exposure.originals + images, listings.backup)
   require are_void_previews_of(listings, file, previews)
   require not listings.is_given_up(file)
-  require listings.is_beside_risk(file) or not listings.has_version(file)
+  require listings.is_beside_risk(file)
+    or not (listings.has_version(file) or listings.is_copied_in_place(file))
   require not listings.is_newer_than_uploads(file)
 
   spec is_let_go = listings.is_culled(file)
@@ -272,16 +273,26 @@ proof fn rejected_rightly(listings: Listings, file: File, subjects: [File]) {
   prove if listings.is_given_up(file) { terms.has_match(file, listings.rejected()) }
 }
 
-proof fn compared_rightly(
-  listings: Listings,
-  file: File,
-  images: [File],
-  versions: [File],
-  is_in_place: Bool,
-  worry: Worry?,
-) {
-  require is_tied(file, listings.card), are_images_of(listings, file, images)
-  require not listings.is_given_up(file), not versions.is_empty()
+proof fn sees_places(listings: Listings, file: File, images: [File]) {
+  require are_images_of(listings, file, images)
+  claim is_copied_in_place(file, images, listings.backup) == listings.is_copied_in_place(file)
+
+  prove every image in images { listings.card.has(image) }
+}
+
+proof fn placed_rightly(listings: Listings, file: File) {
+  require terms.has_match(file, listings.backup)
+  require if listings.is_beside_risk(file) {
+    not listings.is_newer_than_uploads(file)
+  } else {
+    listings.is_copied_in_place(file)
+  }
+
+  claim listings.calls_for(none, file)
+}
+
+proof fn compared_rightly(listings: Listings, file: File, versions: [File], worry: Worry?) {
+  require is_tied(file, listings.card), not listings.is_given_up(file), not versions.is_empty()
   require every version in versions {
     listings.backup.has(version)
       and version.extension == file.extension
@@ -289,23 +300,15 @@ proof fn compared_rightly(
   }
 
   require are_versions_of(listings, file, versions)
-  require listings.is_beside_risk(file)
-    or is_in_place == is_copied_in_place(file, images, listings.backup)
+  require listings.is_beside_risk(file) or not listings.is_copied_in_place(file)
   require if listings.is_newer_than_uploads(file) {
-    not is_in_place and every version in versions { edit_terms.is_later(file, version) }
+    every version in versions { edit_terms.is_later(file, version) }
   }
 
-  require if is_in_place {
-    worry is none and terms.has_match(file, listings.backup)
-  } else {
-    edit_terms.follows_from(worry, file, versions)
-  }
-
+  require edit_terms.follows_from(worry, file, versions)
   claim listings.calls_for(worry, file)
 
   prove versions.has(versions[0])
-  prove every image in images { listings.card.has(image) }
-  prove is_copied_in_place(file, images, listings.backup) == listings.is_copied_in_place(file)
 }
 
 proof fn loose_rightly(
@@ -322,8 +325,9 @@ proof fn loose_rightly(
 
   require are_void_previews_of(listings, file, previews)
   require not listings.is_given_up(file)
-  claim if is_copied(file, previews, homes, listings)
-      and not is_stale(file, subjects, listings.backup) {
+  claim if is_copied_in_place(file, subjects, listings.backup)
+      or (is_copied(file, previews, homes, listings)
+        and not is_stale(file, subjects, listings.backup)) {
     listings.calls_for(none, file)
   } else {
     listings.calls_for(:no_backup, file)
@@ -341,6 +345,7 @@ proof fn loose_rightly(
 
   prove homes.is_empty() or homes.has(homes[0])
   prove is_copied(file, previews, homes, listings) == listings.is_copied(file)
+  prove if listings.is_copied_in_place(file) { terms.has_match(file, listings.backup) }
 }
 
 proof fn none_is_missed(
@@ -410,7 +415,9 @@ proof fn verdict_is_right(listings: Listings, named: [UnsavedEdit]) {
   }
 
   claim every file in listings.card {
-    if file.kind is :edit_file and listings.would_restore_old_work(file) { not listings.is_saved(file) }
+    if file.kind is :edit_file and listings.would_restore_old_work(file) {
+      not listings.is_saved(file)
+    }
   } by {
     old_work_is_unsaved(listings, file)
   }
