@@ -361,3 +361,13 @@ test "nor is an older one that's named in another way, or is of another frame" {
   backup = ["x.JPG 9 b1 A 05.5", "x.CR3 30 a9", older]
   expect worries([preview, "{name} 5 e1 - - 10"], backup) == "no backup"
 }
+
+// Editing programs add a zone to the capture time, which the camera wrote without one.
+const zoned = "A 05.5+02:00"
+
+test "a zone on an edit's capture time doesn't let a copy elsewhere hide that it's newer" {
+  backup: [Str] = ["x.CR3 30 a1 A 05.5", "old.xmp 5 e1 {zoned} 10"]
+  earlier = "x.xmp 5 e2 {each(zoned, "- -")} 09"
+  expect worries([raw, "1.xmp 5 e1 {zoned} 10"], backup + [earlier]) == "no backup"
+  expect worries([raw, xmp], backup + ["x.xmp 5 e2 {zoned} 09"]) == "newer than x.xmp"
+}
