@@ -11,8 +11,27 @@ pub spec fn are_together(a: File, b: File) -> Bool { a == b or terms.are_one_exp
 // Whether the edit has the image's name, and no capture details that say it's of another frame.
 pub spec fn is_named_after(edit_file: File, image: File) -> Bool {
   opaque
-  (edit_file.base == image.base or edit_file.base.bytes == terms.plain_path(image.path))
-    and not are_other_frames(edit_file, image)
+  has_name_of(edit_file, image) and not are_other_frames(edit_file, image)
+}
+
+spec fn has_name_of(edit_file: File, image: File) -> Bool {
+  edit_file.base == image.base or edit_file.base.bytes == terms.plain_path(image.path)
+}
+
+// Whether the edit has the image's name, and just one of their capture times has a zone. Those
+// can't be compared, so unless the camera or the shot number differs, it may be the image's edit.
+pub spec fn is_parted_by_zone(edit_file: File, image: File) -> Bool {
+  opaque
+  (some(a), some(b)) = (edit_file.capture, image.capture) else return false
+  is_image(image)
+    and has_name_of(edit_file, image)
+    and a.taken.has_zone != b.taken.has_zone
+    and a.camera == b.camera
+    and (a.shot is none or b.shot is none or a.shot == b.shot)
+}
+
+pub spec fn may_be_named_after(edit_file: File, image: File) -> Bool {
+  is_named_after(edit_file, image) or is_parted_by_zone(edit_file, image)
 }
 
 pub spec fn are_other_frames(one: File, other: File) -> Bool {
@@ -411,19 +430,19 @@ pub spec fn Listings.would_restore_old_work(self, file: File) -> Bool {
   opaque
   not terms.has_match(file, @rejected())
     and (any image in @card {
-      could_be_of(file, image, @card) and any home in @backup {
+      (could_be_of(file, image, @card) or is_parted_by_zone(file, image)) and any home in @backup {
         is_image(home) and is_trace(home, image, @backup) and any other in @backup {
           other.kind is :edit_file
-            and is_named_after(other, home)
+            and may_be_named_after(other, home)
             and is_named_alike(other, home, file, image)
             and is_later(file, other)
         }
       }
     })
     and not any image in @card {
-      is_named_after(file, image) and any home in @backup {
+      may_be_named_after(file, image) and any home in @backup {
         is_copy(home, image) and any other in @backup {
-          is_named_after(other, home) and (is_copy(other, file) or is_later(other, file))
+          may_be_named_after(other, home) and (is_copy(other, file) or is_later(other, file))
         }
       }
     }
