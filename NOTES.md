@@ -100,6 +100,10 @@
 - Rule 8 holds for a loose edit too, such as that of a photo with a voice memo. If it's newer than
   one that's named in the same way after the backup of an image that it could be of, only a copy
   that's named like that saves it. A leftover copy elsewhere doesn't, and the card is held.
+- Rule 8 holds as well when an edit's capture time has a zone and its image's has none, or the other
+  way round, unless their cameras or shot numbers differ. In the backup, such an edit can be an older
+  version or a copy in place. On a card, it's held as having "no backup" if it's newer than the edit
+  beside that image's backup, and has no copy in place.
 - A loose edit that differs from its backup holds the card as having "no backup". So does an orphan
   on the card that's among the rejects with its image.
 - A version of an edit belongs to the backup of the same image, and is named after it in the same

@@ -158,8 +158,8 @@ Proved, for any folders and listings:
   named. If the backup has only older versions of an edit, its card is held, unless the edit's bytes
   are among the rejects, or in a file that's named after its photo's backup. A version has to lie
   beside that backup and be named after it, so an edit in a folder of its own has none. An older
-  one counts even if a raw file shares its name. Another photo's edit on one of the cards never
-  passes for a later version.
+  one counts even if a raw file shares its name, or only its capture time has a zone. Another
+  photo's edit on one of the cards never passes for a later version.
 - **Edits beside an original at risk.** Their card is held anyway, and less is proved. One may go
   unnamed if its raw file is rejected, its bytes are anywhere in the backup or the rejects, or the
   backup has any later file of its type that's no smaller and isn't another photo's edit on the
@@ -175,7 +175,8 @@ Proved, for any folders and listings:
   changes or deletes a file.
 
 Where the proofs stop:
-- They allow bugs 5 and 6 in REVIEWS.md, each of which can clear a card.
+- They allow one known bug that can clear a card, which is bug 5 in REVIEWS.md. A picture's unfinished
+  upload is missed if its name has `.jpeg` and then another extension, as in `001.jpeg.partial`.
 - They don't cover changes during a run. A file that's added to the card meanwhile can be missed.
 - They don't say that the backup is a separate copy. A card's folder passes against its own listing.
 - They don't say that a run finishes, or has enough memory.

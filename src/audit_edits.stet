@@ -73,7 +73,18 @@ fn Evidence.worry_about_loose(self, file: File, card: CardIndex) -> Worry? {
   proof loose_rightly(@with_card(card.listed), file, subjects, void_previews, homes)
   if @is_copied_in_place(file, subjects) { return none }
   if subjects.any(subject => @has_earlier_version(file, subject)) { return :no_backup }
+  if @is_stale_across_zones(file, card) { return :no_backup }
   if @has_copy(file, void_previews, homes) { none } else { :no_backup }
+}
+
+// A zone keeps the edit from being tied to these images, but it may still be newer than their own.
+fn Evidence.is_stale_across_zones(self, file: File, card: CardIndex) -> Bool {
+  proved require card.namesakes.has_edit(file)
+  claim result == @with_card(card.listed).is_stale_across_zones(file)
+
+  images = card.namesakes.across_zones(file)
+  prove every image in images { card.listed.has(image) }
+  images.any(image => @has_earlier_version(file, image)) and not @is_copied_in_place(file, images)
 }
 
 // Whether one of the images has a good backup, with a copy of the edit in place beside it.
@@ -134,6 +145,7 @@ fn Evidence.worry_about(self, file: File, exposure: Exposure, card: CardIndex) -
     homes = @homes_of(exposure.originals + images[..], exposure)
     void_previews = card.void_previews_among(images)
     proof copied_rightly(listings, file, exposure, images, void_previews, homes)
+    if @is_stale_across_zones(file, card) { return :no_backup }
     is_let_go =
       is_culled and not void_previews.any(image => @differs_beside_lookalike(file, image, card))
     return if is_let_go or @has_copy(file, void_previews, homes) { none } else { :no_backup }

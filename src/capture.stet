@@ -31,6 +31,14 @@ pub data Capture { camera: Text, taken: Stamp, shot: Text? = none }
 // `same_second` means that the details agree, but could be those of two frames of a burst.
 pub type Likeness = different | same_second | same_frame
 
+// Whether the two may be of one frame, though a zone on just one keeps their times from being
+// compared.
+pub fn Capture.is_parted_by_zone(self, other: Capture) -> Bool {
+  @taken.has_zone != other.taken.has_zone
+    and @camera == other.camera
+    and (@shot is none or other.shot is none or @shot == other.shot)
+}
+
 pub fn Capture.compare(self, other: Capture) -> Likeness {
   // A shared second is never enough to make two files the same frame.
   claim if result is :same_frame {

@@ -190,7 +190,9 @@ pub spec fn is_in_place(
   opaque
   backup.has(other)
     and other.kind is :edit_file
-    and is_namesake(home, other, backup)
+    and backup.has(home)
+    and is_image(home)
+    and may_be_named_after(other, home)
     and is_named_alike(other, home, file, subject)
 }
 
@@ -385,7 +387,8 @@ pub spec fn Listings.is_saved(self, file: File) -> Bool {
   if @is_given_up(file) or @is_copied_in_place(file) { return true }
   if @is_loose_and_later(file) { return false }
   if not @has_version(file) {
-    return @is_copied(file) or (@is_culled(file) and not @may_have_version(file))
+    return not @is_stale_across_zones(file)
+      and (@is_copied(file) or (@is_culled(file) and not @may_have_version(file)))
   }
 
   any version in @backup {
@@ -399,6 +402,20 @@ pub spec fn Listings.is_loose_and_later(self, file: File) -> Bool {
   is_loose(file, @card) and any subject in @card {
     could_be_of(file, subject, @card) and has_earlier_version(file, subject, @backup)
   }
+}
+
+// Whether the images that only a zone parts from the edit were backed up with an earlier one, and
+// none with a copy in place.
+pub spec fn Listings.is_stale_across_zones(self, file: File) -> Bool {
+  opaque
+  (any image in @card {
+    is_parted_by_zone(file, image) and has_earlier_version(file, image, @backup)
+  })
+    and not any image in @card {
+      is_parted_by_zone(file, image) and any home in @backup {
+        is_trace(home, image, @backup) and has_copy_in_place(home, file, image, @backup)
+      }
+    }
 }
 
 pub spec fn Listings.is_copied_in_place(self, file: File) -> Bool {
@@ -420,7 +437,7 @@ pub spec fn Listings.has_stale_backup(self, file: File) -> Bool {
     and not any image in @card {
       is_named_after(file, image) and any home in @backup {
         is_copy(home, image)
-          and any other in @backup { is_named_after(other, home) and is_copy(other, file) }
+          and any other in @backup { may_be_named_after(other, home) and is_copy(other, file) }
       }
     }
 }

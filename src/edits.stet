@@ -142,7 +142,8 @@ fn SavedEdits.edits_in_place(self, home: File, file: File, subject: File) -> Lis
 
   found = @by_base.get(base) else return []
   found.filter(
-    other => is_named_alike(other, home, file, subject) and @namesakes.of(other).has(home)
+    other => is_named_alike(other, home, file, subject)
+      and (@namesakes.of(other).has(home) or @namesakes.across_zones(other).has(home))
   )
 }
 

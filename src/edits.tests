@@ -371,3 +371,28 @@ test "a zone on an edit's capture time doesn't let a copy elsewhere hide that it
   expect worries([raw, "1.xmp 5 e1 {zoned} 10"], backup + [earlier]) == "no backup"
   expect worries([raw, xmp], backup + ["x.xmp 5 e2 {zoned} 09"]) == "newer than x.xmp"
 }
+
+test "nor does it if the zone leaves the edit to the photo's voice memo" {
+  card = [raw, "1.WAV 7 d1", "1.xmp 5 e1 {zoned} 10"]
+  backup: [Str] = [raw_copy, "memos/y.WAV 7 d1", "old.xmp 5 e1"]
+  expect worries(card, backup) == ""
+  expect worries(card, backup + ["x.xmp 5 e2 - - 09"]) == "no backup"
+}
+
+test "an edit with a zone is saved by a copy in place, whatever a second backup has" {
+  card = [raw, each(xmp, "1.xmp 5 e1 {zoned} 10"[..])]
+  backup = [
+    "x.CR3 30 a1 A 05.5",
+    "x.xmp 5 e2 {zoned} 09",
+    "y.CR3 30 a1 A 05.5",
+    "y.xmp 5 e1 {zoned}",
+  ]
+  expect worries(card, backup) == ""
+}
+
+test "an edit with a zone is no version if it's another camera's, or isn't older" {
+  other = "x.xmp 5 e2 {each("B 05.5+02:00 09", "A 05.5+02:00 11", zoned)}"
+  backup: [Str] = ["x.CR3 30 a1 A 05.5", other]
+  expect worries([raw, xmp], backup) == "no backup"
+  expect worries([raw, xmp], backup + ["old.xmp 5 e1"]) == ""
+}

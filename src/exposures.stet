@@ -197,6 +197,20 @@ pub fn Namesakes.of(self, edit_file: File) -> List<File> {
   @by_name[edit_file.base].filter(image => files.likeness(image, edit_file) != :different)
 }
 
+// Returns the images that have the edit's name, and that only a zone parts from it.
+pub fn Namesakes.across_zones(self, edit_file: File) -> List<File> {
+  claim if @has_edit(edit_file) {
+    every image: File {
+      result.has(image) == (@listed.has(image) and edit_terms.is_parted_by_zone(edit_file, image))
+    }
+  }
+
+  details = edit_file.capture else return []
+  @by_name[edit_file.base].filter(image => {
+    image.capture is some(other) and details.is_parted_by_zone(other)
+  })
+}
+
 // Returns the images that an edit could be of, even if it's loose.
 pub fn Namesakes.subjects_of(self, edit_file: File) -> List<File> {
   claim if @has_edit(edit_file) {

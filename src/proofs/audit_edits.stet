@@ -243,7 +243,8 @@ proof fn copied_rightly(
   spec is_let_go = listings.is_culled(file)
     and not any image in previews { listings.differs_beside_lookalike(file, image) }
 
-  claim if is_let_go or is_copied(file, previews, homes, listings) {
+  claim if not listings.is_stale_across_zones(file)
+      and (is_let_go or is_copied(file, previews, homes, listings)) {
     listings.calls_for(none, file)
   } else {
     listings.calls_for(:no_backup, file)
@@ -327,7 +328,8 @@ proof fn loose_rightly(
   require not listings.is_given_up(file)
   claim if is_copied_in_place(file, subjects, listings.backup)
       or (is_copied(file, previews, homes, listings)
-        and not is_stale(file, subjects, listings.backup)) {
+        and not is_stale(file, subjects, listings.backup)
+        and not listings.is_stale_across_zones(file)) {
     listings.calls_for(none, file)
   } else {
     listings.calls_for(:no_backup, file)
@@ -390,7 +392,21 @@ proof fn old_work_is_unsaved(listings: Listings, file: File) {
     if listings.is_version(version, file) { not edit_terms.is_later(version, file) }
   }
 
-  prove listings.has_version(file) or listings.is_loose_and_later(file)
+  prove any image in listings.card {
+    (could_be_of(file, image, listings.card) or edit_terms.is_parted_by_zone(file, image))
+      and edit_terms.has_earlier_version(file, image, listings.backup)
+  }
+
+  prove every image in listings.card {
+    if is_edit_of(file, image, listings.card)
+        and edit_terms.has_earlier_version(file, image, listings.backup) {
+      listings.has_version(file)
+    }
+  }
+
+  prove listings.has_version(file)
+    or listings.is_loose_and_later(file)
+    or listings.is_stale_across_zones(file)
 }
 
 proof fn verdict_is_right(listings: Listings, named: [UnsavedEdit]) {
