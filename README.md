@@ -199,7 +199,7 @@ Only tested:
   the step that joins its lines and replaces control characters.
 
 The tests include generated weddings whose truth is known, and a backup of 270,000 files. By hand, a
-backup of 2.7 million files took about 10 seconds and 2.2 GB, and a folder of 300,000 small files
+backup of 2.7 million files took about 11 seconds and 2.3 GB, and a folder of 300,000 small files
 4 seconds and 300 MB. An 8 GiB video took 14 MB, and 7 seconds (about 20 with MD5 or SHA-1)
 with no wait for a disk. slow/video.sh lists a video of over 4 GiB.
 

@@ -1,4 +1,6 @@
 # Reviews
+Each review describes the program as it was then. Bugs 5, 7 and 8 are still open, and the rest are
+fixed.
 
 ## 2027-01-08, at 9871558
 Two bugs, each of which clears a card that should be held. Nothing cleared a card whose raw file

@@ -24,3 +24,23 @@ code=0
 timeout 45 "$PROGRAM" card.csv --backup backup.csv --rejects rejects.csv > out || code=$?
 test "$code" = 1
 test "$(grep '\.xmp' out)" = '    IMG_7.xmp (no backup)'
+
+# A second card's edits have overwritten all of the first's, and all have the same bytes.
+edited() {
+  awk -v first_id="$1" -v checksum="$2" -v day="$3" 'BEGIN {
+    print "path,size,checksum,modified"
+    for (i = 1; i <= 100000; i++) {
+      printf "%d.CR3,30,%x,\n%d.xmp,5,%s,2026-06-%d 10:00:00\n", i, first_id + i, i, checksum, day
+    }
+  }'
+}
+
+edited 0 e1 21 > card.csv
+edited 100000 e2 22 > second.csv
+edited 0 e2 22 > backup.csv
+cp second.csv rejects.csv
+code=0
+timeout 45 "$PROGRAM" card.csv second.csv --backup backup.csv --rejects rejects.csv > out || code=$?
+test "$code" = 1
+test "$(grep -c '\.xmp (no backup)$' out)" = 100000
+grep -qxF 'Can be reused: second.csv' out
