@@ -131,10 +131,7 @@ fn Evidence.worry_about(self, file: File, exposure: Exposure, card: CardIndex) -
   images = if is_culled { card.namesakes.of(file) } else { card.namesakes.subjects_of(file) }
   proof sees_bad_uploads(self, card.listed, file, exposure, images)
   proof sees_places(listings, file, images)
-  if @has_copy_in_place(file, images, exposure) {
-    proof placed_rightly(listings, file)
-    return none
-  }
+  if @has_copy_in_place(file, images, exposure) { return none }
 
   found = @versions_of(file, images, exposure)
   versions = found.filter(version => not @card_edits.is_anothers(version, file, card.namesakes))

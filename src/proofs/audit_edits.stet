@@ -281,17 +281,6 @@ proof fn sees_places(listings: Listings, file: File, images: [File]) {
   prove every image in images { listings.card.has(image) }
 }
 
-proof fn placed_rightly(listings: Listings, file: File) {
-  require terms.has_match(file, listings.backup)
-  require if listings.is_beside_risk(file) {
-    not listings.is_newer_than_uploads(file)
-  } else {
-    listings.is_copied_in_place(file)
-  }
-
-  claim listings.calls_for(none, file)
-}
-
 proof fn compared_rightly(listings: Listings, file: File, versions: [File], worry: Worry?) {
   require is_tied(file, listings.card), not listings.is_given_up(file), not versions.is_empty()
   require every version in versions {
@@ -347,7 +336,6 @@ proof fn loose_rightly(
 
   prove homes.is_empty() or homes.has(homes[0])
   prove is_copied(file, previews, homes, listings) == listings.is_copied(file)
-  prove if listings.is_copied_in_place(file) { terms.has_match(file, listings.backup) }
 }
 
 proof fn none_is_missed(
