@@ -17,10 +17,7 @@ pub spec fn Pairing.pairs(self, upload: File, file: File, is_beside: Bool) -> Bo
 // That's enough for a picture whose raw files are all rejected.
 pub spec fn Pairing.fits(self, upload: File, file: File) -> Bool {
   opaque
-  @is_stray(upload)
-    and has_format_of(upload, file)
-    and is_exact(upload, file)
-    and not are_other_frames(upload, file)
+  @is_stray(upload) and has_format_of(upload, file) and is_same_frame(upload, file)
 }
 
 pub spec fn has_checksum_of(upload: File, file: File) -> Bool {
@@ -48,13 +45,14 @@ pub spec fn Pairing.is_frame(self, upload: File, file: File, is_beside: Bool) ->
     and not are_other_frames(upload, file)
     and (is_beside
       or stem_of(upload) == stem_of(file)
-      or (is_exact(upload, file) and not @fits_another(upload, file)))
+      or (is_same_frame(upload, file) and not @fits_another(upload, file)))
 }
 
-spec fn is_exact(upload: File, file: File) -> Bool {
+pub spec fn is_same_frame(upload: File, file: File) -> Bool {
   (some(a), some(b)) = (upload.capture, file.capture) else return false
-  (a.taken.nanosecond != 0 and b.taken.nanosecond != 0)
+  is_exact = (a.taken.nanosecond != 0 and b.taken.nanosecond != 0)
     or (a.shot is not none and b.shot is not none)
+  is_exact and not are_other_frames(upload, file)
 }
 
 pub spec fn Pairing.fits_another(self, upload: File, file: File) -> Bool {

@@ -147,7 +147,7 @@ pub fn Uploads.trouble_with(
   }
 
   // This comes second, so that an upload which is known to be the picture's own is the one named.
-  if outlives_raws and @strays_that_fit(file).first() is some(upload) {
+  if outlives_raws and candidates.first_where(stray => is_same_frame(stray, file)) is some(upload) {
     return fault_of(upload, file)
   }
 
@@ -168,22 +168,18 @@ pub fn Uploads.has_bad_upload(self, file: File, exposure: Exposure, backup: Copi
 
   if backup.first_of_any_size(file) is not none { return true }
   landmarks = landmarks_of(exposure, backup)
-  paired = @candidates_for(file, landmarks).filter(stray => @is_upload_of(stray, file, landmarks))
-  uploads = paired + @strays_that_fit(file)
-  prove every upload in uploads {
-    @backup.has(upload) and (@pairs(upload, file, exposure) or @pairing().fits(upload, file))
-  }
-
-  uploads.any(upload => file.checksum is not none or upload.size != file.size)
+  @candidates_for(file, landmarks).any(stray => {
+    (file.checksum is not none or stray.size != file.size)
+      and (is_same_frame(stray, file) or @is_upload_of(stray, file, landmarks))
+  })
 }
 
 // Listings can't always say whose upload it is, and a doubt mustn't cost a frame its only picture.
-fn Uploads.strays_that_fit(self, file: File) -> List<File> {
-  claim every stray: File { result.has(stray) == @pairing().fits(stray, file) }
+// So for a preview that outlives its raw files, this is enough, whatever else the stray fits.
+fn is_same_frame(stray: File, file: File) -> Bool {
+  claim result == upload_terms.is_same_frame(stray, file)
 
-  in_second_of(file, @strays_by_second).filter(stray => {
-    has_format_of(stray, file) and files.likeness(stray, file) == :same_frame
-  })
+  files.likeness(stray, file) == :same_frame
 }
 
 // Returns the names under which the exposure's files were backed up.
@@ -206,6 +202,10 @@ fn Uploads.candidates_for(self, file: File, landmarks: [Text]) -> List<File> {
         and @pairing().is_frame(stray, file, landmarks.has(stray.base)) {
       result.has(stray)
     }
+  }
+
+  claim every stray: File {
+    if @pairing().fits(stray, file) { result.has(stray) }
   }
 
   beside = landmarks.flat_map(base => @strays_by_base.get(base) else [])
