@@ -2,8 +2,8 @@
 
 ## Open questions about the spec
 - **Should an edit that shares a raw file's name be a JPEG's version when the times can't be
-  ordered?** The ticket covers an older one, a later one and an exact copy. One with the same time, or
-  none, is still no version, so a copy elsewhere can save the card's edit.
+  ordered?** The ticket covers an older one, a later one and an exact copy. One with the same time,
+  or none, is still no version, so a copy elsewhere can save the card's edit.
 
 ## Rules that must always hold
 1. I'm never told to wipe a card that holds an original which I haven't rejected, and which has no
@@ -47,9 +47,9 @@
 - On a card, a file whose listed path begins with `AVF_INFO/` or `PRIVATE/` is housekeeping too,
   if it's one of the indexes, logs or thumbnails that README.md sets out. Its row still has to be
   valid, and its checksum still says which kind the listing has.
-- Videos, sound, photos and editing files in those two folders are judged like any others. That takes
-  in the proxy videos in `PRIVATE/M4ROOT/SUB`, since one may be all that's left of its clip. Reject
-  them to let them go.
+- Videos, sound, photos and editing files in those two folders are judged like any others. That
+  takes in the proxy videos in `PRIVATE/M4ROOT/SUB`, since one may be all that's left of its clip.
+  Reject them to let them go.
 - Files are grouped and paired without regard to ASCII case or the kind of slash in their names.
 - A picture is a preview only beside a raw file that isn't empty, with the same folder, name and
   capture details. A preview needs no backup, even if it was retouched on the card.
@@ -94,16 +94,16 @@
   image.
 - A loose edit on a card has no versions. One in the backup may be another photo's, so it can be an
   earlier version, but never a later one.
-- An older edit that's named in the same way after my image's backup is a version, even if a raw file
-  shares that name, and an exact copy in that place saves my edit. Any other file there may be the
-  raw file's edit, so is no version.
+- An older edit that's named in the same way after my image's backup is a version, even if a raw
+  file shares that name, and an exact copy in that place saves my edit. With such a raw file, any
+  other edit there may be its own, so is no version.
 - Rule 8 holds for a loose edit too, such as that of a photo with a voice memo. If it's newer than
   one that's named in the same way after the backup of an image that it could be of, only a copy
   that's named like that saves it. A leftover copy elsewhere doesn't, and the card is held.
 - Rule 8 holds as well when an edit's capture time has a zone and its image's has none, or the other
-  way round, unless their cameras or shot numbers differ. In the backup, such an edit can be an older
-  version or a copy in place. On a card, it's held as having "no backup" if it's newer than the edit
-  beside that image's backup, and has no copy in place.
+  way round, unless their cameras or shot numbers differ. In the backup, such an edit can be an
+  older version or a copy in place. On a card, it's held as having "no backup" if it's newer than
+  the edit beside that image's backup, and has no copy in place.
 - A loose edit that differs from its backup holds the card as having "no backup". So does an orphan
   on the card that's among the rejects with its image.
 - A version of an edit belongs to the backup of the same image, and is named after it in the same

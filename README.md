@@ -73,9 +73,9 @@ A Sony card needs no backup for these files, at any depth below `AVF_INFO` and `
 They're housekeeping, so aren't counted or reported, and a card with nothing else on it isn't
 cleared. They're still read, and `--list` prints them.
 
-**Your videos still need a backup,** though Sony records them below `PRIVATE`. All the other files in
-the two folders are judged as they would be anywhere. That includes the proxies in `M4ROOT/SUB`, and
-any unknown format, even with no extension.
+**Your videos still need a backup,** though Sony records them below `PRIVATE`. All the other files
+in the two folders are judged as they would be anywhere. That includes the proxies in `M4ROOT/SUB`,
+and any unknown format, even with no extension.
 
 The listed path has to begin with `AVF_INFO/` or `PRIVATE/`, in any case and with either slash, so
 list the card from its top. In the backup and among the rejects, those are ordinary folders.
@@ -175,8 +175,8 @@ Proved, for any folders and listings:
   changes or deletes a file.
 
 Where the proofs stop:
-- They allow one known bug that can clear a card, which is bug 5 in REVIEWS.md. A picture's unfinished
-  upload is missed if its name has `.jpeg` and then another extension, as in `001.jpeg.partial`.
+- They allow one known bug that can clear a card, which is bug 5 in REVIEWS.md. A picture's
+  unfinished upload is missed if its name has `.jpeg` before its end, as in `001.jpeg.partial`.
 - They don't cover changes during a run. A file that's added to the card meanwhile can be missed.
 - They don't say that the backup is a separate copy. A card's folder passes against its own listing.
 - They don't say that a run finishes, or has enough memory.
