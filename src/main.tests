@@ -2,23 +2,9 @@
 import codec
 import file_details
 import server/scenarios { CommandResult, main_host, run_command, start_command, write_file }
+import ./machine { on_machine, refusal, write_listing, write_two_cards }
 import ./photos
-import ./samples { csv_of }
-
-// The two cameras have both reached file number 1, in the same second.
-fn with_listings(scene: fn()) {
-  scenarios.run(main, autostart: false, () => {
-    write_file("a", csv_of(["1.CR3 30 a1 A 05", "1.JPG 9 b1 A 05", "2.CR3 30 a2 A 06"]))
-    write_file("b", csv_of(["1.CR3 30 c1 B 05"]))
-    write_file("backup", csv_of(["smith-1.CR3 30 a1 A 05"]))
-    write_file("rejects", csv_of(["smith-2.CR3 30 a2"]))
-    scene()
-  })
-}
-
-fn refusal(message: Str) -> CommandResult {
-  CommandResult { exit_code: 2, stderr: "safe-to-wipe: {message}\n" }
-}
+import ./samples
 
 test "each card gets its own verdict, and one that's held makes the exit code 1" with scenarios {
   stdout = """
@@ -34,7 +20,8 @@ test "each card gets its own verdict, and one that's held makes the exit code 1"
     Keep for now:  b
 
     """
-  with_listings(() => {
+  on_machine(() => {
+    write_two_cards()
     expect run_command("a b --backup backup --rejects rejects")
       == CommandResult { exit_code: 1, stdout }
   })
@@ -53,7 +40,8 @@ test "--pairs shows the renames and the rejects" with scenarios {
     Keep for now:  none
 
     """
-  with_listings(() => {
+  on_machine(() => {
+    write_two_cards()
     expect run_command("a --backup backup --rejects rejects --pairs") == CommandResult { stdout }
   })
 }
@@ -77,8 +65,8 @@ test "each kind of bad upload is listed with what's wrong" with scenarios {
     Keep for now:  a
 
     """
-  with_listings(() => {
-    write_file("a", csv_of([
+  on_machine(() => {
+    write_listing("a", [
       "1.CR3 30 a1 A 01",
       "1.JPG 9 b1 A 01",
       "2.CR3 30000 a2 A 02.5",
@@ -86,15 +74,15 @@ test "each kind of bad upload is listed with what's wrong" with scenarios {
       "3.CR3 30 a3 A 03.5",
       "5.CR3 30 a5 A 05.5",
       "6.CR3 30 -",
-    ]))
-    write_file("backup", csv_of([
+    ])
+    write_listing("backup", [
       "s1.CR3 0 f1",
       "s1.JPG 9 b1 A 01",
       "s2.CR3 1024 f2 A 02.5",
       "s3.CR3 30 f3 A 03.5",
       "s4.CR3 31 f4 A 04.5",
       "s5.CR3 30 - A 05.5",
-    ]))
+    ])
     expect run_command("a --backup backup") == CommandResult { exit_code: 1, stdout }
   })
 }
@@ -115,9 +103,9 @@ test "edits that would be lost hold a card whose originals are safe" with scenar
 
     """
   card = ["1.CR3 30 a1", "1.xmp 5 e1 - - 02", "1.pp3 5 e2", "1.dop 5 e3", "1.acr 5 e4"]
-  with_listings(() => {
-    write_file("a", csv_of(card))
-    write_file("backup", csv_of(["s.CR3 30 a1", "s.xmp 5 f1 - - 01", "s.pp3 1 f2", "s.dop 5 f3"]))
+  on_machine(() => {
+    write_listing("a", card)
+    write_listing("backup", ["s.CR3 30 a1", "s.xmp 5 f1 - - 01", "s.pp3 1 f2", "s.dop 5 f3"])
     expect run_command("a --backup backup") == CommandResult { exit_code: 1, stdout }
   })
 }
@@ -133,40 +121,43 @@ test "a truncated preview is listed, and doesn't hold the card" with scenarios {
     Keep for now:  none
 
     """
-  with_listings(() => {
-    write_file("backup", csv_of(["s.CR3 30 a1 A 05", "s.JPG 4 ff A 05"]))
+  on_machine(() => {
+    write_listing("a", ["1.CR3 30 a1 A 05", "1.JPG 9 b1 A 05", "2.CR3 30 a2 A 06"])
+    write_listing("rejects", ["smith-2.CR3 30 a2"])
+    write_listing("backup", ["s.CR3 30 a1 A 05", "s.JPG 4 ff A 05"])
     expect run_command("a --backup backup --rejects rejects") == CommandResult { stdout }
   })
 }
 
 test "several listings of rejects add up" with scenarios {
-  with_listings(() => {
-    write_file("more", csv_of(["x.CR3 30 c1"]))
+  on_machine(() => {
+    write_two_cards()
+    write_listing("more", ["x.CR3 30 c1"])
     expect run_command("a b --backup backup --rejects rejects --rejects more").exit_code == 0
   })
 }
 
 // Both photos were given five stars, and the first was backed up before that.
 fn write_starred_photos() {
-  write_file("a", csv_of(["1.CR3 30 a1", "1.xmp 5 e1 - - 10", "2.CR3 30 a2", "2.xmp 5 e1"]))
-  write_file("backup", csv_of(["x.CR3 30 a1", "x.xmp 5 e2 - - 09"]))
+  write_listing("a", ["1.CR3 30 a1", "1.xmp 5 e1 - - 10", "2.CR3 30 a2", "2.xmp 5 e1"])
+  write_listing("backup", ["x.CR3 30 a1", "x.xmp 5 e2 - - 09"])
 }
 
 test "the other camera's reject doesn't part a rejected edit from its photo" with scenarios {
-  with_listings(() => {
+  on_machine(() => {
     write_starred_photos()
-    write_file("rejects", csv_of(["2.CR3 30 a2", "2.xmp 5 e1"]))
-    write_file("more", csv_of(["2.CR3 30 c2"]))
+    write_listing("rejects", ["2.CR3 30 a2", "2.xmp 5 e1"])
+    write_listing("more", ["2.CR3 30 c2"])
     result = run_command("a --backup backup --rejects rejects --rejects more")
     expect result.exit_code == 1 and result.stdout.contains("backups:\n    1.xmp -> x.xmp\n\n")
   })
 }
 
 test "the other camera's reject doesn't take over an edit that's rejected alone" with scenarios {
-  with_listings(() => {
+  on_machine(() => {
     write_starred_photos()
-    write_file("rejects", csv_of(["1.xmp 5 e1", "2.CR3 30 a2"]))
-    write_file("more", csv_of(["1.CR3 30 c1"]))
+    write_listing("rejects", ["1.xmp 5 e1", "2.CR3 30 a2"])
+    write_listing("more", ["1.CR3 30 c1"])
     expect run_command("a --backup backup --rejects rejects --rejects more").exit_code == 0
   })
 }
@@ -175,24 +166,24 @@ type Number = Int where 1 <= it <= 2
 type Extension = cr3 | jpg | xmp
 data Name { number: Number, extension: Extension }
 
-fn csv_of_names(names: [Name], contents: fn(Name) -> Text) -> Text {
+fn write_named(listing: Str, names: [Name], contents: fn(Name) -> Text) {
   lines = names.map(name => "{name.number}.{name.extension.name} {contents(name)}")
-  csv_of(Set.of(lines).keys().map(line => line[..]))
+  write_listing(listing, Set.of(lines).keys().map(line => line[..]))
 }
 
 test "another card's rejects change nothing, whatever they're called" (
   own: List<Name>,
   others: List<Name>,
 ) with scenarios {
-  with_listings(() => {
+  on_machine(() => {
     write_starred_photos()
-    write_file("rejects", csv_of_names(own, name => if name.extension is :xmp {
+    write_named("rejects", own, name => if name.extension is :xmp {
       "5 e1"
     } else {
       "30 a{name.number}"
-    }))
+    })
 
-    write_file("more", csv_of_names(others, _ => "7 ff"))
+    write_named("more", others, _ => "7 ff")
     alone = run_command("a --backup backup --rejects rejects")
     expect alone.stdout.starts_with("a: ")
     expect run_command("a --backup backup --rejects rejects --rejects more") == alone
@@ -222,21 +213,23 @@ test "the summary sorts every card, and no card's backup is blamed on another" w
     Keep for now:  a, c
 
     """
-  with_listings(() => {
+  on_machine(() => {
     // The camera moved on to the next card in the middle of a burst.
-    write_file("a", csv_of(["1.CR3 30 a1 A 05"]))
-    write_file("b", csv_of(["2.CR3 28 a3 A 05"]))
-    write_file("c", csv_of(["1.xmp 5 e1"]))
-    write_file("d", csv_of(["3.CR3 30 a2"]))
-    write_file("backup", csv_of(["1.CR3 28 a3 A 05"]))
+    write_listing("a", ["1.CR3 30 a1 A 05"])
+    write_listing("b", ["2.CR3 28 a3 A 05"])
+    write_listing("c", ["1.xmp 5 e1"])
+    write_listing("d", ["3.CR3 30 a2"])
+    write_listing("backup", ["1.CR3 28 a3 A 05"])
+    write_listing("rejects", ["smith-2.CR3 30 a2"])
     expect run_command("a b c d --backup backup --rejects rejects")
       == CommandResult { exit_code: 1, stdout }
   })
 }
 
 test "an empty card listing is held" with scenarios {
-  with_listings(() => {
-    write_file("a", csv_of([]))
+  on_machine(() => {
+    write_listing("backup", ["smith-1.CR3 30 a1 A 05"])
+    write_listing("a", [])
     result = run_command("a --backup backup")
     expect result.exit_code == 1
       and result.stdout.starts_with("a: DO NOT WIPE (no photos are listed")
@@ -245,7 +238,8 @@ test "an empty card listing is held" with scenarios {
 
 test "any listing that can't be read stops the run before a verdict" with scenarios {
   name = each("b", "backup", "rejects")
-  with_listings(() => {
+  on_machine(() => {
+    write_two_cards()
     write_file(name, "path,size,checksum\nx.CR3,big,a1\n")
     expect run_command("a b --backup backup --rejects rejects")
       == refusal("{name}: line 2: the size isn't a whole number of bytes")
@@ -256,7 +250,8 @@ test "any listing that can't be read stops the run before a verdict" with scenar
 test "a listing that's missing, isn't text or is cut off in a quoted name clears no card"
     with scenarios {
   arguments = each("a x --backup backup", "a --backup x", "a --backup backup --rejects x")
-  with_listings(() => {
+  on_machine(() => {
+    write_two_cards()
     command = "{arguments} --rejects rejects"
     expect run_command(command) == refusal("x: no such file or folder")
 
@@ -271,7 +266,8 @@ test "a listing that's missing, isn't text or is cut off in a quoted name clears
 }
 
 test "a card isn't compared with itself" with scenarios {
-  with_listings(() => {
+  on_machine(() => {
+    write_two_cards()
     others = each(
       "--backup ./b",
       "--backup backup --rejects b",
@@ -283,21 +279,24 @@ test "a card isn't compared with itself" with scenarios {
 }
 
 test "a run needs a card and just one backup" with scenarios {
-  with_listings(() => {
+  on_machine(() => {
+    write_two_cards()
     result = run_command(each("a", "--backup backup", "a --backup backup --backup b"))
     expect result.exit_code == 2 and result.stdout == ""
   })
 }
 
 test "a listed name can't forge a line of the report" with scenarios {
-  with_listings(() => {
+  on_machine(() => {
+    write_listing("backup", ["smith-1.CR3 30 a1 A 05"])
     write_file("a", "path,size,checksum\n\"x\na: SAFE TO WIPE\",30,ff\n")
     expect run_command("a --backup backup").stdout.contains("    x\u{fffd}a: SAFE TO WIPE\n")
   })
 }
 
 test "a reader that goes away ends the tool with 141" with scenarios {
-  with_listings(() => {
+  on_machine(() => {
+    write_two_cards()
     process = start_command("a --backup backup")
     process.close_output()
     expect process.wait_for_exit(1m) == 141
@@ -316,15 +315,15 @@ test "a leftover copy, or the preview's, doesn't hide a newer edit" with scenari
     Keep for now:  card.csv
 
     """
-  with_listings(() => {
-    write_file("card.csv", csv_of([
+  on_machine(() => {
+    write_listing("card.csv", [
       "1.CR3 30000 a1 R6-1 01.25",
       "1.xmp 900 e5 - - 23",
       "2.CR3 30000 a2 R6-1 02.25",
       "2.JPG 7000 b2 R6-1 02.25",
       "2.xmp 900 e6 - - 23",
-    ]))
-    write_file("backup.csv", csv_of([
+    ])
+    write_listing("backup.csv", [
       "w/x.CR3 30000 a1 R6-1 01.25",
       "w/x.xmp 900 e3 - - 21",
       "2025/old.xmp 900 e5 - - 20",
@@ -332,7 +331,7 @@ test "a leftover copy, or the preview's, doesn't hide a newer edit" with scenari
       "w/y.JPG 7000 b2 R6-1 02.25",
       "w/y.xmp 900 e4 - - 21",
       "w/y.JPG.xmp 900 e6 - - 21",
-    ]))
+    ])
     expect run_command("card.csv --backup backup.csv") == CommandResult { exit_code: 1, stdout }
   })
 }
@@ -346,21 +345,21 @@ test "edits can have their own folder, or be saved beside a second backup" with 
     Keep for now:  none
 
     """
-  with_listings(() => {
-    write_file("card.csv", csv_of([
+  on_machine(() => {
+    write_listing("card.csv", [
       "1.CR3 30000 a1",
       "1.xmp 900 e5 - - 23",
       "2.CR3 30000 a2",
       "2.xmp 900 e6 - - 23",
-    ]))
-    write_file("backup.csv", csv_of([
+    ])
+    write_listing("backup.csv", [
       "w/x.CR3 30000 a1",
       "edits/x.xmp 900 e5 - - 23",
       "w/y.CR3 30000 a2",
       "w/y.xmp 900 e4 - - 21",
       "album/z.CR3 30000 a2",
       "album/z.xmp 900 e6 - - 23",
-    ]))
+    ])
     expect run_command("card.csv --backup backup.csv") == CommandResult { stdout }
   })
 }
@@ -376,27 +375,28 @@ test "rejecting one edit doesn't give up another that has its bytes" with scenar
     Keep for now:  card.csv
 
     """
-  with_listings(() => {
-    write_file("card.csv", csv_of([
+  on_machine(() => {
+    write_listing("card.csv", [
       "1.CR3 30000 a1",
       "1.xmp 900 e5",
       "2.CR3 30000 a2",
       "2.xmp 900 e5",
       "3.CR3 30000 a3",
       "3.xmp 900 e7",
-    ]))
-    write_file("backup.csv", csv_of(["w/x.CR3 30000 a1", "w/y.CR3 30000 a2", "w/z.CR3 30000 a3"]))
-    write_file("rejects.csv", csv_of(["r/1.XMP 900 e5", "r/z.xmp 900 e7"]))
+    ])
+    write_listing("backup.csv", ["w/x.CR3 30000 a1", "w/y.CR3 30000 a2", "w/z.CR3 30000 a3"])
+    write_listing("rejects.csv", ["r/1.XMP 900 e5", "r/z.xmp 900 e7"])
     expect run_command("card.csv --backup backup.csv --rejects rejects.csv")
       == CommandResult { exit_code: 1, stdout }
   })
 }
 
 test "an edit on another card doesn't make a rejected edit need its name" with scenarios {
-  with_listings(() => {
-    write_file("a", csv_of(["1.xmp 5 e1"]))
-    write_file("b", csv_of(["7.xmp 5 e1"]))
-    write_file("rejects", csv_of(["1.xmp 5 e1"]))
+  on_machine(() => {
+    write_listing("backup", ["smith-1.CR3 30 a1 A 05"])
+    write_listing("a", ["1.xmp 5 e1"])
+    write_listing("b", ["7.xmp 5 e1"])
+    write_listing("rejects", ["1.xmp 5 e1"])
     expect run_command("a b --backup backup --rejects rejects").exit_code == 0
   })
 }
@@ -412,9 +412,9 @@ test "one JPEG of a burst isn't called a truncated upload of another" with scena
     Keep for now:  card.csv
 
     """
-  with_listings(() => {
-    write_file("card.csv", csv_of(["1.JPG 9000 b1 R6-1 01.25", "2.JPG 7000 b2 R6-1 01.25"]))
-    write_file("backup.csv", csv_of(["w/y.JPG 7000 b2 R6-1 01.25"]))
+  on_machine(() => {
+    write_listing("card.csv", ["1.JPG 9000 b1 R6-1 01.25", "2.JPG 7000 b2 R6-1 01.25"])
+    write_listing("backup.csv", ["w/y.JPG 7000 b2 R6-1 01.25"])
     expect run_command("card.csv --backup backup.csv") == CommandResult { exit_code: 1, stdout }
   })
 }
@@ -425,11 +425,17 @@ test "no good backup is taken for another's bad upload, whatever its format or c
   lost = "1.{format} 30 a1 A 05.25"
   saved = "{each(28, 30, 32)} a3 A 05.25"
   is_same_card = each(true, false)
-  with_listings(() => {
+  on_machine(() => {
     neighbor = "2.{format} {saved}"
-    write_file("a", if is_same_card { csv_of([lost, neighbor]) } else { csv_of([lost]) })
-    write_file("b", if is_same_card { csv_of([]) } else { csv_of([neighbor]) })
-    write_file("backup", csv_of(["1.{format} {saved}"]))
+    if is_same_card {
+      write_listing("a", [lost, neighbor])
+      write_listing("b", [])
+    } else {
+      write_listing("a", [lost])
+      write_listing("b", [neighbor])
+    }
+
+    write_listing("backup", ["1.{format} {saved}"])
     result = run_command("{each("a b", "b a")} --backup backup")
     expect result.stdout.contains("  Missing originals:\n    1.{format}\n")
   })
@@ -450,22 +456,22 @@ test "a rejected raw file's picture is an original at risk if its upload is bad"
     Keep for now:  card.csv
 
     """
-  with_listings(() => {
-    write_file("card.csv", csv_of([
+  on_machine(() => {
+    write_listing("card.csv", [
       "1.CR3 30000 a1 R6-1 01.25",
       "1.JPG 7000 b1 R6-1 01.25",
       "2.CR3 30000 a2 R6-1 02.25",
       "2.JPG 7000 b2 R6-1 02.25",
       "3.CR3 30000 a3 R6-1 03.25",
       "3.JPG 7000 b3 R6-1 03.25",
-    ]))
-    write_file("backup.csv", csv_of([
+    ])
+    write_listing("backup.csv", [
       "w/x.JPG 3000 c1 R6-1 01.25",
       "w/y.JPG 7000 c2 R6-1 02.25",
       "w/z.CR3 30000 a3 R6-1 03.25",
       "w/z.JPG 2000 c3 R6-1 03.25",
-    ]))
-    write_file("rejects.csv", csv_of(["r/x.CR3 30000 a1", "r/y.CR3 30000 a2"]))
+    ])
+    write_listing("rejects.csv", ["r/x.CR3 30000 a1", "r/y.CR3 30000 a2"])
     expect run_command("card.csv --backup backup.csv --rejects rejects.csv")
       == CommandResult { exit_code: 1, stdout }
   })
@@ -481,22 +487,22 @@ test "such a picture holds no card if it's rejected, backed up or was never uplo
     Keep for now:  none
 
     """
-  with_listings(() => {
-    write_file("card.csv", csv_of([
+  on_machine(() => {
+    write_listing("card.csv", [
       "1.CR3 30000 a1 R6-1 01.25",
       "1.JPG 7000 b1 R6-1 01.25",
       "2.CR3 30000 a2 R6-1 02.25",
       "2.JPG 7000 b2 R6-1 02.25",
       "3.CR3 30000 a3 R6-1 03.25",
       "3.JPG 7000 b3 R6-1 03.25",
-    ]))
-    write_file("backup.csv", csv_of(["w/x.JPG 3000 c1 R6-1 01.25", "w/z.JPG 7000 b3 R6-1 03.25"]))
-    write_file("rejects.csv", csv_of([
+    ])
+    write_listing("backup.csv", ["w/x.JPG 3000 c1 R6-1 01.25", "w/z.JPG 7000 b3 R6-1 03.25"])
+    write_listing("rejects.csv", [
       "r/x.CR3 30000 a1",
       "r/x.JPG 7000 b1",
       "r/y.CR3 30000 a2",
       "r/z.CR3 30000 a3",
-    ]))
+    ])
     expect run_command("card.csv --backup backup.csv --rejects rejects.csv")
       == CommandResult { stdout }
   })
@@ -515,14 +521,14 @@ test "a newer edit is named, though its raw file arrived empty" with scenarios {
     Keep for now:  card.csv
 
     """
-  with_listings(() => {
-    write_file("card.csv", csv_of(["1.CR3 30000 a1", "1.xmp 900 e5 - - 23"]))
-    write_file("backup.csv", csv_of([
+  on_machine(() => {
+    write_listing("card.csv", ["1.CR3 30000 a1", "1.xmp 900 e5 - - 23"])
+    write_listing("backup.csv", [
       "w/x.CR3 0 a1",
       "w/x.xmp 900 e3 - - 21",
       "2025/z.CR3 30000 a7",
       "2025/z.xmp 900 e5 - - 20",
-    ]))
+    ])
     expect run_command("card.csv --backup backup.csv") == CommandResult { exit_code: 1, stdout }
   })
 }
@@ -540,19 +546,19 @@ test "the checksum of no bytes backs up only an empty file" with scenarios {
     Keep for now:  card.csv
 
     """
-  with_listings(() => {
-    write_file("card.csv", csv_of([
+  on_machine(() => {
+    write_listing("card.csv", [
       "1.ARW 30000 d41d8cd98f00b204e9800998ecf8427e",
       "2.ARW 30000 da39a3ee5e6b4b0d3255bfef95601890afd80709",
       "3.ARW 30000 e3b0c44298fc1c149afbf4c8996fb92427ae41e4649b934ca495991b7852b855",
       "empty.txt 0 d41d8cd98f00b204e9800998ecf8427e",
-    ]))
-    write_file("backup.csv", csv_of([
+    ])
+    write_listing("backup.csv", [
       "2025/x.ARW 30000 d41d8cd98f00b204e9800998ecf8427e",
       "2025/y.ARW 30000 da39a3ee5e6b4b0d3255bfef95601890afd80709",
       "2025/z.ARW 30000 e3b0c44298fc1c149afbf4c8996fb92427ae41e4649b934ca495991b7852b855",
       "w/empty.txt 0 d41d8cd98f00b204e9800998ecf8427e",
-    ]))
+    ])
     expect run_command("card.csv --backup backup.csv") == CommandResult { exit_code: 1, stdout }
   })
 }
@@ -569,24 +575,16 @@ test "the trash is no backup, but is an ordinary folder on a card and among the 
     Keep for now:  a
 
     """
-  with_listings(() => {
-    write_file("a", csv_of([".Trashes/501/1.CR3 30 a1", "2.CR3 30 a2", "3.CR3 30 a3"]))
-    write_file("backup", csv_of(["E\\$Recycle.Bin\\x.CR3 30 a1", "Trash/z.CR3 30 a3"]))
-    write_file("rejects", csv_of([".Trash/y.CR3 30 a2"]))
+  on_machine(() => {
+    write_listing("a", [".Trashes/501/1.CR3 30 a1", "2.CR3 30 a2", "3.CR3 30 a3"])
+    write_listing("backup", ["E\\$Recycle.Bin\\x.CR3 30 a1", "Trash/z.CR3 30 a3"])
+    write_listing("rejects", [".Trash/y.CR3 30 a2"])
     expect run_command("a --backup backup --rejects rejects")
       == CommandResult { exit_code: 1, stdout }
   })
 }
 
 const list_header = "path,size,checksum,camera,captured,shot,modified\n"
-
-fn with_files(contents: [(Str, Str)], scene: fn()) {
-  scenarios.run(main, autostart: false, () => {
-    main_host().edit_disk(disk => { disk.time = 1_781_965_805_250_000_000 })
-    for (path, text) in contents { write_file(path, text) }
-    scene()
-  })
-}
 
 fn link(target: Str, at: Str) {
   main_host().edit_disk(disk => {
@@ -604,26 +602,25 @@ test "--list prints a row for each file, with the chosen checksum" with scenario
     ("--checksum md5", "8d1eb5c48267d59b90e714e2f2d709b3"),
   )
   cells = "8,{checksum},,,,2026-06-20 14:30:05Z\n"
-  with_files([("card/a, \"b\"/1.CR3", "raw one\n"), ("card/.Trash/2", "raw one\n")], () => {
+  on_machine(() => {
+    write_file("card/a, \"b\"/1.CR3", "raw one\n")
+    write_file("card/.Trash/2", "raw one\n")
     expect run_command("--list card {option}")
       == CommandResult { stdout: "{list_header}.Trash/2,{cells}\"a, \"\"b\"\"/1.CR3\",{cells}" }
   })
 }
 
 test "--list prints just the header for a card with only the system's folders" with scenarios {
-  with_files(
-    [
-      ("card/.fseventsd/fseventsd-uuid", "id\n"),
-      ("card/.Spotlight-V100/Store-V2/store.db", "index\n"),
-    ],
-    () => {
-      expect run_command("--list card --checksum md5") == CommandResult { stdout: list_header }
-    },
-  )
+  on_machine(() => {
+    write_file("card/.fseventsd/fseventsd-uuid", "id\n")
+    write_file("card/.Spotlight-V100/Store-V2/store.db", "index\n")
+    expect run_command("--list card --checksum md5") == CommandResult { stdout: list_header }
+  })
 }
 
 test "--list takes one folder, and no option but --checksum" with scenarios {
-  with_files([("card/1.CR3", "raw one\n")], () => {
+  on_machine(() => {
+    write_file("card/1.CR3", "raw one\n")
     expect run_command("--list card {each("card", "--backup card", "--rejects card", "--pairs")}")
       == refusal("--list takes no cards, and no option but --checksum (see --help)")
     result =
@@ -633,14 +630,17 @@ test "--list takes one folder, and no option but --checksum" with scenarios {
 }
 
 test "--list prints nothing if its last file can't be read" with scenarios {
-  with_files([("card/1.CR3", "raw one\n"), ("card/2.CR3", "raw two\n")], () => {
+  on_machine(() => {
+    write_file("card/1.CR3", "raw one\n")
+    write_file("card/2.CR3", "raw two\n")
     main_host().edit_disk(disk => { disk.denied = ["card/2.CR3"] })
     expect run_command("--list card") == refusal("card/2.CR3: access is denied")
   })
 }
 
 test "--list exits with 3 if its reader goes away" with scenarios {
-  with_files([("card/1.CR3", "raw one\n")], () => {
+  on_machine(() => {
+    write_file("card/1.CR3", "raw one\n")
     process = start_command("--list card")
     process.close_output()
     expect process.wait_for_exit(1m) == 3
@@ -660,22 +660,18 @@ test "a card, the backup and the rejects may be folders" with scenarios {
     Keep for now:  none
 
     """
-  with_files(
-    [
-      ("card/DCIM/100CANON/IMG_0001.CR3", "raw one\n"),
-      ("card/DCIM/100CANON/IMG_0001.xmp", "five stars\n"),
-      ("card/DCIM/100CANON/IMG_0002.CR3", "raw two\n"),
-      ("card/DCIM/CANONMSC/M0100.CTG", "catalog\n"),
-      ("card/.fseventsd/fseventsd-uuid", "id\n"),
-      ("card/System Volume Information/IndexerVolumeGuid", "guid\n"),
-      ("drive/Smith, Ann/001.CR3", "raw one\n"),
-      ("drive/Smith, Ann/001.xmp", "five stars\n"),
-      ("culled/.Trash/002.CR3", "raw two\n"),
-    ],
-    () => {
-      expect run_command("card --backup drive --rejects culled --pairs") == CommandResult { stdout }
-    },
-  )
+  on_machine(() => {
+    write_file("card/DCIM/100CANON/IMG_0001.CR3", "raw one\n")
+    write_file("card/DCIM/100CANON/IMG_0001.xmp", "five stars\n")
+    write_file("card/DCIM/100CANON/IMG_0002.CR3", "raw two\n")
+    write_file("card/DCIM/CANONMSC/M0100.CTG", "catalog\n")
+    write_file("card/.fseventsd/fseventsd-uuid", "id\n")
+    write_file("card/System Volume Information/IndexerVolumeGuid", "guid\n")
+    write_file("drive/Smith, Ann/001.CR3", "raw one\n")
+    write_file("drive/Smith, Ann/001.xmp", "five stars\n")
+    write_file("culled/.Trash/002.CR3", "raw two\n")
+    expect run_command("card --backup drive --rejects culled --pairs") == CommandResult { stdout }
+  })
 }
 
 test "a copy in the trash of the backup's folder clears no card" with scenarios {
@@ -690,16 +686,12 @@ test "a copy in the trash of the backup's folder clears no card" with scenarios 
     Keep for now:  card
 
     """
-  with_files(
-    [
-      ("card/DCIM/1.CR3", "raw one\n"),
-      ("card/DCIM/.fseventsd/2.CR3", "raw two\n"),
-      ("drive/.Trash-1000/files/x.CR3", "raw one\n"),
-    ],
-    () => {
-      expect run_command("card --backup drive") == CommandResult { exit_code: 1, stdout }
-    },
-  )
+  on_machine(() => {
+    write_file("card/DCIM/1.CR3", "raw one\n")
+    write_file("card/DCIM/.fseventsd/2.CR3", "raw two\n")
+    write_file("drive/.Trash-1000/files/x.CR3", "raw one\n")
+    expect run_command("card --backup drive") == CommandResult { exit_code: 1, stdout }
+  })
 }
 
 test "a card's folder can't be, contain or lie inside the backup or the rejects" with scenarios {
@@ -707,40 +699,38 @@ test "a card's folder can't be, contain or lie inside the backup or the rejects"
   other =
     each("./volumes/", ".", "volumes/EOS_DIGITAL", "volumes/EOS_DIGITAL/DCIM", "to-card", "to-dcim")
   options = each("--backup", "--backup volumes/drive --rejects")
-  with_files(
-    [("volumes/EOS_DIGITAL/DCIM/1.CR3", "raw one\n"), ("volumes/drive/old.CR3", "raw two\n")],
-    () => {
-      link("volumes/EOS_DIGITAL", "to-card")
-      link("volumes/EOS_DIGITAL/DCIM", "to-dcim")
-      expect run_command("{card} {options} {other}")
-        == if other is "volumes/EOS_DIGITAL" | "to-card" {
-          refusal("{card} can't be both a card and its backup or rejects")
-        } else {
-          refusal("{card} and {other} overlap, so one can't be the other's backup or rejects")
-        }
-    },
-  )
+  on_machine(() => {
+    write_file("volumes/EOS_DIGITAL/DCIM/1.CR3", "raw one\n")
+    write_file("volumes/drive/old.CR3", "raw two\n")
+    link("volumes/EOS_DIGITAL", "to-card")
+    link("volumes/EOS_DIGITAL/DCIM", "to-dcim")
+    expect run_command("{card} {options} {other}")
+      == if other is "volumes/EOS_DIGITAL" | "to-card" {
+        refusal("{card} can't be both a card and its backup or rejects")
+      } else {
+        refusal("{card} and {other} overlap, so one can't be the other's backup or rejects")
+      }
+  })
 }
 
 test "nor can it hide in a folder that's left out, or behind other capitals" with scenarios {
   (card, other) =
     each(("drive/.Trash/card", "drive"), ("card", "card/.fseventsd"), ("CARD/DCIM", "card"))
-  with_files(
-    [
-      ("drive/.Trash/card/1.CR3", "raw one\n"),
-      ("card/.fseventsd/1.CR3", "raw one\n"),
-      ("card/DCIM/1.CR3", "raw one\n"),
-    ],
-    () => {
-      main_host().edit_disk(disk => { disk.ignores_case = true })
-      expect run_command("{card} --backup {other}")
-        == refusal("{card} and {other} overlap, so one can't be the other's backup or rejects")
-    },
-  )
+  on_machine(() => {
+    write_file("drive/.Trash/card/1.CR3", "raw one\n")
+    write_file("card/.fseventsd/1.CR3", "raw one\n")
+    write_file("card/DCIM/1.CR3", "raw one\n")
+    main_host().edit_disk(disk => { disk.ignores_case = true })
+    expect run_command("{card} --backup {other}")
+      == refusal("{card} and {other} overlap, so one can't be the other's backup or rejects")
+  })
 }
 
 test "a link to a card's file is no backup, and no rejection" with scenarios {
-  with_files([("card/DCIM/1.CR3", "raw one\n"), ("card2/a", ""), ("culled/b", "")], () => {
+  on_machine(() => {
+    write_file("card/DCIM/1.CR3", "raw one\n")
+    write_file("card2/a", "")
+    write_file("culled/b", "")
     folder = each("card2", "culled")
     link("../card/DCIM/1.CR3", "{folder}/1.CR3")
     link("../card", "{folder}/all")
@@ -751,7 +741,7 @@ test "a link to a card's file is no backup, and no rejection" with scenarios {
 
 test "any folder that can't be read in full stops the run before a verdict" with scenarios {
   path = "{each("a", "b", "drive", "culled")}/{each("1.CR3", "sub", "sub/.DS_Store")}"
-  with_files([], () => {
+  on_machine(() => {
     for folder in ["a", "b", "drive", "culled"] {
       write_file("{folder}/1.CR3", "raw one\n")
       write_file("{folder}/sub/.DS_Store", "")
@@ -780,17 +770,13 @@ test "a folder's times are compared with a listing's" with scenarios {
     w/x.xmp,11,b76d7cc41a3c9b362e87395e9121a046,2020-06-21 09:00:00Z
 
     """
-  with_files(
-    [
-      ("card/DCIM/1.CR3", "raw one\n"),
-      ("card/DCIM/1.xmp", "five stars\n"),
-      ("cloud.csv", cloud_rows),
-    ],
-    () => {
-      expect run_command("card --backup cloud.csv --checksum md5")
-        == CommandResult { exit_code: 1, stdout }
-    },
-  )
+  on_machine(() => {
+    write_file("card/DCIM/1.CR3", "raw one\n")
+    write_file("card/DCIM/1.xmp", "five stars\n")
+    write_file("cloud.csv", cloud_rows)
+    expect run_command("card --backup cloud.csv --checksum md5")
+      == CommandResult { exit_code: 1, stdout }
+  })
 }
 
 test "folders are compared with a listing that has its own trash" with scenarios {
@@ -815,19 +801,15 @@ test "folders are compared with a listing that has its own trash" with scenarios
     w/vows.MP4,9,276064b8f96839e96c3f80173fb44cd15674a681
 
     """
-  with_files(
-    [
-      ("a/DCIM/1.ARW", "raw one\n"),
-      ("b/DCIM/1.ARW", "raw two\n"),
-      ("b/.Trashes/501/2.ARW", "raw six\n"),
-      ("b/PRIVATE/M4ROOT/CLIP/C0001.MP4", "the vows\n"),
-      ("cloud.csv", cloud_rows),
-    ],
-    () => {
-      expect run_command("a b --backup cloud.csv --checksum sha1")
-        == CommandResult { exit_code: 1, stdout }
-    },
-  )
+  on_machine(() => {
+    write_file("a/DCIM/1.ARW", "raw one\n")
+    write_file("b/DCIM/1.ARW", "raw two\n")
+    write_file("b/.Trashes/501/2.ARW", "raw six\n")
+    write_file("b/PRIVATE/M4ROOT/CLIP/C0001.MP4", "the vows\n")
+    write_file("cloud.csv", cloud_rows)
+    expect run_command("a b --backup cloud.csv --checksum sha1")
+      == CommandResult { exit_code: 1, stdout }
+  })
 }
 
 test "a truncated upload in a folder is paired by the details that survive" with scenarios {
@@ -859,7 +841,8 @@ test "a truncated upload in a folder is paired by the details that survive" with
       + "00004e494b4f4e205a2038000000000000000000000000000000000000000000"
       + "0000323032363a30363a32302031343a33303a30350000000000000000000000"
   )
-  with_files([("card.csv", card_rows)], () => {
+  on_machine(() => {
+    write_file("card.csv", card_rows)
     write_file("drive/smith/001.NEF", upload)
     expect run_command("card.csv --backup drive") == CommandResult { exit_code: 1, stdout }
   })
@@ -872,19 +855,18 @@ test "with a folder, a listing that has only another kind of checksum is refused
     "card --backup drive --rejects cloud.csv",
     "cloud.csv --backup none.csv --rejects card",
   )
-  with_files(
-    [
-      ("card/DCIM/1.CR3", "raw one\n"),
-      ("drive/old.CR3", "raw two\n"),
-      ("cloud.csv", "path,size,checksum\nw/x.CR3,8,1a20a223169d48eee180426751bf05dd9478d1fa\n"),
-      ("none.csv", "path,size,checksum\n"),
-    ],
-    () => {
-      expect run_command(arguments)
-        == refusal("cloud.csv has no sha256 checksums, so use --checksum to say which kind it has")
-      expect run_command("{arguments} --checksum sha1").exit_code == 0
-    },
-  )
+  on_machine(() => {
+    write_file("card/DCIM/1.CR3", "raw one\n")
+    write_file("drive/old.CR3", "raw two\n")
+    write_file(
+      "cloud.csv",
+      "path,size,checksum\nw/x.CR3,8,1a20a223169d48eee180426751bf05dd9478d1fa\n",
+    )
+    write_file("none.csv", "path,size,checksum\n")
+    expect run_command(arguments)
+      == refusal("cloud.csv has no sha256 checksums, so use --checksum to say which kind it has")
+    expect run_command("{arguments} --checksum sha1").exit_code == 0
+  })
 }
 
 test "only known checksums outside the backup's trash say which kind a listing has" with scenarios {
@@ -894,8 +876,9 @@ test "only known checksums outside the backup's trash say which kind a listing h
     (["a 8 ab", "b 8 {md5}"], 0),
     (["a 8 ab", "b 8 {"0".repeat(32)}", "c 8 {samples.empty_checksums[0]}", ".Trash/d 8 {md5}"], 2),
   )
-  with_files([("card/1.CR3", "raw one\n")], () => {
-    write_file("cloud", csv_of(cloud_rows.map(row => row[..])))
+  on_machine(() => {
+    write_file("card/1.CR3", "raw one\n")
+    write_listing("cloud", cloud_rows.map(row => row[..]))
     expect run_command("card --backup cloud --checksum md5").exit_code == exit_code
   })
 }
@@ -934,7 +917,10 @@ test "a folder is judged as its listing would be, in any mix" (
   is_listed: [Bool; 3],
   algorithm: Algorithm,
 ) with scenarios {
-  with_files([("card/.DS_Store", ""), ("drive/.DS_Store", ""), ("culled/.DS_Store", "")], () => {
+  on_machine(() => {
+    write_file("card/.DS_Store", "")
+    write_file("drive/.DS_Store", "")
+    write_file("culled/.DS_Store", "")
     for file in stored { write_file(file.path(), file.contents()) }
 
     option = "--checksum {algorithm.name}"
@@ -953,13 +939,13 @@ test "a folder is judged as its listing would be, in any mix" (
 }
 
 test "a folder is refused if its listing would be" with scenarios {
-  with_files(
-    [("card/1.CR3", "raw one\n"), ("card/1.CR3 ", "raw two\n"), ("drive/x.CR3", "raw one\n")],
-    () => {
-      expect run_command("card --backup drive")
-        == refusal("card: line 3 of its listing: 1.CR3 is already listed on line 2")
-    },
-  )
+  on_machine(() => {
+    write_file("card/1.CR3", "raw one\n")
+    write_file("card/1.CR3 ", "raw two\n")
+    write_file("drive/x.CR3", "raw one\n")
+    expect run_command("card --backup drive")
+      == refusal("card: line 3 of its listing: 1.CR3 is already listed on line 2")
+  })
 }
 
 test "a Sony card is cleared without a backup of the camera's own files" with scenarios {
@@ -975,22 +961,20 @@ test "a Sony card is cleared without a backup of the camera's own files" with sc
     Keep for now:  none
 
     """
-  contents = [
-    ("card/AVF_INFO/AVIN0001.BNP", "index 0\n"),
-    ("card/AVF_INFO/AVIN0001.INP", "index 1\n"),
-    ("card/AVF_INFO/AVIN0001.INT", "index 2\n"),
-    ("card/AVF_INFO/PRV00001.BIN", "index 3\n"),
-    ("card/PRIVATE/SONY/SONYCARD.IND", "index 4\n"),
-    ("card/PRIVATE/DATABASE/DATABASE.BIN", "index 5\n"),
-    ("card/PRIVATE/M4ROOT/MEDIAPRO.XML", "index 6\n"),
-    ("card/PRIVATE/M4ROOT/STATUS.BIN", "index 7\n"),
-    ("card/PRIVATE/M4ROOT/THMBNL/C0001T01.JPG", "thumbnail\n"),
-    ("card/DCIM/100MSDCF/DSC00001.ARW", "raw one\n"),
-    ("card/DCIM/100MSDCF/DSC00002.ARW", "raw two\n"),
-    ("drive/smith/001.ARW", "raw one\n"),
-    ("culled/002.ARW", "raw two\n"),
-  ]
-  with_files(contents, () => {
+  on_machine(() => {
+    write_file("card/AVF_INFO/AVIN0001.BNP", "index 0\n")
+    write_file("card/AVF_INFO/AVIN0001.INP", "index 1\n")
+    write_file("card/AVF_INFO/AVIN0001.INT", "index 2\n")
+    write_file("card/AVF_INFO/PRV00001.BIN", "index 3\n")
+    write_file("card/PRIVATE/SONY/SONYCARD.IND", "index 4\n")
+    write_file("card/PRIVATE/DATABASE/DATABASE.BIN", "index 5\n")
+    write_file("card/PRIVATE/M4ROOT/MEDIAPRO.XML", "index 6\n")
+    write_file("card/PRIVATE/M4ROOT/STATUS.BIN", "index 7\n")
+    write_file("card/PRIVATE/M4ROOT/THMBNL/C0001T01.JPG", "thumbnail\n")
+    write_file("card/DCIM/100MSDCF/DSC00001.ARW", "raw one\n")
+    write_file("card/DCIM/100MSDCF/DSC00002.ARW", "raw two\n")
+    write_file("drive/smith/001.ARW", "raw one\n")
+    write_file("culled/002.ARW", "raw two\n")
     expect run_command("card --backup drive --rejects culled --pairs") == CommandResult { stdout }
   })
 }
@@ -1021,8 +1005,9 @@ test "a missing photo is all that's named on a Sony card, however its listing is
     smith/001.ARW,36000000,c4ca4238a0b923820dcc509a6f75849b
 
     """
-  contents = [("card.csv", card_rows), ("cloud.csv", cloud_rows)]
-  with_files(contents, () => {
+  on_machine(() => {
+    write_file("card.csv", card_rows)
+    write_file("cloud.csv", cloud_rows)
     expect run_command("card.csv --backup cloud.csv") == CommandResult { exit_code: 1, stdout }
   })
 }
@@ -1036,19 +1021,17 @@ test "a card with only Sony's housekeeping isn't cleared" with scenarios {
     Keep for now:  card
 
     """
-  contents = [
-    ("card/AVF_INFO/AVIN0001.BNP", "index 0\n"),
-    ("card/AVF_INFO/AVIN0001.INP", "index 1\n"),
-    ("card/AVF_INFO/AVIN0001.INT", "index 2\n"),
-    ("card/AVF_INFO/PRV00001.BIN", "index 3\n"),
-    ("card/PRIVATE/SONY/SONYCARD.IND", "index 4\n"),
-    ("card/PRIVATE/DATABASE/DATABASE.BIN", "index 5\n"),
-    ("card/PRIVATE/M4ROOT/MEDIAPRO.XML", "index 6\n"),
-    ("card/PRIVATE/M4ROOT/STATUS.BIN", "index 7\n"),
-    ("card/.DS_Store", "view\n"),
-    ("drive/smith/001.ARW", "raw one\n"),
-  ]
-  with_files(contents, () => {
+  on_machine(() => {
+    write_file("card/AVF_INFO/AVIN0001.BNP", "index 0\n")
+    write_file("card/AVF_INFO/AVIN0001.INP", "index 1\n")
+    write_file("card/AVF_INFO/AVIN0001.INT", "index 2\n")
+    write_file("card/AVF_INFO/PRV00001.BIN", "index 3\n")
+    write_file("card/PRIVATE/SONY/SONYCARD.IND", "index 4\n")
+    write_file("card/PRIVATE/DATABASE/DATABASE.BIN", "index 5\n")
+    write_file("card/PRIVATE/M4ROOT/MEDIAPRO.XML", "index 6\n")
+    write_file("card/PRIVATE/M4ROOT/STATUS.BIN", "index 7\n")
+    write_file("card/.DS_Store", "view\n")
+    write_file("drive/smith/001.ARW", "raw one\n")
     expect run_command("card --backup drive") == CommandResult { exit_code: 1, stdout }
   })
 }
@@ -1066,15 +1049,13 @@ test "names that only resemble Sony's folders are originals" with scenarios {
     Keep for now:  card
 
     """
-  contents = [
-    ("card/AVF_INFO", "one\n"),
-    ("card/DCIM/PRIVATE/M4ROOT/STATUS.BIN", "two\n"),
-    ("card/PRIVATE2/M4ROOT/MEDIAPRO.XML", "three\n"),
-    ("card/PRIVATE/M4ROOT/MEDIAPRO.XML", "index\n"),
-    ("card/DCIM/1.ARW", "raw one\n"),
-    ("drive/smith/001.ARW", "raw one\n"),
-  ]
-  with_files(contents, () => {
+  on_machine(() => {
+    write_file("card/AVF_INFO", "one\n")
+    write_file("card/DCIM/PRIVATE/M4ROOT/STATUS.BIN", "two\n")
+    write_file("card/PRIVATE2/M4ROOT/MEDIAPRO.XML", "three\n")
+    write_file("card/PRIVATE/M4ROOT/MEDIAPRO.XML", "index\n")
+    write_file("card/DCIM/1.ARW", "raw one\n")
+    write_file("drive/smith/001.ARW", "raw one\n")
     expect run_command("card --backup drive") == CommandResult { exit_code: 1, stdout }
   })
 }
@@ -1113,8 +1094,10 @@ test "Private is an ordinary folder in the backup and among the rejects" with sc
     PRIVATE/blurred.ARW,36000000,c81e728d9d4c2f636f067f89cc14862c
 
     """
-  contents = [("card.csv", card_rows), ("cloud.csv", cloud_rows), ("culled.csv", culled_rows)]
-  with_files(contents, () => {
+  on_machine(() => {
+    write_file("card.csv", card_rows)
+    write_file("cloud.csv", cloud_rows)
+    write_file("culled.csv", culled_rows)
     expect run_command("card.csv --backup cloud.csv --rejects culled.csv --pairs")
       == CommandResult { exit_code: 1, stdout }
   })
@@ -1137,18 +1120,16 @@ test "Sony's housekeeping isn't reported even if the backup has it, whole or in 
     Keep for now:  none
 
     """
-  contents = [
-    ("sony/AVF_INFO/AVIN0001.BNP", "index\n"),
-    ("sony/PRIVATE/DATABASE/DATABASE.BIN", "database, since grown\n"),
-    ("sony/DCIM/100MSDCF/DSC00001.ARW", "raw one\n"),
-    ("canon/DCIM/100CANON/IMG_0001.CR3", "raw two\n"),
-    ("canon/DCIM/CANONMSC/M0100.CTG", "catalog\n"),
-    ("drive/AVF_INFO/AVIN0001.BNP", "index\n"),
-    ("drive/PRIVATE/DATABASE/DATABASE.BIN", "database"),
-    ("drive/DCIM/100MSDCF/DSC00001.ARW", "raw one\n"),
-    ("drive/smith/002.CR3", "raw two\n"),
-  ]
-  with_files(contents, () => {
+  on_machine(() => {
+    write_file("sony/AVF_INFO/AVIN0001.BNP", "index\n")
+    write_file("sony/PRIVATE/DATABASE/DATABASE.BIN", "database, since grown\n")
+    write_file("sony/DCIM/100MSDCF/DSC00001.ARW", "raw one\n")
+    write_file("canon/DCIM/100CANON/IMG_0001.CR3", "raw two\n")
+    write_file("canon/DCIM/CANONMSC/M0100.CTG", "catalog\n")
+    write_file("drive/AVF_INFO/AVIN0001.BNP", "index\n")
+    write_file("drive/PRIVATE/DATABASE/DATABASE.BIN", "database")
+    write_file("drive/DCIM/100MSDCF/DSC00001.ARW", "raw one\n")
+    write_file("drive/smith/002.CR3", "raw two\n")
     expect run_command("sony canon --backup drive --pairs") == CommandResult { stdout }
   })
 }
@@ -1165,16 +1146,14 @@ test "a Sony card is held until its videos are backed up or rejected" with scena
     Keep for now:  card
 
     """
-  contents = [
-    ("card/DCIM/1.ARW", "raw one\n"),
-    ("card/PRIVATE/AVCHD/BDMV/INDEX.BDM", "index 0\n"),
-    ("card/PRIVATE/AVCHD/BDMV/STREAM/00000.MTS", "the floor\n"),
-    ("card/PRIVATE/M4ROOT/CLIP/C0001.MP4", "the vows\n"),
-    ("card/PRIVATE/M4ROOT/CLIP/C0001M01.XML", "index 1\n"),
-    ("card/PRIVATE/M4ROOT/THMBNL/C0001T01.JPG", "thumbnail\n"),
-    ("drive/1.ARW", "raw one\n"),
-  ]
-  with_files(contents, () => {
+  on_machine(() => {
+    write_file("card/DCIM/1.ARW", "raw one\n")
+    write_file("card/PRIVATE/AVCHD/BDMV/INDEX.BDM", "index 0\n")
+    write_file("card/PRIVATE/AVCHD/BDMV/STREAM/00000.MTS", "the floor\n")
+    write_file("card/PRIVATE/M4ROOT/CLIP/C0001.MP4", "the vows\n")
+    write_file("card/PRIVATE/M4ROOT/CLIP/C0001M01.XML", "index 1\n")
+    write_file("card/PRIVATE/M4ROOT/THMBNL/C0001T01.JPG", "thumbnail\n")
+    write_file("drive/1.ARW", "raw one\n")
     expect run_command("card --backup drive") == CommandResult { exit_code: 1, stdout }
     write_file("drive/vows.MP4", "the vows\n")
     write_file("culled/floor.MTS", "the floor\n")
@@ -1184,9 +1163,9 @@ test "a Sony card is held until its videos are backed up or rejected" with scena
 
 test "a newer edit of a Sony video holds its card" with scenarios {
   clip = "PRIVATE/M4ROOT/CLIP/C0001"
-  with_files([], () => {
-    write_file("card", csv_of(["{clip}.MP4 90 a1", "{clip}.xmp 4 e2 - - 02"]))
-    write_file("cloud", csv_of(["vows.MP4 90 a1", "vows.xmp 4 e1 - - 01"]))
+  on_machine(() => {
+    write_listing("card", ["{clip}.MP4 90 a1", "{clip}.xmp 4 e2 - - 02"])
+    write_listing("cloud", ["vows.MP4 90 a1", "vows.xmp 4 e1 - - 01"])
     held = run_command("card --backup cloud")
     expect held.exit_code == 1
     expect held.stdout.contains("Edits newer than their backups:\n    {clip}.xmp -> vows.xmp\n")
@@ -1194,24 +1173,27 @@ test "a newer edit of a Sony video holds its card" with scenarios {
 }
 
 test "a thumbnail's backup isn't taken for a photo's truncated upload" with scenarios {
-  with_files([], () => {
-    write_file("card", csv_of(["DCIM/1.JPG 9 a1 A 05", "PRIVATE/M4ROOT/THMBNL/1.JPG 2 b1 A 05"]))
-    write_file("cloud", csv_of(["1.JPG 2 b1 A 05"]))
+  on_machine(() => {
+    write_listing("card", ["DCIM/1.JPG 9 a1 A 05", "PRIVATE/M4ROOT/THMBNL/1.JPG 2 b1 A 05"])
+    write_listing("cloud", ["1.JPG 2 b1 A 05"])
     expect run_command("card --backup cloud").stdout
       .contains("Missing originals:\n    DCIM/1.JPG\n")
   })
 }
 
 test "--list prints Sony's housekeeping" with scenarios {
-  with_files([("card/AVF_INFO/A.BNP", "index\n"), ("card/PRIVATE/SONY/B.IND", "")], () => {
+  on_machine(() => {
+    write_file("card/AVF_INFO/A.BNP", "index\n")
+    write_file("card/PRIVATE/SONY/B.IND", "")
     expect samples.paths(listing.parse(run_command("--list card").stdout))
       == "AVF_INFO/A.BNP PRIVATE/SONY/B.IND"
   })
 }
 
 test "a bad row for Sony's housekeeping still stops the run" with scenarios {
-  with_listings(() => {
-    write_file("a", csv_of(["1.CR3 30 a1", "AVF_INFO/A.BNP ? b1"]))
+  on_machine(() => {
+    write_listing("backup", ["smith-1.CR3 30 a1 A 05"])
+    write_listing("a", ["1.CR3 30 a1", "AVF_INFO/A.BNP ? b1"])
     expect run_command("a --backup backup")
       == refusal("a: line 3: the size isn't a whole number of bytes")
   })
@@ -1231,21 +1213,19 @@ test "an unknown format in Sony's folders is an original" with scenarios {
     Keep for now:  card
 
     """
-  contents = [
-    ("card/DCIM/1.ARW", "raw one\n"),
-    ("card/AVF_INFO/AVIN0001.BNP", "index\n"),
-    ("card/PRIVATE/M4ROOT/MEDIAPRO.XML", "another index\n"),
-    ("card/PRIVATE/M4ROOT/THMBNL/C0001T01.JPG", "thumbnail\n"),
-    ("card/PRIVATE/SONY/GPS/1.LOG", "log\n"),
-    ("card/PRIVATE/DSC_0001.NEV", "raw video\n"),
-    ("card/PRIVATE/family.zip", "archive\n"),
-    ("card/PRIVATE/vows.insv", "video\n"),
-    ("card/AVF_INFO/notes", "no extension\n"),
-    ("card/PRIVATE/saved.R3D", "saved video\n"),
-    ("drive/smith/001.ARW", "raw one\n"),
-    ("drive/smith/002.R3D", "saved video\n"),
-  ]
-  with_files(contents, () => {
+  on_machine(() => {
+    write_file("card/DCIM/1.ARW", "raw one\n")
+    write_file("card/AVF_INFO/AVIN0001.BNP", "index\n")
+    write_file("card/PRIVATE/M4ROOT/MEDIAPRO.XML", "another index\n")
+    write_file("card/PRIVATE/M4ROOT/THMBNL/C0001T01.JPG", "thumbnail\n")
+    write_file("card/PRIVATE/SONY/GPS/1.LOG", "log\n")
+    write_file("card/PRIVATE/DSC_0001.NEV", "raw video\n")
+    write_file("card/PRIVATE/family.zip", "archive\n")
+    write_file("card/PRIVATE/vows.insv", "video\n")
+    write_file("card/AVF_INFO/notes", "no extension\n")
+    write_file("card/PRIVATE/saved.R3D", "saved video\n")
+    write_file("drive/smith/001.ARW", "raw one\n")
+    write_file("drive/smith/002.R3D", "saved video\n")
     expect run_command("card --backup drive") == CommandResult { exit_code: 1, stdout }
   })
 }
@@ -1292,8 +1272,10 @@ test "a NAS's trash is no backup" with scenarios {
     #recycle/005.CR3,9000,a5
 
     """
-  contents = [("card.csv", card_rows), ("nas.csv", nas_rows), ("rejects.csv", rejects_rows)]
-  with_files(contents, () => {
+  on_machine(() => {
+    write_file("card.csv", card_rows)
+    write_file("nas.csv", nas_rows)
+    write_file("rejects.csv", rejects_rows)
     expect run_command("card.csv --backup nas.csv --rejects rejects.csv --pairs")
       == CommandResult { exit_code: 1, stdout }
   })
@@ -1335,13 +1317,11 @@ test "a second card's small JPEG doesn't hide a picture's truncated upload" with
     1.CR3,9000,a1,A,2026-06-20 14:30:05.12,4711
 
     """
-  contents = [
-    ("card.csv", card_rows),
-    ("slot2.csv", slot2_rows),
-    ("backup.csv", backup_rows),
-    ("rejects.csv", rejects_rows),
-  ]
-  with_files(contents, () => {
+  on_machine(() => {
+    write_file("card.csv", card_rows)
+    write_file("slot2.csv", slot2_rows)
+    write_file("backup.csv", backup_rows)
+    write_file("rejects.csv", rejects_rows)
     expect run_command("card.csv slot2.csv --backup backup.csv --rejects rejects.csv")
       == CommandResult { exit_code: 1, stdout }
   })
@@ -1380,8 +1360,10 @@ test "a burst's frame at .00 hides no other frame's truncated picture" with scen
     3.CR3,9000,a3
 
     """
-  contents = [("card.csv", card_rows), ("backup.csv", backup_rows), ("rejects.csv", rejects_rows)]
-  with_files(contents, () => {
+  on_machine(() => {
+    write_file("card.csv", card_rows)
+    write_file("backup.csv", backup_rows)
+    write_file("rejects.csv", rejects_rows)
     expect run_command("card.csv --backup backup.csv --rejects rejects.csv")
       == CommandResult { exit_code: 1, stdout }
   })
@@ -1424,13 +1406,11 @@ test "another camera's edit doesn't pass for a later version" with scenarios {
     IMG_1.CR2,8000,a2,B,2026-06-20 16:00:00.30,
 
     """
-  contents = [
-    ("card-a.csv", card_a_rows),
-    ("card-b.csv", card_b_rows),
-    ("backup.csv", backup_rows),
-    ("rejects.csv", rejects_rows),
-  ]
-  with_files(contents, () => {
+  on_machine(() => {
+    write_file("card-a.csv", card_a_rows)
+    write_file("card-b.csv", card_b_rows)
+    write_file("backup.csv", backup_rows)
+    write_file("rejects.csv", rejects_rows)
     expect run_command("card-a.csv card-b.csv --backup backup.csv --rejects rejects.csv")
       == CommandResult { exit_code: 1, stdout }
   })
@@ -1466,18 +1446,20 @@ test "a second card's edit of the same image can be a later version" with scenar
     smith/001.xmp,500,e2,,,2026-06-22 10:00:00
 
     """
-  contents = [("card-a.csv", card_a_rows), ("slot2.csv", slot2_rows), ("backup.csv", backup_rows)]
-  with_files(contents, () => {
+  on_machine(() => {
+    write_file("card-a.csv", card_a_rows)
+    write_file("slot2.csv", slot2_rows)
+    write_file("backup.csv", backup_rows)
     expect run_command("card-a.csv slot2.csv --backup backup.csv") == CommandResult { stdout }
   })
 }
 
 test "Sony's housekeeping doesn't part a video from its edit on a second card" with scenarios {
   clip = "PRIVATE/M4ROOT/CLIP/C0001"
-  with_files([], () => {
-    write_file("a", csv_of(["{clip}.MP4 90 a1", "{clip}.xmp 4 e1 - - 01"]))
-    write_file("b", csv_of(["{clip}.MP4 90 a1", "{clip}.XML 2 b1", "{clip}.xmp 4 e2 - - 02"]))
-    write_file("cloud", csv_of(["vows.MP4 90 a1", "vows.xmp 4 e2 - - 02"]))
+  on_machine(() => {
+    write_listing("a", ["{clip}.MP4 90 a1", "{clip}.xmp 4 e1 - - 01"])
+    write_listing("b", ["{clip}.MP4 90 a1", "{clip}.XML 2 b1", "{clip}.xmp 4 e2 - - 02"])
+    write_listing("cloud", ["vows.MP4 90 a1", "vows.xmp 4 e2 - - 02"])
     expect run_command("a b --backup cloud").exit_code == 0
   })
 }
@@ -1508,8 +1490,9 @@ test "a raw file that shares a JPEG's name doesn't let a leftover hide its newer
     old/077.xmp,500,e5,2025-01-01 10:00:00
 
     """
-  contents = [("card.csv", card_rows), ("backup.csv", backup_rows)]
-  with_files(contents, () => {
+  on_machine(() => {
+    write_file("card.csv", card_rows)
+    write_file("backup.csv", backup_rows)
     expect run_command("card.csv --backup backup.csv") == CommandResult { exit_code: 1, stdout }
   })
 }
@@ -1547,8 +1530,10 @@ test "the edit that overwrote another is saved, though a raw file shares its nam
     smith/IMG_1.xmp,500,e2,,,2026-06-22 10:00:00
 
     """
-  contents = [("card-a.csv", card_a_rows), ("card-b.csv", card_b_rows), ("backup.csv", backup_rows)]
-  with_files(contents, () => {
+  on_machine(() => {
+    write_file("card-a.csv", card_a_rows)
+    write_file("card-b.csv", card_b_rows)
+    write_file("backup.csv", backup_rows)
     expect run_command("card-a.csv card-b.csv --backup backup.csv")
       == CommandResult { exit_code: 1, stdout }
   })

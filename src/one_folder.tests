@@ -1,8 +1,7 @@
 // Copies two cameras' cards into one folder, where an edit overwrites any other of the same name,
 // and checks that the command names just the edits that were lost.
-import server/scenarios { run_command, write_file }
-import ./main
-import ./samples { csv_of }
+import server/scenarios { run_command }
+import ./machine
 
 type Camera = a | b
 type Format = cr3 | cr2 | nef | jpg
@@ -21,7 +20,7 @@ fn Photo.edit_row(self, folder: Str, id: Int) -> Text {
   "{folder}/{@number}.xmp 5 e{id} - - 0{@edited_on}"
 }
 
-fn write_listing(name: Str, rows: [Text]) { write_file(name, csv_of(rows.map(row => row[..]))) }
+fn write_listing(name: Str, rows: [Text]) { machine.write_listing(name, rows.map(row => row[..])) }
 
 test "an edit is named exactly when another photo's overwrote it" (photos: Photos) with scenarios {
   var cards = [List<Text>(), List<Text>()], rejects = List<Text>(), lost = List<Text>()
@@ -48,7 +47,7 @@ test "an edit is named exactly when another photo's overwrote it" (photos: Photo
     }
   }
 
-  scenarios.run(main.main, autostart: false, () => {
+  machine.on_machine(() => {
     write_listing("a", cards[0])
     write_listing("b", cards[1])
     write_listing("backup", folder.values())
