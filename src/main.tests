@@ -1,5 +1,4 @@
 // These tests run the real main on a simulated machine.
-import codec
 import file_details
 import server/scenarios { CommandResult, main_host, run_command, start_command, write_file }
 import ./machine { on_machine, refusal, write_listing, write_two_cards }
@@ -240,7 +239,7 @@ test "any listing that can't be read stops the run before a verdict" with scenar
   name = each("b", "backup", "rejects")
   on_machine(() => {
     write_two_cards()
-    write_file(name, "path,size,checksum\nx.CR3,big,a1\n")
+    write_listing(name, ["x.CR3 big a1"])
     expect run_command("a b --backup backup --rejects rejects")
       == refusal("{name}: line 2: the size isn't a whole number of bytes")
     expect run_command("a --backup x") == refusal("x: no such file or folder")
@@ -764,16 +763,13 @@ test "a folder's times are compared with a listing's" with scenarios {
     Keep for now:  card
 
     """
-  cloud_rows = """
-    path,size,checksum,modified
-    w/x.CR3,8,8d1eb5c48267d59b90e714e2f2d709b3,2020-06-21 09:00:00Z
-    w/x.xmp,11,b76d7cc41a3c9b362e87395e9121a046,2020-06-21 09:00:00Z
-
-    """
   on_machine(() => {
     write_file("card/DCIM/1.CR3", "raw one\n")
     write_file("card/DCIM/1.xmp", "five stars\n")
-    write_file("cloud.csv", cloud_rows)
+    write_listing("cloud.csv", [
+      "w/x.CR3 8 8d1eb5c48267d59b90e714e2f2d709b3 - - 2020-06-21T09:00:00Z",
+      "w/x.xmp 11 b76d7cc41a3c9b362e87395e9121a046 - - 2020-06-21T09:00:00Z",
+    ])
     expect run_command("card --backup cloud.csv --checksum md5")
       == CommandResult { exit_code: 1, stdout }
   })
@@ -794,19 +790,16 @@ test "folders are compared with a listing that has its own trash" with scenarios
     Keep for now:  b
 
     """
-  cloud_rows = """
-    path,size,checksum
-    .Trash the dress/x.ARW,8,1a20a223169d48eee180426751bf05dd9478d1fa
-    E\\$Recycle.Bin\\S-1\\$R01.ARW,8,b8c01f2e4b53265a77722c5f15001f2af8d445f6
-    w/vows.MP4,9,276064b8f96839e96c3f80173fb44cd15674a681
-
-    """
   on_machine(() => {
     write_file("a/DCIM/1.ARW", "raw one\n")
     write_file("b/DCIM/1.ARW", "raw two\n")
     write_file("b/.Trashes/501/2.ARW", "raw six\n")
     write_file("b/PRIVATE/M4ROOT/CLIP/C0001.MP4", "the vows\n")
-    write_file("cloud.csv", cloud_rows)
+    write_listing("cloud.csv", [
+      ".Trash%20the%20dress/x.ARW 8 1a20a223169d48eee180426751bf05dd9478d1fa",
+      "E\\$Recycle.Bin\\S-1\\$R01.ARW 8 b8c01f2e4b53265a77722c5f15001f2af8d445f6",
+      "w/vows.MP4 9 276064b8f96839e96c3f80173fb44cd15674a681",
+    ])
     expect run_command("a b --backup cloud.csv --checksum sha1")
       == CommandResult { exit_code: 1, stdout }
   })
@@ -825,25 +818,12 @@ test "a truncated upload in a folder is paired by the details that survive" with
     Keep for now:  card.csv
 
     """
-  card_rows = """
-    path,size,checksum,camera,captured
-    DSC_0001.NEF,50000000,a7937b64b8caa58f03721bb6bacf5c78cb235febe0e70b1b84cd99541461a08e,3001234,2026-06-20 14:30:05.25
-    DSC_0002.NEF,50000000,16367aacb67a4a017c8da8ab95682ccb390863780f7114dda0a0e0c55644c7c4,3009999,2026-06-20 14:30:05.25
-
-    """
-  upload = try codec.from_hex(
-    "4d4d002a000000080002011000020000000a000000c287690004000000010000"
-      + "00260000000000040100000400000001000000c29003000200000014000000e2"
-      + "9291000200000003323500c2a431000200000008000000600000000000000000"
-      + "3330303132333400000000000000000000000000000000000000000000000000"
-      + "0000000000000000000000000000000000000000000000000000000000000000"
-      + "0000000000000000000000000000000000000000000000000000000000000000"
-      + "00004e494b4f4e205a2038000000000000000000000000000000000000000000"
-      + "0000323032363a30363a32302031343a33303a30350000000000000000000000"
-  )
   on_machine(() => {
-    write_file("card.csv", card_rows)
-    write_file("drive/smith/001.NEF", upload)
+    write_listing("card.csv", [
+      "DSC_0001.NEF 50000000 {"a1".repeat(32)} 3001234 05.25",
+      "DSC_0002.NEF 50000000 {"a2".repeat(32)} 3009999 05.25",
+    ])
+    write_file("drive/smith/001.NEF", photos.truncated_nef())
     expect run_command("card.csv --backup drive") == CommandResult { exit_code: 1, stdout }
   })
 }
@@ -858,11 +838,8 @@ test "with a folder, a listing that has only another kind of checksum is refused
   on_machine(() => {
     write_file("card/DCIM/1.CR3", "raw one\n")
     write_file("drive/old.CR3", "raw two\n")
-    write_file(
-      "cloud.csv",
-      "path,size,checksum\nw/x.CR3,8,1a20a223169d48eee180426751bf05dd9478d1fa\n",
-    )
-    write_file("none.csv", "path,size,checksum\n")
+    write_listing("cloud.csv", ["w/x.CR3 8 1a20a223169d48eee180426751bf05dd9478d1fa"])
+    write_listing("none.csv", [])
     expect run_command(arguments)
       == refusal("cloud.csv has no sha256 checksums, so use --checksum to say which kind it has")
     expect run_command("{arguments} --checksum sha1").exit_code == 0
@@ -991,23 +968,15 @@ test "a missing photo is all that's named on a Sony card, however its listing is
     Keep for now:  card.csv
 
     """
-  card_rows = """
-    path,size,checksum
-    avf_info\\avin0001.bnp,4096,0cc175b9c0f1b6a831c399e269772661
-    Private\\M4ROOT\\MEDIAPRO.XML,312,92eb5ffee6ae2fec3ad71c777531578f
-    private/SONY/SONYCARD.IND,0,-
-    DCIM\\100MSDCF\\DSC00001.ARW,36000000,c4ca4238a0b923820dcc509a6f75849b
-    DCIM\\100MSDCF\\DSC00002.ARW,36000000,c81e728d9d4c2f636f067f89cc14862c
-
-    """
-  cloud_rows = """
-    path,size,checksum
-    smith/001.ARW,36000000,c4ca4238a0b923820dcc509a6f75849b
-
-    """
   on_machine(() => {
-    write_file("card.csv", card_rows)
-    write_file("cloud.csv", cloud_rows)
+    write_listing("card.csv", [
+      "avf_info\\avin0001.bnp 4096 0cc175b9c0f1b6a831c399e269772661",
+      "Private\\M4ROOT\\MEDIAPRO.XML 312 92eb5ffee6ae2fec3ad71c777531578f",
+      "private/SONY/SONYCARD.IND 0 -",
+      "DCIM\\100MSDCF\\DSC00001.ARW 36000000 c4ca4238a0b923820dcc509a6f75849b",
+      "DCIM\\100MSDCF\\DSC00002.ARW 36000000 c81e728d9d4c2f636f067f89cc14862c",
+    ])
+    write_listing("cloud.csv", ["smith/001.ARW 36000000 c4ca4238a0b923820dcc509a6f75849b"])
     expect run_command("card.csv --backup cloud.csv") == CommandResult { exit_code: 1, stdout }
   })
 }
@@ -1075,29 +1044,18 @@ test "Private is an ordinary folder in the backup and among the rejects" with sc
     Keep for now:  card.csv
 
     """
-  card_rows = """
-    path,size,checksum,modified
-    DCIM/1.ARW,36000000,c4ca4238a0b923820dcc509a6f75849b,
-    DCIM/1.xmp,900,22af645d1859cb5ca6da0c484f1f37ea,2026-06-22 09:00:00Z
-    DCIM/2.ARW,36000000,c81e728d9d4c2f636f067f89cc14862c,
-    PRIVATE/M4ROOT/STATUS.BIN,7,03c7c0ace395d80182db07ae2c30f034,
-
-    """
-  cloud_rows = """
-    path,size,checksum,modified
-    Private/picnic.ARW,36000000,c4ca4238a0b923820dcc509a6f75849b,
-    Private/picnic.xmp,900,149603e6c03516362a8da23f624db945,2026-06-21 09:00:00Z
-
-    """
-  culled_rows = """
-    path,size,checksum
-    PRIVATE/blurred.ARW,36000000,c81e728d9d4c2f636f067f89cc14862c
-
-    """
   on_machine(() => {
-    write_file("card.csv", card_rows)
-    write_file("cloud.csv", cloud_rows)
-    write_file("culled.csv", culled_rows)
+    write_listing("card.csv", [
+      "DCIM/1.ARW 36000000 c4ca4238a0b923820dcc509a6f75849b",
+      "DCIM/1.xmp 900 22af645d1859cb5ca6da0c484f1f37ea - - 22Z",
+      "DCIM/2.ARW 36000000 c81e728d9d4c2f636f067f89cc14862c",
+      "PRIVATE/M4ROOT/STATUS.BIN 7 03c7c0ace395d80182db07ae2c30f034",
+    ])
+    write_listing("cloud.csv", [
+      "Private/picnic.ARW 36000000 c4ca4238a0b923820dcc509a6f75849b",
+      "Private/picnic.xmp 900 149603e6c03516362a8da23f624db945 - - 21Z",
+    ])
+    write_listing("culled.csv", ["PRIVATE/blurred.ARW 36000000 c81e728d9d4c2f636f067f89cc14862c"])
     expect run_command("card.csv --backup cloud.csv --rejects culled.csv --pairs")
       == CommandResult { exit_code: 1, stdout }
   })
@@ -1248,34 +1206,23 @@ test "a NAS's trash is no backup" with scenarios {
     Keep for now:  card.csv
 
     """
-  card_rows = """
-    path,size,checksum
-    DCIM/1.CR3,9000,a1
-    DCIM/2.CR3,9000,a2
-    DCIM/3.CR3,9000,a3
-    DCIM/4.CR3,9000,a4
-    DCIM/5.CR3,9000,a5
-    #recycle/6.CR3,9000,a6
-
-    """
-  nas_rows = """
-    path,size,checksum
-    #recycle/smith/001.CR3,9000,a1
-    photos\\@Recycle\\002.CR3,9000,a2
-    photos/.RECYCLE/me/003.CR3,9000,a3
-    #recycled/004.CR3,9000,a4
-    smith/006.CR3,9000,a6
-
-    """
-  rejects_rows = """
-    path,size,checksum
-    #recycle/005.CR3,9000,a5
-
-    """
   on_machine(() => {
-    write_file("card.csv", card_rows)
-    write_file("nas.csv", nas_rows)
-    write_file("rejects.csv", rejects_rows)
+    write_listing("card.csv", [
+      "DCIM/1.CR3 9000 a1",
+      "DCIM/2.CR3 9000 a2",
+      "DCIM/3.CR3 9000 a3",
+      "DCIM/4.CR3 9000 a4",
+      "DCIM/5.CR3 9000 a5",
+      "#recycle/6.CR3 9000 a6",
+    ])
+    write_listing("nas.csv", [
+      "#recycle/smith/001.CR3 9000 a1",
+      "photos\\@Recycle\\002.CR3 9000 a2",
+      "photos/.RECYCLE/me/003.CR3 9000 a3",
+      "#recycled/004.CR3 9000 a4",
+      "smith/006.CR3 9000 a6",
+    ])
+    write_listing("rejects.csv", ["#recycle/005.CR3 9000 a5"])
     expect run_command("card.csv --backup nas.csv --rejects rejects.csv --pairs")
       == CommandResult { exit_code: 1, stdout }
   })
@@ -1295,33 +1242,17 @@ test "a second card's small JPEG doesn't hide a picture's truncated upload" with
     Keep for now:  card.csv
 
     """
-  card_rows = """
-    path,size,checksum,camera,captured,shot
-    DCIM/1.CR3,9000,a1,A,2026-06-20 14:30:05.12,4711
-    DCIM/1.JPG,4000,b1,A,2026-06-20 14:30:05.12,4711
-
-    """
-  slot2_rows = """
-    path,size,checksum,camera,captured,shot
-    DCIM/1.JPG,1500,c1,A,2026-06-20 14:30:05.12,4711
-
-    """
-  backup_rows = """
-    path,size,checksum,camera,captured,shot
-    smith/001.JPG,2000,dd,A,2026-06-20 14:30:05.12,4711
-    smith/002.JPG,1500,c1,A,2026-06-20 14:30:05.12,4711
-
-    """
-  rejects_rows = """
-    path,size,checksum,camera,captured,shot
-    1.CR3,9000,a1,A,2026-06-20 14:30:05.12,4711
-
-    """
   on_machine(() => {
-    write_file("card.csv", card_rows)
-    write_file("slot2.csv", slot2_rows)
-    write_file("backup.csv", backup_rows)
-    write_file("rejects.csv", rejects_rows)
+    write_listing("card.csv", [
+      "DCIM/1.CR3 9000 a1 A 05.12 - 4711",
+      "DCIM/1.JPG 4000 b1 A 05.12 - 4711",
+    ])
+    write_listing("slot2.csv", ["DCIM/1.JPG 1500 c1 A 05.12 - 4711"])
+    write_listing("backup.csv", [
+      "smith/001.JPG 2000 dd A 05.12 - 4711",
+      "smith/002.JPG 1500 c1 A 05.12 - 4711",
+    ])
+    write_listing("rejects.csv", ["1.CR3 9000 a1 A 05.12 - 4711"])
     expect run_command("card.csv slot2.csv --backup backup.csv --rejects rejects.csv")
       == CommandResult { exit_code: 1, stdout }
   })
@@ -1338,32 +1269,17 @@ test "a burst's frame at .00 hides no other frame's truncated picture" with scen
     Keep for now:  card.csv
 
     """
-  card_rows = """
-    path,size,checksum,camera,captured
-    1.CR3,9000,a1,A,2026-06-20 14:30:05.00
-    1.JPG,4000,b1,A,2026-06-20 14:30:05.00
-    2.CR3,9000,a2,A,2026-06-20 14:30:05.50
-    2.JPG,4000,b2,A,2026-06-20 14:30:05.50
-    3.CR3,9000,a3,A,2026-06-20 14:30:05.75
-    3.JPG,4000,b3,A,2026-06-20 14:30:05.75
-
-    """
-  backup_rows = """
-    path,size,checksum,camera,captured
-    smith/002.JPG,2000,dd,A,2026-06-20 14:30:05.50
-
-    """
-  rejects_rows = """
-    path,size,checksum
-    1.CR3,9000,a1
-    2.CR3,9000,a2
-    3.CR3,9000,a3
-
-    """
   on_machine(() => {
-    write_file("card.csv", card_rows)
-    write_file("backup.csv", backup_rows)
-    write_file("rejects.csv", rejects_rows)
+    write_listing("card.csv", [
+      "1.CR3 9000 a1 A 05.00",
+      "1.JPG 4000 b1 A 05.00",
+      "2.CR3 9000 a2 A 05.50",
+      "2.JPG 4000 b2 A 05.50",
+      "3.CR3 9000 a3 A 05.75",
+      "3.JPG 4000 b3 A 05.75",
+    ])
+    write_listing("backup.csv", ["smith/002.JPG 2000 dd A 05.50"])
+    write_listing("rejects.csv", ["1.CR3 9000 a1", "2.CR3 9000 a2", "3.CR3 9000 a3"])
     expect run_command("card.csv --backup backup.csv --rejects rejects.csv")
       == CommandResult { exit_code: 1, stdout }
   })
@@ -1383,34 +1299,14 @@ test "another camera's edit doesn't pass for a later version" with scenarios {
     Keep for now:  card-a.csv
 
     """
-  card_a_rows = """
-    path,size,checksum,camera,captured,modified
-    IMG_1.CR3,9000,a1,A,2026-06-20 14:30:05.12,
-    IMG_1.xmp,500,e1,,,2026-06-21 10:00:00
-
-    """
-  card_b_rows = """
-    path,size,checksum,camera,captured,modified
-    IMG_1.CR2,8000,a2,B,2026-06-20 16:00:00.30,
-    IMG_1.xmp,500,e2,,,2026-06-22 10:00:00
-
-    """
-  backup_rows = """
-    path,size,checksum,camera,captured,modified
-    smith/IMG_1.CR3,9000,a1,A,2026-06-20 14:30:05.12,
-    smith/IMG_1.xmp,500,e2,,,2026-06-22 10:00:00
-
-    """
-  rejects_rows = """
-    path,size,checksum,camera,captured,modified
-    IMG_1.CR2,8000,a2,B,2026-06-20 16:00:00.30,
-
-    """
   on_machine(() => {
-    write_file("card-a.csv", card_a_rows)
-    write_file("card-b.csv", card_b_rows)
-    write_file("backup.csv", backup_rows)
-    write_file("rejects.csv", rejects_rows)
+    write_listing("card-a.csv", ["IMG_1.CR3 9000 a1 A 05.12", "IMG_1.xmp 500 e1 - - 21"])
+    write_listing("card-b.csv", ["IMG_1.CR2 8000 a2 B 40.30", "IMG_1.xmp 500 e2 - - 22"])
+    write_listing("backup.csv", [
+      "smith/IMG_1.CR3 9000 a1 A 05.12",
+      "smith/IMG_1.xmp 500 e2 - - 22",
+    ])
+    write_listing("rejects.csv", ["IMG_1.CR2 8000 a2 B 40.30"])
     expect run_command("card-a.csv card-b.csv --backup backup.csv --rejects rejects.csv")
       == CommandResult { exit_code: 1, stdout }
   })
@@ -1428,28 +1324,10 @@ test "a second card's edit of the same image can be a later version" with scenar
     Keep for now:  none
 
     """
-  card_a_rows = """
-    path,size,checksum,camera,captured,modified
-    IMG_1.CR3,9000,a1,A,2026-06-20 14:30:05.12,
-    IMG_1.xmp,500,e1,,,2026-06-21 10:00:00
-
-    """
-  slot2_rows = """
-    path,size,checksum,camera,captured,modified
-    IMG_1.CR3,9000,a1,A,2026-06-20 14:30:05.12,
-    IMG_1.xmp,500,e2,,,2026-06-22 10:00:00
-
-    """
-  backup_rows = """
-    path,size,checksum,camera,captured,modified
-    smith/001.CR3,9000,a1,A,2026-06-20 14:30:05.12,
-    smith/001.xmp,500,e2,,,2026-06-22 10:00:00
-
-    """
   on_machine(() => {
-    write_file("card-a.csv", card_a_rows)
-    write_file("slot2.csv", slot2_rows)
-    write_file("backup.csv", backup_rows)
+    write_listing("card-a.csv", ["IMG_1.CR3 9000 a1 A 05.12", "IMG_1.xmp 500 e1 - - 21"])
+    write_listing("slot2.csv", ["IMG_1.CR3 9000 a1 A 05.12", "IMG_1.xmp 500 e2 - - 22"])
+    write_listing("backup.csv", ["smith/001.CR3 9000 a1 A 05.12", "smith/001.xmp 500 e2 - - 22"])
     expect run_command("card-a.csv slot2.csv --backup backup.csv") == CommandResult { stdout }
   })
 }
@@ -1476,23 +1354,14 @@ test "a raw file that shares a JPEG's name doesn't let a leftover hide its newer
     Keep for now:  card.csv
 
     """
-  card_rows = """
-    path,size,checksum,modified
-    DCIM/1.JPG,4000,b1,
-    DCIM/1.xmp,500,e5,2026-06-22 10:00:00
-
-    """
-  backup_rows = """
-    path,size,checksum,modified
-    smith/001.JPG,4000,b1,
-    smith/001.xmp,500,e1,2026-06-21 10:00:00
-    smith/001.CR3,9000,a1,
-    old/077.xmp,500,e5,2025-01-01 10:00:00
-
-    """
   on_machine(() => {
-    write_file("card.csv", card_rows)
-    write_file("backup.csv", backup_rows)
+    write_listing("card.csv", ["DCIM/1.JPG 4000 b1", "DCIM/1.xmp 500 e5 - - 22"])
+    write_listing("backup.csv", [
+      "smith/001.JPG 4000 b1",
+      "smith/001.xmp 500 e1 - - 21",
+      "smith/001.CR3 9000 a1",
+      "old/077.xmp 500 e5 - - 2025-01-01T10:00:00",
+    ])
     expect run_command("card.csv --backup backup.csv") == CommandResult { exit_code: 1, stdout }
   })
 }
@@ -1511,29 +1380,14 @@ test "the edit that overwrote another is saved, though a raw file shares its nam
     Keep for now:  card-a.csv
 
     """
-  card_a_rows = """
-    path,size,checksum,camera,captured,modified
-    IMG_1.CR3,9000,a1,A,2026-06-20 14:30:05.12,
-    IMG_1.xmp,500,e1,,,2026-06-21 10:00:00
-
-    """
-  card_b_rows = """
-    path,size,checksum,camera,captured,modified
-    IMG_1.JPG,8000,a2,B,2026-06-20 16:00:00.30,
-    IMG_1.xmp,500,e2,,,2026-06-22 10:00:00
-
-    """
-  backup_rows = """
-    path,size,checksum,camera,captured,modified
-    smith/IMG_1.CR3,9000,a1,A,2026-06-20 14:30:05.12,
-    smith/IMG_1.JPG,8000,a2,B,2026-06-20 16:00:00.30,
-    smith/IMG_1.xmp,500,e2,,,2026-06-22 10:00:00
-
-    """
   on_machine(() => {
-    write_file("card-a.csv", card_a_rows)
-    write_file("card-b.csv", card_b_rows)
-    write_file("backup.csv", backup_rows)
+    write_listing("card-a.csv", ["IMG_1.CR3 9000 a1 A 05.12", "IMG_1.xmp 500 e1 - - 21"])
+    write_listing("card-b.csv", ["IMG_1.JPG 8000 a2 B 40.30", "IMG_1.xmp 500 e2 - - 22"])
+    write_listing("backup.csv", [
+      "smith/IMG_1.CR3 9000 a1 A 05.12",
+      "smith/IMG_1.JPG 8000 a2 B 40.30",
+      "smith/IMG_1.xmp 500 e2 - - 22",
+    ])
     expect run_command("card-a.csv card-b.csv --backup backup.csv")
       == CommandResult { exit_code: 1, stdout }
   })

@@ -54,6 +54,36 @@ pub fn usual_tiff(is_big_endian: Bool = false) -> List<u8> {
   tiff([model()], [taken(), fraction(), serial()], is_big_endian)
 }
 
+// The first 256 bytes of a Nikon raw file, whose details are the usual ones. It's laid out by hand,
+// and not by `tiff`, so that its values come in another order than their entries, with gaps.
+pub fn truncated_nef() -> List<u8> {
+  (exif_at, serial_at, model_at, taken_at) = (38, 96, 194, 226)
+  (text, long) = (2, 4)
+  var file = concat(["MM\0*", number(8, 4)])
+
+  // The main directory has the model, and says where the EXIF directory is.
+  file += number(2, 2) + entry(0x0110, text, 10, model_at) + entry(0x8769, long, 1, exif_at)
+
+  // That has a width, the time, a fraction of 25 with a stray byte after it, and the serial number.
+  file.grow_to(exif_at, 0)
+  file += number(4, 2) + entry(0x0100, long, 1, 194) + entry(0x9003, text, 20, taken_at)
+  file += entry(0x9291, text, 3, 0x323500c2) + entry(0xa431, text, 8, serial_at)
+
+  values = [(serial_at, "3001234"), (model_at, "NIKON Z 8"), (taken_at, "2026:06:20 14:30:05")]
+  for (at, value) in values {
+    file.grow_to(at, 0)
+    file.extend(value)
+  }
+
+  file.grow_to(256, 0)
+  file
+}
+
+// A big-endian directory's entry. `value` is an offset if the value is over four bytes long.
+fn entry(tag: Int, value_type: Int, count: Int, value: Int) -> List<u8> {
+  number(tag, 2) + number(value_type, 2) + number(count, 4) + number(value, 4)
+}
+
 // This panics if a reader asks for bytes that the file doesn't have.
 pub fn bytes_at(span: Span, file: [u8]) -> List<u8> {
   copy file[span.start..span.start + span.size]

@@ -2,19 +2,26 @@
 import ./files { File }
 import ./listing
 
-// Each row is `path size checksum camera captured modified`, and may stop after the checksum.
-// `captured` is the seconds past 14:30, `modified` is a day in July, and a dash is a blank.
+// Each row is `path size checksum camera captured modified shot`, and may stop after the checksum.
+// A dash is a blank, and %20 is a space in a path. `captured` is the seconds past 14:30 on the day
+// of the wedding, 2026-06-20.
 pub fn csv_of(rows: [Str]) -> Text {
-  var text = "path,size,checksum,camera,captured,modified\n"
+  var text = "path,size,checksum,camera,captured,modified,shot\n"
   for row in rows {
     var cells = row.words().map(word => "{word}")
-    cells.grow_to(6, "-")
+    cells.grow_to(7, "-")
+    cells[0] = cells[0].replace("%20", " ")
     if cells[4] != "-" { cells[4] = "2026-06-20 14:30:{cells[4]}" }
-    if cells[5] != "-" { cells[5] = "2026-07-{cells[5]} 12:00:00" }
+    cells[5] = modified_cell(cells[5])
     text.add("{cells.join(",")}\n")
   }
 
   text
+}
+
+// A day such as 21 or 21Z stands for noon on that day in July. Anything else is written as it is.
+fn modified_cell(word: Str) -> Text {
+  if word.size is 2 | 3 { "2026-07-{word[..2]} 12:00:00{word[2..]}" } else { word }
 }
 
 pub fn listed(rows: [Str]) -> List<File> { listing.parse(csv_of(rows)) }
