@@ -1,7 +1,7 @@
 // Lets tests run the real main on a simulated machine.
 import server/scenarios { CommandResult, main_host, write_file }
-import ./main
-import ./samples
+import ../main
+import ../samples
 
 // The disk starts empty, and each file that's written to it is dated 2026-06-20 14:30:05.25 UTC.
 pub fn on_machine(scene: fn()) {
