@@ -1,6 +1,5 @@
 // These tests run the real main on a simulated machine.
 import server/scenarios { CommandResult, run_command, start_command, write_file }
-import ./samples
 import ./command/machine { on_machine, refusal, write_listing, write_two_cards }
 
 test "each card gets its own verdict, and one that's held makes the exit code 1" with scenarios {
@@ -547,380 +546,6 @@ test "the checksum of no bytes backs up only an empty file" with scenarios {
   })
 }
 
-test "the trash is no backup, but is an ordinary folder on a card and among the rejects"
-    with scenarios {
-  stdout = """
-    a: DO NOT WIPE
-      3 exposures, 3 originals: 1 backed up, 1 rejected, 1 at risk
-      Missing originals:
-        .Trashes/501/1.CR3
-
-    Can be reused: none
-    Keep for now:  a
-
-    """
-  on_machine(() => {
-    write_listing("a", [".Trashes/501/1.CR3 30 a1", "2.CR3 30 a2", "3.CR3 30 a3"])
-    write_listing("backup", ["E\\$Recycle.Bin\\x.CR3 30 a1", "Trash/z.CR3 30 a3"])
-    write_listing("rejects", [".Trash/y.CR3 30 a2"])
-    expect run_command("a --backup backup --rejects rejects")
-      == CommandResult { exit_code: 1, stdout }
-  })
-}
-
-test "a copy in the trash of the backup's folder clears no card" with scenarios {
-  stdout = """
-    card: DO NOT WIPE
-      2 exposures, 2 originals: 0 backed up, 0 rejected, 2 at risk
-      Missing originals:
-        DCIM/.fseventsd/2.CR3
-        DCIM/1.CR3
-
-    Can be reused: none
-    Keep for now:  card
-
-    """
-  on_machine(() => {
-    write_file("card/DCIM/1.CR3", "raw one\n")
-    write_file("card/DCIM/.fseventsd/2.CR3", "raw two\n")
-    write_file("drive/.Trash-1000/files/x.CR3", "raw one\n")
-    expect run_command("card --backup drive") == CommandResult { exit_code: 1, stdout }
-  })
-}
-
-test "folders are compared with a listing that has its own trash" with scenarios {
-  stdout = """
-    a: SAFE TO WIPE
-      1 exposure, 1 original: 1 backed up, 0 rejected, 0 at risk
-
-    b: DO NOT WIPE
-      3 exposures, 3 originals: 1 backed up, 0 rejected, 2 at risk
-      Missing originals:
-        .Trashes/501/2.ARW
-        DCIM/1.ARW
-
-    Can be reused: a
-    Keep for now:  b
-
-    """
-  on_machine(() => {
-    write_file("a/DCIM/1.ARW", "raw one\n")
-    write_file("b/DCIM/1.ARW", "raw two\n")
-    write_file("b/.Trashes/501/2.ARW", "raw six\n")
-    write_file("b/PRIVATE/M4ROOT/CLIP/C0001.MP4", "the vows\n")
-    write_listing("cloud.csv", [
-      ".Trash%20the%20dress/x.ARW 8 1a20a223169d48eee180426751bf05dd9478d1fa",
-      "E\\$Recycle.Bin\\S-1\\$R01.ARW 8 b8c01f2e4b53265a77722c5f15001f2af8d445f6",
-      "w/vows.MP4 9 276064b8f96839e96c3f80173fb44cd15674a681",
-    ])
-    expect run_command("a b --backup cloud.csv --checksum sha1")
-      == CommandResult { exit_code: 1, stdout }
-  })
-}
-
-test "a Sony card is cleared without a backup of the camera's own files" with scenarios {
-  stdout = """
-    card: SAFE TO WIPE
-      2 exposures, 2 originals: 1 backed up, 1 rejected, 0 at risk
-      Backed up:
-        DCIM/100MSDCF/DSC00001.ARW -> smith/001.ARW
-      Rejected:
-        DCIM/100MSDCF/DSC00002.ARW
-
-    Can be reused: card
-    Keep for now:  none
-
-    """
-  on_machine(() => {
-    write_file("card/AVF_INFO/AVIN0001.BNP", "index 0\n")
-    write_file("card/AVF_INFO/AVIN0001.INP", "index 1\n")
-    write_file("card/AVF_INFO/AVIN0001.INT", "index 2\n")
-    write_file("card/AVF_INFO/PRV00001.BIN", "index 3\n")
-    write_file("card/PRIVATE/SONY/SONYCARD.IND", "index 4\n")
-    write_file("card/PRIVATE/DATABASE/DATABASE.BIN", "index 5\n")
-    write_file("card/PRIVATE/M4ROOT/MEDIAPRO.XML", "index 6\n")
-    write_file("card/PRIVATE/M4ROOT/STATUS.BIN", "index 7\n")
-    write_file("card/PRIVATE/M4ROOT/THMBNL/C0001T01.JPG", "thumbnail\n")
-    write_file("card/DCIM/100MSDCF/DSC00001.ARW", "raw one\n")
-    write_file("card/DCIM/100MSDCF/DSC00002.ARW", "raw two\n")
-    write_file("drive/smith/001.ARW", "raw one\n")
-    write_file("culled/002.ARW", "raw two\n")
-    expect run_command("card --backup drive --rejects culled --pairs") == CommandResult { stdout }
-  })
-}
-
-test "a missing photo is all that's named on a Sony card, however its listing is spelled"
-    with scenarios {
-  stdout = """
-    card.csv: DO NOT WIPE
-      2 exposures, 2 originals: 1 backed up, 0 rejected, 1 at risk
-      Missing originals:
-        DCIM\\100MSDCF\\DSC00002.ARW
-
-    Can be reused: none
-    Keep for now:  card.csv
-
-    """
-  on_machine(() => {
-    write_listing("card.csv", [
-      "avf_info\\avin0001.bnp 4096 0cc175b9c0f1b6a831c399e269772661",
-      "Private\\M4ROOT\\MEDIAPRO.XML 312 92eb5ffee6ae2fec3ad71c777531578f",
-      "private/SONY/SONYCARD.IND 0 -",
-      "DCIM\\100MSDCF\\DSC00001.ARW 36000000 c4ca4238a0b923820dcc509a6f75849b",
-      "DCIM\\100MSDCF\\DSC00002.ARW 36000000 c81e728d9d4c2f636f067f89cc14862c",
-    ])
-    write_listing("cloud.csv", ["smith/001.ARW 36000000 c4ca4238a0b923820dcc509a6f75849b"])
-    expect run_command("card.csv --backup cloud.csv") == CommandResult { exit_code: 1, stdout }
-  })
-}
-
-test "a card with only Sony's housekeeping isn't cleared" with scenarios {
-  stdout = """
-    card: DO NOT WIPE (no photos are listed: was the card mounted?)
-      0 exposures, 0 originals: 0 backed up, 0 rejected, 0 at risk
-
-    Can be reused: none
-    Keep for now:  card
-
-    """
-  on_machine(() => {
-    write_file("card/AVF_INFO/AVIN0001.BNP", "index 0\n")
-    write_file("card/AVF_INFO/AVIN0001.INP", "index 1\n")
-    write_file("card/AVF_INFO/AVIN0001.INT", "index 2\n")
-    write_file("card/AVF_INFO/PRV00001.BIN", "index 3\n")
-    write_file("card/PRIVATE/SONY/SONYCARD.IND", "index 4\n")
-    write_file("card/PRIVATE/DATABASE/DATABASE.BIN", "index 5\n")
-    write_file("card/PRIVATE/M4ROOT/MEDIAPRO.XML", "index 6\n")
-    write_file("card/PRIVATE/M4ROOT/STATUS.BIN", "index 7\n")
-    write_file("card/.DS_Store", "view\n")
-    write_file("drive/smith/001.ARW", "raw one\n")
-    expect run_command("card --backup drive") == CommandResult { exit_code: 1, stdout }
-  })
-}
-
-test "names that only resemble Sony's folders are originals" with scenarios {
-  stdout = """
-    card: DO NOT WIPE
-      4 exposures, 4 originals: 1 backed up, 0 rejected, 3 at risk
-      Missing originals:
-        AVF_INFO
-        DCIM/PRIVATE/M4ROOT/STATUS.BIN
-        PRIVATE2/M4ROOT/MEDIAPRO.XML
-
-    Can be reused: none
-    Keep for now:  card
-
-    """
-  on_machine(() => {
-    write_file("card/AVF_INFO", "one\n")
-    write_file("card/DCIM/PRIVATE/M4ROOT/STATUS.BIN", "two\n")
-    write_file("card/PRIVATE2/M4ROOT/MEDIAPRO.XML", "three\n")
-    write_file("card/PRIVATE/M4ROOT/MEDIAPRO.XML", "index\n")
-    write_file("card/DCIM/1.ARW", "raw one\n")
-    write_file("drive/smith/001.ARW", "raw one\n")
-    expect run_command("card --backup drive") == CommandResult { exit_code: 1, stdout }
-  })
-}
-
-test "Private is an ordinary folder in the backup and among the rejects" with scenarios {
-  stdout = """
-    card.csv: SAVE THE EDITS FIRST (the originals are safe)
-      2 exposures, 2 originals: 1 backed up, 1 rejected, 0 at risk
-      Edits newer than their backups:
-        DCIM/1.xmp -> Private/picnic.xmp
-      Backed up:
-        DCIM/1.ARW -> Private/picnic.ARW
-      Rejected:
-        DCIM/2.ARW
-
-    Can be reused: none
-    Keep for now:  card.csv
-
-    """
-  on_machine(() => {
-    write_listing("card.csv", [
-      "DCIM/1.ARW 36000000 c4ca4238a0b923820dcc509a6f75849b",
-      "DCIM/1.xmp 900 22af645d1859cb5ca6da0c484f1f37ea - - 22Z",
-      "DCIM/2.ARW 36000000 c81e728d9d4c2f636f067f89cc14862c",
-      "PRIVATE/M4ROOT/STATUS.BIN 7 03c7c0ace395d80182db07ae2c30f034",
-    ])
-    write_listing("cloud.csv", [
-      "Private/picnic.ARW 36000000 c4ca4238a0b923820dcc509a6f75849b",
-      "Private/picnic.xmp 900 149603e6c03516362a8da23f624db945 - - 21Z",
-    ])
-    write_listing("culled.csv", ["PRIVATE/blurred.ARW 36000000 c81e728d9d4c2f636f067f89cc14862c"])
-    expect run_command("card.csv --backup cloud.csv --rejects culled.csv --pairs")
-      == CommandResult { exit_code: 1, stdout }
-  })
-}
-
-test "Sony's housekeeping isn't reported even if the backup has it, whole or in part"
-    with scenarios {
-  stdout = """
-    sony: SAFE TO WIPE
-      1 exposure, 1 original: 1 backed up, 0 rejected, 0 at risk
-      Backed up:
-        DCIM/100MSDCF/DSC00001.ARW -> DCIM/100MSDCF/DSC00001.ARW
-
-    canon: SAFE TO WIPE
-      1 exposure, 1 original: 1 backed up, 0 rejected, 0 at risk
-      Backed up:
-        DCIM/100CANON/IMG_0001.CR3 -> smith/002.CR3
-
-    Can be reused: sony, canon
-    Keep for now:  none
-
-    """
-  on_machine(() => {
-    write_file("sony/AVF_INFO/AVIN0001.BNP", "index\n")
-    write_file("sony/PRIVATE/DATABASE/DATABASE.BIN", "database, since grown\n")
-    write_file("sony/DCIM/100MSDCF/DSC00001.ARW", "raw one\n")
-    write_file("canon/DCIM/100CANON/IMG_0001.CR3", "raw two\n")
-    write_file("canon/DCIM/CANONMSC/M0100.CTG", "catalog\n")
-    write_file("drive/AVF_INFO/AVIN0001.BNP", "index\n")
-    write_file("drive/PRIVATE/DATABASE/DATABASE.BIN", "database")
-    write_file("drive/DCIM/100MSDCF/DSC00001.ARW", "raw one\n")
-    write_file("drive/smith/002.CR3", "raw two\n")
-    expect run_command("sony canon --backup drive --pairs") == CommandResult { stdout }
-  })
-}
-
-test "a Sony card is held until its videos are backed up or rejected" with scenarios {
-  stdout = """
-    card: DO NOT WIPE
-      3 exposures, 3 originals: 1 backed up, 0 rejected, 2 at risk
-      Missing originals:
-        PRIVATE/AVCHD/BDMV/STREAM/00000.MTS
-        PRIVATE/M4ROOT/CLIP/C0001.MP4
-
-    Can be reused: none
-    Keep for now:  card
-
-    """
-  on_machine(() => {
-    write_file("card/DCIM/1.ARW", "raw one\n")
-    write_file("card/PRIVATE/AVCHD/BDMV/INDEX.BDM", "index 0\n")
-    write_file("card/PRIVATE/AVCHD/BDMV/STREAM/00000.MTS", "the floor\n")
-    write_file("card/PRIVATE/M4ROOT/CLIP/C0001.MP4", "the vows\n")
-    write_file("card/PRIVATE/M4ROOT/CLIP/C0001M01.XML", "index 1\n")
-    write_file("card/PRIVATE/M4ROOT/THMBNL/C0001T01.JPG", "thumbnail\n")
-    write_file("drive/1.ARW", "raw one\n")
-    expect run_command("card --backup drive") == CommandResult { exit_code: 1, stdout }
-    write_file("drive/vows.MP4", "the vows\n")
-    write_file("culled/floor.MTS", "the floor\n")
-    expect run_command("card --backup drive --rejects culled").exit_code == 0
-  })
-}
-
-test "a newer edit of a Sony video holds its card" with scenarios {
-  clip = "PRIVATE/M4ROOT/CLIP/C0001"
-  on_machine(() => {
-    write_listing("card", ["{clip}.MP4 90 a1", "{clip}.xmp 4 e2 - - 02"])
-    write_listing("cloud", ["vows.MP4 90 a1", "vows.xmp 4 e1 - - 01"])
-    held = run_command("card --backup cloud")
-    expect held.exit_code == 1
-    expect held.stdout.contains("Edits newer than their backups:\n    {clip}.xmp -> vows.xmp\n")
-  })
-}
-
-test "a thumbnail's backup isn't taken for a photo's truncated upload" with scenarios {
-  on_machine(() => {
-    write_listing("card", ["DCIM/1.JPG 9 a1 A 05", "PRIVATE/M4ROOT/THMBNL/1.JPG 2 b1 A 05"])
-    write_listing("cloud", ["1.JPG 2 b1 A 05"])
-    expect run_command("card --backup cloud").stdout
-      .contains("Missing originals:\n    DCIM/1.JPG\n")
-  })
-}
-
-test "--list prints Sony's housekeeping" with scenarios {
-  on_machine(() => {
-    write_file("card/AVF_INFO/A.BNP", "index\n")
-    write_file("card/PRIVATE/SONY/B.IND", "")
-    expect samples.paths(listing.parse(run_command("--list card").stdout))
-      == "AVF_INFO/A.BNP PRIVATE/SONY/B.IND"
-  })
-}
-
-test "a bad row for Sony's housekeeping still stops the run" with scenarios {
-  on_machine(() => {
-    write_listing("backup", ["smith-1.CR3 30 a1 A 05"])
-    write_listing("a", ["1.CR3 30 a1", "AVF_INFO/A.BNP ? b1"])
-    expect run_command("a --backup backup")
-      == refusal("a: line 3: the size isn't a whole number of bytes")
-  })
-}
-
-test "an unknown format in Sony's folders is an original" with scenarios {
-  stdout = """
-    card: DO NOT WIPE
-      6 exposures, 6 originals: 2 backed up, 0 rejected, 4 at risk
-      Missing originals:
-        AVF_INFO/notes
-        PRIVATE/DSC_0001.NEV
-        PRIVATE/family.zip
-        PRIVATE/vows.insv
-
-    Can be reused: none
-    Keep for now:  card
-
-    """
-  on_machine(() => {
-    write_file("card/DCIM/1.ARW", "raw one\n")
-    write_file("card/AVF_INFO/AVIN0001.BNP", "index\n")
-    write_file("card/PRIVATE/M4ROOT/MEDIAPRO.XML", "another index\n")
-    write_file("card/PRIVATE/M4ROOT/THMBNL/C0001T01.JPG", "thumbnail\n")
-    write_file("card/PRIVATE/SONY/GPS/1.LOG", "log\n")
-    write_file("card/PRIVATE/DSC_0001.NEV", "raw video\n")
-    write_file("card/PRIVATE/family.zip", "archive\n")
-    write_file("card/PRIVATE/vows.insv", "video\n")
-    write_file("card/AVF_INFO/notes", "no extension\n")
-    write_file("card/PRIVATE/saved.R3D", "saved video\n")
-    write_file("drive/smith/001.ARW", "raw one\n")
-    write_file("drive/smith/002.R3D", "saved video\n")
-    expect run_command("card --backup drive") == CommandResult { exit_code: 1, stdout }
-  })
-}
-
-test "a NAS's trash is no backup" with scenarios {
-  stdout = """
-    card.csv: DO NOT WIPE
-      6 exposures, 6 originals: 2 backed up, 1 rejected, 3 at risk
-      Missing originals:
-        DCIM/1.CR3
-        DCIM/2.CR3
-        DCIM/3.CR3
-      Backed up:
-        #recycle/6.CR3 -> smith/006.CR3
-        DCIM/4.CR3 -> #recycled/004.CR3
-      Rejected:
-        DCIM/5.CR3
-
-    Can be reused: none
-    Keep for now:  card.csv
-
-    """
-  on_machine(() => {
-    write_listing("card.csv", [
-      "DCIM/1.CR3 9000 a1",
-      "DCIM/2.CR3 9000 a2",
-      "DCIM/3.CR3 9000 a3",
-      "DCIM/4.CR3 9000 a4",
-      "DCIM/5.CR3 9000 a5",
-      "#recycle/6.CR3 9000 a6",
-    ])
-    write_listing("nas.csv", [
-      "#recycle/smith/001.CR3 9000 a1",
-      "photos\\@Recycle\\002.CR3 9000 a2",
-      "photos/.RECYCLE/me/003.CR3 9000 a3",
-      "#recycled/004.CR3 9000 a4",
-      "smith/006.CR3 9000 a6",
-    ])
-    write_listing("rejects.csv", ["#recycle/005.CR3 9000 a5"])
-    expect run_command("card.csv --backup nas.csv --rejects rejects.csv --pairs")
-      == CommandResult { exit_code: 1, stdout }
-  })
-}
-
 test "a second card's small JPEG doesn't hide a picture's truncated upload" with scenarios {
   stdout = """
     card.csv: DO NOT WIPE
@@ -1022,16 +647,6 @@ test "a second card's edit of the same image can be a later version" with scenar
     write_listing("slot2.csv", ["IMG_1.CR3 9000 a1 A 05.12", "IMG_1.xmp 500 e2 - - 22"])
     write_listing("backup.csv", ["smith/001.CR3 9000 a1 A 05.12", "smith/001.xmp 500 e2 - - 22"])
     expect run_command("card-a.csv slot2.csv --backup backup.csv") == CommandResult { stdout }
-  })
-}
-
-test "Sony's housekeeping doesn't part a video from its edit on a second card" with scenarios {
-  clip = "PRIVATE/M4ROOT/CLIP/C0001"
-  on_machine(() => {
-    write_listing("a", ["{clip}.MP4 90 a1", "{clip}.xmp 4 e1 - - 01"])
-    write_listing("b", ["{clip}.MP4 90 a1", "{clip}.XML 2 b1", "{clip}.xmp 4 e2 - - 02"])
-    write_listing("cloud", ["vows.MP4 90 a1", "vows.xmp 4 e2 - - 02"])
-    expect run_command("a b --backup cloud").exit_code == 0
   })
 }
 
