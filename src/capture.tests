@@ -10,7 +10,7 @@ test "a time is read in ISO's form or in EXIF's" {
     == Stamp { second: 65, nanosecond: 250_000_000, has_zone: true }
 }
 
-test "anything else isn't a time" {
+test "a text that's in neither ISO's form nor EXIF's, or has no such day, isn't a time" {
   text = each("", "2026-06-20", "2026-02-30 10:00:00", "20/06/2026 14:30:05", "2026-06-2é 1")
   expect Stamp.parse(text) is none
 }
@@ -30,7 +30,7 @@ test "a fraction of a second or a shot number tells the frames of a burst apart"
   expect at("05.25", "71").compare(at("05.25", "72")) == :different
 }
 
-test "without either, two files only share a second" {
+test "with no fraction or shot number to compare, two files only share a second" {
   expect at("05").compare(at("05")) == :same_second
   expect at("05.000").compare(at("05.000")) == :same_second
   expect at("05", "71").compare(at("05.25")) == :same_second

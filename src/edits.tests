@@ -185,7 +185,7 @@ test "an edit that's rejected alone needs its name, if the card has another with
     == "newer than x.xmp, no backup"
 }
 
-test "a twin counts though it's loose or backed up, but not if it only has the checksum" {
+test "a rejected edit needs its name if a loose or backed-up edit has its size and checksum" {
   renamed = ["z.xmp 5 e1"]
   expect worries([xmp, "2.xmp 5 e1"], [], renamed) == "no backup, no backup"
   starred = ["2.CR3 30 a2", "2.xmp 5 e1"]
@@ -269,7 +269,7 @@ test "a later file is no version if it's another photo's edit, on this card or a
   expect worries(other + [raw, xmp], backup) == "no backup"
 }
 
-test "it is one only if every edit with its bytes is known to be of the same image" {
+test "a later file is a version only if every card's edit with its bytes is of the same image" {
   backup = [raw_copy, later_copy]
   expect worries([raw, xmp], backup, second_card: ["a/7.CR3 30 a1", "a/7.xmp 5 e2"]) == ""
 
@@ -339,20 +339,20 @@ test "an older edit is a version, though a raw file shares its name" {
   expect worries([preview, xmp], backup + ["y.JPG 9 b1", "y.xmp 5 e3 - - 11"]) == ""
 }
 
-test "a copy in that place saves an edit, whatever its age" {
+test "a copy in place saves an edit at any age, though a raw file shares its name" {
   backup = jpeg_and_raw_copies() + ["x.xmp 5 e1 - - {each("09", "11", "-")}"]
   card = [preview, each("1.WAV 7 d1", "2.WAV 7 d1"), xmp]
   expect worries(card, backup) == ""
   expect worries(card, backup + ["y.JPG 9 b1", "y.xmp 5 e2 - - 09"]) == ""
 }
 
-test "a file in that place that isn't known to be older is no version" {
+test "an edit that shares a raw file's name is no version of a JPEG's unless it's older" {
   backup = jpeg_and_raw_copies() + ["x.xmp 5 e2 - - {each("10", "11", "-")}"]
   expect worries([preview, xmp], backup) == "no backup"
   expect worries([preview, xmp], backup + ["old.xmp 5 e1"]) == ""
 }
 
-test "nor is an older one that's named in another way, or is of another frame" {
+test "an older edit is no version if it's named in another way, or is of another frame" {
   (name, older) = each(
     ("1.JPG.xmp", "x.xmp 5 e2 - - 09"),
     ("1.xmp", "x.pp3 5 e2 - - 09"),
@@ -372,7 +372,7 @@ test "a zone on an edit's capture time doesn't let a copy elsewhere hide that it
   expect worries([raw, xmp], backup + ["x.xmp 5 e2 {zoned} 09"]) == "newer than x.xmp"
 }
 
-test "nor does it if the zone leaves the edit to the photo's voice memo" {
+test "a copy elsewhere doesn't hide a newer edit that a zone leaves to the photo's voice memo" {
   card = [raw, "1.WAV 7 d1", "1.xmp 5 e1 {zoned} 10"]
   backup: [Str] = [raw_copy, "memos/y.WAV 7 d1", "old.xmp 5 e1"]
   expect worries(card, backup) == ""

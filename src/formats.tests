@@ -32,7 +32,7 @@ test "a CR3's boxes may have long sizes" {
     == Details { camera: "EOS R6", captured: "2026-06-20 14:30:05" }
 }
 
-test "other formats have no details, even if there's EXIF in them" {
+test "an unknown format has no details, even if there's EXIF in it" {
   start = each("", "raw one\n", "\0\0\0\u{10}ftypisom\0\0\0\0", "RIFF")
   expect details_in(concat([start, "x", sample(each(Format.all))])) == Details {}
 }
@@ -72,7 +72,11 @@ test "no damaged byte stops the reading, or gives a cell that a listing would re
   }
 }
 
-test "nor does wider damage" (format: Format, changes: List<(u16, u8)>, tail: List<u8>) {
+test "no wider damage stops the reading, or gives a cell that a listing would refuse" (
+  format: Format,
+  changes: List<(u16, u8)>,
+  tail: List<u8>,
+) {
   var file = sample(format) + tail
   for (position, byte) in changes {
     index = Int(position) % file.size

@@ -22,7 +22,7 @@ test "a name that only looks like the trash's is an ordinary folder" {
   expect not holds("w/{name}/x.CR3")
 }
 
-test "so is one that only looks like a NAS's, and a file with its name is an ordinary file" {
+test "a folder that only looks like a NAS's trash is ordinary, and so is a file with its name" {
   expect not holds("w/{each("recycle", "#recycled", "a@Recycle", ".recycle.old")}/x.CR3")
   expect not holds("w/{each("#recycle", "@Recycle", ".recycle")}")
 }

@@ -38,7 +38,7 @@ test "a rejected raw file's picture is an original at risk if its upload is bad"
   })
 }
 
-test "such a picture holds no card if it's rejected, backed up or was never uploaded"
+test "a rejected raw file's picture holds no card if it's rejected, backed up or never uploaded"
     with scenarios {
   stdout = """
     card.csv: SAFE TO WIPE

@@ -44,7 +44,7 @@ test "a card's folder can't be, contain or lie inside the backup or the rejects"
   })
 }
 
-test "nor can it hide in a folder that's left out, or behind other capitals" with scenarios {
+test "an overlap can't hide in a folder that's left out, or behind other capitals" with scenarios {
   (card, other) =
     each(("drive/.Trash/card", "drive"), ("card", "card/.fseventsd"), ("CARD/DCIM", "card"))
   on_machine(() => {
