@@ -1,24 +1,14 @@
 #!/bin/sh
 # Tests the built program on real folders, and compares its listings with the system's own tools.
 set -eu
-
-expect_exit() {
-  expected_code=$1
-  shift
-  code=0
-  "$@" > out 2> err || code=$?
-  if [ "$code" != "$expected_code" ]; then
-    echo "$*: expected exit code $expected_code, but got $code: $(cat err)"
-    exit 1
-  fi
-}
+. "$(dirname "$0")/helpers.sh"
 
 expect_refusal() {
   cause=$1
   shift
   expect_exit 2 "$PROGRAM" "$@"
   test ! -s out
-  grep -qF -- "$cause" err || { echo "$*: expected '$cause', but got: $(cat err)"; exit 1; }
+  expect_text err "$cause"
 }
 
 mkdir -p card/DCIM drive/smith links

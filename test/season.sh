@@ -2,6 +2,7 @@
 # Checks two large cards against a backup of many weddings. Both cameras use the same file numbers
 # in the same seconds. Set FRAMES for a larger backup, which has three files for each frame.
 set -eu
+. "$(dirname "$0")/helpers.sh"
 
 awk -v frames="${FRAMES:-100000}" '
 function row(file, path, size, id, camera, frame, day) {
@@ -46,7 +47,5 @@ Can be reused: A.csv
 Keep for now:  B.csv
 END
 
-code=0
-"$PROGRAM" A.csv B.csv --backup backup.csv --rejects rejects.csv > out || code=$?
+expect_exit 1 "$PROGRAM" A.csv B.csv --backup backup.csv --rejects rejects.csv
 diff expected out
-test "$code" = 1
