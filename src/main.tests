@@ -39,3 +39,13 @@ test "a listing that's missing, isn't text or is cut off in a quoted name clears
     expect cut_off.exit_code == 2 and cut_off.stdout == ""
   })
 }
+
+test "a path that's listed twice stops the run, though a bad row in the backup's trash doesn't"
+    with scenarios {
+  on_machine(() => {
+    write_listing("card.csv", ["1.CR3 9000 a1"])
+    write_listing("backup.csv", [".Trash/x.CR3 ? ERROR", "w/a.CR3 9000 a1", "w/a.CR3 100 f1"])
+    expect run_command("card.csv --backup backup.csv")
+      == refusal("backup.csv: line 4: w/a.CR3 is already listed on line 3")
+  })
+}

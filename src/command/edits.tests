@@ -208,3 +208,121 @@ test "a second card's edit of the same image can be a later version" with scenar
     expect run_command("card-a.csv slot2.csv --backup backup.csv") == CommandResult { stdout }
   })
 }
+
+test "a file that's smaller, can't be ordered or is named in another way doesn't save an edit"
+    with scenarios {
+  stdout = """
+    card.csv: SAVE THE EDITS FIRST (the originals are safe)
+      4 exposures, 4 originals: 4 backed up, 0 rejected, 0 at risk
+      Other edits that may be lost:
+        1.xmp -> w/a.xmp (perhaps truncated, 400 of 900 bytes)
+        2.xmp -> w/b.xmp (can't tell which is newer)
+        4.CR3.xmp (no backup)
+
+    Can be reused: none
+    Keep for now:  card.csv
+
+    """
+  on_machine(() => {
+    write_listing("card.csv", [
+      "1.CR3 9000 a1",
+      "1.xmp 900 e1 - - 22",
+      "2.CR3 9000 a2",
+      "2.xmp 900 e2 - - 22",
+      "3.CR3 9000 a3",
+      "3.xmp 900 e3 - - 22",
+      "4.CR3 9000 a4",
+      "4.CR3.xmp 900 e4 - - 22",
+    ])
+    write_listing("backup.csv", [
+      "w/a.CR3 9000 a1",
+      "w/a.xmp 400 f1 - - 23",
+      "w/b.CR3 9000 a2",
+      "w/b.xmp 900 f2 - - 23Z",
+      "w/c.CR3 9000 a3",
+      "w/c.xmp 900 f3 - - 23",
+      "w/d.CR3 9000 a4",
+      "w/d.xmp 950 f4 - - 23",
+    ])
+    expect run_command("card.csv --backup backup.csv") == CommandResult { exit_code: 1, stdout }
+  })
+}
+
+test "a loose edit's earlier version holds it, and one beside a raw file has to be older to count"
+    with scenarios {
+  stdout = """
+    card.csv: SAVE THE EDITS FIRST (the originals are safe)
+      5 exposures, 5 originals: 5 backed up, 0 rejected, 0 at risk
+      Other edits that may be lost:
+        1.xmp (no backup)
+
+    Can be reused: none
+    Keep for now:  card.csv
+
+    """
+  on_machine(() => {
+    write_listing("card.csv", [
+      "1.JPG 4000 b1",
+      "1.WAV 700 c1",
+      "1.xmp 500 e1 - - 22",
+      "2.JPG 4000 b2",
+      "2.WAV 700 c2",
+      "2.xmp 500 e2 - - 22",
+      "3.JPG 4000 b3",
+      "3.xmp 500 e3 - - 22",
+    ])
+    write_listing("backup.csv", [
+      "w/a.JPG 4000 b1",
+      "w/a.WAV 700 c1",
+      "w/a.xmp 500 f1 - - 21",
+      "old/077.xmp 500 e1 - - 10",
+      "w/b.JPG 4000 b2",
+      "w/b.WAV 700 c2",
+      "w/b.CR3 9000 a2",
+      "w/b.xmp 500 e2 - - 22",
+      "w/c.JPG 4000 b3",
+      "w/c.CR3 9000 a3",
+      "w/c.xmp 500 f3 - - 22",
+      "edits/c.xmp 500 e3 - - 22",
+    ])
+    expect run_command("card.csv --backup backup.csv") == CommandResult { exit_code: 1, stdout }
+  })
+}
+
+test "a newer edit needs a copy in place, though a capture time has a zone" with scenarios {
+  stdout = """
+    card.csv: SAVE THE EDITS FIRST (the originals are safe)
+      3 exposures, 3 originals: 3 backed up, 0 rejected, 0 at risk
+      Edits newer than their backups:
+        2.xmp -> w/b.xmp
+      Other edits that may be lost:
+        1.xmp (no backup)
+
+    Can be reused: none
+    Keep for now:  card.csv
+
+    """
+  on_machine(() => {
+    write_listing("card.csv", [
+      "1.CR3 9000 a1 A 01.25",
+      "1.xmp 500 e1 A 01.25+02:00 22",
+      "2.CR3 9000 a2 A 02.25",
+      "2.xmp 500 e2 - - 22",
+      "3.CR3 9000 a3 A 03.25",
+      "3.xmp 500 e3 A 03.25+02:00 22",
+    ])
+    write_listing("backup.csv", [
+      "w/a.CR3 9000 a1 A 01.25",
+      "w/a.xmp 500 f1 A 01.25+02:00 21",
+      "old/1.xmp 500 e1 - - 22",
+      "w/b.CR3 9000 a2 A 02.25",
+      "w/b.xmp 500 f2 A 02.25+02:00 21",
+      "old/2.xmp 500 e2 - - 22",
+      "w/c.CR3 9000 a3 A 03.25",
+      "w/c.xmp 500 f3 A 03.25+02:00 21",
+      "album/c.CR3 9000 a3 A 03.25",
+      "album/c.xmp 500 e3 A 03.25+02:00 22",
+    ])
+    expect run_command("card.csv --backup backup.csv") == CommandResult { exit_code: 1, stdout }
+  })
+}

@@ -125,3 +125,83 @@ test "a burst's frame at .00 hides no other frame's truncated picture" with scen
       == CommandResult { exit_code: 1, stdout }
   })
 }
+
+test "an upload holds each picture that it fits, but needs another size if the checksum is unknown"
+    with scenarios {
+  stdout = """
+    card.csv: DO NOT WIPE
+      4 exposures, 7 originals: 0 backed up, 4 rejected, 3 at risk
+      Truncated uploads:
+        1.JPG -> w/x.JPG (2,000 of 4,000 bytes)
+        2.JPG -> w/x.JPG (2,000 of 4,100 bytes)
+      Originals that can't be verified:
+        3.JPG (no checksum for the card's file)
+
+    Can be reused: none
+    Keep for now:  card.csv
+
+    """
+  on_machine(() => {
+    write_listing("card.csv", [
+      "1.CR3 9000 a1 A 05.50",
+      "1.JPG 4000 b1 A 05.50",
+      "2.CR3 9000 a2 A 05.50",
+      "2.JPG 4100 b2 A 05.50",
+      "3.CR3 9000 a3 A 07.25",
+      "3.JPG 4000 - A 07.25",
+      "4.CR3 9000 a4 A 08.25",
+      "4.JPG 4000 - A 08.25",
+    ])
+    write_listing("backup.csv", [
+      "w/x.JPG 2000 d1 A 05.50",
+      "w/y.JPG 1000 d3 A 07.25",
+      "w/z.JPG 4000 d4 A 08.25",
+    ])
+    write_listing("rejects.csv", [
+      "1.CR3 9000 a1",
+      "2.CR3 9000 a2",
+      "3.CR3 9000 a3",
+      "4.CR3 9000 a4",
+    ])
+    expect run_command("card.csv --backup backup.csv --rejects rejects.csv")
+      == CommandResult { exit_code: 1, stdout }
+  })
+}
+
+test "a rejected raw file's edit is held by a version beside its picture, even an unread picture"
+    with scenarios {
+  stdout = """
+    card.csv: SAVE THE EDITS FIRST (the originals are safe)
+      3 exposures, 3 originals: 0 backed up, 3 rejected, 0 at risk
+      Edits newer than their backups:
+        1.xmp -> w/a.xmp
+      Other edits that may be lost:
+        2.xmp (no backup)
+
+    Can be reused: none
+    Keep for now:  card.csv
+
+    """
+  on_machine(() => {
+    write_listing("card.csv", [
+      "1.CR3 9000 a1 A 01.25",
+      "1.JPG 4000 b1 A 01.25",
+      "1.xmp 500 e1 - - 22",
+      "2.CR3 9000 a2 A 02.25",
+      "2.JPG 4200 d41d8cd98f00b204e9800998ecf8427e A 02.25",
+      "2.xmp 500 e2 - - 22",
+      "3.CR3 9000 a3 A 03.25",
+      "3.JPG 4000 b3 A 03.25",
+      "3.xmp 500 e3 - - 22",
+    ])
+    write_listing("backup.csv", [
+      "w/a.JPG 4000 b1",
+      "w/a.xmp 500 f1 - - 21",
+      "w/b.JPG 4200 d41d8cd98f00b204e9800998ecf8427e",
+      "w/b.xmp 500 f2 - - 21",
+    ])
+    write_listing("rejects.csv", ["1.CR3 9000 a1", "2.CR3 9000 a2", "3.CR3 9000 a3"])
+    expect run_command("card.csv --backup backup.csv --rejects rejects.csv")
+      == CommandResult { exit_code: 1, stdout }
+  })
+}

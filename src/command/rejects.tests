@@ -100,3 +100,29 @@ test "another card's rejects change nothing, whatever they're called" (
     expect run_command("a --backup backup --rejects more --rejects rejects") == alone
   })
 }
+
+test "an edit that's rejected alone stays alone, though another listing has a photo of its name"
+    with scenarios {
+  stdout = """
+    card.csv: SAFE TO WIPE
+      2 exposures, 2 originals: 1 backed up, 1 rejected, 0 at risk
+
+    Can be reused: card.csv
+    Keep for now:  none
+
+    """
+  on_machine(() => {
+    write_listing("card.csv", [
+      "1.CR3 9000 a1",
+      "1.xmp 500 e1 - - 22",
+      "2.CR3 9000 a2",
+      "2.xmp 500 e1 - - 22",
+    ])
+    write_listing("backup.csv", ["w/a.CR3 9000 a1", "w/a.xmp 500 f1 - - 21"])
+    write_listing("rejects-a.csv", ["1.xmp 500 e1"])
+    write_listing("rejects-b.csv", ["1.CR3 9000 c1", "7.CR3 9000 a2"])
+    expect run_command(
+      "card.csv --backup backup.csv --rejects rejects-a.csv --rejects rejects-b.csv"
+    ) == CommandResult { stdout }
+  })
+}

@@ -131,3 +131,45 @@ test "a truncated preview is listed, and doesn't hold the card" with scenarios {
     expect run_command("a --backup backup --rejects rejects") == CommandResult { stdout }
   })
 }
+
+test "an upload is paired by its capture details, and is only suspected if it has none"
+    with scenarios {
+  stdout = """
+    card.csv: DO NOT WIPE
+      5 exposures, 5 originals: 0 backed up, 0 rejected, 5 at risk
+      Missing originals:
+        1.CR3 (its preview is backed up as w/a.JPG; perhaps truncated as w/a.CR3, 100 of 30,000 bytes)
+      Truncated uploads:
+        4.CR3 -> w/d.CR3.partial (12,000 of 30,000 bytes)
+        5.CR3 -> w/e.CR3 (9,000 of 30,000 bytes)
+      Backups that differ:
+        2.CR3 -> w/b.CR3 (larger than the original)
+      Originals that can't be verified:
+        3.CR3 -> w/c.CR3 (no checksum for the backup)
+
+    Can be reused: none
+    Keep for now:  card.csv
+
+    """
+  on_machine(() => {
+    write_listing("card.csv", [
+      "1.CR3 30000 a1 A 01",
+      "1.JPG 7000 b1 A 01",
+      "2.CR3 30000 a2 A 02.25",
+      "3.CR3 30000 a3 A 03.25",
+      "4.CR3 30000 a4 A 04.25",
+      "5.CR3 30000 a5 A 05",
+      "5.JPG 7000 b5 A 05",
+    ])
+    write_listing("backup.csv", [
+      "w/a.JPG 7000 b1 A 01",
+      "w/a.CR3 100 f1",
+      "w/b.CR3 31000 f2 A 02.25",
+      "w/c.CR3 30000 - A 03.25",
+      "w/d.CR3.partial 12000 f4 A 04.25",
+      "w/e.JPG 7000 b5 A 05",
+      "w/e.CR3 9000 f5 A 05",
+    ])
+    expect run_command("card.csv --backup backup.csv") == CommandResult { exit_code: 1, stdout }
+  })
+}
