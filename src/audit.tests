@@ -1,9 +1,4 @@
-import ./samples { empty_checksums, listed }
-
-fn audited(card: [Str], backup: [Str], rejects: [Str] = []) -> Audit {
-  on_card = listed(card)
-  Evidence.new(listed(backup), [listed(rejects)], [on_card], on_card).audit(on_card)
-}
+import ./samples { audited, empty_checksums }
 
 fn verdict(card: [Str], backup: [Str], rejects: [Str] = []) -> Verdict {
   audited(card, backup, rejects).verdict

@@ -1,11 +1,7 @@
-import ./audit { Evidence }
-import ./samples { empty_checksums, listed }
+import ./samples { audited, empty_checksums }
 
-fn worries(card_rows: [Str], backup: [Str], rejects: [Str] = [], second_card: [Str] = []) -> Text {
-  card = listed(card_rows)
-  cards: List<List<File>> = [card, listed(second_card)]
-  Evidence.new(listed(backup), [listed(rejects)], cards, cards[0] + cards[1])
-    .audit(card).edits
+fn worries(card: [Str], backup: [Str], rejects: [Str] = [], second_card: [Str] = []) -> Text {
+  audited(card, backup, rejects, second_card).edits
     .map(unsaved => match unsaved.worry {
       :no_backup => "no backup"
       :newer(version) => "newer than {version.path}"

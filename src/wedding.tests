@@ -1,8 +1,7 @@
 // Makes up a wedding in which the truth about every exposure is known, writes the listings that it
 // would leave, and checks that the audit finds that truth again.
-import ./audit { Evidence, Verdict }
-import ./samples { listed }
-import ./files
+import ./audit { Verdict }
+import ./samples { audited }
 
 // With so few values, most exposures share a file number or a second with another.
 type Few = Int where 1 <= it <= 2
@@ -129,10 +128,10 @@ fn findings_of(checked: audit.Audit) -> List<Text> {
   )
 }
 
-fn files_of(rows: [Text], is_reversed: Bool) -> List<files.File> {
-  var found = listed(rows.map(row => row[..]))
-  if is_reversed { found.reverse() }
-  found
+fn in_order(rows: [Text], is_reversed: Bool) -> List<Str> {
+  var ordered = rows.map(row => row[..])
+  if is_reversed { ordered.reverse() }
+  ordered
 }
 
 test "the audit finds what really happened to each exposure" (
@@ -141,9 +140,9 @@ test "the audit finds what really happened to each exposure" (
 ) {
   var wedding = Wedding {}
   for index, shot in shots { wedding.add(index, shot) }
-  card = files_of(wedding.card, is_reversed)
-  backup = files_of(wedding.backup, not is_reversed)
-  checked = Evidence.new(backup, [files_of(wedding.rejects, false)], [card], card).audit(card)
+  card = in_order(wedding.card, is_reversed)
+  backup = in_order(wedding.backup, not is_reversed)
+  checked = audited(card, backup, in_order(wedding.rejects, false))
 
   expect checked.verdict == true_verdict(shots)
   expect checked.exposure_count == shots.size
