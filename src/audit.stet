@@ -1,14 +1,15 @@
 // Decides what has become of each original on a card, and whether the card can be wiped.
 part audit_edits, proofs/audit, proofs/audit_edits
 
+import ./audit_terms { Listings }
 import ./card_edits { CardEdits }
 import ./copies { Copies }
-import ./edit_terms { Listings, could_be_of, is_edit_of, is_trace, lies_beside }
+import ./edit_terms { could_be_of, is_edit_of, lies_beside }
 import ./edits { RejectedEdits, SavedEdits, UnsavedEdit, Worry }
 import ./exposures { Exposure, Grouping, Namesakes }
 import ./files { File }
 import ./lookalikes { Lookalikes }
-import ./terms
+import ./terms { is_trace }
 import ./uploads { Trouble, Uploads }
 
 pub type Verdict = safe | edits_at_risk | originals_at_risk | nothing_listed
@@ -185,7 +186,7 @@ pub spec fn Original.blames_no_backup_of(self, card_files: [File]) -> Bool {
   :at_risk(trouble) = @fate else return true
   upload = trouble.upload() else return true
   every other in card_files {
-    if other.size > 0 and edit_terms.is_copy(upload, other) { other.checksum == @file.checksum }
+    if other.size > 0 and terms.is_copy(upload, other) { other.checksum == @file.checksum }
   }
 }
 
@@ -267,9 +268,7 @@ fn Evidence.fate_of(self, file: File, exposure: Exposure) -> Fate {
     == not (terms.has_match(file, @backup.listed) or terms.has_match(file, @rejects.listed))
 
   claim (result is :backed_up(_)) == terms.has_match(file, @backup.listed)
-  claim if result is :backed_up(found) {
-    @backup.listed.has(found) and edit_terms.is_copy(found, file)
-  }
+  claim if result is :backed_up(found) { @backup.listed.has(found) and terms.is_copy(found, file) }
 
   if @backup.first_of(file) is some(found) { return :backed_up(found) }
   if @rejects.has(file) { return :rejected }

@@ -10,7 +10,7 @@ type CardIndex {
 }
   claim @namesakes.listed == @listed and @copies.listed == @listed
   claim every file: File {
-    @void_previews.has(file) == edit_terms.is_void_preview(file, @listed)
+    @void_previews.has(file) == terms.is_void_preview(file, @listed)
   }
 
 fn CardIndex.new(card: [File], grouping: Grouping) -> CardIndex {
@@ -19,11 +19,11 @@ fn CardIndex.new(card: [File], grouping: Grouping) -> CardIndex {
 
   previews = grouping.exposures.flat_map(exposure => exposure.previews)
   prove every file in previews {
-    card.has(file) and edit_terms.is_image(file) and not terms.is_original(file, card)
+    card.has(file) and terms.is_image(file) and not terms.is_original(file, card)
   }
 
   prove every file in card {
-    if edit_terms.is_image(file) and not terms.is_original(file, card) { previews.has(file) }
+    if terms.is_image(file) and not terms.is_original(file, card) { previews.has(file) }
   }
 
   CardIndex {
@@ -36,7 +36,7 @@ fn CardIndex.new(card: [File], grouping: Grouping) -> CardIndex {
 
 fn CardIndex.void_previews_among(self, images: [File]) -> List<File> {
   claim every file: File {
-    result.has(file) == (images.has(file) and edit_terms.is_void_preview(file, @listed))
+    result.has(file) == (images.has(file) and terms.is_void_preview(file, @listed))
   }
 
   images.filter(image => @void_previews.has(image))
@@ -183,7 +183,7 @@ fn Evidence.versions_of(self, file: File, subjects: [File], exposure: Exposure) 
 
   claim if every subject in subjects { is_behind(self, subject, file, exposure) } {
     result.is_empty() == subjects.is_empty()
-      and every version in result { edit_terms.is_later(file, version) }
+      and every version in result { terms.is_later(file, version) }
   }
 
   subjects.flat_map(subject => @versions_beside(@homes_of([subject], exposure), file, subject))
@@ -204,7 +204,7 @@ fn Evidence.versions_beside(self, homes: [File], file: File, subject: File) -> L
     edit_terms.has_only_earlier_versions(home, file, subject, @backup.listed)
   } {
     result.is_empty() == homes.is_empty()
-      and every version in result { edit_terms.is_later(file, version) }
+      and every version in result { terms.is_later(file, version) }
   }
 
   versions = homes.flat_map(home => @backup_edits.versions_of(file, subject, home))
@@ -231,7 +231,7 @@ fn Evidence.versions_beside(self, homes: [File], file: File, subject: File) -> L
 
 fn Evidence.has_copy_in_place(self, file: File, subjects: [File], exposure: Exposure) -> Bool {
   claim if result {
-    any other in @backup.listed { edit_terms.is_copy(other, file) }
+    any other in @backup.listed { terms.is_copy(other, file) }
   }
 
   claim if has_no_risk(exposure, @with_card([])) {

@@ -4,6 +4,7 @@ import ./edit_terms { is_edit_of }
 import ./edits
 import ./exposures { Namesakes }
 import ./files { File }
+import ./terms
 
 // A loose edit has no images.
 data CardEdit { file: File, images: List<File> }
@@ -89,7 +90,7 @@ fn CardEdit.shares_an_image_with(self, other: CardEdit) -> Bool {
 spec fn CardEdit.has_image_of(self, other: CardEdit) -> Bool {
   opaque
   any image in @images {
-    image.size > 0 and any twin in other.images { edit_terms.is_copy(twin, image) }
+    image.size > 0 and any twin in other.images { terms.is_copy(twin, image) }
   }
 }
 

@@ -51,7 +51,7 @@ pub fn Copies.first_of_any_size(self, file: File) -> File? {
 // Returns the copies that show where these files went. An empty file is a copy of every other.
 pub fn Copies.traces_of(self, members: [File]) -> List<File> {
   claim every home: File {
-    result.has(home) == any file in members { edit_terms.is_trace(home, file, @listed) }
+    result.has(home) == any file in members { terms.is_trace(home, file, @listed) }
   }
 
   members.filter(file => file.size > 0).flat_map(file => {

@@ -93,7 +93,7 @@ pub spec fn Grouping.has_originals_of(self, listed: [File]) -> Bool {
 pub spec fn Grouping.ties_edits_of(self, listed: [File]) -> Bool {
   opaque
   (every image in listed {
-    if edit_terms.is_image(image) {
+    if terms.is_image(image) {
       any exposure in @exposures { exposure.has(image) }
     }
   })
@@ -116,9 +116,9 @@ pub spec fn Exposure.is_whole_in(self, listed: [File]) -> Bool {
     and every image: File {
       if @has(image) {
         listed.has(image)
-          and edit_terms.is_image(image)
+          and terms.is_image(image)
           and (every other in listed {
-            @has(other) == (edit_terms.is_image(other) and edit_terms.are_together(other, image))
+            @has(other) == (terms.is_image(other) and terms.are_together(other, image))
           })
           and every file: File { @edits.has(file) == lies_beside(file, image, listed) }
       }

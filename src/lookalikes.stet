@@ -1,7 +1,7 @@
 // Finds the files that match a preview only by its size and the checksum of no bytes. None of them
 // is known to be its backup, but the preview isn't known to have none either.
-import ./edit_terms
 import ./files { File }
+import ./terms
 
 pub type Lookalikes { pub readonly listed: ProofOnly<List<File>>, by_size: Map<Size, List<File>> }
   claim every size: Size {
@@ -20,7 +20,7 @@ pub fn Lookalikes.new(listed: [File]) -> Lookalikes {
 
 pub fn Lookalikes.of(self, image: File) -> List<File> {
   claim every other: File {
-    result.has(other) == edit_terms.is_lookalike(other, image, @listed)
+    result.has(other) == terms.is_lookalike(other, image, @listed)
   }
 
   if image.void_checksum is none { return [] }

@@ -7,8 +7,8 @@ import cli
 import io
 import system
 import ./audit { Evidence }
+import ./audit_terms { Listings }
 import ./checksums { Algorithm }
-import ./edit_terms { Listings }
 import ./files { File }
 import ./folders { Tree }
 import ./listing { InvalidListing }

@@ -147,6 +147,19 @@ pub spec fn are_one_exposure(a: File, b: File) -> Bool {
   a.base == b.base and a.capture is not none and a.capture == b.capture
 }
 
+pub spec fn are_together(a: File, b: File) -> Bool { a == b or are_one_exposure(a, b) }
+
+pub spec fn are_other_frames(one: File, other: File) -> Bool {
+  (some(a), some(b)) = (one.capture, other.capture) else return false
+  (a.camera, a.taken.second, a.taken.has_zone) != (b.camera, b.taken.second, b.taken.has_zone)
+    or (a.taken.nanosecond != 0
+      and b.taken.nanosecond != 0
+      and a.taken.nanosecond != b.taken.nanosecond)
+    or (a.shot is not none and b.shot is not none and a.shot != b.shot)
+}
+
+pub spec fn is_image(file: File) -> Bool { file.kind is not :edit_file | :housekeeping }
+
 pub spec fn is_original(file: File, listed: [File]) -> Bool {
   match file.kind {
     :raw | :other => true
@@ -169,4 +182,37 @@ pub spec fn has_match(file: File, listed: [File]) -> Bool {
 
 pub spec fn is_at_risk(file: File, card: [File], backup: [File], rejects: [File]) -> Bool {
   is_original(file, card) and not has_match(file, backup) and not has_match(file, rejects)
+}
+
+pub spec fn is_copy(other: File, file: File) -> Bool {
+  file.checksum is not none and other.checksum == file.checksum and other.size == file.size
+}
+
+pub spec fn is_later(one: File, other: File) -> Bool {
+  (some(a), some(b)) = (one.modified, other.modified) else return false
+  a.has_zone == b.has_zone
+    and (a.second > b.second or (a.second == b.second and a.nanosecond > b.nanosecond))
+}
+
+// Whether `home` shows where the image went. Empty files are all alike, so they show nothing.
+pub spec fn is_trace(home: File, image: File, listed: [File]) -> Bool {
+  listed.has(home)
+    and image.size > 0
+    and is_copy(home, image)
+    and not (image.kind is :raw and home.kind is :picture)
+}
+
+pub spec fn is_void_preview(file: File, listed: [File]) -> Bool {
+  opaque
+  listed.has(file)
+    and is_image(file)
+    and not is_original(file, listed)
+    and file.void_checksum is not none
+}
+
+pub spec fn is_lookalike(other: File, image: File, listed: [File]) -> Bool {
+  listed.has(other)
+    and image.void_checksum is not none
+    and other.void_checksum == image.void_checksum
+    and other.size == image.size
 }

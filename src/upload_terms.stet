@@ -1,6 +1,6 @@
 // The terms for claims about bad uploads. They share nothing with the code that's judged by them.
-import ./edit_terms { are_other_frames, is_copy }
 import ./files { File }
+import ./terms { are_other_frames, is_copy }
 
 // `card_files` are those of every card in the run.
 pub spec data Pairing { backup: List<File>, card_files: List<File> }

@@ -1,8 +1,8 @@
 // Works out what went wrong with an image that has no backup.
 import ./copies { Copies }
-import ./edit_terms
 import ./exposures { Exposure }
 import ./files { File }
+import ./terms
 import ./upload_terms { Pairing }
 
 pub type Trouble =
@@ -60,9 +60,7 @@ pub spec fn Uploads.pairs(self, upload: File, file: File, exposure: Exposure) ->
 pub spec fn is_landmark(base: Text, exposure: Exposure, backup: [File]) -> Bool {
   opaque
   any image in exposure.previews + exposure.originals {
-    any home in backup {
-      edit_terms.is_trace(home, image, backup) and home.base == base
-    }
+    any home in backup { terms.is_trace(home, image, backup) and home.base == base }
   }
 }
 
@@ -127,7 +125,7 @@ pub fn Uploads.trouble_with(
     (file.checksum is not none and upload.checksum == file.checksum)
       or (upload.capture is not none
         and file.capture is not none
-        and not edit_terms.are_other_frames(upload, file))
+        and not terms.are_other_frames(upload, file))
   }
 
   // It's called truncated exactly when it's smaller.

@@ -34,7 +34,7 @@ spec fn are_versions(versions: [File], file: File, subjects: [File], backup: [Fi
 }
 
 spec fn may_be_home(home: File, images: [File], backup: [File]) -> Bool {
-  any image in images { edit_terms.is_lookalike(home, image, backup) }
+  any image in images { terms.is_lookalike(home, image, backup) }
 }
 
 spec fn is_copied_anywhere(file: File, images: [File], backup: [File]) -> Bool {
@@ -123,7 +123,7 @@ spec fn are_void_previews_of(listings: Listings, file: File, previews: [File]) -
   every image: File {
     previews.has(image)
       == ((could_be_of(file, image, listings.card) or listings.is_heir(image, file))
-        and edit_terms.is_void_preview(image, listings.card))
+        and terms.is_void_preview(image, listings.card))
   }
 }
 
@@ -194,7 +194,7 @@ proof fn sees_versions(
   }
 
   claim are_versions_of(listings, file, versions)
-  claim if not found.is_empty() and every version in found { edit_terms.is_later(file, version) } {
+  claim if not found.is_empty() and every version in found { terms.is_later(file, version) } {
     not versions.is_empty()
   }
 
@@ -292,7 +292,7 @@ proof fn compared_rightly(listings: Listings, file: File, versions: [File], worr
   require are_versions_of(listings, file, versions)
   require listings.is_beside_risk(file) or not listings.is_copied_in_place(file)
   require if listings.is_newer_than_uploads(file) {
-    every version in versions { edit_terms.is_later(file, version) }
+    every version in versions { terms.is_later(file, version) }
   }
 
   require edit_terms.follows_from(worry, file, versions)
@@ -377,7 +377,7 @@ proof fn old_work_is_unsaved(listings: Listings, file: File) {
   prove not listings.is_given_up(file)
   prove not listings.is_copied_in_place(file)
   prove every version in listings.backup {
-    if listings.is_version(version, file) { not edit_terms.is_later(version, file) }
+    if listings.is_version(version, file) { not terms.is_later(version, file) }
   }
 
   prove any image in listings.card {
