@@ -9,7 +9,7 @@ import ./edits { RejectedEdits, SavedEdits, UnsavedEdit, Worry }
 import ./exposures { Exposure, Grouping, Namesakes }
 import ./files { File }
 import ./lookalikes { Lookalikes }
-import ./terms { is_trace }
+import ./terms { is_home_of }
 import ./uploads { Trouble, Uploads }
 
 pub type Verdict = safe | edits_at_risk | originals_at_risk | nothing_listed
@@ -126,13 +126,19 @@ pub fn Evidence.audit(self, card: [File]) -> Audit {
     }
   }
 
-  // No copy elsewhere in the backup clears a card whose edit is newer than its photo's backup has.
+  // No copy elsewhere in the backup clears a card whose edit is newer than all of its versions.
+  // This goes by the rules for versions. So unlike the next claim, it covers a rejected raw file's
+  // edit that was kept with its picture, and it holds even if a later file that's no version lies
+  // beside the photo's backup.
   claim if result.verdict is :safe {
     every file in card {
       file.kind is not :edit_file or not @with_card(card).has_stale_backup(file)
     }
   }
 
+  // Nor does one if an older edit is named after the photo's backup, and no later one is. This goes
+  // by names and times alone. So unlike the last claim, it would catch a gap in the rules for
+  // versions, and it covers an edit that a zone parts from its image on the card.
   claim if result.verdict is :safe {
     every file in card {
       file.kind is not :edit_file or not @with_card(card).would_restore_old_work(file)

@@ -1,7 +1,8 @@
 // The terms for claims about which of a card's edits would be lost with it. In each, `file` is an
-// edit on the card.
+// edit on the card. edit_terms.stet says what a subject and a home are.
 part of audit_terms
 
+// Whether wiping the card loses nothing of the edit that's wanted, by the rules in NOTES.md.
 pub spec fn Listings.is_saved(self, file: File) -> Bool {
   opaque
   if @is_given_up(file) or @is_copied_in_place(file) { return true }
@@ -39,7 +40,7 @@ pub spec fn Listings.is_rejected_with_image(self, file: File) -> Bool {
   })
     and any image in @card {
       could_be_of(file, image, @card) and any home in @rejected() {
-        is_trace(home, image, @rejected()) and any_has_copy_beside(home, file, @rejects)
+        is_home_of(home, image, @rejected()) and any_has_copy_beside(home, file, @rejects)
       }
     }
 }
@@ -47,9 +48,10 @@ pub spec fn Listings.is_rejected_with_image(self, file: File) -> Bool {
 pub spec fn Listings.is_copied_in_place(self, file: File) -> Bool {
   opaque
   any subject in @card {
-    (could_be_of(file, subject, @card) or @is_heir(subject, file)) and any home in @backup {
-      is_trace(home, subject, @backup) and has_copy_in_place(home, file, subject, @backup)
-    }
+    (could_be_of(file, subject, @card) or @may_be_kept_with(file, subject))
+      and any home in @backup {
+        is_home_of(home, subject, @backup) and has_copy_in_place(home, file, subject, @backup)
+      }
   }
 }
 
@@ -70,7 +72,7 @@ pub spec fn Listings.is_stale_across_zones(self, file: File) -> Bool {
   })
     and not any image in @card {
       is_parted_by_zone(file, image) and any home in @backup {
-        is_trace(home, image, @backup) and has_copy_in_place(home, file, image, @backup)
+        is_home_of(home, image, @backup) and has_copy_in_place(home, file, image, @backup)
       }
     }
 }
@@ -83,8 +85,9 @@ pub spec fn Listings.has_version(self, file: File) -> Bool {
 pub spec fn Listings.is_version(self, version: File, file: File) -> Bool {
   opaque
   not @is_anothers(version, file) and any subject in @card {
-    (is_edit_of(file, subject, @card) or @is_heir(subject, file)) and any home in @backup {
-      is_trace(home, subject, @backup) and corresponds(version, home, file, subject, @backup)
+    (is_edit_of(file, subject, @card) or @may_be_kept_with(file, subject)) and any home in @backup {
+      is_home_of(home, subject, @backup)
+        and is_version_beside(version, home, file, subject, @backup)
     }
   }
 }
@@ -98,41 +101,49 @@ pub spec fn Listings.is_copied(self, file: File) -> Bool {
   opaque
   has_orphan_copy(file, @backup)
     or (any home in @backup {
-      @is_home(home, file) and has_copy_beside(home, file, @backup)
+      @is_home_for(home, file) and has_copy_beside(home, file, @backup)
     })
-    or (@is_copied_anywhere(file) and not any home in @backup { @is_home(home, file) })
+    or (@is_copied_anywhere(file) and not any home in @backup { @is_home_for(home, file) })
 }
 
-// Whether `home` is the backup of the edit's image or heir, or of an original of its exposure.
-pub spec fn Listings.is_home(self, home: File, file: File) -> Bool {
+// Whether it's the home of an image that the edit may be kept with, or of its exposure's original.
+pub spec fn Listings.is_home_for(self, home: File, file: File) -> Bool {
   opaque
   any image in @card {
-    (could_be_of(file, image, @card) or @is_heir(image, file) or @is_original_beside(image, file))
-      and is_trace(home, image, @backup)
+    (could_be_of(file, image, @card)
+        or @may_be_kept_with(file, image)
+        or @is_original_beside(image, file))
+      and is_home_of(home, image, @backup)
   }
 }
 
+// For an edit whose images have no home. If one may have, the copy has to lie beside that.
 pub spec fn Listings.is_copied_anywhere(self, file: File) -> Bool {
   opaque
-  if not any home in @backup { @may_be_home(home, file) } { return terms.has_match(file, @backup) }
+  if not any home in @backup { @may_be_home_for(home, file) } {
+    return terms.has_match(file, @backup)
+  }
+
   any home in @backup {
-    @may_be_home(home, file) and has_copy_beside(home, file, @backup)
+    @may_be_home_for(home, file) and has_copy_beside(home, file, @backup)
   }
 }
 
-pub spec fn Listings.may_be_home(self, home: File, file: File) -> Bool {
+pub spec fn Listings.may_be_home_for(self, home: File, file: File) -> Bool {
   opaque
   any image in @card {
-    (could_be_of(file, image, @card) or @is_heir(image, file))
+    (could_be_of(file, image, @card) or @may_be_kept_with(file, image))
       and is_void_preview(image, @card)
       and is_lookalike(home, image, @backup)
   }
 }
 
+// Whether a rejected exposure's edit would have a version that doesn't save it, if a lookalike is
+// its preview's home.
 pub spec fn Listings.may_have_version(self, file: File) -> Bool {
   opaque
   any image in @card {
-    @is_heir(image, file)
+    @may_be_kept_with(file, image)
       and is_void_preview(image, @card)
       and @differs_beside_lookalike(file, image)
   }
@@ -156,7 +167,7 @@ pub spec fn Listings.is_culled(self, file: File) -> Bool {
 }
 
 // Once its exposure is rejected, an edit may have been kept with any image that it's named after.
-pub spec fn Listings.is_heir(self, image: File, file: File) -> Bool {
+pub spec fn Listings.may_be_kept_with(self, file: File, image: File) -> Bool {
   @is_culled(file) and is_namesake(image, file, @card)
 }
 
@@ -180,6 +191,8 @@ pub spec fn Listings.is_unsaved(self, unsaved: UnsavedEdit) -> Bool {
     and @calls_for(unsaved.worry, unsaved.file)
 }
 
+// Whether that's the right worry about the edit, where none means that it's saved. Less is asked of
+// an edit beside an original at risk.
 pub spec fn Listings.calls_for(self, worry: Worry?, file: File) -> Bool {
   opaque
   if worry is none and not @could_be_saved(file) { return false }
@@ -257,7 +270,7 @@ pub spec fn Listings.would_restore_old_work(self, file: File) -> Bool {
   not terms.has_match(file, @rejected())
     and (any image in @card {
       (could_be_of(file, image, @card) or is_parted_by_zone(file, image)) and any home in @backup {
-        is_image(home) and is_trace(home, image, @backup) and any other in @backup {
+        is_image(home) and is_home_of(home, image, @backup) and any other in @backup {
           other.kind is :edit_file
             and may_be_named_after(other, home)
             and is_named_alike(other, home, file, image)

@@ -68,7 +68,7 @@ fn Evidence.worry_about_loose(self, file: File, card: CardIndex) -> Worry? {
 
   if @is_given_up(file, card) { return none }
   subjects = card.namesakes.subjects_of(file)
-  homes = @backup.traces_of(subjects)
+  homes = @backup.homes_of(subjects)
   void_previews = card.void_previews_among(subjects)
   proof loose_rightly(@with_card(card.listed), file, subjects, void_previews, homes)
   if @is_copied_in_place(file, subjects) { return none }
@@ -92,8 +92,8 @@ fn Evidence.is_copied_in_place(self, file: File, subjects: [File]) -> Bool {
   claim result == is_copied_in_place(file, subjects, @backup.listed)
 
   subjects.any(subject => {
-    homes = @backup.traces_of([subject])
-    prove every home: File { homes.has(home) == is_trace(home, subject, @backup.listed) }
+    homes = @backup.homes_of([subject])
+    prove every home: File { homes.has(home) == is_home_of(home, subject, @backup.listed) }
     homes.any(home => @backup_edits.has_copy_in_place(home, file, subject))
   })
 }
@@ -101,8 +101,8 @@ fn Evidence.is_copied_in_place(self, file: File, subjects: [File]) -> Bool {
 fn Evidence.has_earlier_version(self, file: File, subject: File) -> Bool {
   claim result == edit_terms.has_earlier_version(file, subject, @backup.listed)
 
-  homes = @backup.traces_of([subject])
-  prove are_traces(homes, [subject], @backup.listed)
+  homes = @backup.homes_of([subject])
+  prove are_homes_of(homes, [subject], @backup.listed)
   @versions_beside(homes, file, subject).any(version => edits.is_later(file, version))
 }
 
@@ -139,7 +139,7 @@ fn Evidence.worry_about(self, file: File, exposure: Exposure, card: CardIndex) -
 
   // A rejected exposure takes its edits with it, unless one has been backed up before.
   if versions.is_empty() {
-    homes = @homes_of(exposure.originals + images[..], exposure)
+    homes = @uploads_of(exposure.originals + images[..], exposure)
     void_previews = card.void_previews_among(images)
     proof copied_rightly(listings, file, exposure, images, void_previews, homes)
     if @is_stale_across_zones(file, card) { return :no_backup }
@@ -156,8 +156,8 @@ fn Evidence.worry_about(self, file: File, exposure: Exposure, card: CardIndex) -
 
 // Returns the files in the backup that these images were uploaded as, even if the upload went
 // wrong.
-fn Evidence.homes_of(self, images: [File], exposure: Exposure) -> List<File> {
-  claim if has_no_risk(exposure, @with_card([])) { are_traces(result, images, @backup.listed) }
+fn Evidence.uploads_of(self, images: [File], exposure: Exposure) -> List<File> {
+  claim if has_no_risk(exposure, @with_card([])) { are_homes_of(result, images, @backup.listed) }
   claim if images is [image] and has_bad_upload(self, image, exposure) {
     not result.is_empty() and every home in result {
       @backup.listed.has(home) and @uploads.pairs(home, image, exposure)
@@ -168,7 +168,7 @@ fn Evidence.homes_of(self, images: [File], exposure: Exposure) -> List<File> {
     if @fate_of(original, exposure) is :at_risk(trouble) { trouble.upload() } else { none }
   })
 
-  @backup.traces_of(images) + bad_uploads
+  @backup.homes_of(images) + bad_uploads
 }
 
 // An edit of the preview or the video says nothing about the work done on the raw file.
@@ -186,7 +186,7 @@ fn Evidence.versions_of(self, file: File, subjects: [File], exposure: Exposure) 
       and every version in result { terms.is_later(file, version) }
   }
 
-  subjects.flat_map(subject => @versions_beside(@homes_of([subject], exposure), file, subject))
+  subjects.flat_map(subject => @versions_beside(@uploads_of([subject], exposure), file, subject))
 }
 
 fn Evidence.versions_beside(self, homes: [File], file: File, subject: File) -> List<File> {
@@ -194,7 +194,7 @@ fn Evidence.versions_beside(self, homes: [File], file: File, subject: File) -> L
     @backup.listed.has(version) and version.extension == file.extension
   }
 
-  claim if are_traces(homes, [subject], @backup.listed) {
+  claim if are_homes_of(homes, [subject], @backup.listed) {
     every version: File {
       result.has(version) == is_version_on(subject, version, file, @backup.listed)
     }
@@ -210,20 +210,20 @@ fn Evidence.versions_beside(self, homes: [File], file: File, subject: File) -> L
   versions = homes.flat_map(home => @backup_edits.versions_of(file, subject, home))
   prove every version in versions {
     any home in homes {
-      edit_terms.corresponds(version, home, file, subject, @backup.listed)
+      edit_terms.is_version_beside(version, home, file, subject, @backup.listed)
     }
   }
 
   prove every home in homes {
     every version: File {
-      if edit_terms.corresponds(version, home, file, subject, @backup.listed) {
+      if edit_terms.is_version_beside(version, home, file, subject, @backup.listed) {
         versions.has(version)
       }
     }
   }
 
-  prove if are_traces(homes, [subject], @backup.listed) {
-    every home: File { homes.has(home) == is_trace(home, subject, @backup.listed) }
+  prove if are_homes_of(homes, [subject], @backup.listed) {
+    every home: File { homes.has(home) == is_home_of(home, subject, @backup.listed) }
   }
 
   versions
@@ -241,9 +241,9 @@ fn Evidence.has_copy_in_place(self, file: File, subjects: [File], exposure: Expo
   claim if every subject in subjects { is_behind(self, subject, file, exposure) } { not result }
 
   subjects.any(subject => {
-    homes = @homes_of([subject], exposure)
+    homes = @uploads_of([subject], exposure)
     prove if has_no_risk(exposure, @with_card([])) {
-      every home: File { homes.has(home) == is_trace(home, subject, @backup.listed) }
+      every home: File { homes.has(home) == is_home_of(home, subject, @backup.listed) }
     }
 
     homes.any(home => @backup_edits.has_copy_in_place(home, file, subject))
@@ -318,7 +318,7 @@ fn Evidence.is_rejected_with(self, subjects: [File], edit_file: File) -> Bool {
   claim result == is_rejected_with(subjects, edit_file, @with_card([]))
 
   subjects.all(subject => @is_rejected(subject))
-    and @rejects.traces_of(subjects).any(home => @rejected_edits.has_copy_beside(home, edit_file))
+    and @rejects.homes_of(subjects).any(home => @rejected_edits.has_copy_beside(home, edit_file))
 }
 
 fn Evidence.is_rejected(self, file: File) -> Bool { @rejects.has(file) and not @backup.has(file) }

@@ -3,7 +3,7 @@
 part audit_edit_terms
 
 import ./edit_terms {
-  any_has_copy_beside, corresponds, could_be_of, has_copy_beside, has_copy_in_place,
+  any_has_copy_beside, is_version_beside, could_be_of, has_copy_beside, has_copy_in_place,
   has_earlier_version, has_named_orphan_copy, has_only_earlier_versions, has_orphan_copy, has_twin,
   is_anothers, is_edit_of, is_loose, is_named_after, is_named_alike, is_namesake, is_parted_by_zone,
   is_unlike, lies_beside, may_be_named_after,
@@ -11,7 +11,7 @@ import ./edit_terms {
 import ./edits { UnsavedEdit, Worry }
 import ./files { File }
 import ./terms {
-  are_together, is_copy, is_image, is_later, is_lookalike, is_trace, is_void_preview,
+  are_together, is_copy, is_image, is_later, is_lookalike, is_home_of, is_void_preview,
 }
 import ./upload_terms { Pairing }
 
@@ -49,7 +49,7 @@ pub spec fn Listings.outlives_raws(self, image: File) -> Bool {
   }
 }
 
-// Whether it's a preview that was kept in place of its raw files, and whose upload went wrong.
+// A preview is stranded if it was kept in place of its raw files, and its upload went wrong.
 pub spec fn Listings.is_stranded(self, image: File) -> Bool {
   opaque
   @outlives_raws(image)
@@ -78,9 +78,9 @@ pub spec fn Listings.is_stranded_alone(self, image: File) -> Bool {
 pub spec fn Listings.is_upload_of(self, upload: File, image: File) -> Bool {
   opaque
   is_beside = any other in @card {
-    is_image(other)
-      and are_together(other, image)
-      and any home in @backup { is_trace(home, other, @backup) and home.base == upload.base }
+    is_image(other) and are_together(other, image) and any home in @backup {
+      is_home_of(home, other, @backup) and home.base == upload.base
+    }
   }
 
   pairing = Pairing { backup: @backup, card_files: @card_files }

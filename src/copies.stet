@@ -48,10 +48,11 @@ pub fn Copies.first_of_any_size(self, file: File) -> File? {
   @with_checksum_of(file).first_where(other => can_stand_in(other, file))
 }
 
-// Returns the copies that show where these files went. An empty file is a copy of every other.
-pub fn Copies.traces_of(self, members: [File]) -> List<File> {
+// Returns these files' homes, which are the copies that show where they went. An empty file is a
+// copy of every other, so it has none.
+pub fn Copies.homes_of(self, members: [File]) -> List<File> {
   claim every home: File {
-    result.has(home) == any file in members { terms.is_trace(home, file, @listed) }
+    result.has(home) == any file in members { terms.is_home_of(home, file, @listed) }
   }
 
   members.filter(file => file.size > 0).flat_map(file => {

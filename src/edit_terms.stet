@@ -1,8 +1,13 @@
 // The terms for claims about which image an edit belongs to, and about its copies and versions in a
 // listing. They share nothing with the code that's judged by them.
+//
+// The same parameters recur. `file` is an edit on a card, `subject` is an image on the card that
+// it may be an edit of, and `home` is that image's copy in the backup or the rejects. So if 1.CR3
+// was backed up as x.CR3, then 1.xmp has the subject 1.CR3, whose home is x.CR3, and x.xmp is "in
+// place" beside that home.
 import ./edits { Worry }
 import ./files { File }
-import ./terms { are_other_frames, are_together, is_copy, is_image, is_later, is_trace }
+import ./terms { are_other_frames, are_together, is_copy, is_image, is_later, is_home_of }
 
 // Whether the edit has the image's name, and no capture details that say it's of another frame.
 pub spec fn is_named_after(edit_file: File, image: File) -> Bool {
@@ -57,12 +62,14 @@ pub spec fn is_edit_of(edit_file: File, image: File, listed: [File]) -> Bool {
   lies_beside(edit_file, image, listed) and could_be_of(edit_file, image, listed)
 }
 
+// A loose edit is tied to no exposure, since it could be of none or of several.
 pub spec fn is_loose(edit_file: File, listed: [File]) -> Bool {
   listed.has(edit_file)
     and edit_file.kind is :edit_file
     and not any image in listed { lies_beside(edit_file, image, listed) }
 }
 
+// An edit's namesakes are the images that it's named after, even those that a raw file outranks.
 pub spec fn is_namesake(image: File, edit_file: File, listed: [File]) -> Bool {
   listed.has(image) and is_image(image) and is_named_after(edit_file, image)
 }
@@ -86,6 +93,7 @@ pub spec fn has_named_orphan_copy(file: File, listed: [File]) -> Bool {
   }
 }
 
+// A twin is another edit in the same listing that has the same bytes.
 pub spec fn has_twin(edit_file: File, listed: [File]) -> Bool {
   opaque
   any other in listed {
@@ -115,7 +123,7 @@ pub spec fn any_has_copy_beside(home: File, file: File, listings: [List<File>]) 
 // Whether `version` is to `home` what `file` is to `subject`. A shared edit may be another
 // photo's, so it can show that `file` is newer, but can't replace it. So may one whose name a raw
 // file shares.
-pub spec fn corresponds(
+pub spec fn is_version_beside(
   version: File,
   home: File,
   file: File,
@@ -129,6 +137,7 @@ pub spec fn corresponds(
     and is_named_alike(version, home, file, subject)
 }
 
+// Whether both edits leave out their image's extension or both keep it, and they're of one format.
 pub spec fn is_named_alike(other: File, home: File, file: File, subject: File) -> Bool {
   other.extension == file.extension and (other.base == home.base) == (file.base == subject.base)
 }
@@ -160,8 +169,8 @@ pub spec fn has_copy_in_place(home: File, file: File, subject: File, backup: [Fi
 pub spec fn has_earlier_version(file: File, subject: File, backup: [File]) -> Bool {
   opaque
   any home in backup {
-    is_trace(home, subject, backup) and any version in backup {
-      corresponds(version, home, file, subject, backup) and is_later(file, version)
+    is_home_of(home, subject, backup) and any version in backup {
+      is_version_beside(version, home, file, subject, backup) and is_later(file, version)
     }
   }
 }
@@ -173,9 +182,9 @@ pub spec fn has_only_earlier_versions(
   backup: [File],
 ) -> Bool {
   opaque
-  (any version in backup { corresponds(version, home, file, subject, backup) })
+  (any version in backup { is_version_beside(version, home, file, subject, backup) })
     and (every version in backup {
-      if corresponds(version, home, file, subject, backup) { is_later(file, version) }
+      if is_version_beside(version, home, file, subject, backup) { is_later(file, version) }
     })
     and not has_copy_in_place(home, file, subject, backup)
 }
@@ -190,7 +199,7 @@ pub spec fn is_unlike(
 ) -> Bool {
   opaque
   backup.has(version)
-    and corresponds(version, home, file, subject, backup)
+    and is_version_beside(version, home, file, subject, backup)
     and not is_copy(version, file)
     and not (is_later(version, file) and version.size >= file.size)
 }

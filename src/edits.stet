@@ -102,7 +102,7 @@ pub fn SavedEdits.has_copy_beside(self, home: File, file: File) -> Bool {
 // IMG_1.CR3.xmp, IMG_1.MOV.xmp and IMG_1.pp3, and none is a version of another.
 pub fn SavedEdits.versions_of(self, file: File, subject: File, home: File) -> List<File> {
   claim every version: File {
-    result.has(version) == edit_terms.corresponds(version, home, file, subject, @listed)
+    result.has(version) == edit_terms.is_version_beside(version, home, file, subject, @listed)
   }
 
   not_later = @loose.shared_by(home).filter(other => not is_later(other, file))

@@ -333,7 +333,7 @@ fn audits_of(
   // Wiping a card that's cleared loses no raw file, video or unknown format, in any folder.
   claim every index, checked in result {
     every file in cards[index] {
-      if checked.audit.verdict is :safe and terms.is_irreplaceable(file) {
+      if checked.audit.verdict is :safe and terms.is_original_by_name(file) {
         terms.has_match(file, old backup)
           or terms.has_match(file, rejects.flat_map(listed => listed))
       }

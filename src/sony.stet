@@ -14,7 +14,7 @@ pub fn without_housekeeping(card: [File]) -> List<File> {
 
   // No raw file, edit, video or unknown format is passed over, wherever it lies.
   claim every file in card {
-    if file.kind is :edit_file or terms.is_irreplaceable(file) { result.has(file) }
+    if file.kind is :edit_file or terms.is_original_by_name(file) { result.has(file) }
   }
 
   card.filter(file => not is_housekeeping(file))

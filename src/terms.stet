@@ -70,8 +70,9 @@ pub spec fn is_sony_log(file: File) -> Bool {
     and plain_path(file.path).starts_with("private/sony/")
 }
 
-// Whether it's a raw file, a video or an unknown format, and isn't one of Sony's indexes or logs.
-pub spec fn is_irreplaceable(file: File) -> Bool {
+// Whether its name alone makes it an original: it's a raw file, a video or an unknown format, and
+// isn't one of Sony's indexes or logs. A picture never is, since that depends on what's beside it.
+pub spec fn is_original_by_name(file: File) -> Bool {
   file.kind is :raw | :other
     and not (is_in_sony_folder(file) and is_index(file))
     and not is_sony_log(file)
@@ -149,6 +150,7 @@ pub spec fn are_one_exposure(a: File, b: File) -> Bool {
 
 pub spec fn are_together(a: File, b: File) -> Bool { a == b or are_one_exposure(a, b) }
 
+// Whether both have capture details, and those disagree.
 pub spec fn are_other_frames(one: File, other: File) -> Bool {
   (some(a), some(b)) = (one.capture, other.capture) else return false
   (a.camera, a.taken.second, a.taken.has_zone) != (b.camera, b.taken.second, b.taken.has_zone)
@@ -158,6 +160,7 @@ pub spec fn are_other_frames(one: File, other: File) -> Bool {
     or (a.shot is not none and b.shot is not none and a.shot != b.shot)
 }
 
+// An image is any original or preview, even a video or a voice memo.
 pub spec fn is_image(file: File) -> Bool { file.kind is not :edit_file | :housekeeping }
 
 pub spec fn is_original(file: File, listed: [File]) -> Bool {
@@ -194,14 +197,16 @@ pub spec fn is_later(one: File, other: File) -> Bool {
     and (a.second > b.second or (a.second == b.second and a.nanosecond > b.nanosecond))
 }
 
-// Whether `home` shows where the image went. Empty files are all alike, so they show nothing.
-pub spec fn is_trace(home: File, image: File, listed: [File]) -> Bool {
+// An image's home is a whole copy of it in the backup or the rejects, which shows where it went and
+// what it's called there. Empty files are all alike, so they have none.
+pub spec fn is_home_of(home: File, image: File, listed: [File]) -> Bool {
   listed.has(home)
     and image.size > 0
     and is_copy(home, image)
     and not (image.kind is :raw and home.kind is :picture)
 }
 
+// A void preview is one that was listed with the checksum of no bytes, so it has no known home.
 pub spec fn is_void_preview(file: File, listed: [File]) -> Bool {
   opaque
   listed.has(file)
@@ -210,6 +215,7 @@ pub spec fn is_void_preview(file: File, listed: [File]) -> Bool {
     and file.void_checksum is not none
 }
 
+// A lookalike has such an image's size, and the same checksum of no bytes. It may be its home.
 pub spec fn is_lookalike(other: File, image: File, listed: [File]) -> Bool {
   listed.has(other)
     and image.void_checksum is not none

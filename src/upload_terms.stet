@@ -26,7 +26,7 @@ pub spec fn has_checksum_of(upload: File, file: File) -> Bool {
     and not (file.kind is :raw and upload.kind is :picture)
 }
 
-// Whether it's in the backup, and is a good backup of nothing on any card.
+// A stray is a file in the backup that's a good backup of nothing on any card.
 pub spec fn Pairing.is_stray(self, upload: File) -> Bool {
   opaque
   @backup.has(upload) and not any file in @card_files { file.size > 0 and is_copy(upload, file) }

@@ -54,13 +54,14 @@ pub spec fn Uploads.pairing(self) -> Pairing {
 }
 
 pub spec fn Uploads.pairs(self, upload: File, file: File, exposure: Exposure) -> Bool {
-  @pairing().pairs(upload, file, is_landmark(upload.base, exposure, @backup))
+  @pairing().pairs(upload, file, is_home_name(upload.base, exposure, @backup))
 }
 
-pub spec fn is_landmark(base: Text, exposure: Exposure, backup: [File]) -> Bool {
+// Whether one of the exposure's images was backed up under this name.
+pub spec fn is_home_name(base: Text, exposure: Exposure, backup: [File]) -> Bool {
   opaque
   any image in exposure.previews + exposure.originals {
-    any home in backup { terms.is_trace(home, image, backup) and home.base == base }
+    any home in backup { terms.is_home_of(home, image, backup) and home.base == base }
   }
 }
 
@@ -138,9 +139,9 @@ pub fn Uploads.trouble_with(
   // Some services list the checksum that was announced, and the size that arrived.
   if backup.first_of_any_size(file) is some(upload) { return fault_of(upload, file) }
 
-  landmarks = landmarks_of(exposure, backup)
-  candidates = @candidates_for(file, landmarks)
-  if candidates.first_where(stray => @is_upload_of(stray, file, landmarks)) is some(upload) {
+  home_names = home_names_of(exposure, backup)
+  candidates = @candidates_for(file, home_names)
+  if candidates.first_where(stray => @is_upload_of(stray, file, home_names)) is some(upload) {
     return fault_of(upload, file)
   }
 
@@ -150,7 +151,7 @@ pub fn Uploads.trouble_with(
   }
 
   :missing(Hints {
-    preview: backup.traces_of(exposure.previews).first(),
+    preview: backup.homes_of(exposure.previews).first(),
     suspect: candidates.first_where(stray => stray.size < file.size),
   })
 }
@@ -165,10 +166,10 @@ pub fn Uploads.has_bad_upload(self, file: File, exposure: Exposure, backup: Copi
   }
 
   if backup.first_of_any_size(file) is not none { return true }
-  landmarks = landmarks_of(exposure, backup)
-  @candidates_for(file, landmarks).any(stray => {
+  home_names = home_names_of(exposure, backup)
+  @candidates_for(file, home_names).any(stray => {
     (file.checksum is not none or stray.size != file.size)
-      and (is_same_frame(stray, file) or @is_upload_of(stray, file, landmarks))
+      and (is_same_frame(stray, file) or @is_upload_of(stray, file, home_names))
   })
 }
 
@@ -181,15 +182,15 @@ fn is_same_frame(stray: File, file: File) -> Bool {
 }
 
 // Returns the names under which the exposure's files were backed up.
-fn landmarks_of(exposure: Exposure, backup: Copies) -> List<Text> {
+fn home_names_of(exposure: Exposure, backup: Copies) -> List<Text> {
   claim every base: Text {
-    result.has(base) == is_landmark(base, exposure, backup.listed)
+    result.has(base) == is_home_name(base, exposure, backup.listed)
   }
 
-  backup.traces_of(exposure.previews + exposure.originals).map(found => found.base)
+  backup.homes_of(exposure.previews + exposure.originals).map(found => found.base)
 }
 
-fn Uploads.candidates_for(self, file: File, landmarks: [Text]) -> List<File> {
+fn Uploads.candidates_for(self, file: File, home_names: [Text]) -> List<File> {
   claim every stray in result {
     @pairing().is_stray(stray) and upload_terms.has_format_of(stray, file)
   }
@@ -197,7 +198,7 @@ fn Uploads.candidates_for(self, file: File, landmarks: [Text]) -> List<File> {
   claim every stray: File {
     if @pairing().is_stray(stray)
         and upload_terms.has_format_of(stray, file)
-        and @pairing().is_frame(stray, file, landmarks.has(stray.base)) {
+        and @pairing().is_frame(stray, file, home_names.has(stray.base)) {
       result.has(stray)
     }
   }
@@ -206,7 +207,7 @@ fn Uploads.candidates_for(self, file: File, landmarks: [Text]) -> List<File> {
     if @pairing().fits(stray, file) { result.has(stray) }
   }
 
-  beside = landmarks.flat_map(base => @strays_by_base.get(base) else [])
+  beside = home_names.flat_map(base => @strays_by_base.get(base) else [])
   (beside + in_second_of(file, @strays_by_second)).filter(stray => {
     has_format_of(stray, file) and files.likeness(stray, file) != :different
   })
@@ -220,20 +221,20 @@ fn has_format_of(stray: File, file: File) -> Bool {
     or (stray.kind is :other and stray.stem().split('.').has(file.extension))
 }
 
-fn Uploads.is_upload_of(self, stray: File, file: File, landmarks: [Text]) -> Bool {
+fn Uploads.is_upload_of(self, stray: File, file: File, home_names: [Text]) -> Bool {
   // A name isn't enough to pair two files, and neither is a second.
   claim if result {
     stray.capture is some(a)
       and file.capture is some(b)
       and a.camera == b.camera
       and a.taken.second == b.taken.second
-      and (a.compare(b) is :same_frame or stray.stem() == file.stem() or landmarks.has(stray.base))
+      and (a.compare(b) is :same_frame or stray.stem() == file.stem() or home_names.has(stray.base))
   }
 
-  claim result == @pairing().is_frame(stray, file, landmarks.has(stray.base))
+  claim result == @pairing().is_frame(stray, file, home_names.has(stray.base))
 
   likeness = files.likeness(stray, file) else return false
-  is_named_alike = stray.stem() == file.stem() or landmarks.has(stray.base)
+  is_named_alike = stray.stem() == file.stem() or home_names.has(stray.base)
   match likeness {
     :different => false
     :same_second => is_named_alike

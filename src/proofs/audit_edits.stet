@@ -11,17 +11,18 @@ spec fn has_no_risk(exposure: Exposure, listings: Listings) -> Bool {
   }
 }
 
-spec fn are_traces(homes: [File], images: [File], listed: [File]) -> Bool {
+spec fn are_homes_of(homes: [File], images: [File], listed: [File]) -> Bool {
   opaque
   every home: File {
-    homes.has(home) == any image in images { is_trace(home, image, listed) }
+    homes.has(home) == any image in images { is_home_of(home, image, listed) }
   }
 }
 
 spec fn is_version_on(subject: File, version: File, file: File, backup: [File]) -> Bool {
   opaque
   any home in backup {
-    is_trace(home, subject, backup) and edit_terms.corresponds(version, home, file, subject, backup)
+    is_home_of(home, subject, backup)
+      and edit_terms.is_version_beside(version, home, file, subject, backup)
   }
 }
 
@@ -58,7 +59,8 @@ spec fn is_copied_in_place(file: File, subjects: [File], backup: [File]) -> Bool
   opaque
   any subject in subjects {
     any home in backup {
-      is_trace(home, subject, backup) and edit_terms.has_copy_in_place(home, file, subject, backup)
+      is_home_of(home, subject, backup)
+        and edit_terms.has_copy_in_place(home, file, subject, backup)
     }
   }
 }
@@ -71,7 +73,7 @@ spec fn is_stale(file: File, subjects: [File], backup: [File]) -> Bool {
 spec fn is_rejected_with(subjects: [File], file: File, listings: Listings) -> Bool {
   (every subject in subjects { listings.is_rejected(subject) }) and any subject in subjects {
     any home in listings.rejected() {
-      is_trace(home, subject, listings.rejected())
+      is_home_of(home, subject, listings.rejected())
         and edit_terms.any_has_copy_beside(home, file, listings.rejects)
     }
   }
@@ -115,14 +117,15 @@ spec fn is_view_of(listings: Listings, file: File, exposure: Exposure) -> Bool {
 // Whether these are the images beside whose backups the edit can have versions.
 spec fn are_images_of(listings: Listings, file: File, images: [File]) -> Bool {
   every image: File {
-    images.has(image) == (could_be_of(file, image, listings.card) or listings.is_heir(image, file))
+    images.has(image)
+      == (could_be_of(file, image, listings.card) or listings.may_be_kept_with(file, image))
   }
 }
 
 spec fn are_void_previews_of(listings: Listings, file: File, previews: [File]) -> Bool {
   every image: File {
     previews.has(image)
-      == ((could_be_of(file, image, listings.card) or listings.is_heir(image, file))
+      == ((could_be_of(file, image, listings.card) or listings.may_be_kept_with(file, image))
         and terms.is_void_preview(image, listings.card))
   }
 }
@@ -233,7 +236,7 @@ proof fn copied_rightly(
 ) {
   require is_view_of(listings, file, exposure), are_images_of(listings, file, images)
   require listings.is_beside_risk(file)
-    or are_traces(homes, exposure.originals + images, listings.backup)
+    or are_homes_of(homes, exposure.originals + images, listings.backup)
   require are_void_previews_of(listings, file, previews)
   require not listings.is_given_up(file)
   require listings.is_beside_risk(file)
@@ -253,9 +256,12 @@ proof fn copied_rightly(
   sees_lookalikes(listings, file, previews)
   prove if listings.is_culled(file) { is_let_go != listings.may_have_version(file) }
   if not listings.is_beside_risk(file) {
-    prove every home in homes { listings.backup.has(home) and listings.is_home(home, file) }
+    prove every home in homes {
+      listings.backup.has(home) and listings.is_home_for(home, file)
+    }
+
     prove every home in listings.backup {
-      if listings.is_home(home, file) { homes.has(home) }
+      if listings.is_home_for(home, file) { homes.has(home) }
     }
 
     prove is_copied(file, previews, homes, listings) == listings.is_copied(file)
@@ -308,7 +314,7 @@ proof fn loose_rightly(
   previews: [File],
   homes: [File],
 ) {
-  require edit_terms.is_loose(file, listings.card), are_traces(homes, subjects, listings.backup)
+  require edit_terms.is_loose(file, listings.card), are_homes_of(homes, subjects, listings.backup)
   require every image: File {
     subjects.has(image) == could_be_of(file, image, listings.card)
   }
@@ -329,9 +335,12 @@ proof fn loose_rightly(
   prove is_copied_in_place(file, subjects, listings.backup) == listings.is_copied_in_place(file)
   prove is_stale(file, subjects, listings.backup)
     == (listings.is_loose_and_later(file) and not listings.is_copied_in_place(file))
-  prove every home in homes { listings.backup.has(home) and listings.is_home(home, file) }
+  prove every home in homes {
+    listings.backup.has(home) and listings.is_home_for(home, file)
+  }
+
   prove every home in listings.backup {
-    if listings.is_home(home, file) { homes.has(home) }
+    if listings.is_home_for(home, file) { homes.has(home) }
   }
 
   prove homes.is_empty() or homes.has(homes[0])
