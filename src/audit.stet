@@ -243,30 +243,31 @@ fn Evidence.originals_of(self, exposure: Exposure, card: ProofOnly<List<File>>) 
   }
 
   proof sees_uploads(self, exposure, card)
-  stranded = exposure.previews.filter(preview => @is_stranded(preview, exposure))
   proof sees_stranded(self, exposure, card)
-  prove every file: File {
-    stranded.has(file) == (exposure.previews.has(file) and @with_card(card).is_stranded(file))
-  }
+  originals = exposure.originals.map(file => Original { file, fate: @fate_of(file, exposure) })
+  stranded = exposure.previews.filter_map(file => Original {
+    file,
+    fate: :at_risk(try @trouble_if_stranded(file, exposure)),
+  })
 
-  (exposure.originals + stranded).map(file => Original { file, fate: @fate_of(file, exposure) })
+  originals + stranded
 }
 
 // Once the raw files are rejected, nothing can make another preview if its upload went wrong.
-fn Evidence.is_stranded(self, preview: File, exposure: Exposure) -> Bool {
-  claim result == is_stranded(self, preview, exposure)
+fn Evidence.trouble_if_stranded(self, preview: File, exposure: Exposure) -> Trouble? {
+  claim (result is not none) == is_stranded(self, preview, exposure)
 
-  @outlives_raws(preview, exposure)
-    and not @backup.has(preview)
-    and not @rejects.has(preview)
-    and @uploads.has_bad_upload(preview, exposure, @backup)
+  if not @has_only_rejected_raws(exposure) or @backup.has(preview) or @rejects.has(preview) {
+    return none
+  }
+
+  @uploads.trouble_with_kept(preview, exposure, @backup)
 }
 
-fn Evidence.outlives_raws(self, file: File, exposure: Exposure) -> Bool {
-  claim result == outlives_raws(self, file, exposure)
+fn Evidence.has_only_rejected_raws(self, exposure: Exposure) -> Bool {
+  claim result == has_only_rejected_raws(self, exposure)
 
-  exposure.previews.has(file)
-    and exposure.originals.all(original => original.kind is not :raw or @is_rejected(original))
+  exposure.originals.all(original => original.kind is not :raw or @is_rejected(original))
 }
 
 fn Evidence.fate_of(self, file: File, exposure: Exposure) -> Fate {
@@ -278,13 +279,14 @@ fn Evidence.fate_of(self, file: File, exposure: Exposure) -> Fate {
 
   if @backup.first_of(file) is some(found) { return :backed_up(found) }
   if @rejects.has(file) { return :rejected }
-  :at_risk(@uploads.trouble_with(file, exposure, @backup, @outlives_raws(file, exposure)))
+  :at_risk(@uploads.trouble_with(file, exposure, @backup))
 }
 
 fn Evidence.truncated_previews_of(self, exposure: Exposure) -> List<TruncatedPreview> {
+  // With no raw file left, a truncated preview is among the originals at risk.
+  if @has_only_rejected_raws(exposure) { return [] }
   exposure.previews.filter_map(file => {
     :at_risk(:truncated(upload)) = @fate_of(file, exposure) else return none
-    if @is_stranded(file, exposure) { return none }
     TruncatedPreview { file, upload }
   })
 }

@@ -160,7 +160,7 @@ fn Evidence.uploads_of(self, images: [File], exposure: Exposure) -> List<File> {
   claim if has_no_risk(exposure, @with_card([])) { are_homes_of(result, images, @backup.listed) }
   claim if images is [image] and has_bad_upload(self, image, exposure) {
     not result.is_empty() and every home in result {
-      @backup.listed.has(home) and @uploads.pairs(home, image, exposure)
+      @backup.listed.has(home) and @uploads.is_surely_upload(home, image, exposure)
     }
   }
 

@@ -68,7 +68,7 @@ pub spec fn Listings.is_stranded_alone(self, image: File) -> Bool {
     and not terms.has_match(image, @backup)
     and not terms.has_match(image, @rejected())
     and any upload in @backup {
-      Pairing { backup: @backup, card_files: [] }.pairs(upload, image, false)
+      Pairing { backup: @backup, card_files: [] }.is_surely_upload(upload, image, false)
         and (image.checksum is not none or upload.size != image.size)
         and not any other in @card_files { other.size > 0 and is_copy(upload, other) }
     }
@@ -84,5 +84,9 @@ pub spec fn Listings.is_upload_of(self, upload: File, image: File) -> Bool {
   }
 
   pairing = Pairing { backup: @backup, card_files: @card_files }
-  pairing.pairs(upload, image, is_beside) or (@outlives_raws(image) and pairing.fits(upload, image))
+  if @outlives_raws(image) {
+    pairing.may_be_upload(upload, image, is_beside)
+  } else {
+    pairing.is_surely_upload(upload, image, is_beside)
+  }
 }

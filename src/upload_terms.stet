@@ -5,19 +5,22 @@ import ./terms { are_other_frames, is_copy }
 // `card_files` are those of every card in the run.
 pub spec data Pairing { backup: List<File>, card_files: List<File> }
 
-// Whether `upload` is what became of `file`, which has no backup. `is_beside` says whether it has
-// the name under which another file of the same exposure was backed up.
-pub spec fn Pairing.pairs(self, upload: File, file: File, is_beside: Bool) -> Bool {
+// The strict rule for whether `upload` is what became of `file`, which has no backup. `is_beside`
+// says whether it has the name under which another file of the same exposure was backed up.
+pub spec fn Pairing.is_surely_upload(self, upload: File, file: File, is_beside: Bool) -> Bool {
   opaque
   (@backup.has(upload) and has_checksum_of(upload, file))
-    or (@is_stray(upload) and has_format_of(upload, file) and @is_frame(upload, file, is_beside))
+    or (@is_stray(upload)
+      and has_format_of(upload, file)
+      and @is_surely_same_frame(upload, file, is_beside))
 }
 
-// Whether a fraction of a second or a shot number pairs the two, whatever else the upload fits.
-// That's enough for a picture whose raw files are all rejected.
-pub spec fn Pairing.fits(self, upload: File, file: File) -> Bool {
+// The looser rule, for a picture whose raw files are all rejected. A fraction of a second or a shot
+// number is then enough, whatever else the upload fits.
+pub spec fn Pairing.may_be_upload(self, upload: File, file: File, is_beside: Bool) -> Bool {
   opaque
-  @is_stray(upload) and has_format_of(upload, file) and is_same_frame(upload, file)
+  @is_surely_upload(upload, file, is_beside)
+    or (@is_stray(upload) and has_format_of(upload, file) and shares_fraction_or_shot(upload, file))
 }
 
 pub spec fn has_checksum_of(upload: File, file: File) -> Bool {
@@ -38,17 +41,19 @@ pub spec fn has_format_of(upload: File, file: File) -> Bool {
     or (upload.kind is :other and stem_of(upload).bytes.parts('.').has(file.extension.bytes))
 }
 
-pub spec fn Pairing.is_frame(self, upload: File, file: File, is_beside: Bool) -> Bool {
+// The capture details have to agree, and either a name or their fitting nothing else confirms them.
+pub spec fn Pairing.is_surely_same_frame(self, upload: File, file: File, is_beside: Bool) -> Bool {
   opaque
   upload.capture is not none
     and file.capture is not none
     and not are_other_frames(upload, file)
     and (is_beside
       or stem_of(upload) == stem_of(file)
-      or (is_same_frame(upload, file) and not @fits_another(upload, file)))
+      or (shares_fraction_or_shot(upload, file) and not @fits_another(upload, file)))
 }
 
-pub spec fn is_same_frame(upload: File, file: File) -> Bool {
+// This isn't enough to be sure, since a burst or a second card can have another such file.
+pub spec fn shares_fraction_or_shot(upload: File, file: File) -> Bool {
   (some(a), some(b)) = (upload.capture, file.capture) else return false
   is_exact = (a.taken.nanosecond != 0 and b.taken.nanosecond != 0)
     or (a.shot is not none and b.shot is not none)

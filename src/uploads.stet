@@ -53,8 +53,12 @@ pub spec fn Uploads.pairing(self) -> Pairing {
   Pairing { backup: @backup, card_files: @card_files }
 }
 
-pub spec fn Uploads.pairs(self, upload: File, file: File, exposure: Exposure) -> Bool {
-  @pairing().pairs(upload, file, is_home_name(upload.base, exposure, @backup))
+pub spec fn Uploads.is_surely_upload(self, upload: File, file: File, exposure: Exposure) -> Bool {
+  @pairing().is_surely_upload(upload, file, is_home_name(upload.base, exposure, @backup))
+}
+
+pub spec fn Uploads.may_be_upload(self, upload: File, file: File, exposure: Exposure) -> Bool {
+  @pairing().may_be_upload(upload, file, is_home_name(upload.base, exposure, @backup))
 }
 
 // Whether one of the exposure's images was backed up under this name.
@@ -98,85 +102,97 @@ fn in_second_of(file: File, index: Map<Second?, List<File>>) -> [File] {
   if index.get(second) is some(found) { found } else { [] }
 }
 
-// `file` belongs to the exposure, and has no copy in the backup. `outlives_raws` says whether it's
-// a preview whose raw files are all rejected.
-pub fn Uploads.trouble_with(
-  self,
-  file: File,
-  exposure: Exposure,
-  backup: Copies,
-  outlives_raws: Bool,
-) -> Trouble {
+// `file` belongs to the exposure, and has no copy in the backup.
+pub fn Uploads.trouble_with(self, file: File, exposure: Exposure, backup: Copies) -> Trouble {
   proved require backup.listed == @backup
 
-  // An upload is named only if the rules pair it with the file, and is found whenever they do.
+  // An upload is named only if the strict rule pairs it with the file, and is found whenever it
+  // does.
   claim if result.upload() is some(upload) {
-    @backup.has(upload)
-      and (@pairs(upload, file, exposure) or (outlives_raws and @pairing().fits(upload, file)))
+    @backup.has(upload) and @is_surely_upload(upload, file, exposure)
   }
 
   claim if result.upload() is none and file.checksum is not none {
-    every upload: File {
-      not @pairs(upload, file, exposure) and not (outlives_raws and @pairing().fits(upload, file))
-    }
+    every upload: File { not @is_surely_upload(upload, file, exposure) }
   }
 
-  // A bad upload has the original's checksum, or capture details that agree with the original's.
-  claim if result.upload() is some(upload) {
-    (file.checksum is not none and upload.checksum == file.checksum)
-      or (upload.capture is not none
-        and file.capture is not none
-        and not terms.are_other_frames(upload, file))
-  }
-
-  // It's called truncated exactly when it's smaller.
-  claim if result.upload() is some(upload) {
-    (result is :truncated(_)) == (upload.size < file.size)
-  }
+  claim result.is_fair_to(file)
 
   if file.checksum is none { return :unverified(none) }
-
-  // Some services list the checksum that was announced, and the size that arrived.
-  if backup.first_of_any_size(file) is some(upload) { return fault_of(upload, file) }
-
-  home_names = home_names_of(exposure, backup)
-  candidates = @candidates_for(file, home_names)
-  if candidates.first_where(stray => @is_upload_of(stray, file, home_names)) is some(upload) {
-    return fault_of(upload, file)
-  }
-
-  // This comes second, so that an upload which is known to be the picture's own is the one named.
-  if outlives_raws and candidates.first_where(stray => is_same_frame(stray, file)) is some(upload) {
-    return fault_of(upload, file)
-  }
-
+  leads = @leads_for(file, exposure, backup)
+  if @sure_upload(leads, file) is some(upload) { return fault_of(upload, file) }
   :missing(Hints {
     preview: backup.homes_of(exposure.previews).first(),
-    suspect: candidates.first_where(stray => stray.size < file.size),
+    suspect: leads.strays.first_where(stray => stray.size < file.size),
   })
 }
 
-// `file` is a preview that outlives its raw files, and has no copy in the backup. If it has no
-// checksum, only another size shows that its upload is bad.
-pub fn Uploads.has_bad_upload(self, file: File, exposure: Exposure, backup: Copies) -> Bool {
+// The same for a preview whose raw files are all rejected, but returns none if it has no bad
+// upload. Listings can't always say whose upload it is, and a doubt mustn't cost a frame its only
+// picture. So a fraction of a second or a shot number is enough here, whatever else the upload
+// fits.
+pub fn Uploads.trouble_with_kept(
+  self,
+  picture: File,
+  exposure: Exposure,
+  backup: Copies,
+) -> Trouble? {
   proved require backup.listed == @backup
-  claim result == any upload in @backup {
-    (@pairs(upload, file, exposure) or @pairing().fits(upload, file))
-      and (file.checksum is not none or upload.size != file.size)
+  claim (result is not none) == any upload in @backup {
+    @may_be_upload(upload, picture, exposure)
+      and (picture.checksum is not none or upload.size != picture.size)
   }
 
-  if backup.first_of_any_size(file) is not none { return true }
-  home_names = home_names_of(exposure, backup)
-  @candidates_for(file, home_names).any(stray => {
-    (file.checksum is not none or stray.size != file.size)
-      and (is_same_frame(stray, file) or @is_upload_of(stray, file, home_names))
-  })
+  claim if result is some(trouble) {
+    trouble.is_fair_to(picture)
+      and if trouble.upload() is some(upload) {
+        @backup.has(upload) and @may_be_upload(upload, picture, exposure)
+      } else {
+        picture.checksum is none
+      }
+  }
+
+  leads = @leads_for(picture, exposure, backup)
+  possible = leads.strays.first_where(stray => shares_fraction_or_shot(stray, picture))
+  if picture.checksum is none {
+    has_upload = possible is not none or @sure_upload(leads, picture) is not none
+    return if has_upload { :unverified(none) } else { none }
+  }
+
+  // An upload that's known to be the picture's own is the one named.
+  fault_of(try (@sure_upload(leads, picture) else possible), picture)
 }
 
-// Listings can't always say whose upload it is, and a doubt mustn't cost a frame its only picture.
-// So for a preview that outlives its raw files, this is enough, whatever else the stray fits.
-fn is_same_frame(stray: File, file: File) -> Bool {
-  claim result == upload_terms.is_same_frame(stray, file)
+// A bad upload has the file's checksum, or capture details that agree with the file's. It's called
+// truncated exactly when it's smaller.
+pub spec fn Trouble.is_fair_to(self, file: File) -> Bool {
+  upload = @upload() else return true
+  has_checksum = file.checksum is not none and upload.checksum == file.checksum
+  has_details = upload.capture is not none
+    and file.capture is not none
+    and not terms.are_other_frames(upload, file)
+  (has_checksum or has_details) and (self is :truncated(_)) == (upload.size < file.size)
+}
+
+// What the backup has that could be a file's bad upload. A file with its checksum settles that, so
+// the strays are only looked for if there's none.
+data Leads { same_checksum: File? = none, strays: List<File> = [], home_names: List<Text> = [] }
+
+fn Uploads.leads_for(self, file: File, exposure: Exposure, backup: Copies) -> Leads {
+  // Some services list the checksum that was announced, and the size that arrived.
+  same_checksum = backup.first_of_any_size(file)
+  if same_checksum is not none { return Leads { same_checksum } }
+  home_names = home_names_of(exposure, backup)
+  Leads { strays: @strays_like(file, home_names), home_names }
+}
+
+fn Uploads.sure_upload(self, leads: Leads, file: File) -> File? {
+  leads.same_checksum
+    else leads.strays.first_where(stray => @is_surely_same_frame(stray, file, leads.home_names))
+}
+
+fn shares_fraction_or_shot(stray: File, file: File) -> Bool {
+  claim result == upload_terms.shares_fraction_or_shot(stray, file)
 
   files.likeness(stray, file) == :same_frame
 }
@@ -190,27 +206,35 @@ fn home_names_of(exposure: Exposure, backup: Copies) -> List<Text> {
   backup.homes_of(exposure.previews + exposure.originals).map(found => found.base)
 }
 
-fn Uploads.candidates_for(self, file: File, home_names: [Text]) -> List<File> {
+// Returns the strays of the file's format that have its second or one of these names, unless their
+// capture details are another frame's.
+fn Uploads.strays_like(self, file: File, home_names: [Text]) -> List<File> {
   claim every stray in result {
-    @pairing().is_stray(stray) and upload_terms.has_format_of(stray, file)
+    @pairing().is_stray(stray)
+      and upload_terms.has_format_of(stray, file)
+      and (file.checksum is not none or stray.size != file.size)
   }
 
   claim every stray: File {
     if @pairing().is_stray(stray)
         and upload_terms.has_format_of(stray, file)
-        and @pairing().is_frame(stray, file, home_names.has(stray.base)) {
+        and (file.checksum is not none or stray.size != file.size)
+        and (@pairing().is_surely_same_frame(stray, file, home_names.has(stray.base))
+          or upload_terms.shares_fraction_or_shot(stray, file)) {
       result.has(stray)
     }
   }
 
-  claim every stray: File {
-    if @pairing().fits(stray, file) { result.has(stray) }
-  }
-
   beside = home_names.flat_map(base => @strays_by_base.get(base) else [])
-  (beside + in_second_of(file, @strays_by_second)).filter(stray => {
-    has_format_of(stray, file) and files.likeness(stray, file) != :different
-  })
+  beside.filter(stray => is_like(stray, file))
+    + in_second_of(file, @strays_by_second).filter(stray => is_like(stray, file))
+}
+
+// If the file has no checksum, only another size shows that its upload is bad.
+fn is_like(stray: File, file: File) -> Bool {
+  (file.checksum is not none or stray.size != file.size)
+    and has_format_of(stray, file)
+    and files.likeness(stray, file) != :different
 }
 
 // An unfinished upload may still have a name such as IMG_1.CR3.partial.
@@ -221,7 +245,7 @@ fn has_format_of(stray: File, file: File) -> Bool {
     or (stray.kind is :other and stray.stem().split('.').has(file.extension))
 }
 
-fn Uploads.is_upload_of(self, stray: File, file: File, home_names: [Text]) -> Bool {
+fn Uploads.is_surely_same_frame(self, stray: File, file: File, home_names: [Text]) -> Bool {
   // A name isn't enough to pair two files, and neither is a second.
   claim if result {
     stray.capture is some(a)
@@ -231,7 +255,7 @@ fn Uploads.is_upload_of(self, stray: File, file: File, home_names: [Text]) -> Bo
       and (a.compare(b) is :same_frame or stray.stem() == file.stem() or home_names.has(stray.base))
   }
 
-  claim result == @pairing().is_frame(stray, file, home_names.has(stray.base))
+  claim result == @pairing().is_surely_same_frame(stray, file, home_names.has(stray.base))
 
   likeness = files.likeness(stray, file) else return false
   is_named_alike = stray.stem() == file.stem() or home_names.has(stray.base)

@@ -6,7 +6,7 @@ fn trouble(card_rows: [Str], backup_rows: [Str]) -> Text {
   backup = listed(backup_rows)
   exposure = exposures.group(card).exposures[0]
   uploads = Uploads.new(backup, card)
-  match uploads.trouble_with(card[0], exposure, Copies.new(backup), outlives_raws: false) {
+  match uploads.trouble_with(card[0], exposure, Copies.new(backup)) {
     :missing(hints) => "missing {hints.preview?.path else "-"} {hints.suspect?.path else "-"}"
     :truncated(upload) => "truncated {upload.path}"
     :differs(upload) => "differs {upload.path}"

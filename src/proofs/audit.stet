@@ -5,25 +5,29 @@ spec fn names(originals: [Original], file: File) -> Bool {
   any original in originals { original.file == file }
 }
 
-spec fn outlives_raws(evidence: Evidence, file: File, exposure: Exposure) -> Bool {
-  exposure.previews.has(file) and every raw in exposure.originals {
-    raw.kind is not :raw or evidence.with_card([]).is_rejected(raw)
+spec fn has_only_rejected_raws(evidence: Evidence, exposure: Exposure) -> Bool {
+  every raw in exposure.originals {
+    raw.kind is not :raw
+      or (terms.has_match(raw, evidence.rejects.listed)
+        and not terms.has_match(raw, evidence.backup.listed))
   }
 }
 
 spec fn is_upload_of(evidence: Evidence, upload: File, image: File, exposure: Exposure) -> Bool {
-  evidence.uploads.pairs(upload, image, exposure)
-    or (outlives_raws(evidence, image, exposure) and evidence.uploads.pairing().fits(upload, image))
+  if exposure.previews.has(image) and has_only_rejected_raws(evidence, exposure) {
+    evidence.uploads.may_be_upload(upload, image, exposure)
+  } else {
+    evidence.uploads.is_surely_upload(upload, image, exposure)
+  }
 }
 
 spec fn is_stranded(evidence: Evidence, preview: File, exposure: Exposure) -> Bool {
   opaque
-  listings = evidence.with_card([])
-  outlives_raws(evidence, preview, exposure)
-    and not terms.has_match(preview, listings.backup)
-    and not terms.has_match(preview, listings.rejected())
-    and any upload in listings.backup {
-      is_upload_of(evidence, upload, preview, exposure)
+  has_only_rejected_raws(evidence, exposure)
+    and not terms.has_match(preview, evidence.backup.listed)
+    and not terms.has_match(preview, evidence.rejects.listed)
+    and any upload in evidence.backup.listed {
+      evidence.uploads.may_be_upload(upload, preview, exposure)
         and (preview.checksum is not none or upload.size != preview.size)
     }
 }
@@ -59,7 +63,7 @@ proof fn sees_rejected_raws(evidence: Evidence, exposure: Exposure, card: [File]
   }
 
   claim every preview in exposure.previews {
-    outlives_raws(evidence, preview, exposure) == evidence.with_card(card).outlives_raws(preview)
+    has_only_rejected_raws(evidence, exposure) == evidence.with_card(card).outlives_raws(preview)
   } by {
     sees_raw_files(exposure, preview, card)
   }

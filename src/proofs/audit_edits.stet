@@ -83,7 +83,7 @@ spec fn is_rejected_with(subjects: [File], file: File, listings: Listings) -> Bo
 spec fn is_behind(evidence: Evidence, subject: File, file: File, exposure: Exposure) -> Bool {
   opaque
   has_bad_upload(evidence, subject, exposure) and every upload in evidence.backup.listed {
-    if evidence.uploads.pairs(upload, subject, exposure) {
+    if evidence.uploads.is_surely_upload(upload, subject, exposure) {
       edit_terms.has_only_earlier_versions(upload, file, subject, evidence.backup.listed)
     }
   }
@@ -96,7 +96,9 @@ spec fn has_bad_upload(evidence: Evidence, image: File, exposure: Exposure) -> B
     and image.checksum is not none
     and not terms.has_match(image, evidence.backup.listed)
     and not terms.has_match(image, evidence.rejects.listed)
-    and any upload in evidence.backup.listed { evidence.uploads.pairs(upload, image, exposure) }
+    and any upload in evidence.backup.listed {
+      evidence.uploads.is_surely_upload(upload, image, exposure)
+    }
 }
 
 spec fn is_tied(file: File, card: [File]) -> Bool {
@@ -170,7 +172,8 @@ proof fn sees_bad_uploads(
     prove every subject in images { exposure.originals.has(subject) }
     prove every subject in images {
       every upload: File {
-        evidence.uploads.pairs(upload, subject, exposure) == listings.is_upload_of(upload, subject)
+        evidence.uploads.is_surely_upload(upload, subject, exposure)
+          == listings.is_upload_of(upload, subject)
       }
     }
   }
