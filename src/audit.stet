@@ -5,7 +5,8 @@ import ./audit_terms { Listings }
 import ./card_edits { CardEdits }
 import ./copies { Copies }
 import ./edit_terms { could_be_of, is_edit_of, lies_beside }
-import ./edits { RejectedEdits, SavedEdits, UnsavedEdit, Worry }
+import ./edit_versions { UnsavedEdit, Worry }
+import ./edits { RejectedEdits, SavedEdits }
 import ./exposures { Exposure, Grouping, Namesakes }
 import ./files { File }
 import ./lookalikes { Lookalikes }

@@ -103,7 +103,7 @@ fn Evidence.has_earlier_version(self, file: File, subject: File) -> Bool {
 
   homes = @backup.homes_of([subject])
   prove are_homes_of(homes, [subject], @backup.listed)
-  @versions_beside(homes, file, subject).any(version => edits.is_later(file, version))
+  @versions_beside(homes, file, subject).any(version => files.is_later(file, version))
 }
 
 fn Evidence.unsaved_edits_of(self, exposure: Exposure, card: CardIndex) -> List<UnsavedEdit> {
@@ -149,7 +149,7 @@ fn Evidence.worry_about(self, file: File, exposure: Exposure, card: CardIndex) -
   }
 
   // Many edits have the same bytes, so a copy anywhere else can't outweigh the photo's own version.
-  worry = edits.worry_about(file, versions)
+  worry = edit_versions.compare(file, versions)
   proof compared_rightly(listings, file, versions, worry)
   worry
 }

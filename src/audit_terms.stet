@@ -8,7 +8,7 @@ import ./edit_terms {
   is_anothers, is_edit_of, is_loose, is_named_after, is_named_alike, is_namesake, is_parted_by_zone,
   is_unlike, lies_beside, may_be_named_after,
 }
-import ./edits { UnsavedEdit, Worry }
+import ./edit_versions { UnsavedEdit, Worry }
 import ./files { File }
 import ./terms {
   are_together, is_copy, is_image, is_later, is_lookalike, is_home_of, is_void_preview,

@@ -1,7 +1,6 @@
 // Knows which images the edits on all of the cards are of. File numbers repeat, so one photo's edit
 // can overwrite another's in the backup, and only its bytes give it away.
 import ./edit_terms { is_edit_of }
-import ./edits
 import ./exposures { Namesakes }
 import ./files { File }
 import ./terms
@@ -62,7 +61,7 @@ pub fn CardEdits.is_anothers(self, later: File, file: File, namesakes: Namesakes
   proved require namesakes.has_edit(file)
   claim result == edit_terms.is_anothers(later, file, namesakes.listed, @cards)
 
-  if not edits.is_later(later, file) or edits.is_copy(later, file) { return false }
+  if not files.is_later(later, file) or files.is_copy(later, file) { return false }
   found = @by_checksum.get(later.checksum) else return false
   own = CardEdit { file, images: namesakes.images_of(file) }
   prove every other in found {
@@ -84,7 +83,7 @@ pub fn CardEdits.is_anothers(self, later: File, file: File, namesakes: Namesakes
 fn CardEdit.shares_an_image_with(self, other: CardEdit) -> Bool {
   claim result == @has_image_of(other)
 
-  @images.any(image => image.size > 0 and other.images.any(twin => edits.is_copy(twin, image)))
+  @images.any(image => image.size > 0 and other.images.any(twin => files.is_copy(twin, image)))
 }
 
 spec fn CardEdit.has_image_of(self, other: CardEdit) -> Bool {

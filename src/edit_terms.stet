@@ -5,7 +5,7 @@
 // it may be an edit of, and `home` is that image's copy in the backup or the rejects. So if 1.CR3
 // was backed up as x.CR3, then 1.xmp has the subject 1.CR3, whose home is x.CR3, and x.xmp is "in
 // place" beside that home.
-import ./edits { Worry }
+import ./edit_versions { Worry }
 import ./files { File }
 import ./terms { are_other_frames, are_together, is_copy, is_image, is_later, is_home_of }
 

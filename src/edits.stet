@@ -1,18 +1,10 @@
 // Finds the editing files whose work would be lost with the card.
 import ./edit_terms { lies_beside }
+import ./edit_versions { replaces }
 import ./exposures { Exposure, Namesakes }
-import ./files { File }
+import ./files { File, is_copy, is_later }
 import ./loose_edits { LooseEdits }
 import ./terms
-
-// All but the first hold the backup's latest version of the edit.
-pub type Worry =
-  | no_backup
-  | newer(File)
-  | maybe_truncated(File)
-  | unordered(File)  // The two differ, and their times don't say which came first.
-
-pub data UnsavedEdit { file: File, worry: Worry }
 
 // The editing files of the backup, or of the rejects. Two photos can have editing files with the
 // same bytes, so they're looked up by the image that they lie beside.
@@ -239,35 +231,4 @@ pub fn RejectedEdits.has_copy_beside(self, home: File, file: File) -> Bool {
   claim result == edit_terms.any_has_copy_beside(home, file, @listings)
 
   @by_listing.any(saved => saved.has_copy_beside(home, file))
-}
-
-pub fn is_copy(other: File, file: File) -> Bool {
-  file.checksum is not none and other.checksum == file.checksum and other.size == file.size
-}
-
-pub fn worry_about(file: File, versions: [File]) -> Worry? {
-  // An edit that's later than all of its versions is never let go.
-  claim if every version in versions { is_later(file, version) } {
-    result is some(:newer(_) | :no_backup)
-  }
-
-  claim edit_terms.follows_from(result, file, versions)
-
-  if versions.any(version => replaces(version, file)) { return none }
-  var latest = versions.first() else return :no_backup
-  for version in versions {
-    if is_later(version, latest) { latest = version }
-  }
-
-  if is_later(file, latest) { return :newer(latest) }
-  if latest.size < file.size { :maybe_truncated(latest) } else { :unordered(latest) }
-}
-
-// An interrupted upload is often dated when it stopped, so a smaller file isn't trusted.
-fn replaces(version: File, file: File) -> Bool {
-  is_later(version, file) and version.size >= file.size
-}
-
-pub fn is_later(a: File, b: File) -> Bool {
-  a.modified is some(first) and b.modified is some(second) and first.is_after(second)
 }

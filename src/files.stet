@@ -1,4 +1,4 @@
-// A listed file, and what its name says about it.
+// A listed file, what its name says about it, and how it compares with another.
 import ./capture { Capture, Likeness, Stamp }
 import ./terms
 
@@ -70,6 +70,16 @@ pub fn Entry.name(self) -> Text {
 
 // Returns the file's name in lower case, with no folder or extension.
 pub fn Entry.stem(self) -> Str { last_name(@base) }
+
+// An unknown checksum matches nothing.
+pub fn is_copy(other: File, file: File) -> Bool {
+  file.checksum is not none and other.checksum == file.checksum and other.size == file.size
+}
+
+// Returns false if their times of last change can't be compared.
+pub fn is_later(a: File, b: File) -> Bool {
+  a.modified is some(first) and b.modified is some(second) and first.is_after(second)
+}
 
 // Returns none unless both files have capture details.
 pub fn likeness(a: File, b: File) -> Likeness? { (try a.capture).compare(try b.capture) }

@@ -1,7 +1,7 @@
 // Words the audits for the photographer.
 import printf
 import ./audit { Audit, Verdict }
-import ./edits { UnsavedEdit }
+import ./edit_versions { UnsavedEdit }
 import ./files { File }
 import ./uploads { Hints, Trouble }
 
