@@ -2,14 +2,15 @@
 part audit_edits, proofs/audit, proofs/audit_edits
 
 import ./audit_terms { Listings }
+import ./backup_edits { BackupEdits }
 import ./card_edits { CardEdits }
 import ./copies { Copies }
 import ./edit_terms { could_be_of, is_edit_of, lies_beside }
 import ./edit_versions { UnsavedEdit, Worry }
-import ./edits { RejectedEdits, SavedEdits }
 import ./exposures { Exposure, Grouping, Namesakes }
 import ./files { File }
 import ./lookalikes { Lookalikes }
+import ./rejected_edits { RejectedEdits }
 import ./terms { is_home_of }
 import ./uploads { Trouble, Uploads }
 
@@ -34,7 +35,7 @@ pub type Evidence {
   rejects: Copies,
   uploads: Uploads,
   lookalikes: Lookalikes,
-  backup_edits: SavedEdits,
+  backup_edits: BackupEdits,
   rejected_edits: RejectedEdits,
   card_edits: CardEdits,
 }
@@ -65,7 +66,7 @@ pub fn Evidence.new(
   Evidence {
     uploads: Uploads.new(backup, card_files),
     lookalikes: Lookalikes.new(backup),
-    backup_edits: SavedEdits.new(backup),
+    backup_edits: BackupEdits.new(backup),
     rejected_edits: RejectedEdits.new(rejects),
     card_edits: CardEdits.new(cards),
     backup: Copies.new(backup),

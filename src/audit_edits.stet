@@ -207,7 +207,7 @@ fn Evidence.versions_beside(self, homes: [File], file: File, subject: File) -> L
       and every version in result { terms.is_later(file, version) }
   }
 
-  versions = homes.flat_map(home => @backup_edits.versions_of(file, subject, home))
+  versions = homes.flat_map(home => @backup_edits.versions_beside(home, file, subject))
   prove every version in versions {
     any home in homes {
       edit_terms.is_version_beside(version, home, file, subject, @backup.listed)
@@ -255,8 +255,8 @@ fn Evidence.has_copy(self, edit_file: File, void_previews: [File], homes: [File]
     result == is_copied(edit_file, void_previews, homes, @with_card([]))
   }
 
-  @backup_edits.has_orphan_copy(edit_file)
-    or homes.any(home => @backup_edits.has_copy_beside(home, edit_file))
+  @backup_edits.index.has_orphan_copy(edit_file)
+    or homes.any(home => @backup_edits.index.has_copy_beside(home, edit_file))
     or (homes.is_empty() and @has_copy_anywhere(edit_file, void_previews))
 }
 
@@ -273,7 +273,7 @@ fn Evidence.has_copy_anywhere(self, edit_file: File, void_previews: [File]) -> B
   }
 
   prove homes.is_empty() or homes.has(homes[0])
-  homes.is_empty() or homes.any(home => @backup_edits.has_copy_beside(home, edit_file))
+  homes.is_empty() or homes.any(home => @backup_edits.index.has_copy_beside(home, edit_file))
 }
 
 // If that lookalike is the preview's backup, then the edit has changed since it was backed up.
@@ -282,7 +282,7 @@ fn Evidence.differs_beside_lookalike(self, file: File, image: File, card: CardIn
   claim result == @with_card(card.listed).differs_beside_lookalike(file, image)
 
   homes = @lookalikes.of(image)
-  versions = homes.flat_map(home => @backup_edits.versions_unlike(file, image, home))
+  versions = homes.flat_map(home => @backup_edits.versions_unlike(home, file, image))
   prove every version: File {
     versions.has(version) == any home in homes {
       edit_terms.is_unlike(version, home, file, image, @backup.listed)
