@@ -3,11 +3,12 @@ part audit_edits, proofs/audit, proofs/audit_edits
 
 import ./audit_terms { Listings }
 import ./backup_edits { BackupEdits }
-import ./card_edits { CardEdits }
+import ./card_edits { CardEdit }
+import ./cards { Card, Cards }
 import ./copies { Copies }
 import ./edit_terms { could_be_of, is_edit_of, lies_beside }
 import ./edit_versions { UnsavedEdit, Worry }
-import ./exposures { Exposure, Grouping, Namesakes }
+import ./exposures { Exposure }
 import ./files { File }
 import ./lookalikes { Lookalikes }
 import ./rejected_edits { RejectedEdits }
@@ -29,52 +30,57 @@ pub data Audit {
   truncated_previews: List<TruncatedPreview>,
 }
 
-// The backup, the rejects and the cards' edits, indexed once for all of the cards.
+// The cards, the backup and the rejects, each indexed once for the whole run.
 pub type Evidence {
+  pub readonly cards: Cards,
   backup: Copies,
   rejects: Copies,
   uploads: Uploads,
   lookalikes: Lookalikes,
   backup_edits: BackupEdits,
   rejected_edits: RejectedEdits,
-  card_edits: CardEdits,
 }
   claim @backup_edits.listed == @backup.listed and @uploads.backup == @backup.listed
   claim @lookalikes.listed == @backup.listed
   claim @rejected_edits.listings.flat_map(listed => listed) == @rejects.listed
 
+// The listings that were indexed, as the claims about one card see them.
 pub spec fn Evidence.with_card(self, card: [File]) -> Listings {
   Listings {
     card,
-    cards: @card_edits.cards,
+    cards: @cards.listings,
     card_files: @uploads.card_files,
     backup: @backup.listed,
     rejects: @rejected_edits.listings,
   }
 }
 
-// `cards` are as they're judged, and `card_files` are all of their files, even Sony's housekeeping.
 pub fn Evidence.new(
+  cards: [List<File>],
   take backup: List<File>,
   rejects: [List<File>],
-  cards: [List<File>],
-  card_files: [File],
 ) -> Evidence {
   claim result.backup.listed == old backup and result.rejected_edits.listings == rejects
-  claim result.card_edits.cards == cards and result.uploads.card_files == card_files
+  claim result.cards.listings == cards.map(card => terms.judged_files(card))
+    and result.uploads.card_files == cards.flat_map(card => card)
 
   Evidence {
-    uploads: Uploads.new(backup, card_files),
+    cards: Cards.new(cards),
+    // This takes in housekeeping, so that a thumbnail's backup isn't taken for a bad upload.
+    uploads: Uploads.new(backup, cards.flat_map(card => card)),
     lookalikes: Lookalikes.new(backup),
     backup_edits: BackupEdits.new(backup),
     rejected_edits: RejectedEdits.new(rejects),
-    card_edits: CardEdits.new(cards),
     backup: Copies.new(backup),
     rejects: Copies.new(rejects.flat_map(listed => listed)),
   }
 }
 
-pub fn Evidence.audit(self, card: [File]) -> Audit {
+// `index` is the card's place among those that were given to `new`.
+pub fn Evidence.audit(self, index: Size) -> Audit {
+  proved require index < @cards.listings.size
+  spec card = @cards.listings[index]
+
   // No original is lost by wiping a card that's cleared.
   claim if result.verdict is :safe {
     every file in card { not @with_card(card).is_at_risk(file) }
@@ -151,18 +157,18 @@ pub fn Evidence.audit(self, card: [File]) -> Audit {
   claim (result.verdict is :safe) == @with_card(card).can_be_wiped()
   claim result.is_true_to(@with_card(card))
 
-  grouping = exposures.group(card)
-  originals = @fates_of(grouping, proof_only(card))
-  unsaved = @unsaved_edits(grouping, CardIndex.new(card, grouping))
+  indexed = @cards.all[index]
+  originals = @fates_of(indexed)
+  unsaved = @unsaved_edits(indexed)
   proof blames_no_backup(@with_card(card), originals)
   proof hides_no_upload(@with_card(card))
   proof verdict_is_right(@with_card(card), unsaved)
   Audit {
-    verdict: verdict_on(card, originals, unsaved),
-    exposure_count: grouping.exposures.size,
+    verdict: verdict_on(indexed.listed, originals, unsaved),
+    exposure_count: indexed.exposures.size,
     originals,
     edits: unsaved,
-    truncated_previews: grouping.exposures.flat_map(exposure => @truncated_previews_of(exposure)),
+    truncated_previews: indexed.exposures.flat_map(exposure => @truncated_previews_of(exposure)),
   }
 }
 
@@ -205,47 +211,48 @@ fn verdict_on(card: [File], originals: [Original], unsaved: [UnsavedEdit]) -> Ve
   if unsaved.is_empty() { :safe } else { :edits_at_risk }
 }
 
-fn Evidence.fates_of(self, grouping: Grouping, card: ProofOnly<List<File>>) -> List<Original> {
-  proved require grouping.has_originals_of(card), grouping.ties_edits_of(card)
-  claim every original in result { original.is_paired_rightly(@with_card(card)) }
+fn Evidence.fates_of(self, card: Card) -> List<Original> {
+  spec listings = @with_card(card.listed)
+
+  claim every original in result { original.is_paired_rightly(listings) }
   claim every original in result {
-    card.has(original.file)
-      and (original.fate is :at_risk(_)) == @with_card(card).is_at_risk(original.file)
+    card.listed.has(original.file)
+      and (original.fate is :at_risk(_)) == listings.is_at_risk(original.file)
   }
 
-  claim every file in card {
-    if terms.is_original(file, card) or @with_card(card).is_stranded(file) { names(result, file) }
+  claim every file in card.listed {
+    if terms.is_original(file, card.listed) or listings.is_stranded(file) { names(result, file) }
   }
 
-  originals = grouping.exposures.flat_map(exposure => @originals_of(exposure, card))
-  prove every exposure in grouping.exposures {
+  originals = card.exposures.flat_map(exposure => @originals_of(exposure, card))
+  prove every exposure in card.exposures {
     every file in exposure.originals { names(originals, file) }
   }
 
-  prove every exposure in grouping.exposures {
+  prove every exposure in card.exposures {
     every file in exposure.previews {
-      if @with_card(card).is_stranded(file) { names(originals, file) }
+      if listings.is_stranded(file) { names(originals, file) }
     }
   }
 
   originals
 }
 
-fn Evidence.originals_of(self, exposure: Exposure, card: ProofOnly<List<File>>) -> List<Original> {
-  proved require exposure.is_whole_in(card)
-  claim every original in result { original.is_paired_rightly(@with_card(card)) }
+fn Evidence.originals_of(self, exposure: Exposure, card: Card) -> List<Original> {
+  proved require exposure.is_whole_in(card.listed)
+  claim every original in result { original.is_paired_rightly(@with_card(card.listed)) }
   claim every original in result {
-    card.has(original.file)
-      and (original.fate is :at_risk(_)) == @with_card(card).is_at_risk(original.file)
+    card.listed.has(original.file)
+      and (original.fate is :at_risk(_)) == @with_card(card.listed).is_at_risk(original.file)
   }
 
   claim every file in exposure.originals { names(result, file) }
   claim every file in exposure.previews {
-    if @with_card(card).is_stranded(file) { names(result, file) }
+    if @with_card(card.listed).is_stranded(file) { names(result, file) }
   }
 
-  proof sees_uploads(self, exposure, card)
-  proof sees_stranded(self, exposure, card)
+  proof sees_uploads(self, exposure, card.listed)
+  proof sees_stranded(self, exposure, card.listed)
   originals = exposure.originals.map(file => Original { file, fate: @fate_of(file, exposure) })
   stranded = exposure.previews.filter_map(file => Original {
     file,

@@ -1,90 +1,44 @@
 // Decides which of a card's editing files would be lost with it.
 part of audit
 
-// A void preview is one that was listed with the checksum of no bytes.
-type CardIndex {
-  listed: ProofOnly<List<File>>,
-  namesakes: read Namesakes,
-  copies: Copies,
-  void_previews: Set<File>,
-}
-  claim @namesakes.listed == @listed and @copies.listed == @listed
-  claim every file: File {
-    @void_previews.has(file) == terms.is_void_preview(file, @listed)
-  }
-
-fn CardIndex.new(card: [File], grouping: Grouping) -> CardIndex {
-  proved require grouping.ties_edits_of(card), grouping.namesakes.listed == card
-  claim result.listed == card
-
-  previews = grouping.exposures.flat_map(exposure => exposure.previews)
-  prove every file in previews {
-    card.has(file) and terms.is_image(file) and not terms.is_original(file, card)
-  }
-
-  prove every file in card {
-    if terms.is_image(file) and not terms.is_original(file, card) { previews.has(file) }
-  }
-
-  CardIndex {
-    listed: proof_only(card),
-    namesakes: grouping.namesakes,
-    copies: Copies.new(card),
-    void_previews: Set.of(previews.filter(file => file.void_checksum is not none)),
-  }
-}
-
-fn CardIndex.void_previews_among(self, images: [File]) -> List<File> {
-  claim every file: File {
-    result.has(file) == (images.has(file) and terms.is_void_preview(file, @listed))
-  }
-
-  images.filter(image => @void_previews.has(image))
-}
-
-fn Evidence.unsaved_edits(self, grouping: Grouping, card: CardIndex) -> List<UnsavedEdit> {
-  proved require grouping.ties_edits_of(card.listed)
+fn Evidence.unsaved_edits(self, card: Card) -> List<UnsavedEdit> {
   claim @with_card(card.listed).has_unsaved(result)
 
-  spec listings = @with_card(card.listed)
-  tied = grouping.exposures.flat_map(exposure => @unsaved_edits_of(exposure, card))
-  loose = @unsaved_loose_edits(grouping.loose_edits, card)
-  proof none_is_missed(listings, grouping, tied, loose)
-  tied + loose
-}
+  card.edits.filter_map(own => {
+    worry = if own.exposure is some(exposure) {
+      @worry_about(own, exposure)
+    } else {
+      @worry_about_loose(own)
+    }
 
-fn Evidence.unsaved_loose_edits(self, loose: [File], card: CardIndex) -> List<UnsavedEdit> {
-  proved require every file in loose { edit_terms.is_loose(file, card.listed) }
-  claim every unsaved in result { @with_card(card.listed).is_unsaved(unsaved) }
-  claim every file in loose { is_settled(file, result, @with_card(card.listed)) }
-
-  loose.filter_map(file => UnsavedEdit { file, worry: try @worry_about_loose(file, card) })
+    UnsavedEdit { file: own.file, worry: try worry }
+  })
 }
 
 // It isn't known which image this is an edit of, so no other version can replace it.
-fn Evidence.worry_about_loose(self, file: File, card: CardIndex) -> Worry? {
-  proved require edit_terms.is_loose(file, card.listed)
-  claim @with_card(card.listed).calls_for(result, file)
+fn Evidence.worry_about_loose(self, own: CardEdit) -> Worry? {
+  proved require edit_terms.is_loose(own.file, own.card)
+  claim @with_card(own.card).calls_for(result, own.file)
 
-  if @is_given_up(file, card) { return none }
-  subjects = card.namesakes.subjects_of(file)
+  if @is_given_up(own) { return none }
+  subjects = own.subjects
   homes = @backup.homes_of(subjects)
-  void_previews = card.void_previews_among(subjects)
-  proof loose_rightly(@with_card(card.listed), file, subjects, void_previews, homes)
-  if @is_copied_in_place(file, subjects) { return none }
-  if subjects.any(subject => @has_earlier_version(file, subject)) { return :no_backup }
-  if @is_stale_across_zones(file, card) { return :no_backup }
-  if @has_copy(file, void_previews, homes) { none } else { :no_backup }
+  void_previews = subjects.filter(image => own.void_previews.has(image))
+  proof loose_rightly(@with_card(own.card), own.file, subjects, void_previews, homes)
+  if @is_copied_in_place(own.file, subjects) { return none }
+  if subjects.any(subject => @has_earlier_version(own.file, subject)) { return :no_backup }
+  if @is_stale_across_zones(own) { return :no_backup }
+  if @has_copy(own.file, void_previews, homes) { none } else { :no_backup }
 }
 
 // A zone keeps the edit from being tied to these images, but it may still be newer than their own.
-fn Evidence.is_stale_across_zones(self, file: File, card: CardIndex) -> Bool {
-  proved require card.namesakes.has_edit(file)
-  claim result == @with_card(card.listed).is_stale_across_zones(file)
+fn Evidence.is_stale_across_zones(self, own: CardEdit) -> Bool {
+  claim result == @with_card(own.card).is_stale_across_zones(own.file)
 
-  images = card.namesakes.across_zones(file)
-  prove every image in images { card.listed.has(image) }
-  images.any(image => @has_earlier_version(file, image)) and not @is_copied_in_place(file, images)
+  images = own.across_zones
+  prove every image in images { own.card.has(image) }
+  images.any(image => @has_earlier_version(own.file, image))
+    and not @is_copied_in_place(own.file, images)
 }
 
 // Whether one of the images has a good backup, with a copy of the edit in place beside it.
@@ -106,51 +60,38 @@ fn Evidence.has_earlier_version(self, file: File, subject: File) -> Bool {
   @versions_beside(homes, file, subject).any(version => files.is_later(file, version))
 }
 
-fn Evidence.unsaved_edits_of(self, exposure: Exposure, card: CardIndex) -> List<UnsavedEdit> {
-  proved require exposure.is_whole_in(card.listed)
-  claim every unsaved in result { @with_card(card.listed).is_unsaved(unsaved) }
-  claim every file in exposure.edits { is_settled(file, result, @with_card(card.listed)) }
+fn Evidence.worry_about(self, own: CardEdit, exposure: Exposure) -> Worry? {
+  proved require exposure.is_whole_in(own.card), exposure.edits.has(own.file)
+  claim @with_card(own.card).calls_for(result, own.file)
 
-  exposure.edits.filter_map(file => UnsavedEdit {
-    file,
-    worry: try @worry_about(file, exposure, card),
-  })
-}
-
-fn Evidence.worry_about(self, file: File, exposure: Exposure, card: CardIndex) -> Worry? {
-  proved require exposure.is_whole_in(card.listed), exposure.edits.has(file)
-  claim card.namesakes.has_edit(file)
-  claim @with_card(card.listed).calls_for(result, file)
-
-  spec listings = @with_card(card.listed)
-  proof sees_exposure(listings, file, exposure)
-  if @is_given_up(file, card) { return none }
+  spec listings = @with_card(own.card)
+  proof sees_exposure(listings, own.file, exposure)
+  if @is_given_up(own) { return none }
   is_culled = exposure.originals.all(original => @is_rejected(original))
 
-  // A rejected raw file's edit may have been backed up with its picture.
-  images = if is_culled { card.namesakes.of(file) } else { card.namesakes.subjects_of(file) }
-  proof sees_bad_uploads(self, card.listed, file, exposure, images)
-  proof sees_places(listings, file, images)
-  if @has_copy_in_place(file, images, exposure) { return none }
+  // A rejected raw own.file's edit may have been backed up with its picture.
+  images = if is_culled { own.namesakes } else { own.subjects }
+  proof sees_bad_uploads(self, own.card, own.file, exposure, images)
+  proof sees_places(listings, own.file, images)
+  if @has_copy_in_place(own.file, images, exposure) { return none }
 
-  found = @versions_of(file, images, exposure)
-  versions = found.filter(version => not @card_edits.is_anothers(version, file, card.namesakes))
-  proof sees_versions(listings, file, images, found, versions)
+  found = @versions_of(own.file, images, exposure)
+  versions = found.filter(version => not @cards.is_anothers(version, own))
+  proof sees_versions(listings, own.file, images, found, versions)
 
   // A rejected exposure takes its edits with it, unless one has been backed up before.
   if versions.is_empty() {
     homes = @uploads_of(exposure.originals + images[..], exposure)
-    void_previews = card.void_previews_among(images)
-    proof copied_rightly(listings, file, exposure, images, void_previews, homes)
-    if @is_stale_across_zones(file, card) { return :no_backup }
-    is_let_go =
-      is_culled and not void_previews.any(image => @differs_beside_lookalike(file, image, card))
-    return if is_let_go or @has_copy(file, void_previews, homes) { none } else { :no_backup }
+    void_previews = images.filter(image => own.void_previews.has(image))
+    proof copied_rightly(listings, own.file, exposure, images, void_previews, homes)
+    if @is_stale_across_zones(own) { return :no_backup }
+    is_let_go = is_culled and not void_previews.any(image => @differs_beside_lookalike(own, image))
+    return if is_let_go or @has_copy(own.file, void_previews, homes) { none } else { :no_backup }
   }
 
   // Many edits have the same bytes, so a copy anywhere else can't outweigh the photo's own version.
-  worry = edit_versions.compare(file, versions)
-  proof compared_rightly(listings, file, versions, worry)
+  worry = edit_versions.compare(own.file, versions)
+  proof compared_rightly(listings, own.file, versions, worry)
   worry
 }
 
@@ -277,40 +218,40 @@ fn Evidence.has_copy_anywhere(self, edit_file: File, void_previews: [File]) -> B
 }
 
 // If that lookalike is the preview's backup, then the edit has changed since it was backed up.
-fn Evidence.differs_beside_lookalike(self, file: File, image: File, card: CardIndex) -> Bool {
-  proved require card.namesakes.has_edit(file)
-  claim result == @with_card(card.listed).differs_beside_lookalike(file, image)
+fn Evidence.differs_beside_lookalike(self, own: CardEdit, image: File) -> Bool {
+  claim result == @with_card(own.card).differs_beside_lookalike(own.file, image)
 
   homes = @lookalikes.of(image)
-  versions = homes.flat_map(home => @backup_edits.versions_unlike(home, file, image))
+  versions = homes.flat_map(home => @backup_edits.versions_unlike(home, own.file, image))
   prove every version: File {
     versions.has(version) == any home in homes {
-      edit_terms.is_unlike(version, home, file, image, @backup.listed)
+      edit_terms.is_unlike(version, home, own.file, image, @backup.listed)
     }
   }
 
   prove every version in versions { @backup.listed.has(version) }
-  versions.any(version => not @card_edits.is_anothers(version, file, card.namesakes))
+  versions.any(version => not @cards.is_anothers(version, own))
 }
 
-fn Evidence.is_given_up(self, file: File, card: CardIndex) -> Bool {
-  proved require card.namesakes.has_edit(file)
-  claim result == @with_card(card.listed).is_given_up(file)
-  claim if result { @with_card(card.listed).calls_for(none, file) }
+fn Evidence.is_given_up(self, own: CardEdit) -> Bool {
+  claim result == @with_card(own.card).is_given_up(own.file)
+  claim if result { @with_card(own.card).calls_for(none, own.file) }
 
-  subjects = card.namesakes.subjects_of(file)
-  proof rejected_rightly(@with_card(card.listed), file, subjects)
-  @is_rejected_alone(file, card) or @is_rejected_with(subjects, file)
+  subjects = own.subjects
+  proof rejected_rightly(@with_card(own.card), own.file, subjects)
+  @is_rejected_alone(own) or @is_rejected_with(subjects, own.file)
 }
 
 // The bytes say which edit was rejected only if no other on the card has them.
-fn Evidence.is_rejected_alone(self, file: File, card: CardIndex) -> Bool {
-  claim if file.kind is :edit_file { result == @with_card(card.listed).is_rejected_alone(file) }
+fn Evidence.is_rejected_alone(self, own: CardEdit) -> Bool {
+  claim if own.file.kind is :edit_file {
+    result == @with_card(own.card).is_rejected_alone(own.file)
+  }
 
-  if card.copies.has_twin(file) {
-    @rejected_edits.has_named_orphan_copy(file)
+  if own.has_twin {
+    @rejected_edits.has_named_orphan_copy(own.file)
   } else {
-    @rejected_edits.has_orphan_copy(file)
+    @rejected_edits.has_orphan_copy(own.file)
   }
 }
 

@@ -1,106 +1,133 @@
-// Knows which images the edits on all of the cards are of. File numbers repeat, so one photo's edit
-// can overwrite another's in the backup, and only its bytes give it away.
-import ./edit_terms { is_edit_of }
-import ./exposures { Namesakes }
+// Gathers what a card's own listing says about each of its edits.
+import ./copies { Copies }
+import ./edit_terms { could_be_of, is_edit_of, is_loose }
+import ./exposures { Exposure, Grouping, Namesakes }
 import ./files { File }
 import ./terms
 
-// A loose edit has no images.
-data CardEdit { file: File, images: List<File> }
-
-spec fn CardEdit.is_on(self, card: [File]) -> Bool {
-  opaque
-  card.has(@file)
-    and @file.kind is :edit_file
-    and every image: File { @images.has(image) == is_edit_of(@file, image, card) }
+pub type EditFacts {
+  pub readonly card: ProofOnly<List<File>>,
+  pub readonly file: File,
+  pub readonly exposure: Frozen<Exposure>?,  // A loose edit has none.
+  pub readonly namesakes: List<File>,  // The images that it's named after.
+  pub readonly subjects: List<File>,  // Those that it could be of: the raw files, if there are any.
+  pub readonly across_zones: List<File>,  // Images with its name that only a zone parts from it.
+  pub readonly void_previews: List<File>,  // Namesakes that have the checksum of no bytes.
+  pub readonly has_twin: Bool,  // Whether another edit on the card has its bytes.
 }
-
-pub type CardEdits {
-  pub readonly cards: ProofOnly<List<List<File>>>,
-  by_checksum: Map<Text?, List<CardEdit>>,
-}
-  claim every checksum, found in @by_checksum {
-    every known in found {
-      known.file.checksum == checksum and any card in @cards { known.is_on(card) }
-    }
+  claim @card.has(@file) and @file.kind is :edit_file
+  claim if @exposure is some(exposure) { exposure.is_whole_in(@card) and exposure.edits.has(@file) }
+  claim (@exposure is none) == is_loose(@file, @card)
+  claim every image: File {
+    @namesakes.has(image) == edit_terms.is_namesake(image, @file, @card)
   }
-  claim every card in @cards {
-    every file in card {
-      if file.kind is :edit_file {
-        @by_checksum.get(file.checksum) is some(found)
-          and any known in found { known.file == file and known.is_on(card) }
-      }
-    }
+  claim every image: File { @subjects.has(image) == could_be_of(@file, image, @card) }
+  claim every image: File {
+    @across_zones.has(image) == (@card.has(image) and edit_terms.is_parted_by_zone(@file, image))
   }
+  claim every image: File {
+    @void_previews.has(image) == (@namesakes.has(image) and terms.is_void_preview(image, @card))
+  }
+  claim @has_twin == edit_terms.has_twin(@file, @card)
 
-pub fn CardEdits.new(cards: [List<File>]) -> CardEdits {
-  claim result.cards == cards
+// An edit's card and the index of all the cards' edits share one copy of its facts.
+pub type CardEdit = Frozen<EditFacts>
 
-  all = cards.flat_map(card => edits_on(card))
-  CardEdits { cards: proof_only(cards), by_checksum: all.group_by(known => known.file.checksum) }
-}
-
-// Two cards can have the same paths, so each card's edits are tied to its own images.
-fn edits_on(card: [File]) -> List<CardEdit> {
-  claim every known in result { known.is_on(card) }
-  claim every file in card {
+pub spec fn are_edits_of(edits: [CardEdit], card: [File]) -> Bool {
+  (every known in edits { known.card == card }) and every file in card {
     if file.kind is :edit_file {
-      any known in result { known.file == file }
+      any known in edits { known.file == file }
     }
   }
-
-  namesakes = Namesakes.new(card)
-  card
-    .filter(file => file.kind is :edit_file)
-    .map(file => CardEdit { file, images: namesakes.images_of(file) })
 }
 
-// Whether `later`, in the backup, is another photo's edit, and so no later version of `file`.
-// `namesakes` are those of the card that `file` is on.
-pub fn CardEdits.is_anothers(self, later: File, file: File, namesakes: Namesakes) -> Bool {
-  proved require namesakes.has_edit(file)
-  claim result == edit_terms.is_anothers(later, file, namesakes.listed, @cards)
+pub fn edits_on(card: [File], grouping: Grouping) -> List<CardEdit> {
+  proved require grouping.ties_edits_of(card), grouping.namesakes.listed == card
+  claim are_edits_of(result, card)
 
-  if not files.is_later(later, file) or files.is_copy(later, file) { return false }
-  found = @by_checksum.get(later.checksum) else return false
-  own = CardEdit { file, images: namesakes.images_of(file) }
-  prove every other in found {
-    every card in @cards {
-      if other.is_on(card) {
-        own.has_image_of(other)
-          == edit_terms.are_of_one_image(file, namesakes.listed, other.file, card)
-      }
-    }
-  } by {
-    sees_images(own, namesakes.listed, other, card)
-  }
-
-  later.checksum is not none
-    and found.any(other => other.file.size == later.size and not own.shares_an_image_with(other))
+  lookup = Lookup.new(card, grouping)
+  tied = grouping.exposures.flat_map(exposure => lookup.edits_of(exposure))
+  tied + grouping.loose_edits.map(file => lookup.card_edit(file, none))
 }
 
-// Empty files are all alike, so two of them aren't known to be the same image.
-fn CardEdit.shares_an_image_with(self, other: CardEdit) -> Bool {
-  claim result == @has_image_of(other)
+// These are needed only while the facts are gathered.
+type Lookup {
+  card: ProofOnly<List<File>>,
+  namesakes: read Namesakes,
+  edits: Copies,
+  void_previews: Set<File>,
+}
+  claim @namesakes.listed == @card
+  claim every file: File {
+    @edits.listed.has(file) == (@card.has(file) and file.kind is :edit_file)
+  }
+  claim every file: File {
+    @void_previews.has(file) == terms.is_void_preview(file, @card)
+  }
 
-  @images.any(image => image.size > 0 and other.images.any(twin => files.is_copy(twin, image)))
+fn Lookup.new(card: [File], grouping: Grouping) -> Lookup {
+  proved require grouping.ties_edits_of(card), grouping.namesakes.listed == card
+  claim result.card == card
+
+  previews = grouping.exposures.flat_map(exposure => exposure.previews)
+  prove every file in previews {
+    card.has(file) and terms.is_image(file) and not terms.is_original(file, card)
+  }
+
+  prove every file in card {
+    if terms.is_image(file) and not terms.is_original(file, card) { previews.has(file) }
+  }
+
+  Lookup {
+    card: proof_only(card),
+    namesakes: grouping.namesakes,
+    edits: Copies.new(card.filter(file => file.kind is :edit_file)),
+    void_previews: Set.of(previews.filter(file => file.void_checksum is not none)),
+  }
 }
 
-spec fn CardEdit.has_image_of(self, other: CardEdit) -> Bool {
-  opaque
-  any image in @images {
-    image.size > 0 and any twin in other.images { terms.is_copy(twin, image) }
+fn Lookup.edits_of(self, exposure: Exposure) -> List<CardEdit> {
+  proved require exposure.is_whole_in(@card)
+  claim every known in result { known.card == @card }
+  claim every file in exposure.edits {
+    any known in result { known.file == file }
   }
+
+  if exposure.edits.is_empty() { return [] }
+  shared_exposure = Frozen.of(exposure)
+  exposure.edits.map(file => @card_edit(file, shared_exposure))
 }
 
-proof fn sees_images(own: CardEdit, card: [File], other: CardEdit, other_card: [File]) {
-  require own.is_on(card)
-  claim if other.is_on(other_card) {
-    own.has_image_of(other) == edit_terms.are_of_one_image(own.file, card, other.file, other_card)
+fn Lookup.card_edit(self, file: File, take exposure: Frozen<Exposure>?) -> CardEdit {
+  proved require if exposure is some(own) {
+    own.is_whole_in(@card) and own.edits.has(file)
+  } else {
+    is_loose(file, @card)
   }
 
-  prove every image in own.images { card.has(image) }
-  prove if other.is_on(other_card) {
-    every twin in other.images { other_card.has(twin) }
-  }
+  claim result.card == @card and result.file == file
+
+  namesakes = @namesakes.of(file)
+  Frozen.of(EditFacts {
+    card: @card,
+    file,
+    exposure,
+    subjects: @namesakes.subjects_of(file),
+    across_zones: @namesakes.across_zones(file),
+    void_previews: namesakes.filter(image => @void_previews.has(image)),
+    has_twin: @edits.has_twin(file),
+    namesakes,
+  })
+}
+
+// Whether two edits, which may be on different cards, are known to be of the same image. A loose
+// edit belongs to no image, and empty files are all alike.
+pub fn EditFacts.shares_an_image_with(self, other: EditFacts) -> Bool {
+  claim result == edit_terms.are_of_one_image(@file, @card, other.file, other.card)
+
+  @exposure is not none
+    and other.exposure is not none
+    and @subjects.any(
+      image => image.size > 0 and other.subjects.any(twin => files.is_copy(twin, image))
+    )
 }

@@ -222,17 +222,6 @@ pub fn Namesakes.subjects_of(self, edit_file: File) -> List<File> {
   if raws.is_empty() { images } else { raws }
 }
 
-// Returns no images for a loose edit.
-pub fn Namesakes.images_of(self, edit_file: File) -> List<File> {
-  claim if @has_edit(edit_file) {
-    every image: File {
-      result.has(image) == edit_terms.is_edit_of(edit_file, image, @listed)
-    }
-  }
-
-  if @owner_of(edit_file) is none { [] } else { @subjects_of(edit_file) }
-}
-
 fn Namesakes.owner_of(self, edit_file: File) -> Identity? {
   claim if @has_edit(edit_file) { is_owner(result, edit_file, @listed) }
 

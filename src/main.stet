@@ -14,7 +14,6 @@ import ./folders { Tree }
 import ./listing { InvalidListing }
 import ./report
 import ./rows
-import ./sony
 import ./terms
 
 // The command never changes or deletes a file.
@@ -340,14 +339,10 @@ fn audits_of(
     }
   }
 
-  judged = cards.map(card => sony.without_housekeeping(card))
-  prove judged == cards.map(card => terms.judged_files(card))
-
-  // Housekeeping is among the files, so that a thumbnail's backup isn't taken for a bad upload.
-  evidence = Evidence.new(backup, rejects, judged, cards.flat_map(card => card))
+  evidence = Evidence.new(cards, backup, rejects)
   List.filled_by(cards.size, index => report.Card {
     name: sources[index].text(),
-    audit: evidence.audit(judged[index]),
+    audit: evidence.audit(index),
   })
 }
 

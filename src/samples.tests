@@ -29,8 +29,7 @@ pub fn listed(rows: [Str]) -> List<File> { listing.parse(csv_of(rows)) }
 
 // Returns the audit of `card`, in a run that may have a second card.
 pub fn audited(card: [Str], backup: [Str], rejects: [Str] = [], second_card: [Str] = []) -> Audit {
-  cards: List<List<File>> = [listed(card), listed(second_card)]
-  Evidence.new(listed(backup), [listed(rejects)], cards, cards[0] + cards[1]).audit(cards[0])
+  Evidence.new([listed(card), listed(second_card)], listed(backup), [listed(rejects)]).audit(0)
 }
 
 pub fn paths(some_files: [File]) -> Text { some_files.map(file => file.path).join(" ") }

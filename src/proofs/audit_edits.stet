@@ -1,10 +1,6 @@
 // Why judging an edit within its exposure gives what edit_terms.stet says of the whole listings.
 part of audit
 
-spec fn is_settled(file: File, named: [UnsavedEdit], listings: Listings) -> Bool {
-  listings.calls_for(none, file) or any unsaved in named { unsaved.file == file }
-}
-
 spec fn has_no_risk(exposure: Exposure, listings: Listings) -> Bool {
   every file in exposure.originals {
     terms.has_match(file, listings.backup) or terms.has_match(file, listings.rejected())
@@ -348,30 +344,6 @@ proof fn loose_rightly(
 
   prove homes.is_empty() or homes.has(homes[0])
   prove is_copied(file, previews, homes, listings) == listings.is_copied(file)
-}
-
-proof fn none_is_missed(
-  listings: Listings,
-  grouping: Grouping,
-  tied: [UnsavedEdit],
-  loose: [UnsavedEdit],
-) {
-  require grouping.ties_edits_of(listings.card)
-  require every unsaved in tied + loose { listings.is_unsaved(unsaved) }
-  require every exposure in grouping.exposures {
-    every file in exposure.edits { is_settled(file, tied, listings) }
-  }
-
-  require every file in grouping.loose_edits { is_settled(file, loose, listings) }
-  claim listings.has_unsaved(tied + loose)
-
-  prove every file in listings.card {
-    if file.kind is :edit_file { is_settled(file, tied + loose, listings) }
-  } by {
-    exposures.holds_edit(grouping, file, listings.card)
-    prove grouping.loose_edits.has(file)
-      or any exposure in grouping.exposures { exposure.edits.has(file) }
-  }
 }
 
 proof fn stale_is_unsaved(listings: Listings, file: File) {
