@@ -291,6 +291,8 @@ fn Evidence.fate_of(self, file: File, exposure: Exposure) -> Fate {
   :at_risk(@uploads.trouble_with(file, exposure, @backup))
 }
 
+fn Evidence.is_rejected(self, file: File) -> Bool { @rejects.has(file) and not @backup.has(file) }
+
 fn Evidence.truncated_previews_of(self, exposure: Exposure) -> List<TruncatedPreview> {
   // With no raw file left, a truncated preview is among the originals at risk.
   if @has_only_rejected_raws(exposure) { return [] }

@@ -34,6 +34,7 @@ pub type EditFacts {
 pub type CardEdit = Frozen<EditFacts>
 
 pub spec fn are_edits_of(edits: [CardEdit], card: [File]) -> Bool {
+  opaque
   (every known in edits { known.card == card }) and every file in card {
     if file.kind is :edit_file {
       any known in edits { known.file == file }
@@ -47,7 +48,9 @@ pub fn edits_on(card: [File], grouping: Grouping) -> List<CardEdit> {
 
   lookup = Lookup.new(card, grouping)
   tied = grouping.exposures.flat_map(exposure => lookup.edits_of(exposure))
-  tied + grouping.loose_edits.map(file => lookup.card_edit(file, none))
+  loose = grouping.loose_edits.map(file => lookup.card_edit(file, none))
+  proof none_is_missed(card, grouping, tied, loose)
+  tied + loose
 }
 
 // These are needed only while the facts are gathered.
@@ -125,9 +128,45 @@ fn Lookup.card_edit(self, file: File, take exposure: Frozen<Exposure>?) -> CardE
 pub fn EditFacts.shares_an_image_with(self, other: EditFacts) -> Bool {
   claim result == edit_terms.are_of_one_image(@file, @card, other.file, other.card)
 
+  proof sees_own_images(self)
+  proof sees_own_images(other)
   @exposure is not none
     and other.exposure is not none
     and @subjects.any(
       image => image.size > 0 and other.subjects.any(twin => files.is_copy(twin, image))
     )
+}
+
+proof fn sees_own_images(known: EditFacts) {
+  claim every image in known.subjects { known.card.has(image) }
+  claim every image: File {
+    is_edit_of(known.file, image, known.card)
+      == (known.exposure is not none and known.subjects.has(image))
+  }
+}
+
+proof fn none_is_missed(card: [File], grouping: Grouping, tied: [CardEdit], loose: [CardEdit]) {
+  require grouping.ties_edits_of(card)
+  require (every known in tied { known.card == card }), every known in loose { known.card == card }
+  require every exposure in grouping.exposures {
+    every file in exposure.edits {
+      any known in tied { known.file == file }
+    }
+  }
+
+  require every file in grouping.loose_edits {
+    any known in loose { known.file == file }
+  }
+
+  claim are_edits_of(tied + loose, card)
+
+  prove every file in card {
+    if file.kind is :edit_file {
+      any known in tied + loose { known.file == file }
+    }
+  } by {
+    exposures.holds_edit(grouping, file, card)
+    prove grouping.loose_edits.has(file)
+      or any exposure in grouping.exposures { exposure.edits.has(file) }
+  }
 }

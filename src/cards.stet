@@ -53,13 +53,26 @@ pub type Cards {
 pub fn Cards.new(listings: [List<File>]) -> Cards {
   claim result.listings == listings.map(listed => terms.judged_files(listed))
 
+  spec judged = listings.map(listed => terms.judged_files(listed))
   all = listings.map(listed => Card.new(listed))
-  edits_by_checksum = all.flat_map(card => card.edits).group_by(known => known.file.checksum)
-  Cards {
-    listings: proof_only(listings.map(listed => terms.judged_files(listed))),
-    all,
-    edits_by_checksum,
+  prove every index, card in all { card.listed == judged[index] }
+  prove every card in all { judged.has(card.listed) }
+  edits = all.flat_map(card => card.edits)
+  prove every known in edits { judged.has(known.card) }
+  prove every listed in judged {
+    any card in all { card.listed == listed }
   }
+
+  prove every listed in judged {
+    every file in listed {
+      if file.kind is :edit_file {
+        any known in edits { known.file == file and known.card == listed }
+      }
+    }
+  }
+
+  edits_by_checksum = edits.group_by(known => known.file.checksum)
+  Cards { listings: proof_only(judged), all, edits_by_checksum }
 }
 
 // Whether `later`, in the backup, is another photo's edit, and so no later version of `own`. File
