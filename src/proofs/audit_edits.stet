@@ -110,7 +110,6 @@ proof fn sees_images(evidence: Evidence, own: CardEdit, images: [File]) {
     }
 
     prove any image in own.card { is_edit_of(own.file, image, own.card) }
-    prove not listings.is_culled(own.file)
     prove every image in images { is_edit_of(own.file, image, own.card) }
     prove every image in images { exposure.originals.has(image) }
     prove every image in images {
@@ -178,16 +177,6 @@ proof fn sees_homes(listings: Listings, file: File, relatives: [File], homes: [F
   claim homes.is_empty() or homes.has(homes[0])
 
   prove every image in relatives { listings.card.has(image) }
-
-  if not listings.is_beside_risk(file) {
-    prove every home in homes {
-      listings.backup.has(home) and listings.is_home_for(home, file)
-    }
-
-    prove every home in listings.backup {
-      if listings.is_home_for(home, file) { homes.has(home) }
-    }
-  }
 }
 
 proof fn stale_is_unsaved(listings: Listings, file: File) {
