@@ -148,7 +148,7 @@ test "another frame's good backup doesn't put a picture at risk" {
   expect verdict(card, ["y.JPG 7 b2 A 05.5"], burst_raws) == :safe
 }
 
-test "an unverified upload of another size puts a picture at risk, though it may be another frame's" {
+test "an unverified upload of another size puts a picture at risk, though it may be another's" {
   card = burst_raws + ["1.JPG 9 - A 05.5", "2.JPG 7 - A 05.5"]
   expect bad_uploads(audited(card, ["y.JPG 7 - A 05.5"], burst_raws)) == "1.JPG -> none"
 }

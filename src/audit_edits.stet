@@ -225,16 +225,6 @@ fn Evidence.has_copy_elsewhere(self, own: CardEdit, images: [File]) -> Bool {
   relatives = (own.exposure?.originals else []) + images
   uploads = relatives.flat_map(image => @uploads_of(own, image))
   proof sees_exposure(self, own)
-  prove listings.is_beside_risk(own.file) or every home in uploads {
-    any image in relatives { is_home_of(home, image, @backup.listed) }
-  }
-
-  prove listings.is_beside_risk(own.file) or every image in relatives {
-    every home: File {
-      if is_home_of(home, image, @backup.listed) { uploads.has(home) }
-    }
-  }
-
   proof sees_homes(listings, own.file, relatives, uploads)
   if uploads.is_empty() {
     @has_copy_anywhere(own, images)
@@ -255,21 +245,7 @@ fn Evidence.has_copy_anywhere(self, own: CardEdit, images: [File]) -> Bool {
   if not @backup.has(own.file) { return false }
   previews = own.void_previews.filter(preview => images.has(preview))
   lookalikes = previews.flat_map(preview => @lookalikes.of(preview))
-  prove every preview in previews { own.card.has(preview) }
-  prove every image in own.card {
-    previews.has(image) == (images.has(image) and terms.is_void_preview(image, own.card))
-  }
-
-  prove every home: File {
-    lookalikes.has(home)
-      == any preview in previews { terms.is_lookalike(home, preview, @backup.listed) }
-  }
-
-  prove every home: File {
-    lookalikes.has(home) == listings.may_be_home_for(home, own.file)
-  }
-
-  prove lookalikes.is_empty() or lookalikes.has(lookalikes[0])
+  proof sees_lookalikes(listings, own.file, previews, lookalikes)
   lookalikes.is_empty() or @has_copy_beside_any(own, lookalikes)
 }
 

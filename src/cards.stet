@@ -55,22 +55,8 @@ pub fn Cards.new(listings: [List<File>]) -> Cards {
 
   spec judged = listings.map(listed => terms.judged_files(listed))
   all = listings.map(listed => Card.new(listed))
-  prove every index, card in all { card.listed == judged[index] }
-  prove every card in all { judged.has(card.listed) }
   edits = all.flat_map(card => card.edits)
-  prove every known in edits { judged.has(known.card) }
-  prove every listed in judged {
-    any card in all { card.listed == listed }
-  }
-
-  prove every listed in judged {
-    every file in listed {
-      if file.kind is :edit_file {
-        any known in edits { known.file == file and known.card == listed }
-      }
-    }
-  }
-
+  proof has_all_edits(judged, all, edits)
   edits_by_checksum = edits.group_by(known => known.file.checksum)
   Cards { listings: proof_only(judged), all, edits_by_checksum }
 }
@@ -84,4 +70,37 @@ pub fn Cards.is_anothers(self, later: File, own: CardEdit) -> Bool {
   found = @edits_by_checksum.get(later.checksum) else return false
   later.checksum is not none
     and found.any(other => other.file.size == later.size and not own.shares_an_image_with(other))
+}
+
+proof fn has_all_edits(listings: [List<File>], all: [Card], edits: [CardEdit]) {
+  require all.size == listings.size, every index, card in all { card.listed == listings[index] }
+  require every known in edits {
+    any card in all { card.edits.has(known) }
+  }
+
+  require every card in all {
+    every known in card.edits { edits.has(known) }
+  }
+
+  claim every known in edits { listings.has(known.card) }
+  claim every listed in listings {
+    every file in listed {
+      if file.kind is :edit_file {
+        any known in edits { known.file == file and known.card == listed }
+      }
+    }
+  }
+
+  prove every card in all { listings.has(card.listed) }
+  prove every listed in listings {
+    any card in all { card.listed == listed }
+  }
+
+  prove every card in all {
+    every file in card.listed {
+      if file.kind is :edit_file {
+        any known in edits { known.file == file and known.card == card.listed }
+      }
+    }
+  }
 }

@@ -166,8 +166,14 @@ proof fn sees_homes(listings: Listings, file: File, relatives: [File], homes: [F
           or listings.is_original_beside(image, file)))
   }
 
-  require listings.is_beside_risk(file) or every home: File {
-    homes.has(home) == any image in relatives { is_home_of(home, image, listings.backup) }
+  require listings.is_beside_risk(file) or every home in homes {
+    any image in relatives { is_home_of(home, image, listings.backup) }
+  }
+
+  require listings.is_beside_risk(file) or every image in relatives {
+    every home: File {
+      if is_home_of(home, image, listings.backup) { homes.has(home) }
+    }
   }
 
   claim listings.is_beside_risk(file) or every home: File {
@@ -177,6 +183,24 @@ proof fn sees_homes(listings: Listings, file: File, relatives: [File], homes: [F
   claim homes.is_empty() or homes.has(homes[0])
 
   prove every image in relatives { listings.card.has(image) }
+}
+
+proof fn sees_lookalikes(listings: Listings, file: File, previews: [File], lookalikes: [File]) {
+  require every image: File {
+    previews.has(image)
+      == ((could_be_of(file, image, listings.card) or listings.may_be_kept_with(file, image))
+        and terms.is_void_preview(image, listings.card))
+  }
+
+  require every home: File {
+    lookalikes.has(home)
+      == any preview in previews { terms.is_lookalike(home, preview, listings.backup) }
+  }
+
+  claim every home: File { lookalikes.has(home) == listings.may_be_home_for(home, file) }
+  claim lookalikes.is_empty() or lookalikes.has(lookalikes[0])
+
+  prove every preview in previews { listings.card.has(preview) }
 }
 
 proof fn stale_is_unsaved(listings: Listings, file: File) {
