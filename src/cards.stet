@@ -58,6 +58,12 @@ pub fn Cards.new(listings: [List<File>]) -> Cards {
   edits = all.flat_map(card => card.edits)
   proof has_all_edits(judged, all, edits)
   edits_by_checksum = edits.group_by(known => known.file.checksum)
+
+  // Without this step, the type's last claim needs the longer search.
+  prove every known in edits {
+    edits_by_checksum.get(known.file.checksum) is some(found) and found.has(known)
+  }
+
   Cards { listings: proof_only(judged), all, edits_by_checksum }
 }
 
@@ -87,19 +93,6 @@ proof fn has_all_edits(listings: [List<File>], all: [Card], edits: [CardEdit]) {
     every file in listed {
       if file.kind is :edit_file {
         any known in edits { known.file == file and known.card == listed }
-      }
-    }
-  }
-
-  prove every card in all { listings.has(card.listed) }
-  prove every listed in listings {
-    any card in all { card.listed == listed }
-  }
-
-  prove every card in all {
-    every file in card.listed {
-      if file.kind is :edit_file {
-        any known in edits { known.file == file and known.card == card.listed }
       }
     }
   }
