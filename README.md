@@ -45,12 +45,12 @@ It prints this report:
     Keep for now:  card-b.csv
 
 The first card is *cleared*, and the second is *held*. A third verdict, `SAVE THE EDITS FIRST`,
-holds a card whose originals are safe but which has an edit that would be lost. A card with nothing
-but housekeeping on it is held too, since it may not have been mounted. `--pairs` also shows what
+holds a card whose originals are safe but which has an edit that would be lost. A card that's empty,
+or has only housekeeping, is held too, since it may not have been mounted. `--pairs` also shows what
 each original was renamed to, and which were rejected.
 
-For your own work, give the top folder of each of the shoot's cards, the backup, and the folder that
-you move rejects to:
+For your own work, go back to the project's folder. Give the top folder of each of the shoot's
+cards, the backup, and the folder that you move rejects to, as in:
 
     tmp/safe-to-wipe /Volumes/EOS_DIGITAL --backup /Volumes/Drive --rejects ~/culled
 
@@ -157,7 +157,7 @@ These concern edits:
 - **One unreadable folder refuses a whole drive,** even a system folder such as `lost+found` in the
   backup, or `.Trashes` for `--list`.
 - **A stopped camera clock makes a run slow.** 3,000 missing photos that shared one second with
-  50,000 in the backup took about 18 seconds.
+  50,000 in the backup took about 7 seconds.
 
 ## What it reads
 
@@ -280,7 +280,7 @@ These are only tested:
 As it runs, the program is allowed to read only the files and folders on its command line.
 
 The tests include generated weddings whose truth is known, and a backup of 270,000 files. By hand, a
-backup of 2.7 million files took about 11 seconds and 2.3 GB, and a folder of 300,000 small files
+backup of 2.7 million files took about 6 seconds and 2.3 GB, and a folder of 300,000 small files
 4 seconds and 300 MB. An 8 GiB video took 14 MB, and 7 seconds (about 20 with MD5 or SHA-1)
 with no wait for a disk.
 
